@@ -1,0 +1,54 @@
+// These tests run the real main on a simulated network, disk and clock.
+import server/scenarios { power_loss, start, write_bytes, write_bytes_until }
+
+with scenarios
+
+fn with_server(scenario: fn()) { scenarios.run(main, settings: ["--port", "8090"], scenario) }
+
+// Sends lines on the named connection, which stays open, and returns what comes back after the
+// greeting.
+fn send(connection: Str, lines: Str) -> Text {
+  reply = write_bytes_until(connection, "{lines}\n", 10s, sent => is_answered(sent.bytes()))
+  without_greeting(reply.bytes())
+}
+
+fn is_answered(bytes: [u8]) -> Bool { not without_greeting(bytes).is_empty() }
+
+fn without_greeting(bytes: [u8]) -> Text {
+  bytes.utf8_lossy().lines().filter(line => not line.starts_with("ok Last Ship")).join("\n")
+}
+
+test "a client is greeted, may send comments and typos, and can quit" {
+  with_server(() => {
+    expect write_bytes("a", "", 1s).bytes().starts_with("ok Last Ship Before Freeze-Up.")
+    expect send("a", "\n# nothing yet\r\nmaterials\r") == "ok 0 materials"
+    expect send("a", "matrials").starts_with("error unknown")
+
+    reply = write_bytes("a", "quit\nmaterials\n", 1s)
+    expect reply.bytes() == "ok goodbye\n" and reply.is_closed()
+  })
+}
+
+test "a client that doesn't begin with a command is cut off before it can change anything" {
+  with_server(() => {
+    expect write_bytes("stranger", "\nEHLO x\nmaterial tin 1 1 1\n", 1s).is_closed()
+    expect send("a", "materials") == "ok 0 materials"
+  })
+}
+
+test "a line that's too long ends the connection" {
+  with_server(() => {
+    expect send("a", "x".repeat(5_000)) == "error long: a line may have 4096 bytes"
+  })
+}
+
+test "confirmed changes survive a power failure" {
+  with_server(() => {
+    expect send("before", "material tin 20 300 400") == "ok"
+    expect send("before", "stock tin 7") == "ok"
+    power_loss()
+    start([])
+    expect send("after", "materials")
+      == "  tin: 20 to a crate of 300 kg and 400 L\n    7 in town\nok 1 material"
+  })
+}

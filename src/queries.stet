@@ -1,0 +1,12 @@
+// The requests that only read.
+import ./protocol { Query, Verb }
+import ./reply { Reply }
+import ./reports
+import ./town { Town }
+
+pub fn run(town: Town, query: Query) -> Reply {
+  match query {
+    :help => Reply { details: Verb.all.map(verb => "{verb.form().pad_end(44)} {verb.purpose}") }
+    :materials => reports.materials(town)
+  }
+}

@@ -1,0 +1,15 @@
+// Puts the town into words.
+import ./reply { Reply }
+import ./town { Town }
+
+pub fn materials(town: Town) -> Reply {
+  var details = List<Text>()
+  for material, packing in town.packings {
+    details.push("{material}: {packing.units} to a crate of {packing.kg} kg and {packing.liters} L")
+    for lot in town.supplies.lots_of(material) {
+      if lot.units > 0 { details.push("  {lot.units} in town") }
+    }
+  }
+
+  Reply { details, summary: town.packings.size.with_noun("material", "materials") }
+}
