@@ -7,6 +7,11 @@ pub fn run(edit town: Town, command: Command) -> Reply {
   match command {
     :material(material, packing) => town.set_packing(material, packing)
     :stock(material, units) => town.count_stock(material, units)
+    :project(project, priority) => town.set_project(project, priority)
+    :stage(project, stage) => town.set_stage(project, stage)
+    :weathertight(project, stage) => town.set_closing(project, stage)
+    :drop_stage(project, stage) => town.drop_stage(project, stage)
+    :drop_project(project) => town.drop_project(project)
   }
 
   Reply {}

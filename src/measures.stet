@@ -5,6 +5,8 @@ pub const max_units = 1_000_000
 pub const max_stock = 1_000_000_000
 pub const max_kg = 100_000_000
 pub const max_liters = 100_000_000
+pub const max_priority = 100
+pub const max_work_days = 365
 
 pub type Name = Text where is_name(it)
 
@@ -12,6 +14,8 @@ pub type Units = Int where 1 <= it <= max_units  // Sheets, screws, or whatever 
 pub type Stock = Int where 0 <= it <= max_stock
 pub type Kilograms = Int where 1 <= it <= max_kg
 pub type Liters = Int where 1 <= it <= max_liters
+pub type Priority = Int where 1 <= it <= max_priority  // What closing in a building is worth.
+pub type WorkDays = Int where 1 <= it <= max_work_days
 
 // A material ships only in whole crates, each of which holds this many units.
 pub data Packing { units: Units, kg: Kilograms, liters: Liters }

@@ -1,19 +1,32 @@
 // Parses a line into a request.
-import ./measures { Kilograms, Liters, Name, Packing, Stock, Units }
+import ./measures { Kilograms, Liters, Name, Packing, Priority, Stock, Units, WorkDays }
+import ./projects { Stage }
 import ./refusal { Refusal }
 
 pub type Request = query(Query) | command(Command) | quit
 
-pub type Query = help | materials
+pub type Query = help | materials | show(project: Name)
 
-pub type Command = material(material: Name, packing: Packing) | stock(material: Name, units: Stock)
+pub type Command =
+  | material(material: Name, packing: Packing)
+  | stock(material: Name, units: Stock)
+  | project(project: Name, priority: Priority)
+  | stage(project: Name, stage: Stage)
+  | weathertight(project: Name, stage: Name)
+  | drop_stage(project: Name, stage: Name)
+  | drop_project(project: Name)
 
-pub table Verb | arguments: Str             | purpose: Str {
-  material     | "MATERIAL UNITS KG LITERS" | "describe one crate of a material"
-  stock        | "MATERIAL UNITS"           | "say how much of it is in town"
-  materials    | ""                         | "list the materials"
-  help         | ""                         | "list the commands"
-  quit         | ""                         | "hang up"
+pub table Verb | arguments: Str                            | purpose: Str {
+  material     | "MATERIAL UNITS KG LITERS"                | "describe one crate of a material"
+  stock        | "MATERIAL UNITS"                          | "say how much of it is in town"
+  project      | "PROJECT PRIORITY"                        | "add a building, or change its priority"
+  stage        | "PROJECT STAGE DAYS [MATERIAL=UNITS ...]" | "add its next stage, or restate one"
+  weathertight | "PROJECT STAGE"                           | "name the stage that closes it in"
+  drop         | "PROJECT [STAGE]"                         | "remove a project, or one of its stages"
+  show         | "PROJECT"                                 | "list its stages"
+  materials    | ""                                        | "list the materials"
+  help         | ""                                        | "list the commands"
+  quit         | ""                                        | "hang up"
 }
 
 pub fn Verb.form(self) -> Text { "{@name} {@arguments}".trim_end() }
@@ -34,11 +47,38 @@ pub fn parse(line: [u8]) -> Request? {
       :command(:material(parse_name(material), packing))
     }
     (:stock, [material, units]) => :command(:stock(parse_name(material), parse_stock(units)))
+    (:project, [name, priority]) => :command(:project(parse_name(name), parse_priority(priority)))
+    (:stage, [project, name, days, ..]) => {
+      stage = Stage {
+        name: parse_name(name),
+        days: parse_days(days),
+        needs: parse_needs(words[4..]),
+      }
+
+      :command(:stage(parse_name(project), stage))
+    }
+    (:weathertight, [project, stage]) =>
+      :command(:weathertight(parse_name(project), parse_name(stage)))
+    (:drop, [project, stage]) => :command(:drop_stage(parse_name(project), parse_name(stage)))
+    (:drop, [project]) => :command(:drop_project(parse_name(project)))
+    (:show, [project]) => :query(:show(parse_name(project)))
     (:materials, []) => :query(:materials)
     (:help, []) => :query(:help)
     (:quit, []) => :quit
     else => fail Refusal.usage(verb.form())
   }
+}
+
+fn parse_needs(words: [Str]) -> Map<Name, Units> {
+  var needs = Map<Name, Units>()
+  for word in words {
+    (name, some(units)) = word.cut('=') else fail Refusal.invalid("MATERIAL=UNITS")
+    material = parse_name(name)
+    if needs.has(material) { fail Refusal.invalid("{material} only once") }
+    needs[material] = parse_units(units)
+  }
+
+  needs
 }
 
 fn parse_name(word: Str) -> Name {
@@ -49,6 +89,11 @@ fn parse_units(word: Str) -> Units { parse_number(word, "units", 1, measures.max
 fn parse_stock(word: Str) -> Stock { parse_number(word, "units", 0, measures.max_stock) }
 fn parse_kg(word: Str) -> Kilograms { parse_number(word, "kilograms", 1, measures.max_kg) }
 fn parse_liters(word: Str) -> Liters { parse_number(word, "liters", 1, measures.max_liters) }
+fn parse_days(word: Str) -> WorkDays { parse_number(word, "days", 1, measures.max_work_days) }
+
+fn parse_priority(word: Str) -> Priority {
+  parse_number(word, "a priority", 1, measures.max_priority)
+}
 
 fn parse_number(word: Str, what: Str, low: Int, high: Int) -> Int {
   claim if succeeds { low <= result <= high }

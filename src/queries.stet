@@ -6,7 +6,8 @@ import ./town { Town }
 
 pub fn run(town: Town, query: Query) -> Reply {
   match query {
-    :help => Reply { details: Verb.all.map(verb => "{verb.form().pad_end(44)} {verb.purpose}") }
+    :help => Reply { details: Verb.all.map(verb => "{verb.form().pad_end(46)} {verb.purpose}") }
     :materials => reports.materials(town)
+    :show(project) => reports.project(town.project(project))
   }
 }

@@ -1,6 +1,6 @@
 // Why a command was refused. The client gets "error", the case's name and the explanation.
 
-pub type Kind = material
+pub type Kind = material | project | stage
 
 pub type Refusal =
   | unknown

@@ -1,4 +1,5 @@
 // Puts the town into words.
+import ./projects { Project }
 import ./reply { Reply }
 import ./town { Town }
 
@@ -12,4 +13,15 @@ pub fn materials(town: Town) -> Reply {
   }
 
   Reply { details, summary: town.packings.size.with_noun("material", "materials") }
+}
+
+pub fn project(project: Project) -> Reply {
+  var details = List<Text>()
+  for at, stage in project.stages {
+    closes = if at + 1 == project.stages_to_close_in() { ", weathertight" } else { "" }
+    needs = stage.needs.map((material, units) => " {material}={units}").join("")
+    details.push("{stage.name} ({stage.days.with_noun("day", "days")}{closes}){needs}")
+  }
+
+  Reply { details, summary: "priority {project.priority}" }
 }

@@ -1,16 +1,20 @@
 // Everything that the coordinator has told the server, and the ways in which it can change. A
 // method that fails may leave a town half changed, so callers work on a draft.
 import server/store
-import ./measures { Name, Packing, Stock }
+import ./measures { Name, Packing, Priority, Stock }
+import ./projects { Project, Stage }
 import ./refusal { Refusal }
 import ./supplies { Supplies }
 
 // The town is saved whole, and these quotas keep that quick.
 const max_materials = 300
+const max_projects = 100
+const max_needs = 25
 
 pub type Town {
   pub readonly packings: Map<Name, Packing> = Map(),  // By material.
   pub readonly supplies: Supplies = Supplies(),
+  pub readonly projects: Map<Name, Project> = Map(),
 }
 
 pub Town is store.Row
@@ -34,4 +38,42 @@ pub fn Town.set_packing(edit self, material: Name, packing: Packing) {
 pub fn Town.count_stock(edit self, material: Name, units: Stock) {
   _ = @packing(material)
   @supplies.recount(material, :town, units)
+}
+
+// ## Projects
+
+pub fn Town.project(self, name: Name) -> read Project {
+  @projects.get(name) else fail Refusal.missing(:project, name)
+}
+
+fn Town.project_to_edit(edit self, name: Name) -> edit Project fails Refusal {
+  edit project = @projects.get(name) else fail Refusal.missing(:project, name)
+  project
+}
+
+pub fn Town.set_project(edit self, name: Name, priority: Priority) {
+  if not @projects.has(name) and @projects.size >= max_projects {
+    fail Refusal.full("projects", max_projects)
+  }
+
+  @projects.get_or_insert(name, Project(name, priority)).priority = priority
+}
+
+pub fn Town.set_stage(edit self, project: Name, stage: Stage) {
+  if stage.needs.size > max_needs { fail Refusal.full("materials in a stage", max_needs) }
+  for material, _ in stage.needs { _ = @packing(material) }
+  @project_to_edit(project).set_stage(stage)
+}
+
+pub fn Town.set_closing(edit self, project: Name, stage: Name) {
+  @project_to_edit(project).set_closing(stage)
+}
+
+pub fn Town.drop_stage(edit self, project: Name, stage: Name) {
+  @project_to_edit(project).drop_stage(stage)
+}
+
+pub fn Town.drop_project(edit self, project: Name) {
+  _ = @project(project)
+  @projects.retain((name, _) => name != project)
 }
