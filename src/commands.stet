@@ -12,6 +12,9 @@ pub fn run(edit town: Town, command: Command) -> Reply {
     :weathertight(project, stage) => town.set_closing(project, stage)
     :drop_stage(project, stage) => town.drop_stage(project, stage)
     :drop_project(project) => town.drop_project(project)
+    :assign(project, material, units) => town.assign_stock(project, material, units)
+    :release(project) => town.release(project)
+    :protect(project, is_protected) => town.set_protection(project, is_protected)
   }
 
   Reply {}

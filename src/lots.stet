@@ -1,13 +1,46 @@
-// A lot is all of one material that comes from one place.
-
+// A lot is all of one material that comes from one place. Parts of it are assigned to projects, and
+// the rest is spare.
 import server/store
+import ./measures { Name }
 
 pub type Source = town
 
-pub type Lot { pub source: Source, pub readonly units: Size = 0 }
+pub type Lot {
+  pub source: Source,
+  pub readonly units: Size = 0,
+  pub readonly shares: Map<Name, Size> = Map(),  // By project.
+}
+  // No material is counted toward two projects.
+  claim @shares.values().sum() <= @units
 
 pub Lot is store.Row
 
 pub fn Lot.new(source: Source) -> Lot { Lot { source } }
 
-pub fn Lot.recount(edit self, units: Size) { @units = units }
+pub fn Lot.share(self, project: Name) -> Size { @shares.get(project) else 0 }
+
+pub fn Lot.spare(self) -> Size { @units - @shares.values().sum() }
+
+pub fn Lot.assign(edit self, project: Name, units: Size) {
+  require units <= @spare()
+
+  if units > 0 { @shares[project] = @share(project) + units }
+}
+
+pub fn Lot.release(edit self, project: Name, units: Size) {
+  require units <= @share(project)
+
+  kept = @share(project) - units
+  if kept > 0 { @shares[project] = kept } else { _ = @shares.swap_remove(project) }
+}
+
+// A loss comes out of what's spare, and then out of the projects, from the lowest rank up.
+pub fn Lot.recount(edit self, units: Size, rank: fn(Name) -> Int) {
+  while @shares.values().sum() > units {
+    projects = @shares.keys()
+    loser = projects.min_by(project => rank(project)) else panic("some project has a share")
+    @release(loser, min(@share(loser), @shares.values().sum() - units))
+  }
+
+  @units = units
+}

@@ -1,4 +1,5 @@
 // These tests run the real main on a simulated network, disk and clock.
+import tasks
 import server/scenarios { power_loss, start, write_bytes, write_bytes_until }
 
 with scenarios
@@ -49,6 +50,17 @@ test "confirmed changes survive a power failure" {
     power_loss()
     start([])
     expect send("after", "materials")
-      == "  tin: 20 to a crate of 300 kg and 400 L\n    7 in town\nok 1 material"
+      == "  tin: 20 to a crate of 300 kg and 400 L\n    in town: 7 spare\nok 1 material"
+  })
+}
+
+test "when two clients assign the same stock at once, only one gets it" {
+  with_server(() => {
+    for line in ["material tin 1 1 1", "stock tin 10", "project p0 1", "project p1 1"] {
+      expect send("setup", line) == "ok"
+    }
+
+    replies = simulate(only: [], () => tasks.map_index(2, i => send("c{i}", "assign p{i} tin 6")))
+    expect replies.sorted() == ["error short: only 4 tin are spare in town", "ok"]
   })
 }

@@ -11,6 +11,7 @@ pub data Stage { name: Name, days: WorkDays, needs: Map<Name, Units> }
 pub type Project {
   pub readonly name: Name,
   pub priority: Priority,
+  pub is_protected: Bool = false,
   pub readonly stages: List<Stage> = [],
   closing: Name? = none,  // The stage that makes it weathertight, if that isn't simply the last.
 }
@@ -18,6 +19,11 @@ pub type Project {
 pub Project is store.Row
 
 pub fn Project.new(name: Name, priority: Priority) -> Project { Project { name, priority } }
+
+// Projects give up material in order of rank, lowest first.
+pub fn Project.rank(self) -> Int {
+  if @is_protected { measures.max_priority + @priority } else { @priority }
+}
 
 // How many of its stages have to be finished for the building to be weathertight.
 pub fn Project.stages_to_close_in(self) -> Size {

@@ -15,6 +15,9 @@ pub type Command =
   | weathertight(project: Name, stage: Name)
   | drop_stage(project: Name, stage: Name)
   | drop_project(project: Name)
+  | assign(project: Name, material: Name, units: Units)
+  | release(project: Name)
+  | protect(project: Name, is_protected: Bool)
 
 pub table Verb | arguments: Str                            | purpose: Str {
   material     | "MATERIAL UNITS KG LITERS"                | "describe one crate of a material"
@@ -23,6 +26,10 @@ pub table Verb | arguments: Str                            | purpose: Str {
   stage        | "PROJECT STAGE DAYS [MATERIAL=UNITS ...]" | "add its next stage, or restate one"
   weathertight | "PROJECT STAGE"                           | "name the stage that closes it in"
   drop         | "PROJECT [STAGE]"                         | "remove a project, or one of its stages"
+  assign       | "PROJECT MATERIAL UNITS"                  | "give it spare stock by hand"
+  release      | "PROJECT"                                 | "make all its material spare"
+  protect      | "PROJECT"                                 | "never borrow from it"
+  unprotect    | "PROJECT"                                 | "let it lend again"
   show         | "PROJECT"                                 | "list its stages"
   materials    | ""                                        | "list the materials"
   help         | ""                                        | "list the commands"
@@ -61,6 +68,11 @@ pub fn parse(line: [u8]) -> Request? {
       :command(:weathertight(parse_name(project), parse_name(stage)))
     (:drop, [project, stage]) => :command(:drop_stage(parse_name(project), parse_name(stage)))
     (:drop, [project]) => :command(:drop_project(parse_name(project)))
+    (:assign, [project, material, units]) =>
+      :command(:assign(parse_name(project), parse_name(material), parse_units(units)))
+    (:release, [project]) => :command(:release(parse_name(project)))
+    (:protect, [project]) => :command(:protect(parse_name(project), true))
+    (:unprotect, [project]) => :command(:protect(parse_name(project), false))
     (:show, [project]) => :query(:show(parse_name(project)))
     (:materials, []) => :query(:materials)
     (:help, []) => :query(:help)

@@ -7,6 +7,8 @@ pub type Refusal =
   | usage(form: Text)
   | invalid(expected: Text)
   | missing(kind: Kind, name: Text)
+  | short(material: Text, spare: Int)
+  | protected(project: Text)
   | full(things: Text, limit: Int)
 
 pub fn Refusal.line(self) -> Text {
@@ -15,6 +17,8 @@ pub fn Refusal.line(self) -> Text {
     :usage(form) => "error usage: {form}"
     :invalid(expected) => "error invalid: expected {expected}"
     :missing(kind, name) => "error missing: there's no {kind.name} called {name}"
+    :short(material, spare) => "error short: only {spare} {material} are spare in town"
+    :protected(project) => "error protected: unprotect {project} first"
     :full(things, limit) => "error full: there's room for {limit} {things}"
   }
 }

@@ -1,4 +1,5 @@
 // Puts the town into words.
+import ./lots { Lot }
 import ./projects { Project }
 import ./reply { Reply }
 import ./town { Town }
@@ -8,11 +9,17 @@ pub fn materials(town: Town) -> Reply {
   for material, packing in town.packings {
     details.push("{material}: {packing.units} to a crate of {packing.kg} kg and {packing.liters} L")
     for lot in town.supplies.lots_of(material) {
-      if lot.units > 0 { details.push("  {lot.units} in town") }
+      if lot.units > 0 { details.push("  {describe_lot(lot)}") }
     }
   }
 
   Reply { details, summary: town.packings.size.with_noun("material", "materials") }
+}
+
+fn describe_lot(lot: Lot) -> Text {
+  var parts: List<Text> = lot.shares.map((project, units) => "{units} for {project}")
+  if lot.spare() > 0 { parts.push("{lot.spare()} spare") }
+  "in town: {parts.join(", ")}"
 }
 
 pub fn project(project: Project) -> Reply {

@@ -14,8 +14,28 @@ pub fn Supplies.lots_of(self, material: Name) -> [Lot] {
   if @lots.get(material) is some(found) { found } else { [] }
 }
 
-pub fn Supplies.recount(edit self, material: Name, source: Source, units: Size) {
-  @lot_to_edit(material, source).recount(units)
+pub fn Supplies.spare(self, material: Name, source: Source) -> Size {
+  @lots_of(material).first_where(lot => lot.source == source)?.spare() else 0
+}
+
+pub fn Supplies.assign(edit self, project: Name, material: Name, source: Source, units: Size) {
+  @lot_to_edit(material, source).assign(project, units)
+}
+
+pub fn Supplies.release_all(edit self, project: Name) {
+  for _, edit found in @lots {
+    for edit lot in found { lot.release(project, lot.share(project)) }
+  }
+}
+
+pub fn Supplies.recount(
+  edit self,
+  material: Name,
+  source: Source,
+  units: Size,
+  rank: fn(Name) -> Int,
+) {
+  @lot_to_edit(material, source).recount(units, rank)
 }
 
 // Adds an empty lot if there isn't one.

@@ -1,7 +1,7 @@
 // Everything that the coordinator has told the server, and the ways in which it can change. A
 // method that fails may leave a town half changed, so callers work on a draft.
 import server/store
-import ./measures { Name, Packing, Priority, Stock }
+import ./measures { Name, Packing, Priority, Stock, Units }
 import ./projects { Project, Stage }
 import ./refusal { Refusal }
 import ./supplies { Supplies }
@@ -37,7 +37,20 @@ pub fn Town.set_packing(edit self, material: Name, packing: Packing) {
 
 pub fn Town.count_stock(edit self, material: Name, units: Stock) {
   _ = @packing(material)
-  @supplies.recount(material, :town, units)
+  @supplies.recount(material, :town, units, project => @projects[project].rank())
+}
+
+pub fn Town.assign_stock(edit self, project: Name, material: Name, units: Units) {
+  _ = @project(project)
+  _ = @packing(material)
+  spare = @supplies.spare(material, :town)
+  if units > spare { fail Refusal.short(material, spare) }
+  @supplies.assign(project, material, :town, units)
+}
+
+pub fn Town.release(edit self, project: Name) {
+  if @project(project).is_protected { fail Refusal.protected(project) }
+  @supplies.release_all(project)
 }
 
 // ## Projects
@@ -59,6 +72,10 @@ pub fn Town.set_project(edit self, name: Name, priority: Priority) {
   @projects.get_or_insert(name, Project(name, priority)).priority = priority
 }
 
+pub fn Town.set_protection(edit self, project: Name, is_protected: Bool) {
+  @project_to_edit(project).is_protected = is_protected
+}
+
 pub fn Town.set_stage(edit self, project: Name, stage: Stage) {
   if stage.needs.size > max_needs { fail Refusal.full("materials in a stage", max_needs) }
   for material, _ in stage.needs { _ = @packing(material) }
@@ -74,6 +91,6 @@ pub fn Town.drop_stage(edit self, project: Name, stage: Name) {
 }
 
 pub fn Town.drop_project(edit self, project: Name) {
-  _ = @project(project)
+  @release(project)
   @projects.retain((name, _) => name != project)
 }
