@@ -1,10 +1,13 @@
 // The requests that change the town. Each edits a draft, which is discarded if it's refused.
+import ./measures { Season }
 import ./protocol { Command }
 import ./reply { Reply }
 import ./town { Town }
 
 pub fn run(edit town: Town, command: Command) -> Reply {
   match command {
+    :season(season) => town.set_season(season)
+    :today(today) => town.set_season(Season { ..town.season(), today })
     :material(material, packing) => town.set_packing(material, packing)
     :stock(material, units) => town.count_stock(material, units)
     :project(project, priority) => town.set_project(project, priority)

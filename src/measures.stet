@@ -1,5 +1,6 @@
 // Names and quantities. Each range is part of its type, so it's checked once, where the value is
 // read from a command or from the disk.
+import time
 
 pub const max_units = 1_000_000
 pub const max_stock = 1_000_000_000
@@ -16,6 +17,13 @@ pub type Kilograms = Int where 1 <= it <= max_kg
 pub type Liters = Int where 1 <= it <= max_liters
 pub type Priority = Int where 1 <= it <= max_priority  // What closing in a building is worth.
 pub type WorkDays = Int where 1 <= it <= max_work_days
+
+pub type Day = time.DayNumber
+
+// Work can start today, and has to be over when the day of freeze-up begins.
+pub data Season { today: Day, freeze_up: Day }
+
+pub fn date(day: Day) -> time.Date { time.Date.from_day_number(day) }
 
 // A material ships only in whole crates, each of which holds this many units.
 pub data Packing { units: Units, kg: Kilograms, liters: Liters }

@@ -1,13 +1,18 @@
 // Parses a line into a request.
-import ./measures { Kilograms, Liters, Name, Packing, Priority, Stock, Units, WorkDays }
+import time
+import ./measures {
+  Day, Season, Kilograms, Liters, Name, Packing, Priority, Stock, Units, WorkDays,
+}
 import ./projects { Stage }
 import ./refusal { Refusal }
 
 pub type Request = query(Query) | command(Command) | quit
 
-pub type Query = help | materials | show(project: Name)
+pub type Query = help | materials | status | show(project: Name)
 
 pub type Command =
+  | season(Season)
+  | today(Day)
   | material(material: Name, packing: Packing)
   | stock(material: Name, units: Stock)
   | project(project: Name, priority: Priority)
@@ -20,6 +25,8 @@ pub type Command =
   | protect(project: Name, is_protected: Bool)
 
 pub table Verb | arguments: Str                            | purpose: Str {
+  season       | "TODAY FREEZE-UP"                         | "set both dates, as in 2027-07-01"
+  today        | "DATE"                                    | "move the calendar"
   material     | "MATERIAL UNITS KG LITERS"                | "describe one crate of a material"
   stock        | "MATERIAL UNITS"                          | "say how much of it is in town"
   project      | "PROJECT PRIORITY"                        | "add a building, or change its priority"
@@ -30,6 +37,7 @@ pub table Verb | arguments: Str                            | purpose: Str {
   release      | "PROJECT"                                 | "make all its material spare"
   protect      | "PROJECT"                                 | "never borrow from it"
   unprotect    | "PROJECT"                                 | "let it lend again"
+  status       | ""                                        | "say which buildings can be closed in"
   show         | "PROJECT"                                 | "list its stages"
   materials    | ""                                        | "list the materials"
   help         | ""                                        | "list the commands"
@@ -44,6 +52,9 @@ pub fn parse(line: [u8]) -> Request? {
   words = text.words().list()
   verb = Verb.from_name(try words.first()) else fail Refusal.unknown
   match (verb, words[1..]) {
+    (:season, [today, freeze_up]) =>
+      :command(:season(Season { today: parse_date(today), freeze_up: parse_date(freeze_up) }))
+    (:today, [today]) => :command(:today(parse_date(today)))
     (:material, [material, units, kg, liters]) => {
       packing = Packing {
         units: parse_units(units),
@@ -73,6 +84,7 @@ pub fn parse(line: [u8]) -> Request? {
     (:release, [project]) => :command(:release(parse_name(project)))
     (:protect, [project]) => :command(:protect(parse_name(project), true))
     (:unprotect, [project]) => :command(:protect(parse_name(project), false))
+    (:status, []) => :query(:status)
     (:show, [project]) => :query(:show(parse_name(project)))
     (:materials, []) => :query(:materials)
     (:help, []) => :query(:help)
@@ -91,6 +103,11 @@ fn parse_needs(words: [Str]) -> Map<Name, Units> {
   }
 
   needs
+}
+
+fn parse_date(word: Str) -> Day {
+  date = time.Date.parse(word) else fail Refusal.invalid("a date such as 2027-07-01")
+  date.day_number()
 }
 
 fn parse_name(word: Str) -> Name {

@@ -8,6 +8,7 @@ pub fn run(town: Town, query: Query) -> Reply {
   match query {
     :help => Reply { details: Verb.all.map(verb => "{verb.form().pad_end(46)} {verb.purpose}") }
     :materials => reports.materials(town)
-    :show(project) => reports.project(town.project(project))
+    :status => reports.status(town)
+    :show(project) => reports.project(town, town.project(project))
   }
 }

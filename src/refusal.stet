@@ -7,6 +7,7 @@ pub type Refusal =
   | usage(form: Text)
   | invalid(expected: Text)
   | missing(kind: Kind, name: Text)
+  | no_season
   | short(material: Text, spare: Int)
   | protected(project: Text)
   | full(things: Text, limit: Int)
@@ -17,6 +18,7 @@ pub fn Refusal.line(self) -> Text {
     :usage(form) => "error usage: {form}"
     :invalid(expected) => "error invalid: expected {expected}"
     :missing(kind, name) => "error missing: there's no {kind.name} called {name}"
+    :no_season => "error no_season: begin with season TODAY FREEZE-UP"
     :short(material, spare) => "error short: only {spare} {material} are spare in town"
     :protected(project) => "error protected: unprotect {project} first"
     :full(things, limit) => "error full: there's room for {limit} {things}"

@@ -1,7 +1,10 @@
 // Puts the town into words.
 import ./lots { Lot }
+import ./measures { Day, Season, date }
 import ./projects { Project }
 import ./reply { Reply }
+import ./schedule
+import ./supplies { Supplies }
 import ./town { Town }
 
 pub fn materials(town: Town) -> Reply {
@@ -22,7 +25,34 @@ fn describe_lot(lot: Lot) -> Text {
   "in town: {parts.join(", ")}"
 }
 
-pub fn project(project: Project) -> Reply {
+pub fn status(town: Town) -> Reply {
+  season = town.season()
+  var details = List<Text>(), closed_in = 0
+  for name, project in town.projects {
+    day = schedule.closed_in_day(project, town.supplies, season)
+    if day is not none { closed_in += 1 }
+
+    starts = schedule.start_days(project, town.supplies, season)
+    var line = "{name}: {describe_closing(day)}, {starts.size} of {project.stages.size} stages"
+    if project.is_protected { line.add(", protected") }
+    if project.stages.get(starts.size) is some(stuck) {
+      line.add("; {stuck.name} {obstacle(project, starts, town.supplies, season)}")
+    }
+
+    details.push(line)
+  }
+
+  Reply {
+    details,
+    summary: "{closed_in} of {town.projects.size} closed in by {date(season.freeze_up)}",
+  }
+}
+
+fn describe_closing(day: Day?) -> Text {
+  if day is some(closed) { "closed in on {date(closed)}" } else { "stays open" }
+}
+
+pub fn project(town: Town, project: Project) -> Reply {
   var details = List<Text>()
   for at, stage in project.stages {
     closes = if at + 1 == project.stages_to_close_in() { ", weathertight" } else { "" }
@@ -30,5 +60,56 @@ pub fn project(project: Project) -> Reply {
     details.push("{stage.name} ({stage.days.with_noun("day", "days")}{closes}){needs}")
   }
 
+  if town.calendar is some(season) {
+    for at, outlook in stage_outlooks(project, town.supplies, season) {
+      details[at].add(": {outlook}")
+    }
+  }
+
   Reply { details, summary: "priority {project.priority}" }
+}
+
+fn stage_outlooks(project: Project, supplies: Supplies, season: Season) -> List<Text> {
+  starts = schedule.start_days(project, supplies, season)
+  var outlooks = List<Text>()
+  for at, stage in project.stages {
+    outlooks.push(
+      if starts.get(at) is some(start) {
+        "{date(start)} to {date(start + stage.days)}"
+      } else if at == starts.size {
+        obstacle(project, starts, supplies, season)
+      } else {
+        "waits for {project.stages[starts.size].name}"
+      }
+    )
+  }
+
+  outlooks
+}
+
+// Why the first stage that has no start day isn't possible.
+fn obstacle(project: Project, starts: [Day], supplies: Supplies, season: Season) -> Text {
+  at = starts.size
+  stage = project.stages[at]
+  crew_free = if starts.last() is some(start) {
+    start + project.stages[at - 1].days
+  } else {
+    season.today
+  }
+
+  last_start = season.freeze_up - stage.days
+  if crew_free > last_start { return "would end after freeze-up" }
+
+  var shortages = List<Text>()
+  for material, _ in stage.needs {
+    held = supplies.held(project.name, material, last_start)
+    short = schedule.needed(project.stages[..at + 1], material) - held
+    if short <= 0 { continue }
+    spare = supplies.spare(material, :town)
+    shortages.push(
+      if spare > 0 { "{short} {material} ({spare} spare)" } else { "{short} {material}" }
+    )
+  }
+
+  "lacks {shortages.join(", ")}"
 }

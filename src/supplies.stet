@@ -1,7 +1,7 @@
 // All the material that the town has or expects.
 import server/store
 import ./lots { Lot, Source }
-import ./measures { Name }
+import ./measures { Day, Name }
 
 // The keys are materials. Each has one lot for each source that brings it.
 pub type Supplies { pub readonly lots: Map<Name, List<Lot>> = Map() }
@@ -16,6 +16,21 @@ pub fn Supplies.lots_of(self, material: Name) -> [Lot] {
 
 pub fn Supplies.spare(self, material: Name, source: Source) -> Size {
   @lots_of(material).first_where(lot => lot.source == source)?.spare() else 0
+}
+
+// How much of a material the project has, without waiting past this day.
+pub fn Supplies.held(self, project: Name, material: Name, _day: Day) -> Int {
+  @lots_of(material).sum(lot => lot.share(project))
+}
+
+pub fn Supplies.first_day_holding(
+  self,
+  project: Name,
+  material: Name,
+  units: Int,
+  earliest: Day,
+) -> Day? {
+  if @held(project, material, earliest) >= units { earliest } else { none }
 }
 
 pub fn Supplies.assign(edit self, project: Name, material: Name, source: Source, units: Size) {

@@ -1,7 +1,7 @@
 // Everything that the coordinator has told the server, and the ways in which it can change. A
 // method that fails may leave a town half changed, so callers work on a draft.
 import server/store
-import ./measures { Name, Packing, Priority, Stock, Units }
+import ./measures { Name, Packing, Priority, Season, Stock, Units }
 import ./projects { Project, Stage }
 import ./refusal { Refusal }
 import ./supplies { Supplies }
@@ -12,6 +12,7 @@ const max_projects = 100
 const max_needs = 25
 
 pub type Town {
+  pub readonly calendar: Season? = none,
   pub readonly packings: Map<Name, Packing> = Map(),  // By material.
   pub readonly supplies: Supplies = Supplies(),
   pub readonly projects: Map<Name, Project> = Map(),
@@ -20,6 +21,12 @@ pub type Town {
 pub Town is store.Row
 
 pub fn Town.new() -> Town { Town {} }
+
+// ## The season
+
+pub fn Town.season(self) -> Season { @calendar else fail Refusal.no_season }
+
+pub fn Town.set_season(edit self, season: Season) { @calendar = season }
 
 // ## Materials
 
