@@ -43,6 +43,13 @@ pub fn Balance.fits(self) -> Bool {
   @late_pools == 0 and @kg <= (@ship?.kg else 0) and @liters <= (@ship?.liters else 0)
 }
 
+// Whether these demands could be met too, if the ship had no limits.
+pub fn Balance.has_time_for(self, draws: [Draw]) -> Bool {
+  var trial = copy self
+  trial.draw(draws)
+  trial.late_pools == 0
+}
+
 // The fewest crates that meet the demand on a pool.
 pub fn Balance.crates(self, pool: Size) -> Int { @gaps[pool].crates }
 

@@ -1,7 +1,9 @@
 // The requests that change the town. Each edits a draft, which is discarded if it's refused.
 import ./measures { Season }
+import ./planner
 import ./protocol { Command }
 import ./reply { Reply }
+import ./reports
 import ./town { Town }
 
 pub fn run(edit town: Town, command: Command) -> Reply {
@@ -16,6 +18,11 @@ pub fn run(edit town: Town, command: Command) -> Reply {
     :drop_stage(project, stage) => town.drop_stage(project, stage)
     :drop_project(project) => town.drop_project(project)
     :assign(project, material, units) => town.assign_stock(project, material, units)
+    :allot => {
+      before = copy town
+      plan = planner.allot(edit town)
+      return reports.plan(before, town, plan)
+    }
     :release(project) => town.release(project)
     :protect(project, is_protected) => town.set_protection(project, is_protected)
   }

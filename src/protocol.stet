@@ -21,6 +21,7 @@ pub type Command =
   | drop_stage(project: Name, stage: Name)
   | drop_project(project: Name)
   | assign(project: Name, material: Name, units: Units)
+  | allot
   | release(project: Name)
   | protect(project: Name, is_protected: Bool)
 
@@ -34,6 +35,7 @@ pub table Verb | arguments: Str                            | purpose: Str {
   weathertight | "PROJECT STAGE"                           | "name the stage that closes it in"
   drop         | "PROJECT [STAGE]"                         | "remove a project, or one of its stages"
   assign       | "PROJECT MATERIAL UNITS"                  | "give it spare stock by hand"
+  allot        | ""                                        | "give spare material to the stages that it completes"
   release      | "PROJECT"                                 | "make all its material spare"
   protect      | "PROJECT"                                 | "never borrow from it"
   unprotect    | "PROJECT"                                 | "let it lend again"
@@ -81,6 +83,7 @@ pub fn parse(line: [u8]) -> Request? {
     (:drop, [project]) => :command(:drop_project(parse_name(project)))
     (:assign, [project, material, units]) =>
       :command(:assign(parse_name(project), parse_name(material), parse_units(units)))
+    (:allot, []) => :command(:allot)
     (:release, [project]) => :command(:release(parse_name(project)))
     (:protect, [project]) => :command(:protect(parse_name(project), true))
     (:unprotect, [project]) => :command(:protect(parse_name(project), false))

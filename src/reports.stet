@@ -1,7 +1,8 @@
 // Puts the town into words.
 import ./lots { Lot }
 import ./measures { Day, Season, date }
-import ./projects { Project }
+import ./planner { Plan }
+import ./projects { Project, Stage }
 import ./reply { Reply }
 import ./schedule
 import ./supplies { Supplies }
@@ -27,11 +28,9 @@ fn describe_lot(lot: Lot) -> Text {
 
 pub fn status(town: Town) -> Reply {
   season = town.season()
-  var details = List<Text>(), closed_in = 0
+  var details = List<Text>()
   for name, project in town.projects {
     day = schedule.closed_in_day(project, town.supplies, season)
-    if day is not none { closed_in += 1 }
-
     starts = schedule.start_days(project, town.supplies, season)
     var line = "{name}: {describe_closing(day)}, {starts.size} of {project.stages.size} stages"
     if project.is_protected { line.add(", protected") }
@@ -42,10 +41,15 @@ pub fn status(town: Town) -> Reply {
     details.push(line)
   }
 
-  Reply {
-    details,
-    summary: "{closed_in} of {town.projects.size} closed in by {date(season.freeze_up)}",
-  }
+  Reply { details, summary: tally(town) }
+}
+
+fn tally(town: Town) -> Text {
+  season = town.season()
+  closed_in = town.projects.count(
+    (_, project) => schedule.closed_in_day(project, town.supplies, season) is not none
+  )
+  "{closed_in} of {town.projects.size} closed in by {date(season.freeze_up)}"
 }
 
 fn describe_closing(day: Day?) -> Text {
@@ -113,3 +117,38 @@ fn obstacle(project: Project, starts: [Day], supplies: Supplies, season: Season)
 
   "lacks {shortages.join(", ")}"
 }
+
+// ## Changes
+
+pub fn plan(before: Town, after: Town, plan: Plan) -> Reply {
+  var details = effects(before, after)
+  match plan.certainty {
+    :best => {}
+    :most_closed_in => details.push("(no plan closes in more, but one might finish more stages)")
+    :unsure => details.push("(there were too many plans to try, so a better one may exist)")
+  }
+
+  Reply { details, summary: tally(after) }
+}
+
+// A line for each project that gains or loses a stage, or is closed in on another day.
+fn effects(before: Town, after: Town) -> List<Text> {
+  season = after.season()
+  var lines = List<Text>()
+  for name, project in after.projects {
+    had = schedule.start_days(project, before.supplies, season).size
+    has = schedule.start_days(project, after.supplies, season).size
+    day = schedule.closed_in_day(project, after.supplies, season)
+    if has > had {
+      lines.push("{name}: gains {names(project.stages[had..has])}; {describe_closing(day)}")
+    } else if has < had {
+      lines.push("{name}: loses {names(project.stages[has..had])}; {describe_closing(day)}")
+    } else if day != schedule.closed_in_day(project, before.supplies, season) {
+      lines.push("{name}: now {describe_closing(day)}")
+    }
+  }
+
+  lines
+}
+
+fn names(stages: [Stage]) -> Text { stages.map(stage => "{stage.name}").join(", ") }

@@ -3,6 +3,9 @@ import server/store
 import ./lots { Lot, Source }
 import ./measures { Day, Name }
 
+// Gives spare units of one lot to a project.
+pub data Transfer { material: Name, source: Source, to: Name, units: Size }
+
 // The keys are materials. Each has one lot for each source that brings it.
 pub type Supplies { pub readonly lots: Map<Name, List<Lot>> = Map() }
 
@@ -33,13 +36,19 @@ pub fn Supplies.first_day_holding(
   if @held(project, material, earliest) >= units { earliest } else { none }
 }
 
-pub fn Supplies.assign(edit self, project: Name, material: Name, source: Source, units: Size) {
-  @lot_to_edit(material, source).assign(project, units)
+pub fn Supplies.transfer(edit self, transfer: Transfer) {
+  @lot_to_edit(transfer.material, transfer.source).assign(transfer.to, transfer.units)
 }
 
-pub fn Supplies.release_all(edit self, project: Name) {
-  for _, edit found in @lots {
-    for edit lot in found { lot.release(project, lot.share(project)) }
+// Makes all of a project's material spare, apart from as much of each as `keeps` says.
+pub fn Supplies.release(edit self, project: Name, keeps: fn(Name) -> Size) {
+  for material, edit found in @lots {
+    var to_keep = keeps(material)
+    for edit lot in found {
+      kept = min(to_keep, lot.share(project))
+      lot.release(project, lot.share(project) - kept)
+      to_keep -= kept
+    }
   }
 }
 

@@ -4,7 +4,8 @@ import server/store
 import ./measures { Name, Packing, Priority, Season, Stock, Units }
 import ./projects { Project, Stage }
 import ./refusal { Refusal }
-import ./supplies { Supplies }
+import ./schedule
+import ./supplies { Supplies, Transfer }
 
 // The town is saved whole, and these quotas keep that quick.
 const max_materials = 300
@@ -52,12 +53,22 @@ pub fn Town.assign_stock(edit self, project: Name, material: Name, units: Units)
   _ = @packing(material)
   spare = @supplies.spare(material, :town)
   if units > spare { fail Refusal.short(material, spare) }
-  @supplies.assign(project, material, :town, units)
+  @transfer(Transfer { material, source: :town, to: project, units })
 }
+
+pub fn Town.transfer(edit self, transfer: Transfer) { @supplies.transfer(transfer) }
 
 pub fn Town.release(edit self, project: Name) {
   if @project(project).is_protected { fail Refusal.protected(project) }
-  @supplies.release_all(project)
+  @supplies.release(project, _ => 0)
+}
+
+// Takes back whatever an unprotected project has beyond the needs of all its stages.
+pub fn Town.release_surplus(edit self) {
+  for name, project in @projects {
+    if project.is_protected { continue }
+    @supplies.release(name, material => schedule.needed(project.stages, material))
+  }
 }
 
 // ## Projects

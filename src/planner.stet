@@ -1,0 +1,103 @@
+// Turns the town into a problem for the search, and carries out the answer. To preview a plan, run
+// it on a copy of the town.
+import ./balance { Balance, Draw, Pool }
+import ./deadlines { Deadline }
+import ./handout
+import ./measures { Day, Name, Season }
+import ./projects { Project }
+import ./schedule
+import ./search { Candidate, Certainty, Choice, Score }
+import ./supplies { Transfer }
+import ./town { Town }
+
+pub data Plan { transfers: List<Transfer>, certainty: Certainty }
+
+// Gives spare material to the stages that it completes.
+pub fn allot(edit town: Town) -> Plan {
+  town.release_surplus()
+  decision = Survey(town).decide()
+  carry_out(edit town, decision)
+}
+
+// `counts` has the number of stages to make possible, for each project in order.
+data Decision { counts: List<Size>, certainty: Certainty }
+
+fn carry_out(edit town: Town, decision: Decision) -> Plan {
+  season = town.season()
+  var due = List<Deadline>()
+  for at, count in decision.counts {
+    due += deadlines.for_stages(town.projects.value_at(at), count, season)
+      else panic("the search only picks stages for which there's time")
+  }
+
+  transfers = handout.meet(edit town, due)
+  Plan { transfers, certainty: decision.certainty }
+}
+
+// The town as the search sees it. Pools are in the order of the town's materials.
+type Survey { town: read Town, season: Season, waves: List<Day> }
+
+fn Survey.new(town: Town) -> Survey {
+  season = town.season()
+  Survey { town, season, waves: [season.today] }
+}
+
+fn Survey.decide(self) -> Decision {
+  pools = @town.packings.map((material, packing) => Pool {
+    packing,
+    by_wave: @waves.map(day => @available(material, day)),
+  })
+
+  balance = Balance(pools, none)
+  candidates = @town.projects.map((_, project) => @candidate(project, balance))
+  outcome = search.choose(candidates, balance)
+  Decision { counts: outcome.picks, certainty: outcome.certainty }
+}
+
+fn Survey.wave_of(self, day: Day) -> Size {
+  @waves.find_last_where(start => start <= day) else panic("nothing is due before today")
+}
+
+// How much of a material the search may hand out by this day.
+fn Survey.available(self, material: Name, _day: Day) -> Int {
+  @town.supplies.lots_of(material).sum(lot => lot.spare())
+}
+
+fn Survey.candidate(self, project: Project, balance: Balance) -> Candidate {
+  var draws = List<List<Draw>>()
+  for count in 0..=project.stages.size {
+    draws.push(@draws_for(deadlines.for_stages(project, count, @season) else break))
+  }
+
+  current = schedule.start_days(project, @town.supplies, @season).size
+  closing = project.stages_to_close_in()
+  can_close = closing > 0 and draws.get(closing) is some(needed) and balance.has_time_for(needed)
+  choices = List.filled_by(draws.size, count => {
+    score = Score {
+      closed_in: if can_close and count >= closing { project.priority } else { 0 },
+      kept: min(count, current) * project.priority,
+      toward_closing: if can_close { min(count, closing) * project.priority } else { 0 },
+      stages: count * project.priority,
+    }
+
+    Choice { score, draws: draws[count] }
+  })
+
+  Candidate { choices, least: current, current }
+}
+
+// What one project needs from the pools, beyond what it has.
+fn Survey.draws_for(self, due: [Deadline]) -> List<Draw> {
+  var draws = List<Draw>(), drawn = Map<Name, Int>()
+  for deadline in due {
+    held = @town.supplies.held(deadline.project, deadline.material, deadline.day)
+    edit earlier = drawn.get_or_insert(deadline.material, 0)
+    units = deadline.units - held - earlier
+    if units <= 0 { continue }
+    earlier += units
+    pool = @town.packings.position(deadline.material) else panic("a stage's materials are known")
+    draws.push(Draw { pool, wave: @wave_of(deadline.day), units })
+  }
+
+  draws
+}
