@@ -25,6 +25,12 @@ pub fn run(edit town: Town, command: Command) -> Reply {
     }
     :release(project) => town.release(project)
     :protect(project, is_protected) => town.set_protection(project, is_protected)
+    :sailing(sailing, arrives, kg, liters) => town.open_sailing(sailing, arrives, kg, liters)
+    :load(sailing) => {
+      before = copy town
+      plan = planner.load(edit town, sailing)
+      return reports.load(before, town, sailing, plan)
+    }
   }
 
   Reply {}

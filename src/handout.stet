@@ -23,7 +23,8 @@ pub fn meet(edit town: Town, deadlines: [Deadline]) -> List<Transfer> {
 }
 
 fn from_spare(town: Town, deadline: Deadline, short: Size) -> Transfer? {
-  lot = try town.supplies.lots_of(deadline.material).first_where(lot => lot.spare() > 0)
+  lot = try town.supplies.lots_of(deadline.material)
+    .first_where(lot => lot.source.is_here_by(deadline.day) and lot.spare() > 0)
   Transfer {
     material: deadline.material,
     source: lot.source,

@@ -1,9 +1,22 @@
 // A lot is all of one material that comes from one place. Parts of it are assigned to projects, and
 // the rest is spare.
 import server/store
-import ./measures { Name }
+import ./measures { Day, Name }
 
-pub type Source = town
+pub type Source = town | ship(sailing: Name, arrives: Day)
+
+// Cargo can be used on the day that it arrives.
+pub fn Source.is_here_by(self, day: Int) -> Bool {
+  match self {
+    :town => true
+    :ship(_, arrives) => arrives <= day
+  }
+}
+
+// Returns none for what's in town already.
+pub fn Source.arrival(self) -> Day? {
+  if self is :ship(_, arrives) { arrives } else { none }
+}
 
 pub type Lot {
   pub source: Source,

@@ -1,10 +1,11 @@
 // Turns the town into a problem for the search, and carries out the answer. To preview a plan, run
 // it on a copy of the town.
-import ./balance { Balance, Draw, Pool }
+import ./balance { Balance, Draw, Pool, Ship }
 import ./deadlines { Deadline }
 import ./handout
 import ./measures { Day, Name, Season }
 import ./projects { Project }
+import ./sailings { Batch, Sailing }
 import ./schedule
 import ./search { Candidate, Certainty, Choice, Score }
 import ./supplies { Transfer }
@@ -15,12 +16,20 @@ pub data Plan { transfers: List<Transfer>, certainty: Certainty }
 // Gives spare material to the stages that it completes.
 pub fn allot(edit town: Town) -> Plan {
   town.release_surplus()
-  decision = Survey(town).decide()
+  decision = Survey(town).decide(none)
+  carry_out(edit town, decision)
+}
+
+// Books the crates that, along with what's spare, complete the most useful stages.
+pub fn load(edit town: Town, sailing: Name) -> Plan {
+  town.release_surplus()
+  decision = Survey(town).decide(town.sailing(sailing))
+  town.book(sailing, decision.manifest)
   carry_out(edit town, decision)
 }
 
 // `counts` has the number of stages to make possible, for each project in order.
-data Decision { counts: List<Size>, certainty: Certainty }
+data Decision { counts: List<Size>, manifest: List<Batch>, certainty: Certainty }
 
 fn carry_out(edit town: Town, decision: Decision) -> Plan {
   season = town.season()
@@ -39,28 +48,43 @@ type Survey { town: read Town, season: Season, waves: List<Day> }
 
 fn Survey.new(town: Town) -> Survey {
   season = town.season()
-  Survey { town, season, waves: [season.today] }
+  var waves: List<Day> = town.sailings.map((_, sailing) => sailing.arrives)
+  waves.push(season.today)
+  waves.sort()
+  waves.dedup()
+  Survey { town, season, waves }
 }
 
-fn Survey.decide(self) -> Decision {
+fn Survey.decide(self, sailing: Sailing?) -> Decision {
   pools = @town.packings.map((material, packing) => Pool {
     packing,
-    by_wave: @waves.map(day => @available(material, day)),
+    by_wave: @waves.map(day => @town.supplies.spare(material, day)),
   })
 
-  balance = Balance(pools, none)
+  ship =
+    sailing.map(it => Ship { wave: @wave_of(it.arrives), kg: it.max_kg, liters: it.max_liters })
+  var balance = Balance(pools, ship)
   candidates = @town.projects.map((_, project) => @candidate(project, balance))
   outcome = search.choose(candidates, balance)
-  Decision { counts: outcome.picks, certainty: outcome.certainty }
+
+  for at, pick in outcome.picks { balance.draw(candidates[at].choices[pick].draws) }
+  Decision { counts: outcome.picks, manifest: @manifest(balance), certainty: outcome.certainty }
+}
+
+fn Survey.manifest(self, balance: Balance) -> List<Batch> {
+  var batches = List<Batch>()
+  for pool, entry in @town.packings.entry_list() {
+    crates = balance.crates(pool)
+    if crates > 0 {
+      batches.push(Batch { material: entry.key, packing: entry.value, crates })
+    }
+  }
+
+  batches
 }
 
 fn Survey.wave_of(self, day: Day) -> Size {
   @waves.find_last_where(start => start <= day) else panic("nothing is due before today")
-}
-
-// How much of a material the search may hand out by this day.
-fn Survey.available(self, material: Name, _day: Day) -> Int {
-  @town.supplies.lots_of(material).sum(lot => lot.spare())
 }
 
 fn Survey.candidate(self, project: Project, balance: Balance) -> Candidate {

@@ -8,7 +8,7 @@ import ./refusal { Refusal }
 
 pub type Request = query(Query) | command(Command) | quit
 
-pub type Query = help | materials | status | show(project: Name)
+pub type Query = help | materials | status | show(project: Name) | sailings | plan(sailing: Name)
 
 pub type Command =
   | season(Season)
@@ -24,6 +24,8 @@ pub type Command =
   | allot
   | release(project: Name)
   | protect(project: Name, is_protected: Bool)
+  | sailing(sailing: Name, arrives: Day, kg: Kilograms, liters: Liters)
+  | load(sailing: Name)
 
 pub table Verb | arguments: Str                            | purpose: Str {
   season       | "TODAY FREEZE-UP"                         | "set both dates, as in 2027-07-01"
@@ -39,9 +41,13 @@ pub table Verb | arguments: Str                            | purpose: Str {
   release      | "PROJECT"                                 | "make all its material spare"
   protect      | "PROJECT"                                 | "never borrow from it"
   unprotect    | "PROJECT"                                 | "let it lend again"
+  sailing      | "SAILING ARRIVES KG LITERS"               | "open a sailing"
+  plan         | "SAILING"                                 | "preview its load"
+  load         | "SAILING"                                 | "choose its crates, and book them"
   status       | ""                                        | "say which buildings can be closed in"
   show         | "PROJECT"                                 | "list its stages"
   materials    | ""                                        | "list the materials"
+  sailings     | ""                                        | "list the sailings and their crates"
   help         | ""                                        | "list the commands"
   quit         | ""                                        | "hang up"
 }
@@ -87,6 +93,11 @@ pub fn parse(line: [u8]) -> Request? {
     (:release, [project]) => :command(:release(parse_name(project)))
     (:protect, [project]) => :command(:protect(parse_name(project), true))
     (:unprotect, [project]) => :command(:protect(parse_name(project), false))
+    (:sailing, [name, arrives, kg, liters]) =>
+      :command(:sailing(parse_name(name), parse_date(arrives), parse_kg(kg), parse_liters(liters)))
+    (:plan, [sailing]) => :query(:plan(parse_name(sailing)))
+    (:load, [sailing]) => :command(:load(parse_name(sailing)))
+    (:sailings, []) => :query(:sailings)
     (:status, []) => :query(:status)
     (:show, [project]) => :query(:show(parse_name(project)))
     (:materials, []) => :query(:materials)

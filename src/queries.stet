@@ -1,4 +1,5 @@
 // The requests that only read.
+import ./planner
 import ./protocol { Query, Verb }
 import ./reply { Reply }
 import ./reports
@@ -10,5 +11,12 @@ pub fn run(town: Town, query: Query) -> Reply {
     :materials => reports.materials(town)
     :status => reports.status(town)
     :show(project) => reports.project(town, town.project(project))
+    :sailings => reports.sailings(town)
+    :plan(sailing) => {
+      var draft = copy town
+      plan = planner.load(edit draft, sailing)
+      reply = reports.load(town, draft, sailing, plan)
+      Reply { ..reply, summary: "{reply.summary}, if you type: load {sailing}" }
+    }
   }
 }

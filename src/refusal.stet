@@ -1,6 +1,7 @@
 // Why a command was refused. The client gets "error", the case's name and the explanation.
+import ./measures { Day, date }
 
-pub type Kind = material | project | stage
+pub type Kind = material | project | stage | sailing
 
 pub type Refusal =
   | unknown
@@ -8,6 +9,10 @@ pub type Refusal =
   | invalid(expected: Text)
   | missing(kind: Kind, name: Text)
   | no_season
+  | exists(sailing: Text)
+  | loaded(sailing: Text)
+  | past(today: Day)
+  | overdue(sailing: Text)
   | short(material: Text, spare: Int)
   | protected(project: Text)
   | full(things: Text, limit: Int)
@@ -19,6 +24,10 @@ pub fn Refusal.line(self) -> Text {
     :invalid(expected) => "error invalid: expected {expected}"
     :missing(kind, name) => "error missing: there's no {kind.name} called {name}"
     :no_season => "error no_season: begin with season TODAY FREEZE-UP"
+    :exists(sailing) => "error exists: {sailing} is already open"
+    :loaded(sailing) => "error loaded: {sailing} is already loaded"
+    :past(today) => "error past: today is {date(today)}"
+    :overdue(sailing) => "error overdue: {sailing} is due before then"
     :short(material, spare) => "error short: only {spare} {material} are spare in town"
     :protected(project) => "error protected: unprotect {project} first"
     :full(things, limit) => "error full: there's room for {limit} {things}"

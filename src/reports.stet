@@ -1,9 +1,10 @@
 // Puts the town into words.
-import ./lots { Lot }
-import ./measures { Day, Season, date }
+import ./lots { Lot, Source }
+import ./measures { Day, Name, Season, date }
 import ./planner { Plan }
 import ./projects { Project, Stage }
 import ./reply { Reply }
+import ./sailings { Sailing }
 import ./schedule
 import ./supplies { Supplies }
 import ./town { Town }
@@ -13,17 +14,50 @@ pub fn materials(town: Town) -> Reply {
   for material, packing in town.packings {
     details.push("{material}: {packing.units} to a crate of {packing.kg} kg and {packing.liters} L")
     for lot in town.supplies.lots_of(material) {
-      if lot.units > 0 { details.push("  {describe_lot(lot)}") }
+      if lot.units > 0 {
+        details.push("  {describe_source(lot.source)}: {describe_shares(lot)}")
+      }
     }
   }
 
   Reply { details, summary: town.packings.size.with_noun("material", "materials") }
 }
 
-fn describe_lot(lot: Lot) -> Text {
+fn describe_source(source: Source) -> Text {
+  match source {
+    :town => "in town"
+    :ship(sailing, _) => "on {sailing}"
+  }
+}
+
+fn describe_shares(lot: Lot) -> Text {
   var parts: List<Text> = lot.shares.map((project, units) => "{units} for {project}")
   if lot.spare() > 0 { parts.push("{lot.spare()} spare") }
-  "in town: {parts.join(", ")}"
+  parts.join(", ")
+}
+
+pub fn sailings(town: Town) -> Reply {
+  details = town.sailings.values().flat_map(sailing => describe_sailing(sailing, town.supplies))
+  Reply { details, summary: town.sailings.size.with_noun("sailing", "sailings") }
+}
+
+fn describe_sailing(sailing: Sailing, supplies: Supplies) -> List<Text> {
+  kg = "{sailing.manifest.sum(batch => batch.kg())} of {sailing.max_kg} kg"
+  liters = "{sailing.manifest.sum(batch => batch.liters())} of {sailing.max_liters} L"
+  var lines: List<Text> = ["{sailing.name} arrives {date(sailing.arrives)} with {kg} and {liters}"]
+  for at, batch in sailing.manifest {
+    first = sailing.first_crate(at)
+    numbers = if batch.crates == 1 {
+      "crate {first}"
+    } else {
+      "crates {first}-{first + batch.crates - 1}"
+    }
+
+    lot = supplies.lot(batch.material, sailing.source()) else panic("each batch has a lot")
+    lines.push("  {numbers}: {lot.units} {batch.material} ({describe_shares(lot)})")
+  }
+
+  lines
 }
 
 pub fn status(town: Town) -> Reply {
@@ -109,7 +143,7 @@ fn obstacle(project: Project, starts: [Day], supplies: Supplies, season: Season)
     held = supplies.held(project.name, material, last_start)
     short = schedule.needed(project.stages[..at + 1], material) - held
     if short <= 0 { continue }
-    spare = supplies.spare(material, :town)
+    spare = supplies.spare(material, last_start)
     shortages.push(
       if spare > 0 { "{short} {material} ({spare} spare)" } else { "{short} {material}" }
     )
@@ -129,6 +163,14 @@ pub fn plan(before: Town, after: Town, plan: Plan) -> Reply {
   }
 
   Reply { details, summary: tally(after) }
+}
+
+pub fn load(before: Town, after: Town, sailing: Name, chosen: Plan) -> Reply {
+  reply = plan(before, after, chosen)
+  Reply {
+    ..reply,
+    details: describe_sailing(after.sailing(sailing), after.supplies) + reply.details,
+  }
 }
 
 // A line for each project that gains or loses a stage, or is closed in on another day.

@@ -6,7 +6,7 @@ import ./measures { Day, Name }
 // Gives spare units of one lot to a project.
 pub data Transfer { material: Name, source: Source, to: Name, units: Size }
 
-// The keys are materials. Each has one lot for each source that brings it.
+// The keys are materials. Each has one lot for each source that brings it, earliest first.
 pub type Supplies { pub readonly lots: Map<Name, List<Lot>> = Map() }
 
 pub Supplies is store.Row
@@ -17,15 +17,20 @@ pub fn Supplies.lots_of(self, material: Name) -> [Lot] {
   if @lots.get(material) is some(found) { found } else { [] }
 }
 
-pub fn Supplies.spare(self, material: Name, source: Source) -> Size {
-  @lots_of(material).first_where(lot => lot.source == source)?.spare() else 0
+pub fn Supplies.lot(self, material: Name, source: Source) -> read Lot? {
+  @lots_of(material).first_where(lot => lot.source == source)
 }
 
 // How much of a material the project has, without waiting past this day.
-pub fn Supplies.held(self, project: Name, material: Name, _day: Day) -> Int {
-  @lots_of(material).sum(lot => lot.share(project))
+pub fn Supplies.held(self, project: Name, material: Name, day: Int) -> Int {
+  @lots_of(material).sum(lot => if lot.source.is_here_by(day) { lot.share(project) } else { 0 })
 }
 
+pub fn Supplies.spare(self, material: Name, day: Int) -> Int {
+  @lots_of(material).sum(lot => if lot.source.is_here_by(day) { lot.spare() } else { 0 })
+}
+
+// The first day, from `earliest` on, when the project has this much of a material.
 pub fn Supplies.first_day_holding(
   self,
   project: Name,
@@ -33,7 +38,20 @@ pub fn Supplies.first_day_holding(
   units: Int,
   earliest: Day,
 ) -> Day? {
-  if @held(project, material, earliest) >= units { earliest } else { none }
+  var day = earliest
+  while @held(project, material, day) < units { day = try @next_arrival(material, day) }
+  day
+}
+
+fn Supplies.next_arrival(self, material: Name, after: Day) -> Day? {
+  var next: Day? = none
+  for lot in @lots_of(material) {
+    if lot.source is :ship(_, arrives) and arrives > after {
+      next = min(arrives, next else arrives)
+    }
+  }
+
+  next
 }
 
 pub fn Supplies.transfer(edit self, transfer: Transfer) {
@@ -65,7 +83,14 @@ pub fn Supplies.recount(
 // Adds an empty lot if there isn't one.
 fn Supplies.lot_to_edit(edit self, material: Name, source: Source) -> edit Lot {
   edit found = @lots.get_or_insert(material, [])
-  at = found.find_where(lot => lot.source == source) else found.size
-  if at == found.size { found.push(Lot(source)) }
-  found[at]
+  if not found.any(lot => lot.source == source) {
+    found.push(Lot(source))
+    sort_by_arrival(edit found)
+  }
+
+  found[found.find_where(lot => lot.source == source) else panic("it was just added")]
+}
+
+fn sort_by_arrival(edit found: List<Lot>) {
+  found.sort_by(lot => lot.source.arrival() else Int.min_value())
 }

@@ -1,9 +1,11 @@
 // Everything that the coordinator has told the server, and the ways in which it can change. A
 // method that fails may leave a town half changed, so callers work on a draft.
 import server/store
-import ./measures { Name, Packing, Priority, Season, Stock, Units }
+import ./lots { Source }
+import ./measures { Day, Kilograms, Liters, Name, Packing, Priority, Season, Stock, Units }
 import ./projects { Project, Stage }
 import ./refusal { Refusal }
+import ./sailings { Batch, Sailing }
 import ./schedule
 import ./supplies { Supplies, Transfer }
 
@@ -11,12 +13,14 @@ import ./supplies { Supplies, Transfer }
 const max_materials = 300
 const max_projects = 100
 const max_needs = 25
+const max_sailings = 8
 
 pub type Town {
   pub readonly calendar: Season? = none,
   pub readonly packings: Map<Name, Packing> = Map(),  // By material.
   pub readonly supplies: Supplies = Supplies(),
   pub readonly projects: Map<Name, Project> = Map(),
+  pub readonly sailings: Map<Name, Sailing> = Map(),  // Those that have yet to land.
 }
 
 pub Town is store.Row
@@ -27,7 +31,14 @@ pub fn Town.new() -> Town { Town {} }
 
 pub fn Town.season(self) -> Season { @calendar else fail Refusal.no_season }
 
-pub fn Town.set_season(edit self, season: Season) { @calendar = season }
+pub fn Town.set_season(edit self, season: Season) {
+  // An overdue ship's cargo would count as being here.
+  for name, sailing in @sailings {
+    if sailing.arrives < season.today { fail Refusal.overdue(name) }
+  }
+
+  @calendar = season
+}
 
 // ## Materials
 
@@ -45,13 +56,17 @@ pub fn Town.set_packing(edit self, material: Name, packing: Packing) {
 
 pub fn Town.count_stock(edit self, material: Name, units: Stock) {
   _ = @packing(material)
-  @supplies.recount(material, :town, units, project => @projects[project].rank())
+  @recount(material, :town, units)
+}
+
+fn Town.recount(edit self, material: Name, source: Source, units: Size) {
+  @supplies.recount(material, source, units, project => @projects[project].rank())
 }
 
 pub fn Town.assign_stock(edit self, project: Name, material: Name, units: Units) {
   _ = @project(project)
   _ = @packing(material)
-  spare = @supplies.spare(material, :town)
+  spare = @supplies.lot(material, :town)?.spare() else 0
   if units > spare { fail Refusal.short(material, spare) }
   @transfer(Transfer { material, source: :town, to: project, units })
 }
@@ -111,4 +126,32 @@ pub fn Town.drop_stage(edit self, project: Name, stage: Name) {
 pub fn Town.drop_project(edit self, project: Name) {
   @release(project)
   @projects.retain((name, _) => name != project)
+}
+
+// ## Sailings
+
+pub fn Town.sailing(self, name: Name) -> read Sailing {
+  @sailings.get(name) else fail Refusal.missing(:sailing, name)
+}
+
+pub fn Town.open_sailing(edit self, name: Name, arrives: Day, kg: Kilograms, liters: Liters) {
+  if @sailings.has(name) { fail Refusal.exists(name) }
+  if @sailings.size >= max_sailings { fail Refusal.full("sailings", max_sailings) }
+  @check_not_past(arrives)
+  @sailings[name] = Sailing(name, arrives, kg, liters)
+}
+
+fn Town.check_not_past(self, day: Day) {
+  today = @season().today
+  if day < today { fail Refusal.past(today) }
+}
+
+// Adds the cargo to the supplies, as spare material.
+pub fn Town.book(edit self, name: Name, manifest: List<Batch>) {
+  if @sailing(name).is_loaded() { fail Refusal.loaded(name) }
+  @sailings[name].load(manifest)
+  source = @sailings[name].source()
+  for batch in manifest {
+    @recount(batch.material, source, batch.crates * batch.packing.units)
+  }
 }

@@ -1,0 +1,89 @@
+import ./console { play, send, town_after }
+
+const village = """
+  season 2027-07-01 2027-10-01
+  material lumber 50 1000 2000
+  material tin 20 300 400
+  material screws 1000 10 10
+  material drywall 30 800 500
+  project house 1
+  stage house frame 30 lumber=100
+  stage house roof 10 tin=40 screws=500
+  stage house lining 10 drywall=30
+  weathertight house roof
+  project shed 1
+  stage shed frame 5 lumber=50
+  stage shed roof 2 tin=20 screws=200
+  """
+
+test "a ship takes what closes buildings in before what lines them, and shares a crate of screws" {
+  var town = town_after("{village}\nsailing aivik 2027-07-20 4500 9000")
+  expect send(edit town, "load aivik") == """
+      aivik arrives 2027-07-20 with 3910 of 4500 kg and 7210 of 9000 L
+        crates 1-3: 150 lumber (100 for house, 50 for shed)
+        crates 4-6: 60 tin (40 for house, 20 for shed)
+        crate 7: 1000 screws (500 for house, 200 for shed, 300 spare)
+      house: gains frame, roof; closed in on 2027-08-29
+      shed: gains frame, roof; closed in on 2027-07-27
+    ok 2 of 2 closed in by 2027-10-01
+    """
+  expect send(edit town, "load aivik") == "error loaded: aivik is already loaded"
+}
+
+test "a ship may be filled to the last kilogram and liter, and no further" {
+  for (kg, liters, closed_in) in [
+    (3910, 7210, 2),
+    (3909, 7210, 1),
+    (3910, 7209, 1),
+    (1309, 9000, 0),
+  ] {
+    var town = town_after("{village}\nsailing aivik 2027-07-20 {kg} {liters}")
+    expect send(edit town, "load aivik").ends_with("ok {closed_in} of 2 closed in by 2027-10-01")
+  }
+}
+
+test "a ship that's a day too late for the roof doesn't carry it" {
+  var town = town_after(
+    "{village}\ndrop shed\nsailing aivik 2027-08-22 9000 9000\nsailing nanuk 2027-08-23 9000 9000"
+  )
+  expect send(edit town, "plan aivik").contains("house: gains frame, roof; closed in on 2027-10-01")
+  expect send(edit town, "plan nanuk").contains("house: gains frame; stays open")
+  expect not send(edit town, "plan nanuk").contains("tin")
+}
+
+test "a second ship finishes what the first began, and stock in town isn't shipped again" {
+  var town = town_after("{village}\ndrop shed\nstock lumber 50\nstock screws 500")
+  play(edit town, "sailing aivik 2027-07-20 1000 9000\nsailing nanuk 2027-09-15 2000 9000")
+  expect send(edit town, "load aivik").contains("house: gains frame; stays open")
+  expect send(edit town, "load nanuk") == """
+      nanuk arrives 2027-09-15 with 600 of 2000 kg and 800 of 9000 L
+        crates 1-2: 40 tin (40 for house)
+      house: gains roof; closed in on 2027-09-25
+    ok 1 of 1 closed in by 2027-10-01
+    """
+}
+
+test "a frame that could still get its roof goes before one that couldn't, whatever the priority" {
+  var town = town_after("{village}\nproject house 9\nstage shed frame 5 lumber=100")
+  play(edit town, "sailing aivik 2027-08-25 2000 9000")
+  expect send(edit town, "load aivik").contains("shed: gains frame; stays open")
+}
+
+test "a plan changes nothing, and is what loading then does" {
+  var town = town_after("{village}\nsailing aivik 2027-07-20 3000 9000")
+  before = copy town
+  plan = send(edit town, "plan aivik")
+  expect town == before
+  expect plan.starts_with(send(edit town, "load aivik"))
+}
+
+test "a sailing has a name of its own, a date that's still to come, and a quota" {
+  var town = town_after("{village}\nsailing s0 2027-07-01 1 1")
+  expect send(edit town, "sailing s0 2027-07-20 1 1") == "error exists: s0 is already open"
+  expect send(edit town, "sailing s1 2027-06-30 1 1") == "error past: today is 2027-07-01"
+  expect send(edit town, "today 2027-07-02").starts_with("error overdue: s0 is due before then")
+  expect send(edit town, "load s1") == "error missing: there's no sailing called s1"
+
+  for number in 1..8 { play(edit town, "sailing s{number} 2027-07-20 1 1") }
+  expect send(edit town, "sailing s8 2027-07-20 1 1") == "error full: there's room for 8 sailings"
+}
