@@ -7,6 +7,7 @@ import ./reports
 import ./town { Town }
 
 pub fn run(edit town: Town, command: Command) -> Reply {
+  before = copy town
   match command {
     :season(season) => town.set_season(season)
     :today(today) => town.set_season(Season { ..town.season(), today })
@@ -18,20 +19,21 @@ pub fn run(edit town: Town, command: Command) -> Reply {
     :drop_stage(project, stage) => town.drop_stage(project, stage)
     :drop_project(project) => town.drop_project(project)
     :assign(project, material, units) => town.assign_stock(project, material, units)
-    :allot => {
-      before = copy town
-      plan = planner.allot(edit town)
-      return reports.plan(before, town, plan)
-    }
     :release(project) => town.release(project)
     :protect(project, is_protected) => town.set_protection(project, is_protected)
     :sailing(sailing, arrives, kg, liters) => town.open_sailing(sailing, arrives, kg, liters)
+    :eta(sailing, arrives) => town.reschedule(sailing, arrives)
+    :land(sailing) => town.land(sailing)
+    :cancel(sailing) => town.cancel(sailing)
+    :allot => {
+      plan = planner.allot(edit town)
+      return reports.plan(before, town, plan)
+    }
     :load(sailing) => {
-      before = copy town
       plan = planner.load(edit town, sailing)
       return reports.load(before, town, sailing, plan)
     }
   }
 
-  Reply {}
+  Reply { details: reports.setbacks(before, town) }
 }

@@ -19,7 +19,7 @@ pub fn Source.arrival(self) -> Day? {
 }
 
 pub type Lot {
-  pub source: Source,
+  pub readonly source: Source,
   pub readonly units: Size = 0,
   pub readonly shares: Map<Name, Size> = Map(),  // By project.
 }
@@ -45,6 +45,11 @@ pub fn Lot.release(edit self, project: Name, units: Size) {
 
   kept = @share(project) - units
   if kept > 0 { @shares[project] = kept } else { _ = @shares.swap_remove(project) }
+}
+
+pub fn Lot.absorb(edit self, other: Lot) {
+  @units += other.units
+  for project, units in other.shares { @assign(project, units) }
 }
 
 // A loss comes out of what's spare, and then out of the projects, from the lowest rank up.

@@ -26,6 +26,9 @@ pub type Command =
   | protect(project: Name, is_protected: Bool)
   | sailing(sailing: Name, arrives: Day, kg: Kilograms, liters: Liters)
   | load(sailing: Name)
+  | eta(sailing: Name, arrives: Day)
+  | land(sailing: Name)
+  | cancel(sailing: Name)
 
 pub table Verb | arguments: Str                            | purpose: Str {
   season       | "TODAY FREEZE-UP"                         | "set both dates, as in 2027-07-01"
@@ -44,6 +47,9 @@ pub table Verb | arguments: Str                            | purpose: Str {
   sailing      | "SAILING ARRIVES KG LITERS"               | "open a sailing"
   plan         | "SAILING"                                 | "preview its load"
   load         | "SAILING"                                 | "choose its crates, and book them"
+  eta          | "SAILING ARRIVES"                         | "change its date"
+  land         | "SAILING"                                 | "move to its date, and take its cargo into stock"
+  cancel       | "SAILING"                                 | "remove it and its cargo"
   status       | ""                                        | "say which buildings can be closed in"
   show         | "PROJECT"                                 | "list its stages"
   materials    | ""                                        | "list the materials"
@@ -97,6 +103,9 @@ pub fn parse(line: [u8]) -> Request? {
       :command(:sailing(parse_name(name), parse_date(arrives), parse_kg(kg), parse_liters(liters)))
     (:plan, [sailing]) => :query(:plan(parse_name(sailing)))
     (:load, [sailing]) => :command(:load(parse_name(sailing)))
+    (:eta, [sailing, arrives]) => :command(:eta(parse_name(sailing), parse_date(arrives)))
+    (:land, [sailing]) => :command(:land(parse_name(sailing)))
+    (:cancel, [sailing]) => :command(:cancel(parse_name(sailing)))
     (:sailings, []) => :query(:sailings)
     (:status, []) => :query(:status)
     (:show, [project]) => :query(:show(parse_name(project)))

@@ -27,7 +27,8 @@ pub fn Refusal.line(self) -> Text {
     :exists(sailing) => "error exists: {sailing} is already open"
     :loaded(sailing) => "error loaded: {sailing} is already loaded"
     :past(today) => "error past: today is {date(today)}"
-    :overdue(sailing) => "error overdue: {sailing} is due before then"
+    :overdue(sailing) =>
+      "error overdue: {sailing} is due before then, so land it, cancel it or give it a new eta"
     :short(material, spare) => "error short: only {spare} {material} are spare in town"
     :protected(project) => "error protected: unprotect {project} first"
     :full(things, limit) => "error full: there's room for {limit} {things}"

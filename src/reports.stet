@@ -173,6 +173,21 @@ pub fn load(before: Town, after: Town, sailing: Name, chosen: Plan) -> Reply {
   }
 }
 
+// A warning for each building that was going to be closed in, and now isn't.
+pub fn setbacks(before: Town, after: Town) -> List<Text> {
+  season = after.calendar else return []
+  earlier_season = before.calendar else return []
+  var lines = List<Text>()
+  for name, project in after.projects {
+    was = before.projects.get(name) else continue
+    if schedule.closed_in_day(was, before.supplies, earlier_season) is none { continue }
+    if schedule.closed_in_day(project, after.supplies, season) is not none { continue }
+    lines.push("{name} can no longer be closed in")
+  }
+
+  lines
+}
+
 // A line for each project that gains or loses a stage, or is closed in on another day.
 fn effects(before: Town, after: Town) -> List<Text> {
   season = after.season()

@@ -1,4 +1,5 @@
 import ./console { play, send, town_after }
+import ./town { Town }
 
 const village = """
   season 2027-07-01 2027-10-01
@@ -86,4 +87,42 @@ test "a sailing has a name of its own, a date that's still to come, and a quota"
 
   for number in 1..8 { play(edit town, "sailing s{number} 2027-07-20 1 1") }
   expect send(edit town, "sailing s8 2027-07-20 1 1") == "error full: there's room for 8 sailings"
+}
+
+fn loaded_village() -> Town {
+  town_after("{village}\nsailing aivik 2027-07-20 4500 9000\nload aivik")
+}
+
+test "a delay warns of the buildings that it leaves open, and can be taken back" {
+  var town = loaded_village()
+  expect send(edit town, "eta aivik 2027-08-22") == "ok"
+  expect send(edit town, "eta aivik 2027-08-23") == "  house can no longer be closed in\nok"
+  expect send(edit town, "eta aivik 2027-06-30") == "error past: today is 2027-07-01"
+
+  play(edit town, "eta aivik 2027-07-20\neta aivik 2027-07-20")
+  expect town.supplies == loaded_village().supplies
+}
+
+test "landing adds the cargo to the stock, with its owners, and brings no work forward" {
+  var town = loaded_village()
+  play(edit town, "stock screws 5")
+  status = send(edit town, "status")
+  expect send(edit town, "land aivik") == "ok"
+  expect send(edit town, "status") == status
+  expect send(edit town, "materials").contains("in town: 500 for house, 200 for shed, 305 spare")
+  expect send(edit town, "land aivik") == "error missing: there's no sailing called aivik"
+}
+
+test "ships land in order" {
+  var town = loaded_village()
+  play(edit town, "sailing nanuk 2027-07-21 1 1")
+  expect send(edit town, "land nanuk").starts_with("error overdue: aivik")
+}
+
+test "a canceled sailing's cargo no longer counts" {
+  var town = loaded_village()
+  expect send(edit town, "cancel aivik")
+    == "  house can no longer be closed in\n  shed can no longer be closed in\nok"
+  expect send(edit town, "sailings") == "ok 0 sailings"
+  expect not send(edit town, "materials").contains("aivik")
 }

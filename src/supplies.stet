@@ -80,17 +80,25 @@ pub fn Supplies.recount(
   @lot_to_edit(material, source).recount(units, rank)
 }
 
+// Moves a source's lots to another, along with the projects' shares of them.
+pub fn Supplies.move_all(edit self, from: Source, to: Source) {
+  moved =
+    @lots.filter_map((material, _) => @lot(material, from).map(lot => (copy material, copy lot)))
+  @remove_all(from)
+  for (material, lot) in moved { @lot_to_edit(material, to).absorb(lot) }
+}
+
+pub fn Supplies.remove_all(edit self, source: Source) {
+  for _, edit found in @lots { found.retain(lot => lot.source != source) }
+}
+
 // Adds an empty lot if there isn't one.
 fn Supplies.lot_to_edit(edit self, material: Name, source: Source) -> edit Lot {
   edit found = @lots.get_or_insert(material, [])
   if not found.any(lot => lot.source == source) {
     found.push(Lot(source))
-    sort_by_arrival(edit found)
+    found.sort_by(lot => lot.source.arrival() else Int.min_value())
   }
 
   found[found.find_where(lot => lot.source == source) else panic("it was just added")]
-}
-
-fn sort_by_arrival(edit found: List<Lot>) {
-  found.sort_by(lot => lot.source.arrival() else Int.min_value())
 }

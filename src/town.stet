@@ -155,3 +155,24 @@ pub fn Town.book(edit self, name: Name, manifest: List<Batch>) {
     @recount(batch.material, source, batch.crates * batch.packing.units)
   }
 }
+
+pub fn Town.reschedule(edit self, name: Name, arrives: Day) {
+  was = @sailing(name).source()
+  @check_not_past(arrives)
+  @sailings[name].arrives = arrives
+  @supplies.move_all(was, @sailings[name].source())
+}
+
+// Its cargo becomes stock. The calendar moves up to its arrival, so that no work is scheduled for a
+// day when that cargo was still at sea.
+pub fn Town.land(edit self, name: Name) {
+  sailing = copy @sailing(name)
+  @set_season(Season { ..@season(), today: sailing.arrives })
+  @supplies.move_all(sailing.source(), :town)
+  @sailings.retain((each, _) => each != name)
+}
+
+pub fn Town.cancel(edit self, name: Name) {
+  @supplies.remove_all(@sailing(name).source())
+  @sailings.retain((each, _) => each != name)
+}
