@@ -18,6 +18,8 @@ pub fn run(edit town: Town, command: Command) -> Reply {
     :weathertight(project, stage) => town.set_closing(project, stage)
     :drop_stage(project, stage) => town.drop_stage(project, stage)
     :drop_project(project) => town.drop_project(project)
+    :start(project) => town.start_stage(project)
+    :finish(project, ends) => town.set_stage_end(project, ends)
     :assign(project, material, units) => town.assign_stock(project, material, units)
     :release(project) => town.release(project)
     :protect(project, is_protected) => town.set_protection(project, is_protected)

@@ -12,7 +12,7 @@ pub fn for_stages(project: Project, count: Size, season: Season) -> List<Deadlin
   if count == 0 { return [] }
   stages = project.stages[..count]
   var day = season.freeze_up - stages.sum(stage => stage.days)
-  if day < season.today { return none }
+  if day < project.crew_free(season.today) { return none }
 
   var deadlines = List<Deadline>()
   for at, stage in stages {

@@ -47,6 +47,13 @@ pub fn Lot.release(edit self, project: Name, units: Size) {
   if kept > 0 { @shares[project] = kept } else { _ = @shares.swap_remove(project) }
 }
 
+pub fn Lot.use_up(edit self, project: Name, units: Size) {
+  require units <= @share(project)
+
+  @release(project, units)
+  @units -= units
+}
+
 pub fn Lot.absorb(edit self, other: Lot) {
   @units += other.units
   for project, units in other.shares { @assign(project, units) }

@@ -1,6 +1,6 @@
 // A project is one building, which goes up in stages, one after another.
 import server/store
-import ./measures { Name, Priority, Units, WorkDays }
+import ./measures { Day, Name, Priority, Units, WorkDays }
 import ./refusal { Refusal }
 
 const max_stages = 12
@@ -8,11 +8,15 @@ const max_stages = 12
 // The keys of `needs` are materials.
 pub data Stage { name: Name, days: WorkDays, needs: Map<Name, Units> }
 
+// A stage that the crew has begun. Its materials are used up, so nobody can borrow them.
+pub data Started { name: Name, ends: Day }
+
 pub type Project {
   pub readonly name: Name,
   pub priority: Priority,
   pub is_protected: Bool = false,
-  pub readonly stages: List<Stage> = [],
+  pub readonly started: List<Started> = [],
+  pub readonly stages: List<Stage> = [],  // Those that are still to start.
   closing: Name? = none,  // The stage that makes it weathertight, if that isn't simply the last.
 }
 
@@ -25,23 +29,31 @@ pub fn Project.rank(self) -> Int {
   if @is_protected { measures.max_priority + @priority } else { @priority }
 }
 
-// How many of its stages have to be finished for the building to be weathertight.
+// The first day, from today on, when the crew can begin another stage.
+pub fn Project.crew_free(self, today: Day) -> Day { max(today, @started.last()?.ends else today) }
+
+pub fn Project.is_closing(self, stage: Name) -> Bool {
+  if @closing is some(name) { return stage == name }
+  if @stages.last() is some(last) { stage == last.name } else { stage == @started.last()?.name }
+}
+
+// How many more stages have to start for the building to become weathertight.
 pub fn Project.stages_to_close_in(self) -> Size {
-  if @stages.find_where(stage => stage.name == @closing) is some(at) {
-    at + 1
-  } else {
-    @stages.size
-  }
+  if @stages.find_where(stage => @is_closing(stage.name)) is some(at) { at + 1 } else { 0 }
 }
 
 // Replaces the stage of that name, or else adds one at the end.
 pub fn Project.set_stage(edit self, stage: Stage) {
+  if @has_started(stage.name) { fail Refusal.started(stage.name) }
   if @stages.find_where(each => each.name == stage.name) is some(at) {
     @stages[at] = stage
     return
   }
 
-  if @stages.size >= max_stages { fail Refusal.full("stages in a project", max_stages) }
+  if @started.size + @stages.size >= max_stages {
+    fail Refusal.full("stages in a project", max_stages)
+  }
+
   @stages.push(stage)
 }
 
@@ -51,10 +63,28 @@ pub fn Project.drop_stage(edit self, name: Name) {
 }
 
 pub fn Project.set_closing(edit self, name: Name) {
-  _ = @position_of(name)
+  if not @has_started(name) { _ = @position_of(name) }
   @closing = name
 }
 
+// Returns the stage, whose materials the caller has to use up.
+pub fn Project.start_next(edit self, today: Day) -> Stage {
+  if @stages.is_empty() { fail Refusal.not_ready("{@name} has no stage left to start") }
+  if @crew_free(today) > today { fail Refusal.not_ready("the stage before it isn't finished") }
+  stage = @stages.remove(0)
+  ends = Day.of(today + stage.days) else fail Refusal.invalid("a stage that ends by the year 9999")
+  @started.push(Started { name: stage.name, ends })
+  stage
+}
+
+pub fn Project.set_end_of_latest(edit self, ends: Day) {
+  if @started.is_empty() { fail Refusal.not_ready("{@name} hasn't started a stage") }
+  @started[@started.size - 1].ends = ends
+}
+
+fn Project.has_started(self, name: Name) -> Bool { @started.any(stage => stage.name == name) }
+
 fn Project.position_of(self, name: Name) -> Size {
+  if @has_started(name) { fail Refusal.started(name) }
   @stages.find_where(stage => stage.name == name) else fail Refusal.missing(:stage, name)
 }

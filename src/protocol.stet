@@ -20,6 +20,8 @@ pub type Command =
   | weathertight(project: Name, stage: Name)
   | drop_stage(project: Name, stage: Name)
   | drop_project(project: Name)
+  | start(project: Name)
+  | finish(project: Name, ends: Day)
   | assign(project: Name, material: Name, units: Units)
   | allot
   | release(project: Name)
@@ -50,6 +52,8 @@ pub table Verb | arguments: Str                            | purpose: Str {
   eta          | "SAILING ARRIVES"                         | "change its date"
   land         | "SAILING"                                 | "move to its date, and take its cargo into stock"
   cancel       | "SAILING"                                 | "remove it and its cargo"
+  start        | "PROJECT"                                 | "begin its next stage today, using up the materials"
+  finish       | "PROJECT DATE"                            | "correct the day when that stage ends"
   status       | ""                                        | "say which buildings can be closed in"
   show         | "PROJECT"                                 | "list its stages"
   materials    | ""                                        | "list the materials"
@@ -93,6 +97,8 @@ pub fn parse(line: [u8]) -> Request? {
       :command(:weathertight(parse_name(project), parse_name(stage)))
     (:drop, [project, stage]) => :command(:drop_stage(parse_name(project), parse_name(stage)))
     (:drop, [project]) => :command(:drop_project(parse_name(project)))
+    (:start, [project]) => :command(:start(parse_name(project)))
+    (:finish, [project, ends]) => :command(:finish(parse_name(project), parse_date(ends)))
     (:assign, [project, material, units]) =>
       :command(:assign(parse_name(project), parse_name(material), parse_units(units)))
     (:allot, []) => :command(:allot)

@@ -13,6 +13,8 @@ pub type Refusal =
   | loaded(sailing: Text)
   | past(today: Day)
   | overdue(sailing: Text)
+  | started(stage: Text)
+  | not_ready(reason: Text)
   | short(material: Text, spare: Int)
   | protected(project: Text)
   | full(things: Text, limit: Int)
@@ -29,6 +31,8 @@ pub fn Refusal.line(self) -> Text {
     :past(today) => "error past: today is {date(today)}"
     :overdue(sailing) =>
       "error overdue: {sailing} is due before then, so land it, cancel it or give it a new eta"
+    :started(stage) => "error started: {stage} has already been started"
+    :not_ready(reason) => "error not_ready: {reason}"
     :short(material, spare) => "error short: only {spare} {material} are spare in town"
     :protected(project) => "error protected: unprotect {project} first"
     :full(things, limit) => "error full: there's room for {limit} {things}"

@@ -66,7 +66,9 @@ pub fn status(town: Town) -> Reply {
   for name, project in town.projects {
     day = schedule.closed_in_day(project, town.supplies, season)
     starts = schedule.start_days(project, town.supplies, season)
-    var line = "{name}: {describe_closing(day)}, {starts.size} of {project.stages.size} stages"
+    in_time = project.started.count(stage => stage.ends <= season.freeze_up) + starts.size
+    stages = "{in_time} of {project.started.size + project.stages.size} stages"
+    var line = "{name}: {describe_closing(day)}, {stages}"
     if project.is_protected { line.add(", protected") }
     if project.stages.get(starts.size) is some(stuck) {
       line.add("; {stuck.name} {obstacle(project, starts, town.supplies, season)}")
@@ -92,8 +94,8 @@ fn describe_closing(day: Day?) -> Text {
 
 pub fn project(town: Town, project: Project) -> Reply {
   var details = List<Text>()
-  for at, stage in project.stages {
-    closes = if at + 1 == project.stages_to_close_in() { ", weathertight" } else { "" }
+  for stage in project.stages {
+    closes = if project.is_closing(stage.name) { ", weathertight" } else { "" }
     needs = stage.needs.map((material, units) => " {material}={units}").join("")
     details.push("{stage.name} ({stage.days.with_noun("day", "days")}{closes}){needs}")
   }
@@ -104,7 +106,12 @@ pub fn project(town: Town, project: Project) -> Reply {
     }
   }
 
-  Reply { details, summary: "priority {project.priority}" }
+  started: List<Text> = project.started.map(stage => {
+    closes = if project.is_closing(stage.name) { " (weathertight)" } else { "" }
+    "{stage.name}{closes}: started, ends {date(stage.ends)}"
+  })
+
+  Reply { details: started + details, summary: "priority {project.priority}" }
 }
 
 fn stage_outlooks(project: Project, supplies: Supplies, season: Season) -> List<Text> {
@@ -132,7 +139,7 @@ fn obstacle(project: Project, starts: [Day], supplies: Supplies, season: Season)
   crew_free = if starts.last() is some(start) {
     start + project.stages[at - 1].days
   } else {
-    season.today
+    project.crew_free(season.today)
   }
 
   last_start = season.freeze_up - stage.days

@@ -12,7 +12,7 @@ pub fn needed(stages: [Stage], material: Name) -> Size {
 // The earliest day on which each stage can start. The list stops at the first stage that can't be
 // finished by freeze-up.
 pub fn start_days(project: Project, supplies: Supplies, season: Season) -> List<Day> {
-  var starts = List<Day>(), crew_free = season.today
+  var starts = List<Day>(), crew_free = project.crew_free(season.today)
   for at, stage in project.stages {
     start = first_day_supplied(project, at, supplies, crew_free) else break
     if start + stage.days > season.freeze_up { break }
@@ -37,6 +37,10 @@ fn first_day_supplied(project: Project, at: Size, supplies: Supplies, earliest: 
 
 // The day on which the building will be weathertight, or none if that can't be by freeze-up.
 pub fn closed_in_day(project: Project, supplies: Supplies, season: Season) -> Day? {
+  if project.started.first_where(stage => project.is_closing(stage.name)) is some(stage) {
+    return if stage.ends <= season.freeze_up { stage.ends } else { none }
+  }
+
   closing = project.stages_to_close_in() - 1
   start = try start_days(project, supplies, season).get(closing)
   start + project.stages[closing].days

@@ -65,3 +65,41 @@ test "nothing is scheduled until there's a season" {
 
   expect send(edit town, "season 2027-07-01 2027-02-30").starts_with("error invalid")
 }
+
+fn framing_house() -> Town { town_after("{house}\nallot\nstart house") }
+
+test "a started stage uses up its materials, and holds its place as the days pass" {
+  var town = framing_house()
+  expect send(edit town, "materials").contains("in town: 50 for house\n")
+  expect send(edit town, "today 2027-07-21") == "ok"
+  expect send(edit town, "start house") == "ok"
+  expect send(edit town, "show house") == """
+      frame: started, ends 2027-07-21
+      roof (weathertight): started, ends 2027-07-31
+    ok priority 1
+    """
+  expect send(edit town, "status").contains("house: closed in on 2027-07-31, 2 of 2 stages")
+
+  expect send(edit town, "finish house 2027-08-01") == "  house can no longer be closed in\nok"
+  expect send(edit town, "status").contains("house: stays open, 1 of 2 stages")
+  expect send(edit town, "start house") == "error not_ready: house has no stage left to start"
+}
+
+test "a stage that runs late holds up the next, and can't be restated or dropped" {
+  var town = framing_house()
+  expect send(edit town, "start house") == "error not_ready: the stage before it isn't finished"
+  expect send(edit town, "finish house 2027-07-22") == "  house can no longer be closed in\nok"
+  for line in ["stage house frame 1", "drop house frame"] {
+    expect send(edit town, line) == "error started: frame has already been started"
+  }
+}
+
+test "a stage can't start on materials that are at sea or aren't its own" {
+  var town = town_after("{house}\nstock nails 60\nsailing aivik 2027-07-01 99 99")
+  expect send(edit town, "start house") == "error not_ready: house has 0 of 100 nails in town"
+  play(edit town, "load aivik")
+  expect send(edit town, "start house") == "error not_ready: house has 60 of 100 nails in town"
+  expect send(edit town, "finish house 2027-07-02")
+    == "error not_ready: house hasn't started a stage"
+  play(edit town, "land aivik\nstart house")
+}

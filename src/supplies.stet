@@ -80,6 +80,10 @@ pub fn Supplies.recount(
   @lot_to_edit(material, source).recount(units, rank)
 }
 
+pub fn Supplies.use_up(edit self, project: Name, material: Name, units: Size) {
+  @lot_to_edit(material, :town).use_up(project, units)
+}
+
 // Moves a source's lots to another, along with the projects' shares of them.
 pub fn Supplies.move_all(edit self, from: Source, to: Source) {
   moved =

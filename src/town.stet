@@ -119,6 +119,23 @@ pub fn Town.set_closing(edit self, project: Name, stage: Name) {
   @project_to_edit(project).set_closing(stage)
 }
 
+pub fn Town.start_stage(edit self, project: Name) {
+  today = @season().today
+  stage = @project_to_edit(project).start_next(today)
+  for material, units in stage.needs {
+    held = @supplies.lot(material, :town)?.share(project) else 0
+    if held < units {
+      fail Refusal.not_ready("{project} has {held} of {units} {material} in town")
+    }
+
+    @supplies.use_up(project, material, units)
+  }
+}
+
+pub fn Town.set_stage_end(edit self, project: Name, ends: Day) {
+  @project_to_edit(project).set_end_of_latest(ends)
+}
+
 pub fn Town.drop_stage(edit self, project: Name, stage: Name) {
   @project_to_edit(project).drop_stage(stage)
 }
