@@ -24,6 +24,7 @@ pub fn run(edit town: Town, command: Command) -> Reply {
     :release(project) => town.release(project)
     :protect(project, is_protected) => town.set_protection(project, is_protected)
     :sailing(sailing, arrives, kg, liters) => town.open_sailing(sailing, arrives, kg, liters)
+    :left(sailing, crates) => for crate in crates { town.leave_behind(sailing, crate) }
     :eta(sailing, arrives) => town.reschedule(sailing, arrives)
     :land(sailing) => town.land(sailing)
     :cancel(sailing) => town.cancel(sailing)

@@ -28,6 +28,7 @@ pub type Command =
   | protect(project: Name, is_protected: Bool)
   | sailing(sailing: Name, arrives: Day, kg: Kilograms, liters: Liters)
   | load(sailing: Name)
+  | left(sailing: Name, crates: List<Int>)
   | eta(sailing: Name, arrives: Day)
   | land(sailing: Name)
   | cancel(sailing: Name)
@@ -49,6 +50,7 @@ pub table Verb | arguments: Str                            | purpose: Str {
   sailing      | "SAILING ARRIVES KG LITERS"               | "open a sailing"
   plan         | "SAILING"                                 | "preview its load"
   load         | "SAILING"                                 | "choose its crates, and book them"
+  left         | "SAILING CRATE [CRATE ...]"               | "report crates left behind, by number"
   eta          | "SAILING ARRIVES"                         | "change its date"
   land         | "SAILING"                                 | "move to its date, and take its cargo into stock"
   cancel       | "SAILING"                                 | "remove it and its cargo"
@@ -109,6 +111,8 @@ pub fn parse(line: [u8]) -> Request? {
       :command(:sailing(parse_name(name), parse_date(arrives), parse_kg(kg), parse_liters(liters)))
     (:plan, [sailing]) => :query(:plan(parse_name(sailing)))
     (:load, [sailing]) => :command(:load(parse_name(sailing)))
+    (:left, [sailing, _, ..]) =>
+      :command(:left(parse_name(sailing), words[2..].map(word => parse_crate(word))))
     (:eta, [sailing, arrives]) => :command(:eta(parse_name(sailing), parse_date(arrives)))
     (:land, [sailing]) => :command(:land(parse_name(sailing)))
     (:cancel, [sailing]) => :command(:cancel(parse_name(sailing)))
@@ -152,6 +156,8 @@ fn parse_days(word: Str) -> WorkDays { parse_number(word, "days", 1, measures.ma
 fn parse_priority(word: Str) -> Priority {
   parse_number(word, "a priority", 1, measures.max_priority)
 }
+
+fn parse_crate(word: Str) -> Int { parse_number(word, "a crate", 1, measures.max_kg) }
 
 fn parse_number(word: Str, what: Str, low: Int, high: Int) -> Int {
   claim if succeeds { low <= result <= high }

@@ -11,6 +11,8 @@ pub type Refusal =
   | no_season
   | exists(sailing: Text)
   | loaded(sailing: Text)
+  | no_crate(sailing: Text, crate: Int)
+  | reported(crate: Int)
   | past(today: Day)
   | overdue(sailing: Text)
   | started(stage: Text)
@@ -28,6 +30,8 @@ pub fn Refusal.line(self) -> Text {
     :no_season => "error no_season: begin with season TODAY FREEZE-UP"
     :exists(sailing) => "error exists: {sailing} is already open"
     :loaded(sailing) => "error loaded: {sailing} is already loaded"
+    :no_crate(sailing, crate) => "error no_crate: {sailing} has no crate {crate}"
+    :reported(crate) => "error reported: crate {crate} is already known to be left behind"
     :past(today) => "error past: today is {date(today)}"
     :overdue(sailing) =>
       "error overdue: {sailing} is due before then, so land it, cancel it or give it a new eta"

@@ -54,7 +54,11 @@ fn describe_sailing(sailing: Sailing, supplies: Supplies) -> List<Text> {
     }
 
     lot = supplies.lot(batch.material, sailing.source()) else panic("each batch has a lot")
-    lines.push("  {numbers}: {lot.units} {batch.material} ({describe_shares(lot)})")
+    var line = "  {numbers}: {lot.units} {batch.material}"
+    if lot.units > 0 { line.add(" ({describe_shares(lot)})") }
+    left = sailing.left_behind_in(at).map(crate => "{crate}")
+    if not left.is_empty() { line.add(", with {left.join(" and ")} left behind") }
+    lines.push(line)
   }
 
   lines

@@ -2,6 +2,9 @@
 import server/store
 import ./lots { Source }
 import ./measures { Day, Kilograms, Liters, Name, Packing }
+import ./refusal { Refusal }
+
+const max_left_behind = 1_000
 
 // Every crate weighs something, so no ship holds more than this.
 pub type Crates = Int where 1 <= it <= measures.max_kg
@@ -18,6 +21,7 @@ pub type Sailing {
   pub readonly max_kg: Kilograms,
   pub readonly max_liters: Liters,
   pub readonly manifest: List<Batch> = [],
+  pub readonly left_behind: List<Int> = [],  // Crate numbers, in order.
 }
   // No sailing exceeds its limits.
   claim @manifest.sum(batch => batch.crates * batch.packing.kg) <= @max_kg
@@ -43,4 +47,34 @@ pub fn Sailing.load(edit self, manifest: List<Batch>) {
 // Crates are numbered from 1, in the manifest's order.
 pub fn Sailing.first_crate(self, batch: Size) -> Int {
   1 + @manifest[..batch].sum(each => each.crates)
+}
+
+pub fn Sailing.left_behind_in(self, batch: Size) -> List<Int> {
+  first = @first_crate(batch)
+  @left_behind.filter(crate => first <= crate < first + @manifest[batch].crates)
+}
+
+pub fn Sailing.units_aboard(self, batch: Size) -> Size {
+  (@manifest[batch].crates - @left_behind_in(batch).size) * @manifest[batch].packing.units
+}
+
+// Returns the position of the crate's batch.
+pub fn Sailing.leave_behind(edit self, crate: Int) -> Size {
+  if @left_behind.has(crate) { fail Refusal.reported(crate) }
+  if @left_behind.size >= max_left_behind {
+    fail Refusal.full("crates left behind", max_left_behind)
+  }
+
+  var first = 1
+  for at, batch in @manifest {
+    if first <= crate < first + batch.crates {
+      @left_behind.push(crate)
+      @left_behind.sort()
+      return at
+    }
+
+    first += batch.crates
+  }
+
+  fail Refusal.no_crate(@name, crate)
 }

@@ -126,3 +126,22 @@ test "a canceled sailing's cargo no longer counts" {
   expect send(edit town, "sailings") == "ok 0 sailings"
   expect not send(edit town, "materials").contains("aivik")
 }
+
+test "a crate left behind stops counting, once" {
+  var town = loaded_village()
+  expect send(edit town, "left aivik 6 7").contains("house can no longer be closed in")
+  expect send(edit town, "sailings").contains("""
+        crates 4-6: 40 tin (20 for house, 20 for shed), with 6 left behind
+        crate 7: 0 screws, with 7 left behind
+    """)
+  expect send(edit town, "left aivik 7")
+    == "error reported: crate 7 is already known to be left behind"
+  expect send(edit town, "left aivik 1 8") == "error no_crate: aivik has no crate 8"
+  expect send(edit town, "sailings").contains("crates 1-3: 150 lumber")
+}
+
+test "the next ship replaces a crate that was left behind" {
+  var town = loaded_village()
+  play(edit town, "left aivik 7\nsailing nanuk 2027-09-21 10 10")
+  expect send(edit town, "load nanuk").ends_with("ok 2 of 2 closed in by 2027-10-01")
+}

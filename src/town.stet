@@ -173,6 +173,13 @@ pub fn Town.book(edit self, name: Name, manifest: List<Batch>) {
   }
 }
 
+pub fn Town.leave_behind(edit self, name: Name, crate: Int) {
+  var sailing = copy @sailing(name)
+  batch = sailing.leave_behind(crate)
+  @recount(sailing.manifest[batch].material, sailing.source(), sailing.units_aboard(batch))
+  @sailings[name] = sailing
+}
+
 pub fn Town.reschedule(edit self, name: Name, arrives: Day) {
   was = @sailing(name).source()
   @check_not_past(arrives)
