@@ -7,6 +7,9 @@ import ./reports
 import ./town { Town }
 
 pub fn run(edit town: Town, command: Command) -> Reply {
+  // A proposal only stands for the town that it was made for.
+  if command is not :accept(_) { town.withdraw_proposal() }
+
   before = copy town
   match command {
     :season(season) => town.set_season(season)
@@ -24,10 +27,19 @@ pub fn run(edit town: Town, command: Command) -> Reply {
     :release(project) => town.release(project)
     :protect(project, is_protected) => town.set_protection(project, is_protected)
     :sailing(sailing, arrives, kg, liters) => town.open_sailing(sailing, arrives, kg, liters)
-    :left(sailing, crates) => for crate in crates { town.leave_behind(sailing, crate) }
     :eta(sailing, arrives) => town.reschedule(sailing, arrives)
     :land(sailing) => town.land(sailing)
     :cancel(sailing) => town.cancel(sailing)
+    :left(sailing, crates) => {
+      for crate in crates { town.leave_behind(sailing, crate) }
+      reply = propose_borrowing(edit town)
+      return Reply { ..reply, details: reports.setbacks(before, town) + reply.details }
+    }
+    :recover => return propose_borrowing(edit town)
+    :accept(number) => {
+      town.accept(number)
+      return reports.status(town)
+    }
     :allot => {
       plan = planner.allot(edit town)
       return reports.plan(before, town, plan)
@@ -39,4 +51,11 @@ pub fn run(edit town: Town, command: Command) -> Reply {
   }
 
   Reply { details: reports.setbacks(before, town) }
+}
+
+fn propose_borrowing(edit town: Town) -> Reply {
+  var draft = copy town
+  plan = planner.recover(edit draft)
+  if not plan.transfers.is_empty() { town.propose(plan.transfers) }
+  reports.recovery(town, draft, plan)
 }

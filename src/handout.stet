@@ -1,19 +1,34 @@
 // Finds the actual units with which to meet the deadlines that the planner has chosen.
 import ./deadlines { Deadline }
+import ./lots { Lot }
+import ./measures { Day, Name }
 import ./supplies { Transfer }
 import ./town { Town }
 
-// Returns the transfers that it made. There has to be enough material.
+// Returns the transfers that it made. There has to be enough material, between what's spare and
+// what the lenders hold. They're asked in the order given.
 //
 // The earliest deadline is served first. Whatever is in time for it is in time for the later ones
 // too, so no choice that's made here can leave one of those short.
-pub fn meet(edit town: Town, deadlines: [Deadline]) -> List<Transfer> {
+pub fn meet(edit town: Town, deadlines: [Deadline], lenders: [Name]) -> List<Transfer> {
+  lending = Lending {
+    lenders,
+    deadlines: deadlines.group_by(each => (copy each.project, copy each.material)),
+  }
+
   var transfers = List<Transfer>()
   for deadline in deadlines.sorted_by(each => each.day) {
     loop {
       short = deadline.units - town.supplies.held(deadline.project, deadline.material, deadline.day)
       if short <= 0 { break }
-      transfer = from_spare(town, deadline, short) else panic("the search counted enough material")
+
+      // The last resort is material that a lender needs later on. It's made up to the lender when
+      // that deadline's turn comes.
+      offer = spare_offer(town, deadline)
+        else lending.offer(town, deadline, town.season().freeze_up)
+        else lending.offer(town, deadline, deadline.day)
+        else panic("the search counted enough material")
+      transfer = Transfer { ..offer, units: min(short, offer.units) }
       town.transfer(transfer)
       transfers.push(transfer)
     }
@@ -22,13 +37,48 @@ pub fn meet(edit town: Town, deadlines: [Deadline]) -> List<Transfer> {
   transfers
 }
 
-fn from_spare(town: Town, deadline: Deadline, short: Size) -> Transfer? {
+fn spare_offer(town: Town, deadline: Deadline) -> Transfer? {
   lot = try town.supplies.lots_of(deadline.material)
     .first_where(lot => lot.source.is_here_by(deadline.day) and lot.spare() > 0)
-  Transfer {
-    material: deadline.material,
-    source: lot.source,
-    to: deadline.project,
-    units: min(short, lot.spare()),
+  offer_of(lot, none, lot.spare(), deadline)
+}
+
+fn offer_of(lot: Lot, from: Name?, units: Size, deadline: Deadline) -> Transfer {
+  Transfer { material: deadline.material, source: lot.source, from, to: deadline.project, units }
+}
+
+// The keys of `deadlines` are a project and a material.
+type Lending { lenders: [Name], deadlines: Map<(Name, Name), List<Deadline>> }
+
+// A loan that leaves the lender able to meet its own deadlines through `last_day`. A lender parts
+// with its latest material first, which delays it least.
+fn Lending.offer(self, town: Town, deadline: Deadline, last_day: Day) -> Transfer? {
+  for lender in @lenders {
+    if lender == deadline.project { continue }
+    for lot in reverse town.supplies.lots_of(deadline.material) {
+      if not lot.source.is_here_by(deadline.day) or lot.share(lender) == 0 { continue }
+      units = @lendable(town, lender, deadline.material, lot, last_day)
+      if units > 0 { return offer_of(lot, lender, units, deadline) }
+    }
   }
+
+  none
+}
+
+fn Lending.lendable(
+  self,
+  town: Town,
+  lender: Name,
+  material: Name,
+  lot: Lot,
+  last_day: Day,
+) -> Int {
+  var units: Int = lot.share(lender)
+  own_deadlines = @deadlines.get((lender, material)) else return units
+  for own in own_deadlines {
+    if own.day > last_day or not lot.source.is_here_by(own.day) { continue }
+    units = min(units, town.supplies.held(lender, material, own.day) - own.units)
+  }
+
+  units
 }

@@ -16,22 +16,31 @@ pub data Plan { transfers: List<Transfer>, certainty: Certainty }
 // Gives spare material to the stages that it completes.
 pub fn allot(edit town: Town) -> Plan {
   town.release_surplus()
-  decision = Survey(town).decide(none)
-  carry_out(edit town, decision)
+  decision = Survey(town, []).decide(none)
+  carry_out(edit town, decision, [])
 }
 
 // Books the crates that, along with what's spare, complete the most useful stages.
 pub fn load(edit town: Town, sailing: Name) -> Plan {
   town.release_surplus()
-  decision = Survey(town).decide(town.sailing(sailing))
+  decision = Survey(town, []).decide(town.sailing(sailing))
   town.book(sailing, decision.manifest)
-  carry_out(edit town, decision)
+  carry_out(edit town, decision, [])
+}
+
+// Shares out again whatever is spare or belongs to an unprotected project.
+pub fn recover(edit town: Town) -> Plan {
+  unprotected = town.projects.values().filter(project => not project.is_protected)
+  lenders: List<Name> =
+    unprotected.sorted_by(project => project.rank()).map(project => project.name)
+  decision = Survey(town, lenders).decide(none)
+  carry_out(edit town, decision, lenders)
 }
 
 // `counts` has the number of stages to make possible, for each project in order.
 data Decision { counts: List<Size>, manifest: List<Batch>, certainty: Certainty }
 
-fn carry_out(edit town: Town, decision: Decision) -> Plan {
+fn carry_out(edit town: Town, decision: Decision, lenders: [Name]) -> Plan {
   season = town.season()
   var due = List<Deadline>()
   for at, count in decision.counts {
@@ -39,26 +48,27 @@ fn carry_out(edit town: Town, decision: Decision) -> Plan {
       else panic("the search only picks stages for which there's time")
   }
 
-  transfers = handout.meet(edit town, due)
+  transfers = handout.meet(edit town, due, lenders)
   Plan { transfers, certainty: decision.certainty }
 }
 
-// The town as the search sees it. Pools are in the order of the town's materials.
-type Survey { town: read Town, season: Season, waves: List<Day> }
+// The town as the search sees it. Pools are in the order of the town's materials. What a lender
+// holds goes into the pools, and it draws on them for all that it needs.
+type Survey { town: read Town, lenders: Set<Name>, season: Season, waves: List<Day> }
 
-fn Survey.new(town: Town) -> Survey {
+fn Survey.new(town: Town, lenders: [Name]) -> Survey {
   season = town.season()
   var waves: List<Day> = town.sailings.map((_, sailing) => sailing.arrives)
   waves.push(season.today)
   waves.sort()
   waves.dedup()
-  Survey { town, season, waves }
+  Survey { town, lenders: Set.of(lenders), season, waves }
 }
 
 fn Survey.decide(self, sailing: Sailing?) -> Decision {
   pools = @town.packings.map((material, packing) => Pool {
     packing,
-    by_wave: @waves.map(day => @town.supplies.spare(material, day)),
+    by_wave: @waves.map(day => @available(material, day)),
   })
 
   ship =
@@ -69,6 +79,12 @@ fn Survey.decide(self, sailing: Sailing?) -> Decision {
 
   for at, pick in outcome.picks { balance.draw(candidates[at].choices[pick].draws) }
   Decision { counts: outcome.picks, manifest: @manifest(balance), certainty: outcome.certainty }
+}
+
+fn Survey.available(self, material: Name, day: Day) -> Int {
+  var units = @town.supplies.spare(material, day)
+  for lender in @lenders { units += @town.supplies.held(lender, material, day) }
+  units
 }
 
 fn Survey.manifest(self, balance: Balance) -> List<Batch> {
@@ -107,14 +123,19 @@ fn Survey.candidate(self, project: Project, balance: Balance) -> Candidate {
     Choice { score, draws: draws[count] }
   })
 
-  Candidate { choices, least: current, current }
+  Candidate { choices, least: if @lenders.has(project.name) { 0 } else { current }, current }
 }
 
-// What one project needs from the pools, beyond what it has.
+// What one project needs from the pools, beyond what it keeps.
 fn Survey.draws_for(self, due: [Deadline]) -> List<Draw> {
   var draws = List<Draw>(), drawn = Map<Name, Int>()
   for deadline in due {
-    held = @town.supplies.held(deadline.project, deadline.material, deadline.day)
+    held = if @lenders.has(deadline.project) {
+      0
+    } else {
+      @town.supplies.held(deadline.project, deadline.material, deadline.day)
+    }
+
     edit earlier = drawn.get_or_insert(deadline.material, 0)
     units = deadline.units - held - earlier
     if units <= 0 { continue }

@@ -29,6 +29,8 @@ pub type Command =
   | sailing(sailing: Name, arrives: Day, kg: Kilograms, liters: Liters)
   | load(sailing: Name)
   | left(sailing: Name, crates: List<Int>)
+  | recover
+  | accept(proposal: Int)
   | eta(sailing: Name, arrives: Day)
   | land(sailing: Name)
   | cancel(sailing: Name)
@@ -50,7 +52,9 @@ pub table Verb | arguments: Str                            | purpose: Str {
   sailing      | "SAILING ARRIVES KG LITERS"               | "open a sailing"
   plan         | "SAILING"                                 | "preview its load"
   load         | "SAILING"                                 | "choose its crates, and book them"
-  left         | "SAILING CRATE [CRATE ...]"               | "report crates left behind, by number"
+  left         | "SAILING CRATE [CRATE ...]"               | "report crates left behind, and recover"
+  recover      | ""                                        | "propose borrowing between projects"
+  accept       | "PROPOSAL"                                | "borrow as proposed"
   eta          | "SAILING ARRIVES"                         | "change its date"
   land         | "SAILING"                                 | "move to its date, and take its cargo into stock"
   cancel       | "SAILING"                                 | "remove it and its cargo"
@@ -113,6 +117,9 @@ pub fn parse(line: [u8]) -> Request? {
     (:load, [sailing]) => :command(:load(parse_name(sailing)))
     (:left, [sailing, _, ..]) =>
       :command(:left(parse_name(sailing), words[2..].map(word => parse_crate(word))))
+    (:recover, []) => :command(:recover)
+    (:accept, [proposal]) =>
+      :command(:accept(parse_number(proposal, "a proposal", 1, Int.max_value())))
     (:eta, [sailing, arrives]) => :command(:eta(parse_name(sailing), parse_date(arrives)))
     (:land, [sailing]) => :command(:land(parse_name(sailing)))
     (:cancel, [sailing]) => :command(:cancel(parse_name(sailing)))

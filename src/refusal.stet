@@ -17,6 +17,7 @@ pub type Refusal =
   | overdue(sailing: Text)
   | started(stage: Text)
   | not_ready(reason: Text)
+  | stale
   | short(material: Text, spare: Int)
   | protected(project: Text)
   | full(things: Text, limit: Int)
@@ -37,6 +38,7 @@ pub fn Refusal.line(self) -> Text {
       "error overdue: {sailing} is due before then, so land it, cancel it or give it a new eta"
     :started(stage) => "error started: {stage} has already been started"
     :not_ready(reason) => "error not_ready: {reason}"
+    :stale => "error stale: that proposal isn't on offer now, so type recover for another"
     :short(material, spare) => "error short: only {spare} {material} are spare in town"
     :protected(project) => "error protected: unprotect {project} first"
     :full(things, limit) => "error full: there's room for {limit} {things}"

@@ -6,7 +6,7 @@ import ./projects { Project, Stage }
 import ./reply { Reply }
 import ./sailings { Sailing }
 import ./schedule
-import ./supplies { Supplies }
+import ./supplies { Supplies, Transfer }
 import ./town { Town }
 
 pub fn materials(town: Town) -> Reply {
@@ -182,6 +182,51 @@ pub fn load(before: Town, after: Town, sailing: Name, chosen: Plan) -> Reply {
     ..reply,
     details: describe_sailing(after.sailing(sailing), after.supplies) + reply.details,
   }
+}
+
+// `after` is how the town would be if its proposal were accepted.
+pub fn recovery(before: Town, after: Town, proposed: Plan) -> Reply {
+  reply = plan(before, after, proposed)
+  outcome = reply.details + who_is_closed_in(after)
+  if proposed.transfers.is_empty() {
+    return Reply { details: ["found no borrowing that helps"] + outcome, summary: reply.summary }
+  }
+
+  number = before.proposal_number
+  var details: List<Text> = ["proposal {number}:"]
+  for line in proposed.transfers.map(transfer => describe_transfer(transfer)) + outcome {
+    details.push("  {line}")
+  }
+
+  Reply { details, summary: "{reply.summary}, if you type: accept {number}" }
+}
+
+fn describe_transfer(transfer: Transfer) -> Text {
+  what = "{transfer.units} {transfer.material} ({describe_source(transfer.source)})"
+  match transfer.from {
+    some(lender) => "{transfer.to} borrows {what} from {lender}"
+    none => "{transfer.to} takes {what} from what's spare"
+  }
+}
+
+fn who_is_closed_in(town: Town) -> List<Text> {
+  season = town.season()
+  var closed = List<Text>(), open = List<Text>()
+  for name, project in town.projects {
+    edit list = if schedule.closed_in_day(project, town.supplies, season) is none {
+      open
+    } else {
+      closed
+    }
+
+    list.push(name)
+  }
+
+  ["can be closed in: {listed(closed)}", "would stay open: {listed(open)}"]
+}
+
+fn listed(items: [Text]) -> Text {
+  if items.is_empty() { "none" } else { items.join(", ") }
 }
 
 // A warning for each building that was going to be closed in, and now isn't.

@@ -3,8 +3,8 @@ import server/store
 import ./lots { Lot, Source }
 import ./measures { Day, Name }
 
-// Gives spare units of one lot to a project.
-pub data Transfer { material: Name, source: Source, to: Name, units: Size }
+// Gives units of one lot to a project. They come from another project, or else are spare.
+pub data Transfer { material: Name, source: Source, from: Name? = none, to: Name, units: Size }
 
 // The keys are materials. Each has one lot for each source that brings it, earliest first.
 pub type Supplies { pub readonly lots: Map<Name, List<Lot>> = Map() }
@@ -55,7 +55,10 @@ fn Supplies.next_arrival(self, material: Name, after: Day) -> Day? {
 }
 
 pub fn Supplies.transfer(edit self, transfer: Transfer) {
-  @lot_to_edit(transfer.material, transfer.source).assign(transfer.to, transfer.units)
+  edit found = @lots[transfer.material]
+  at = found.find_where(lot => lot.source == transfer.source) else panic("a transfer names a lot")
+  if transfer.from is some(lender) { found[at].release(lender, transfer.units) }
+  found[at].assign(transfer.to, transfer.units)
 }
 
 // Makes all of a project's material spare, apart from as much of each as `keeps` says.

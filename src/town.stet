@@ -21,6 +21,8 @@ pub type Town {
   pub readonly supplies: Supplies = Supplies(),
   pub readonly projects: Map<Name, Project> = Map(),
   pub readonly sailings: Map<Name, Sailing> = Map(),  // Those that have yet to land.
+  proposal: List<Transfer> = [],                      // The borrowing that's on offer, if any.
+  pub readonly proposal_number: Int = 0,
 }
 
 pub Town is store.Row
@@ -71,7 +73,13 @@ pub fn Town.assign_stock(edit self, project: Name, material: Name, units: Units)
   @transfer(Transfer { material, source: :town, to: project, units })
 }
 
-pub fn Town.transfer(edit self, transfer: Transfer) { @supplies.transfer(transfer) }
+pub fn Town.transfer(edit self, transfer: Transfer) {
+  if transfer.from is some(lender) and @project(lender).is_protected {
+    fail Refusal.protected(lender)
+  }
+
+  @supplies.transfer(transfer)
+}
 
 pub fn Town.release(edit self, project: Name) {
   if @project(project).is_protected { fail Refusal.protected(project) }
@@ -199,4 +207,18 @@ pub fn Town.land(edit self, name: Name) {
 pub fn Town.cancel(edit self, name: Name) {
   @supplies.remove_all(@sailing(name).source())
   @sailings.retain((each, _) => each != name)
+}
+
+// ## Borrowing
+
+pub fn Town.propose(edit self, transfers: List<Transfer>) {
+  @proposal = transfers
+  @proposal_number += 1
+}
+
+pub fn Town.withdraw_proposal(edit self) { @proposal.clear() }
+
+pub fn Town.accept(edit self, number: Int) {
+  if number != @proposal_number or @proposal.is_empty() { fail Refusal.stale }
+  for transfer in replace(edit @proposal, []) { @transfer(transfer) }
 }

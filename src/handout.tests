@@ -1,0 +1,85 @@
+import ./console { play, send, town_after }
+
+// The shed's screws are in town, and the clinic's are in crate 2.
+const booked = """
+  season 2027-07-01 2027-10-01
+  material tin 40 300 400
+  material screws 500 10 10
+  stock screws 500
+  project clinic 5
+  stage clinic roof 10 tin=40 screws=400
+  project shed 1
+  stage shed roof 2 screws=500
+  assign shed screws 500
+  sailing aivik 2027-07-20 1000 1000
+  load aivik
+  """
+
+test "a crate left behind brings a proposal, which changes nothing until it's accepted" {
+  var town = town_after(booked)
+  expect send(edit town, "left aivik 2") == """
+      clinic can no longer be closed in
+      proposal 1:
+        clinic borrows 400 screws (in town) from shed
+        clinic: gains roof; closed in on 2027-07-30
+        shed: loses roof; stays open
+        can be closed in: clinic
+        would stay open: shed
+    ok 1 of 2 closed in by 2027-10-01, if you type: accept 1
+    """
+  expect send(edit town, "status").contains("shed: closed in")
+  expect send(edit town, "accept 1") == """
+      clinic: closed in on 2027-07-30, 1 of 1 stages
+      shed: stays open, 0 of 1 stages; roof lacks 400 screws
+    ok 1 of 2 closed in by 2027-10-01
+    """
+  expect send(edit town, "accept 1").starts_with("error stale")
+}
+
+test "nothing is borrowed from a protected project, or to swap one building for its equal" {
+  var town = town_after("{booked}\n{each("protect shed", "project shed 5")}")
+  expect send(edit town, "left aivik 2") == """
+      clinic can no longer be closed in
+      found no borrowing that helps
+      can be closed in: shed
+      would stay open: clinic
+    ok 1 of 2 closed in by 2027-10-01
+    """
+}
+
+test "a protected project may borrow" {
+  var town = town_after("{booked}\nprotect clinic")
+  expect send(edit town, "left aivik 2").contains("clinic borrows 400 screws")
+}
+
+test "any change withdraws a proposal, so protecting the lender comes in time" {
+  var town = town_after("{booked}\nleft aivik 2\nprotect shed")
+  expect send(edit town, "accept 1").starts_with("error stale")
+
+  play(edit town, "unprotect shed\nrecover")
+  expect send(edit town, "accept 1").starts_with("error stale")
+  expect send(edit town, "accept 2").contains("clinic: closed in")
+}
+
+test "a lender that can wait gets what the next ship brings, and both are closed in" {
+  var town = town_after("{booked}\nleft aivik 2\nproject hut 1\nstage hut roof 1 screws=1")
+  play(edit town, "sailing nanuk 2027-09-25 10 10\nload nanuk")
+  expect send(edit town, "recover") == """
+      proposal 2:
+        clinic borrows 400 screws (in town) from shed
+        shed takes 400 screws (on nanuk) from what's spare
+        clinic: gains roof; closed in on 2027-07-30
+        shed: now closed in on 2027-09-27
+        can be closed in: clinic, shed, hut
+        would stay open: none
+    ok 3 of 3 closed in by 2027-10-01, if you type: accept 2
+    """
+}
+
+test "the town itself refuses a loan from a protected project" {
+  var town = town_after("{booked}\nprotect shed")
+  town.propose([
+    Transfer { material: "screws", source: :town, from: "shed", to: "clinic", units: 1 },
+  ])
+  expect send(edit town, "accept 1") == "error protected: unprotect shed first"
+}
