@@ -1,0 +1,69 @@
+// A slow, plain model of the spec. It follows single units, builds day by day, and finds the best
+// plan by trying every owner for every unit. It reads a town's fields, and calls none of its logic.
+import ./town { Town }
+
+// `owner` is a project's position.
+pub data Unit { material: Text, arrives: Int, owner: Size? }
+
+pub fn units_in(town: Town) -> List<Unit> {
+  var units = List<Unit>()
+  for material, found in town.supplies.lots {
+    for lot in found {
+      arrives = if lot.source is :ship(name, _) { town.sailings[name].arrives } else { 0 }
+      var owners = List<Size?>()
+      for project, share in lot.shares { owners.grow_by(share, town.projects.position(project)) }
+      expect owners.size <= lot.units
+      owners.grow_to(lot.units, none)
+      for owner in owners { units.push(Unit { material, arrives, owner }) }
+    }
+  }
+
+  units
+}
+
+// How many more stages each project finishes, if its crew starts each one as soon as it can.
+pub fn build(town: Town, units: [Unit]) -> List<Size> {
+  List.filled_by(
+    town.projects.size,
+    at => build_one(town, at, units.filter(unit => unit.owner == at)),
+  )
+}
+
+fn build_one(town: Town, at: Size, take yard: List<Unit>) -> Size {
+  season = town.calendar else panic("the model needs a season")
+  project = town.projects.value_at(at)
+  var built = 0, busy_until: Int = project.started.last()?.ends else 0
+  for day in season.today..season.freeze_up {
+    stage = project.stages.get(built) else break
+    is_supplied = stage.needs.all(
+      (material, units) => yard.count(unit => unit.material == material and unit.arrives <= day)
+        >= units
+    )
+    if day < busy_until or not is_supplied or day + stage.days > season.freeze_up { continue }
+
+    for material, units in stage.needs {
+      for _ in 0..units {
+        used = yard.find_where(unit => unit.material == material and unit.arrives <= day)
+        _ = yard.remove(used else panic("it was counted"))
+      }
+    }
+
+    built += 1
+    busy_until = day + stage.days
+  }
+
+  built
+}
+
+// What `build` gives for every way to share out the loose units, beside those that stay put.
+pub fn every_outcome(town: Town, fixed: [Unit], loose: [Unit]) -> Set<List<Size>> {
+  var outcomes = Set<List<Size>>()
+  owners = town.projects.size
+  for way in 0..owners.pow(loose.size) {
+    dealt =
+      List.filled_by(loose.size, at => Unit { ..loose[at], owner: way / owners.pow(at) % owners })
+    outcomes.add(build(town, fixed + dealt))
+  }
+
+  outcomes
+}
