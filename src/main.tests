@@ -1,6 +1,6 @@
 // These tests run the real main on a simulated network, disk and clock.
 import tasks
-import server/scenarios { power_loss, start, write_bytes, write_bytes_until }
+import server/scenarios { power_loss, set_disk_fault, start, write_bytes, write_bytes_until }
 
 with scenarios
 
@@ -62,5 +62,70 @@ test "when two clients assign the same stock at once, only one gets it" {
 
     replies = simulate(only: [], () => tasks.map_index(2, i => send("c{i}", "assign p{i} tin 6")))
     expect replies.sorted() == ["error short: only 4 tin are spare in town", "ok"]
+  })
+}
+
+// Crate 2 has the clinic's screws, and the shed has some that it could lend.
+fn book_a_ship() {
+  for line in [
+    "season 2027-07-01 2027-10-01",
+    "material tin 40 300 400",
+    "material screws 500 10 10",
+    "stock screws 500",
+    "project clinic 5",
+    "stage clinic roof 10 tin=40 screws=400",
+    "project shed 1",
+    "stage shed roof 2 screws=500",
+    "assign shed screws 500",
+    "sailing aivik 2027-07-20 1000 1000",
+    "load aivik",
+  ] {
+    expect last_line(send("setup", line)).starts_with("ok")
+  }
+}
+
+fn last_line(reply: Str) -> Text { reply.lines().last() else "" }
+
+test "a command that's refused partway changes nothing" {
+  with_server(() => {
+    book_a_ship()
+    before = send("a", "sailings")
+    expect send("a", "left aivik 2 3") == "error no_crate: aivik has no crate 3"
+    expect send("a", "sailings") == before
+  })
+}
+
+test "when protecting and accepting race, a project that was protected first lends nothing" {
+  with_server(() => {
+    book_a_ship()
+    expect send("setup", "left aivik 2").ends_with("accept 1")
+    (accepted, protected) = simulate(
+      only: [],
+      () => tasks.all(() => send("a", "accept 1"), () => send("b", "protect shed")),
+    )
+    expect protected == "ok"
+    shed_kept_all = send("c", "materials").contains("500 for shed")
+    expect shed_kept_all == accepted.starts_with("error stale")
+  })
+}
+
+test "whatever fails, a loan is made whole or not at all, and a confirmed one is kept" {
+  with_server(() => {
+    book_a_ship()
+    expect send("writer", "left aivik 2").ends_with("accept 1")
+    reply = simulate(() => send("writer", "accept 1"))
+
+    stock = send("reader", "materials")
+    was_saved = stock.contains("in town: 100 for shed, 400 for clinic\n")
+    was_dropped = stock.contains("in town: 500 for shed\n")
+    expect was_saved or (was_dropped and not last_line(reply).starts_with("ok"))
+  })
+}
+
+test "a change that can't be saved isn't confirmed or shown" {
+  with_server(() => {
+    set_disk_fault(:full)
+    expect send("writer", "material tin 1 1 1").starts_with("error down")
+    expect send("reader", "materials") == "ok 0 materials"
   })
 }
