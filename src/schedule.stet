@@ -2,7 +2,34 @@
 // comes from here, and not from the planner.
 import ./measures { Day, Name, Season }
 import ./projects { Project, Stage }
-import ./supplies { Supplies }
+import ./supplies { Supplies, waiting_loses_nothing }
+
+// A project could start its first stages on these days.
+pub spec fn is_workable(
+  project: Project,
+  supplies: Supplies,
+  season: Season,
+  starts: [Day],
+) -> Bool {
+  starts.size <= project.stages.size and every at in 0..starts.size {
+    starts[at] >= season.today
+      and starts[at] + project.stages[at].days <= season.freeze_up
+      and (if at > 0 {
+        starts[at] >= starts[at - 1] + project.stages[at - 1].days
+      } else {
+        project.started.size == 0 or starts[at] >= project.started[project.started.size - 1].ends
+      })
+      and is_supplied(project, at, supplies, starts[at])
+  }
+}
+
+// By this day, the project has the materials for one stage, on top of what earlier ones use.
+spec fn is_supplied(project: Project, at: Int, supplies: Supplies, day: Int) -> Bool {
+  0 <= at < project.stages.size and every material, _ in project.stages[at].needs {
+    supplies.owned(project.name, material, day)
+      >= project.stages[..at + 1].sum(stage => stage.needs.get(material) else 0)
+  }
+}
 
 // How much of a material these stages use between them.
 pub fn needed(stages: [Stage], material: Name) -> Size {
@@ -12,8 +39,31 @@ pub fn needed(stages: [Stage], material: Name) -> Size {
 // The earliest day on which each stage can start. The list stops at the first stage that can't be
 // finished by freeze-up.
 pub fn start_days(project: Project, supplies: Supplies, season: Season) -> List<Day> {
+  // A stage counts as possible only when its materials and the earlier stages are in time.
+  claim is_workable(project, supplies, season, result)
+
+  // No stage is given up that could be built.
+  claim every other: List<Day> {
+    if is_workable(project, supplies, season, other) { other.size <= result.size }
+  }
+
   var starts = List<Day>(), crew_free = project.crew_free(season.today)
   for at, stage in project.stages {
+    invariant starts.size == at and is_workable(project, supplies, season, starts)
+    invariant crew_free >= season.today
+    invariant crew_free
+      == if at == 0 {
+        project.crew_free(season.today)
+      } else {
+        starts[at - 1] + project.stages[at - 1].days
+      }
+
+    invariant every other: List<Day> {
+      if is_workable(project, supplies, season, other) and other.size > at {
+        other[at] >= crew_free
+      }
+    }
+
     start = first_day_supplied(project, at, supplies, crew_free) else break
     if start + stage.days > season.freeze_up { break }
     starts.push(start)
@@ -26,10 +76,34 @@ pub fn start_days(project: Project, supplies: Supplies, season: Season) -> List<
 // The first day, from `earliest` on, when the project has its materials for the stage at `at`, on
 // top of what the stages before it use.
 fn first_day_supplied(project: Project, at: Size, supplies: Supplies, earliest: Day) -> Day? {
+  claim if result is some(first) {
+    first >= earliest and is_supplied(project, at, supplies, first)
+  }
+
+  claim every other: Int {
+    if other >= earliest and is_supplied(project, at, supplies, other) {
+      result is some(first) and first <= other
+    }
+  }
+
+  needs = project.stages[at].needs
   var day = earliest
-  for material, _ in project.stages[at].needs {
+  for material, _ in needs {
+    invariant day >= earliest
+    invariant every done, _ in needs {
+      _rest.has(done)
+        or supplies.owned(project.name, done, day)
+          >= project.stages[..at + 1].sum(stage => stage.needs.get(done) else 0)
+    }
+
+    invariant every other: Int {
+      if other >= earliest and is_supplied(project, at, supplies, other) { day <= other }
+    }
+
     units = needed(project.stages[..at + 1], material)
-    day = try supplies.first_day_holding(project.name, material, units, day)
+    later = try supplies.first_day_holding(project.name, material, units, day)
+    proof waiting_loses_nothing(supplies, project.name, day, later)
+    day = later
   }
 
   day

@@ -172,6 +172,7 @@ fn Round.branch(edit self, candidate: Size, menu: [Size]) -> Branch {
 }
 
 // Decides the branches from `depth` on. Returns false if it ran out of effort.
+// allow(may-not-terminate): each call goes one branch deeper, and there is one for each project.
 fn Round.explore(edit self, depth: Size, score: Score) -> Bool {
   if depth == @branches.size {
     if score > @best_score { (@best_score, @best_picks) = (score, @picks) }

@@ -21,8 +21,25 @@ pub fn Supplies.lot(self, material: Name, source: Source) -> read Lot? {
   @lots_of(material).first_where(lot => lot.source == source)
 }
 
+// What the claims mean by having a material: a share that's in town, or on a ship that's in by
+// then.
+pub spec fn Supplies.owned(self, project: Name, material: Name, day: Int) -> Int {
+  found = @lots.get(material) else return 0
+  owned_in(found, project, day)
+}
+
+spec fn owned_in(found: [Lot], project: Name, day: Int) -> Int {
+  found.sum(lot => if lot.source is :ship(_, arrives) and arrives > day {
+    0
+  } else {
+    lot.shares.get(project) else 0
+  })
+}
+
 // How much of a material the project has, without waiting past this day.
 pub fn Supplies.held(self, project: Name, material: Name, day: Int) -> Int {
+  claim result == @owned(project, material, day)
+
   @lots_of(material).sum(lot => if lot.source.is_here_by(day) { lot.share(project) } else { 0 })
 }
 
@@ -38,12 +55,44 @@ pub fn Supplies.first_day_holding(
   units: Int,
   earliest: Day,
 ) -> Day? {
+  claim if result is some(first) {
+    first >= earliest and @owned(project, material, first) >= units
+  }
+
+  claim every other: Int {
+    if other >= earliest and @owned(project, material, other) >= units {
+      result is some(first) and first <= other
+    }
+  }
+
   var day = earliest
-  while @held(project, material, day) < units { day = try @next_arrival(material, day) }
+  while @held(project, material, day) < units {
+    invariant day >= earliest
+    invariant every other: Int {
+      if earliest <= other < day { @owned(project, material, other) < units }
+    }
+
+    next = @next_arrival(material, day)
+    prove every other: Int {
+      if other >= day and (next is none or (next is some(arrival) and other < arrival)) {
+        @owned(project, material, other) == @owned(project, material, day)
+      }
+    }
+
+    day = try next
+  }
+
   day
 }
 
 fn Supplies.next_arrival(self, material: Name, after: Day) -> Day? {
+  claim if result is some(first) { first > after }
+  claim every lot in @lots_of(material) {
+    if lot.source is :ship(_, arrives) and arrives > after {
+      result is some(first) and first <= arrives
+    }
+  }
+
   var next: Day? = none
   for lot in @lots_of(material) {
     if lot.source is :ship(_, arrives) and arrives > after {
@@ -108,4 +157,12 @@ fn Supplies.lot_to_edit(edit self, material: Name, source: Source) -> edit Lot {
   }
 
   found[found.find_where(lot => lot.source == source) else panic("it was just added")]
+}
+
+pub proof fn waiting_loses_nothing(supplies: Supplies, project: Name, day: Int, later: Int) {
+  require day <= later
+
+  claim every material: Name {
+    supplies.owned(project, material, day) <= supplies.owned(project, material, later)
+  }
 }
