@@ -2,7 +2,7 @@
 // comes from here, and not from the planner.
 import ./measures { Day, Name, Season }
 import ./projects { Project, Stage }
-import ./supplies { Supplies, waiting_loses_nothing }
+import ./supplies { Supplies, has_kept, waiting_loses_nothing }
 
 // A project could start its first stages on these days.
 pub spec fn is_workable(
@@ -111,6 +111,8 @@ fn first_day_supplied(project: Project, at: Size, supplies: Supplies, earliest: 
 
 // The day on which the building will be weathertight, or none if that can't be by freeze-up.
 pub fn closed_in_day(project: Project, supplies: Supplies, season: Season) -> Day? {
+  claim if result is some(day) { day <= season.freeze_up }
+
   if project.started.first_where(stage => project.is_closing(stage.name)) is some(stage) {
     return if stage.ends <= season.freeze_up { stage.ends } else { none }
   }
@@ -118,4 +120,19 @@ pub fn closed_in_day(project: Project, supplies: Supplies, season: Season) -> Da
   closing = project.stages_to_close_in() - 1
   start = try start_days(project, supplies, season).get(closing)
   start + project.stages[closing].days
+}
+
+// A project that has kept its material can keep its timetable, and loses no stage.
+pub proof fn keeping_undoes_nothing(
+  project: Project,
+  before: Supplies,
+  after: Supplies,
+  season: Season,
+) {
+  require has_kept(before, after, project.name)
+
+  claim if start_days(project, before, season) returns had {
+    is_workable(project, after, season, had)
+      and if start_days(project, after, season) returns has { has.size >= had.size }
+  }
 }

@@ -28,6 +28,15 @@ pub spec fn Supplies.owned(self, project: Name, material: Name, day: Int) -> Int
   owned_in(found, project, day)
 }
 
+// The project has as much of everything as it had before, and has it as early.
+pub spec fn has_kept(before: Supplies, after: Supplies, project: Name) -> Bool {
+  every material: Name {
+    every day: Int {
+      after.owned(project, material, day) >= before.owned(project, material, day)
+    }
+  }
+}
+
 spec fn owned_in(found: [Lot], project: Name, day: Int) -> Int {
   found.sum(lot => if lot.source is :ship(_, arrives) and arrives > day {
     0
@@ -104,6 +113,10 @@ fn Supplies.next_arrival(self, material: Name, after: Day) -> Day? {
 }
 
 pub fn Supplies.transfer(edit self, transfer: Transfer) {
+  claim every project: Name {
+    transfer.from == project or has_kept(old self, self, project)
+  }
+
   edit found = @lots[transfer.material]
   at = found.find_where(lot => lot.source == transfer.source) else panic("a transfer names a lot")
   if transfer.from is some(lender) { found[at].release(lender, transfer.units) }
@@ -165,4 +178,12 @@ pub proof fn waiting_loses_nothing(supplies: Supplies, project: Name, day: Int, 
   claim every material: Name {
     supplies.owned(project, material, day) <= supplies.owned(project, material, later)
   }
+}
+
+// Between them, two projects never count on more than has arrived.
+pub proof fn nothing_counts_twice(supplies: Supplies, a: Name, b: Name, material: Name, day: Int) {
+  require a != b
+
+  claim supplies.owned(a, material, day) + supplies.owned(b, material, day)
+    <= supplies.lots_of(material).sum(lot => if lot.source.is_here_by(day) { lot.units } else { 0 })
 }

@@ -7,7 +7,7 @@ import ./projects { Project, Stage }
 import ./refusal { Refusal }
 import ./sailings { Batch, Sailing }
 import ./schedule
-import ./supplies { Supplies, Transfer }
+import ./supplies { Supplies, Transfer, has_kept }
 
 // The town is saved whole, and these quotas keep that quick.
 const max_materials = 300
@@ -24,6 +24,7 @@ pub type Town {
   proposal: List<Transfer> = [],                      // The borrowing that's on offer, if any.
   pub readonly proposal_number: Int = 0,
 }
+  claim every name, project in @projects { project.name == name }
 
 pub Town is store.Row
 
@@ -74,6 +75,11 @@ pub fn Town.assign_stock(edit self, project: Name, material: Name, units: Units)
 }
 
 pub fn Town.transfer(edit self, transfer: Transfer) {
+  claim identical(self, Town { ..old self, supplies: @supplies })
+  claim every name, project in @projects {
+    if project.is_protected { has_kept(old @supplies, @supplies, name) }
+  }
+
   if transfer.from is some(lender) and @project(lender).is_protected {
     fail Refusal.protected(lender)
   }
@@ -219,6 +225,20 @@ pub fn Town.propose(edit self, transfers: List<Transfer>) {
 pub fn Town.withdraw_proposal(edit self) { @proposal.clear() }
 
 pub fn Town.accept(edit self, number: Int) {
+  // Borrowing takes nothing from a protected project. `schedule.keeping_undoes_nothing` shows that
+  // all its stages can then go ahead as they would have.
+  claim identical(@projects, old @projects) and @calendar == old @calendar
+  claim every name, project in @projects {
+    if project.is_protected { has_kept(old @supplies, @supplies, name) }
+  }
+
   if number != @proposal_number or @proposal.is_empty() { fail Refusal.stale }
-  for transfer in replace(edit @proposal, []) { @transfer(transfer) }
+  for transfer in replace(edit @proposal, []) {
+    invariant identical(@projects, old @projects) and @calendar == old @calendar
+    invariant every name, project in @projects {
+      if project.is_protected { has_kept(old @supplies, @supplies, name) }
+    }
+
+    @transfer(transfer)
+  }
 }
