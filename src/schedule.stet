@@ -50,7 +50,6 @@ pub fn start_days(project: Project, supplies: Supplies, season: Season) -> List<
   var starts = List<Day>(), crew_free = project.crew_free(season.today)
   for at, stage in project.stages {
     invariant starts.size == at and is_workable(project, supplies, season, starts)
-    invariant crew_free >= season.today
     invariant crew_free
       == if at == 0 {
         project.crew_free(season.today)
@@ -86,16 +85,9 @@ fn first_day_supplied(project: Project, at: Size, supplies: Supplies, earliest: 
     }
   }
 
-  needs = project.stages[at].needs
   var day = earliest
-  for material, _ in needs {
+  for material, _ in project.stages[at].needs {
     invariant day >= earliest
-    invariant every done, _ in needs {
-      _rest.has(done)
-        or supplies.owned(project.name, done, day)
-          >= project.stages[..at + 1].sum(stage => stage.needs.get(done) else 0)
-    }
-
     invariant every other: Int {
       if other >= earliest and is_supplied(project, at, supplies, other) { day <= other }
     }

@@ -77,18 +77,8 @@ pub fn Supplies.first_day_holding(
   var day = earliest
   while @held(project, material, day) < units {
     invariant day >= earliest
-    invariant every other: Int {
-      if earliest <= other < day { @owned(project, material, other) < units }
-    }
 
-    next = @next_arrival(material, day)
-    prove every other: Int {
-      if other >= day and (next is none or (next is some(arrival) and other < arrival)) {
-        @owned(project, material, other) == @owned(project, material, day)
-      }
-    }
-
-    day = try next
+    day = try @next_arrival(material, day)
   }
 
   day

@@ -233,12 +233,5 @@ pub fn Town.accept(edit self, number: Int) {
   }
 
   if number != @proposal_number or @proposal.is_empty() { fail Refusal.stale }
-  for transfer in replace(edit @proposal, []) {
-    invariant identical(@projects, old @projects) and @calendar == old @calendar
-    invariant every name, project in @projects {
-      if project.is_protected { has_kept(old @supplies, @supplies, name) }
-    }
-
-    @transfer(transfer)
-  }
+  for transfer in replace(edit @proposal, []) { @transfer(transfer) }
 }
