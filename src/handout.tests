@@ -83,3 +83,14 @@ test "the town itself refuses a loan from a protected project" {
   ])
   expect send(edit town, "accept 1") == "error protected: unprotect shed first"
 }
+
+test "in a town too large to search in full, the one loan that saves a building is still found" {
+  var town = town_after("{booked}\nproject clinic 100\nproject shed 2\nstock tin 40")
+  for number in 0..40 {
+    play(edit town, "project h{number} 1\nstage h{number} roof 1 tin=1\nassign h{number} tin 1")
+  }
+
+  reply = send(edit town, "left aivik 2")
+  expect reply.contains("clinic borrows 400 screws (in town) from shed")
+  expect reply.ends_with("ok 41 of 42 closed in by 2027-10-01, if you type: accept 1")
+}

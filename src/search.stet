@@ -1,7 +1,8 @@
 // Chooses how many stages of each project to supply, by branch and bound.
 import ./balance { Balance, Draw }
 
-// How much work each of the search's three rounds may do before it settles for its best so far.
+// How much work each of the search's three rounds may spend on trying everything. A round that's
+// cut short spends as much again on improving its best answer.
 const default_effort = 20_000_000
 
 // Earlier fields outweigh later ones. Each building or stage counts as its project's priority.
@@ -93,6 +94,8 @@ fn Goal.judge(self, choice: Choice) -> Score {
 // A candidate as one round sees it. `promise` is what its top choice gains for the room it takes.
 data Branch { candidate: Size, menu: List<Size>, has_stake: Bool, promise: F64 }
 
+fn Branch.top(self) -> Size { @menu[@menu.size - 1] }
+
 type Round {
   candidates: [Candidate],
   goal: Goal,
@@ -131,6 +134,7 @@ fn improve(
 
   round.arrange(menus)
   is_complete = round.explore(0, Score {})
+  if not is_complete { round.promote_each() }
   picks = round.best_picks
   is_complete
 }
@@ -147,7 +151,7 @@ fn Round.arrange(edit self, menus: [List<Size>]) {
 
   @ceilings = List.filled(@branches.size + 1, Score {})
   for at, branch in reverse @branches {
-    top = @score_of(branch.candidate, branch.menu[branch.menu.size - 1])
+    top = @score_of(branch.candidate, branch.top())
     @ceilings[at] = @ceilings[at + 1].plus(top)
   }
 }
@@ -175,7 +179,7 @@ fn Round.branch(edit self, candidate: Size, menu: [Size]) -> Branch {
 // allow(may-not-terminate): each call goes one branch deeper, and there is one for each project.
 fn Round.explore(edit self, depth: Size, score: Score) -> Bool {
   if depth == @branches.size {
-    if score > @best_score { (@best_score, @best_picks) = (score, @picks) }
+    @keep_if_better(score)
     return true
   }
 
@@ -186,7 +190,7 @@ fn Round.explore(edit self, depth: Size, score: Score) -> Bool {
     if with_pick.plus(@ceilings[depth + 1]) <= @best_score { break }
 
     @visits += 1
-    if @visits + @balance.steps > @effort { return false }
+    if @work() > @effort { return false }
     @switch(candidate, pick)
     if @balance.fits() and not @explore(depth + 1, with_pick) { return false }
   }
@@ -194,6 +198,41 @@ fn Round.explore(edit self, depth: Size, score: Score) -> Bool {
   @switch(candidate, @branches[depth].menu[0])
   true
 }
+
+// An `explore` that's cut short never goes back to its first decisions. So this lets each branch in
+// turn go first, and rebuilds as much of the best answer as fits around it.
+fn Round.promote_each(edit self) {
+  branches = copy @branches
+  for first in branches {
+    if @work() > 2 * @effort { return }
+    if @best_picks[first.candidate] >= first.top() { continue }
+
+    for branch in branches { @switch(branch.candidate, branch.menu[0]) }
+    @raise(first, first.top())
+    for branch in branches { @raise(branch, @best_picks[branch.candidate]) }
+    for branch in branches { @raise(branch, branch.top()) }
+
+    var score = Score {}
+    for candidate, pick in @picks { score = score.plus(@score_of(candidate, pick)) }
+    @keep_if_better(score)
+  }
+}
+
+// Moves up a branch's menu, as far toward `limit` as fits.
+fn Round.raise(edit self, branch: Branch, limit: Size) {
+  for pick in branch.menu {
+    was = @picks[branch.candidate]
+    if pick <= was or pick > limit { continue }
+    @switch(branch.candidate, pick)
+    if not @balance.fits() { return @switch(branch.candidate, was) }
+  }
+}
+
+fn Round.keep_if_better(edit self, score: Score) {
+  if score > @best_score { (@best_score, @best_picks) = (score, @picks) }
+}
+
+fn Round.work(self) -> Int { @visits + @balance.steps }
 
 fn Round.score_of(self, candidate: Size, pick: Size) -> Score {
   @goal.judge(@candidates[candidate].choices[pick])
