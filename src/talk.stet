@@ -17,6 +17,7 @@ const greeting = "ok Last Ship Before Freeze-Up. Type help for the commands.\n"
 pub const options: listener.Options = listener.Options {
   idle_timeout: 1h,  // The client is a person, who may be on the phone to the carrier.
   shutdown_timeout: 4s,
+  memory_per_connection: 32 << 20,  // Planning works on copies of the town.
 }
 
 pub fn handle_connection(edit connection: listener.Connection) {
