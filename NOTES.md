@@ -14,3 +14,33 @@
 4. Borrowing never undoes a project that I have protected.
 5. Nothing is borrowed until I accept it, and what I accept is what I was shown.
 6. A change that the console confirmed is never lost, and one that it refused changes nothing.
+
+## Other rules
+**Time**
+- The calendar moves only when told to, in either direction. It can't pass the date of a sailing that hasn't landed, and `land` moves it up to that sailing's date.
+- Cargo can be used on the day that it arrives. A stage may end on the freeze-up date.
+- Each project has its own crew, which works every day, on one stage at a time.
+- A stage that hasn't been started needs all its days from today on. `start` uses up its materials, which have to be in town, and is allowed even if the stage will end after freeze-up.
+
+**Projects**
+- A new stage goes after the others. Restating one keeps its place, and a started one can't be restated or dropped.
+- A project's last stage closes it in, unless `weathertight` has named one that it still has.
+- A protected project can't be dropped or released.
+
+**Loading**
+- Plans are ranked by buildings closed in, then by stages that stay possible, then by stages toward a closing-in for which materials could still be in time, and then by all stages. Each counts as its project's priority.
+- A ship carries only what completes a stage, so a stage that's too large for any one ship has to be split.
+- A crate holds one material, and projects may share it. Redefining a material doesn't change the crates already booked.
+- `load` and `allot` first take back whatever an unprotected project holds beyond the needs of all its stages. They take nothing else from any project.
+- A sailing that has crates can't be loaded again. To start over, cancel it and open it again. Once it has landed, it's forgotten.
+
+**Losses and borrowing**
+- `stock` sets the whole count in town, including what's assigned, and leaving out what started stages have used.
+- A lower count or a crate left behind comes out of what's spare in that stock or cargo, then out of unprotected projects from the lowest priority up, and out of protected ones last.
+- A proposal costs a project a stage only if more priority is closed in as a result. It uses spare material before it borrows.
+- Any confirmed change withdraws the standing proposal, including another `recover`.
+- No debt is kept. What a lender now lacks is shipped like any other need.
+
+**Connections**
+- Names have 1 to 32 small letters, digits and hyphens.
+- A connection is closed if it sends something that isn't a command before any request has been recognized, after a line of over 4,096 bytes, after `error down`, and after an hour of silence.
