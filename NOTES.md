@@ -21,6 +21,7 @@
 - Cargo can be used on the day that it arrives. A stage may end on the freeze-up date.
 - Each project has its own crew, which works every day, on one stage at a time.
 - A stage that hasn't been started needs all its days from today on. `start` uses up its materials, which have to be in town, and is allowed even if the stage will end after freeze-up.
+- `finish` corrects the latest stage that was started, to any day from the end of the stage before it.
 
 **Projects**
 - A new stage goes after the others. Restating one keeps its place, and a started one can't be restated or dropped.

@@ -1,6 +1,6 @@
 // A project is one building, which goes up in stages, one after another.
 import server/store
-import ./measures { Day, Name, Priority, Units, WorkDays }
+import ./measures { Day, Name, Priority, Units, WorkDays, date }
 import ./refusal { Refusal }
 
 const max_stages = 12
@@ -19,10 +19,22 @@ pub type Project {
   pub readonly stages: List<Stage> = [],  // Those that are still to start.
   closing: Name? = none,  // The stage that makes it weathertight, if that isn't simply the last.
 }
+  // This isn't claimed of every value, since a town that an earlier version saved may break it, and
+  // still has to load.
+  claim every method {
+    if end_in_order(old @started) { end_in_order(@started) }
+  }
 
 pub Project is store.Row
 
 pub fn Project.new(name: Name, priority: Priority) -> Project { Project { name, priority } }
+
+// No started stage ends before an earlier one. The schedule looks only at the latest.
+pub spec fn end_in_order(stages: [Started]) -> Bool {
+  every later in 0..stages.size {
+    every earlier in 0..later { stages[earlier].ends <= stages[later].ends }
+  }
+}
 
 // Projects give up material in order of rank, lowest first.
 pub fn Project.rank(self) -> Int {
@@ -79,6 +91,10 @@ pub fn Project.start_next(edit self, today: Day) -> Stage {
 
 pub fn Project.set_end_of_latest(edit self, ends: Day) {
   if @started.is_empty() { fail Refusal.not_ready("{@name} hasn't started a stage") }
+  if @started.get(@started.size - 2) is some(previous) and ends < previous.ends {
+    fail Refusal.invalid("a date from {date(previous.ends)} on, when {previous.name} ends")
+  }
+
   @started[@started.size - 1].ends = ends
 }
 

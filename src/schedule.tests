@@ -94,6 +94,15 @@ test "a stage that runs late holds up the next, and can't be restated or dropped
   }
 }
 
+test "a stage can't be finished before the one before it, which would hide a late frame" {
+  var town = town_after("{house}\nallot\ntoday 2027-07-12\nstart house\ntoday 2027-08-01")
+  play(edit town, "start house")
+  expect send(edit town, "finish house 2027-07-31")
+    == "error invalid: expected a date from 2027-08-01 on, when frame ends"
+  expect send(edit town, "finish house 2027-08-01") == "ok"
+  expect send(edit town, "status").contains("house: stays open, 0 of 2 stages")
+}
+
 test "a stage can't start on materials that are at sea or aren't its own" {
   var town = town_after("{house}\nstock nails 60\nsailing aivik 2027-07-01 99 99")
   expect send(edit town, "start house") == "error not_ready: house has 0 of 100 nails in town"
