@@ -23,36 +23,52 @@ pub fn units_in(town: Town) -> List<Unit> {
 
 // How many more stages each project finishes, if its crew starts each one as soon as it can.
 pub fn build(town: Town, units: [Unit]) -> List<Size> {
-  List.filled_by(
-    town.projects.size,
-    at => build_one(town, at, units.filter(unit => unit.owner == at)),
-  )
+  List.filled_by(town.projects.size, at => end_days(town, at, units).size)
 }
 
-fn build_one(town: Town, at: Size, take yard: List<Unit>) -> Size {
+// The day on which each of a project's stages ends, started or not, up to the first that isn't in
+// time.
+pub fn days_in_time(town: Town, at: Size, units: [Unit]) -> List<Int> {
+  season = town.calendar else panic("the model needs a season")
+  started: List<Int> = town.projects.value_at(at).started.map(stage => stage.ends)
+  days = started + end_days(town, at, units)
+  copy days[..days.find_where(day => day > season.freeze_up) else days.size]
+}
+
+// `named` is the stage that the coordinator has called weathertight, if there is one.
+pub fn closed_in_on(town: Town, at: Size, units: [Unit], named: Text?) -> Int? {
+  project = town.projects.value_at(at)
+  names: List<Text> =
+    project.started.map(stage => "{stage.name}") + project.stages.map(stage => "{stage.name}")
+  closing = try names.find(try (named else names.last()))
+  days_in_time(town, at, units).get(closing)
+}
+
+fn end_days(town: Town, at: Size, units: [Unit]) -> List<Int> {
+  var yard = units.filter(unit => unit.owner == at)
   season = town.calendar else panic("the model needs a season")
   project = town.projects.value_at(at)
-  var built = 0, busy_until: Int = project.started.last()?.ends else 0
+  var ends = List<Int>(), busy_until: Int = project.started.last()?.ends else 0
   for day in season.today..season.freeze_up {
-    stage = project.stages.get(built) else break
+    stage = project.stages.get(ends.size) else break
     is_supplied = stage.needs.all(
-      (material, units) => yard.count(unit => unit.material == material and unit.arrives <= day)
-        >= units
+      (material, count) => yard.count(unit => unit.material == material and unit.arrives <= day)
+        >= count
     )
     if day < busy_until or not is_supplied or day + stage.days > season.freeze_up { continue }
 
-    for material, units in stage.needs {
-      for _ in 0..units {
+    for material, count in stage.needs {
+      for _ in 0..count {
         used = yard.find_where(unit => unit.material == material and unit.arrives <= day)
         _ = yard.remove(used else panic("it was counted"))
       }
     }
 
-    built += 1
     busy_until = day + stage.days
+    ends.push(busy_until)
   }
 
-  built
+  ends
 }
 
 // What `build` gives for every way to share out the loose units, beside those that stay put.

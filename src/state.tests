@@ -9,7 +9,8 @@ fn random_command(edit rng: Rng, town: Town) -> Text {
   (material, count) = ("m{rng.below(3)}", 1 + rng.below(5))
   today = town.calendar?.today else panic("the season is set")
   (soon, later) = (measures.date(today + rng.below(3)), measures.date(today + rng.below(14)))
-  match rng.below(26) {
+  lately = measures.date(today - rng.below(8))
+  match rng.below(28) {
     0 => "today {soon}"
     1 => "season {soon} {measures.date(today + 8 + rng.below(12))}"
     2 => "material {material} {count} {1 + rng.below(3)} {1 + rng.below(3)}"
@@ -29,25 +30,83 @@ fn random_command(edit rng: Rng, town: Town) -> Text {
     21 => if rng.below(4) == 0 { "cancel {sailing}" } else { "land {sailing}" }
     22 => if rng.below(4) == 0 { "finish {project} {soon}" } else { "start {project}" }
     23 => "recover"
+    24 => ["today {lately}", "finish {project} {lately}", "season {lately} {soon}"][rng.below(3)]
+    25 => "start {project}"
     else => "accept {town.proposal_number}"
   }
 }
 
 test "the rules hold through long runs of random commands" {
   var accepted = 0
-  for seed in 0..60 {
+  for seed in 0..150 {
     var rng = random.new(seed), town = town_after("season 2027-07-01 2027-07-16")
+    var roofs = Roofs()
     for n in 0..3 { play(edit town, "material m{n} 2 1 1\nproject p{n} 1") }
     for _ in 0..250 {
       before = copy town
+      were_closed = closed_in(town, roofs)
       command = random_command(edit rng, town)
-      if send(edit town, command).starts_with("error") { continue }
+      reply = send(edit town, command)
+      if reply.starts_with("error") { continue }
       if command.starts_with("accept") { accepted += 1 }
+      note_roof(edit roofs, command)
       expect_rules_kept(before, command, town)
+      expect_true_status(town, roofs)
+      if not command.starts_with("accept") { expect_warnings(were_closed, reply, town, roofs) }
     }
   }
 
-  expect accepted >= 20
+  expect accepted >= 30
+}
+
+// The stage that the coordinator has called weathertight, by project.
+type Roofs = Map<Text, Text>
+
+fn note_roof(edit roofs: Roofs, command: Str) {
+  match command.words().list() {
+    ["weathertight", project, stage] => roofs[project] = stage
+    ["drop", project] => _ = roofs.swap_remove(project)
+    ["drop", project, stage] if roofs.get(project) == stage => _ = roofs.swap_remove(project)
+    else => {}
+  }
+}
+
+// The buildings that the model closes in, and when.
+fn closed_in(town: Town, roofs: Roofs) -> Map<Text, Int> {
+  units = model.units_in(town)
+  var days = Map<Text, Int>()
+  for at, name in town.projects.keys() {
+    days[name] = model.closed_in_on(town, at, units, roofs.get(name)) else continue
+  }
+
+  days
+}
+
+fn expect_true_status(take town: Town, roofs: Roofs) {
+  lines = send(edit town, "status").lines().map(line => "{line}")
+  (closed, units) = (closed_in(town, roofs), model.units_in(town))
+  for at, project in town.projects.values() {
+    outlook = if closed.get(project.name) is some(day) {
+      "closed in on {measures.date(day)}"
+    } else {
+      "stays open"
+    }
+
+    in_time = model.days_in_time(town, at, units).size
+    stages = project.started.size + project.stages.size
+    expect lines[at].starts_with("  {project.name}: {outlook}, {in_time} of {stages} stages")
+  }
+
+  expect lines[town.projects.size].starts_with("ok {closed.size} of {town.projects.size} closed in")
+}
+
+// A reply warns of just those buildings that its command leaves open.
+fn expect_warnings(were_closed: Map<Text, Int>, reply: Str, town: Town, roofs: Roofs) {
+  closed = closed_in(town, roofs)
+  for name, _ in town.projects {
+    expect reply.contains("{name} can no longer be closed in")
+      == (were_closed.has(name) and not closed.has(name))
+  }
 }
 
 fn expect_rules_kept(before: Town, command: Str, take town: Town) {
