@@ -19,6 +19,18 @@ pub type Project {
   pub readonly stages: List<Stage> = [],  // Those that are still to start.
   closing: Name? = none,  // The stage that makes it weathertight, if that isn't simply the last.
 }
+  // A name picks out one stage, whether or not that has started.
+  // allow(slow-guard): a project has at most 12 stages.
+  claim every at in 0..@stages.size {
+    (every earlier in 0..at { @stages[earlier].name != @stages[at].name })
+      and every stage in @started { stage.name != @stages[at].name }
+  }
+
+  // allow(slow-guard): a project has at most 12 stages.
+  claim every at in 0..@started.size {
+    every earlier in 0..at { @started[earlier].name != @started[at].name }
+  }
+
   // This isn't claimed of every value, since a town that an earlier version saved may break it, and
   // still has to load.
   claim every method {
@@ -44,6 +56,14 @@ pub fn Project.rank(self) -> Int {
 // The first day, from today on, when the crew can begin another stage.
 pub fn Project.crew_free(self, today: Day) -> Day { max(today, @started.last()?.ends else today) }
 
+// What the claims mean by the weathertight stage: the one that the coordinator named, or else the
+// last. `at` counts from the project's first stage, whether or not that has started.
+pub spec fn Project.is_weathertight_after(self, at: Int) -> Bool {
+  if at < 0 or at >= @started.size + @stages.size { return false }
+  named = @closing else return at == @started.size + @stages.size - 1
+  named == if at < @started.size { @started[at].name } else { @stages[at - @started.size].name }
+}
+
 pub fn Project.is_closing(self, stage: Name) -> Bool {
   if @closing is some(name) { return stage == name }
   if @stages.last() is some(last) { stage == last.name } else { stage == @started.last()?.name }
@@ -51,6 +71,11 @@ pub fn Project.is_closing(self, stage: Name) -> Bool {
 
 // How many more stages have to start for the building to become weathertight.
 pub fn Project.stages_to_close_in(self) -> Size {
+  claim result <= @stages.size
+  claim every at in 0..@stages.size {
+    @is_weathertight_after(@started.size + at) == (result == at + 1)
+  }
+
   if @stages.find_where(stage => @is_closing(stage.name)) is some(at) { at + 1 } else { 0 }
 }
 

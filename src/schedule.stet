@@ -1,7 +1,7 @@
 // Decides which of a project's stages are possible, and when. Whatever the console calls possible
 // comes from here, and not from the planner.
 import ./measures { Day, Name, Season }
-import ./projects { Project, Stage }
+import ./projects { Project, Stage, end_in_order }
 import ./supplies { Supplies, has_kept, waiting_loses_nothing }
 
 // A project could start its first stages on these days.
@@ -42,9 +42,11 @@ pub fn start_days(project: Project, supplies: Supplies, season: Season) -> List<
   // A stage counts as possible only when its materials and the earlier stages are in time.
   claim is_workable(project, supplies, season, result)
 
-  // No stage is given up that could be built.
+  // No stage is given up that could be built, or put off that could start sooner.
   claim every other: List<Day> {
-    if is_workable(project, supplies, season, other) { other.size <= result.size }
+    if is_workable(project, supplies, season, other) {
+      other.size <= result.size and every at in 0..other.size { result[at] <= other[at] }
+    }
   }
 
   var starts = List<Day>(), crew_free = project.crew_free(season.today)
@@ -60,6 +62,12 @@ pub fn start_days(project: Project, supplies: Supplies, season: Season) -> List<
     invariant every other: List<Day> {
       if is_workable(project, supplies, season, other) and other.size > at {
         other[at] >= crew_free
+      }
+    }
+
+    invariant every other: List<Day> {
+      if is_workable(project, supplies, season, other) {
+        every done in 0..min(at, other.size) { starts[done] <= other[done] }
       }
     }
 
@@ -101,11 +109,48 @@ fn first_day_supplied(project: Project, at: Size, supplies: Supplies, earliest: 
   day
 }
 
+// With its next stages starting on these days, the project is weathertight on `day`, which is in
+// time.
+pub spec fn closes_in(project: Project, season: Season, starts: [Day], day: Int) -> Bool {
+  day <= season.freeze_up
+    and ((any at in 0..project.started.size {
+      project.is_weathertight_after(at) and day == project.started[at].ends
+    })
+      or any at in 0..min(starts.size, project.stages.size) {
+        project.is_weathertight_after(project.started.size + at)
+          and day == starts[at] + project.stages[at].days
+      })
+}
+
 // The day on which the building will be weathertight, or none if that can't be by freeze-up.
 pub fn closed_in_day(project: Project, supplies: Supplies, season: Season) -> Day? {
   claim if result is some(day) { day <= season.freeze_up }
 
+  // A building counts as closed in only if a workable timetable makes it weathertight that day.
+  claim if result is some(day) {
+    any starts: List<Day> {
+      is_workable(project, supplies, season, starts) and closes_in(project, season, starts, day)
+    }
+  }
+
+  // No building is left open that could be closed in, or closed in later than it could be.
+  claim every other: List<Day> {
+    every day: Int {
+      if is_workable(project, supplies, season, other) and closes_in(project, season, other, day) {
+        result is some(first) and first <= day
+      }
+    }
+  }
+
+  // Nobody is told that a building is closed in while a crew is still at work on what holds it up.
+  claim if result is some(day) and end_in_order(project.started) {
+    every at in 0..project.started.size {
+      project.started[at].ends <= day or any roof in 0..at { project.is_weathertight_after(roof) }
+    }
+  }
+
   if project.started.first_where(stage => project.is_closing(stage.name)) is some(stage) {
+    prove is_workable(project, supplies, season, [])
     return if stage.ends <= season.freeze_up { stage.ends } else { none }
   }
 
@@ -114,7 +159,8 @@ pub fn closed_in_day(project: Project, supplies: Supplies, season: Season) -> Da
   start + project.stages[closing].days
 }
 
-// A project that has kept its material can keep its timetable, and loses no stage.
+// A project that has kept its material can keep its timetable, loses no stage, and is closed in
+// as early as before.
 pub proof fn keeping_undoes_nothing(
   project: Project,
   before: Supplies,
@@ -126,5 +172,9 @@ pub proof fn keeping_undoes_nothing(
   claim if start_days(project, before, season) returns had {
     is_workable(project, after, season, had)
       and if start_days(project, after, season) returns has { has.size >= had.size }
+  }
+
+  claim if closed_in_day(project, before, season) returns had and had is some(was) {
+    if closed_in_day(project, after, season) returns has { has is some(day) and day <= was }
   }
 }
