@@ -1,5 +1,6 @@
 import random { Rng }
 import ./console { play, send, town_after }
+import ./ledger
 import ./measures
 import ./model
 import ./schedule
@@ -37,7 +38,7 @@ fn random_command(edit rng: Rng, town: Town) -> Text {
 }
 
 test "the rules hold through long runs of random commands" {
-  var accepted = 0
+  var moves = Map<Text, Int>()  // How often each verb changed the supplies.
   for seed in 0..150 {
     var rng = random.new(seed), town = town_after("season 2027-07-01 2027-07-16")
     var roofs = Roofs()
@@ -48,15 +49,18 @@ test "the rules hold through long runs of random commands" {
       command = random_command(edit rng, town)
       reply = send(edit town, command)
       if reply.starts_with("error") { continue }
-      if command.starts_with("accept") { accepted += 1 }
+      if town.supplies != before.supplies { moves.increment(command.cut(' ').0) }
       note_roof(edit roofs, command)
       expect_rules_kept(before, command, town)
+      ledger.expect_accounted_for(before, command, town)
       expect_true_status(town, roofs)
       if not command.starts_with("accept") { expect_warnings(were_closed, reply, town, roofs) }
     }
   }
 
-  expect accepted >= 30
+  for verb in "stock assign allot release drop load left accept eta land cancel start".words() {
+    expect moves[verb] >= 30
+  }
 }
 
 // The stage that the coordinator has called weathertight, by project.

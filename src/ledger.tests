@@ -1,0 +1,108 @@
+// A storekeeper's check on each confirmed command: every unit has to be where NOTES.md puts it.
+// Like the model, it reads a town's fields, and calls none of its logic.
+import ./town { Town }
+
+// One unit. `place` is a sailing or "town", and `owner` is a project or "spare".
+data Item { material: Text, place: Text, owner: Text }
+
+Item is Ordered
+
+fn items_in(town: Town) -> List<Item> {
+  var items = List<Item>()
+  for material, found in town.supplies.lots {
+    for lot in found {
+      place: Text = if lot.source is :ship(name, _) { name } else { "town" }
+      end = items.size + lot.units
+      for owner, share in lot.shares { items.grow_by(share, Item { material, place, owner }) }
+      items.grow_to(end, Item { material, place, owner: "spare" })
+    }
+  }
+
+  items.sorted()
+}
+
+pub fn expect_accounted_for(before: Town, command: Str, after: Town) {
+  var items = items_in(before)
+  found = items_in(after)
+  match command.words().list() {
+    ["stock", material, units] => {
+      recount(edit items, before, material, "town", number(units))
+      expect by_standing(items, before) == by_standing(found, before)
+      return
+    }
+    ["left", sailing, crate] => {
+      crates = before.sailings[sailing].manifest.flat_map(batch => List.filled(batch.crates, batch))
+      batch = crates[number(crate) - 1]
+      aboard = items.count(item => item.material == batch.material and item.place == sailing)
+      recount(edit items, before, batch.material, sailing, aboard - batch.packing.units)
+      expect by_standing(items, before) == by_standing(found, before)
+      return
+    }
+    ["load", sailing] => {
+      for batch in after.sailings[sailing].manifest {
+        units = batch.crates * before.packings[batch.material].units
+        items.grow_by(units, Item { material: batch.material, place: sailing, owner: "spare" })
+      }
+
+      expect unowned(items) == unowned(found)
+      return
+    }
+    ["allot"] | ["accept", _] => {
+      expect unowned(items) == unowned(found)
+      return
+    }
+    ["assign", owner, material, units] => {
+      remove(edit items, Item { material, place: "town", owner: "spare" }, number(units))
+      items.grow_by(number(units), Item { material, place: "town", owner })
+    }
+    ["release", project] | ["drop", project] => {
+      for edit item in items {
+        if item.owner == project { item.owner = "spare" }
+      }
+    }
+    ["start", owner] => {
+      for material, units in before.projects[owner].stages[0].needs {
+        remove(edit items, Item { material, place: "town", owner }, units)
+      }
+    }
+    ["land", sailing] => {
+      for edit item in items {
+        if item.place == sailing { item.place = "town" }
+      }
+    }
+    ["cancel", sailing] => items.retain(item => item.place != sailing)
+    else => {}
+  }
+
+  expect found == items.sorted()
+}
+
+fn number(word: Str) -> Size { word.to_int() else panic("{word} isn't a number") }
+
+fn remove(edit items: List<Item>, item: Item, count: Size) {
+  for _ in 0..count {
+    _ = items.remove(items.find(item) else panic("there's no {item} left"))
+  }
+}
+
+fn unowned(items: [Item]) -> List<Item> {
+  items.map(item => Item { ..item, owner: "spare" }).sorted()
+}
+
+// A loss falls on whoever stands lowest.
+fn standing(item: Item, town: Town) -> (Bool, Int) {
+  project = town.projects.get(item.owner) else return (false, 0)
+  (project.is_protected, project.priority)
+}
+
+// NOTES.md doesn't say which of two equals bears a loss, so this doesn't tell them apart.
+fn by_standing(items: [Item], town: Town) -> List<Item> {
+  items.map(item => Item { ..item, owner: "{standing(item, town)}" }).sorted()
+}
+
+fn recount(edit items: List<Item>, town: Town, material: Str, place: Str, units: Size) {
+  var lot = items.filter(item => item.material == material and item.place == place)
+  items.retain(item => item.material != material or item.place != place)
+  lot.grow_to(units, Item { material, place, owner: "spare" })
+  items.extend(lot.sorted_by(item => standing(item, town)).last_items(units))
+}
