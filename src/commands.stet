@@ -1,12 +1,46 @@
 // The requests that change the town. Each edits a draft, which is discarded if it's refused.
-import ./measures { Season }
+import ./lots { Source }
+import ./measures { Name, Season }
 import ./planner
 import ./protocol { Command }
 import ./reply { Reply }
 import ./reports
 import ./town { Town }
 
+// How much of a material has to be in one place after a command. Returns none for the cargo of a
+// sailing that's being loaded or has left crates behind, which the rule on saving checks.
+spec fn units_after(town: Town, command: Command, material: Name, place: Source) -> Int? {
+  had = town.supplies.units(material, place)
+  match command {
+    :stock(counted, units) if counted == material and place == :town => units
+    :start(name) if place == :town => had - town.next_need(name, material)
+    :land(name) if town.sailings.get(name) is some(sailing) =>
+      town.supplies.units_once_moved(material, place, sailing.source(), :town)
+    :eta(name, arrives) if town.sailings.get(name) is some(sailing) =>
+      town.supplies.units_once_moved(
+        material,
+        place,
+        sailing.source(),
+        :ship(sailing.name, arrives),
+      )
+    :cancel(name) if town.is_hold_of(name, place) => 0
+    :load(name) | :left(name, _) if town.is_hold_of(name, place) => none
+    else => had
+  }
+}
+
 pub fn run(edit town: Town, command: Command) -> Reply {
+  // No command makes material appear or vanish.
+  claim if succeeds {
+    every material: Name {
+      every place: Source {
+        if units_after(old town, command, material, place) is some(units) {
+          town.supplies.units(material, place) == units
+        }
+      }
+    }
+  }
+
   // A proposal only stands for the town that it was made for.
   if command is not :accept(_) { town.withdraw_proposal() }
 
@@ -54,6 +88,8 @@ pub fn run(edit town: Town, command: Command) -> Reply {
 }
 
 fn propose_borrowing(edit town: Town) -> Reply {
+  claim identical(town.supplies, old town.supplies)
+
   var draft = copy town
   plan = planner.recover(edit draft)
   if not plan.transfers.is_empty() { town.propose(plan.transfers) }

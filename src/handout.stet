@@ -2,8 +2,8 @@
 import ./deadlines { Deadline }
 import ./lots { Lot }
 import ./measures { Day, Name }
-import ./supplies { Transfer }
-import ./town { Town }
+import ./supplies { Transfer, has_same_units }
+import ./town { Town, changes_only_supplies }
 
 // Returns the transfers that it made. There has to be enough material, between what's spare and
 // what the lenders hold. They're asked in the order given.
@@ -11,6 +11,9 @@ import ./town { Town }
 // The earliest deadline is served first. Whatever is in time for it is in time for the later ones
 // too, so no choice that's made here can leave one of those short.
 pub fn meet(edit town: Town, deadlines: [Deadline], lenders: [Name]) -> List<Transfer> {
+  claim changes_only_supplies(old town, town)
+  claim has_same_units(old town.supplies, town.supplies)
+
   lending = Lending {
     lenders,
     deadlines: deadlines.group_by(each => (copy each.project, copy each.material)),

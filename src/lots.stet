@@ -13,9 +13,9 @@ pub fn Source.is_here_by(self, day: Int) -> Bool {
   }
 }
 
-// Returns none for what's in town already.
-pub fn Source.arrival(self) -> Day? {
-  if self is :ship(_, arrives) { arrives } else { none }
+// What's in town sorts first, and then cargo by its arrival.
+pub fn Source.order(self) -> Int {
+  if self is :ship(_, arrives) { arrives } else { Int.min_value() }
 }
 
 pub type Lot {
@@ -36,12 +36,20 @@ pub fn Lot.spare(self) -> Size { @units - @shares.values().sum() }
 
 pub fn Lot.assign(edit self, project: Name, units: Size) {
   require units <= @spare()
+  claim @source == old @source and @units == old @units
+  claim every name: Name {
+    @share(name) == (old self).share(name) + if name == project { units } else { 0 }
+  }
 
   if units > 0 { @shares[project] = @share(project) + units }
 }
 
 pub fn Lot.release(edit self, project: Name, units: Size) {
   require units <= @share(project)
+  claim @source == old @source and @units == old @units
+  claim every name: Name {
+    @share(name) == (old self).share(name) - if name == project { units } else { 0 }
+  }
 
   kept = @share(project) - units
   if kept > 0 { @shares[project] = kept } else { _ = @shares.swap_remove(project) }
@@ -55,12 +63,17 @@ pub fn Lot.use_up(edit self, project: Name, units: Size) {
 }
 
 pub fn Lot.absorb(edit self, other: Lot) {
+  claim @source == old @source and @units == old @units + other.units
+  claim every name: Name { @share(name) == (old self).share(name) + other.share(name) }
+
   @units += other.units
   for project, units in other.shares { @assign(project, units) }
 }
 
 // A loss comes out of what's spare, and then out of the projects, from the lowest rank up.
 pub fn Lot.recount(edit self, units: Size, rank: fn(Name) -> Int) {
+  claim @source == old @source and @units == units
+
   while @shares.values().sum() > units {
     projects = @shares.keys()
     loser = projects.min_by(project => rank(project)) else panic("some project has a share")

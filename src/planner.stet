@@ -8,13 +8,15 @@ import ./projects { Project }
 import ./sailings { Batch, Sailing }
 import ./schedule
 import ./search { Candidate, Certainty, Choice, Score }
-import ./supplies { Transfer }
-import ./town { Town }
+import ./supplies { Transfer, has_same_units }
+import ./town { Town, changes_only_cargo }
 
 pub data Plan { transfers: List<Transfer>, certainty: Certainty }
 
 // Gives spare material to the stages that it completes.
 pub fn allot(edit town: Town) -> Plan {
+  claim has_same_units(old town.supplies, town.supplies)
+
   town.release_surplus()
   decision = Survey(town, []).decide(none)
   carry_out(edit town, decision, [])
@@ -22,6 +24,8 @@ pub fn allot(edit town: Town) -> Plan {
 
 // Books the crates that, along with what's spare, complete the most useful stages.
 pub fn load(edit town: Town, sailing: Name) -> Plan {
+  claim changes_only_cargo(old town, town, sailing)
+
   town.release_surplus()
   decision = Survey(town, []).decide(town.sailing(sailing))
   town.book(sailing, decision.manifest)

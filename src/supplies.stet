@@ -6,8 +6,20 @@ import ./measures { Day, Name }
 // Gives units of one lot to a project. They come from another project, or else are spare.
 pub data Transfer { material: Name, source: Source, from: Name? = none, to: Name, units: Size }
 
-// The keys are materials. Each has one lot for each source that brings it, earliest first.
+// The keys are materials.
 pub type Supplies { pub readonly lots: Map<Name, List<Lot>> = Map() }
+  // allow(slow-guard): a material has a lot in town, and at most one on each of 8 sailings.
+  claim every _, found in @lots { is_in_order(found) }
+
+// There's one lot for each source, earliest first.
+spec fn is_in_order(found: [Lot]) -> Bool {
+  every later in 0..found.size {
+    every earlier in 0..later {
+      found[earlier].source != found[later].source
+        and found[earlier].source.order() <= found[later].source.order()
+    }
+  }
+}
 
 pub Supplies is store.Row
 
@@ -19,6 +31,25 @@ pub fn Supplies.lots_of(self, material: Name) -> [Lot] {
 
 pub fn Supplies.lot(self, material: Name, source: Source) -> read Lot? {
   @lots_of(material).first_where(lot => lot.source == source)
+}
+
+// What the claims mean by how much of a material there is in one place, whoever it's for.
+pub spec fn Supplies.units(self, material: Name, source: Source) -> Int {
+  found = @lots.get(material) else return 0
+  units_in(found, source)
+}
+
+spec fn units_in(found: [Lot], source: Source) -> Int {
+  found.sum(lot => if lot.source == source { lot.units } else { 0 })
+}
+
+// Material may have changed hands, but none was gained, lost or moved.
+pub spec fn has_same_units(before: Supplies, after: Supplies) -> Bool {
+  every material: Name {
+    every source: Source {
+      after.units(material, source) == before.units(material, source)
+    }
+  }
 }
 
 // What the claims mean by having a material: a share that's in town, or on a ship that's in by
@@ -103,6 +134,7 @@ fn Supplies.next_arrival(self, material: Name, after: Day) -> Day? {
 }
 
 pub fn Supplies.transfer(edit self, transfer: Transfer) {
+  claim has_same_units(old self, self)
   claim every project: Name {
     transfer.from == project or has_kept(old self, self, project)
   }
@@ -115,6 +147,8 @@ pub fn Supplies.transfer(edit self, transfer: Transfer) {
 
 // Makes all of a project's material spare, apart from as much of each as `keeps` says.
 pub fn Supplies.release(edit self, project: Name, keeps: fn(Name) -> Size) {
+  claim has_same_units(old self, self)
+
   for material, edit found in @lots {
     var to_keep = keeps(material)
     for edit lot in found {
@@ -132,34 +166,89 @@ pub fn Supplies.recount(
   units: Size,
   rank: fn(Name) -> Int,
 ) {
-  @lot_to_edit(material, source).recount(units, rank)
+  claim every each: Name {
+    every place: Source {
+      @units(each, place)
+        == if each == material and place == source { units } else { (old self).units(each, place) }
+    }
+  }
+
+  edit found = @lots.get_or_insert(material, [])
+  at = make_lot(edit found, source)
+  found[at].recount(units, rank)
 }
 
 pub fn Supplies.use_up(edit self, project: Name, material: Name, units: Size) {
-  @lot_to_edit(material, :town).use_up(project, units)
+  claim every each: Name {
+    every place: Source {
+      @units(each, place)
+        == (old self).units(each, place)
+          - if each == material and place == :town { units } else { 0 }
+    }
+  }
+
+  edit found = @lots.get_or_insert(material, [])
+  at = make_lot(edit found, :town)
+  found[at].use_up(project, units)
+}
+
+// What's at `place` once all of a material has gone from one source to another.
+pub spec fn Supplies.units_once_moved(
+  self,
+  material: Name,
+  place: Source,
+  from: Source,
+  to: Source,
+) -> Int {
+  stays = if place == from { 0 } else { @units(material, place) }
+  stays + if place == to { @units(material, from) } else { 0 }
 }
 
 // Moves a source's lots to another, along with the projects' shares of them.
 pub fn Supplies.move_all(edit self, from: Source, to: Source) {
-  moved =
-    @lots.filter_map((material, _) => @lot(material, from).map(lot => (copy material, copy lot)))
-  @remove_all(from)
-  for (material, lot) in moved { @lot_to_edit(material, to).absorb(lot) }
+  claim every material: Name {
+    every place: Source {
+      @units(material, place) == (old self).units_once_moved(material, place, from, to)
+    }
+  }
+
+  for _, edit found in @lots { move_lot(edit found, from, to) }
+}
+
+fn move_lot(edit found: List<Lot>, from: Source, to: Source) {
+  proved require is_in_order(found)
+  claim is_in_order(found)
+  claim every place: Source {
+    units_in(found, place)
+      == (if place == from { 0 } else { units_in(old found, place) })
+        + if place == to { units_in(old found, from) } else { 0 }
+  }
+
+  lot = found.remove(found.find_where(each => each.source == from) else return)
+  at = make_lot(edit found, to)
+  found[at].absorb(lot)
 }
 
 pub fn Supplies.remove_all(edit self, source: Source) {
+  claim every material: Name {
+    every place: Source {
+      @units(material, place) == if place == source { 0 } else { (old self).units(material, place) }
+    }
+  }
+
   for _, edit found in @lots { found.retain(lot => lot.source != source) }
 }
 
-// Adds an empty lot if there isn't one.
-fn Supplies.lot_to_edit(edit self, material: Name, source: Source) -> edit Lot {
-  edit found = @lots.get_or_insert(material, [])
-  if not found.any(lot => lot.source == source) {
-    found.push(Lot(source))
-    found.sort_by(lot => lot.source.arrival() else Int.min_value())
-  }
+// Returns the position of the source's lot. Adds an empty one if there isn't one.
+fn make_lot(edit found: List<Lot>, source: Source) -> Size {
+  proved require is_in_order(found)
+  claim is_in_order(found) and result < found.size and found[result].source == source
+  claim every place: Source { units_in(found, place) == units_in(old found, place) }
 
-  found[found.find_where(lot => lot.source == source) else panic("it was just added")]
+  if found.find_where(lot => lot.source == source) is some(at) { return at }
+  at = found.find_where(lot => lot.source.order() > source.order()) else found.size
+  found.insert(at, Lot(source))
+  at
 }
 
 pub proof fn waiting_loses_nothing(supplies: Supplies, project: Name, day: Int, later: Int) {

@@ -7,7 +7,7 @@ import ./projects { Project, Stage }
 import ./refusal { Refusal }
 import ./sailings { Batch, Sailing }
 import ./schedule
-import ./supplies { Supplies, Transfer, has_kept }
+import ./supplies { Supplies, Transfer, has_kept, has_same_units }
 
 // The town is saved whole, and these quotas keep that quick.
 const max_materials = 300
@@ -29,6 +29,10 @@ pub type Town {
 pub Town is store.Row
 
 pub fn Town.new() -> Town { Town {} }
+
+pub spec fn changes_only_supplies(before: Town, after: Town) -> Bool {
+  identical(after, Town { ..before, supplies: after.supplies })
+}
 
 // ## The season
 
@@ -75,7 +79,8 @@ pub fn Town.assign_stock(edit self, project: Name, material: Name, units: Units)
 }
 
 pub fn Town.transfer(edit self, transfer: Transfer) {
-  claim identical(self, Town { ..old self, supplies: @supplies })
+  claim changes_only_supplies(old self, self)
+  claim has_same_units(old @supplies, @supplies)
   claim every name, project in @projects {
     if project.is_protected { has_kept(old @supplies, @supplies, name) }
   }
@@ -94,6 +99,9 @@ pub fn Town.release(edit self, project: Name) {
 
 // Takes back whatever an unprotected project has beyond the needs of all its stages.
 pub fn Town.release_surplus(edit self) {
+  claim changes_only_supplies(old self, self)
+  claim has_same_units(old @supplies, @supplies)
+
   for name, project in @projects {
     if project.is_protected { continue }
     @supplies.release(name, material => schedule.needed(project.stages, material))
@@ -133,10 +141,35 @@ pub fn Town.set_closing(edit self, project: Name, stage: Name) {
   @project_to_edit(project).set_closing(stage)
 }
 
+// How much of a material the project's next stage uses.
+pub spec fn Town.next_need(self, name: Name, material: Name) -> Int {
+  project = @projects.get(name) else return 0
+  stage = project.stages.first() else return 0
+  stage.needs.get(material) else 0
+}
+
 pub fn Town.start_stage(edit self, project: Name) {
+  claim if succeeds {
+    every material: Name {
+      every place: Source {
+        @supplies.units(material, place)
+          == (old @supplies).units(material, place)
+            - if place == :town { (old self).next_need(project, material) } else { 0 }
+      }
+    }
+  }
+
   today = @season().today
   stage = @project_to_edit(project).start_next(today)
   for material, units in stage.needs {
+    invariant every each: Name {
+      every place: Source {
+        @supplies.units(each, place)
+          == (old @supplies).units(each, place)
+            - if place == :town and not _rest.has(each) { stage.needs.get(each) else 0 } else { 0 }
+      }
+    }
+
     held = @supplies.lot(material, :town)?.share(project) else 0
     if held < units {
       fail Refusal.not_ready("{project} has {held} of {units} {material} in town")
@@ -165,6 +198,20 @@ pub fn Town.sailing(self, name: Name) -> read Sailing {
   @sailings.get(name) else fail Refusal.missing(:sailing, name)
 }
 
+pub spec fn Town.is_hold_of(self, name: Name, place: Source) -> Bool {
+  @sailings.get(name) is some(sailing) and place == sailing.source()
+}
+
+// Nothing was gained, lost or moved, except perhaps aboard this sailing.
+pub spec fn changes_only_cargo(before: Town, after: Town, sailing: Name) -> Bool {
+  every place: Source {
+    after.is_hold_of(sailing, place) == before.is_hold_of(sailing, place)
+      and (before.is_hold_of(sailing, place) or every material: Name {
+        after.supplies.units(material, place) == before.supplies.units(material, place)
+      })
+  }
+}
+
 pub fn Town.open_sailing(edit self, name: Name, arrives: Day, kg: Kilograms, liters: Liters) {
   if @sailings.has(name) { fail Refusal.exists(name) }
   if @sailings.size >= max_sailings { fail Refusal.full("sailings", max_sailings) }
@@ -179,6 +226,8 @@ fn Town.check_not_past(self, day: Day) {
 
 // Adds the cargo to the supplies, as spare material.
 pub fn Town.book(edit self, name: Name, manifest: List<Batch>) {
+  claim changes_only_cargo(old self, self, name)
+
   if @sailing(name).is_loaded() { fail Refusal.loaded(name) }
   @sailings[name].load(manifest)
   source = @sailings[name].source()
@@ -188,6 +237,8 @@ pub fn Town.book(edit self, name: Name, manifest: List<Batch>) {
 }
 
 pub fn Town.leave_behind(edit self, name: Name, crate: Int) {
+  claim changes_only_cargo(old self, self, name)
+
   var sailing = copy @sailing(name)
   batch = sailing.leave_behind(crate)
   @recount(sailing.manifest[batch].material, sailing.source(), sailing.units_aboard(batch))
@@ -231,6 +282,8 @@ pub fn Town.accept(edit self, number: Int) {
   claim every name, project in @projects {
     if project.is_protected { has_kept(old @supplies, @supplies, name) }
   }
+
+  claim has_same_units(old @supplies, @supplies)
 
   if number != @proposal_number or @proposal.is_empty() { fail Refusal.stale }
   for transfer in replace(edit @proposal, []) { @transfer(transfer) }
