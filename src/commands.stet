@@ -5,7 +5,8 @@ import ./planner
 import ./protocol { Command }
 import ./reply { Reply }
 import ./reports
-import ./town { Town }
+import ./supplies { has_kept }
+import ./town { Town, takes_only_surplus }
 
 // How much of a material has to be in one place after a command. Returns none for the cargo of a
 // sailing that's being loaded or has left crates behind, which the rule on saving checks.
@@ -29,6 +30,12 @@ spec fn units_after(town: Town, command: Command, material: Name, place: Source)
   }
 }
 
+// A project can be left with less, or have to wait longer, only by what the coordinator reports.
+spec fn reports_loss_or_use(command: Command, project: Name) -> Bool {
+  command is :stock(_, _) | :left(_, _) | :eta(_, _) | :cancel(_)
+    or command is :start(builder) and builder == project
+}
+
 pub fn run(edit town: Town, command: Command) -> Reply {
   // No command makes material appear or vanish.
   claim if succeeds {
@@ -40,6 +47,16 @@ pub fn run(edit town: Town, command: Command) -> Reply {
       }
     }
   }
+
+  // No command takes anything from a protected project.
+  claim every name, project in old town.projects {
+    if succeeds and project.is_protected and not reports_loss_or_use(command, name) {
+      town.projects.has(name) and has_kept(old town.supplies, town.supplies, name)
+    }
+  }
+
+  // Planning costs no project a stage, as `schedule.keeping_undoes_nothing` shows.
+  claim if command is :allot | :load(_) { takes_only_surplus(old town, town) }
 
   // A proposal only stands for the town that it was made for.
   if command is not :accept(_) { town.withdraw_proposal() }

@@ -2,7 +2,7 @@
 import ./deadlines { Deadline }
 import ./lots { Lot }
 import ./measures { Day, Name }
-import ./supplies { Transfer, has_same_units }
+import ./supplies { Transfer, has_kept, has_same_units }
 import ./town { Town, changes_only_supplies }
 
 // Returns the transfers that it made. There has to be enough material, between what's spare and
@@ -13,6 +13,9 @@ import ./town { Town, changes_only_supplies }
 pub fn meet(edit town: Town, deadlines: [Deadline], lenders: [Name]) -> List<Transfer> {
   claim changes_only_supplies(old town, town)
   claim has_same_units(old town.supplies, town.supplies)
+  claim if lenders.is_empty() {
+    every name: Name { has_kept(old town.supplies, town.supplies, name) }
+  }
 
   lending = Lending {
     lenders,

@@ -62,6 +62,8 @@ pub fn Lot.use_up(edit self, project: Name, units: Size) {
   @units -= units
 }
 
+pub fn Lot.add(edit self, units: Size) { @units += units }
+
 pub fn Lot.absorb(edit self, other: Lot) {
   claim @source == old @source and @units == old @units + other.units
   claim every name: Name { @share(name) == (old self).share(name) + other.share(name) }

@@ -9,13 +9,14 @@ import ./sailings { Batch, Sailing }
 import ./schedule
 import ./search { Candidate, Certainty, Choice, Score }
 import ./supplies { Transfer, has_same_units }
-import ./town { Town, changes_only_cargo }
+import ./town { Town, changes_only_cargo, takes_only_surplus }
 
 pub data Plan { transfers: List<Transfer>, certainty: Certainty }
 
 // Gives spare material to the stages that it completes.
 pub fn allot(edit town: Town) -> Plan {
   claim has_same_units(old town.supplies, town.supplies)
+  claim takes_only_surplus(old town, town)
 
   town.release_surplus()
   decision = Survey(town, []).decide(none)
@@ -25,6 +26,7 @@ pub fn allot(edit town: Town) -> Plan {
 // Books the crates that, along with what's spare, complete the most useful stages.
 pub fn load(edit town: Town, sailing: Name) -> Plan {
   claim changes_only_cargo(old town, town, sailing)
+  claim takes_only_surplus(old town, town)
 
   town.release_surplus()
   decision = Survey(town, []).decide(town.sailing(sailing))

@@ -159,15 +159,27 @@ pub fn closed_in_day(project: Project, supplies: Supplies, season: Season) -> Da
   start + project.stages[closing].days
 }
 
-// A project that has kept its material can keep its timetable, loses no stage, and is closed in
-// as early as before.
+// The project has lost nothing, apart from what none of its stages would use.
+pub spec fn has_kept_needs(project: Project, before: Supplies, after: Supplies) -> Bool {
+  every material: Name {
+    every day: Int {
+      after.owned(project.name, material, day) >= min(
+        before.owned(project.name, material, day),
+        project.stages.sum(stage => stage.needs.get(material) else 0),
+      )
+    }
+  }
+}
+
+// A project that has kept its material, or just what it needs, can keep its timetable, loses no
+// stage, and is closed in as early as before.
 pub proof fn keeping_undoes_nothing(
   project: Project,
   before: Supplies,
   after: Supplies,
   season: Season,
 ) {
-  require has_kept(before, after, project.name)
+  require has_kept(before, after, project.name) or has_kept_needs(project, before, after)
 
   claim if start_days(project, before, season) returns had {
     is_workable(project, after, season, had)

@@ -148,15 +148,70 @@ pub fn Supplies.transfer(edit self, transfer: Transfer) {
 // Makes all of a project's material spare, apart from as much of each as `keeps` says.
 pub fn Supplies.release(edit self, project: Name, keeps: fn(Name) -> Size) {
   claim has_same_units(old self, self)
-
-  for material, edit found in @lots {
-    var to_keep = keeps(material)
-    for edit lot in found {
-      kept = min(to_keep, lot.share(project))
-      lot.release(project, lot.share(project) - kept)
-      to_keep -= kept
+  claim every other: Name { other == project or has_kept(old self, self, other) }
+  claim every material, _ in old @lots {
+    every day: Int {
+      @owned(project, material, day)
+        == min((old self).owned(project, material, day), keeps(material))
     }
   }
+
+  for material, edit found in @lots { keep_earliest(edit found, project, keeps(material)) }
+}
+
+fn keep_earliest(edit found: List<Lot>, project: Name, units: Size) {
+  proved require is_in_order(found)
+  claim is_in_order(found)
+  claim every place: Source { units_in(found, place) == units_in(old found, place) }
+  claim every day: Int {
+    owned_in(found, project, day) == min(owned_in(old found, project, day), units)
+  }
+
+  claim every other: Name {
+    other == project or every day: Int {
+      owned_in(found, other, day) == owned_in(old found, other, day)
+    }
+  }
+
+  var to_keep = units
+  for at, edit lot in found {
+    invariant every i in 0..found.size {
+      found[i].source == (old found)[i].source and every other: Name {
+        other == project or found[i].share(other) == (old found)[i].share(other)
+      }
+    }
+
+    invariant every day: Int {
+      owned_in(found[..at], project, day) == min(owned_in((old found)[..at], project, day), units)
+    }
+
+    // Whenever the latest lot so far has come, so have all those before it.
+    invariant every day: Int {
+      if at == 0 or (old found)[at - 1].source.is_here_by(day) {
+        to_keep == units - owned_in(found[..at], project, day)
+      }
+    }
+
+    kept = min(to_keep, lot.share(project))
+    lot.release(project, lot.share(project) - kept)
+    to_keep -= kept
+  }
+}
+
+// The new units are spare.
+pub fn Supplies.add(edit self, material: Name, source: Source, units: Size) {
+  claim every project: Name { has_kept(old self, self, project) }
+  claim every each: Name {
+    every place: Source {
+      @units(each, place)
+        == (old self).units(each, place)
+          + if each == material and place == source { units } else { 0 }
+    }
+  }
+
+  edit found = @lots.get_or_insert(material, [])
+  at = make_lot(edit found, source)
+  found[at].add(units)
 }
 
 pub fn Supplies.recount(
@@ -179,6 +234,7 @@ pub fn Supplies.recount(
 }
 
 pub fn Supplies.use_up(edit self, project: Name, material: Name, units: Size) {
+  claim every other: Name { other == project or has_kept(old self, self, other) }
   claim every each: Name {
     every place: Source {
       @units(each, place)
@@ -206,6 +262,10 @@ pub spec fn Supplies.units_once_moved(
 
 // Moves a source's lots to another, along with the projects' shares of them.
 pub fn Supplies.move_all(edit self, from: Source, to: Source) {
+  claim if to == :town {
+    every project: Name { has_kept(old self, self, project) }
+  }
+
   claim every material: Name {
     every place: Source {
       @units(material, place) == (old self).units_once_moved(material, place, from, to)
@@ -222,6 +282,14 @@ fn move_lot(edit found: List<Lot>, from: Source, to: Source) {
     units_in(found, place)
       == (if place == from { 0 } else { units_in(old found, place) })
         + if place == to { units_in(old found, from) } else { 0 }
+  }
+
+  claim if to == :town {
+    every project: Name {
+      every day: Int {
+        owned_in(found, project, day) >= owned_in(old found, project, day)
+      }
+    }
   }
 
   lot = found.remove(found.find_where(each => each.source == from) else return)
@@ -244,6 +312,11 @@ fn make_lot(edit found: List<Lot>, source: Source) -> Size {
   proved require is_in_order(found)
   claim is_in_order(found) and result < found.size and found[result].source == source
   claim every place: Source { units_in(found, place) == units_in(old found, place) }
+  claim every project: Name {
+    every day: Int {
+      owned_in(found, project, day) == owned_in(old found, project, day)
+    }
+  }
 
   if found.find_where(lot => lot.source == source) is some(at) { return at }
   at = found.find_where(lot => lot.source.order() > source.order()) else found.size

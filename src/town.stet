@@ -81,6 +81,10 @@ pub fn Town.assign_stock(edit self, project: Name, material: Name, units: Units)
 pub fn Town.transfer(edit self, transfer: Transfer) {
   claim changes_only_supplies(old self, self)
   claim has_same_units(old @supplies, @supplies)
+  claim every name: Name {
+    transfer.from == name or has_kept(old @supplies, @supplies, name)
+  }
+
   claim every name, project in @projects {
     if project.is_protected { has_kept(old @supplies, @supplies, name) }
   }
@@ -97,12 +101,32 @@ pub fn Town.release(edit self, project: Name) {
   @supplies.release(project, _ => 0)
 }
 
+// A protected project has all that it had, and any other has all that it had and needs.
+pub spec fn takes_only_surplus(before: Town, after: Town) -> Bool {
+  identical(after.projects, before.projects)
+    and after.calendar == before.calendar
+    and every name, project in before.projects {
+      schedule.has_kept_needs(project, before.supplies, after.supplies)
+        and if project.is_protected { has_kept(before.supplies, after.supplies, name) }
+    }
+}
+
 // Takes back whatever an unprotected project has beyond the needs of all its stages.
 pub fn Town.release_surplus(edit self) {
   claim changes_only_supplies(old self, self)
   claim has_same_units(old @supplies, @supplies)
+  claim takes_only_surplus(old self, self)
 
   for name, project in @projects {
+    invariant changes_only_supplies(old self, self)
+    invariant every each, other in @projects {
+      if other.is_protected or _rest.has(each) { has_kept(old @supplies, @supplies, each) }
+    }
+
+    invariant every _, other in @projects {
+      schedule.has_kept_needs(other, old @supplies, @supplies)
+    }
+
     if project.is_protected { continue }
     @supplies.release(name, material => schedule.needed(project.stages, material))
   }
@@ -149,6 +173,10 @@ pub spec fn Town.next_need(self, name: Name, material: Name) -> Int {
 }
 
 pub fn Town.start_stage(edit self, project: Name) {
+  claim every other: Name {
+    other == project or has_kept(old @supplies, @supplies, other)
+  }
+
   claim if succeeds {
     every material: Name {
       every place: Source {
@@ -227,12 +255,14 @@ fn Town.check_not_past(self, day: Day) {
 // Adds the cargo to the supplies, as spare material.
 pub fn Town.book(edit self, name: Name, manifest: List<Batch>) {
   claim changes_only_cargo(old self, self, name)
+  claim identical(@projects, old @projects) and @calendar == old @calendar
+  claim every project: Name { has_kept(old @supplies, @supplies, project) }
 
   if @sailing(name).is_loaded() { fail Refusal.loaded(name) }
   @sailings[name].load(manifest)
   source = @sailings[name].source()
   for batch in manifest {
-    @recount(batch.material, source, batch.crates * batch.packing.units)
+    @supplies.add(batch.material, source, batch.crates * batch.packing.units)
   }
 }
 
@@ -255,6 +285,8 @@ pub fn Town.reschedule(edit self, name: Name, arrives: Day) {
 // Its cargo becomes stock. The calendar moves up to its arrival, so that no work is scheduled for a
 // day when that cargo was still at sea.
 pub fn Town.land(edit self, name: Name) {
+  claim every project: Name { has_kept(old @supplies, @supplies, project) }
+
   sailing = copy @sailing(name)
   @set_season(Season { ..@season(), today: sailing.arrives })
   @supplies.move_all(sailing.source(), :town)
