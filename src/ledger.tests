@@ -77,6 +77,25 @@ pub fn expect_accounted_for(before: Town, command: Str, after: Town) {
   expect found == items.sorted()
 }
 
+// Exactly these units have changed hands. Each line is worded as in a proposal.
+pub fn expect_loans_made(before: Town, loans: [Str], after: Town) {
+  var items = items_in(before)
+  for loan in loans {
+    (lender, borrower, units, material, place) = match loan.words().list() {
+      [to, "borrows", units, material, _, place, "from", from] => (from, to, units, material, place)
+      [to, "takes", units, material, _, place, "from", "what's", "spare"] =>
+        ("spare", to, units, material, place)
+      else => panic("{loan} isn't a loan")
+    }
+
+    item = Item { material, place: place.trim_suffix(")"), owner: lender }
+    remove(edit items, item, number(units))
+    items.grow_by(number(units), Item { ..item, owner: borrower })
+  }
+
+  expect items_in(after) == items.sorted()
+}
+
 fn number(word: Str) -> Size { word.to_int() else panic("{word} isn't a number") }
 
 fn remove(edit items: List<Item>, item: Item, count: Size) {

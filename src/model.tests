@@ -35,13 +35,22 @@ pub fn days_in_time(town: Town, at: Size, units: [Unit]) -> List<Int> {
   copy days[..days.find_where(day => day > season.freeze_up) else days.size]
 }
 
-// `named` is the stage that the coordinator has called weathertight, if there is one.
-pub fn closed_in_on(town: Town, at: Size, units: [Unit], named: Text?) -> Int? {
-  project = town.projects.value_at(at)
-  names: List<Text> =
-    project.started.map(stage => "{stage.name}") + project.stages.map(stage => "{stage.name}")
-  closing = try names.find(try (named else names.last()))
-  days_in_time(town, at, units).get(closing)
+// The stage that the coordinator has called weathertight, by project.
+pub type Roofs = Map<Text, Text>
+
+// The buildings that are closed in, and when.
+pub fn closed_in(town: Town, roofs: Roofs) -> Map<Text, Int> {
+  units = units_in(town)
+  var days = Map<Text, Int>()
+  for at, project in town.projects.values() {
+    names: List<Text> =
+      project.started.map(stage => "{stage.name}") + project.stages.map(stage => "{stage.name}")
+    roof = roofs.get(project.name) else names.last() else continue
+    closing = names.find(roof) else panic("{project.name} has no {roof}")
+    days[project.name] = days_in_time(town, at, units).get(closing) else continue
+  }
+
+  days
 }
 
 fn end_days(town: Town, at: Size, units: [Unit]) -> List<Int> {

@@ -1,6 +1,7 @@
 import random { Rng }
 import ./console { play, send, town_after }
-import ./model { Unit }
+import ./model { Roofs, Unit }
+import ./shown
 
 const two_roofs = """
   season 2027-07-01 2027-10-01
@@ -41,6 +42,8 @@ test "allotting takes back a surplus, unless it's protected, but nothing that a 
 // ## Against the model
 
 fn july(day: Int) -> Text { "2027-07-{day.zero_pad(2)}" }
+
+const roofs: Roofs = Map.of_pairs([("p0", "roof"), ("p1", "roof"), ("p2", "roof")])
 
 // Three projects, two materials and a ten-day season. A project's roof closes it in.
 fn small_town(edit rng: Rng) -> Town {
@@ -144,8 +147,12 @@ test "no way of borrowing beats the proposal, in small towns" {
     _ = send(edit town, "left s{rng.below(2)} 1")
     _ = send(edit town, "eta s{rng.below(2)} {july(1 + rng.below(9))}")
     before = copy town
-    if send(edit town, "recover").contains("borrows") { loans += 1 }
-    _ = send(edit town, "accept {town.proposal_number}")
+    proposal = send(edit town, "recover")
+    if proposal.contains("borrows") { loans += 1 }
+    if shown.offer_in(proposal) is some(accept) {
+      play(edit town, accept)
+      shown.expect_carried_out(before, proposal, town, roofs)
+    }
 
     var fixed = List<Unit>(), loose = List<Unit>()
     for unit in model.units_in(before) {

@@ -2,7 +2,8 @@ import random { Rng }
 import ./console { play, send, town_after }
 import ./ledger
 import ./measures
-import ./model
+import ./model { Roofs }
+import ./shown
 import ./schedule
 
 fn random_command(edit rng: Rng, town: Town) -> Text {
@@ -33,7 +34,7 @@ fn random_command(edit rng: Rng, town: Town) -> Text {
     23 => "recover"
     24 => ["today {lately}", "finish {project} {lately}", "season {lately} {soon}"][rng.below(3)]
     25 => "start {project}"
-    else => "accept {town.proposal_number}"
+    else => "accept {max(1, town.proposal_number - rng.below(2))}"
   }
 }
 
@@ -41,20 +42,35 @@ test "the rules hold through long runs of random commands" {
   var moves = Map<Text, Int>()  // How often each verb changed the supplies.
   for seed in 0..150 {
     var rng = random.new(seed), town = town_after("season 2027-07-01 2027-07-16")
-    var roofs = Roofs()
+    var roofs = Roofs(), last_reply = ""  // To the last command that was confirmed.
     for n in 0..3 { play(edit town, "material m{n} 2 1 1\nproject p{n} 1") }
     for _ in 0..250 {
       before = copy town
-      were_closed = closed_in(town, roofs)
-      command = random_command(edit rng, town)
+      were_closed = model.closed_in(town, roofs)
+      offer = shown.offer_in(last_reply)
+      command = if offer is some(line) and rng.below(2) == 0 {
+        copy line
+      } else {
+        random_command(edit rng, town)
+      }
+
       reply = send(edit town, command)
+
+      // Just the latest proposal can be accepted, and only until anything else is confirmed.
+      if command.starts_with("accept") { expect reply.starts_with("error") == (offer != command) }
       if reply.starts_with("error") { continue }
       if town.supplies != before.supplies { moves.increment(command.cut(' ').0) }
       note_roof(edit roofs, command)
       expect_rules_kept(before, command, town)
       ledger.expect_accounted_for(before, command, town)
       expect_true_status(town, roofs)
-      if not command.starts_with("accept") { expect_warnings(were_closed, reply, town, roofs) }
+      if command.starts_with("accept") {
+        shown.expect_carried_out(before, last_reply, town, roofs)
+      } else {
+        expect_warnings(were_closed, reply, town, roofs)
+      }
+
+      last_reply = reply
     }
   }
 
@@ -62,9 +78,6 @@ test "the rules hold through long runs of random commands" {
     expect moves[verb] >= 30
   }
 }
-
-// The stage that the coordinator has called weathertight, by project.
-type Roofs = Map<Text, Text>
 
 fn note_roof(edit roofs: Roofs, command: Str) {
   match command.words().list() {
@@ -75,20 +88,9 @@ fn note_roof(edit roofs: Roofs, command: Str) {
   }
 }
 
-// The buildings that the model closes in, and when.
-fn closed_in(town: Town, roofs: Roofs) -> Map<Text, Int> {
-  units = model.units_in(town)
-  var days = Map<Text, Int>()
-  for at, name in town.projects.keys() {
-    days[name] = model.closed_in_on(town, at, units, roofs.get(name)) else continue
-  }
-
-  days
-}
-
 fn expect_true_status(take town: Town, roofs: Roofs) {
   lines = send(edit town, "status").lines().map(line => "{line}")
-  (closed, units) = (closed_in(town, roofs), model.units_in(town))
+  (closed, units) = (model.closed_in(town, roofs), model.units_in(town))
   for at, project in town.projects.values() {
     outlook = if closed.get(project.name) is some(day) {
       "closed in on {measures.date(day)}"
@@ -106,7 +108,7 @@ fn expect_true_status(take town: Town, roofs: Roofs) {
 
 // A reply warns of just those buildings that its command leaves open.
 fn expect_warnings(were_closed: Map<Text, Int>, reply: Str, town: Town, roofs: Roofs) {
-  closed = closed_in(town, roofs)
+  closed = model.closed_in(town, roofs)
   for name, _ in town.projects {
     expect reply.contains("{name} can no longer be closed in")
       == (were_closed.has(name) and not closed.has(name))

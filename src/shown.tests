@@ -1,0 +1,47 @@
+// Holds a proposal to its word: what it printed is compared with the town after `accept`.
+import ./ledger
+import ./measures { date }
+import ./model { Roofs }
+import ./town { Town }
+
+// The command that a reply invites the coordinator to type, if any.
+pub fn offer_in(reply: Str) -> Text? { reply.cut_text("if you type: ").1.map(line => "{line}") }
+
+pub fn expect_carried_out(before: Town, proposal: Str, after: Town, roofs: Roofs) {
+  lines = proposal.lines().filter(line => line.starts_with("    ")).map(line => line.trim())
+  loans = lines.count(line => line.words().get(1) is some("borrows" | "takes"))
+  ledger.expect_loans_made(before, lines[..loans], after)
+
+  closed = model.closed_in(after, roofs)
+  open = after.projects.filter_map((name, _) => if closed.has(name) { none } else { "{name}" })
+  outcome = effects(before, after, roofs)
+    + ["can be closed in: {listed(closed.keys())}", "would stay open: {listed(open)}"]
+  expect lines[loans..].join("\n") == outcome.join("\n")
+  expect proposal.contains("\nok {closed.size} of {after.projects.size} closed in")
+}
+
+fn listed(names: [Text]) -> Text {
+  if names.is_empty() { "none" } else { names.join(", ") }
+}
+
+// What the model says has changed for each project.
+fn effects(before: Town, after: Town, roofs: Roofs) -> List<Text> {
+  had = model.build(before, model.units_in(before))
+  has = model.build(after, model.units_in(after))
+  (was, now) = (model.closed_in(before, roofs), model.closed_in(after, roofs))
+  var lines = List<Text>()
+  for at, project in after.projects.values() {
+    name = project.name
+    outlook = if now.get(name) is some(day) { "closed in on {date(day)}" } else { "stays open" }
+    changed =
+      project.stages[min(had[at], has[at])..max(had[at], has[at])].map(stage => "{stage.name}")
+    if not changed.is_empty() {
+      verb = if has[at] > had[at] { "gains" } else { "loses" }
+      lines.push("{name}: {verb} {changed.join(", ")}; {outlook}")
+    } else if now.get(name) != was.get(name) {
+      lines.push("{name}: now {outlook}")
+    }
+  }
+
+  lines
+}
