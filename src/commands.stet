@@ -5,7 +5,7 @@ import ./planner
 import ./protocol { Command }
 import ./reply { Reply }
 import ./reports
-import ./supplies { has_kept }
+import ./supplies { has_given_nothing, has_kept }
 import ./town { Town, takes_only_surplus }
 
 // How much of a material has to be in one place after a command. Returns none for the cargo of a
@@ -46,6 +46,8 @@ pub fn run(edit town: Town, command: Command) -> Reply {
         }
       }
     }
+  } by {
+    cases command
   }
 
   // No command takes anything from a protected project.
@@ -57,6 +59,19 @@ pub fn run(edit town: Town, command: Command) -> Reply {
 
   // Planning costs no project a stage, as `schedule.keeping_undoes_nothing` shows.
   claim if command is :allot | :load(_) { takes_only_surplus(old town, town) }
+
+  // Proposing borrows nothing, and accepting borrows just what was proposed.
+  claim if command is :recover { identical(town.supplies, old town.supplies) }
+  claim if command is :left(_, _) { has_given_nothing(old town.supplies, town.supplies) }
+  claim if succeeds and command is :accept(number) {
+    number == old town.proposal_number and (old town).accepts_to(town)
+  }
+
+  // No proposal outlives the next change, and no number is used for two.
+  claim town.proposal_number >= old town.proposal_number
+  claim if succeeds and not town.on_offer().is_empty() {
+    command is :left(_, _) | :recover and town.proposal_number > old town.proposal_number
+  }
 
   // A proposal only stands for the town that it was made for.
   if command is not :accept(_) { town.withdraw_proposal() }
@@ -105,6 +120,9 @@ pub fn run(edit town: Town, command: Command) -> Reply {
 }
 
 fn propose_borrowing(edit town: Town) -> Reply {
+  proved require town.on_offer().is_empty()
+  claim town.on_offer().is_empty() or town.proposal_number > old town.proposal_number
+  claim town.proposal_number >= old town.proposal_number
   claim identical(town.supplies, old town.supplies)
 
   var draft = copy town

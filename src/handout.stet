@@ -2,7 +2,7 @@
 import ./deadlines { Deadline }
 import ./lots { Lot }
 import ./measures { Day, Name }
-import ./supplies { Transfer, has_kept, has_same_units }
+import ./supplies { Transfer, has_kept, has_same_units, has_transferred }
 import ./town { Town, changes_only_supplies }
 
 // Returns the transfers that it made. There has to be enough material, between what's spare and
@@ -12,6 +12,7 @@ import ./town { Town, changes_only_supplies }
 // too, so no choice that's made here can leave one of those short.
 pub fn meet(edit town: Town, deadlines: [Deadline], lenders: [Name]) -> List<Transfer> {
   claim changes_only_supplies(old town, town)
+  claim if succeeds { has_transferred(old town.supplies, result, town.supplies) }
   claim has_same_units(old town.supplies, town.supplies)
   claim if lenders.is_empty() {
     every name: Name { has_kept(old town.supplies, town.supplies, name) }

@@ -75,6 +75,7 @@ pub fn Lot.absorb(edit self, other: Lot) {
 // A loss comes out of what's spare, and then out of the projects, from the lowest rank up.
 pub fn Lot.recount(edit self, units: Size, rank: fn(Name) -> Int) {
   claim @source == old @source and @units == units
+  claim every name: Name { @share(name) <= (old self).share(name) }
 
   while @shares.values().sum() > units {
     projects = @shares.keys()

@@ -8,8 +8,8 @@ import ./projects { Project }
 import ./sailings { Batch, Sailing }
 import ./schedule
 import ./search { Candidate, Certainty, Choice, Score }
-import ./supplies { Transfer, has_same_units }
-import ./town { Town, changes_only_cargo, takes_only_surplus }
+import ./supplies { Transfer, has_same_units, has_transferred }
+import ./town { Town, changes_only_cargo, changes_only_supplies, takes_only_surplus }
 
 pub data Plan { transfers: List<Transfer>, certainty: Certainty }
 
@@ -36,6 +36,11 @@ pub fn load(edit town: Town, sailing: Name) -> Plan {
 
 // Shares out again whatever is spare or belongs to an unprotected project.
 pub fn recover(edit town: Town) -> Plan {
+  claim changes_only_supplies(old town, town)
+  claim if succeeds {
+    has_transferred(old town.supplies, result.transfers, town.supplies)
+  }
+
   unprotected = town.projects.values().filter(project => not project.is_protected)
   lenders: List<Name> =
     unprotected.sorted_by(project => project.rank()).map(project => project.name)

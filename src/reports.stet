@@ -186,6 +186,8 @@ pub fn load(before: Town, after: Town, sailing: Name, chosen: Plan) -> Reply {
 
 // `after` is how the town would be if its proposal were accepted.
 pub fn recovery(before: Town, after: Town, proposed: Plan) -> Reply {
+  proved require proposed.transfers == before.on_offer() and before.accepts_to(after)
+
   reply = plan(before, after, proposed)
   outcome = reply.details + who_is_closed_in(after)
   if proposed.transfers.is_empty() {

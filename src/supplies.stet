@@ -68,6 +68,11 @@ pub spec fn has_kept(before: Supplies, after: Supplies, project: Name) -> Bool {
   }
 }
 
+// No project has more of anything than it had before, or has it earlier.
+pub spec fn has_given_nothing(before: Supplies, after: Supplies) -> Bool {
+  every project: Name { has_kept(after, before, project) }
+}
+
 spec fn owned_in(found: [Lot], project: Name, day: Int) -> Int {
   found.sum(lot => if lot.source is :ship(_, arrives) and arrives > day {
     0
@@ -133,7 +138,29 @@ fn Supplies.next_arrival(self, material: Name, after: Day) -> Day? {
   next
 }
 
+// What a transfer adds to all that a project has of a material by this day. It's negative for the
+// lender.
+spec fn gain(transfer: Transfer, project: Name, material: Name, day: Int) -> Int {
+  if transfer.material != material or not transfer.source.is_here_by(day) { return 0 }
+  received = if transfer.to == project { transfer.units } else { 0 }
+  received - if transfer.from == project { transfer.units } else { 0 }
+}
+
+// Just these units have changed hands.
+pub spec fn has_transferred(before: Supplies, transfers: [Transfer], after: Supplies) -> Bool {
+  every project: Name {
+    every material: Name {
+      every day: Int {
+        after.owned(project, material, day)
+          == before.owned(project, material, day)
+            + transfers.sum(transfer => gain(transfer, project, material, day))
+      }
+    }
+  }
+}
+
 pub fn Supplies.transfer(edit self, transfer: Transfer) {
+  claim has_transferred(old self, [transfer], self)
   claim has_same_units(old self, self)
   claim every project: Name {
     transfer.from == project or has_kept(old self, self, project)
@@ -221,6 +248,7 @@ pub fn Supplies.recount(
   units: Size,
   rank: fn(Name) -> Int,
 ) {
+  claim has_given_nothing(old self, self)
   claim every each: Name {
     every place: Source {
       @units(each, place)

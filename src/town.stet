@@ -6,8 +6,10 @@ import ./measures { Day, Kilograms, Liters, Name, Packing, Priority, Season, Sto
 import ./projects { Project, Stage }
 import ./refusal { Refusal }
 import ./sailings { Batch, Sailing }
-import ./schedule
-import ./supplies { Supplies, Transfer, has_kept, has_same_units }
+import ./schedule { closed_in_day, start_days }
+import ./supplies {
+  Supplies, Transfer, has_given_nothing, has_kept, has_same_units, has_transferred,
+}
 
 // The town is saved whole, and these quotas keep that quick.
 const max_materials = 300
@@ -79,6 +81,7 @@ pub fn Town.assign_stock(edit self, project: Name, material: Name, units: Units)
 }
 
 pub fn Town.transfer(edit self, transfer: Transfer) {
+  claim if succeeds { has_transferred(old @supplies, [transfer], @supplies) }
   claim changes_only_supplies(old self, self)
   claim has_same_units(old @supplies, @supplies)
   claim every name: Name {
@@ -267,6 +270,7 @@ pub fn Town.book(edit self, name: Name, manifest: List<Batch>) {
 }
 
 pub fn Town.leave_behind(edit self, name: Name, crate: Int) {
+  claim has_given_nothing(old @supplies, @supplies)
   claim changes_only_cargo(old self, self, name)
 
   var sailing = copy @sailing(name)
@@ -307,7 +311,21 @@ pub fn Town.propose(edit self, transfers: List<Transfer>) {
 
 pub fn Town.withdraw_proposal(edit self) { @proposal.clear() }
 
+pub spec fn Town.on_offer(self) -> [Transfer] { @proposal }
+
+// `after` is how the town is once its proposal has been carried out.
+pub spec fn Town.accepts_to(self, after: Town) -> Bool {
+  identical(after.projects, @projects)
+    and after.calendar == @calendar
+    and has_transferred(@supplies, @proposal, after.supplies)
+}
+
 pub fn Town.accept(edit self, number: Int) {
+  // Only the proposal that's on offer is accepted, and only once.
+  claim if succeeds {
+    number == old @proposal_number and (old self).accepts_to(self) and @proposal.is_empty()
+  }
+
   // Borrowing takes nothing from a protected project. `schedule.keeping_undoes_nothing` shows that
   // all its stages can then go ahead as they would have.
   claim identical(@projects, old @projects) and @calendar == old @calendar
@@ -318,5 +336,33 @@ pub fn Town.accept(edit self, number: Int) {
   claim has_same_units(old @supplies, @supplies)
 
   if number != @proposal_number or @proposal.is_empty() { fail Refusal.stale }
-  for transfer in replace(edit @proposal, []) { @transfer(transfer) }
+  transfers = replace(edit @proposal, [])
+  for at, transfer in transfers {
+    invariant has_transferred(old @supplies, transfers[..at], @supplies)
+
+    @transfer(transfer)
+  }
+}
+
+// What I accept is what I was shown. `reports.recovery` describes one of these towns, and `accept`
+// leaves the other.
+pub proof fn accepting_is_as_shown(
+  town: Town,
+  shown: Town,
+  accepted: Town,
+  project: Project,
+  season: Season,
+) {
+  require town.accepts_to(shown) and town.accepts_to(accepted)
+
+  claim if start_days(project, shown.supplies, season) returns promised {
+    if start_days(project, accepted.supplies, season) returns actual { actual == promised }
+  }
+
+  claim if closed_in_day(project, shown.supplies, season) returns promised {
+    if closed_in_day(project, accepted.supplies, season) returns actual { actual == promised }
+  }
+
+  schedule.keeping_undoes_nothing(project, shown.supplies, accepted.supplies, season)
+  schedule.keeping_undoes_nothing(project, accepted.supplies, shown.supplies, season)
 }
