@@ -45,7 +45,8 @@ fn july(day: Int) -> Text { "2027-07-{day.zero_pad(2)}" }
 
 const roofs: Roofs = Map.of_pairs([("p0", "roof"), ("p1", "roof"), ("p2", "roof")])
 
-// Three projects, two materials and a ten-day season. A project's roof closes it in.
+// Three projects, two materials and a ten-day season. A project's roof closes it in, and its first
+// stage may have been started.
 fn small_town(edit rng: Rng) -> Town {
   var town = town_after("season {july(1)} {july(11)}")
   for material in ["a", "b"] {
@@ -55,6 +56,10 @@ fn small_town(edit rng: Rng) -> Town {
 
   for project in ["p0", "p1", "p2"] {
     play(edit town, "project {project} {1 + rng.below(3)}")
+    if rng.below(4) == 0 {
+      play(edit town, "stage {project} footings {1 + rng.below(3)}")
+    }
+
     for stage in ["frame", "roof", "lining"] {
       if stage != "roof" and rng.below(2) == 0 { continue }
       needs = ["", "a=1", "b=1", "a=2", "b=2", "a=1 b=1"][rng.below(6)]
@@ -63,6 +68,7 @@ fn small_town(edit rng: Rng) -> Town {
 
     play(edit town, "weathertight {project} roof")
     _ = send(edit town, "assign {project} {["a", "b"][rng.below(2)]} 1")
+    if rng.below(2) == 0 { _ = send(edit town, "start {project}") }
     if rng.below(4) == 0 { play(edit town, "protect {project}") }
   }
 
@@ -76,83 +82,146 @@ fn small_town(edit rng: Rng) -> Town {
   town
 }
 
-// The priority that's closed in, and then that of the stages which were possible and still are.
-fn worth(town: Town, before: [Size], built: [Size]) -> (Int, Int) {
-  var closed_in = 0, kept = 0
-  for at, project in town.projects.values() {
-    if project.stages[..built[at]].any(stage => stage.name == "roof") {
-      closed_in += project.priority
+// The four ranks in NOTES.md. `had` is what was possible before, and `reach` is what each project
+// could build if it got all the material that could be in time.
+data Judge { town: Town, had: List<Size>, reach: List<Size> }
+
+fn judge_of(town: Town, fixed: [Unit], loose: [Unit]) -> Judge {
+  reach = List.filled_by(
+    town.projects.size,
+    at => model.build(town, fixed + loose.map(unit => Unit { ..unit, owner: at }))[at],
+  )
+  Judge { town, had: model.build(town, model.units_in(town)), reach }
+}
+
+fn Judge.worth(self, built: [Size]) -> (Int, Int, Int, Int) {
+  var closed_in = 0, kept = 0, toward_closing = 0, stages = 0
+  for at, project in @town.projects.values() {
+    // A roof that has been started is the same in every plan.
+    if project.stages.find_where(stage => stage.name == "roof") is some(roof) {
+      if built[at] > roof { closed_in += project.priority }
+      if @reach[at] > roof {
+        toward_closing += min(built[at], roof + 1) * project.priority
+      }
     }
 
-    kept += min(before[at], built[at]) * project.priority
+    kept += min(@had[at], built[at]) * project.priority
+    stages += built[at] * project.priority
   }
 
-  (closed_in, kept)
+  (closed_in, kept, toward_closing, stages)
 }
 
 // No outcome is worth more, or gives some project a stage at no cost to the others.
-fn expect_best(before: Town, after: Town, outcomes: Set<List<Size>>) {
-  had = model.build(before, model.units_in(before))
-  built = model.build(after, model.units_in(after))
+fn Judge.expect_best(self, built: List<Size>, outcomes: Set<List<Size>>) {
   expect outcomes.has(built)
   for other in outcomes {
-    expect worth(before, had, other) <= worth(before, had, built)
+    expect @worth(other) <= @worth(built)
     expect other == built or [0, 1, 2].any(at => other[at] < built[at])
   }
 }
 
-test "no choice of crates beats the load, in small towns" {
-  for seed in 0..400 {
+fn built_in(town: Town) -> List<Size> { model.build(town, model.units_in(town)) }
+
+// The units that `load` and `allot` have to leave with their owners, and those that they may give
+// out. An unprotected project keeps its earliest, up to what its stages need.
+fn held_and_spare(town: Town) -> (List<Unit>, List<Unit>) {
+  var held = List<Unit>(), spare = List<Unit>()
+  for unit in model.units_in(town).sorted_by(unit => unit.arrives) {
+    is_held = unit.owner is some(at) and {
+      project = town.projects.value_at(at)
+      kept = held.count(other => other.owner == at and other.material == unit.material)
+      project.is_protected
+        or kept < project.stages.sum(stage => stage.needs.get(unit.material) else 0)
+    }
+
+    if is_held { held.push(unit) } else { spare.push(unit) }
+  }
+
+  (held, spare)
+}
+
+// The units in so many crates of each material.
+fn cargo(town: Town, sailing: Sailing, crates_a: Size, crates_b: Size) -> List<Unit> {
+  var units = List<Unit>()
+  for (material, crates) in [("a", crates_a), ("b", crates_b)] {
+    unit = Unit { material, arrives: sailing.arrives, owner: none }
+    units.grow_by(crates * town.packings[material].units, unit)
+  }
+
+  units
+}
+
+fn crates_of(sailing: Sailing, material: Str) -> Size {
+  sailing.manifest.sum(batch => if batch.material == material { batch.crates } else { 0 })
+}
+
+test "no choice of crates beats the load, and it can't do without any of its own, in small towns" {
+  var loads = 0, started = 0
+  for seed in 0..1_000 {
     var rng = random.new(seed), town = small_town(edit rng)
     play(edit town, "load s0")
-    town.release_surplus()
+    if rng.below(3) == 0 { _ = send(edit town, "eta s0 {july(1 + rng.below(9))}") }
+    if rng.below(3) == 0 { play(edit town, "stock a {rng.below(3)}") }
+    if rng.below(3) == 0 { _ = send(edit town, "drop p{rng.below(3)} frame") }
     before = copy town
     play(edit town, "load s1")
 
-    units = model.units_in(before)
-    (sailing, a, b) = (before.sailing("s1"), before.packing("a"), before.packing("b"))
+    (held, spare) = held_and_spare(before)
+    (sailing, a, b) = (town.sailing("s1"), before.packing("a"), before.packing("b"))
+    (loaded_a, loaded_b) = (crates_of(sailing, "a"), crates_of(sailing, "b"))
+    built = built_in(town)
     var outcomes = Set<List<Size>>()
     for crates_a in 0..=3 {
       for crates_b in 0..=3 {
         if crates_a * a.kg + crates_b * b.kg > sailing.max_kg { continue }
         if crates_a * a.liters + crates_b * b.liters > sailing.max_liters { continue }
-        var loose = units.filter(unit => unit.owner is none)
-        loose.grow_by(crates_a * a.units, Unit {
-          material: "a",
-          arrives: sailing.arrives,
-          owner: none,
-        })
+        possible =
+          model.every_outcome(before, held, spare + cargo(before, sailing, crates_a, crates_b))
+        outcomes.add_all(possible)
 
-        loose.grow_by(crates_b * b.units, Unit {
-          material: "b",
-          arrives: sailing.arrives,
-          owner: none,
-        })
-
-        outcomes.add_all(
-          model.every_outcome(before, units.filter(unit => unit.owner is not none), loose)
-        )
+        // The same stages can't be built with a crate less of either material.
+        if crates_a < loaded_a or crates_b < loaded_b { expect not possible.has(built) }
       }
     }
 
-    expect_best(before, town, outcomes)
+    // No project needs more than 6 units of a material.
+    judge_of(before, held, spare + cargo(before, sailing, 6, 6)).expect_best(built, outcomes)
+    if sailing.is_loaded() { loads += 1 }
+    if sailing.is_loaded() and town.projects.any((_, project) => not project.started.is_empty()) {
+      started += 1
+    }
   }
+
+  expect loads >= 400 and started >= 200
+}
+
+test "no way of sharing out what's spare beats allotting, in small towns" {
+  var gains = 0
+  for seed in 0..400 {
+    var rng = random.new(seed), town = small_town(edit rng)
+    play(edit town, "load s0\nstock a {rng.below(4)}\nstock b {rng.below(3)}")
+    _ = send(edit town, "release p{rng.below(3)}")
+    _ = send(edit town, "assign p{rng.below(3)} a 2")
+    before = copy town
+    if send(edit town, "allot").contains("gains") { gains += 1 }
+
+    (held, spare) = held_and_spare(before)
+    judge_of(before, held, spare)
+      .expect_best(built_in(town), model.every_outcome(before, held, spare))
+  }
+
+  expect gains >= 150
 }
 
 test "no way of borrowing beats the proposal, in small towns" {
   var loans = 0
-  for seed in 0..400 {
+  for seed in 0..1_000 {
     var rng = random.new(seed), town = small_town(edit rng)
     play(edit town, "load s0\nload s1")
     _ = send(edit town, "left s{rng.below(2)} 1")
     _ = send(edit town, "eta s{rng.below(2)} {july(1 + rng.below(9))}")
     before = copy town
-    proposal = send(edit town, "recover")
-    if proposal.contains("borrows") { loans += 1 }
-    if shown.offer_in(proposal) is some(accept) {
-      play(edit town, accept)
-      shown.expect_carried_out(before, proposal, town, roofs)
-    }
 
     var fixed = List<Unit>(), loose = List<Unit>()
     for unit in model.units_in(before) {
@@ -160,8 +229,32 @@ test "no way of borrowing beats the proposal, in small towns" {
       if is_protected { fixed.push(unit) } else { loose.push(unit) }
     }
 
-    expect_best(before, town, model.every_outcome(before, fixed, loose))
+    judge = judge_of(before, fixed, loose)
+    proposal = send(edit town, "recover")
+    if proposal.contains("borrows") { loans += 1 }
+    if shown.offer_in(proposal) is some(accept) {
+      play(edit town, accept)
+      shown.expect_carried_out(before, proposal, town, roofs)
+      expect_no_needless_loan(judge, proposal, town)
+    }
+
+    judge.expect_best(built_in(town), model.every_outcome(before, fixed, loose))
   }
 
-  expect loans >= 40
+  expect loans >= 150
+}
+
+fn expect_no_needless_loan(judge: Judge, proposal: Str, after: Town) {
+  built = built_in(after)
+  (was, now) = (judge.worth(judge.had), judge.worth(built))
+  expect now > was
+
+  // It costs a project a stage only to close in more.
+  expect now.0 > was.0 or [0, 1, 2].all(at => built[at] >= judge.had[at])
+
+  // It borrows nothing while the same is spare in town.
+  for unit in model.units_in(after).filter(each => each.owner is none and each.arrives == 0) {
+    expect not proposal.lines()
+      .any(line => line.contains(" borrows ") and line.contains(" {unit.material} ("))
+  }
 }
