@@ -1,6 +1,10 @@
 // These tests run the real main on a simulated network, disk and clock.
+import random
 import tasks
 import server/scenarios { power_loss, set_disk_fault, start, write_bytes, write_bytes_until }
+import ./console
+import ./shown
+import ./town { Town }
 
 with scenarios
 
@@ -92,6 +96,44 @@ test "a command that's refused partway changes nothing" {
     before = send("a", "sailings")
     expect send("a", "left aivik 2 3") == "error no_crate: aivik has no crate 3"
     expect send("a", "sailings") == before
+  })
+}
+
+test "a proposal outlasts a power failure, and its number isn't used again after one" {
+  with_server(() => {
+    book_a_ship()
+    expect send("a", "left aivik 2").ends_with("accept 1")
+    power_loss()
+    start([])
+    expect send("b", "recover").ends_with("accept 2")
+    power_loss()
+    start([])
+    expect send("c", "accept 1").starts_with("error stale")
+    expect send("c", "accept 2").contains("clinic: closed in")
+  })
+}
+
+// The town in memory takes a command whole or not at all, and forgets nothing.
+test "through refusals and power failures, the server answers as a town in memory does" {
+  var rng = random.new(each(0..4)), town = Town(), reply = "", restarts = 0
+  with_server(() => {
+    var opening: List<Text> = ["season 2027-07-01 2027-07-16"]
+    for n in 0..3 { opening += ["material m{n} 2 1 1", "project p{n} 1"] }
+    for line in opening { expect send("c0", line) == console.send(edit town, line) }
+
+    for _ in 0..250 {
+      line = shown.offer_in(reply) else console.random_command(edit rng, town)
+      reply = console.send(edit town, line)
+      expect send("c{restarts}", line) == reply
+      if rng.below(20) > 0 { continue }
+
+      power_loss()
+      start([])
+      restarts += 1
+      for query in ["status", "materials", "sailings"] {
+        expect send("c{restarts}", query) == console.send(edit town, query)
+      }
+    }
   })
 }
 

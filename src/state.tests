@@ -1,42 +1,10 @@
-import random { Rng }
-import ./console { play, send, town_after }
+import random
+import ./console { play, random_command, send, town_after }
 import ./ledger
 import ./measures
 import ./model { Roofs }
 import ./shown
 import ./schedule
-
-fn random_command(edit rng: Rng, town: Town) -> Text {
-  (project, sailing) = ("p{rng.below(4)}", "s{rng.below(3)}")
-  (material, count) = ("m{rng.below(3)}", 1 + rng.below(5))
-  today = town.calendar?.today else panic("the season is set")
-  (soon, later) = (measures.date(today + rng.below(3)), measures.date(today + rng.below(14)))
-  lately = measures.date(today - rng.below(8))
-  match rng.below(28) {
-    0 => "today {soon}"
-    1 => "season {soon} {measures.date(today + 8 + rng.below(12))}"
-    2 => "material {material} {count} {1 + rng.below(3)} {1 + rng.below(3)}"
-    3 => "stock {material} {rng.below(9)}"
-    4 => "project {project} {count}"
-    5..=8 =>
-      "stage {project} t{rng.below(3)} {1 + rng.below(5)} {material}={count} m{rng.below(3)}=1"
-    9 => "weathertight {project} t{rng.below(3)}"
-    10 => ["drop {project} t{rng.below(3)}", "drop {project}", "release {project}"][rng.below(3)]
-    11 => "assign {project} {material} {count}"
-    12 => if rng.below(2) == 0 { "protect {project}" } else { "unprotect {project}" }
-    13 => "allot"
-    14..=15 => "sailing {sailing} {later} {1 + rng.below(12)} {1 + rng.below(12)}"
-    16..=17 => "load {sailing}"
-    18..=19 => "left {sailing} {count}"
-    20 => "eta {sailing} {later}"
-    21 => if rng.below(4) == 0 { "cancel {sailing}" } else { "land {sailing}" }
-    22 => if rng.below(4) == 0 { "finish {project} {soon}" } else { "start {project}" }
-    23 => "recover"
-    24 => ["today {lately}", "finish {project} {lately}", "season {lately} {soon}"][rng.below(3)]
-    25 => "start {project}"
-    else => "accept {max(1, town.proposal_number - rng.below(2))}"
-  }
-}
 
 test "the rules hold through long runs of random commands" {
   var moves = Map<Text, Int>()  // How often each verb changed the supplies.

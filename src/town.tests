@@ -1,8 +1,12 @@
+import error
+import system { FakeDisk, FakeEnv, FakeLog }
+import server/rules
+import server/saved_state
 import ./console { town_after }
-import ./state { counts_only_cargo_aboard }
+import ./state { counts_only_cargo_aboard, database }
 
-test "the rule on saving refuses cargo that doesn't match its sailing" {
-  var town = town_after("""
+fn tin_at_sea() -> Town {
+  town_after("""
     season 2027-07-01 2027-10-01
     material tin 20 300 400
     project shed 1
@@ -10,13 +14,33 @@ test "the rule on saving refuses cargo that doesn't match its sailing" {
     sailing aivik 2027-07-20 1000 1000
     load aivik
     """)
+}
+
+test "the rule on saving refuses cargo that doesn't match its sailing" {
+  var town = tin_at_sea()
   expect counts_only_cargo_aboard(town)
 
-  match each(0..3) {
+  source = town.sailings["aivik"].source()
+  match each(0..5) {
     0 => _ = town.sailings["aivik"].leave_behind(1)
     1 => town.sailings["aivik"].arrives += 1
+    2 => town.supplies.add("tin", source, 1)
+    3 => town.supplies.add("tar", source, 1)
     else => town.sailings.clear()
   }
 
   expect not counts_only_cargo_aboard(town)
+}
+
+test "a change that breaks the rule on saving is rejected"
+    with Fs, Disk, FileInfo, FileControl = FakeDisk.new(), Env = FakeEnv {}, Log = FakeLog {} {
+  town = tin_at_sea()
+  with saved_state.Store = database.open_in("data", saved_state.Options {}) {
+    database.change(rules.no_caller(), (state, _) => { state.town = town })
+    expect database.change(
+      rules.no_caller(),
+      (state, _) => state.town.sailings.clear(),
+    ) fails error.Error { .. }
+    expect database.state().town == town
+  }
 }
