@@ -39,6 +39,25 @@ test "allotting takes back a surplus, unless it's protected, but nothing that a 
   expect send(edit town, "materials").contains("in town: 30 for shed, 40 for house\n")
 }
 
+test "a plan warns when there were too many to try, and says whether a closing-in may be missed" {
+  (closing, warning, closed_in) = each(
+    ("roof", "(no plan closes in more, but one might finish more stages)", 40),
+    ("lining", "(there were too many plans to try, so a better one may exist)", 20),
+  )
+  var town = town_after("season 2027-07-01 2027-10-01\nmaterial tin 1 1 1\nstock tin 20")
+  for number in 0..40 {
+    play(edit town, """
+      project h{number} 1
+      stage h{number} roof 1
+      stage h{number} lining 1 tin=1
+      weathertight h{number} {closing}
+      """)
+  }
+
+  expect send(edit town, "allot")
+    .ends_with("  {warning}\nok {closed_in} of 40 closed in by 2027-10-01")
+}
+
 // ## Against the model
 
 fn july(day: Int) -> Text { "2027-07-{day.zero_pad(2)}" }

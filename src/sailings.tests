@@ -145,3 +145,18 @@ test "the next ship replaces a crate that was left behind" {
   play(edit town, "left aivik 7\nsailing nanuk 2027-09-21 10 10")
   expect send(edit town, "load nanuk").ends_with("ok 2 of 2 closed in by 2027-10-01")
 }
+
+test "a sailing has room for 1,000 crates left behind" {
+  var town = town_after("""
+    season 2027-07-01 2027-10-01
+    material nails 1 1 1
+    project shed 1
+    stage shed roof 2 nails=1001
+    sailing aivik 2027-07-20 1001 1001
+    load aivik
+    """)
+  for crate in 1..=1_000 { play(edit town, "left aivik {crate}") }
+  expect send(edit town, "left aivik 1001")
+    == "error full: there's room for 1000 crates left behind"
+  expect send(edit town, "materials").contains("on aivik: 1 for shed")
+}

@@ -55,6 +55,8 @@ test "the calendar's ends are handled like any other days" {
   expect send(edit town, "status").contains("closed in on 0001-01-31")
   play(edit town, "today 9999-12-31")
   expect send(edit town, "status").contains("frame would end after freeze-up")
+  expect send(edit town, "start house")
+    == "error invalid: expected a stage that ends by the year 9999"
 }
 
 test "nothing is scheduled until there's a season" {

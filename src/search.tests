@@ -1,4 +1,4 @@
-import random
+import random { Rng }
 import ./balance { Pool, Ship }
 import ./measures { Packing }
 
@@ -59,4 +59,79 @@ test "a search of 100 buildings that's cut short says so, fits, and is within 2%
   chosen = List.filled_by(100, at => candidates[at].choices[outcome.picks[at]])
   expect chosen.sum(choice => choice.draws.sum(draw => draw.units)) <= 4_000
   expect 100 * chosen.sum(choice => choice.score.closed_in) >= 98 * most_priority(buildings, 4_000)
+}
+
+// ## With any amount of effort
+
+// A building that has some of its stages already, and may or may not have to keep them.
+fn building_under_way(edit rng: Rng) -> Candidate {
+  (priority, stages) = (1 + rng.below(3), 1 + rng.below(3))
+  (closing, current) = (1 + rng.below(stages), rng.below(stages + 1))
+  least = if rng.below(3) == 0 { current } else { 0 }
+  var choices = List<Choice>(), units = 0
+  for count in 0..=stages {
+    if count > least { units += rng.below(4) }
+    score = Score {
+      closed_in: if count >= closing { priority } else { 0 },
+      kept: min(count, current) * priority,
+      toward_closing: min(count, closing) * priority,
+      stages: count * priority,
+    }
+
+    choices.push(Choice { score, draws: [Draw { pool: 0, wave: 0, units }] })
+  }
+
+  Candidate { choices, least, current }
+}
+
+data Total { kg: Int, ranks: (Int, Int, Int, Int) }
+
+fn total(candidates: [Candidate], picks: [Size]) -> Total {
+  chosen = List.filled_by(picks.size, at => candidates[at].choices[picks[at]])
+  ranks = (
+    chosen.sum(choice => choice.score.closed_in),
+    chosen.sum(choice => choice.score.kept),
+    chosen.sum(choice => choice.score.toward_closing),
+    chosen.sum(choice => choice.score.stages),
+  )
+  Total { kg: chosen.sum(choice => choice.draws[0].units), ranks }
+}
+
+fn every_way_to_pick(candidates: [Candidate]) -> List<List<Size>> {
+  var ways: List<List<Size>> = [[]]
+  for candidate in candidates {
+    for way in replace(edit ways, []) {
+      for pick in candidate.least..candidate.choices.size { ways.push(way + [pick]) }
+    }
+  }
+
+  ways
+}
+
+test "wherever a search is cut short, it fits, makes nothing worse, and claims no more than it knows" {
+  var verdicts = Map<Certainty, Int>()
+  for seed in 0..100 {
+    var rng = random.new(seed)
+    candidates = List.filled_by(5, _ => building_under_way(edit rng))
+    now = total(candidates, candidates.map(candidate => candidate.current))
+    kg = now.kg + 1 + rng.below(4)
+    ways = every_way_to_pick(candidates)
+    fitting = ways.map(way => total(candidates, way)).filter(way => way.kg <= kg)
+    best = fitting.map(way => way.ranks).max() else panic("the current choices fit")
+
+    for effort in 0..300 by 10 {
+      outcome = choose(candidates, empty_ship(kg), effort)
+      found = total(candidates, outcome.picks)
+      expect ways.has(outcome.picks) and found.kg <= kg and found.ranks >= now.ranks
+      match outcome.certainty {
+        :best => { expect found.ranks == best }
+        :most_closed_in => { expect found.ranks.0 == best.0 }
+        :unsure => {}
+      }
+
+      verdicts.increment(outcome.certainty)
+    }
+  }
+
+  expect Certainty.all.all(certainty => verdicts[certainty] >= 100)
 }
