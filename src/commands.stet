@@ -6,7 +6,7 @@ import ./protocol { Command }
 import ./reply { Reply }
 import ./reports
 import ./supplies { has_given_nothing, has_kept }
-import ./town { Town, takes_only_surplus }
+import ./town { Town, changes_only_cargo, takes_only_surplus }
 
 // How much of a material has to be in one place after a command. Returns none for the cargo of a
 // sailing that's being loaded or has left crates behind, which the rule on saving checks.
@@ -57,6 +57,16 @@ pub fn run(edit town: Town, command: Command) -> Reply {
     }
   }
 
+  // Protection is given when I ask for it, and lasts until I lift it.
+  claim if succeeds and command is :protect(name, is_protected) {
+    town.protects(name) == is_protected
+  }
+
+  claim every name: Name {
+    (command is :protect(named, _) and named == name)
+      or town.protects(name) == (old town).protects(name)
+  }
+
   // Planning costs no project a stage, as `schedule.keeping_undoes_nothing` shows.
   claim if command is :allot | :load(_) { takes_only_surplus(old town, town) }
 
@@ -97,7 +107,12 @@ pub fn run(edit town: Town, command: Command) -> Reply {
     :land(sailing) => town.land(sailing)
     :cancel(sailing) => town.cancel(sailing)
     :left(sailing, crates) => {
-      for crate in crates { town.leave_behind(sailing, crate) }
+      for crate in crates {
+        invariant changes_only_cargo(old town, town, sailing)
+
+        town.leave_behind(sailing, crate)
+      }
+
       reply = propose_borrowing(edit town)
       return Reply { ..reply, details: reports.setbacks(before, town) + reply.details }
     }

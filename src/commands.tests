@@ -106,6 +106,11 @@ test "a loss falls on spare stock, then on low priorities, and on a protected pr
   }
 }
 
+test "protection outlasts a change of priority, and outweighs the highest" {
+  var town = town_after("{three_owners}\nproject clinic 1\nproject house 100\nstock tin 10")
+  expect send(edit town, "materials").contains("in town: 10 for clinic\n")
+}
+
 test "releasing or dropping a project frees its material, unless it's protected" {
   var town = town_after(three_owners)
   expect send(edit town, "assign shed tin 11") == "error short: only 10 tin are spare in town"

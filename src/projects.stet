@@ -53,6 +53,12 @@ pub fn Project.rank(self) -> Int {
   if @is_protected { measures.max_priority + @priority } else { @priority }
 }
 
+// No priority puts an unprotected project above a protected one.
+pub proof fn protection_outranks_priority(a: Project, b: Project) {
+  claim (a.rank() < b.rank())
+    == if a.is_protected == b.is_protected { a.priority < b.priority } else { b.is_protected }
+}
+
 // The first day, from today on, when the crew can begin another stage.
 pub fn Project.crew_free(self, today: Day) -> Day { max(today, @started.last()?.ends else today) }
 

@@ -288,17 +288,21 @@ pub spec fn Supplies.units_once_moved(
   stays + if place == to { @units(material, from) } else { 0 }
 }
 
+pub spec fn has_moved(before: Supplies, from: Source, to: Source, after: Supplies) -> Bool {
+  every material: Name {
+    every place: Source {
+      after.units(material, place) == before.units_once_moved(material, place, from, to)
+    }
+  }
+}
+
 // Moves a source's lots to another, along with the projects' shares of them.
 pub fn Supplies.move_all(edit self, from: Source, to: Source) {
   claim if to == :town {
     every project: Name { has_kept(old self, self, project) }
   }
 
-  claim every material: Name {
-    every place: Source {
-      @units(material, place) == (old self).units_once_moved(material, place, from, to)
-    }
-  }
+  claim has_moved(old self, from, to, self)
 
   for _, edit found in @lots { move_lot(edit found, from, to) }
 }

@@ -8,7 +8,7 @@ import ./refusal { Refusal }
 import ./sailings { Batch, Sailing }
 import ./schedule { closed_in_day, start_days }
 import ./supplies {
-  Supplies, Transfer, has_given_nothing, has_kept, has_same_units, has_transferred,
+  Supplies, Transfer, has_given_nothing, has_kept, has_moved, has_same_units, has_transferred,
 }
 
 // The town is saved whole, and these quotas keep that quick.
@@ -154,6 +154,8 @@ pub fn Town.set_project(edit self, name: Name, priority: Priority) {
   @projects.get_or_insert(name, Project(name, priority)).priority = priority
 }
 
+pub spec fn Town.protects(self, name: Name) -> Bool { @projects.get(name)?.is_protected else false }
+
 pub fn Town.set_protection(edit self, project: Name, is_protected: Bool) {
   @project_to_edit(project).is_protected = is_protected
 }
@@ -280,6 +282,11 @@ pub fn Town.leave_behind(edit self, name: Name, crate: Int) {
 }
 
 pub fn Town.reschedule(edit self, name: Name, arrives: Day) {
+  claim if succeeds {
+    (old @sailings).get(name) is some(sailing)
+      and has_moved(old @supplies, sailing.source(), :ship(sailing.name, arrives), @supplies)
+  }
+
   was = @sailing(name).source()
   @check_not_past(arrives)
   @sailings[name].arrives = arrives
@@ -289,6 +296,11 @@ pub fn Town.reschedule(edit self, name: Name, arrives: Day) {
 // Its cargo becomes stock. The calendar moves up to its arrival, so that no work is scheduled for a
 // day when that cargo was still at sea.
 pub fn Town.land(edit self, name: Name) {
+  claim if succeeds {
+    (old @sailings).get(name) is some(was)
+      and has_moved(old @supplies, was.source(), :town, @supplies)
+  }
+
   claim every project: Name { has_kept(old @supplies, @supplies, project) }
 
   sailing = copy @sailing(name)
