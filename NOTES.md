@@ -39,6 +39,7 @@
 - `stock` sets the whole count in town, including what's assigned, and leaving out what started stages have used.
 - A lower count or a crate left behind comes out of what's spare in that stock or cargo, then out of unprotected projects from the lowest priority up, and out of protected ones last.
 - A proposal costs a project a stage only if more priority is closed in as a result. It uses spare material before it borrows.
+- It borrows first what its lenders won't use, from the lowest priority up, and a lender parts with its latest material first.
 - Any confirmed change withdraws the standing proposal, including another `recover`.
 - No debt is kept. What a lender now lacks is shipped like any other need.
 

@@ -76,6 +76,72 @@ test "a lender that can wait gets what the next ship brings, and both are closed
     """
 }
 
+// The loans in the proposal that a command brings.
+fn loans(take town: Town, command: Str) -> Text {
+  lines = send(edit town, command).lines().map(line => "{line.trim()}")
+  lines.filter(line => line.contains(" from ")).join("\n")
+}
+
+test "what's spare is used before anything is borrowed" {
+  expect loans(town_after("{booked}\nstock screws 600"), "left aivik 2") == """
+    clinic takes 100 screws (in town) from what's spare
+    clinic borrows 300 screws (in town) from shed
+    """
+}
+
+test "screws that nobody is using are lent first, from the lowest priority up" {
+  var town = town_after("{booked}\nleft aivik 2\nproject hut 2\nstage hut roof 1 screws=1")
+  play(edit town, """
+    sailing nanuk 2027-09-25 10 10
+    load nanuk
+    stock screws 1100
+    project barn 4
+    assign barn screws 300
+    project coop 3
+    assign coop screws 300
+    """)
+  expect loans(town, "recover") == """
+    clinic borrows 300 screws (in town) from coop
+    clinic borrows 100 screws (in town) from barn
+    """
+}
+
+test "a lender parts with its latest screws, and isn't delayed" {
+  town = town_after("""
+    season 2027-07-01 2027-10-01
+    material screws 500 10 10
+    stock screws 500
+    project shed 1
+    stage shed roof 2 screws=1000
+    sailing aivik 2027-07-20 1000 1000
+    load aivik
+    stage shed roof 2 screws=500
+    project clinic 5
+    stage clinic roof 10 screws=400
+    """)
+  expect loans(town, "recover") == "clinic borrows 400 screws (on aivik) from shed"
+}
+
+test "two stages are given up to save one that's worth more" {
+  town = town_after("""
+    season 2027-07-01 2027-10-01
+    material tin 40 300 400
+    material screws 500 10 10
+    stock screws 800
+    project shed 1
+    stage shed footings 1 screws=400
+    stage shed frame 1
+    stage shed roof 1 tin=1
+    project house 3
+    stage house frame 1 screws=400
+    stage house roof 1 tin=1
+    allot
+    project clinic 1
+    stage clinic roof 10 screws=400
+    """)
+  expect loans(town, "recover") == "clinic borrows 400 screws (in town) from shed"
+}
+
 test "the town itself refuses a loan from a protected project" {
   var town = town_after("{booked}\nprotect shed")
   town.propose([

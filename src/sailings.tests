@@ -70,6 +70,17 @@ test "a frame that could still get its roof goes before one that couldn't, whate
   expect send(edit town, "load aivik").contains("shed: gains frame; stays open")
 }
 
+test "one stage toward a roof goes before two, if it's worth more" {
+  var town = town_after("{village}\nproject house 3\ndrop shed\nproject shed 1")
+  play(edit town, """
+    stage shed footings 5 lumber=50
+    stage shed frame 5 lumber=50
+    stage shed roof 2 tin=20
+    sailing aivik 2027-07-20 2000 9000
+    """)
+  expect send(edit town, "load aivik").contains("crates 1-2: 100 lumber (100 for house)")
+}
+
 test "a plan changes nothing, and is what loading then does" {
   var town = town_after("{village}\nsailing aivik 2027-07-20 3000 9000")
   before = copy town
@@ -97,6 +108,9 @@ test "a delay warns of the buildings that it leaves open, and can be taken back"
   var town = loaded_village()
   expect send(edit town, "eta aivik 2027-08-22") == "ok"
   expect send(edit town, "eta aivik 2027-08-23") == "  house can no longer be closed in\nok"
+  play(edit town, "eta aivik 2027-09-02")
+  expect send(edit town, "status")
+    .contains("house: stays open, 0 of 3 stages; frame lacks 100 lumber\n")
   expect send(edit town, "eta aivik 2027-06-30") == "error past: today is 2027-07-01"
 
   play(edit town, "eta aivik 2027-07-20\neta aivik 2027-07-20")
