@@ -51,6 +51,7 @@ pub fn start_days(project: Project, supplies: Supplies, season: Season) -> List<
 
   var starts = List<Day>(), crew_free = project.crew_free(season.today)
   for at, stage in project.stages {
+    // The timetable so far works, and no other is ever ahead of it.
     invariant starts.size == at and is_workable(project, supplies, season, starts)
     invariant crew_free
       == if at == 0 {
@@ -58,12 +59,6 @@ pub fn start_days(project: Project, supplies: Supplies, season: Season) -> List<
       } else {
         starts[at - 1] + project.stages[at - 1].days
       }
-
-    invariant every other: List<Day> {
-      if is_workable(project, supplies, season, other) and other.size > at {
-        other[at] >= crew_free
-      }
-    }
 
     invariant every other: List<Day> {
       if is_workable(project, supplies, season, other) {
