@@ -33,54 +33,6 @@ pub fn Supplies.lot(self, material: Name, source: Source) -> read Lot? {
   @lots_of(material).first_where(lot => lot.source == source)
 }
 
-// What the claims mean by how much of a material there is in one place, whoever it's for.
-pub spec fn Supplies.units(self, material: Name, source: Source) -> Int {
-  found = @lots.get(material) else return 0
-  units_in(found, source)
-}
-
-spec fn units_in(found: [Lot], source: Source) -> Int {
-  found.sum(lot => if lot.source == source { lot.units } else { 0 })
-}
-
-// Material may have changed hands, but none was gained, lost or moved.
-pub spec fn has_same_units(before: Supplies, after: Supplies) -> Bool {
-  every material: Name {
-    every source: Source {
-      after.units(material, source) == before.units(material, source)
-    }
-  }
-}
-
-// What the claims mean by having a material: a share that's in town, or on a ship that's in by
-// then.
-pub spec fn Supplies.owned(self, project: Name, material: Name, day: Int) -> Int {
-  found = @lots.get(material) else return 0
-  owned_in(found, project, day)
-}
-
-// The project has as much of everything as it had before, and has it as early.
-pub spec fn has_kept(before: Supplies, after: Supplies, project: Name) -> Bool {
-  every material: Name {
-    every day: Int {
-      after.owned(project, material, day) >= before.owned(project, material, day)
-    }
-  }
-}
-
-// No project has more of anything than it had before, or has it earlier.
-pub spec fn has_given_nothing(before: Supplies, after: Supplies) -> Bool {
-  every project: Name { has_kept(after, before, project) }
-}
-
-spec fn owned_in(found: [Lot], project: Name, day: Int) -> Int {
-  found.sum(lot => if lot.source is :ship(_, arrives) and arrives > day {
-    0
-  } else {
-    lot.shares.get(project) else 0
-  })
-}
-
 // How much of a material the project has, without waiting past this day.
 pub fn Supplies.held(self, project: Name, material: Name, day: Int) -> Int {
   claim result == @owned(project, material, day)
@@ -136,27 +88,6 @@ fn Supplies.next_arrival(self, material: Name, after: Day) -> Day? {
   }
 
   next
-}
-
-// What a transfer adds to all that a project has of a material by this day. It's negative for the
-// lender.
-spec fn gain(transfer: Transfer, project: Name, material: Name, day: Int) -> Int {
-  if transfer.material != material or not transfer.source.is_here_by(day) { return 0 }
-  received = if transfer.to == project { transfer.units } else { 0 }
-  received - if transfer.from == project { transfer.units } else { 0 }
-}
-
-// Just these units have changed hands.
-pub spec fn has_transferred(before: Supplies, transfers: [Transfer], after: Supplies) -> Bool {
-  every project: Name {
-    every material: Name {
-      every day: Int {
-        after.owned(project, material, day)
-          == before.owned(project, material, day)
-            + transfers.sum(transfer => gain(transfer, project, material, day))
-      }
-    }
-  }
 }
 
 pub fn Supplies.transfer(edit self, transfer: Transfer) {
@@ -276,26 +207,6 @@ pub fn Supplies.use_up(edit self, project: Name, material: Name, units: Size) {
   found[at].use_up(project, units)
 }
 
-// What's at `place` once all of a material has gone from one source to another.
-pub spec fn Supplies.units_once_moved(
-  self,
-  material: Name,
-  place: Source,
-  from: Source,
-  to: Source,
-) -> Int {
-  stays = if place == from { 0 } else { @units(material, place) }
-  stays + if place == to { @units(material, from) } else { 0 }
-}
-
-pub spec fn has_moved(before: Supplies, from: Source, to: Source, after: Supplies) -> Bool {
-  every material: Name {
-    every place: Source {
-      after.units(material, place) == before.units_once_moved(material, place, from, to)
-    }
-  }
-}
-
 // Moves a source's lots to another, along with the projects' shares of them.
 pub fn Supplies.move_all(edit self, from: Source, to: Source) {
   claim if to == :town {
@@ -354,6 +265,97 @@ fn make_lot(edit found: List<Lot>, source: Source) -> Size {
   at = found.find_where(lot => lot.source.order() > source.order()) else found.size
   found.insert(at, Lot(source))
   at
+}
+
+// ## The terms that claims use, and lemmas about them
+
+// What the claims mean by how much of a material there is in one place, whoever it's for.
+pub spec fn Supplies.units(self, material: Name, source: Source) -> Int {
+  found = @lots.get(material) else return 0
+  units_in(found, source)
+}
+
+spec fn units_in(found: [Lot], source: Source) -> Int {
+  found.sum(lot => if lot.source == source { lot.units } else { 0 })
+}
+
+// Material may have changed hands, but none was gained, lost or moved.
+pub spec fn has_same_units(before: Supplies, after: Supplies) -> Bool {
+  every material: Name {
+    every source: Source {
+      after.units(material, source) == before.units(material, source)
+    }
+  }
+}
+
+// What's at `place` once all of a material has gone from one source to another.
+pub spec fn Supplies.units_once_moved(
+  self,
+  material: Name,
+  place: Source,
+  from: Source,
+  to: Source,
+) -> Int {
+  stays = if place == from { 0 } else { @units(material, place) }
+  stays + if place == to { @units(material, from) } else { 0 }
+}
+
+pub spec fn has_moved(before: Supplies, from: Source, to: Source, after: Supplies) -> Bool {
+  every material: Name {
+    every place: Source {
+      after.units(material, place) == before.units_once_moved(material, place, from, to)
+    }
+  }
+}
+
+// What the claims mean by having a material: a share that's in town, or on a ship that's in by
+// then.
+pub spec fn Supplies.owned(self, project: Name, material: Name, day: Int) -> Int {
+  found = @lots.get(material) else return 0
+  owned_in(found, project, day)
+}
+
+spec fn owned_in(found: [Lot], project: Name, day: Int) -> Int {
+  found.sum(lot => if lot.source is :ship(_, arrives) and arrives > day {
+    0
+  } else {
+    lot.shares.get(project) else 0
+  })
+}
+
+// The project has as much of everything as it had before, and has it as early.
+pub spec fn has_kept(before: Supplies, after: Supplies, project: Name) -> Bool {
+  every material: Name {
+    every day: Int {
+      after.owned(project, material, day) >= before.owned(project, material, day)
+    }
+  }
+}
+
+// No project has more of anything than it had before, or has it earlier.
+pub spec fn has_given_nothing(before: Supplies, after: Supplies) -> Bool {
+  every project: Name { has_kept(after, before, project) }
+}
+
+// What a transfer adds to all that a project has of a material by this day. It's negative for the
+// lender.
+spec fn gain(transfer: Transfer, project: Name, material: Name, day: Int) -> Int {
+  if transfer.material != material or not transfer.source.is_here_by(day) { return 0 }
+  received = if transfer.to == project { transfer.units } else { 0 }
+  received - if transfer.from == project { transfer.units } else { 0 }
+}
+
+// Just these units have changed hands.
+pub spec fn has_transferred(before: Supplies, transfers: [Transfer], after: Supplies) -> Bool {
+  every project: Name {
+    every material: Name {
+      every day: Int {
+        after.owned(project, material, day)
+          == before.owned(project, material, day)
+            + transfers.sum(transfer => gain(transfer, project, material, day))
+      }
+    }
+  }
 }
 
 pub proof fn waiting_loses_nothing(supplies: Supplies, project: Name, day: Int, later: Int) {
