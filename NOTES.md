@@ -14,6 +14,8 @@
 4. Borrowing never undoes a project that I have protected.
 5. Nothing is borrowed until I accept it, and what I accept is what I was shown.
 6. A change that the console confirmed is never lost, and one that it refused changes nothing.
+7. A building counts as closed in only when its weathertight stage, and every stage before it, ends by freeze-up.
+8. The amount of a material changes only when I count it, load it, report it lost or start a stage that uses it.
 
 ## Other rules
 **Time**

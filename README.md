@@ -56,17 +56,28 @@ A priority is from 1 to 100, and is what closing that building in is worth. Mate
 There's room for 300 materials, 100 projects of 12 stages, 25 materials in a stage, 8 sailings at a time and 1,000 crates left behind from each. At that size, each command took under half a second. The search does a fixed amount of work, so in a large town it may miss the best plan, and its reply then warns of that.
 
 ## What's proved
+The proofs begin with a command that has been parsed, and end with the town that it leaves and the days that are worked out from it. Parsing, the wording of replies and saving are only tested. A command that fails or panics is outside the proofs too, and the store discards its work.
+
 - **Nothing counts twice.** The projects' shares of any stock or cargo never add up to more than is recorded there.
 - **No sailing exceeds its limits** of weight or space.
-- **The stages that are scheduled can be built.** Each has its materials by its first day, on top of what earlier stages use, starts after the one before it ends, and ends by freeze-up. No timetable fits in more stages with the same materials.
-- **Accepting a proposal never undoes a protected project.** It has as much of everything as before, as early, so its timetable still works.
+- **No command makes material appear or vanish.** `stock` sets one count, `start` uses up exactly its stage's needs, `land` and `eta` move exactly the ship's cargo, and `cancel` removes it. Every other amount stays as it was, except aboard the sailing that `load` or `left` names.
+- **The stages that are scheduled can be built.** Each has its materials by its first day, on top of what earlier stages use, starts after the one before it ends, and ends by freeze-up. No timetable fits in more stages with the same materials, or starts one sooner.
+- **A building is closed in just when its weathertight stage can end by freeze-up,** and on the earliest day that it can. That's the stage which the project has on record as weathertight, or else its last. No earlier stage ends after that day, unless the town was saved by an older version that let `finish` put started stages out of order.
+- **Nothing is taken from a protected project.** After `accept`, `load`, `allot`, `land` or any other command, it has as much of everything as before, as early, so its timetable still works and it's closed in no later. The exceptions are its own `start`, and the news that `stock`, `left`, `eta` and `cancel` bring. It stays protected until `unprotect`.
+- **`load` and `allot` cost no project a stage.** They take only what none of its stages would use.
+- **Accepting does what was proposed.** `recover` and `left` give no project anything. `accept` makes exactly the standing proposal's loans, and leaves each project with the timetable and closing-in day that the proposal was written from. Any other change withdraws the proposal, and no number is used for two.
 
-The first two rest on checks that run whenever material is assigned or a ship is loaded, so a mistake in the planner would fail the command. Each change is also checked, before it's saved, to count only the cargo that's aboard.
+## What's checked at run time
+- The first two proofs above rest on checks that run whenever material is assigned or a ship is loaded, so a mistake in the planner would fail the command.
+- Before a change is saved, any cargo that's counted has to be exactly the crates aboard its sailing. This covers what `load` and `left` do to that cargo.
 
 ## What's only tested
-- That loads and proposals are the best ones. They're compared with a model that tries every owner for every unit, in hundreds of small towns.
-- Which stage closes a building in, who bears a loss, the stock after landing or building, and the wording of replies.
-- That a proposal is withdrawn by any other change, that refused commands change nothing, and that confirmed ones survive races, crashes and disk faults.
+- **That loads, allotments and proposals are the best ones,** by all four ranks in NOTES.md, and that a ship carries no needless crate. They're compared with a model that tries every owner for every unit, in 2,400 small towns, some with started stages. A search that's cut short is compared with every choice, in small problems.
+- **That replies tell the truth.** In long runs of random commands, `status`, the warnings, and each loan and building that an accepted proposal printed are compared with the model. Those runs also check that the right stage is on record as weathertight, and that a standing proposal can be accepted.
+- **Who bears a loss, and who owns cargo after `eta` or `cancel`.** A ledger follows every unit through those runs. Whose material is lent first is tested by examples.
+- **That refused commands change nothing, and confirmed ones survive** races, power failures and disk faults.
 
 ## The code
 In src/, talk, protocol, commands, queries and reports are the console. town holds projects, sailings and supplies, which are made of lots, and state saves it. schedule decides what's possible. planner poses the problem with deadlines, search solves it over a balance, and handout turns the answer into transfers.
+
+The claims that cover every command are on `run` in commands.stet, so a new command has to keep them. Among the tests, model, ledger and shown say what's right without using the code that they check.
