@@ -160,3 +160,27 @@ test "in a town too large to search in full, the one loan that saves a building 
   expect reply.contains("clinic borrows 400 screws (in town) from shed")
   expect reply.ends_with("ok 41 of 42 closed in by 2027-10-01, if you type: accept 1")
 }
+
+test "in a town too large to search in full, saving one building costs bystanders no stage" {
+  var town = town_after("""
+    {booked}
+    material board 1 1 1
+    stock board 40
+    project school 2
+    stage school roof 1
+    stage school floor 1
+    stage school lining 1 board=10
+    weathertight school roof
+    """)
+  for number in 0..40 {
+    play(edit town, """
+      project h{number} 1
+      stage h{number} roof 1
+      stage h{number} lining 1 board=1
+      weathertight h{number} roof
+      assign h{number} board 1
+      """)
+  }
+
+  expect loans(town, "left aivik 2") == "clinic borrows 400 screws (in town) from shed"
+}
