@@ -135,3 +135,37 @@ test "wherever a search is cut short, it fits, makes nothing worse, and claims n
 
   expect Certainty.all.all(certainty => verdicts[certainty] >= 100)
 }
+
+// Whether part of a plan could be left undone, so that a project keeps a stage that it has now, and
+// just the same buildings are closed in.
+fn has_needless_loss(candidates: [Candidate], picks: [Size], fitting: [List<Size>]) -> Bool {
+  fitting.any(way => {
+    for at, candidate in candidates {
+      (now, planned, other) = (candidate.current, picks[at], way[at])
+      if other < min(now, planned) or other > max(now, planned) { return false }
+      if candidate.choices[other].score.closed_in != candidate.choices[planned].score.closed_in {
+        return false
+      }
+    }
+
+    total(candidates, way).ranks.1 > total(candidates, picks).ranks.1
+  })
+}
+
+test "wherever a search is cut short, a stage is given up only if a closing-in needs it" {
+  var losses = 0
+  for seed in 0..300 {
+    var rng = random.new(seed)
+    candidates = List.filled_by(5, _ => building_under_way(edit rng))
+    kg = total(candidates, candidates.map(candidate => candidate.current)).kg + 1
+    fitting = every_way_to_pick(candidates).filter(way => total(candidates, way).kg <= kg)
+    for effort in 0..150 by 10 {
+      Outcome { picks, certainty } = choose(candidates, empty_ship(kg), effort)
+      expect not has_needless_loss(candidates, picks, fitting)
+      has_loss = [0, 1, 2, 3, 4].any(at => picks[at] < candidates[at].current)
+      if has_loss and certainty is not :best { losses += 1 }
+    }
+  }
+
+  expect losses >= 100
+}
