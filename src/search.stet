@@ -36,6 +36,7 @@ pub type Certainty = best | most_closed_in | unsure
 pub data Outcome { picks: List<Size>, certainty: Certainty }
 
 // Returns a choice for each candidate. They fit together, and score no less than the current ones.
+// A current stage is given up only if the buildings that are closed in leave no room for it.
 //
 // The first round only asks which buildings to close in, and the second spends what's left without
 // changing that. They're far smaller than the whole problem, so even when the third round can't
@@ -66,6 +67,13 @@ fn whole_menu(candidate: Candidate) -> List<Size> {
 }
 
 fn Candidate.closes_in(self, pick: Size) -> Bool { @choices[pick].score.closed_in > 0 }
+
+// What's left of a pick without the new stages that close nothing in.
+fn Candidate.without_extras(self, pick: Size) -> Size {
+  var needed = pick
+  while needed > @current and @closes_in(needed - 1) == @closes_in(pick) { needed -= 1 }
+  needed
+}
 
 // The least that it can get, and the least that closes it in.
 fn closing_menu(candidate: Candidate) -> List<Size> {
@@ -134,7 +142,11 @@ fn improve(
 
   round.arrange(menus)
   is_complete = round.explore(0, Score {})
-  if not is_complete { round.promote_each() }
+  if not is_complete {
+    round.promote_each()
+    round.give_back()
+  }
+
   picks = round.best_picks
   is_complete
 }
@@ -209,13 +221,30 @@ fn Round.promote_each(edit self) {
 
     for branch in branches { @switch(branch.candidate, branch.menu[0]) }
     @raise(first, first.top())
-    for branch in branches { @raise(branch, @best_picks[branch.candidate]) }
-    for branch in branches { @raise(branch, branch.top()) }
-
-    var score = Score {}
-    for candidate, pick in @picks { score = score.plus(@score_of(candidate, pick)) }
-    @keep_if_better(score)
+    @fill_up(branches)
   }
+}
+
+// The best answer so far may pay for one project's extra stages with another's current ones. So
+// this rebuilds it with the current stages ahead of the extras, however much effort has been spent.
+fn Round.give_back(edit self) {
+  branches = copy @branches
+  if branches.all(branch => @best_picks[branch.candidate] >= @current(branch)) { return }
+
+  for at, candidate in @candidates { @switch(at, candidate.without_extras(@best_picks[at])) }
+  for branch in branches { @raise(branch, @current(branch)) }
+  @fill_up(branches)
+}
+
+// Adds as much of the best answer as fits and then whatever else does, and keeps that if it's
+// better.
+fn Round.fill_up(edit self, branches: [Branch]) {
+  for branch in branches { @raise(branch, @best_picks[branch.candidate]) }
+  for branch in branches { @raise(branch, branch.top()) }
+
+  var score = Score {}
+  for candidate, pick in @picks { score = score.plus(@score_of(candidate, pick)) }
+  @keep_if_better(score)
 }
 
 // Moves up a branch's menu, as far toward `limit` as fits.
@@ -231,6 +260,8 @@ fn Round.raise(edit self, branch: Branch, limit: Size) {
 fn Round.keep_if_better(edit self, score: Score) {
   if score > @best_score { (@best_score, @best_picks) = (score, @picks) }
 }
+
+fn Round.current(self, branch: Branch) -> Size { @candidates[branch.candidate].current }
 
 fn Round.work(self) -> Int { @visits + @balance.steps }
 
