@@ -127,6 +127,16 @@ test "landing adds the cargo to the stock, with its owners, and brings no work f
   expect send(edit town, "land aivik") == "error missing: there's no sailing called aivik"
 }
 
+test "moving the calendar back past a landing warns that the cargo counts before it came" {
+  var town = loaded_village()
+  play(edit town, "eta aivik 2027-08-25\nland aivik")
+  expect send(edit town, "status").contains("house: stays open")
+  expect send(edit town, each("season 2027-07-01 2027-10-02", "today 2027-07-01")) == """
+      the calendar went back from 2027-08-25, so cargo that has landed counts from 2027-07-01 on
+    ok
+    """
+}
+
 test "ships land in order" {
   var town = loaded_village()
   play(edit town, "sailing nanuk 2027-07-21 1 1")
