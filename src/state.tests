@@ -32,6 +32,7 @@ test "the rules hold through long runs of random commands" {
       expect_rules_kept(before, command, town)
       ledger.expect_accounted_for(before, command, town)
       expect_true_status(town, roofs)
+      expect_told_of_earlier_stock(before, reply, town)
       if command.starts_with("accept") {
         shown.expect_carried_out(before, last_reply, town, roofs)
       } else {
@@ -81,6 +82,13 @@ fn expect_warnings(were_closed: Map<Text, Int>, reply: Str, town: Town, roofs: R
     expect reply.contains("{name} can no longer be closed in")
       == (were_closed.has(name) and not closed.has(name))
   }
+}
+
+// What's in town counts from today on, whenever it came. So no command may bring that day forward
+// without saying so.
+fn expect_told_of_earlier_stock(before: Town, reply: Str, town: Town) {
+  (was, now) = (before.season().today, town.season().today)
+  expect reply.contains("cargo that has landed counts from {measures.date(now)} on") == (now < was)
 }
 
 fn expect_rules_kept(before: Town, command: Str, take town: Town) {
