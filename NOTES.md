@@ -2,6 +2,7 @@
 
 ## Open questions about the spec
 - **What is "in time"?** We take it that a stage must be finished by the freeze-up date, even one that's indoors. It can't begin until its materials are in town and the stage before it is finished.
+- **May the calendar go back past a landing?** It may, with a warning, because that's how to correct it after a ship has come early. But the cargo then counts from the earlier day, so if it wasn't really here, a building can read as closed in too soon. Refusing would keep rule 3 whatever is typed, and make the date of a `land` final.
 - **Which load is best?** The one that closes in the most buildings, each counted by its priority. Other complete stages only get the room that's left.
 - **Should one sailing's load look ahead to the next?** It doesn't. Each is chosen by itself, given what is already booked, so the coordinator should load them in order of arrival.
 - **May a protected project lend what it can't use this year?** No. It lends nothing, though it may borrow.
@@ -19,7 +20,7 @@
 
 ## Other rules
 **Time**
-- The calendar moves only when told to, in either direction. It can't pass the date of a sailing that hasn't landed, and `land` moves it up to that sailing's date.
+- The calendar moves only when told to, in either direction, and warns when it goes back. It can't pass the date of a sailing that hasn't landed, and `land` moves it up to that sailing's date.
 - Cargo can be used on the day that it arrives. A stage may end on the freeze-up date.
 - Each project has its own crew, which works every day, on one stage at a time.
 - A stage that hasn't been started needs all its days from today on. `start` uses up its materials, which have to be in town, and is allowed even if the stage will end after freeze-up.

@@ -131,7 +131,7 @@ pub fn run(edit town: Town, command: Command) -> Reply {
     }
   }
 
-  Reply { details: reports.setbacks(before, town) }
+  Reply { details: reports.rewind(before, town) + reports.setbacks(before, town) }
 }
 
 fn propose_borrowing(edit town: Town) -> Reply {

@@ -231,6 +231,15 @@ fn listed(items: [Text]) -> Text {
   if items.is_empty() { "none" } else { items.join(", ") }
 }
 
+// Stock has no date, so on an earlier day it may include cargo that was still at sea. That isn't
+// refused, since it's also how to correct the calendar after a ship has come early.
+pub fn rewind(before: Town, after: Town) -> List<Text> {
+  was = before.calendar?.today else return []
+  now = after.season().today
+  if now >= was { return [] }
+  ["the calendar went back from {date(was)}, so cargo that has landed counts from {date(now)} on"]
+}
+
 // A warning for each building that was going to be closed in, and now isn't.
 pub fn setbacks(before: Town, after: Town) -> List<Text> {
   season = after.calendar else return []
