@@ -164,6 +164,11 @@ test "a crate left behind stops counting, once" {
   expect send(edit town, "sailings").contains("crates 1-3: 150 lumber")
 }
 
+test "a crate that's typed twice isn't said to be on record" {
+  var town = loaded_village()
+  expect send(edit town, "left aivik 7 7") == "error invalid: expected crate 7 only once"
+}
+
 test "the next ship replaces a crate that was left behind" {
   var town = loaded_village()
   play(edit town, "left aivik 7\nsailing nanuk 2027-09-21 10 10")
