@@ -169,6 +169,26 @@ test "a crate that's typed twice isn't said to be on record" {
   expect send(edit town, "left aivik 7 7") == "error invalid: expected crate 7 only once"
 }
 
+test "whichever crates are reported, they're all recorded, or the refusal is true" {
+  var town = loaded_village()
+  play(edit town, "left aivik 2")
+  crates: List<Int> = List.filled_by(each(1..=3), _ => each(1, 2, 6, 7, 8))
+  reply = send(edit town, "left aivik {crates.map(crate => "{crate}").join(" ")}")
+  recorded = town.sailing("aivik").left_behind
+  if not reply.starts_with("error") {
+    expect recorded == (crates + [2]).sorted()
+    return
+  }
+
+  expect crates.any(crate => {
+    is_repeated = crates.count(other => other == crate) > 1
+    (is_repeated and reply.ends_with("expected crate {crate} only once"))
+      or (recorded.has(crate)
+        and reply.ends_with("crate {crate} is already known to be left behind"))
+      or (crate > 7 and reply.ends_with("aivik has no crate {crate}"))
+  })
+}
+
 test "the next ship replaces a crate that was left behind" {
   var town = loaded_village()
   play(edit town, "left aivik 7\nsailing nanuk 2027-09-21 10 10")
