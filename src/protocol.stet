@@ -115,8 +115,7 @@ pub fn parse(line: [u8]) -> Request? {
       :command(:sailing(parse_name(name), parse_date(arrives), parse_kg(kg), parse_liters(liters)))
     (:plan, [sailing]) => :query(:plan(parse_name(sailing)))
     (:load, [sailing]) => :command(:load(parse_name(sailing)))
-    (:left, [sailing, _, ..]) =>
-      :command(:left(parse_name(sailing), words[2..].map(word => parse_crate(word))))
+    (:left, [sailing, _, ..]) => :command(:left(parse_name(sailing), parse_crates(words[2..])))
     (:recover, []) => :command(:recover)
     (:accept, [proposal]) =>
       :command(:accept(parse_number(proposal, "a proposal", 1, Int.max_value())))
@@ -145,6 +144,17 @@ fn parse_needs(words: [Str]) -> Map<Name, Units> {
   needs
 }
 
+fn parse_crates(words: [Str]) -> List<Int> {
+  var crates = List<Int>()
+  for word in words {
+    crate = parse_number(word, "a crate", 1, measures.max_kg)
+    if crates.has(crate) { fail Refusal.invalid("crate {crate} only once") }
+    crates.push(crate)
+  }
+
+  crates
+}
+
 fn parse_date(word: Str) -> Day {
   date = time.Date.parse(word) else fail Refusal.invalid("a date such as 2027-07-01")
   date.day_number()
@@ -163,8 +173,6 @@ fn parse_days(word: Str) -> WorkDays { parse_number(word, "days", 1, measures.ma
 fn parse_priority(word: Str) -> Priority {
   parse_number(word, "a priority", 1, measures.max_priority)
 }
-
-fn parse_crate(word: Str) -> Int { parse_number(word, "a crate", 1, measures.max_kg) }
 
 fn parse_number(word: Str, what: Str, low: Int, high: Int) -> Int {
   claim if succeeds { low <= result <= high }
