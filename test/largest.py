@@ -126,7 +126,9 @@ def recover_from_delays(console):
     # The server cuts a command off after 10 s. Loading is the yardstick, so that this holds on a
     # slow machine too, and a second try allows for a busy one.
     limit = 2.5 * book_shared_materials(console)
-    for delays in [[7, 72, 101, 6, 103, 79, 45, 56]]:
+    rng = random.Random(3)
+    drawn = [[rng.randint(1, 120) for _ in range(8)] for _ in range(4)]
+    for delays in drawn + [[7, 72, 101, 6, 103, 79, 45, 56]]:
         for ship, day in enumerate(delays):
             console.send(f"eta s{ship} {june(day)}")
         is_quick = any(seconds_for(console, "recover") <= limit for _ in range(2))
