@@ -60,13 +60,15 @@ type Lending { lenders: [Name], deadlines: Map<(Name, Name), List<Deadline>> }
 // A loan that leaves the lender able to meet its own deadlines through `last_day`. A lender parts
 // with its latest material first, which delays it least.
 fn Lending.offer(self, town: Town, deadline: Deadline, last_day: Day) -> Transfer? {
+  lots = town.supplies.lots_of(deadline.material)
   for lender in @lenders {
     if lender == deadline.project { continue }
-    for lot in reverse town.supplies.lots_of(deadline.material) {
-      if not lot.source.is_here_by(deadline.day) or lot.share(lender) == 0 { continue }
-      units = @lendable(town, lender, deadline.material, lot, last_day)
-      if units > 0 { return offer_of(lot, lender, units, deadline) }
-    }
+
+    // A deadline that can't do without this lot can't do without an earlier one either.
+    lot = lots.last_where(each => each.source.is_here_by(deadline.day) and each.share(lender) > 0)
+      else continue
+    units = @lendable(town, lender, deadline.material, lot, last_day)
+    if units > 0 { return offer_of(lot, lender, units, deadline) }
   }
 
   none
@@ -82,9 +84,10 @@ fn Lending.lendable(
 ) -> Int {
   var units: Int = lot.share(lender)
   own_deadlines = @deadlines.get((lender, material)) else return units
-  for own in own_deadlines {
+  for own in reverse own_deadlines {  // The last is the likeliest to leave nothing over.
     if own.day > last_day or not lot.source.is_here_by(own.day) { continue }
     units = min(units, town.supplies.held(lender, material, own.day) - own.units)
+    if units <= 0 { break }
   }
 
   units
