@@ -3,8 +3,12 @@
 ## Open questions about the spec
 - **What is "in time"?** We take it that a stage must be finished by the freeze-up date, even one that's indoors. It can't begin until its materials are in town and the stage before it is finished.
 - **May the calendar go back past a landing?** It may, with a warning, because that's how to correct it after a ship has come early. But the cargo then counts from the earlier day, so if it wasn't really here, a building can read as closed in too soon. Refusing would keep rule 3 whatever is typed, and make the date of a `land` final.
+- **Should `finish` take a date before its stage began?** It does, since `start` has no date and that's how to record earlier work. So a mistyped month can show a building as closed in before its materials came. The alternative is to give `start` a date, and refuse an earlier end.
+- **Should a started stage that ends before an earlier one be repaired?** Only a town saved by the first version can have one, and it loads as it is. Against rule 7, its building can read as closed in although an earlier stage ends after freeze-up. `finish` corrects only the latest stage. The alternative is to move such dates up when the town is loaded.
 - **Which load is best?** The one that closes in the most buildings, each counted by its priority. Other complete stages only get the room that's left.
-- **Should one sailing's load look ahead to the next?** It doesn't. Each is chosen by itself, given what is already booked, so the coordinator should load them in order of arrival.
+- **Should one sailing's load look ahead to the next?** It doesn't. Each is chosen by itself, given what is already booked, so the coordinator should load them in order of arrival. Even then, an early ship may fill up with a building that could have waited, and leave open one that couldn't. The alternative is to plan all open sailings together.
+- **May a stage's materials be split between ships?** `load` never does that. A frame of 12 tons sends two ships of 10 tons away empty, and their replies don't say why. The coordinator has to split the stage.
+- **Should correcting a crate's size reweigh the booked ones?** It doesn't, since `material` may describe a new kind of crate. So if the first weight was a mistake, a ship can be over its limit with no warning, until it's canceled and loaded again.
 - **May a protected project lend what it can't use this year?** No. It lends nothing, though it may borrow.
 - **Who may connect?** The spec names one coordinator and no sign-in, so the server listens only on its own machine, and trusts whoever connects.
 
@@ -33,15 +37,16 @@
 
 **Loading**
 - Plans are ranked by buildings closed in, then by stages that stay possible, then by stages toward a closing-in for which materials could still be in time, and then by all stages. Each counts as its project's priority.
-- A ship carries only what completes a stage, so a stage that's too large for any one ship has to be split.
-- A crate holds one material, and projects may share it. Redefining a material doesn't change the crates already booked.
+- A ship carries only what completes a stage.
+- A crate holds one material, and projects may share it.
 - `load` and `allot` first take back whatever an unprotected project holds beyond the needs of all its stages. They take nothing else from any project.
 - A sailing that has crates can't be loaded again. To start over, cancel it and open it again. Once it has landed, it's forgotten.
 
 **Losses and borrowing**
+- `left` records all its crates or none, and refuses one that's typed twice.
 - `stock` sets the whole count in town, including what's assigned, and leaving out what started stages have used.
 - A lower count or a crate left behind comes out of what's spare in that stock or cargo, then out of unprotected projects from the lowest priority up, and out of protected ones last.
-- A proposal costs a project a stage only if more priority is closed in as a result. It uses spare material before it borrows.
+- A proposal costs a project a stage only if it closes in more priority, and the buildings that it closes in leave no room for that stage. It uses spare material before it borrows.
 - It borrows first what its lenders won't use, from the lowest priority up, and a lender parts with its latest material first.
 - Any confirmed change withdraws the standing proposal, including another `recover`.
 - No debt is kept. What a lender now lacks is shipped like any other need.

@@ -53,17 +53,17 @@ A command is one line, and `#` begins a comment. A reply is any number of indent
 
 A priority is from 1 to 100, and is what closing that building in is worth. Material counts toward a project only once it's assigned to it, which `load`, `allot`, `assign` and `accept` do. After `error down` or no reply, a change may or may not have been saved, so look before you repeat it. NOTES.md has the finer rules.
 
-There's room for 300 materials, 100 projects of 12 stages, 25 materials in a stage, 8 sailings at a time and 1,000 crates left behind from each. At that size, each command took under half a second. The search does a fixed amount of work, so in a large town it may miss the best plan, and its reply then warns of that.
+There's room for 300 materials, 100 projects of 12 stages, 25 materials in a stage, 8 sailings at a time and 1,000 crates left behind from each. At that size, the slowest commands took about a second. The search does a fixed amount of work, so it may miss the best plan, and its reply then warns of that. In trials with 100 projects, a load closed in up to 5% less priority than it could have.
 
 ## What's proved
-The proofs begin with a command that has been parsed, and end with the town that it leaves and the days that are worked out from it. Parsing, the wording of replies and saving are only tested. A command that fails or panics is outside the proofs too, and the store discards its work.
+The proofs begin with a command that has been parsed, and end with the town that it leaves and the days that are worked out from it. Parsing, the wording of replies and saving are only tested. A command that fails or panics is outside the proofs too, and the store discards its work. They take what you've typed as true: all the stock counts as here from `today` on, even if you move that back past a landing, and a started stage ends when `finish` says.
 
 - **Nothing counts twice.** The projects' shares of any stock or cargo never add up to more than is recorded there.
-- **No sailing exceeds its limits** of weight or space.
+- **No sailing exceeds its limits** of weight or space, by the sizes that its crates had when it was loaded.
 - **No command makes material appear or vanish.** `stock` sets one count, `start` uses up exactly its stage's needs, `land` and `eta` move exactly the ship's cargo, and `cancel` removes it. Every other amount stays as it was, except aboard the sailing that `load` or `left` names.
 - **The stages that are scheduled can be built.** Each has its materials by its first day, on top of what earlier stages use, starts after the one before it ends, and ends by freeze-up. No timetable fits in more stages with the same materials, or starts one sooner.
 - **A building is closed in just when its weathertight stage can end by freeze-up,** and on the earliest day that it can. That's the stage which the project has on record as weathertight, or else its last. No earlier stage ends after that day, unless the town was saved by an older version that let `finish` put started stages out of order.
-- **Nothing is taken from a protected project.** After `accept`, `load`, `allot`, `land` or any other command, it has as much of everything as before, as early, so its timetable still works and it's closed in no later. The exceptions are its own `start`, and the news that `stock`, `left`, `eta` and `cancel` bring. It stays protected until `unprotect`.
+- **Nothing is taken from a protected project.** After `accept`, `load`, `allot`, `land` or any other command, it has as much of everything as before, as early. The exceptions are its own `start`, and the news that `stock`, `left`, `eta` and `cancel` bring. So `accept`, `load` and `allot` never delay it. It can still run out of time when its stages change or the calendar moves, which `land` does too. It stays protected until `unprotect`.
 - **`load` and `allot` cost no project a stage.** They take only what none of its stages would use.
 - **Accepting does what was proposed.** `recover` and `left` give no project anything. `accept` makes exactly the standing proposal's loans, and leaves each project with the timetable and closing-in day that the proposal was written from. Any other change withdraws the proposal, and no number is used for two.
 
@@ -72,7 +72,7 @@ The proofs begin with a command that has been parsed, and end with the town that
 - Before a change is saved, any cargo that's counted has to be exactly the crates aboard its sailing. This covers what `load` and `left` do to that cargo.
 
 ## What's only tested
-- **That loads, allotments and proposals are the best ones,** by all four ranks in NOTES.md, and that a ship carries no needless crate. They're compared with a model that tries every owner for every unit, in 2,400 small towns, some with started stages. A search that's cut short is compared with every choice, in small problems.
+- **That loads, allotments and proposals are the best ones,** by all four ranks in NOTES.md, and that a ship carries no needless crate. They're compared with a model that tries every owner for every unit, in 2,400 small towns, some with started stages. A search that's cut short is compared with every choice, in small problems: it makes nothing worse, and gives up no stage that its closed-in buildings leave room for.
 - **That replies tell the truth.** In long runs of random commands, `status`, the warnings, and each loan and building that an accepted proposal printed are compared with the model. Those runs also check that the right stage is on record as weathertight, and that a standing proposal can be accepted.
 - **Who bears a loss, and who owns cargo after `eta` or `cancel`.** A ledger follows every unit through those runs. Whose material is lent first is tested by examples.
 - **That refused commands change nothing, and confirmed ones survive** races, power failures and disk faults.
