@@ -209,3 +209,29 @@ test "a sailing has room for 1,000 crates left behind" {
     == "error full: there's room for 1000 crates left behind"
   expect send(edit town, "materials").contains("on aivik: 1 for shed")
 }
+
+// ## The day of the latest landing
+
+const late_tin = """
+  season 2027-07-01 2027-10-01
+  material tin 10 1 1
+  project a 1
+  stage a roof 20 tin=10
+  sailing s 2027-09-01 100 100
+  load s
+  eta s 2027-09-25
+  """
+
+test "the calendar can't go back before a landing, which would hide a late ship" {
+  var town = town_after("{late_tin}\nland s")
+  for line in ["today 2027-07-01", "today 2027-09-24", "season 2027-07-01 2027-10-02"] {
+    expect send(edit town, line)
+      == "error landed: a ship landed on 2027-09-25, so if it came sooner, type landed DATE first"
+  }
+
+  expect send(edit town, "status") == """
+      a: stays open, 0 of 1 stages; roof would end after freeze-up
+    ok 0 of 1 closed in by 2027-10-01
+    """
+  play(edit town, "today 2027-09-28\ntoday 2027-09-25")
+}
