@@ -1,5 +1,6 @@
 import random
 import ./console { play, random_command, send, town_after }
+import ./history { History }
 import ./ledger
 import ./measures
 import ./model { Roofs }
@@ -10,7 +11,8 @@ test "the rules hold through long runs of random commands" {
   var moves = Map<Text, Int>()  // How often each verb changed the supplies.
   for seed in 0..150 {
     var rng = random.new(seed), town = town_after("season 2027-07-01 2027-07-16")
-    var roofs = Roofs(), last_reply = ""  // To the last command that was confirmed.
+    var roofs = Roofs(), history = History {}
+    var last_reply = ""  // To the last command that was confirmed.
     for n in 0..3 { play(edit town, "material m{n} 2 1 1\nproject p{n} 1") }
     for _ in 0..250 {
       before = copy town
@@ -29,6 +31,8 @@ test "the rules hold through long runs of random commands" {
       if reply.starts_with("error") { continue }
       if town.supplies != before.supplies { moves.increment(command.cut(' ').0) }
       note_roof(edit roofs, command)
+      history.note(before, command)
+      history.expect_no_early_work(town)
       expect_rules_kept(before, command, town)
       ledger.expect_accounted_for(before, command, town)
       expect_true_status(town, roofs)
