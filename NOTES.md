@@ -2,7 +2,6 @@
 
 ## Open questions about the spec
 - **What is "in time"?** We take it that a stage must be finished by the freeze-up date, even one that's indoors. It can't begin until its materials are in town and the stage before it is finished.
-- **May the calendar go back past a landing?** It may, with a warning, because that's how to correct it after a ship has come early. But the cargo then counts from the earlier day, so if it wasn't really here, a building can read as closed in too soon. Refusing would keep rule 3 whatever is typed, and make the date of a `land` final.
 - **Should `finish` take a date before its stage began?** It does, since `start` has no date and that's how to record earlier work. So a mistyped month can show a building as closed in before its materials came. The alternative is to give `start` a date, and refuse an earlier end.
 - **Should a started stage that ends before an earlier one be repaired?** Only a town saved by the first version can have one, and it loads as it is. Against rule 7, its building can read as closed in although an earlier stage ends after freeze-up. `finish` corrects only the latest stage. The alternative is to move such dates up when the town is loaded.
 - **Which load is best?** The one that closes in the most buildings, each counted by its priority. Other complete stages only get the room that's left.
@@ -21,10 +20,13 @@
 6. A change that the console confirmed is never lost, and one that it refused changes nothing.
 7. A building counts as closed in only when its weathertight stage, and every stage before it, ends by freeze-up.
 8. The amount of a material changes only when I count it, load it, report it lost or start a stage that uses it.
+9. Whatever I type, cargo never counts toward work before the day that it landed, unless `landed` says that it came sooner.
 
 ## Other rules
 **Time**
 - The calendar moves only when told to, in either direction, and warns when it goes back. It can't pass the date of a sailing that hasn't landed, and `land` moves it up to that sailing's date.
+- `today` and `season` can't go back before the latest landing, even of an empty ship. `landed` can put that day earlier but not later, and leaves the calendar alone.
+- A landing whose day an older version didn't record sets no limit.
 - Cargo can be used on the day that it arrives. A stage may end on the freeze-up date.
 - Each project has its own crew, which works every day, on one stage at a time.
 - A stage that hasn't been started needs all its days from today on. `start` uses up its materials, which have to be in town, and is allowed even if the stage will end after freeze-up.

@@ -46,17 +46,19 @@ A command is one line, and `#` begins a comment. A reply is any number of indent
 | List buildings | `project PROJECT PRIORITY`, `stage PROJECT STAGE DAYS [MATERIAL=UNITS ...]`, `weathertight PROJECT STAGE`, `drop PROJECT [STAGE]` |
 | Share out stock | `allot`, `assign PROJECT MATERIAL UNITS`, `release PROJECT` |
 | Fill a ship | `sailing SAILING ARRIVES KG LITERS`, `plan SAILING` to preview, `load SAILING` to book |
-| Follow it | `eta SAILING ARRIVES`, `land SAILING`, `cancel SAILING` |
+| Follow it | `eta SAILING ARRIVES`, `land SAILING`, `landed DATE`, `cancel SAILING` |
 | Recover | `protect PROJECT`, `unprotect PROJECT`, `left SAILING CRATE [CRATE ...]`, `recover`, `accept PROPOSAL` |
 | Record work | `start PROJECT`, `finish PROJECT DATE` |
 | Look | `status`, `show PROJECT`, `materials`, `sailings` |
 
 A priority is from 1 to 100, and is what closing that building in is worth. Material counts toward a project only once it's assigned to it, which `load`, `allot`, `assign` and `accept` do. After `error down` or no reply, a change may or may not have been saved, so look before you repeat it. NOTES.md has the finer rules.
 
+`land` moves the calendar up to the ship's date, and it can't go back before that. If the cargo really came sooner, type `landed DATE`, which is your word that everything landed so far was here by then. You can then move the calendar back as far as DATE.
+
 There's room for 300 materials, 100 projects of 12 stages, 25 materials in a stage, 8 sailings at a time and 1,000 crates left behind from each. At that size, the slowest commands took about a second. The search does a fixed amount of work, so it may miss the best plan, and its reply then warns of that. In trials with 100 projects, a load closed in up to 5% less priority than it could have.
 
 ## What's proved
-The proofs begin with a command that has been parsed, and end with the town that it leaves and the days that are worked out from it. Parsing, the wording of replies and saving are only tested. A command that fails or panics is outside the proofs too, and the store discards its work. They take what you've typed as true: all the stock counts as here from `today` on, even if you move that back past a landing, and a started stage ends when `finish` says.
+The proofs begin with a command that has been parsed, and end with the town that it leaves and the days that are worked out from it. Parsing, the wording of replies and saving are only tested. A command that fails or panics is outside the proofs too, and the store discards its work. They take what you've typed as true: all the stock counts as here from `today` on, and a started stage ends when `finish` says.
 
 - **Nothing counts twice.** The projects' shares of any stock or cargo never add up to more than is recorded there.
 - **No sailing exceeds its limits** of weight or space, by the sizes that its crates had when it was loaded.

@@ -105,6 +105,7 @@ pub fn run(edit town: Town, command: Command) -> Reply {
     :sailing(sailing, arrives, kg, liters) => town.open_sailing(sailing, arrives, kg, liters)
     :eta(sailing, arrives) => town.reschedule(sailing, arrives)
     :land(sailing) => town.land(sailing)
+    :landed(day) => town.correct_landing(day)
     :cancel(sailing) => town.cancel(sailing)
     :left(sailing, crates) => {
       for crate in crates {

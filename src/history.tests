@@ -2,7 +2,7 @@
 // It never reads the town's own record of them.
 import time
 import ./console { send }
-import ./measures { Day }
+import ./measures { Day, date }
 import ./town { Town }
 
 pub data History {
@@ -16,7 +16,19 @@ pub fn History.note(edit self, before: Town, command: Str) {
       arrives = before.sailings[sailing].arrives
       @landed = max(arrives, @landed else arrives)
     }
+    ["landed", day] => @landed = day_of(day)
     else => {}
+  }
+}
+
+// A date is refused just when it contradicts what happened.
+pub fn History.expect_fair_reply(self, command: Str, reply: Str) {
+  match command.words().list() {
+    ["today", day] | ["season", day, _] if @landed is some(landed) and day_of(day) < landed =>
+      expect reply.starts_with("error landed") and reply.contains("{date(landed)}")
+    ["landed", day] if @landed is some(landed) and day_of(day) <= landed => expect reply == "ok"
+    ["landed", _] => expect reply.starts_with("error invalid")
+    else => expect not reply.starts_with("error landed")
   }
 }
 

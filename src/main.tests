@@ -113,6 +113,23 @@ test "a proposal outlasts a power failure, and its number isn't used again after
   })
 }
 
+test "the day of a landing outlasts a power failure, and so does its correction" {
+  with_server(() => {
+    book_a_ship()
+    expect send("a", "land aivik") == "ok"
+    power_loss()
+    start([])
+    for line in ["today 2027-07-01", "today 2027-07-19", "season 2027-07-01 2027-10-02"] {
+      expect send("b", line).starts_with("error landed: a ship landed on 2027-07-20")
+    }
+
+    expect send("b", "landed 2027-07-10") == "ok"
+    power_loss()
+    start([])
+    expect send("c", "today 2027-07-09").starts_with("error landed: a ship landed on 2027-07-10")
+  })
+}
+
 // The town in memory takes a command whole or not at all, and forgets nothing.
 test "through refusals and power failures, the server answers as a town in memory does" {
   var rng = random.new(each(0..4)), town = Town(), reply = "", restarts = 0

@@ -33,6 +33,7 @@ pub type Command =
   | accept(proposal: Int)
   | eta(sailing: Name, arrives: Day)
   | land(sailing: Name)
+  | landed(Day)
   | cancel(sailing: Name)
 
 pub table Verb | arguments: Str                            | purpose: Str {
@@ -57,6 +58,7 @@ pub table Verb | arguments: Str                            | purpose: Str {
   accept       | "PROPOSAL"                                | "borrow as proposed"
   eta          | "SAILING ARRIVES"                         | "change its date"
   land         | "SAILING"                                 | "move to its date, and take its cargo into stock"
+  landed       | "DATE"                                    | "say that all landed cargo was here by then"
   cancel       | "SAILING"                                 | "remove it and its cargo"
   start        | "PROJECT"                                 | "begin its next stage today, using up the materials"
   finish       | "PROJECT DATE"                            | "correct the day when that stage ends"
@@ -121,6 +123,7 @@ pub fn parse(line: [u8]) -> Request? {
       :command(:accept(parse_number(proposal, "a proposal", 1, Int.max_value())))
     (:eta, [sailing, arrives]) => :command(:eta(parse_name(sailing), parse_date(arrives)))
     (:land, [sailing]) => :command(:land(parse_name(sailing)))
+    (:landed, [day]) => :command(:landed(parse_date(day)))
     (:cancel, [sailing]) => :command(:cancel(parse_name(sailing)))
     (:sailings, []) => :query(:sailings)
     (:status, []) => :query(:status)

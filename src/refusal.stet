@@ -15,6 +15,7 @@ pub type Refusal =
   | reported(crate: Int)
   | past(today: Day)
   | overdue(sailing: Text)
+  | landed(day: Day)
   | started(stage: Text)
   | not_ready(reason: Text)
   | stale
@@ -36,6 +37,8 @@ pub fn Refusal.line(self) -> Text {
     :past(today) => "error past: today is {date(today)}"
     :overdue(sailing) =>
       "error overdue: {sailing} is due before then, so land it, cancel it or give it a new eta"
+    :landed(day) =>
+      "error landed: a ship landed on {date(day)}, so if it came sooner, type landed DATE first"
     :started(stage) => "error started: {stage} has already been started"
     :not_ready(reason) => "error not_ready: {reason}"
     :stale => "error stale: that proposal isn't on offer now, so type recover for another"

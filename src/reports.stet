@@ -231,8 +231,8 @@ fn listed(items: [Text]) -> Text {
   if items.is_empty() { "none" } else { items.join(", ") }
 }
 
-// Stock has no date, so on an earlier day it may include cargo that was still at sea. That isn't
-// refused, since it's also how to correct the calendar after a ship has come early.
+// Stock has no date, so all of it counts from the earlier day. That's refused only if a later
+// landing is on record.
 pub fn rewind(before: Town, after: Town) -> List<Text> {
   was = before.calendar?.today else return []
   now = after.season().today

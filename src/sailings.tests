@@ -127,9 +127,9 @@ test "landing adds the cargo to the stock, with its owners, and brings no work f
   expect send(edit town, "land aivik") == "error missing: there's no sailing called aivik"
 }
 
-test "moving the calendar back past a landing warns that the cargo counts before it came" {
+test "moving the calendar back to a corrected landing warns that the cargo counts sooner" {
   var town = loaded_village()
-  play(edit town, "eta aivik 2027-08-25\nland aivik")
+  play(edit town, "eta aivik 2027-08-25\nland aivik\nlanded 2027-07-01")
   expect send(edit town, "status").contains("house: stays open")
   expect send(edit town, each("season 2027-07-01 2027-10-02", "today 2027-07-01")) == """
       the calendar went back from 2027-08-25, so cargo that has landed counts from 2027-07-01 on
@@ -234,4 +234,23 @@ test "the calendar can't go back before a landing, which would hide a late ship"
     ok 0 of 1 closed in by 2027-10-01
     """
   play(edit town, "today 2027-09-28\ntoday 2027-09-25")
+}
+
+test "landed says that the cargo came sooner, and leaves the calendar alone" {
+  var town = town_after(late_tin)
+  expect send(edit town, "landed 2027-07-01")
+    == "error invalid: expected a landing to correct, but none is on record"
+
+  play(edit town, "land s")
+  expect send(edit town, "landed 2027-09-26")
+    == "error invalid: expected a date up to 2027-09-25, when a ship landed"
+  expect send(edit town, "landed 2027-09-25") == "ok"
+  expect send(edit town, "landed 2027-08-25") == "ok"
+  expect send(edit town, "status").contains("a: stays open")
+
+  play(edit town, "today 2027-08-25")
+  expect send(edit town, "status").contains("a: closed in on 2027-09-14")
+  expect send(edit town, "today 2027-08-24")
+    .starts_with("error landed: a ship landed on 2027-08-25")
+  expect send(edit town, "help").contains("\n  landed DATE ")
 }

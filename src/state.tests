@@ -25,6 +25,7 @@ test "the rules hold through long runs of random commands" {
       }
 
       reply = send(edit town, command)
+      history.expect_fair_reply(command, reply)
 
       // Just the latest proposal can be accepted, and only until anything else is confirmed.
       if command.starts_with("accept") { expect reply.starts_with("error") == (offer != command) }

@@ -2,7 +2,7 @@
 // method that fails may leave a town half changed, so callers work on a draft.
 import server/store
 import ./lots { Source }
-import ./measures { Day, Kilograms, Liters, Name, Packing, Priority, Season, Stock, Units }
+import ./measures { Day, Kilograms, Liters, Name, Packing, Priority, Season, Stock, Units, date }
 import ./projects { Project, Stage }
 import ./refusal { Refusal }
 import ./sailings { Batch, Sailing }
@@ -25,6 +25,7 @@ pub type Town {
   pub readonly sailings: Map<Name, Sailing> = Map(),  // Those that have yet to land.
   proposal: List<Transfer> = [],                      // The borrowing that's on offer, if any.
   pub readonly proposal_number: Int = 0,
+  pub readonly landed: Day? = none,  // The day of the latest landing, if one is on record.
 }
   claim every name, project in @projects { project.name == name }
 
@@ -45,6 +46,9 @@ pub fn Town.set_season(edit self, season: Season) {
   for name, sailing in @sailings {
     if sailing.arrives < season.today { fail Refusal.overdue(name) }
   }
+
+  // Stock has no date, so on an earlier day it would include cargo that was still at sea.
+  if @landed is some(day) and season.today < day { fail Refusal.landed(day) }
 
   @calendar = season
 }
@@ -293,8 +297,8 @@ pub fn Town.reschedule(edit self, name: Name, arrives: Day) {
   @supplies.move_all(was, @sailings[name].source())
 }
 
-// Its cargo becomes stock. The calendar moves up to its arrival, so that no work is scheduled for a
-// day when that cargo was still at sea.
+// Its cargo becomes stock. The calendar moves up to its arrival and can't go back before it, so
+// that no work is scheduled for a day when that cargo was still at sea.
 pub fn Town.land(edit self, name: Name) {
   claim if succeeds {
     (old @sailings).get(name) is some(was)
@@ -305,8 +309,19 @@ pub fn Town.land(edit self, name: Name) {
 
   sailing = copy @sailing(name)
   @set_season(Season { ..@season(), today: sailing.arrives })
+  @landed = sailing.arrives
   @supplies.move_all(sailing.source(), :town)
   @sailings.retain((each, _) => each != name)
+}
+
+// Takes the coordinator's word that everything landed so far was here by this day.
+pub fn Town.correct_landing(edit self, day: Day) {
+  recorded = @landed else fail Refusal.invalid("a landing to correct, but none is on record")
+  if day > recorded {
+    fail Refusal.invalid("a date up to {date(recorded)}, when a ship landed")
+  }
+
+  @landed = day
 }
 
 pub fn Town.cancel(edit self, name: Name) {
