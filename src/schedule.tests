@@ -114,3 +114,32 @@ test "a stage can't start on materials that are at sea or aren't its own" {
     == "error not_ready: house hasn't started a stage"
   play(edit town, "land aivik\nstart house")
 }
+
+const late_roof = """
+  season 2027-07-01 2027-10-01
+  project a 1
+  stage a frame 2
+  stage a roof 20
+  start a
+  today 2027-10-05
+  start a
+  """
+
+test "a stage can't be finished before it was started, which would hide a late roof" {
+  var town = town_after(late_roof)
+  for day in ["2027-07-01", "2027-07-03", "2027-10-04"] {
+    expect send(edit town, "finish a {day}")
+      == "error invalid: expected a date from 2027-10-05 on, when roof was started"
+  }
+
+  play(edit town, "today 2027-10-20\nfinish a 2027-10-05")
+  expect send(edit town, "status").contains("a: stays open")
+}
+
+test "earlier work is recorded by moving the calendar back first" {
+  var town = town_after("{late_roof}\ntoday 2027-10-20\nfinish a 2027-10-05\ntoday 2027-09-01")
+  expect send(edit town, "finish a 2027-08-31")
+    == "error invalid: expected a date from 2027-09-01 on, which is today"
+  expect send(edit town, "finish a 2027-09-21") == "ok"
+  expect send(edit town, "status").contains("a: closed in on 2027-09-21")
+}
