@@ -25,7 +25,7 @@ test "the rules hold through long runs of random commands" {
       }
 
       reply = send(edit town, command)
-      history.expect_fair_reply(command, reply)
+      history.expect_fair_reply(before, command, reply)
 
       // Just the latest proposal can be accepted, and only until anything else is confirmed.
       if command.starts_with("accept") { expect reply.starts_with("error") == (offer != command) }
@@ -121,4 +121,28 @@ fn expect_rules_kept(before: Town, command: Str, take town: Town) {
 
 fn all_material(town: Town) -> List<(Text, Int)> {
   model.units_in(town).map(unit => (unit.material, unit.arrives)).sorted()
+}
+
+// The long runs seldom bring all of these days close together, so this tries them in every order.
+test "finish takes just the dates that could be true" {
+  var town =
+    town_after("season 2027-07-01 2027-10-01\nproject a 1\nstage a frame 1\nstage a roof 9")
+  var history = History {}
+  for command in [
+    "start a",
+    "finish a 2027-07-0{each(1..=3)}",
+    "sailing s 2027-07-0{each(1, 3)} 1 1",
+    "land s",
+    "today 2027-07-0{each(3, 4)}",
+    "start a",
+    "landed 2027-07-0{each(1..=3)}",
+    "today 2027-07-0{each(1..=5)}",
+    "finish a 2027-07-0{each(1..=5)}",
+  ] {
+    before = copy town
+    reply = send(edit town, command)
+    history.expect_fair_reply(before, command, reply)
+    if not reply.starts_with("error") { history.note(before, command) }
+    history.expect_no_early_work(town)
+  }
 }
