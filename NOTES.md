@@ -2,7 +2,6 @@
 
 ## Open questions about the spec
 - **What is "in time"?** We take it that a stage must be finished by the freeze-up date, even one that's indoors. It can't begin until its materials are in town and the stage before it is finished.
-- **Should `finish` take a date before its stage began?** It does, since `start` has no date and that's how to record earlier work. So a mistyped month can show a building as closed in before its materials came. The alternative is to give `start` a date, and refuse an earlier end.
 - **Should a started stage that ends before an earlier one be repaired?** Only a town saved by the first version can have one, and it loads as it is. Against rule 7, its building can read as closed in although an earlier stage ends after freeze-up. `finish` corrects only the latest stage. The alternative is to move such dates up when the town is loaded.
 - **Which load is best?** The one that closes in the most buildings, each counted by its priority. Other complete stages only get the room that's left.
 - **Should one sailing's load look ahead to the next?** It doesn't. Each is chosen by itself, given what is already booked, so the coordinator should load them in order of arrival. Even then, an early ship may fill up with a building that could have waited, and leave open one that couldn't. The alternative is to plan all open sailings together.
@@ -26,11 +25,11 @@
 **Time**
 - The calendar moves only when told to, in either direction, and warns when it goes back. It can't pass the date of a sailing that hasn't landed, and `land` moves it up to that sailing's date.
 - `today` and `season` can't go back before the latest landing, even of an empty ship. `landed` can put that day earlier but not later, and leaves the calendar alone.
-- A landing whose day an older version didn't record sets no limit.
 - Cargo can be used on the day that it arrives. A stage may end on the freeze-up date.
 - Each project has its own crew, which works every day, on one stage at a time.
 - A stage that hasn't been started needs all its days from today on. `start` uses up its materials, which have to be in town, and is allowed even if the stage will end after freeze-up.
-- `finish` corrects the latest stage that was started, to any day from the end of the stage before it.
+- `finish` corrects the latest stage that was started, to any day from the end of the stage before it that isn't before both today and the day on which it was started. A refusal names the earliest day that would do.
+- A landing or a start whose day an older version didn't record sets no limit.
 
 **Projects**
 - A new stage goes after the others. Restating one keeps its place, and a started one can't be restated or dropped.

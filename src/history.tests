@@ -6,7 +6,7 @@ import ./measures { Day, date }
 import ./town { Town }
 
 pub data History {
-  landed: Day? = none,  // By this day, everything that has landed was here.
+  landed: Day? = none,               // By this day, everything that has landed was here.
   starts: Map<Text, Start> = Map(),  // Of each project's latest stage.
 }
 
@@ -58,8 +58,8 @@ pub fn History.expect_fair_reply(self, before: Town, command: Str, reply: Str) {
   }
 }
 
-// No stage is over before its cargo came. What has landed can go to any stage that's still to start,
-// so none of those may be shown as starting sooner.
+// No stage is over before its cargo came. What has landed can go to any stage that's still to
+// start, so none of those may be shown as starting sooner.
 pub fn History.expect_no_early_work(self, take town: Town) {
   for name, start in @starts {
     supplied = start.supplied else continue

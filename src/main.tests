@@ -130,6 +130,20 @@ test "the day of a landing outlasts a power failure, and so does its correction"
   })
 }
 
+test "the day on which a stage was started outlasts a power failure" {
+  with_server(() => {
+    for line in ["season 2027-10-05 2027-10-01", "project a 1", "stage a roof 20", "start a"] {
+      expect send("a", line) == "ok"
+    }
+
+    power_loss()
+    start([])
+    for line in ["finish a 2027-07-03", "finish a 2027-10-04"] {
+      expect send("b", line).starts_with("error invalid: expected a date from 2027-10-05 on")
+    }
+  })
+}
+
 // The town in memory takes a command whole or not at all, and forgets nothing.
 test "through refusals and power failures, the server answers as a town in memory does" {
   var rng = random.new(each(0..4)), town = Town(), reply = "", restarts = 0

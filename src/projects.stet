@@ -8,8 +8,9 @@ const max_stages = 12
 // The keys of `needs` are materials.
 pub data Stage { name: Name, days: WorkDays, needs: Map<Name, Units> }
 
-// A stage that the crew has begun. Its materials are used up, so nobody can borrow them.
-pub data Started { name: Name, ends: Day }
+// A stage that the crew has begun. Its materials are used up, so nobody can borrow them. `began` is
+// none if it was saved by a version that didn't record that.
+pub data Started { name: Name, ends: Day, began: Day? = none }
 
 pub type Project {
   pub readonly name: Name,
@@ -116,17 +117,36 @@ pub fn Project.start_next(edit self, today: Day) -> Stage {
   if @crew_free(today) > today { fail Refusal.not_ready("the stage before it isn't finished") }
   stage = @stages.remove(0)
   ends = Day.of(today + stage.days) else fail Refusal.invalid("a stage that ends by the year 9999")
-  @started.push(Started { name: stage.name, ends })
+  @started.push(Started { name: stage.name, ends, began: today })
   stage
 }
 
-pub fn Project.set_end_of_latest(edit self, ends: Day) {
-  if @started.is_empty() { fail Refusal.not_ready("{@name} hasn't started a stage") }
-  if @started.get(@started.size - 2) is some(previous) and ends < previous.ends {
-    fail Refusal.invalid("a date from {date(previous.ends)} on, when {previous.name} ends")
+pub fn Project.set_end_of_latest(edit self, ends: Day, today: Day) {
+  require not @started.is_empty()
+
+  if @earliest_end(today) is some(limit) and ends < limit.day {
+    fail Refusal.invalid("a date from {date(limit.day)} on, {limit.reason}")
   }
 
   @started[@started.size - 1].ends = ends
+}
+
+data Limit { day: Day, reason: Text }
+
+// How soon the latest stage that was started can end, if anything limits that.
+fn Project.earliest_end(self, today: Day) -> Limit? {
+  var limits = List<Limit>()
+  if @started.get(@started.size - 2) is some(previous) {
+    limits.push(Limit { day: previous.ends, reason: "when {previous.name} ends" })
+  }
+
+  // Moving the calendar back is how to record work that was done before its `start` was typed.
+  if @started.last() is some(latest) and latest.began is some(began) {
+    reason: Text = if today < began { "which is today" } else { "when {latest.name} was started" }
+    limits.push(Limit { day: min(today, began), reason })
+  }
+
+  limits.max_by(limit => limit.day)
 }
 
 fn Project.has_started(self, name: Name) -> Bool { @started.any(stage => stage.name == name) }

@@ -143,3 +143,8 @@ test "earlier work is recorded by moving the calendar back first" {
   expect send(edit town, "finish a 2027-09-21") == "ok"
   expect send(edit town, "status").contains("a: closed in on 2027-09-21")
 }
+
+test "with no season, finish still says that no stage has started" {
+  var town = town_after("project a 1")
+  expect send(edit town, "finish a 2027-07-01") == "error not_ready: a hasn't started a stage"
+}

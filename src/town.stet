@@ -217,7 +217,12 @@ pub fn Town.start_stage(edit self, project: Name) {
 }
 
 pub fn Town.set_stage_end(edit self, project: Name, ends: Day) {
-  @project_to_edit(project).set_end_of_latest(ends)
+  if @project(project).started.is_empty() {
+    fail Refusal.not_ready("{project} hasn't started a stage")
+  }
+
+  today = @season().today
+  @project_to_edit(project).set_end_of_latest(ends, today)
 }
 
 pub fn Town.drop_stage(edit self, project: Name, stage: Name) {
