@@ -20,13 +20,13 @@ class Console:
         self.stream = socket.create_connection(("127.0.0.1", PORT), timeout=60).makefile("rw")
         self.stream.readline()
 
-    def send(self, line):
+    def send(self, line, expected="ok"):
         began = time.monotonic()
         print(line, file=self.stream, flush=True)
         reply = [self.stream.readline()]
         while reply[-1].startswith(" "):
             reply.append(self.stream.readline())
-        assert reply[-1].startswith("ok"), f"{line[:60]} gave {reply[-1]!r}"
+        assert reply[-1].startswith(expected), f"{line[:60]} gave {reply[-1]!r}"
         verb = line.split()[0]
         slowest[verb] = max(slowest.get(verb, 0), time.monotonic() - began)
         return "".join(reply)
