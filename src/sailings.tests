@@ -254,3 +254,31 @@ test "landed says that the cargo came sooner, and leaves the calendar alone" {
     .starts_with("error landed: a ship landed on 2027-08-25")
   expect send(edit town, "help").contains("\n  landed DATE ")
 }
+
+// ## Cargo that a ship can't take
+
+const hall = """
+  season 2027-07-01 2027-10-01
+  material lumber 50 100 2000
+  project hall 9
+  stage hall frame 20 lumber=600
+  sailing s 2027-07-20 10000 50000
+  """
+
+test "correcting a crate's size warns of a ship that it would overload" {
+  var town = town_after("{hall}\nload s")
+  expect send(edit town, "material lumber 50 833 2000") == "ok"
+  expect send(edit town, "material lumber 50 900 2000") == """
+      s would be overloaded at the present crate sizes: 10800 of 10000 kg and 24000 of 50000 L
+    ok
+    """
+  expect send(edit town, "sailings") == """
+      s arrives 2027-07-20 with 1200 of 10000 kg and 24000 of 50000 L
+        crates 1-12: 600 lumber (600 for hall)
+      s would be overloaded at the present crate sizes: 10800 of 10000 kg and 24000 of 50000 L
+    ok 1 sailing
+    """
+
+  play(edit town, "left s 1")
+  expect not send(edit town, "sailings").contains("overloaded")
+}
