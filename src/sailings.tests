@@ -1,4 +1,5 @@
 import ./console { play, send, town_after }
+import ./scales
 import ./town { Town }
 
 const village = """
@@ -281,4 +282,31 @@ test "correcting a crate's size warns of a ship that it would overload" {
 
   play(edit town, "left s 1")
   expect not send(edit town, "sailings").contains("overloaded")
+}
+
+// Each ship is booked to the last kilogram and liter. s has lumber and then tin, and t only tin.
+test "whichever crates are resized or left behind, just the overloaded ships are named" {
+  var town = town_after("""
+    season 2027-07-01 2027-10-01
+    material lumber 1 2 2
+    material tin 1 2 2
+    project hall 1
+    stage hall frame 1 lumber=2 tin=1
+    stage hall roof 1 tin=2
+    sailing s 2027-07-20 6 6
+    sailing t 2027-07-21 4 4
+    load s
+    load t
+    """)
+  for command in [
+    "material lumber {each(1, 9)} {each(1, 2, 4)} 2",
+    "left s {each(1, 3)}",
+    "material tin 1 {each(2, 3, 5)} {each(2, 3, 5)}",
+    "material lumber 1 2 {each(2, 5)}",
+  ] {
+    before = copy town
+    reply = send(edit town, command)
+    expect not reply.starts_with("error")
+    scales.expect_told_of_overloads(before, command, reply, town)
+  }
 }

@@ -4,11 +4,13 @@ import ./history { History }
 import ./ledger
 import ./measures
 import ./model { Roofs }
+import ./scales
 import ./shown
 import ./schedule
 
 test "the rules hold through long runs of random commands" {
   var moves = Map<Text, Int>()  // How often each verb changed the supplies.
+  var overloads = 0
   for seed in 0..150 {
     var rng = random.new(seed), town = town_after("season 2027-07-01 2027-07-16")
     var roofs = Roofs(), history = History {}
@@ -36,6 +38,8 @@ test "the rules hold through long runs of random commands" {
       history.expect_no_early_work(town)
       expect_rules_kept(before, command, town)
       ledger.expect_accounted_for(before, command, town)
+      scales.expect_told_of_overloads(before, command, reply, town)
+      if reply.contains("overloaded") { overloads += 1 }
       expect_true_status(town, roofs)
       expect_told_of_earlier_stock(before, reply, town)
       if command.starts_with("accept") {
@@ -51,6 +55,8 @@ test "the rules hold through long runs of random commands" {
   for verb in "stock assign allot release drop load left accept eta land cancel start".words() {
     expect moves[verb] >= 30
   }
+
+  expect overloads >= 10
 }
 
 fn note_roof(edit roofs: Roofs, command: Str) {
