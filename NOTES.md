@@ -6,7 +6,6 @@
 - **Which load is best?** The one that closes in the most buildings, each counted by its priority. Other complete stages only get the room that's left.
 - **Should one sailing's load look ahead to the next?** It doesn't. Each is chosen by itself, given what is already booked, so the coordinator should load them in order of arrival. Even then, an early ship may fill up with a building that could have waited, and leave open one that couldn't. The alternative is to plan all open sailings together.
 - **May a stage's materials be split between ships?** `load` never does that. A frame of 12 tons sends two ships of 10 tons away empty, and their replies don't say why. The coordinator has to split the stage.
-- **Should correcting a crate's size reweigh the booked ones?** It doesn't, since `material` may describe a new kind of crate. So if the first weight was a mistake, a ship can be over its limit with no warning, until it's canceled and loaded again.
 - **May a protected project lend what it can't use this year?** No. It lends nothing, though it may borrow.
 - **Who may connect?** The spec names one coordinator and no sign-in, so the server listens only on its own machine, and trusts whoever connects.
 
@@ -20,6 +19,7 @@
 7. A building counts as closed in only when its weathertight stage, and every stage before it, ends by freeze-up.
 8. The amount of a material changes only when I count it, load it, report it lost or start a stage that uses it.
 9. Whatever I type, cargo never counts toward work before the day that it landed, unless `landed` says that it came sooner.
+10. I'm told whenever a ship's booked crates would break its limits at their present sizes.
 
 ## Other rules
 **Time**
@@ -40,6 +40,7 @@
 - Plans are ranked by buildings closed in, then by stages that stay possible, then by stages toward a closing-in for which materials could still be in time, and then by all stages. Each counts as its project's priority.
 - A ship carries only what completes a stage.
 - A crate holds one material, and projects may share it.
+- Booked crates keep their recorded sizes, and rule 2 goes by those. If the crates that aren't left behind would break a limit at their present sizes, `sailings` says so after that sailing's crates. So does `material`, for each such sailing that still has a crate of that material aboard.
 - `load` and `allot` first take back whatever an unprotected project holds beyond the needs of all its stages. They take nothing else from any project.
 - A sailing that has crates can't be loaded again. To start over, cancel it and open it again. Once it has landed, it's forgotten.
 

@@ -90,7 +90,10 @@ pub fn run(edit town: Town, command: Command) -> Reply {
   match command {
     :season(season) => town.set_season(season)
     :today(today) => town.set_season(Season { ..town.season(), today })
-    :material(material, packing) => town.set_packing(material, packing)
+    :material(material, packing) => {
+      town.set_packing(material, packing)
+      return Reply { details: reports.overloads(town, material) }
+    }
     :stock(material, units) => town.count_stock(material, units)
     :project(project, priority) => town.set_project(project, priority)
     :stage(project, stage) => town.set_stage(project, stage)

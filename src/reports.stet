@@ -4,7 +4,7 @@ import ./measures { Day, Name, Season, date }
 import ./planner { Plan }
 import ./projects { Project, Stage }
 import ./reply { Reply }
-import ./sailings { Sailing }
+import ./sailings { Bulk, Sailing }
 import ./schedule
 import ./supplies { Supplies, Transfer }
 import ./town { Town }
@@ -37,14 +37,37 @@ fn describe_shares(lot: Lot) -> Text {
 }
 
 pub fn sailings(town: Town) -> Reply {
-  details = town.sailings.values().flat_map(sailing => describe_sailing(sailing, town.supplies))
+  var details = List<Text>()
+  for _, sailing in town.sailings {
+    details += describe_sailing(sailing, town.supplies)
+    if overload(town, sailing) is some(warning) { details.push(warning) }
+  }
+
   Reply { details, summary: town.sailings.size.with_noun("sailing", "sailings") }
 }
 
+// A warning for each overloaded sailing that carries this material.
+pub fn overloads(town: Town, material: Name) -> List<Text> {
+  town.sailings.filter_map((_, sailing) => if sailing.carries(material) {
+    overload(town, sailing)
+  } else {
+    none
+  })
+}
+
+fn overload(town: Town, sailing: Sailing) -> Text? {
+  bulk = sailing.bulk_at(town.packings)
+  if sailing.can_carry(bulk) { return none }
+  "{sailing.name} would be overloaded at the present crate sizes: {against_limits(bulk, sailing)}"
+}
+
+fn against_limits(bulk: Bulk, sailing: Sailing) -> Text {
+  "{bulk.kg} of {sailing.max_kg} kg and {bulk.liters} of {sailing.max_liters} L"
+}
+
 fn describe_sailing(sailing: Sailing, supplies: Supplies) -> List<Text> {
-  kg = "{sailing.manifest.sum(batch => batch.kg())} of {sailing.max_kg} kg"
-  liters = "{sailing.manifest.sum(batch => batch.liters())} of {sailing.max_liters} L"
-  var lines: List<Text> = ["{sailing.name} arrives {date(sailing.arrives)} with {kg} and {liters}"]
+  booked = against_limits(sailing.bulk_booked(), sailing)
+  var lines: List<Text> = ["{sailing.name} arrives {date(sailing.arrives)} with {booked}"]
   for at, batch in sailing.manifest {
     first = sailing.first_crate(at)
     numbers = if batch.crates == 1 {

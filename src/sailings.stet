@@ -15,6 +15,14 @@ pub data Batch { material: Name, packing: Packing, crates: Crates }
 pub fn Batch.kg(self) -> Int { @crates * @packing.kg }
 pub fn Batch.liters(self) -> Int { @crates * @packing.liters }
 
+// The weight and space that some crates take.
+pub data Bulk { kg: Int = 0, liters: Int = 0 }
+
+pub fn Bulk.add(edit self, crates: Int, packing: Packing) {
+  @kg += crates * packing.kg
+  @liters += crates * packing.liters
+}
+
 pub type Sailing {
   pub readonly name: Name,
   pub arrives: Day,
@@ -37,6 +45,10 @@ pub fn Sailing.source(self) -> Source { :ship(@name, @arrives) }
 
 pub fn Sailing.is_loaded(self) -> Bool { not @manifest.is_empty() }
 
+pub fn Sailing.can_carry(self, bulk: Bulk) -> Bool {
+  bulk.kg <= @max_kg and bulk.liters <= @max_liters
+}
+
 pub fn Sailing.load(edit self, manifest: List<Batch>) {
   require manifest.sum(batch => batch.crates * batch.packing.kg) <= @max_kg
   require manifest.sum(batch => batch.crates * batch.packing.liters) <= @max_liters
@@ -54,8 +66,27 @@ pub fn Sailing.left_behind_in(self, batch: Size) -> List<Int> {
   @left_behind.filter(crate => first <= crate < first + @manifest[batch].crates)
 }
 
+fn Sailing.crates_aboard(self, batch: Size) -> Int {
+  @manifest[batch].crates - @left_behind_in(batch).size
+}
+
 pub fn Sailing.units_aboard(self, batch: Size) -> Size {
-  (@manifest[batch].crates - @left_behind_in(batch).size) * @manifest[batch].packing.units
+  @crates_aboard(batch) * @manifest[batch].packing.units
+}
+
+pub fn Sailing.carries(self, material: Name) -> Bool {
+  @manifest.find_where(batch => batch.material == material) is some(at) and @crates_aboard(at) > 0
+}
+
+pub fn Sailing.bulk_booked(self) -> Bulk {
+  Bulk { kg: @manifest.sum(batch => batch.kg()), liters: @manifest.sum(batch => batch.liters()) }
+}
+
+// What the crates aboard would take at these sizes, in place of those that were booked.
+pub fn Sailing.bulk_at(self, packings: Map<Name, Packing>) -> Bulk {
+  var bulk = Bulk {}
+  for at, batch in @manifest { bulk.add(@crates_aboard(at), packings[batch.material]) }
+  bulk
 }
 
 // Returns the position of the crate's batch.
