@@ -310,3 +310,56 @@ test "whichever crates are resized or left behind, just the overloaded ships are
     scales.expect_told_of_overloads(before, command, reply, town)
   }
 }
+
+test "a plan says when a stage is too big for a ship that would bring it in time" {
+  var town = town_after("{hall}\nmaterial lumber 50 1000 2000")
+  expect send(edit town, "plan s") == """
+      s arrives 2027-07-20 with 0 of 10000 kg and 0 of 50000 L
+      hall: frame is too big for s, at 12000 kg and 24000 L
+    ok 0 of 1 closed in by 2027-10-01, if you type: load s
+    """
+
+  for line in ["stock lumber 60", "eta s 2027-09-11"] {
+    play(edit town, line)
+    expect send(edit town, "plan s").contains("frame is too big for s, at 11000 kg and 22000 L\n")
+  }
+
+  play(edit town, "eta s 2027-09-12")
+  expect not send(edit town, "plan s").contains("too big")
+
+  play(edit town, "eta s 2027-07-20\nstock lumber 100")
+  expect send(edit town, "plan s") == """
+      s arrives 2027-07-20 with 10000 of 10000 kg and 20000 of 50000 L
+        crates 1-10: 500 lumber (500 for hall)
+      hall: gains frame; closed in on 2027-08-09
+    ok 1 of 1 closed in by 2027-10-01, if you type: load s
+    """
+}
+
+test "stages that are too big follow the gains, and one that's only crowded out isn't among them" {
+  var town = town_after("""
+    {hall}
+    material lumber 50 1000 2000
+    material foam 1 1 30000
+    project shed 1
+    stage shed frame 1 lumber=300
+    project barn 2
+    stage barn frame 1 lumber=300
+    stage barn roof 1 foam=2
+    """)
+  expect send(edit town, "load s") == """
+      s arrives 2027-07-20 with 6000 of 10000 kg and 12000 of 50000 L
+        crates 1-6: 300 lumber (300 for shed)
+      shed: gains frame; closed in on 2027-07-21
+      hall: frame is too big for s, at 12000 kg and 24000 L
+    ok 1 of 3 closed in by 2027-10-01
+    """
+
+  play(edit town, "cancel s\ndrop shed\nsailing s 2027-07-20 10000 50000")
+  expect send(edit town, "load s").ends_with("""
+      barn: gains frame; stays open
+      hall: frame is too big for s, at 12000 kg and 24000 L
+      barn: roof is too big for s, at 2 kg and 60000 L
+    ok 0 of 2 closed in by 2027-10-01
+    """)
+}
