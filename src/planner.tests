@@ -1,6 +1,7 @@
 import random { Rng }
 import ./console { play, send, town_after }
 import ./model { Roofs, Unit }
+import ./scales
 import ./shown
 
 const two_roofs = """
@@ -213,6 +214,23 @@ test "no choice of crates beats the load, and it can't do without any of its own
   }
 
   expect loads >= 400 and started >= 200
+}
+
+test "a load names just the stages that are too big for its ship, in small towns" {
+  var named = 0
+  for seed in 0..2_000 {
+    var rng = random.new(seed), town = small_town(edit rng)
+    for sailing in ["s0", "s1"] {
+      plan = send(edit town, "plan {sailing}")
+      reply = send(edit town, "load {sailing}")
+      expect plan.starts_with(reply)
+      scales.expect_told_of_big_stages(reply, town.sailing(sailing), town)
+      named += reply.count("too big")
+      if rng.below(3) == 0 { play(edit town, "stock a {rng.below(3)}") }
+    }
+  }
+
+  expect named >= 500
 }
 
 test "no way of sharing out what's spare beats allotting, in small towns" {

@@ -1,6 +1,7 @@
 // Weighs cargo one crate at a time, and holds the console to what it finds. Like the model, it
 // reads a town's fields, and calls none of its logic.
 import ./console { send }
+import ./model { Unit }
 import ./sailings { Sailing }
 import ./town { Town }
 
@@ -45,4 +46,42 @@ pub fn expect_told_of_overloads(before: Town, command: Str, reply: Str, take tow
   })
 
   expect lines_with(reply, "overloaded") == carriers.filter_map(sailing => overload(town, sailing))
+}
+
+// `town` is as the load left it.
+pub fn expect_told_of_big_stages(reply: Str, sailing: Sailing, town: Town) {
+  lines = List.filled_by(town.projects.size, at => big_stage(town, at, sailing))
+  expect lines_with(reply, "too big") == lines.filter_map(line => line)
+}
+
+// Gives a project all that's spare, and adds a crate at a time until its first stage that isn't
+// possible is covered. They're in time if its crew can then build that stage.
+fn big_stage(town: Town, at: Size, sailing: Sailing) -> Text? {
+  project = town.projects.value_at(at)
+  units = model.units_in(town)
+  stuck = model.build(town, units)[at]
+  stage = try project.stages.get(stuck)
+  season = town.calendar else panic("a load needs a season")
+
+  var yard = units.map(unit => Unit { ..unit, owner: unit.owner else at }), crates = List<Text>()
+  for material, _ in stage.needs {
+    need = project.stages[..stuck + 1].sum(each => each.needs.get(material) else 0)
+    var covered = yard.count(unit => {
+      unit.owner == at
+        and unit.material == material
+        and unit.arrives + stage.days <= season.freeze_up
+    })
+
+    per_crate = town.packings[material].units
+    while covered < need {
+      crates.push(material)
+      yard.grow_by(per_crate, Unit { material, arrives: sailing.arrives, owner: at })
+      covered += per_crate
+    }
+  }
+
+  (kg, liters) = weigh(town, crates)
+  if kg <= sailing.max_kg and liters <= sailing.max_liters { return none }
+  if model.build(town, yard)[at] <= stuck { return none }
+  "  {project.name}: {stage.name} is too big for {sailing.name}, at {kg} kg and {liters} L"
 }

@@ -40,6 +40,10 @@ test "the rules hold through long runs of random commands" {
       ledger.expect_accounted_for(before, command, town)
       scales.expect_told_of_overloads(before, command, reply, town)
       if reply.contains("overloaded") { overloads += 1 }
+      if command.strip_prefix("load ") is some(sailing) {
+        scales.expect_told_of_big_stages(reply, town.sailings[sailing], town)
+      }
+
       expect_true_status(town, roofs)
       expect_told_of_earlier_stock(before, reply, town)
       if command.starts_with("accept") {
