@@ -5,7 +5,6 @@
 - **Should a started stage that ends before an earlier one be repaired?** Only a town saved by the first version can have one, and it loads as it is. Against rule 7, its building can read as closed in although an earlier stage ends after freeze-up. `finish` corrects only the latest stage. The alternative is to move such dates up when the town is loaded.
 - **Which load is best?** The one that closes in the most buildings, each counted by its priority. Other complete stages only get the room that's left.
 - **Should one sailing's load look ahead to the next?** It doesn't. Each is chosen by itself, given what is already booked, so the coordinator should load them in order of arrival. Even then, an early ship may fill up with a building that could have waited, and leave open one that couldn't. The alternative is to plan all open sailings together.
-- **May a stage's materials be split between ships?** `load` never does that. A frame of 12 tons sends two ships of 10 tons away empty, and their replies don't say why. The coordinator has to split the stage.
 - **May a protected project lend what it can't use this year?** No. It lends nothing, though it may borrow.
 - **Who may connect?** The spec names one coordinator and no sign-in, so the server listens only on its own machine, and trusts whoever connects.
 
@@ -38,7 +37,8 @@
 
 **Loading**
 - Plans are ranked by buildings closed in, then by stages that stay possible, then by stages toward a closing-in for which materials could still be in time, and then by all stages. Each counts as its project's priority.
-- A ship carries only what completes a stage.
+- A ship carries only what completes a stage, so `load` splits no stage between ships.
+- After the gains, `plan` and `load` name each project's first stage that's still not possible, if it's too big for that ship even with nothing else aboard. Its size is the fewest crates that cover what it lacks after the load, less what's then spare in time. It's named only if it could end by freeze-up with those crates and what's spare.
 - A crate holds one material, and projects may share it.
 - Booked crates keep their recorded sizes, and rule 2 goes by those. If the crates that aren't left behind would break a limit at their present sizes, `sailings` says so after that sailing's crates. So does `material`, for each such sailing that still has a crate of that material aboard.
 - `load` and `allot` first take back whatever an unprotected project holds beyond the needs of all its stages. They take nothing else from any project.

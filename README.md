@@ -57,6 +57,8 @@ A priority is from 1 to 100, and is what closing that building in is worth. Mate
 
 `finish` refuses a date that's before both today and the day on which the stage was started. To record earlier work, move the calendar back first, with `today`.
 
+If `plan` or `load` says that a stage is too big for the ship, split it into smaller stages. If `material` or `sailings` says that a ship would be overloaded at the present crate sizes, its booked crates haven't changed. Report some as `left`, or cancel the sailing, open it again and load it.
+
 There's room for 300 materials, 100 projects of 12 stages, 25 materials in a stage, 8 sailings at a time and 1,000 crates left behind from each. At that size, the slowest commands took about a second. The search does a fixed amount of work, so it may miss the best plan, and its reply then warns of that. In trials with 100 projects, a load closed in up to 5% less priority than it could have.
 
 ## What's proved

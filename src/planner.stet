@@ -5,7 +5,7 @@ import ./deadlines { Deadline }
 import ./handout
 import ./measures { Day, Name, Season }
 import ./projects { Project }
-import ./sailings { Batch, Sailing }
+import ./sailings { Batch, Bulk, Sailing }
 import ./schedule
 import ./search { Candidate, Certainty, Choice, Score }
 import ./supplies { Transfer, has_same_units, has_transferred }
@@ -46,6 +46,34 @@ pub fn recover(edit town: Town) -> Plan {
     unprotected.sorted_by(project => project.rank()).map(project => project.name)
   decision = Survey(town, lenders).decide(none)
   carry_out(edit town, decision, lenders)
+}
+
+// The fewest crates that cover what the stage at `at` lacks, less what's spare in time. Returns
+// none if the stage couldn't end by freeze-up even with those crates arriving on this day.
+pub fn crates_lacking(town: Town, project: Project, at: Size, arrives: Day) -> Bulk? {
+  season = town.season()
+  due = try deadlines.for_stages(project, at + 1, season)
+  last_start = season.freeze_up - project.stages[at].days
+  var bulk = Bulk {}, shipped = Map<Name, Int>()
+
+  // The stage's own deadlines are the latest, and settle what's shipped. The stages before it may
+  // use that too, if they'd otherwise wait too long.
+  for deadline in reverse due {
+    short = deadline.units
+      - town.supplies.held(project.name, deadline.material, deadline.day)
+      - town.supplies.spare(deadline.material, deadline.day)
+    if short <= 0 { continue }
+    if deadline.day == last_start {
+      packing = town.packing(deadline.material)
+      crates = short.ceil_div(packing.units)
+      bulk.add(crates, packing)
+      shipped[deadline.material] = crates * packing.units
+    }
+
+    if arrives > deadline.day or short > (shipped.get(deadline.material) else 0) { return none }
+  }
+
+  bulk
 }
 
 // `counts` has the number of stages to make possible, for each project in order.

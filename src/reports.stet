@@ -189,22 +189,39 @@ fn obstacle(project: Project, starts: [Day], supplies: Supplies, season: Season)
 // ## Changes
 
 pub fn plan(before: Town, after: Town, plan: Plan) -> Reply {
-  var details = effects(before, after)
-  match plan.certainty {
-    :best => {}
-    :most_closed_in => details.push("(no plan closes in more, but one might finish more stages)")
-    :unsure => details.push("(there were too many plans to try, so a better one may exist)")
-  }
+  Reply { details: effects(before, after) + doubts(plan), summary: tally(after) }
+}
 
+fn doubts(plan: Plan) -> List<Text> {
+  match plan.certainty {
+    :best => []
+    :most_closed_in => ["(no plan closes in more, but one might finish more stages)"]
+    :unsure => ["(there were too many plans to try, so a better one may exist)"]
+  }
+}
+
+pub fn load(before: Town, after: Town, name: Name, chosen: Plan) -> Reply {
+  sailing = after.sailing(name)
+  details = describe_sailing(sailing, after.supplies)
+    + effects(before, after)
+    + stages_too_big(after, sailing)
+    + doubts(chosen)
   Reply { details, summary: tally(after) }
 }
 
-pub fn load(before: Town, after: Town, sailing: Name, chosen: Plan) -> Reply {
-  reply = plan(before, after, chosen)
-  Reply {
-    ..reply,
-    details: describe_sailing(after.sailing(sailing), after.supplies) + reply.details,
+// A line for each project that's held up by a stage which this ship couldn't take even by itself.
+fn stages_too_big(town: Town, sailing: Sailing) -> List<Text> {
+  var lines = List<Text>()
+  for name, project in town.projects {
+    at = schedule.start_days(project, town.supplies, town.season()).size
+    stage = project.stages.get(at) else continue
+    bulk = planner.crates_lacking(town, project, at, sailing.arrives) else continue
+    if sailing.can_carry(bulk) { continue }
+    size = "{bulk.kg} kg and {bulk.liters} L"
+    lines.push("{name}: {stage.name} is too big for {sailing.name}, at {size}")
   }
+
+  lines
 }
 
 // `after` is how the town would be if its proposal were accepted.

@@ -363,3 +363,23 @@ test "stages that are too big follow the gains, and one that's only crowded out 
     ok 0 of 2 closed in by 2027-10-01
     """)
 }
+
+test "a stage that waits for a later ship is too big only if its own crates would save it" {
+  (footings, is_named) = each(("piles=1", false), ("lumber=50", true))
+  var town = town_after("""
+    season 2027-07-01 2027-10-01
+    material lumber 50 1000 2000
+    material piles 1 1 1
+    project hall 9
+    stage hall footings 10 {footings}
+    stage hall frame 20 lumber=600
+    sailing late 2027-09-10 10000 50000
+    load late
+    sailing s 2027-07-20 10000 50000
+    """)
+  expect send(edit town, "plan s").contains("frame is too big for s, at 12000 kg") == is_named
+
+  // A ship that's big enough takes the frame in just the same case.
+  play(edit town, "sailing big 2027-07-20 12000 24000")
+  expect send(edit town, "plan big").contains("hall: gains frame") == is_named
+}
