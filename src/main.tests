@@ -41,6 +41,20 @@ test "a client that doesn't begin with a command is cut off before it can change
   })
 }
 
+const try_help = "error unknown: there's no such command, so try help"
+const connect_again = "error unknown: there's no such command, so connect again and try help"
+
+test "a typo as the first line says to connect again, and a later one doesn't" {
+  with_server(() => {
+    reply = write_bytes("a", "HELP\n", 1s)
+    expect without_greeting(reply.bytes()) == connect_again and reply.is_closed()
+
+    expect send("b", "materials") == "ok 0 materials"
+    expect send("b", "HELP") == try_help
+    expect send("b", "materials") == "ok 0 materials"
+  })
+}
+
 test "a line that's too long ends the connection" {
   with_server(() => {
     expect send("a", "x".repeat(5_000)) == "error long: a line may have 4096 bytes"
