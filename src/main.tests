@@ -55,6 +55,27 @@ test "a typo as the first line says to connect again, and a later one doesn't" {
   })
 }
 
+test "whatever came before a typo, its advice can be followed" {
+  (earlier, is_recognized) = each(
+    ("", false),
+    ("\n# a comment\n", false),
+    ("help\n", true),
+    ("stock\n", true),
+    ("status\n", true),
+    ("project a 1\nfly\n", true),
+  )
+  not_utf8: List<u8> = [0xff]
+  typo = each(copy "HELP".bytes, copy "stauts now".bytes, not_utf8)
+  with_server(() => {
+    reply = write_bytes("a", concat([earlier, typo, "\n"]), 1s)
+    expect reply.is_closed() == (not is_recognized)
+
+    advice = last_line(without_greeting(reply.bytes()))
+    expect advice == if reply.is_closed() { connect_again } else { try_help }
+    expect last_line(send(if reply.is_closed() { "again" } else { "a" }, "help")) == "ok"
+  })
+}
+
 test "a line that's too long ends the connection" {
   with_server(() => {
     expect send("a", "x".repeat(5_000)) == "error long: a line may have 4096 bytes"
