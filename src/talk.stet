@@ -31,7 +31,9 @@ pub fn handle_connection(edit connection: listener.Connection) {
         // A client that begins like this may be speaking another protocol, so its later lines
         // mustn't run as commands.
         Refusal(:unknown) if not has_sent_command => {
-          return connection.send("{Refusal.unknown.line()}\n")
+          return connection.send(
+            "error unknown: there's no such command, so connect again and try help\n"
+          )
         }
         Refusal(refusal) => "{refusal.line()}\n"
         error.Error(failure) => {
