@@ -1,12 +1,7 @@
 # Notes
 
 ## Open questions about the spec
-- **What is "in time"?** We take it that a stage must be finished by the freeze-up date, even one that's indoors. It can't begin until its materials are in town and the stage before it is finished.
-- **Should a started stage that ends before an earlier one be repaired?** Only a town saved by the first version can have one, and it loads as it is. Against rule 7, its building can read as closed in although an earlier stage ends after freeze-up. `finish` corrects only the latest stage. The alternative is to move such dates up when the town is loaded.
-- **Which load is best?** The one that closes in the most buildings, each counted by its priority. Other complete stages only get the room that's left.
-- **Should one sailing's load look ahead to the next?** It doesn't. Each is chosen by itself, given what is already booked, so the coordinator should load them in order of arrival. Even then, an early ship may fill up with a building that could have waited, and leave open one that couldn't. The alternative is to plan all open sailings together.
-- **May a protected project lend what it can't use this year?** No. It lends nothing, though it may borrow.
-- **Who may connect?** The spec names one coordinator and no sign-in, so the server listens only on its own machine, and trusts whoever connects.
+None.
 
 ## Rules that must always hold
 1. No material is counted toward two projects.
@@ -15,7 +10,7 @@
 4. Borrowing never undoes a project that I have protected.
 5. Nothing is borrowed until I accept it, and what I accept is what I was shown.
 6. A change that the console confirmed is never lost, and one that it refused changes nothing.
-7. A building counts as closed in only when its weathertight stage, and every stage before it, ends by freeze-up.
+7. A building counts as closed in only when its weathertight stage, and every stage before it, ends by freeze-up. The one exception is a town that the first version saved with its started stages out of order, which isn't repaired.
 8. The amount of a material changes only when I count it, load it, report it lost or start a stage that uses it.
 9. Whatever I type, cargo never counts toward work before the day that it landed, unless `landed` says that it came sooner.
 10. I'm told whenever a ship's booked crates would break its limits at their present sizes.
@@ -24,7 +19,7 @@
 **Time**
 - The calendar moves only when told to, in either direction, and warns when it goes back. It can't pass the date of a sailing that hasn't landed, and `land` moves it up to that sailing's date.
 - `today` and `season` can't go back before the latest landing, even of an empty ship. `landed` can put that day earlier but not later, and leaves the calendar alone.
-- Cargo can be used on the day that it arrives. A stage may end on the freeze-up date.
+- Cargo can be used on the day that it arrives. A stage has to end by the freeze-up date, even one that's indoors, and may end on it.
 - Each project has its own crew, which works every day, on one stage at a time.
 - A stage that hasn't been started needs all its days from today on. `start` uses up its materials, which have to be in town, and is allowed even if the stage will end after freeze-up.
 - `finish` corrects the latest stage that was started, to any day from the end of the stage before it that isn't before both today and the day on which it was started. A refusal names the earliest day that would do.
@@ -33,10 +28,11 @@
 **Projects**
 - A new stage goes after the others. Restating one keeps its place, and a started one can't be restated or dropped.
 - A project's last stage closes it in, unless `weathertight` has named one that it still has.
-- A protected project can't be dropped or released.
+- A protected project can't be dropped or released. It lends nothing, even what it can't use this year, though it may borrow.
 
 **Loading**
 - Plans are ranked by buildings closed in, then by stages that stay possible, then by stages toward a closing-in for which materials could still be in time, and then by all stages. Each counts as its project's priority.
+- `load` chooses one ship by itself, given what's already booked, so ships are best loaded in order of arrival.
 - A ship carries only what completes a stage, so `load` splits no stage between ships.
 - After the gains, `plan` and `load` name each project's first stage that's still not possible, if it's too big for that ship even with nothing else aboard. Its size is the fewest crates that cover what it lacks after the load, less what's then spare in time. It's named only if it could end by freeze-up with those crates and what's spare.
 - A crate holds one material, and projects may share it.
