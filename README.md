@@ -62,12 +62,14 @@ If `plan` or `load` says that a stage is too big for the ship, split it into sma
 There's room for 300 materials, 100 projects of 12 stages, 25 materials in a stage, 8 sailings at a time and 1,000 crates left behind from each. At that size, the slowest commands took about a second. The search does a fixed amount of work, so it may miss the best plan, and its reply then warns of that. In trials with 100 projects, a load closed in up to 5% less priority than it could have.
 
 ## What's proved
-The proofs begin with a command that has been parsed, and end with the town that it leaves and the days that are worked out from it. Parsing, the wording of replies and saving are only tested. A command that fails or panics is outside the proofs too, and the store discards its work. They take what you've typed as true: all the stock counts as here from `today` on, and a started stage ends when `finish` says.
+The proofs begin with a command that has been parsed, and end with the town that it leaves and the days that are worked out from it. Parsing, the wording of replies and saving are only tested. A command that fails or panics is outside the proofs too, and the store discards its work. They take what you've typed as true: all the stock counts as here from `today` on, cargo came when `land` or `landed` says, and a started stage ends when `finish` says.
 
 - **Nothing counts twice.** The projects' shares of any stock or cargo never add up to more than is recorded there.
 - **No sailing exceeds its limits** of weight or space, by the sizes that its crates had when it was loaded.
 - **No command makes material appear or vanish.** `stock` sets one count, `start` uses up exactly its stage's needs, `land` and `eta` move exactly the ship's cargo, and `cancel` removes it. Every other amount stays as it was, except aboard the sailing that `load` or `left` names.
 - **The stages that are scheduled can be built.** Each has its materials by its first day, on top of what earlier stages use, starts after the one before it ends, and ends by freeze-up. No timetable fits in more stages with the same materials, or starts one sooner.
+- **No stage is scheduled before the latest landing.** `land` records its day, only `landed` can put that earlier, and the calendar is never before it. Landings that an older version didn't record are left out.
+- **`finish` takes no date that's before both today and the stage's recorded start.** `start` records today, and `finish` leaves that record alone. So a stage can't be made to end before both its start and the latest landing. That other commands leave the record alone is only tested.
 - **A building is closed in just when its weathertight stage can end by freeze-up,** and on the earliest day that it can. That's the stage which the project has on record as weathertight, or else its last. No earlier stage ends after that day, unless the town was saved by an older version that let `finish` put started stages out of order.
 - **Nothing is taken from a protected project.** After `accept`, `load`, `allot`, `land` or any other command, it has as much of everything as before, as early. The exceptions are its own `start`, and the news that `stock`, `left`, `eta` and `cancel` bring. So `accept`, `load` and `allot` never delay it. It can still run out of time when its stages change or the calendar moves, which `land` does too. It stays protected until `unprotect`.
 - **`load` and `allot` cost no project a stage.** They take only what none of its stages would use.
@@ -80,10 +82,12 @@ The proofs begin with a command that has been parsed, and end with the town that
 ## What's only tested
 - **That loads, allotments and proposals are the best ones,** by all four ranks in NOTES.md, and that a ship carries no needless crate. They're compared with a model that tries every owner for every unit, in 2,400 small towns, some with started stages. A search that's cut short is compared with every choice, in small problems: it makes nothing worse, and gives up no stage that its closed-in buildings leave room for.
 - **That replies tell the truth.** In long runs of random commands, `status`, the warnings, and each loan and building that an accepted proposal printed are compared with the model. Those runs also check that the right stage is on record as weathertight, and that a standing proposal can be accepted.
+- **That no date is refused needlessly,** and that a refusal names the right day. Those runs keep their own history of landings and starts. A town that was saved without those days is opened by a script.
+- **That you're told of every overloaded ship and every stage that's too big,** and of no others. The tests weigh the crates one by one, and ask the model whether they'd come in time.
 - **Who bears a loss, and who owns cargo after `eta` or `cancel`.** A ledger follows every unit through those runs. Whose material is lent first is tested by examples.
 - **That refused commands change nothing, and confirmed ones survive** races, power failures and disk faults.
 
 ## The code
 In src/, talk, protocol, commands, queries and reports are the console. town holds projects, sailings and supplies, which are made of lots, and state saves it. schedule decides what's possible. planner poses the problem with deadlines, search solves it over a balance, and handout turns the answer into transfers.
 
-The claims that cover every command are on `run` in commands.stet, so a new command has to keep them. Among the tests, model, ledger and shown say what's right without using the code that they check.
+The claims that cover every command are on `run` in commands.stet, so a new command has to keep them. Among the tests, model, ledger, history, scales and shown say what's right without using the code that they check.

@@ -2,6 +2,7 @@
 import ./lots { Source }
 import ./measures { Name, Season }
 import ./planner
+import ./projects { Started }
 import ./protocol { Command }
 import ./reply { Reply }
 import ./reports
@@ -65,6 +66,35 @@ pub fn run(edit town: Town, command: Command) -> Reply {
   claim every name: Name {
     (command is :protect(named, _) and named == name)
       or town.protects(name) == (old town).protects(name)
+  }
+
+  // Each landing is recorded, and only `landed` can say that cargo came sooner.
+  claim if succeeds {
+    match command {
+      :land(name) => (old town.sailings).get(name) is some(was) and town.landed == was.arrives
+      :landed(day) => town.landed == day and town.calendar == old town.calendar
+      else => town.landed == old town.landed
+    }
+  }
+
+  claim if succeeds and command is :land(_) and (old town.landed) is some(was) {
+    town.landed is some(day) and day >= was
+  }
+
+  // Each start is recorded. No stage is made to end before both that day and today, and so never
+  // before both that day and the latest landing.
+  claim if succeeds and command is :start(name) {
+    town.latest_stage(name) is some(stage)
+      and town.calendar is some(season)
+      and stage.began == season.today
+  }
+
+  claim if succeeds and command is :finish(name, ends) {
+    (old town).latest_stage(name) is some(was)
+      and town.latest_stage(name) == Started { ..was, ends }
+      and if was.began is some(began) and ends < began {
+        town.calendar is some(season) and ends >= season.today and ends >= (town.landed else ends)
+      }
   }
 
   // Planning costs no project a stage, as `schedule.keeping_undoes_nothing` shows.

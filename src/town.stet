@@ -3,7 +3,7 @@
 import server/store
 import ./lots { Source }
 import ./measures { Day, Kilograms, Liters, Name, Packing, Priority, Season, Stock, Units, date }
-import ./projects { Project, Stage }
+import ./projects { Project, Stage, Started }
 import ./refusal { Refusal }
 import ./sailings { Batch, Sailing }
 import ./schedule { closed_in_day, start_days }
@@ -28,6 +28,9 @@ pub type Town {
   pub readonly landed: Day? = none,  // The day of the latest landing, if one is on record.
 }
   claim every name, project in @projects { project.name == name }
+
+  // Stock counts from today on, and today is never before the latest landing.
+  claim if @landed is some(day) { @calendar is some(season) and day <= season.today }
 
 pub Town is store.Row
 
@@ -196,6 +199,10 @@ pub fn Town.start_stage(edit self, project: Name) {
     }
   }
 
+  claim if succeeds {
+    @latest_stage(project) is some(started) and started.began == @calendar?.today
+  }
+
   today = @season().today
   stage = @project_to_edit(project).start_next(today)
   for material, units in stage.needs {
@@ -214,6 +221,11 @@ pub fn Town.start_stage(edit self, project: Name) {
 
     @supplies.use_up(project, material, units)
   }
+}
+
+pub spec fn Town.latest_stage(self, name: Name) -> Started? {
+  project = @projects.get(name) else return none
+  project.started.last()
 }
 
 pub fn Town.set_stage_end(edit self, project: Name, ends: Day) {
@@ -311,6 +323,7 @@ pub fn Town.land(edit self, name: Name) {
   }
 
   claim every project: Name { has_kept(old @supplies, @supplies, project) }
+  claim if succeeds and (old @landed) is some(was) { @landed is some(day) and day >= was }
 
   sailing = copy @sailing(name)
   @set_season(Season { ..@season(), today: sailing.arrives })
@@ -327,6 +340,15 @@ pub fn Town.correct_landing(edit self, day: Day) {
   }
 
   @landed = day
+}
+
+// No stage is scheduled for a day when cargo that has since landed was still at sea.
+pub proof fn no_work_before_landing(town: Town, project: Project) {
+  claim if town.landed is some(day) and town.calendar is some(season) {
+    if start_days(project, town.supplies, season) returns starts {
+      every start in starts { start >= day }
+    }
+  }
 }
 
 pub fn Town.cancel(edit self, name: Name) {
