@@ -37,6 +37,9 @@ def describe_town(console):
 
 def ship_and_recover(console):
     console.send("allot")
+    console.send("sailing dinghy 2027-06-01 1 1")
+    assert console.send("plan dinghy").count("is too big for dinghy") == 100
+    console.send("cancel dinghy")
     for ship in range(8):
         console.send(f"sailing s{ship} 2027-07-{1 + 4 * ship:02} 600000 600000")
     with ThreadPoolExecutor(8) as pool:
@@ -56,8 +59,18 @@ def ship_and_recover(console):
     accepted = closed_in(console.send(proposal.rsplit(": ", 1)[1].strip()))
     assert damaged < loaded and damaged < accepted == closed_in(proposal)
 
+    for material in range(300):
+        console.send(f"material {name('m', material)} 1 100000000 100000000")
+    assert console.send("sailings").count("would be overloaded") == 8
+
     for line in ["recover", "eta s7 2027-09-30", "cancel s6", "land s0", "materials", "sailings"]:
         console.send(line)
+    console.send("today 2027-06-30", "error landed")
+    for line in ["landed 2027-06-30", "today 2027-06-30"]:
+        console.send(line)
+    console.send(f"stage {name('p', 2)} {name('s', 0)} 5")
+    console.send(f"start {name('p', 2)}")
+    console.send(f"finish {name('p', 2)} 2027-06-30")
     console.send(f"show {name('p', 1)}")
     console.send(f"drop {name('p', 1)} {name('s', 0)}")
     console.send(f"release {name('p', 1)}")
