@@ -200,7 +200,9 @@ pub fn Town.start_stage(edit self, project: Name) {
   }
 
   claim if succeeds {
-    @latest_stage(project) is some(started) and started.began == @calendar?.today
+    @latest_stage(project) is some(started)
+      and @calendar is some(season)
+      and started.began == season.today
   }
 
   today = @season().today
