@@ -14,6 +14,8 @@ None.
 8. The amount of a material changes only when I count it, load it, report it lost or start a stage that uses it.
 9. Whatever I type, cargo never counts toward work before the day that it landed, unless `landed` says that it came sooner.
 10. I'm told whenever a ship's booked crates would break its limits at their present sizes.
+11. Loading ships together never closes in less priority than loading the same ships one at a time, earliest first, even when a search is cut short.
+12. A load never removes, moves, renumbers or resizes a booked crate.
 
 ## Other rules
 **Time**
@@ -32,13 +34,21 @@ None.
 
 **Loading**
 - Plans are ranked by buildings closed in, then by stages that stay possible, then by stages toward a closing-in for which materials could still be in time, and then by all stages. Each counts as its project's priority.
-- `load` chooses one ship by itself, given what's already booked, so ships are best loaded in order of arrival.
-- A ship carries only what completes a stage, so `load` splits no stage between ships.
+- `plan` and `load` make one choice for all the ships that they name, given what's already booked. All of them are booked, or none.
+- Ships are "earlier" by arrival, and on one day by the order of `sailings`. Replies list them that way, whatever order they were typed in.
+- A stage's materials may be split between the named ships, in whole crates, so long as every part comes in time.
+- A load adds the fewest crates that make the chosen stages possible, and none for a stage that it doesn't complete.
+- No new crate goes on a later ship while an earlier named one still has room for it.
+- A search that's cut short warns of it, and so does one that gave up on a way to fit crates aboard that might exist.
 - After the gains, `plan` and `load` name each project's first stage that's still not possible, if it's too big for that ship even with nothing else aboard. Its size is the fewest crates that cover what it lacks after the load, less what's then spare in time. It's named only if it could end by freeze-up with those crates and what's spare.
+- With several ships, that line goes by those which would each bring all those crates in time, taken as empty. It appears if the crates break their limits added together, or if they can't hold that many whole crates of one material.
 - A crate holds one material, and projects may share it.
 - Booked crates keep their recorded sizes, and rule 2 goes by those. If the crates that aren't left behind would break a limit at their present sizes, `sailings` says so after that sailing's crates. So does `material`, for each such sailing that still has a crate of that material aboard.
 - `load` and `allot` first take back whatever an unprotected project holds beyond the needs of all its stages. They take nothing else from any project.
-- A sailing that has crates can't be loaded again. To start over, cancel it and open it again. Once it has landed, it's forgotten.
+- Loading a sailing that has crates adds to it. New crates take the next numbers and the present sizes, and get lines of their own, which end in `, added` in that reply only.
+- A crate is added only if the ship stays within both limits at the recorded sizes, and also at the present ones. So an overloaded ship takes nothing more.
+- Where one material has several lines on a ship, each unit is shown on just one, and what's spare comes last. `left` loses the units of the very crate that's named.
+- A sailing with a crate left behind has sailed, and `plan` and `load` refuse it. Once it has landed, it's forgotten.
 
 **Losses and borrowing**
 - `left` records all its crates or none, and refuses one that's typed twice.
