@@ -10,7 +10,7 @@ pub data Pool { packing: Packing, by_wave: List<Int> }
 // A demand that has to be met from this wave or an earlier one. `pool` is a position.
 pub data Draw { pool: Size, wave: Size, units: Size }
 
-// The ship that's being loaded.
+// The ship that's being loaded, and the room that it has left.
 pub data Ship { wave: Size, kg: Int, liters: Int }
 
 // What the demand on one pool calls for. `is_late` means that some is due before the ship is.
@@ -56,7 +56,11 @@ pub fn Balance.crates(self, pool: Size) -> Int { @gaps[pool].crates }
 // How much of the ship the crates take, by weight or by space, whichever is more.
 pub fn Balance.fullness(self) -> F64 {
   ship = @ship else return 0.0
-  max(F64(@kg) / F64(ship.kg), F64(@liters) / F64(ship.liters))
+  max(share(@kg, ship.kg), share(@liters, ship.liters))
+}
+
+fn share(part: Int, whole: Int) -> F64 {
+  if part == 0 { 0.0 } else { F64(part) / F64(whole) }
 }
 
 fn Balance.adjust(edit self, draw: Draw, change: Int) {

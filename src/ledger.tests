@@ -21,6 +21,12 @@ fn items_in(town: Town) -> List<Item> {
   items.sorted()
 }
 
+// The sailing, the material and the owner of each unit at sea, in order.
+pub fn cargo_in(town: Town) -> List<(Text, Text, Text)> {
+  at_sea = items_in(town).filter(item => item.place != "town")
+  at_sea.map(item => (item.place, item.material, item.owner)).sorted()
+}
+
 pub fn expect_accounted_for(before: Town, command: Str, after: Town) {
   var items = items_in(before)
   found = items_in(after)
@@ -39,7 +45,9 @@ pub fn expect_accounted_for(before: Town, command: Str, after: Town) {
       return
     }
     ["load", sailing] => {
-      for batch in after.sailings[sailing].manifest {
+      booked = before.sailings[sailing].manifest
+      expect after.sailings[sailing].manifest.first_items(booked.size) == booked
+      for batch in after.sailings[sailing].manifest[booked.size..] {
         units = batch.crates * before.packings[batch.material].units
         items.grow_by(units, Item { material: batch.material, place: sailing, owner: "spare" })
       }

@@ -110,8 +110,11 @@ fn Survey.decide(self, sailing: Sailing?) -> Decision {
     by_wave: @waves.map(day => @available(material, day)),
   })
 
-  ship =
-    sailing.map(it => Ship { wave: @wave_of(it.arrives), kg: it.max_kg, liters: it.max_liters })
+  ship = sailing.map(it => {
+    room = it.room(@town.packings)
+    Ship { wave: @wave_of(it.arrives), kg: room.kg, liters: room.liters }
+  })
+
   var balance = Balance(pools, ship)
   candidates = @town.projects.map((_, project) => @candidate(project, balance))
   outcome = search.choose(candidates, balance)

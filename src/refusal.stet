@@ -10,7 +10,7 @@ pub type Refusal =
   | missing(kind: Kind, name: Text)
   | no_season
   | exists(sailing: Text)
-  | loaded(sailing: Text)
+  | sailed(sailing: Text)
   | no_crate(sailing: Text, crate: Int)
   | reported(crate: Int)
   | past(today: Day)
@@ -31,7 +31,7 @@ pub fn Refusal.line(self) -> Text {
     :missing(kind, name) => "error missing: there's no {kind.name} called {name}"
     :no_season => "error no_season: begin with season TODAY FREEZE-UP"
     :exists(sailing) => "error exists: {sailing} is already open"
-    :loaded(sailing) => "error loaded: {sailing} is already loaded"
+    :sailed(sailing) => "error sailed: {sailing} left a crate behind, so it has already gone"
     :no_crate(sailing, crate) => "error no_crate: {sailing} has no crate {crate}"
     :reported(crate) => "error reported: crate {crate} is already known to be left behind"
     :past(today) => "error past: today is {date(today)}"

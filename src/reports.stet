@@ -15,7 +15,7 @@ pub fn materials(town: Town) -> Reply {
     details.push("{material}: {packing.units} to a crate of {packing.kg} kg and {packing.liters} L")
     for lot in town.supplies.lots_of(material) {
       if lot.units > 0 {
-        details.push("  {describe_source(lot.source)}: {describe_shares(lot)}")
+        details.push("  {describe_source(lot.source)}: {describe_shares(lot, 0, lot.units)}")
       }
     }
   }
@@ -30,16 +30,24 @@ fn describe_source(source: Source) -> Text {
   }
 }
 
-fn describe_shares(lot: Lot) -> Text {
-  var parts: List<Text> = lot.shares.map((project, units) => "{units} for {project}")
-  if lot.spare() > 0 { parts.push("{lot.spare()} spare") }
+// Whose units these are, if the lot is laid out a project at a time, with what's spare at the end.
+fn describe_shares(lot: Lot, from: Int, to: Int) -> Text {
+  var parts = List<Text>(), start = 0
+  for project, share in lot.shares {
+    units = min(start + share, to) - max(start, from)
+    if units > 0 { parts.push("{units} for {project}") }
+    start += share
+  }
+
+  spare = to - max(start, from)
+  if spare > 0 { parts.push("{spare} spare") }
   parts.join(", ")
 }
 
 pub fn sailings(town: Town) -> Reply {
   var details = List<Text>()
   for _, sailing in town.sailings {
-    details += describe_sailing(sailing, town.supplies)
+    details += describe_sailing(sailing, town.supplies, sailing)
     if overload(town, sailing) is some(warning) { details.push(warning) }
   }
 
@@ -65,9 +73,11 @@ fn against_limits(bulk: Bulk, sailing: Sailing) -> Text {
   "{bulk.kg} of {sailing.max_kg} kg and {bulk.liters} of {sailing.max_liters} L"
 }
 
-fn describe_sailing(sailing: Sailing, supplies: Supplies) -> List<Text> {
+// Marks the crates that were added since it `was` as given, unless it had none then.
+fn describe_sailing(sailing: Sailing, supplies: Supplies, was: Sailing) -> List<Text> {
   booked = against_limits(sailing.bulk_booked(), sailing)
   var lines: List<Text> = ["{sailing.name} arrives {date(sailing.arrives)} with {booked}"]
+  var shown = Map<Name, Int>()  // The units of each material that are on earlier lines.
   for at, batch in sailing.manifest {
     first = sailing.first_crate(at)
     numbers = if batch.crates == 1 {
@@ -77,10 +87,17 @@ fn describe_sailing(sailing: Sailing, supplies: Supplies) -> List<Text> {
     }
 
     lot = supplies.lot(batch.material, sailing.source()) else panic("each batch has a lot")
-    var line = "  {numbers}: {lot.units} {batch.material}"
-    if lot.units > 0 { line.add(" ({describe_shares(lot)})") }
+    units = sailing.units_aboard(at)
+    edit earlier = shown.get_or_insert(batch.material, 0)
+    var line = "  {numbers}: {units} {batch.material}"
+    if units > 0 {
+      line.add(" ({describe_shares(lot, earlier, earlier + units)})")
+    }
+
+    earlier += units
     left = sailing.left_behind_in(at).map(crate => "{crate}")
     if not left.is_empty() { line.add(", with {left.join(" and ")} left behind") }
+    if was.is_loaded() and at >= was.manifest.size { line.add(", added") }
     lines.push(line)
   }
 
@@ -202,7 +219,7 @@ fn doubts(plan: Plan) -> List<Text> {
 
 pub fn load(before: Town, after: Town, name: Name, chosen: Plan) -> Reply {
   sailing = after.sailing(name)
-  details = describe_sailing(sailing, after.supplies)
+  details = describe_sailing(sailing, after.supplies, before.sailing(name))
     + effects(before, after)
     + stages_too_big(after, sailing)
     + doubts(chosen)

@@ -9,7 +9,7 @@ const max_left_behind = 1_000
 // Every crate weighs something, so no ship holds more than this.
 pub type Crates = Int where 1 <= it <= measures.max_kg
 
-// A sailing's crates of one material, packed as they were when it was loaded.
+// The crates of one material that one load booked, packed as they were then.
 pub data Batch { material: Name, packing: Packing, crates: Crates }
 
 pub fn Batch.kg(self) -> Int { @crates * @packing.kg }
@@ -45,15 +45,29 @@ pub fn Sailing.source(self) -> Source { :ship(@name, @arrives) }
 
 pub fn Sailing.is_loaded(self) -> Bool { not @manifest.is_empty() }
 
+// A crate can only be left behind by a ship that has gone.
+pub fn Sailing.has_sailed(self) -> Bool { not @left_behind.is_empty() }
+
 pub fn Sailing.can_carry(self, bulk: Bulk) -> Bool {
   bulk.kg <= @max_kg and bulk.liters <= @max_liters
 }
 
-pub fn Sailing.load(edit self, manifest: List<Batch>) {
-  require manifest.sum(batch => batch.crates * batch.packing.kg) <= @max_kg
-  require manifest.sum(batch => batch.crates * batch.packing.liters) <= @max_liters
+// What more it can take, and stay within its limits at both the recorded sizes and these.
+pub fn Sailing.room(self, packings: Map<Name, Packing>) -> Bulk {
+  (booked, present) = (@bulk_booked(), @bulk_at(packings))
+  if not @can_carry(present) { return Bulk {} }
+  Bulk {
+    kg: @max_kg - max(booked.kg, present.kg),
+    liters: @max_liters - max(booked.liters, present.liters),
+  }
+}
 
-  @manifest = manifest
+// The new crates go after those that it has.
+pub fn Sailing.load(edit self, batches: [Batch]) {
+  require (@manifest + batches).sum(batch => batch.crates * batch.packing.kg) <= @max_kg
+  require (@manifest + batches).sum(batch => batch.crates * batch.packing.liters) <= @max_liters
+
+  @manifest.extend(batches)
 }
 
 // Crates are numbered from 1, in the manifest's order.
@@ -62,6 +76,7 @@ pub fn Sailing.first_crate(self, batch: Size) -> Int {
 }
 
 pub fn Sailing.left_behind_in(self, batch: Size) -> List<Int> {
+  if @left_behind.is_empty() { return [] }
   first = @first_crate(batch)
   @left_behind.filter(crate => first <= crate < first + @manifest[batch].crates)
 }
@@ -74,9 +89,17 @@ pub fn Sailing.units_aboard(self, batch: Size) -> Size {
   @crates_aboard(batch) * @manifest[batch].packing.units
 }
 
-pub fn Sailing.carries(self, material: Name) -> Bool {
-  @manifest.find_where(batch => batch.material == material) is some(at) and @crates_aboard(at) > 0
+// A ship that was topped up may have several batches of one material.
+pub fn Sailing.units_of(self, material: Name) -> Size {
+  var units = 0
+  for at, batch in @manifest {
+    if batch.material == material { units += @units_aboard(at) }
+  }
+
+  units
 }
+
+pub fn Sailing.carries(self, material: Name) -> Bool { @units_of(material) > 0 }
 
 pub fn Sailing.bulk_booked(self) -> Bulk {
   Bulk { kg: @manifest.sum(batch => batch.kg()), liters: @manifest.sum(batch => batch.liters()) }

@@ -29,7 +29,9 @@ test "a ship takes what closes buildings in before what lines them, and shares a
       shed: gains frame, roof; closed in on 2027-07-27
     ok 2 of 2 closed in by 2027-10-01
     """
-  expect send(edit town, "load aivik") == "error loaded: aivik is already loaded"
+  before = copy town
+  play(edit town, "load aivik")
+  expect town == before
 }
 
 test "a ship may be filled to the last kilogram and liter, and no further" {
@@ -382,4 +384,103 @@ test "a stage that waits for a later ship is too big only if its own crates woul
   // A ship that's big enough takes the frame in just the same case.
   play(edit town, "sailing big 2027-07-20 12000 24000")
   expect send(edit town, "plan big").contains("hall: gains frame") == is_named
+}
+
+// ## Topping up
+
+const lost_screws = """
+  season 2027-07-01 2027-10-01
+  material tin 10 100 100
+  material screws 1000 10 10
+  project clinic 9
+  stage clinic roof 10 tin=20 screws=500
+  sailing a 2027-07-20 210 210
+  load a
+  project house 5
+  stage house roof 5 tin=10
+  sailing b 2027-08-20 500 500
+  load b
+  left a 3
+  """
+
+test "a ship that's booked replaces a crate that was left behind, and marks it as added just once" {
+  var town = town_after(lost_screws)
+  expect send(edit town, "plan b").contains("500 spare), added\n")
+  expect send(edit town, "load b") == """
+      b arrives 2027-08-20 with 110 of 500 kg and 110 of 500 L
+        crate 1: 10 tin (10 for house)
+        crate 2: 1000 screws (500 for clinic, 500 spare), added
+      clinic: gains roof; closed in on 2027-08-30
+    ok 2 of 2 closed in by 2027-10-01
+    """
+  expect send(edit town, "load b") == """
+      b arrives 2027-08-20 with 110 of 500 kg and 110 of 500 L
+        crate 1: 10 tin (10 for house)
+        crate 2: 1000 screws (500 for clinic, 500 spare)
+    ok 2 of 2 closed in by 2027-10-01
+    """
+  expect not send(edit town, "sailings").contains("added")
+}
+
+test "a ship that has left a crate behind can't be loaded" {
+  var town = town_after(lost_screws)
+  expect send(edit town, each("load a", "plan a"))
+    == "error sailed: a left a crate behind, so it has already gone"
+}
+
+const four_crates = """
+  season 2027-07-01 2027-10-01
+  material lumber 50 100 100
+  project hall 9
+  stage hall frame 20 lumber=200
+  sailing s 2027-07-20 1000 5000
+  load s
+  project shed 1
+  """
+
+test "new crates take the present sizes, and left loses the units of the crate that's named" {
+  var town = town_after("{four_crates}\nmaterial lumber 20 200 100\nstage shed frame 5 lumber=40")
+  expect send(edit town, "load s") == """
+      s arrives 2027-07-20 with 400 of 1000 kg and 400 of 5000 L
+        crates 1-4: 200 lumber (200 for hall)
+    ok 1 of 2 closed in by 2027-10-01
+    """
+
+  play(edit town, "stage shed frame 5 lumber=20")
+  expect send(edit town, "load s") == """
+      s arrives 2027-07-20 with 600 of 1000 kg and 500 of 5000 L
+        crates 1-4: 200 lumber (200 for hall)
+        crate 5: 20 lumber (20 for shed), added
+      shed: gains frame; closed in on 2027-07-25
+    ok 2 of 2 closed in by 2027-10-01
+    """
+
+  play(edit town, "left s 5")
+  expect send(edit town, "materials").contains("on s: 200 for hall\n")
+  play(edit town, "left s 1")
+  expect send(edit town, "materials").contains("on s: 150 for hall\n")
+}
+
+// The four crates were booked at 100 kg and 100 L each.
+test "a ship is topped up to its limits at the recorded sizes or the present ones, and no further" {
+  (kg, liters, room) = each((50, 1, 12), (200, 1, 1), (1, 50, 92), (1, 500, 6), (251, 1, 0))
+  var town = town_after("{four_crates}\nmaterial lumber 1 {kg} {liters}")
+  play(edit town, "stage shed frame 5 lumber={room + 1}")
+  expect not send(edit town, "load s").contains("added")
+  if room == 0 { return }
+
+  play(edit town, "stage shed frame 5 lumber={room}")
+  expect send(edit town, "load s").contains(": {room} lumber ({room} for shed), added\n")
+}
+
+test "a material with several lines on a ship shows each unit once, and still warns of overloads" {
+  var town = town_after("{four_crates}\nstage hall frame 20 lumber=180")
+  play(edit town, "stage shed frame 5 lumber=60\nload s")
+  expect send(edit town, "sailings").contains("""
+        crates 1-4: 200 lumber (180 for hall, 20 for shed)
+        crate 5: 50 lumber (40 for shed, 10 spare)
+    """)
+
+  play(edit town, "left s 1 2 3 4")
+  expect send(edit town, "material lumber 50 1001 1").starts_with("  s would be overloaded")
 }

@@ -48,6 +48,17 @@ pub fn expect_told_of_overloads(before: Town, command: Str, reply: Str, take tow
   expect lines_with(reply, "overloaded") == carriers.filter_map(sailing => overload(town, sailing))
 }
 
+// A ship that has gained crates is within its limits at the recorded sizes and the present ones.
+pub fn expect_no_crate_overloads(before: Town, town: Town) {
+  for name, sailing in town.sailings {
+    if sailing.manifest == (before.sailings.get(name)?.manifest else []) { continue }
+    crates = sailing.manifest.flat_map(batch => List.filled(batch.crates, batch.packing))
+    expect crates.sum(crate => crate.kg) <= sailing.max_kg
+    expect crates.sum(crate => crate.liters) <= sailing.max_liters
+    expect overload(town, sailing) is none and sailing.left_behind.is_empty()
+  }
+}
+
 // `town` is as the load left it.
 pub fn expect_told_of_big_stages(reply: Str, sailing: Sailing, town: Town) {
   lines = List.filled_by(town.projects.size, at => big_stage(town, at, sailing))

@@ -1,4 +1,5 @@
-// Holds a proposal to its word: what it printed is compared with the town after `accept`.
+// Holds replies to their word. What a proposal printed is compared with the town after `accept`,
+// and the lines on a ship's crates with its cargo.
 import ./ledger
 import ./measures { date }
 import ./model { Roofs }
@@ -45,3 +46,35 @@ fn effects(before: Town, after: Town, roofs: Roofs) -> List<Text> {
 
   lines
 }
+
+// Each line has just the units in its crates, and between them they show each unit aboard once.
+pub fn expect_cargo_listed(reply: Str, town: Town) {
+  var listed = List<(Text, Text, Text)>(), ship = "", next = 1
+  for line in reply.lines() {
+    if line.words().list() is [name, "arrives", ..] { (ship, next) = (name, 1) }
+    ["crate" | "crates", numbers, units, material, ..] = line.words().list() else continue
+    sailing = town.sailings[ship]
+    crates = sailing.manifest.flat_map(batch => List.filled(batch.crates, batch))
+    (first, last) = numbers.trim_suffix(":").cut('-')
+    expect number(first) == next
+    var aboard = 0
+    while next <= number(last else first) {
+      if not sailing.left_behind.has(next) { aboard += crates[next - 1].packing.units }
+      next += 1
+    }
+
+    expect number(units) == aboard
+    shares = line.cut('(').1 else continue
+    had = listed.size
+    for share in shares.cut(')').0.split(',') {
+      words = share.words().list()
+      listed.grow_by(number(words[0]), (copy ship, "{material}", "{words[words.size - 1]}"))
+    }
+
+    expect listed.size - had == aboard
+  }
+
+  expect listed.sorted() == ledger.cargo_in(town)
+}
+
+fn number(word: Str) -> Size { word.to_int() else panic("{word} isn't a number") }

@@ -22,8 +22,8 @@ pub fn counts_only_cargo_aboard(town: Town) -> Bool {
     for lot in found {
       :ship(name, arrives) = lot.source else continue
       sailing = town.sailings.get(name) else return false
-      batch = sailing.manifest.find_where(each => each.material == material) else return false
-      if arrives != sailing.arrives or lot.units != sailing.units_aboard(batch) { return false }
+      if arrives != sailing.arrives or lot.units != sailing.units_of(material) { return false }
+      if not sailing.manifest.any(batch => batch.material == material) { return false }
     }
   }
 

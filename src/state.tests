@@ -10,7 +10,7 @@ import ./schedule
 
 test "the rules hold through long runs of random commands" {
   var moves = Map<Text, Int>()  // How often each verb changed the supplies.
-  var overloads = 0
+  var overloads = 0, top_ups = 0
   for seed in 0..150 {
     var rng = random.new(seed), town = town_after("season 2027-07-01 2027-07-16")
     var roofs = Roofs(), history = History {}
@@ -40,6 +40,9 @@ test "the rules hold through long runs of random commands" {
       ledger.expect_accounted_for(before, command, town)
       scales.expect_told_of_overloads(before, command, reply, town)
       if reply.contains("overloaded") { overloads += 1 }
+      scales.expect_no_crate_overloads(before, town)
+      shown.expect_cargo_listed(send(edit town, "sailings"), town)
+      if reply.contains(", added") { top_ups += 1 }
       if command.strip_prefix("load ") is some(sailing) {
         scales.expect_told_of_big_stages(reply, town.sailings[sailing], town)
       }
@@ -60,7 +63,7 @@ test "the rules hold through long runs of random commands" {
     expect moves[verb] >= 30
   }
 
-  expect overloads >= 10
+  expect overloads >= 10 and top_ups >= 30
 }
 
 fn note_roof(edit roofs: Roofs, command: Str) {

@@ -286,7 +286,7 @@ pub fn Town.book(edit self, name: Name, manifest: List<Batch>) {
   claim identical(@projects, old @projects) and @calendar == old @calendar
   claim every project: Name { has_kept(old @supplies, @supplies, project) }
 
-  if @sailing(name).is_loaded() { fail Refusal.loaded(name) }
+  if @sailing(name).has_sailed() { fail Refusal.sailed(name) }
   @sailings[name].load(manifest)
   source = @sailings[name].source()
   for batch in manifest {
@@ -300,7 +300,8 @@ pub fn Town.leave_behind(edit self, name: Name, crate: Int) {
 
   var sailing = copy @sailing(name)
   batch = sailing.leave_behind(crate)
-  @recount(sailing.manifest[batch].material, sailing.source(), sailing.units_aboard(batch))
+  material = sailing.manifest[batch].material
+  @recount(material, sailing.source(), sailing.units_of(material))
   @sailings[name] = sailing
 }
 
