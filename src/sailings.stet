@@ -15,13 +15,18 @@ pub data Batch { material: Name, packing: Packing, crates: Crates }
 pub fn Batch.kg(self) -> Int { @crates * @packing.kg }
 pub fn Batch.liters(self) -> Int { @crates * @packing.liters }
 
-// The weight and space that some crates take.
+// The weight and space that some crates take, or that a ship has for them.
 pub data Bulk { kg: Int = 0, liters: Int = 0 }
 
 pub fn Bulk.add(edit self, crates: Int, packing: Packing) {
   @kg += crates * packing.kg
   @liters += crates * packing.liters
 }
+
+pub fn Bulk.is_within(self, room: Bulk) -> Bool { @kg <= room.kg and @liters <= room.liters }
+
+// How many whole crates fit in this room.
+pub fn Bulk.holds(self, packing: Packing) -> Int { min(@kg / packing.kg, @liters / packing.liters) }
 
 pub type Sailing {
   pub readonly name: Name,
