@@ -5,6 +5,9 @@
 import ./measures { Packing }
 import ./sailings { Bulk }
 
+// What guessing costs for each kind of crate, in the steps that effort is measured in.
+const guess_steps = 4
+
 // A number of crates for each material, and then for each ship, earliest first.
 pub type Counts = List<List<Int>>
 
@@ -96,7 +99,12 @@ fn Trial.put_aboard(edit self, ship: Size, at: Size, crates: Int) {
   @aboard[ship][at] += crates
 }
 
+fn Trial.put_all_aboard(edit self, ship: Size, crates: [Int]) {
+  for at, count in crates { @put_aboard(ship, at, count) }
+}
+
 fn Trial.search(edit self) -> Bool {
+  if @follow_guesses() { return true }
   for ship in 0..@rooms.size - 1 {
     if @excess(ship, @kinds.map(kind => kind.due[ship])) is none { return false }
   }
@@ -127,20 +135,20 @@ fn Trial.excess(edit self, ship: Size, crates: [Int]) -> Bulk? {
 fn Trial.fill(edit self, ship: Size) -> Bool {
   excess = @excess(ship, copy @ashore) else return false
   if ship == 0 {
-    for at in 0..@kinds.size { @put_aboard(ship, at, @ashore[at]) }
+    @put_all_aboard(ship, copy @ashore)
     return true
   }
 
   if @dead_ends.has((ship, copy @ashore)) { return false }
-  if @choose(ship, 0, @rooms[ship], excess) { return true }
+  if @choose(ship, @guess(ship), 0, @rooms[ship], excess) { return true }
   @dead_ends.add((ship, @ashore))
   false
 }
 
-// Tries every number of each kind from `at` on, in the room that the ship has left. They have to
-// make up `excess`.
+// Tries every number of each kind from `at` on, in the room that the ship has left, and those
+// nearest the guess first. They have to make up `excess`.
 // allow(may-not-terminate): each call is for a later kind, and there are at most 300.
-fn Trial.choose(edit self, ship: Size, at: Size, room: Bulk, excess: Bulk) -> Bool {
+fn Trial.choose(edit self, ship: Size, guess: [Int], at: Size, room: Bulk, excess: Bulk) -> Bool {
   @steps += @kinds.size
   if not @could_take(ship, at, room, excess) { return false }
 
@@ -150,14 +158,19 @@ fn Trial.choose(edit self, ship: Size, at: Size, room: Bulk, excess: Bulk) -> Bo
   packing = @kinds[at].packing
   most = min(@waiting(ship, at), room.holds(packing))
   least = if at + 1 == @kinds.size { most } else { 0 }
-  for crates in reverse least..most + 1 {
+  var below = guess[at].clamp(least, most), above = below + 1
+  while below >= least or above <= most {
+    is_up = above <= most and (below < least or above - guess[at] <= guess[at] - below)
+    crates = if is_up { above } else { below }
+    if is_up { above += 1 } else { below -= 1 }
+
     @has_given_up = @steps > @effort
     if @has_given_up { return false }
     var room_left = room, excess_left = excess
     room_left.add(-crates, packing)
     excess_left.add(-crates, packing)
     @put_aboard(ship, at, crates)
-    if @choose(ship, at + 1, room_left, excess_left) { return true }
+    if @choose(ship, guess, at + 1, room_left, excess_left) { return true }
     @put_aboard(ship, at, -crates)
   }
 
@@ -191,4 +204,70 @@ fn Trial.could_take(self, ship: Size, first: Size, room: Bulk, excess: Bulk) -> 
   }
 
   excess.is_within(most)
+}
+
+// ## Guessing
+
+// Fills each ship as guessed, and keeps that if the first can take what's left. This is all that's
+// needed unless the fit is very tight, and it's done however little effort is allowed.
+fn Trial.follow_guesses(edit self) -> Bool {
+  (ashore, aboard) = (copy @ashore, copy @aboard)
+  for ship in reverse 1..@rooms.size { @put_all_aboard(ship, @guess(ship)) }
+  if @excess(0, copy @ashore) is not none { return @fill(0) }
+  (@ashore, @aboard) = (ashore, aboard)
+  false
+}
+
+// A load that comes near both of a ship's limits, made of the kinds whose density is nearest to
+// that of its room. That saves the densest and the lightest, which can be mixed to suit any ship.
+fn Trial.guess(edit self, ship: Size) -> List<Int> {
+  @steps += guess_steps * @kinds.size
+  room = @rooms[ship]
+  var hold = Hold {
+    kinds: @kinds,
+    room,
+    waiting: List.filled_by(@kinds.size, at => @waiting(ship, at)),
+    taken: List.filled(@kinds.size, 0),
+  }
+
+  var dense: Int =
+    @kinds.partition_point(kind => kind.packing.kg * room.liters < room.kg * kind.packing.liters)
+  var light = dense - 1
+  while light >= 0 and dense < @kinds.size {
+    if hold.waiting[light] == 0 {
+      light -= 1
+    } else if hold.waiting[dense] == 0 {
+      dense += 1
+    } else if not hold.mix(light, dense) {
+      break
+    }
+  }
+
+  for at in dense..@kinds.size { hold.add(at, hold.waiting[at]) }
+  for at in reverse 0..light + 1 { hold.add(at, hold.waiting[at]) }
+  hold.taken
+}
+
+// A ship whose load is being guessed. The lists are by kind.
+type Hold { kinds: [Kind], room: Bulk, waiting: List<Int>, taken: List<Int> }
+
+// Takes as many of these crates as are waiting, and fit.
+fn Hold.add(edit self, at: Size, wanted: Int) {
+  if @waiting[at] == 0 { return }
+  crates = min(min(wanted, @waiting[at]), @room.holds(@kinds[at].packing))
+  @waiting[at] -= crates
+  @taken[at] += crates
+  @room.add(-crates, @kinds[at].packing)
+}
+
+// Takes two kinds in the proportion that would fill both limits. Returns whether one ran out.
+fn Hold.mix(edit self, light: Size, dense: Size) -> Bool {
+  (a, b) = (@kinds[light].packing, @kinds[dense].packing)
+  spread = b.kg * a.liters - a.kg * b.liters
+  lights = ((b.kg * @room.liters - @room.kg * b.liters) / spread).clamp(0, @room.holds(a))
+  denses = ((@room.kg * a.liters - a.kg * @room.liters) / spread).clamp(0, @room.holds(b))
+  (light_left, dense_left) = (@waiting[light], @waiting[dense])
+  @add(light, if denses > dense_left { lights * dense_left / denses } else { lights })
+  @add(dense, if lights > light_left { denses * light_left / lights } else { denses })
+  @waiting[light] == 0 or @waiting[dense] == 0
 }

@@ -115,3 +115,39 @@ test "nine crates that each need a ship of their own are known not to fit on eig
 
   expect problem.attempt(1_000_000) is :impossible
 }
+
+// Ships of many shapes, each with a load that fits. Each is then given room for `slack` crates
+// more.
+fn planted_problem(edit rng: Rng, materials: Size, ships: Size, most: Size, slack: Int) -> Problem {
+  packings = List.filled_by(materials, _ => crate(1 + rng.below(500), 1 + rng.below(500)))
+  var rooms = List.filled(ships, Bulk { kg: 500 * slack, liters: 500 * slack })
+  var due = List.filled(materials, List.filled(ships, 0))
+  for ship, edit room in rooms {
+    for material, packing in packings {
+      crates = rng.below(2) * rng.below(most)
+      room.add(crates, packing)
+      for later in min(ship + rng.below(ships), ships - 1)..ships { due[material][later] += crates }
+    }
+  }
+
+  Problem { packings, rooms, due }
+}
+
+test "a guess alone stows large loads that leave each ship room for one more crate" {
+  (materials, ships, most) = (each(2, 7, 300), each(2, 3, 8), each(4, 1_000))
+  for seed in 0..10 {
+    var rng = random.new(seed)
+    problem = planted_problem(edit rng, materials, ships, most, slack: 1)
+    :stowed(counts) = problem.attempt(0) else panic("seed {seed} wasn't stowed")
+    problem.expect_solved(counts)
+  }
+}
+
+test "a search stows a few materials to the last kilogram and liter" {
+  for seed in 0..100 {
+    var rng = random.new(seed)
+    problem = planted_problem(edit rng, materials: 3, ships: 3, most: 30, slack: 0)
+    :stowed(counts) = problem.attempt(300_000) else panic("seed {seed} wasn't stowed")
+    problem.expect_solved(counts)
+  }
+}
