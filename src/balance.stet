@@ -3,6 +3,11 @@
 // Time is cut into waves. A wave begins today or when a ship arrives, so nothing turns up in the
 // middle of one.
 import ./measures { Packing }
+import ./sailings { Bulk }
+import ./stowage { Counts, Stower }
+
+// How much work one attempt to stow the crates may take, at most.
+const max_stowing_effort = 2_000_000
 
 // A material, and how much of it the search may hand out, counting all that has come by each wave.
 pub data Pool { packing: Packing, by_wave: List<Int> }
@@ -10,82 +15,132 @@ pub data Pool { packing: Packing, by_wave: List<Int> }
 // A demand that has to be met from this wave or an earlier one. `pool` is a position.
 pub data Draw { pool: Size, wave: Size, units: Size }
 
-// The ship that's being loaded, and the room that it has left.
+// A ship that's being loaded, and the room that it has left.
 pub data Ship { wave: Size, kg: Int, liters: Int }
 
-// What the demand on one pool calls for. `is_late` means that some is due before the ship is.
-data Gap { crates: Int = 0, is_late: Bool = false }
+// The demand on one pool. `is_late` means that some is due before the first ship is.
+data Account {
+  pool: Pool,
+  drawn: List<Int>,  // In each wave alone.
+  is_late: Bool = false,
+  is_settled: Bool = true,
+}
 
 pub type Balance {
-  ship: Ship?,
-  pools: List<Pool>,  // What's left of each, which is negative where it's overdrawn.
-  gaps: List<Gap>,
+  ships: List<Ship>,  // Earliest first.
+  accounts: List<Account>,
+  unsettled: List<Size> = [],  // The accounts that an exchange has changed so far.
+  stower: Stower,
+  due: Counts,        // The fewest crates that must be on each ship or an earlier one.
+  loads: List<Bulk>,  // What all those crates take, for each ship.
   late_pools: Int = 0,
-  kg: Int = 0,
-  liters: Int = 0,
+  stowing_effort: Int = max_stowing_effort,
   pub readonly steps: Int = 0,  // A measure of the work done, which is the same on every machine.
+  pub readonly has_given_up: Bool = false,  // Whether `fits` has refused crates that might fit.
 }
 
-pub fn Balance.new(take pools: List<Pool>, ship: Ship?) -> Balance {
-  Balance { ship, gaps: List.filled(pools.size, Gap {}), pools }
+pub fn Balance.new(pools: [Pool], take ships: List<Ship>) -> Balance {
+  rooms = ships.map(ship => Bulk { kg: ship.kg, liters: ship.liters })
+  Balance {
+    accounts: pools.map(pool => Account { pool, drawn: List.filled(pool.by_wave.size, 0) }),
+    stower: Stower(pools.map(pool => pool.packing), rooms),
+    due: List.filled(pools.size, List.filled(ships.size, 0)),
+    loads: List.filled(ships.size, Bulk {}),
+    ships,
+  }
 }
 
-pub fn Balance.draw(edit self, draws: [Draw]) {
-  for draw in draws { @adjust(draw, -draw.units) }
-}
+pub fn Balance.draw(edit self, draws: [Draw]) { @exchange([], draws) }
 
-pub fn Balance.put_back(edit self, draws: [Draw]) {
+// Puts some draws back, and makes others. The search spends most of its time here, so each pool's
+// crates are worked out just once.
+pub fn Balance.exchange(edit self, put_back: [Draw], draws: [Draw]) {
+  for draw in put_back { @adjust(draw, -draw.units) }
   for draw in draws { @adjust(draw, draw.units) }
+  while @unsettled.pop() is some(pool) { @settle(pool) }
 }
 
-// Whether every demand can be met in time.
-pub fn Balance.fits(self) -> Bool {
-  @late_pools == 0 and @kg <= (@ship?.kg else 0) and @liters <= (@ship?.liters else 0)
+// Whether every demand can be met in time. With several ships, it may give up and say no.
+pub fn Balance.fits(edit self) -> Bool {
+  if @late_pools > 0 { return false }
+  var room = Bulk {}
+  for at, ship in @ships {
+    room = Bulk { kg: room.kg + ship.kg, liters: room.liters + ship.liters }
+    if not @loads[at].is_within(room) { return false }
+  }
+
+  if @ships.size <= 1 { return true }
+
+  // Each attempt leaves the next less to spend, so hard ones can't take all the search's effort.
+  (attempt, steps) = @stower.stow(@due, @stowing_effort)
+  @steps += steps
+  @stowing_effort -= if attempt is :gave_up { @stowing_effort / 2 } else { steps / 8 }
+  if attempt is :gave_up { @has_given_up = true }
+  attempt is :stowed(_)
 }
 
-// Whether these demands could be met too, if the ship had no limits.
+// Whether these demands could be met too, if the ships had no limits.
 pub fn Balance.has_time_for(self, draws: [Draw]) -> Bool {
   var trial = copy self
   trial.draw(draws)
   trial.late_pools == 0
 }
 
-// The fewest crates that meet the demand on a pool.
-pub fn Balance.crates(self, pool: Size) -> Int { @gaps[pool].crates }
+// The fewest crates that meet the demand, each on the earliest ship that has room. It finds them
+// whenever `fits` would.
+pub fn Balance.stowage(self) -> Counts? {
+  if @ships.is_empty() { return @due }
+  :stowed(found) = @stower.stow(@due, max_stowing_effort).0 else return none
+  var counts = found
+  @stower.bring_forward(edit counts)
+  counts
+}
 
-// How much of the ship the crates take, by weight or by space, whichever is more.
+// How much of the ships the crates take, by weight or by space, whichever is more. It goes by the
+// earlier ships alone if what's due on those takes more of them.
 pub fn Balance.fullness(self) -> F64 {
-  ship = @ship else return 0.0
-  max(share(@kg, ship.kg), share(@liters, ship.liters))
+  var most = 0.0, kg = 0, liters = 0
+  for at, ship in @ships {
+    (kg, liters) = (kg + ship.kg, liters + ship.liters)
+    most = max(most, max(share(@loads[at].kg, kg), share(@loads[at].liters, liters)))
+  }
+
+  most
 }
 
 fn share(part: Int, whole: Int) -> F64 {
   if part == 0 { 0.0 } else { F64(part) / F64(whole) }
 }
 
-fn Balance.adjust(edit self, draw: Draw, change: Int) {
-  edit pool = @pools[draw.pool]
-  for wave in draw.wave..pool.by_wave.size { pool.by_wave[wave] += change }
-
-  gap = gap_in(pool, @ship)
-  was = replace(edit @gaps[draw.pool], gap)
-  @kg += (gap.crates - was.crates) * pool.packing.kg
-  @liters += (gap.crates - was.crates) * pool.packing.liters
-  if gap.is_late != was.is_late {
-    @late_pools += if gap.is_late { 1 } else { -1 }
-  }
-
-  @steps += pool.by_wave.size
+fn Balance.adjust(edit self, draw: Draw, units: Int) {
+  edit account = @accounts[draw.pool]
+  account.drawn[draw.wave] += units
+  @steps += account.drawn.size
+  if replace(edit account.is_settled, false) { @unsettled.push(draw.pool) }
 }
 
-fn gap_in(pool: Pool, ship: Ship?) -> Gap {
-  ship_wave = ship?.wave else pool.by_wave.size
-  var short = 0
-  for wave, left in pool.by_wave {
-    if left >= 0 { continue }
-    if wave < ship_wave { return Gap { is_late: true } }
-    short = max(short, -left)
+// Works out again what the demand on a pool calls for.
+fn Balance.settle(edit self, pool: Size) {
+  edit account = @accounts[pool]
+  var wave = 0, drawn = 0, short = 0
+  for ship in 0..@ships.size + 1 {
+    // What's short before this ship arrives has to come on an earlier one.
+    arrival = @ships.get(ship)?.wave else account.drawn.size
+    while wave < arrival {
+      drawn += account.drawn[wave]
+      short = max(short, drawn - account.pool.by_wave[wave])
+      wave += 1
+    }
+
+    if ship == 0 {
+      was_late = replace(edit account.is_late, short > 0)
+      @late_pools += Int(short > 0) - Int(was_late)
+    } else {
+      crates = short.ceil_div(account.pool.packing.units)
+      was = replace(edit @due[pool][ship - 1], crates)
+      @loads[ship - 1].add(crates - was, account.pool.packing)
+    }
   }
 
-  Gap { crates: short.ceil_div(pool.packing.units) }
+  account.is_settled = true
 }

@@ -8,6 +8,7 @@ import ./projects { Project }
 import ./sailings { Batch, Bulk, Sailing }
 import ./schedule
 import ./search { Candidate, Certainty, Choice, Score }
+import ./stowage { Counts }
 import ./supplies { Transfer, has_same_units, has_transferred }
 import ./town { Town, changes_only_cargo, changes_only_supplies, takes_only_surplus }
 
@@ -19,7 +20,7 @@ pub fn allot(edit town: Town) -> Plan {
   claim takes_only_surplus(old town, town)
 
   town.release_surplus()
-  decision = Survey(town, []).decide(none)
+  decision = Survey(town, []).decide([])
   carry_out(edit town, decision, [])
 }
 
@@ -29,8 +30,8 @@ pub fn load(edit town: Town, sailing: Name) -> Plan {
   claim takes_only_surplus(old town, town)
 
   town.release_surplus()
-  decision = Survey(town, []).decide(town.sailing(sailing))
-  town.book(sailing, decision.manifest)
+  decision = Survey(town, []).decide([town.sailing(sailing)])
+  town.book(sailing, decision.manifests[0])
   carry_out(edit town, decision, [])
 }
 
@@ -44,7 +45,7 @@ pub fn recover(edit town: Town) -> Plan {
   unprotected = town.projects.values().filter(project => not project.is_protected)
   lenders: List<Name> =
     unprotected.sorted_by(project => project.rank()).map(project => project.name)
-  decision = Survey(town, lenders).decide(none)
+  decision = Survey(town, lenders).decide([])
   carry_out(edit town, decision, lenders)
 }
 
@@ -76,8 +77,9 @@ pub fn crates_lacking(town: Town, project: Project, at: Size, arrives: Day) -> B
   bulk
 }
 
-// `counts` has the number of stages to make possible, for each project in order.
-data Decision { counts: List<Size>, manifest: List<Batch>, certainty: Certainty }
+// `counts` has the number of stages to make possible, for each project in order, and `manifests`
+// has the new crates for each ship.
+data Decision { counts: List<Size>, manifests: List<List<Batch>>, certainty: Certainty }
 
 fn carry_out(edit town: Town, decision: Decision, lenders: [Name]) -> Plan {
   season = town.season()
@@ -104,23 +106,26 @@ fn Survey.new(town: Town, lenders: [Name]) -> Survey {
   Survey { town, lenders: Set.of(lenders), season, waves }
 }
 
-fn Survey.decide(self, sailing: Sailing?) -> Decision {
+// `sailings` are those to load, earliest first.
+fn Survey.decide(self, sailings: [Sailing]) -> Decision {
   pools = @town.packings.map((material, packing) => Pool {
     packing,
     by_wave: @waves.map(day => @available(material, day)),
   })
 
-  ship = sailing.map(it => {
-    room = it.room(@town.packings)
-    Ship { wave: @wave_of(it.arrives), kg: room.kg, liters: room.liters }
+  ships = sailings.map(sailing => {
+    room = sailing.room(@town.packings)
+    Ship { wave: @wave_of(sailing.arrives), kg: room.kg, liters: room.liters }
   })
 
-  var balance = Balance(pools, ship)
+  var balance = Balance(pools, ships)
   candidates = @town.projects.map((_, project) => @candidate(project, balance))
   outcome = search.choose(candidates, balance)
 
   for at, pick in outcome.picks { balance.draw(candidates[at].choices[pick].draws) }
-  Decision { counts: outcome.picks, manifest: @manifest(balance), certainty: outcome.certainty }
+  crates = balance.stowage() else panic("the search only picks what fits")
+  manifests = List.filled_by(ships.size, ship => @manifest(crates, ship))
+  Decision { counts: outcome.picks, manifests, certainty: outcome.certainty }
 }
 
 fn Survey.available(self, material: Name, day: Day) -> Int {
@@ -129,10 +134,10 @@ fn Survey.available(self, material: Name, day: Day) -> Int {
   units
 }
 
-fn Survey.manifest(self, balance: Balance) -> List<Batch> {
+fn Survey.manifest(self, counts: Counts, ship: Size) -> List<Batch> {
   var batches = List<Batch>()
   for pool, entry in @town.packings.entry_list() {
-    crates = balance.crates(pool)
+    crates = counts[pool][ship]
     if crates > 0 {
       batches.push(Batch { material: entry.key, packing: entry.value, crates })
     }

@@ -148,7 +148,7 @@ fn improve(
   }
 
   picks = round.best_picks
-  is_complete
+  is_complete and not round.balance.has_given_up
 }
 
 // Orders the branches so that the first answer is a good one. Projects with something to lose come
@@ -174,7 +174,9 @@ fn Round.branch(edit self, candidate: Size, menu: [Size]) -> Branch {
   var fitting = List<Size>(), room = 0.0
   for pick in menu {
     @switch(candidate, pick)
-    if not @balance.fits() { break }
+
+    // The first is part of an answer that fits, even if the balance would give up on it.
+    if pick != menu[0] and not @balance.fits() { break }
     fitting.push(pick)
     room = @balance.fullness() - fullness_before
   }
@@ -271,7 +273,7 @@ fn Round.score_of(self, candidate: Size, pick: Size) -> Score {
 
 fn Round.switch(edit self, candidate: Size, pick: Size) {
   if @picks[candidate] == pick { return }
-  @balance.put_back(@candidates[candidate].choices[@picks[candidate]].draws)
-  @balance.draw(@candidates[candidate].choices[pick].draws)
+  choices = @candidates[candidate].choices
+  @balance.exchange(choices[@picks[candidate]].draws, choices[pick].draws)
   @picks[candidate] = pick
 }

@@ -5,7 +5,7 @@ import ./measures { Packing }
 // A ship, and one material that comes a kilogram to a crate.
 fn empty_ship(kg: Int) -> Balance {
   pool = Pool { packing: Packing { units: 1, kg: 1, liters: 1 }, by_wave: [0] }
-  Balance([pool], Ship { wave: 0, kg, liters: kg })
+  Balance([pool], [Ship { wave: 0, kg, liters: kg }])
 }
 
 // A building that's closed in by its last stage. Each weight includes the stages before it.
@@ -168,4 +168,22 @@ test "wherever a search is cut short, a stage is given up only if a closing-in n
   }
 
   expect losses >= 100
+}
+
+// ## With several ships
+
+// Every crate's weight is even and each ship's limit is odd, so they can't fill both ships.
+test "a search that gives up on fitting crates aboard says so, and picks what does fit" {
+  pools = List.filled_by(40, at => Pool {
+    packing: Packing { units: 1, kg: 102 + 2 * at, liters: 1 },
+    by_wave: [0],
+  })
+
+  kg = pools.sum(pool => pool.packing.kg) + 1
+  ship = Ship { wave: 0, kg, liters: 99 }
+  draws = List.filled_by(40, pool => Draw { pool, wave: 0, units: 2 })
+  var hall = building(1, [1])
+  hall.choices[1].draws = draws
+  outcome = choose([hall], Balance(pools, [ship, Ship { ..ship, kg: kg - 2 }]))
+  expect outcome == Outcome { picks: [0], certainty: :unsure }
 }
