@@ -26,7 +26,8 @@ spec fn units_after(town: Town, command: Command, material: Name, place: Source)
         :ship(sailing.name, arrives),
       )
     :cancel(name) if town.is_hold_of(name, place) => 0
-    :load(name) | :left(name, _) if town.is_hold_of(name, place) => none
+    :load(names) if town.is_any_hold_of(names, place) => none
+    :left(name, _) if town.is_hold_of(name, place) => none
     else => had
   }
 }
@@ -142,7 +143,7 @@ pub fn run(edit town: Town, command: Command) -> Reply {
     :cancel(sailing) => town.cancel(sailing)
     :left(sailing, crates) => {
       for crate in crates {
-        invariant changes_only_cargo(old town, town, sailing)
+        invariant changes_only_cargo(old town, town, [sailing])
 
         town.leave_behind(sailing, crate)
       }
@@ -159,9 +160,9 @@ pub fn run(edit town: Town, command: Command) -> Reply {
       plan = planner.allot(edit town)
       return reports.plan(before, town, plan)
     }
-    :load(sailing) => {
-      plan = planner.load(edit town, sailing)
-      return reports.load(before, town, sailing, plan)
+    :load(sailings) => {
+      plan = planner.load(edit town, sailings)
+      return reports.load(before, town, sailings, plan)
     }
   }
 

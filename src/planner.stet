@@ -3,7 +3,7 @@
 import ./balance { Balance, Draw, Pool, Ship }
 import ./deadlines { Deadline }
 import ./handout
-import ./measures { Day, Name, Season }
+import ./measures { Day, Name, Packing, Season }
 import ./projects { Project }
 import ./sailings { Batch, Bulk, Sailing }
 import ./schedule
@@ -25,13 +25,15 @@ pub fn allot(edit town: Town) -> Plan {
 }
 
 // Books the crates that, along with what's spare, complete the most useful stages.
-pub fn load(edit town: Town, sailing: Name) -> Plan {
-  claim changes_only_cargo(old town, town, sailing)
+pub fn load(edit town: Town, names: [Name]) -> Plan {
+  claim changes_only_cargo(old town, town, names)
   claim takes_only_surplus(old town, town)
 
   town.release_surplus()
-  decision = Survey(town, []).decide([town.sailing(sailing)])
-  town.book(sailing, decision.manifests[0])
+  survey = Survey(town, [])
+  sailings = town.earliest_first(names)
+  decision = survey.decide(sailings)
+  for at, sailing in sailings { town.book(sailing.name, decision.manifests[at]) }
   carry_out(edit town, decision, [])
 }
 
@@ -49,13 +51,27 @@ pub fn recover(edit town: Town) -> Plan {
   carry_out(edit town, decision, lenders)
 }
 
+// Some crates of each of several materials, what they all take, and the day by which they must
+// come.
+pub data Lack { crates: List<(Int, Packing)> = [], bulk: Bulk = Bulk {}, due: Int }
+
+// Whether the crates break these ships' limits added together, or one material's don't go into them
+// whole, even if they're empty.
+pub fn Lack.is_too_big_for(self, sailings: [Sailing]) -> Bool {
+  @bulk.kg > sailings.sum(sailing => sailing.max_kg)
+    or @bulk.liters > sailings.sum(sailing => sailing.max_liters)
+    or @crates.any(
+      ((count, packing)) => count > sailings.sum(sailing => sailing.limits().holds(packing))
+    )
+}
+
 // The fewest crates that cover what the stage at `at` lacks, less what's spare in time. Returns
-// none if the stage couldn't end by freeze-up even with those crates arriving on this day.
-pub fn crates_lacking(town: Town, project: Project, at: Size, arrives: Day) -> Bulk? {
+// none if the stage couldn't end by freeze-up even with those crates.
+pub fn crates_lacking(town: Town, project: Project, at: Size) -> Lack? {
   season = town.season()
   due = try deadlines.for_stages(project, at + 1, season)
   last_start = season.freeze_up - project.stages[at].days
-  var bulk = Bulk {}, shipped = Map<Name, Int>()
+  var lack = Lack { due: last_start }, shipped = Map<Name, Int>()
 
   // The stage's own deadlines are the latest, and settle what's shipped. The stages before it may
   // use that too, if they'd otherwise wait too long.
@@ -67,14 +83,16 @@ pub fn crates_lacking(town: Town, project: Project, at: Size, arrives: Day) -> B
     if deadline.day == last_start {
       packing = town.packing(deadline.material)
       crates = short.ceil_div(packing.units)
-      bulk.add(crates, packing)
+      lack.crates.push((crates, packing))
+      lack.bulk.add(crates, packing)
       shipped[deadline.material] = crates * packing.units
     }
 
-    if arrives > deadline.day or short > (shipped.get(deadline.material) else 0) { return none }
+    if short > (shipped.get(deadline.material) else 0) { return none }
+    lack.due = deadline.day
   }
 
-  bulk
+  lack
 }
 
 // `counts` has the number of stages to make possible, for each project in order, and `manifests`

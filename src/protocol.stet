@@ -8,7 +8,13 @@ import ./refusal { Refusal }
 
 pub type Request = query(Query) | command(Command) | quit
 
-pub type Query = help | materials | status | show(project: Name) | sailings | plan(sailing: Name)
+pub type Query =
+  | help
+  | materials
+  | status
+  | show(project: Name)
+  | sailings
+  | plan(sailings: List<Name>)
 
 pub type Command =
   | season(Season)
@@ -27,7 +33,7 @@ pub type Command =
   | release(project: Name)
   | protect(project: Name, is_protected: Bool)
   | sailing(sailing: Name, arrives: Day, kg: Kilograms, liters: Liters)
-  | load(sailing: Name)
+  | load(sailings: List<Name>)
   | left(sailing: Name, crates: List<Int>)
   | recover
   | accept(proposal: Int)
@@ -51,8 +57,8 @@ pub table Verb | arguments: Str                            | purpose: Str {
   protect      | "PROJECT"                                 | "never borrow from it"
   unprotect    | "PROJECT"                                 | "let it lend again"
   sailing      | "SAILING ARRIVES KG LITERS"               | "open a sailing"
-  plan         | "SAILING"                                 | "preview its load"
-  load         | "SAILING"                                 | "choose its crates, and book them"
+  plan         | "SAILING [SAILING ...]"                   | "preview their load"
+  load         | "SAILING [SAILING ...]"                   | "choose their crates together, and add them to any booked"
   left         | "SAILING CRATE [CRATE ...]"               | "report crates left behind, and recover"
   recover      | ""                                        | "propose borrowing between projects"
   accept       | "PROPOSAL"                                | "borrow as proposed"
@@ -115,8 +121,8 @@ pub fn parse(line: [u8]) -> Request? {
     (:unprotect, [project]) => :command(:protect(parse_name(project), false))
     (:sailing, [name, arrives, kg, liters]) =>
       :command(:sailing(parse_name(name), parse_date(arrives), parse_kg(kg), parse_liters(liters)))
-    (:plan, [sailing]) => :query(:plan(parse_name(sailing)))
-    (:load, [sailing]) => :command(:load(parse_name(sailing)))
+    (:plan, [_, ..]) => :query(:plan(parse_sailings(words[1..])))
+    (:load, [_, ..]) => :command(:load(parse_sailings(words[1..])))
     (:left, [sailing, _, ..]) => :command(:left(parse_name(sailing), parse_crates(words[2..])))
     (:recover, []) => :command(:recover)
     (:accept, [proposal]) =>
@@ -145,6 +151,17 @@ fn parse_needs(words: [Str]) -> Map<Name, Units> {
   }
 
   needs
+}
+
+fn parse_sailings(words: [Str]) -> List<Name> {
+  var sailings = List<Name>()
+  for word in words {
+    sailing = parse_name(word)
+    if sailings.has(sailing) { fail Refusal.invalid("{sailing} only once") }
+    sailings.push(sailing)
+  }
+
+  sailings
 }
 
 fn parse_crates(words: [Str]) -> List<Int> {

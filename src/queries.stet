@@ -12,11 +12,12 @@ pub fn run(town: Town, query: Query) -> Reply {
     :status => reports.status(town)
     :show(project) => reports.project(town, town.project(project))
     :sailings => reports.sailings(town)
-    :plan(sailing) => {
+    :plan(names) => {
       var draft = copy town
-      plan = planner.load(edit draft, sailing)
-      reply = reports.load(town, draft, sailing, plan)
-      Reply { ..reply, summary: "{reply.summary}, if you type: load {sailing}" }
+      plan = planner.load(edit draft, names)
+      reply = reports.load(town, draft, names, plan)
+      in_order = town.earliest_first(names).map(sailing => "{sailing.name}").join(" ")
+      Reply { ..reply, summary: "{reply.summary}, if you type: load {in_order}" }
     }
   }
 }

@@ -217,25 +217,30 @@ fn doubts(plan: Plan) -> List<Text> {
   }
 }
 
-pub fn load(before: Town, after: Town, name: Name, chosen: Plan) -> Reply {
-  sailing = after.sailing(name)
-  details = describe_sailing(sailing, after.supplies, before.sailing(name))
-    + effects(before, after)
-    + stages_too_big(after, sailing)
-    + doubts(chosen)
+pub fn load(before: Town, after: Town, names: [Name], chosen: Plan) -> Reply {
+  sailings = after.earliest_first(names)
+  var details = List<Text>()
+  for sailing in sailings {
+    details += describe_sailing(sailing, after.supplies, before.sailing(sailing.name))
+  }
+
+  details += effects(before, after) + stages_too_big(after, sailings) + doubts(chosen)
   Reply { details, summary: tally(after) }
 }
 
-// A line for each project that's held up by a stage which this ship couldn't take even by itself.
-fn stages_too_big(town: Town, sailing: Sailing) -> List<Text> {
+// A line for each project that's held up by a stage which these ships couldn't take even with
+// nothing else aboard. Only those that would bring its crates in time count.
+fn stages_too_big(town: Town, sailings: [Sailing]) -> List<Text> {
   var lines = List<Text>()
   for name, project in town.projects {
     at = schedule.start_days(project, town.supplies, town.season()).size
     stage = project.stages.get(at) else continue
-    bulk = planner.crates_lacking(town, project, at, sailing.arrives) else continue
-    if sailing.can_carry(bulk) { continue }
-    size = "{bulk.kg} kg and {bulk.liters} L"
-    lines.push("{name}: {stage.name} is too big for {sailing.name}, at {size}")
+    lack = planner.crates_lacking(town, project, at) else continue
+    in_time = sailings.filter(sailing => sailing.arrives <= lack.due)
+    if in_time.is_empty() or not lack.is_too_big_for(in_time) { continue }
+    ships = in_time.map(sailing => "{sailing.name}").join(" and ")
+    size = "{lack.bulk.kg} kg and {lack.bulk.liters} L"
+    lines.push("{name}: {stage.name} is too big for {ships}, at {size}")
   }
 
   lines
@@ -321,9 +326,9 @@ fn effects(before: Town, after: Town) -> List<Text> {
     has = schedule.start_days(project, after.supplies, season).size
     day = schedule.closed_in_day(project, after.supplies, season)
     if has > had {
-      lines.push("{name}: gains {names(project.stages[had..has])}; {describe_closing(day)}")
+      lines.push("{name}: gains {names_of(project.stages[had..has])}; {describe_closing(day)}")
     } else if has < had {
-      lines.push("{name}: loses {names(project.stages[has..had])}; {describe_closing(day)}")
+      lines.push("{name}: loses {names_of(project.stages[has..had])}; {describe_closing(day)}")
     } else if day != schedule.closed_in_day(project, before.supplies, season) {
       lines.push("{name}: now {describe_closing(day)}")
     }
@@ -332,4 +337,4 @@ fn effects(before: Town, after: Town) -> List<Text> {
   lines
 }
 
-fn names(stages: [Stage]) -> Text { stages.map(stage => "{stage.name}").join(", ") }
+fn names_of(stages: [Stage]) -> Text { stages.map(stage => "{stage.name}").join(", ") }

@@ -53,9 +53,9 @@ pub fn Sailing.is_loaded(self) -> Bool { not @manifest.is_empty() }
 // A crate can only be left behind by a ship that has gone.
 pub fn Sailing.has_sailed(self) -> Bool { not @left_behind.is_empty() }
 
-pub fn Sailing.can_carry(self, bulk: Bulk) -> Bool {
-  bulk.kg <= @max_kg and bulk.liters <= @max_liters
-}
+pub fn Sailing.limits(self) -> Bulk { Bulk { kg: @max_kg, liters: @max_liters } }
+
+pub fn Sailing.can_carry(self, bulk: Bulk) -> Bool { bulk.is_within(@limits()) }
 
 // What more it can take, and stay within its limits at both the recorded sizes and these.
 pub fn Sailing.room(self, packings: Map<Name, Packing>) -> Bulk {

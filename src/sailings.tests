@@ -424,7 +424,7 @@ test "a ship that's booked replaces a crate that was left behind, and marks it a
 
 test "a ship that has left a crate behind can't be loaded" {
   var town = town_after(lost_screws)
-  expect send(edit town, each("load a", "plan a"))
+  expect send(edit town, each("load a b", "load b a", "plan a"))
     == "error sailed: a left a crate behind, so it has already gone"
 }
 

@@ -254,15 +254,27 @@ pub fn Town.sailing(self, name: Name) -> read Sailing {
   @sailings.get(name) else fail Refusal.missing(:sailing, name)
 }
 
+// By arrival, and on one day in the order in which they were opened.
+pub fn Town.earliest_first(self, names: [Name]) -> List<Sailing> {
+  for name in names { _ = @sailing(name) }
+  @sailings.values().filter(sailing => names.has(sailing.name)).sorted_by(each => each.arrives)
+}
+
 pub spec fn Town.is_hold_of(self, name: Name, place: Source) -> Bool {
   @sailings.get(name) is some(sailing) and place == sailing.source()
 }
 
-// Nothing was gained, lost or moved, except perhaps aboard this sailing.
-pub spec fn changes_only_cargo(before: Town, after: Town, sailing: Name) -> Bool {
+pub spec fn Town.is_any_hold_of(self, names: [Name], place: Source) -> Bool {
+  any name in names { @is_hold_of(name, place) }
+}
+
+// Nothing was gained, lost or moved, except perhaps aboard these sailings.
+pub spec fn changes_only_cargo(before: Town, after: Town, sailings: [Name]) -> Bool {
   every place: Source {
-    after.is_hold_of(sailing, place) == before.is_hold_of(sailing, place)
-      and (before.is_hold_of(sailing, place) or every material: Name {
+    (every name: Name {
+      after.is_hold_of(name, place) == before.is_hold_of(name, place)
+    })
+      and (before.is_any_hold_of(sailings, place) or every material: Name {
         after.supplies.units(material, place) == before.supplies.units(material, place)
       })
   }
@@ -282,7 +294,7 @@ fn Town.check_not_past(self, day: Day) {
 
 // Adds the cargo to the supplies, as spare material.
 pub fn Town.book(edit self, name: Name, manifest: List<Batch>) {
-  claim changes_only_cargo(old self, self, name)
+  claim changes_only_cargo(old self, self, [name])
   claim identical(@projects, old @projects) and @calendar == old @calendar
   claim every project: Name { has_kept(old @supplies, @supplies, project) }
 
@@ -296,7 +308,7 @@ pub fn Town.book(edit self, name: Name, manifest: List<Batch>) {
 
 pub fn Town.leave_behind(edit self, name: Name, crate: Int) {
   claim has_given_nothing(old @supplies, @supplies)
-  claim changes_only_cargo(old self, self, name)
+  claim changes_only_cargo(old self, self, [name])
 
   var sailing = copy @sailing(name)
   batch = sailing.leave_behind(crate)
