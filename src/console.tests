@@ -57,7 +57,8 @@ pub fn random_command(edit rng: Rng, town: Town) -> Text {
     12 => if rng.below(2) == 0 { "protect {project}" } else { "unprotect {project}" }
     13 => "allot"
     14..=15 => "sailing {sailing} {later} {1 + rng.below(12)} {1 + rng.below(12)}"
-    16..=17 => "load {sailing}"
+    16 => "load {sailing}"
+    17 => "load {sailing} {["s0", "s1", "s2", "s0 s1", ""][rng.below(5)]}".trim_end()
     18..=19 => "left {sailing} {count}"
     20 => "eta {sailing} {later}"
     21 => if rng.below(4) == 0 { "cancel {sailing}" } else { "land {sailing}" }

@@ -44,12 +44,15 @@ pub fn expect_accounted_for(before: Town, command: Str, after: Town) {
       expect by_standing(items, before) == by_standing(found, before)
       return
     }
-    ["load", sailing] => {
-      booked = before.sailings[sailing].manifest
-      expect after.sailings[sailing].manifest.first_items(booked.size) == booked
-      for batch in after.sailings[sailing].manifest[booked.size..] {
-        units = batch.crates * before.packings[batch.material].units
-        items.grow_by(units, Item { material: batch.material, place: sailing, owner: "spare" })
+    ["load", ..] => {
+      for place, sailing in after.sailings {
+        booked = before.sailings[place].manifest
+        expect sailing.manifest.first_items(booked.size) == booked
+        for batch in sailing.manifest[booked.size..] {
+          expect command.words().has(place)
+          units = batch.crates * before.packings[batch.material].units
+          items.grow_by(units, Item { material: batch.material, place, owner: "spare" })
+        }
       }
 
       expect unowned(items) == unowned(found)

@@ -21,6 +21,15 @@ pub fn units_in(town: Town) -> List<Unit> {
   units
 }
 
+// The units in these crates, each of which is given by its material.
+pub fn cargo(town: Town, crates: [Text], arrives: Int) -> List<Unit> {
+  crates.flat_map(material => List.filled(town.packings[material].units, Unit {
+    material,
+    arrives,
+    owner: none,
+  }))
+}
+
 // How many more stages each project finishes, if its crew starts each one as soon as it can.
 pub fn build(town: Town, units: [Unit]) -> List<Size> {
   List.filled_by(town.projects.size, at => end_days(town, at, units).size)
@@ -82,11 +91,18 @@ fn end_days(town: Town, at: Size, units: [Unit]) -> List<Int> {
 
 // What `build` gives for every way to share out the loose units, beside those that stay put.
 pub fn every_outcome(town: Town, fixed: [Unit], loose: [Unit]) -> Set<List<Size>> {
+  var ways: List<List<Size>> = [[]]  // An owner for each unit so far.
+  for at, unit in loose {
+    for way in replace(edit ways, []) {
+      // Swapping the owners of two units that are alike would change nothing.
+      lowest = if at > 0 and loose[at - 1] == unit { way[at - 1] } else { 0 }
+      for owner in lowest..town.projects.size { ways.push(way + [owner]) }
+    }
+  }
+
   var outcomes = Set<List<Size>>()
-  owners = town.projects.size
-  for way in 0..owners.pow(loose.size) {
-    dealt =
-      List.filled_by(loose.size, at => Unit { ..loose[at], owner: way / owners.pow(at) % owners })
+  for way in ways {
+    dealt = List.filled_by(loose.size, at => Unit { ..loose[at], owner: way[at] })
     outcomes.add(build(town, fixed + dealt))
   }
 

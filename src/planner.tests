@@ -224,7 +224,7 @@ test "a load names just the stages that are too big for its ship, in small towns
       plan = send(edit town, "plan {sailing}")
       reply = send(edit town, "load {sailing}")
       expect plan.starts_with(reply)
-      scales.expect_told_of_big_stages(reply, town.sailing(sailing), town)
+      scales.expect_told_of_big_stages(reply, [sailing], town)
       named += reply.count("too big")
       if rng.below(3) == 0 { play(edit town, "stock a {rng.below(3)}") }
     }
@@ -294,4 +294,86 @@ fn expect_no_needless_loan(judge: Judge, proposal: Str, after: Town) {
     expect not proposal.lines()
       .any(line => line.contains(" borrows ") and line.contains(" {unit.material} ("))
   }
+}
+
+// ## Several ships
+
+// A third ship too. One may be loaded already, and then be late, or have crates that were resized.
+fn town_with_three_ships(edit rng: Rng) -> Town {
+  var town = small_town(edit rng)
+  play(edit town, "sailing s2 {july(1 + rng.below(9))} {1 + rng.below(3)} {1 + rng.below(3)}")
+  if rng.below(2) == 0 { play(edit town, "load s{rng.below(3)}") }
+  if rng.below(2) == 0 {
+    play(edit town, "eta s{rng.below(3)} {july(1 + rng.below(9))}")
+  }
+
+  if rng.below(3) == 0 {
+    play(edit town, "material a {1 + rng.below(2)} {1 + rng.below(2)} {1 + rng.below(2)}")
+  }
+
+  town
+}
+
+fn some_ships(edit rng: Rng) -> Str { ["s0 s1", "s2 s1", "s0 s2", "s1 s2 s0"][rng.below(4)] }
+
+// The crates that could be added to each ship, which never has room for more than three.
+fn every_load(town: Town, sailings: [Sailing]) -> List<List<List<Text>>> {
+  var loads: List<List<List<Text>>> = [[]]
+  for sailing in sailings {
+    for earlier in replace(edit loads, []) {
+      for way in 0..16 {
+        crates: List<Text> = List.filled(way / 4, "a") + List.filled(way % 4, "b")
+        if scales.has_room_for(town, sailing, crates) { loads.push(earlier + [crates]) }
+      }
+    }
+  }
+
+  loads
+}
+
+test "no choice of crates beats ships loaded together, or does as well with fewer, in small towns" {
+  set_time_limit(120s)
+  var shared = 0
+  for seed in 0..400 {
+    var rng = random.new(seed), town = town_with_three_ships(edit rng)
+    (before, names) = (copy town, some_ships(edit rng))
+    play(edit town, "load {names}")
+
+    (held, spare) = held_and_spare(before)
+    sailings = scales.earliest_first(before, names.words().list())
+    added = sailings.map(sailing => scales.new_crates(before, town.sailing(sailing.name)))
+    built = built_in(town)
+    var outcomes = Set<List<Size>>()
+    for crates in every_load(before, sailings) {
+      var loose = copy spare
+      for at, sailing in sailings { loose += model.cargo(before, crates[at], sailing.arrives) }
+      possible = model.every_outcome(before, held, loose)
+      outcomes.add_all(possible)
+      if crates.sum(each => each.size) < added.sum(each => each.size) {
+        expect not possible.has(built)
+      }
+    }
+
+    judge_of(before, held, spare + cargo(before, sailings[0], 6, 6)).expect_best(built, outcomes)
+    if added.count(crates => not crates.is_empty()) > 1 { shared += 1 }
+  }
+
+  expect shared >= 100
+}
+
+test "ships loaded together carry their cargo early, and name just the stages that are too big" {
+  var named = 0
+  for seed in 0..3_000 {
+    var rng = random.new(seed), town = town_with_three_ships(edit rng)
+    (before, names) = (copy town, some_ships(edit rng))
+    plan = send(edit town, "plan {names.words().list().reversed().join(" ")}")
+    reply = send(edit town, "load {names}")
+    expect plan.starts_with(reply) and not reply.contains("  (")
+    scales.expect_no_crate_overloads(before, town)
+    scales.expect_cargo_early(before, names.words().list(), town)
+    scales.expect_told_of_big_stages(reply, names.words().list(), town)
+    named += reply.count(" and s")
+  }
+
+  expect named >= 100
 }

@@ -59,22 +59,60 @@ pub fn expect_no_crate_overloads(before: Town, town: Town) {
   }
 }
 
+// By arrival, and on one day in the order of `sailings`.
+pub fn earliest_first(town: Town, names: [Str]) -> List<Sailing> {
+  var sailings = List<Sailing>()
+  for _, sailing in town.sailings {
+    if not names.has(sailing.name) { continue }
+    sailings.insert(sailings.count(other => other.arrives <= sailing.arrives), sailing)
+  }
+
+  sailings
+}
+
+// Whether the ship would be within its limits with these crates too, at both sizes.
+pub fn has_room_for(town: Town, sailing: Sailing, more: [Text]) -> Bool {
+  booked = sailing.manifest.flat_map(batch => List.filled(batch.crates, batch.packing))
+  (new_kg, new_liters) = weigh(town, more)
+  (kg, liters) = weigh(town, crates_aboard(sailing))
+  more.is_empty()
+    or (max(kg, booked.sum(crate => crate.kg)) + new_kg <= sailing.max_kg
+      and max(liters, booked.sum(crate => crate.liters)) + new_liters <= sailing.max_liters)
+}
+
+// The material in each crate that a load has added to this ship.
+pub fn new_crates(before: Town, sailing: Sailing) -> List<Text> {
+  copy crates_aboard(sailing)[crates_aboard(before.sailings[sailing.name]).size..]
+}
+
+// No new crate is on a later ship while an earlier one has room for it.
+pub fn expect_cargo_early(before: Town, names: [Str], town: Town) {
+  sailings = earliest_first(town, names)
+  for at, sailing in sailings {
+    for crate in new_crates(before, sailing) {
+      expect not sailings[..at].any(earlier => has_room_for(town, earlier, [crate]))
+    }
+  }
+}
+
 // `town` is as the load left it.
-pub fn expect_told_of_big_stages(reply: Str, sailing: Sailing, town: Town) {
-  lines = List.filled_by(town.projects.size, at => big_stage(town, at, sailing))
+pub fn expect_told_of_big_stages(reply: Str, names: [Str], town: Town) {
+  sailings = earliest_first(town, names)
+  lines = List.filled_by(town.projects.size, at => big_stage(town, at, sailings))
   expect lines_with(reply, "too big") == lines.filter_map(line => line)
 }
 
 // Gives a project all that's spare, and adds a crate at a time until its first stage that isn't
-// possible is covered. They're in time if its crew can then build that stage.
-fn big_stage(town: Town, at: Size, sailing: Sailing) -> Text? {
+// possible is covered. A ship would bring them in time if the crew could then build that stage.
+fn big_stage(town: Town, at: Size, sailings: [Sailing]) -> Text? {
   project = town.projects.value_at(at)
   units = model.units_in(town)
   stuck = model.build(town, units)[at]
   stage = try project.stages.get(stuck)
   season = town.calendar else panic("a load needs a season")
 
-  var yard = units.map(unit => Unit { ..unit, owner: unit.owner else at }), crates = List<Text>()
+  yard = units.map(unit => Unit { ..unit, owner: unit.owner else at })
+  var crates = List<Text>()
   for material, _ in stage.needs {
     need = project.stages[..stuck + 1].sum(each => each.needs.get(material) else 0)
     var covered = yard.count(unit => {
@@ -83,16 +121,39 @@ fn big_stage(town: Town, at: Size, sailing: Sailing) -> Text? {
         and unit.arrives + stage.days <= season.freeze_up
     })
 
-    per_crate = town.packings[material].units
     while covered < need {
       crates.push(material)
-      yard.grow_by(per_crate, Unit { material, arrives: sailing.arrives, owner: at })
-      covered += per_crate
+      covered += town.packings[material].units
     }
   }
 
+  in_time = sailings.filter(sailing => {
+    cargo = model.cargo(town, crates, sailing.arrives).map(unit => Unit { ..unit, owner: at })
+    model.build(town, yard + cargo)[at] > stuck
+  })
+
   (kg, liters) = weigh(town, crates)
-  if kg <= sailing.max_kg and liters <= sailing.max_liters { return none }
-  if model.build(town, yard)[at] <= stuck { return none }
-  "  {project.name}: {stage.name} is too big for {sailing.name}, at {kg} kg and {liters} L"
+  fits = kg <= in_time.sum(sailing => sailing.max_kg)
+    and liters <= in_time.sum(sailing => sailing.max_liters)
+    and crates.all(crate => goes_in_whole(town, crates.filter(other => other == crate), in_time))
+  if fits or in_time.is_empty() { return none }
+  ships = in_time.map(sailing => "{sailing.name}").join(" and ")
+  "  {project.name}: {stage.name} is too big for {ships}, at {kg} kg and {liters} L"
+}
+
+// Whether these crates, which are all alike, go into the ships when those are empty.
+fn goes_in_whole(town: Town, crates: [Text], sailings: [Sailing]) -> Bool {
+  var first = 0
+  for sailing in sailings {
+    var end = first
+    while end < crates.size {
+      (kg, liters) = weigh(town, crates[first..end + 1])
+      if kg > sailing.max_kg or liters > sailing.max_liters { break }
+      end += 1
+    }
+
+    first = end
+  }
+
+  first == crates.size
 }

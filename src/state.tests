@@ -43,8 +43,9 @@ test "the rules hold through long runs of random commands" {
       scales.expect_no_crate_overloads(before, town)
       shown.expect_cargo_listed(send(edit town, "sailings"), town)
       if reply.contains(", added") { top_ups += 1 }
-      if command.strip_prefix("load ") is some(sailing) {
-        scales.expect_told_of_big_stages(reply, town.sailings[sailing], town)
+      if command.strip_prefix("load ") is some(names) {
+        scales.expect_told_of_big_stages(reply, names.words().list(), town)
+        scales.expect_cargo_early(before, names.words().list(), town)
       }
 
       expect_true_status(town, roofs)
