@@ -87,12 +87,30 @@ pub fn Balance.has_time_for(self, draws: [Draw]) -> Bool {
 }
 
 // The fewest crates that meet the demand, each on the earliest ship that has room. It finds them
-// whenever `fits` would.
-pub fn Balance.stowage(self) -> Counts? {
+// whenever `fits` would, or if they're among some that are `known` to fit.
+pub fn Balance.stowage(self, known: Counts? = none) -> Counts? {
   if @ships.is_empty() { return @due }
-  :stowed(found) = @stower.stow(@due, max_stowing_effort).0 else return none
-  var counts = found
+  var counts = match @stower.stow(@due, max_stowing_effort).0 {
+    :stowed(found) => found
+    :impossible | :gave_up => try @needed_among(try known)
+  }
+
   @stower.bring_forward(edit counts)
+  counts
+}
+
+// Those of these crates that the demand calls for, or none if they don't meet it.
+pub fn Balance.needed_among(self, take counts: Counts) -> Counts? {
+  if @late_pools > 0 { return none }
+  for pool, due in @due {
+    var kept = 0
+    for ship, edit crates in counts[pool] {
+      crates = min(crates, due[due.size - 1] - kept)
+      kept += crates
+      if kept < due[ship] { return none }
+    }
+  }
+
   counts
 }
 

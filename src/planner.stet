@@ -20,21 +20,60 @@ pub fn allot(edit town: Town) -> Plan {
   claim takes_only_surplus(old town, town)
 
   town.release_surplus()
-  decision = Survey(town, []).decide([])
+  decision = Survey(town, []).decide()
   carry_out(edit town, decision, [])
 }
 
 // Books the crates that, along with what's spare, complete the most useful stages.
-pub fn load(edit town: Town, names: [Name]) -> Plan {
+pub fn load(edit town: Town, names: [Name], effort: Int = search.default_effort) -> Plan {
   claim changes_only_cargo(old town, town, names)
   claim takes_only_surplus(old town, town)
 
   town.release_surplus()
-  survey = Survey(town, [])
+  survey = Survey(town, [], effort)
   sailings = town.earliest_first(names)
-  decision = survey.decide(sailings)
-  for at, sailing in sailings { town.book(sailing.name, decision.manifests[at]) }
+  if sailings.size == 1 { return book(edit town, sailings, survey.decide(sailings)) }
+
+  // A search that's cut short could do worse than one ship at a time, unless it starts from there.
+  apart = one_at_a_time(town, sailings, effort)
+  book(edit town, sailings, survey.decide(sailings, apart))
+}
+
+fn book(edit town: Town, sailings: [Sailing], decision: Decision) -> Plan {
+  for at, sailing in sailings { town.book(sailing.name, manifest(town, decision.crates, at)) }
   carry_out(edit town, decision, [])
+}
+
+fn manifest(town: Town, counts: Counts, ship: Size) -> List<Batch> {
+  var batches = List<Batch>()
+  for pool, entry in town.packings.entry_list() {
+    crates = counts[pool][ship]
+    if crates > 0 {
+      batches.push(Batch { material: entry.key, packing: entry.value, crates })
+    }
+  }
+
+  batches
+}
+
+// How many stages of each project some crates make possible.
+data Precedent { counts: List<Size>, crates: Counts }
+
+fn one_at_a_time(town: Town, sailings: [Sailing], effort: Int) -> Precedent {
+  var draft = copy town, crates = List.filled(town.packings.size, List<Int>())
+  for sailing in sailings {
+    draft.release_surplus()
+    decision = Survey(draft, [], effort).decide([sailing])
+    _ = book(edit draft, [sailing], decision)
+    for pool, edit each in crates { each += decision.crates[pool] }
+  }
+
+  Precedent { counts: possible_stages(draft), crates }
+}
+
+fn possible_stages(town: Town) -> List<Size> {
+  season = town.season()
+  town.projects.map((_, project) => schedule.start_days(project, town.supplies, season).size)
 }
 
 // Shares out again whatever is spare or belongs to an unprotected project.
@@ -47,7 +86,7 @@ pub fn recover(edit town: Town) -> Plan {
   unprotected = town.projects.values().filter(project => not project.is_protected)
   lenders: List<Name> =
     unprotected.sorted_by(project => project.rank()).map(project => project.name)
-  decision = Survey(town, lenders).decide([])
+  decision = Survey(town, lenders).decide()
   carry_out(edit town, decision, lenders)
 }
 
@@ -95,9 +134,9 @@ pub fn crates_lacking(town: Town, project: Project, at: Size) -> Lack? {
   lack
 }
 
-// `counts` has the number of stages to make possible, for each project in order, and `manifests`
-// has the new crates for each ship.
-data Decision { counts: List<Size>, manifests: List<List<Batch>>, certainty: Certainty }
+// `counts` has the number of stages to make possible, for each project in order, and `crates` are
+// the new ones.
+data Decision { counts: List<Size>, crates: Counts, certainty: Certainty }
 
 fn carry_out(edit town: Town, decision: Decision, lenders: [Name]) -> Plan {
   season = town.season()
@@ -113,19 +152,20 @@ fn carry_out(edit town: Town, decision: Decision, lenders: [Name]) -> Plan {
 
 // The town as the search sees it. Pools are in the order of the town's materials. What a lender
 // holds goes into the pools, and it draws on them for all that it needs.
-type Survey { town: read Town, lenders: Set<Name>, season: Season, waves: List<Day> }
+type Survey { town: read Town, lenders: Set<Name>, season: Season, waves: List<Day>, effort: Int }
 
-fn Survey.new(town: Town, lenders: [Name]) -> Survey {
+fn Survey.new(town: Town, lenders: [Name], effort: Int = search.default_effort) -> Survey {
   season = town.season()
   var waves: List<Day> = town.sailings.map((_, sailing) => sailing.arrives)
   waves.push(season.today)
   waves.sort()
   waves.dedup()
-  Survey { town, lenders: Set.of(lenders), season, waves }
+  Survey { town, lenders: Set.of(lenders), season, waves, effort }
 }
 
-// `sailings` are those to load, earliest first.
-fn Survey.decide(self, sailings: [Sailing]) -> Decision {
+// `sailings` are those to load, earliest first. The search starts from the precedent, if that
+// works with what's in the pools.
+fn Survey.decide(self, sailings: [Sailing] = [], precedent: Precedent? = none) -> Decision {
   pools = @town.packings.map((material, packing) => Pool {
     packing,
     by_wave: @waves.map(day => @available(material, day)),
@@ -136,32 +176,28 @@ fn Survey.decide(self, sailings: [Sailing]) -> Decision {
     Ship { wave: @wave_of(sailing.arrives), kg: room.kg, liters: room.liters }
   })
 
-  var balance = Balance(pools, ships)
+  balance = Balance(pools, ships)
   candidates = @town.projects.map((_, project) => @candidate(project, balance))
-  outcome = search.choose(candidates, balance)
+  var start: List<Size>? = none
+  if precedent is some(Precedent { counts, crates }) {
+    if after_picks(balance, candidates, counts).needed_among(crates) is not none { start = counts }
+  }
 
-  for at, pick in outcome.picks { balance.draw(candidates[at].choices[pick].draws) }
-  crates = balance.stowage() else panic("the search only picks what fits")
-  manifests = List.filled_by(ships.size, ship => @manifest(crates, ship))
-  Decision { counts: outcome.picks, manifests, certainty: outcome.certainty }
+  outcome = search.choose(candidates, balance, @effort, start)
+  crates = after_picks(balance, candidates, outcome.picks).stowage(precedent?.crates)
+    else panic("the search only picks what fits")
+  Decision { counts: outcome.picks, crates, certainty: outcome.certainty }
+}
+
+fn after_picks(take balance: Balance, candidates: [Candidate], picks: [Size]) -> Balance {
+  for at, pick in picks { balance.draw(candidates[at].choices[pick].draws) }
+  balance
 }
 
 fn Survey.available(self, material: Name, day: Day) -> Int {
   var units = @town.supplies.spare(material, day)
   for lender in @lenders { units += @town.supplies.held(lender, material, day) }
   units
-}
-
-fn Survey.manifest(self, counts: Counts, ship: Size) -> List<Batch> {
-  var batches = List<Batch>()
-  for pool, entry in @town.packings.entry_list() {
-    crates = counts[pool][ship]
-    if crates > 0 {
-      batches.push(Batch { material: entry.key, packing: entry.value, crates })
-    }
-  }
-
-  batches
 }
 
 fn Survey.wave_of(self, day: Day) -> Size {

@@ -1,5 +1,6 @@
 import random { Rng }
 import ./console { play, send, town_after }
+import ./ledger
 import ./model { Roofs, Unit }
 import ./scales
 import ./shown
@@ -376,4 +377,51 @@ test "ships loaded together carry their cargo early, and name just the stages th
   }
 
   expect named >= 100
+}
+
+fn priority_closed_in(town: Town) -> Int {
+  model.closed_in(town, roofs).keys().sum(name => town.projects[name].priority)
+}
+
+// Returns the plan for the ships together, and how much more priority it closes in.
+fn expect_together_no_worse(before: Town, names: [Str], effort: Int) -> (Plan, Int) {
+  in_order: List<Name> = scales.earliest_first(before, names).map(sailing => sailing.name)
+  var apart = copy before, together = copy before
+  for name in in_order { _ = load(edit apart, [name], effort) }
+  plan = load(edit together, in_order.reversed(), effort)
+  gain = priority_closed_in(together) - priority_closed_in(apart)
+  expect gain >= 0
+
+  ledger.expect_accounted_for(before, "load {names.join(" ")}", together)
+  scales.expect_no_crate_overloads(before, together)
+  scales.expect_cargo_early(before, names, together)
+  expect_no_needless_crate(before, together)
+  (plan, gain)
+}
+
+// No material has a whole crate's worth spare by the day that its last new crate comes.
+fn expect_no_needless_crate(before: Town, town: Town) {
+  for material, packing in town.packings {
+    carriers =
+      town.sailings.values().filter(sailing => scales.new_crates(before, sailing).has(material))
+    last = carriers.map(sailing => sailing.arrives).max() else continue
+    spare = model.units_in(town)
+      .count(unit => unit.material == material and unit.owner is none and unit.arrives <= last)
+    expect spare < packing.units
+  }
+}
+
+test "wherever a search is cut short, ships together close in as much as one at a time" {
+  var cut_short = 0, gains = 0
+  for seed in 0..1_000 {
+    var rng = random.new(seed)
+    town = town_with_three_ships(edit rng)
+    for effort in [0, 20, 50, 100, 200] {
+      (plan, gain) = expect_together_no_worse(town, ["s0", "s1", "s2"], effort)
+      if plan.certainty is :unsure { cut_short += 1 }
+      if gain > 0 { gains += 1 }
+    }
+  }
+
+  expect cut_short >= 1_000 and gains >= 100
 }

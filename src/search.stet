@@ -3,7 +3,7 @@ import ./balance { Balance, Draw }
 
 // How much work each of the search's three rounds may spend on trying everything. A round that's
 // cut short spends as much again on improving its best answer.
-const default_effort = 20_000_000
+pub const default_effort = 20_000_000
 
 // Earlier fields outweigh later ones. Each building or stage counts as its project's priority.
 pub data Score {
@@ -35,14 +35,20 @@ pub type Certainty = best | most_closed_in | unsure
 
 pub data Outcome { picks: List<Size>, certainty: Certainty }
 
-// Returns a choice for each candidate. They fit together, and score no less than the current ones.
+// Returns a choice for each candidate. They fit together, and score no less than those in `start`,
+// which have to fit too, and are the current ones unless given.
 // A current stage is given up only if the buildings that are closed in leave no room for it.
 //
 // The first round only asks which buildings to close in, and the second spends what's left without
 // changing that. They're far smaller than the whole problem, so even when the third round can't
 // try everything, the work has gone where it matters most.
-pub fn choose(candidates: [Candidate], balance: Balance, effort: Int = default_effort) -> Outcome {
-  var picks = candidates.map(candidate => candidate.current)
+pub fn choose(
+  candidates: [Candidate],
+  balance: Balance,
+  effort: Int = default_effort,
+  start: List<Size>? = none,
+) -> Outcome {
+  var picks = start else candidates.map(candidate => candidate.current)
 
   closings = candidates.map(candidate => closing_menu(candidate))
   has_most = improve(edit picks, candidates, closings, balance, effort, :closed_in)
