@@ -12,8 +12,9 @@ const max_stowing_effort = 2_000_000
 // A material, and how much of it the search may hand out, counting all that has come by each wave.
 pub data Pool { packing: Packing, by_wave: List<Int> }
 
-// A demand that has to be met from this wave or an earlier one. `pool` is a position.
-pub data Draw { pool: Size, wave: Size, units: Size }
+// A demand that has to be met from this wave or an earlier one. `pool` is a position. A negative
+// one gives back units that arrive with this wave.
+pub data Draw { pool: Size, wave: Size, units: Int }
 
 // A ship that's being loaded, and the room that it has left.
 pub data Ship { wave: Size, kg: Int, liters: Int }

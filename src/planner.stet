@@ -36,12 +36,34 @@ pub fn load(edit town: Town, names: [Name], effort: Int = search.default_effort)
 
   // A search that's cut short could do worse than one ship at a time, unless it starts from there.
   apart = one_at_a_time(town, sailings, effort)
-  book(edit town, sailings, survey.decide(sailings, apart))
+  at_least = priority_closed_in(town, apart.counts)
+  var decision = survey.decide(sailings, apart)
+
+  // It can still do worse, since each of those loads takes back what the one before left over.
+  if priority_closed_in(town, decision.counts) < at_least {
+    decision = Survey { ..survey, reuses_surplus: true }.decide(sailings, apart)
+  }
+
+  plan = book(edit town, sailings, decision)
+  if priority_closed_in(town, possible_stages(town)) < at_least {
+    panic("ships together close in as much as one at a time")
+  }
+
+  plan
 }
 
 fn book(edit town: Town, sailings: [Sailing], decision: Decision) -> Plan {
   for at, sailing in sailings { town.book(sailing.name, manifest(town, decision.crates, at)) }
-  carry_out(edit town, decision, [])
+
+  due = deadlines_of(town, decision)
+  var transfers = List<Transfer>()
+  for day in decision.release_days {
+    transfers += handout.meet(edit town, due.filter(deadline => deadline.day < day), [])
+    town.release_surplus()
+  }
+
+  transfers += handout.meet(edit town, due, [])
+  Plan { transfers, certainty: decision.certainty }
 }
 
 fn manifest(town: Town, counts: Counts, ship: Size) -> List<Batch> {
@@ -69,6 +91,17 @@ fn one_at_a_time(town: Town, sailings: [Sailing], effort: Int) -> Precedent {
   }
 
   Precedent { counts: possible_stages(draft), crates }
+}
+
+// Of the buildings that would be closed in by so many more stages of each project.
+fn priority_closed_in(town: Town, counts: [Size]) -> Int {
+  var priority = 0
+  for at, count in counts {
+    project = town.projects.value_at(at)
+    if 0 < project.stages_to_close_in() <= count { priority += project.priority }
+  }
+
+  priority
 }
 
 fn possible_stages(town: Town) -> List<Size> {
@@ -135,10 +168,16 @@ pub fn crates_lacking(town: Town, project: Project, at: Size) -> Lack? {
 }
 
 // `counts` has the number of stages to make possible, for each project in order, and `crates` are
-// the new ones.
-data Decision { counts: List<Size>, crates: Counts, certainty: Certainty }
+// the new ones. On each of `release_days`, it counts on the surplus left by meeting earlier
+// deadlines.
+data Decision { counts: List<Size>, crates: Counts, release_days: List<Day>, certainty: Certainty }
 
 fn carry_out(edit town: Town, decision: Decision, lenders: [Name]) -> Plan {
+  transfers = handout.meet(edit town, deadlines_of(town, decision), lenders)
+  Plan { transfers, certainty: decision.certainty }
+}
+
+fn deadlines_of(town: Town, decision: Decision) -> List<Deadline> {
   season = town.season()
   var due = List<Deadline>()
   for at, count in decision.counts {
@@ -146,13 +185,20 @@ fn carry_out(edit town: Town, decision: Decision, lenders: [Name]) -> Plan {
       else panic("the search only picks stages for which there's time")
   }
 
-  transfers = handout.meet(edit town, due, lenders)
-  Plan { transfers, certainty: decision.certainty }
+  due
 }
 
 // The town as the search sees it. Pools are in the order of the town's materials. What a lender
-// holds goes into the pools, and it draws on them for all that it needs.
-type Survey { town: read Town, lenders: Set<Name>, season: Season, waves: List<Day>, effort: Int }
+// holds goes into the pools, and it draws on them for all that it needs. A project that's given
+// material in time may then have too much coming later, and with `reuses_surplus` that goes in too.
+type Survey {
+  town: read Town,
+  lenders: Set<Name>,
+  season: Season,
+  waves: List<Day>,
+  effort: Int,
+  reuses_surplus: Bool = false,
+}
 
 fn Survey.new(town: Town, lenders: [Name], effort: Int = search.default_effort) -> Survey {
   season = town.season()
@@ -186,7 +232,8 @@ fn Survey.decide(self, sailings: [Sailing] = [], precedent: Precedent? = none) -
   outcome = search.choose(candidates, balance, @effort, start)
   crates = after_picks(balance, candidates, outcome.picks).stowage(precedent?.crates)
     else panic("the search only picks what fits")
-  Decision { counts: outcome.picks, crates, certainty: outcome.certainty }
+  release_days: List<Day> = if @reuses_surplus { copy @waves[1..] } else { [] }
+  Decision { counts: outcome.picks, crates, release_days, certainty: outcome.certainty }
 }
 
 fn after_picks(take balance: Balance, candidates: [Candidate], picks: [Size]) -> Balance {
@@ -221,7 +268,9 @@ fn Survey.candidate(self, project: Project, balance: Balance) -> Candidate {
       stages: count * project.priority,
     }
 
-    Choice { score, draws: draws[count] }
+    var needed = copy draws[count]
+    if @reuses_surplus { needed += @surplus_after(project, draws[count]) }
+    Choice { score, draws: needed }
   })
 
   Candidate { choices, least: if @lenders.has(project.name) { 0 } else { current }, current }
@@ -246,4 +295,25 @@ fn Survey.draws_for(self, due: [Deadline]) -> List<Draw> {
   }
 
   draws
+}
+
+// What `Town.release_surplus` would take back once a project has been given these draws.
+fn Survey.surplus_after(self, project: Project, draws: [Draw]) -> List<Draw> {
+  if project.is_protected { return [] }
+  var returns = List<Draw>()
+  for pool, given in draws.group_by(draw => draw.pool) {
+    material = @town.packings.key_at(pool)
+
+    // Needed, or given back already.
+    var accounted: Int = schedule.needed(project.stages, material)
+    for wave, day in @waves {
+      has = @town.supplies.held(project.name, material, day)
+        + given.sum(draw => if draw.wave <= wave { draw.units } else { 0 })
+      if has <= accounted { continue }
+      returns.push(Draw { pool, wave, units: accounted - has })
+      accounted = has
+    }
+  }
+
+  returns
 }

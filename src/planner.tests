@@ -64,7 +64,7 @@ test "a plan warns when there were too many to try, and says whether a closing-i
 
 fn july(day: Int) -> Text { "2027-07-{day.zero_pad(2)}" }
 
-const roofs: Roofs = Map.of_pairs([("p0", "roof"), ("p1", "roof"), ("p2", "roof")])
+const roofs: Roofs = Map.of_pairs([("p0", "roof"), ("p1", "roof"), ("p2", "roof"), ("p3", "roof")])
 
 // Three projects, two materials and a ten-day season. A project's roof closes it in, and its first
 // stage may have been started.
@@ -379,7 +379,7 @@ test "ships loaded together carry their cargo early, and name just the stages th
   expect named >= 100
 }
 
-fn priority_closed_in(town: Town) -> Int {
+fn worth_closed_in(town: Town) -> Int {
   model.closed_in(town, roofs).keys().sum(name => town.projects[name].priority)
 }
 
@@ -389,7 +389,7 @@ fn expect_together_no_worse(before: Town, names: [Str], effort: Int) -> (Plan, I
   var apart = copy before, together = copy before
   for name in in_order { _ = load(edit apart, [name], effort) }
   plan = load(edit together, in_order.reversed(), effort)
-  gain = priority_closed_in(together) - priority_closed_in(apart)
+  gain = worth_closed_in(together) - worth_closed_in(apart)
   expect gain >= 0
 
   ledger.expect_accounted_for(before, "load {names.join(" ")}", together)
@@ -424,4 +424,38 @@ test "wherever a search is cut short, ships together close in as much as one at 
   }
 
   expect cut_short >= 1_000 and gains >= 100
+}
+
+test "when a booked ship is late, ships together still close in as much as one at a time" {
+  var passed_on = 0
+  for seed in 0..1_500 {
+    var rng = random.new(seed), town = small_town(edit rng)
+    play(edit town, """
+      sailing late {july(1)} {2 + rng.below(4)} {2 + rng.below(4)}
+      load late
+      eta late {july(6 + rng.below(5))}
+      eta s0 {july(1 + rng.below(3))}
+      project p3 {1 + rng.below(3)}
+      stage p3 roof 1 {["a=1", "b=1", "a=2"][rng.below(3)]}
+      """)
+    names: List<Str> = if rng.below(2) == 0 { ["s0", "late"] } else { ["s0", "s1", "late"] }
+    _ = expect_together_no_worse(town, names, effort: 0)
+    (plan, _) = expect_together_no_worse(town, names, search.default_effort)
+    if takes_needed_cargo(town, plan) { passed_on += 1 }
+  }
+
+  expect passed_on >= 20
+}
+
+// Whether the plan hands out more of a late lot than was free before it.
+fn takes_needed_cargo(before: Town, plan: Plan) -> Bool {
+  (_, spare) = held_and_spare(before)
+  late = before.sailing("late")
+  ["a", "b"].any(material => {
+    given =
+      plan.transfers.filter(each => each.material == material and each.source == late.source())
+    not scales.has_room_for(before, late, [material])
+      and given.sum(each => each.units)
+        > spare.count(unit => unit.material == material and unit.arrives == late.arrives)
+  })
 }

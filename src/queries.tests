@@ -189,3 +189,27 @@ test "three ships together close in eight buildings, where one at a time they cl
   play(edit town, "load first second last")
   expect closed_in(town) == [4, 5, 7, 8, 9, 10, 11, 12]
 }
+
+// Loading early leaves house with tin to spare on late, which the next load would take back.
+test "ships together pass on late cargo that they replace, if one at a time would close in more" {
+  var town = summer("""
+    material tin 10 100 100
+    project house 9
+    stage house roof 40 tin=10
+    sailing late 2027-08-01 100 100
+    load late
+    eta late 2027-09-15
+    project clinic 5
+    stage clinic roof 5 tin=10
+    sailing early 2027-07-20 100 100
+    """)
+  expect send(edit town, "load late early") == """
+      early arrives 2027-07-20 with 100 of 100 kg and 100 of 100 L
+        crate 1: 10 tin (10 for house)
+      late arrives 2027-09-15 with 100 of 100 kg and 100 of 100 L
+        crate 1: 10 tin (10 for clinic)
+      house: gains roof; closed in on 2027-08-29
+      clinic: gains roof; closed in on 2027-09-20
+    ok 2 of 2 closed in by 2027-10-01
+    """
+}
