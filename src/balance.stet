@@ -53,12 +53,22 @@ pub fn Balance.new(pools: [Pool], take ships: List<Ship>) -> Balance {
 
 pub fn Balance.draw(edit self, draws: [Draw]) { @exchange([], draws) }
 
-// Puts some draws back, and makes others. The search spends most of its time here, so each pool's
-// crates are worked out just once.
+// Puts some draws back, and makes others. The search spends most of its time here, so it skips
+// the draws that cancel out, and works out each pool's crates just once.
 pub fn Balance.exchange(edit self, put_back: [Draw], draws: [Draw]) {
-  for draw in put_back { @adjust(draw, -draw.units) }
-  for draw in draws { @adjust(draw, draw.units) }
+  paired = min(put_back.size, draws.size)
+  for at in 0..paired {
+    if put_back[at] == draws[at] { continue }
+    @adjust(put_back[at], -put_back[at].units)
+    @adjust(draws[at], draws[at].units)
+  }
+
+  for draw in put_back[paired..] { @adjust(draw, -draw.units) }
+  for draw in draws[paired..] { @adjust(draw, draw.units) }
   while @unsettled.pop() is some(pool) { @settle(pool) }
+
+  // Skipped draws count too. A search's answer depends on where it's cut short.
+  @steps += (put_back.size + draws.size) * (@accounts.first()?.drawn.size else 0)
 }
 
 // Whether every demand can be met in time. With several ships, it may give up and say no.
@@ -134,7 +144,6 @@ fn share(part: Int, whole: Int) -> F64 {
 fn Balance.adjust(edit self, draw: Draw, units: Int) {
   edit account = @accounts[draw.pool]
   account.drawn[draw.wave] += units
-  @steps += account.drawn.size
   if replace(edit account.is_settled, false) { @unsettled.push(draw.pool) }
 }
 
