@@ -36,7 +36,7 @@ pub type Balance {
   loads: List<Bulk>,  // What all those crates take, for each ship.
   late_pools: Int = 0,
   stowing_effort: Int = max_stowing_effort,
-  pub readonly steps: Int = 0,  // A measure of the work done, which is the same on every machine.
+  stowing_steps: Int = 0,
   pub readonly has_given_up: Bool = false,  // Whether `fits` has refused crates that might fit.
 }
 
@@ -53,41 +53,61 @@ pub fn Balance.new(pools: [Pool], take ships: List<Ship>) -> Balance {
 
 pub fn Balance.draw(edit self, draws: [Draw]) { @exchange([], draws) }
 
-// Puts some draws back, and makes others. The search spends most of its time here, so it skips
-// the draws that cancel out, and works out each pool's crates just once.
+// Puts some draws back, and makes others. Each pool's crates are worked out just once.
 pub fn Balance.exchange(edit self, put_back: [Draw], draws: [Draw]) {
-  paired = min(put_back.size, draws.size)
-  for at in 0..paired {
-    if put_back[at] == draws[at] { continue }
-    @adjust(put_back[at], -put_back[at].units)
-    @adjust(draws[at], draws[at].units)
-  }
-
-  for draw in put_back[paired..] { @adjust(draw, -draw.units) }
-  for draw in draws[paired..] { @adjust(draw, draw.units) }
+  for draw in put_back { @adjust(draw, -draw.units) }
+  for draw in draws { @adjust(draw, draw.units) }
   while @unsettled.pop() is some(pool) { @settle(pool) }
-
-  // Skipped draws count too. A search's answer depends on where it's cut short.
-  @steps += (put_back.size + draws.size) * (@accounts.first()?.drawn.size else 0)
 }
 
-// Whether every demand can be met in time. With several ships, it may give up and say no.
-pub fn Balance.fits(edit self) -> Bool {
-  if @late_pools > 0 { return false }
+// Makes an exchange if everything fits after it. Any negative draws have to come first.
+//
+// The search spends most of its time here, with ships that are nearly full. So this skips the draws
+// that the two lists begin with, and stops as soon as the others have overfilled the ships.
+pub fn Balance.try_exchange(edit self, put_back: [Draw], draws: [Draw]) -> Bool {
+  var same = 0
+  while same < min(put_back.size, draws.size) and put_back[same] == draws[same] { same += 1 }
+  @exchange(put_back[same..], [])
+
+  var made = same
+  while made < draws.size and @is_within_totals() {
+    next = draws[made..].first_items(made - same + 1)
+    @draw(next)
+    made += next.size
+  }
+
+  if @fits() { return true }
+  @exchange(draws[same..made], put_back[same..])
+  false
+}
+
+// Whether nothing is late, and the crates due by each ship are within the room so far, added up.
+fn Balance.is_within_totals(self) -> Bool {
   var room = Bulk {}
   for at, ship in @ships {
     room = Bulk { kg: room.kg + ship.kg, liters: room.liters + ship.liters }
     if not @loads[at].is_within(room) { return false }
   }
 
+  @late_pools == 0
+}
+
+// Whether every demand can be met in time. With several ships, it may give up and say no.
+fn Balance.fits(edit self) -> Bool {
+  if not @is_within_totals() { return false }
   if @ships.size <= 1 { return true }
 
   // Each attempt leaves the next less to spend, so hard ones can't take all the search's effort.
   (attempt, steps) = @stower.stow(@due, @stowing_effort)
-  @steps += steps
+  @stowing_steps += steps
   @stowing_effort -= if attempt is :gave_up { @stowing_effort / 2 } else { steps / 8 }
   if attempt is :gave_up { @has_given_up = true }
   attempt is :stowed(_)
+}
+
+// The work of making so many draws, and of all the stowing so far. It's the same on every machine.
+pub fn Balance.work(self, draws: Int) -> Int {
+  draws * (@accounts.first()?.drawn.size else 0) + @stowing_steps
 }
 
 // Whether these demands could be met too, if the ships had no limits.

@@ -48,3 +48,14 @@ test "a demand may be split between ships, but only those that come in time" {
   balance.exchange(draws(2, 421), draws(1, 201))
   expect not balance.fits() and not balance.has_given_up
 }
+
+test "an exchange that wouldn't fit changes nothing, however far it got" {
+  var balance = screws([Ship { wave: 1, kg: 10, liters: 99 }])
+  held = draws(1, 100) + draws(2, 50)
+  balance.draw(held)
+  before = copy balance
+  more = List.filled(each(1..=9), Draw { pool: 0, wave: 2, units: 30 })
+  fits = balance.try_exchange(held, held[..1] + more)
+  expect fits == (more.size <= 4)
+  expect fits or balance == before
+}

@@ -268,9 +268,7 @@ fn Survey.candidate(self, project: Project, balance: Balance) -> Candidate {
       stages: count * project.priority,
     }
 
-    var needed = copy draws[count]
-    if @reuses_surplus { needed += @surplus_after(project, draws[count]) }
-    Choice { score, draws: needed }
+    Choice { score, draws: @surplus_after(project, draws[count]) + draws[count] }
   })
 
   Candidate { choices, least: if @lenders.has(project.name) { 0 } else { current }, current }
@@ -297,9 +295,10 @@ fn Survey.draws_for(self, due: [Deadline]) -> List<Draw> {
   draws
 }
 
-// What `Town.release_surplus` would take back once a project has been given these draws.
+// What `Town.release_surplus` would take back once a project has been given these draws, if
+// that's to be used again.
 fn Survey.surplus_after(self, project: Project, draws: [Draw]) -> List<Draw> {
-  if project.is_protected { return [] }
+  if project.is_protected or not @reuses_surplus { return [] }
   var returns = List<Draw>()
   for pool, given in draws.group_by(draw => draw.pool) {
     material = @town.packings.key_at(pool)

@@ -121,6 +121,8 @@ type Round {
   best_score: Score = Score {},
   effort: Int,
   visits: Int = 0,
+  tried: List<Size>,  // The latest pick that was tried for each candidate, whether or not it fit.
+  draws: Int = 0,     // How many draws it would have taken to make each of those in full.
 }
 
 // Replaces `picks` if the menus have something better. Returns whether it tried everything.
@@ -138,11 +140,13 @@ fn improve(
     balance,
     effort,
     picks: menus.map(menu => menu[0]),
+    tried: menus.map(menu => menu[0]),
     best_picks: picks,
   }
 
   for at, candidate in candidates {
     round.balance.draw(candidate.choices[menus[at][0]].draws)
+    round.draws += candidate.choices[menus[at][0]].draws.size
     round.best_score = round.best_score.plus(goal.judge(candidate.choices[picks[at]]))
   }
 
@@ -179,10 +183,7 @@ fn Round.branch(edit self, candidate: Size, menu: [Size]) -> Branch {
   fullness_before = @balance.fullness()
   var fitting = List<Size>(), room = 0.0
   for pick in menu {
-    @switch(candidate, pick)
-
-    // The first is part of an answer that fits, even if the balance would give up on it.
-    if pick != menu[0] and not @balance.fits() { break }
+    if not @try_switch(candidate, pick) { break }
     fitting.push(pick)
     room = @balance.fullness() - fullness_before
   }
@@ -211,8 +212,7 @@ fn Round.explore(edit self, depth: Size, score: Score) -> Bool {
 
     @visits += 1
     if @work() > @effort { return false }
-    @switch(candidate, pick)
-    if @balance.fits() and not @explore(depth + 1, with_pick) { return false }
+    if @try_switch(candidate, pick) and not @explore(depth + 1, with_pick) { return false }
   }
 
   @switch(candidate, @branches[depth].menu[0])
@@ -260,8 +260,7 @@ fn Round.raise(edit self, branch: Branch, limit: Size) {
   for pick in branch.menu {
     was = @picks[branch.candidate]
     if pick <= was or pick > limit { continue }
-    @switch(branch.candidate, pick)
-    if not @balance.fits() { return @switch(branch.candidate, was) }
+    if not @try_switch(branch.candidate, pick) { return @switch(branch.candidate, was) }
   }
 }
 
@@ -271,13 +270,31 @@ fn Round.keep_if_better(edit self, score: Score) {
 
 fn Round.current(self, branch: Branch) -> Size { @candidates[branch.candidate].current }
 
-fn Round.work(self) -> Int { @visits + @balance.steps }
+fn Round.work(self) -> Int { @visits + @balance.work(@draws) }
 
 fn Round.score_of(self, candidate: Size, pick: Size) -> Score {
   @goal.judge(@candidates[candidate].choices[pick])
 }
 
+// Changes a pick, if the new one fits.
+fn Round.try_switch(edit self, candidate: Size, pick: Size) -> Bool {
+  @count_draws(candidate, pick)
+  if @picks[candidate] == pick { return true }
+  choices = @candidates[candidate].choices
+  fits = @balance.try_exchange(choices[@picks[candidate]].draws, choices[pick].draws)
+  if fits { @picks[candidate] = pick }
+  fits
+}
+
+// The answer depends on where the search is cut short, so shortcuts in the balance aren't counted.
+fn Round.count_draws(edit self, candidate: Size, pick: Size) {
+  was = replace(edit @tried[candidate], pick)
+  choices = @candidates[candidate].choices
+  if was != pick { @draws += choices[was].draws.size + choices[pick].draws.size }
+}
+
 fn Round.switch(edit self, candidate: Size, pick: Size) {
+  @count_draws(candidate, pick)
   if @picks[candidate] == pick { return }
   choices = @candidates[candidate].choices
   @balance.exchange(choices[@picks[candidate]].draws, choices[pick].draws)
