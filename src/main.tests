@@ -237,3 +237,70 @@ test "a change that can't be saved isn't confirmed or shown" {
     expect send("reader", "materials") == "ok 0 materials"
   })
 }
+
+// ## Loading ships together
+
+const two_ships = """
+  season 2027-07-01 2027-10-01
+  material tin 10 100 100
+  project clinic 9
+  stage clinic roof 5 tin=10
+  project house 5
+  stage house roof 40 tin=10
+  sailing early 2027-07-20 100 100
+  sailing late 2027-09-15 100 100
+  """
+
+fn send_each(script: Str) {
+  for line in script.lines() { expect last_line(send("setup", line)).starts_with("ok") }
+}
+
+test "ships that were loaded together are both booked after a power failure" {
+  with_server(() => {
+    send_each("{two_ships}\nload late early")
+    power_loss()
+    start([])
+    expect send("after", "sailings").count("with 100 of 100 kg") == 2
+  })
+}
+
+test "whatever fails, ships that are loaded together are all booked or none" {
+  with_server(() => {
+    send_each(two_ships)
+    reply = simulate(() => send("writer", "load late early"))
+    booked = send("reader", "sailings").count("crate 1: 10 tin")
+    expect booked == 2 or (booked == 0 and not last_line(reply).starts_with("ok"))
+  })
+}
+
+test "when two clients load the same ships at once, the cargo is booked only once" {
+  with_server(() => {
+    send_each(two_ships.replace("20 100 100", "20 900 900"))
+    replies = simulate(only: [], () => tasks.map_index(2, i => send("c{i}", "load early late")))
+    expect replies.count(reply => reply.contains("gains")) == 1
+    expect send("a", "materials").contains("on early: 10 for house, 10 for clinic\nok")
+  })
+}
+
+test "crates that were added keep their own sizes through a power failure" {
+  with_server(() => {
+    send_each("""
+      season 2027-07-01 2027-10-01
+      material lumber 50 100 100
+      project hall 9
+      stage hall frame 20 lumber=200
+      sailing s 2027-07-20 1000 5000
+      load s
+      material lumber 20 200 100
+      project shed 1
+      stage shed frame 5 lumber=20
+      load s
+      """)
+    power_loss()
+    start([])
+    expect last_line(send("a", "left s 5")).starts_with("ok")
+    expect send("a", "materials").contains("on s: 200 for hall\n")
+    expect last_line(send("a", "left s 1")).starts_with("ok")
+    expect send("a", "materials").contains("on s: 150 for hall\n")
+  })
+}

@@ -1,38 +1,16 @@
 #!/usr/bin/env python3
 """Fills every quota of the built server, runs each command on that town, and restarts it."""
-import random
 import re
 import sys
 from concurrent.futures import ThreadPoolExecutor
 
 sys.dont_write_bytecode = True
-from console import Console, slowest, start_server
+from console import Console, closed_in, describe_town, name, slowest, start_server
 
 
-def name(kind, number):
-    return f"{kind}-{number}-".ljust(32, "x")
-
-
-def closed_in(reply):
-    return int(re.search(r"^ok (\d+) of 100", reply, re.M)[1])
-
-
-def describe_town(console):
-    rng = random.Random(1)
-    console.send("season 2027-06-01 2027-10-15")
-    for material in range(300):
-        crate = f"{rng.randint(50_000, 1_000_000)} {rng.randint(5, 500)} {rng.randint(5, 500)}"
-        console.send(f"material {name('m', material)} {crate}")
-        console.send(f"stock {name('m', material)} {rng.randint(0, 3_000_000)}")
-    for project in range(100):
-        console.send(f"project {name('p', project)} {rng.randint(1, 100)}")
-        for stage in range(12):
-            needs = (f"{name('m', m)}={rng.randint(1, 1_000_000)}" for m in rng.sample(range(300), 25))
-            days = rng.randint(1, 9)
-            console.send(f"stage {name('p', project)} {name('s', stage)} {days} {' '.join(needs)}")
-        console.send(f"weathertight {name('p', project)} {name('s', 8)}")
-        if project % 10 == 0:
-            console.send(f"protect {name('p', project)}")
+def priority_gained(console, replies):
+    projects = set(re.findall(r"^  (\S+): gains .*; closed in on", replies, re.M))
+    return sum(int(console.send(f"show {project}").split()[-1]) for project in projects)
 
 
 def ship_and_recover(console):
@@ -46,18 +24,25 @@ def ship_and_recover(console):
         plans = set(pool.map(lambda _: Console().send("plan s0"), range(8)))
     assert len(plans) == 1
 
+    together = console.send("plan s7 s6 s5 s4 s3 s2 s1 s0")
+    apart = ""
     for ship in range(8):
         reply = console.send(f"load s{ship}")
+        apart += reply
         kg, liters = re.search(r"with (\d+) of 600000 kg and (\d+) of 600000 L", reply).groups()
         assert 540_000 <= max(int(kg), int(liters)) <= 600_000
     loaded = closed_in(reply)
     assert loaded >= 30
+    assert priority_gained(console, together) >= priority_gained(console, apart) > 0
 
     for first in (1, 501):
         proposal = console.send("left s0 " + " ".join(map(str, range(first, first + 500))))
     damaged = closed_in(console.send("status"))
     accepted = closed_in(console.send(proposal.rsplit(": ", 1)[1].strip()))
     assert damaged < loaded and damaged < accepted == closed_in(proposal)
+
+    console.send("load s0 s1", "error sailed")
+    assert closed_in(console.send("load s1 s2 s3 s4 s5 s6 s7")) >= accepted
 
     for material in range(300):
         console.send(f"material {name('m', material)} 1 100000000 100000000")
