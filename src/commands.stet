@@ -7,7 +7,7 @@ import ./protocol { Command }
 import ./reply { Reply }
 import ./reports
 import ./supplies { has_given_nothing, has_kept }
-import ./town { Town, changes_only_cargo, takes_only_surplus }
+import ./town { Town, changes_only_cargo, keeps_bookings, takes_only_surplus }
 
 // How much of a material has to be in one place after a command. Returns none for the cargo of a
 // sailing that's being loaded or has left crates behind, which the rule on saving checks.
@@ -100,6 +100,9 @@ pub fn run(edit town: Town, command: Command) -> Reply {
 
   // Planning costs no project a stage, as `schedule.keeping_undoes_nothing` shows.
   claim if command is :allot | :load(_) { takes_only_surplus(old town, town) }
+
+  // A load never removes, moves, renumbers or resizes a booked crate.
+  claim if command is :load(_) { keeps_bookings(old town, town) }
 
   // Proposing borrows nothing, and accepting borrows just what was proposed.
   claim if command is :recover { identical(town.supplies, old town.supplies) }

@@ -10,7 +10,9 @@ import ./schedule
 import ./search { Candidate, Certainty, Choice, Score }
 import ./stowage { Counts }
 import ./supplies { Transfer, has_same_units, has_transferred }
-import ./town { Town, changes_only_cargo, changes_only_supplies, takes_only_surplus }
+import ./town {
+  Town, changes_only_cargo, changes_only_supplies, keeps_bookings, takes_only_surplus,
+}
 
 pub data Plan { transfers: List<Transfer>, certainty: Certainty }
 
@@ -27,37 +29,56 @@ pub fn allot(edit town: Town) -> Plan {
 // Books the crates that, along with what's spare, complete the most useful stages.
 pub fn load(edit town: Town, names: [Name], effort: Int = search.default_effort) -> Plan {
   claim changes_only_cargo(old town, town, names)
+  claim keeps_bookings(old town, town)
   claim takes_only_surplus(old town, town)
 
   town.release_surplus()
-  survey = Survey(town, [], effort)
-  sailings = town.earliest_first(names)
-  if sailings.size == 1 { return book(edit town, sailings, survey.decide(sailings)) }
-
-  // A search that's cut short could do worse than one ship at a time, unless it starts from there.
-  apart = one_at_a_time(town, sailings, effort)
-  at_least = priority_closed_in(town, apart.counts)
-  var decision = survey.decide(sailings, apart)
-
-  // It can still do worse, since each of those loads takes back what the one before left over.
-  if priority_closed_in(town, decision.counts) < at_least {
-    decision = Survey { ..survey, reuses_surplus: true }.decide(sailings, apart)
-  }
-
-  plan = book(edit town, sailings, decision)
-  if priority_closed_in(town, possible_stages(town)) < at_least {
+  (decision, at_least) = decide_load(town, names, effort)
+  plan = book(edit town, names, decision)
+  if at_least is some(priority) and priority_closed_in(town, possible_stages(town)) < priority {
     panic("ships together close in as much as one at a time")
   }
 
   plan
 }
 
-fn book(edit town: Town, sailings: [Sailing], decision: Decision) -> Plan {
-  for at, sailing in sailings { town.book(sailing.name, manifest(town, decision.crates, at)) }
+// With several ships, this also returns the priority that they'd close in one at a time.
+fn decide_load(town: Town, names: [Name], effort: Int) -> (Decision, Int?) {
+  survey = Survey(town, [], effort)
+  sailings = town.earliest_first(names)
+  if sailings.size == 1 { return (survey.decide(sailings), none) }
+
+  // A search that's cut short could do worse than one ship at a time, unless it starts from there.
+  apart = one_at_a_time(town, sailings, effort)
+  at_least = priority_closed_in(town, apart.counts)
+  decision = survey.decide(sailings, apart)
+  if priority_closed_in(town, decision.counts) >= at_least { return (decision, at_least) }
+
+  // It can still do worse, since each of those loads takes back what the one before left over.
+  (Survey { ..survey, reuses_surplus: true }.decide(sailings, apart), at_least)
+}
+
+fn book(edit town: Town, names: [Name], decision: Decision) -> Plan {
+  claim changes_only_cargo(old town, town, names)
+  claim keeps_bookings(old town, town)
+  claim takes_only_surplus(old town, town)
+
+  sailings = town.earliest_first(names)
+  for at, sailing in sailings {
+    invariant changes_only_cargo(old town, town, names)
+    invariant keeps_bookings(old town, town)
+    invariant takes_only_surplus(old town, town)
+
+    town.book(sailing.name, manifest(town, decision.crates, at))
+  }
 
   due = deadlines_of(town, decision)
   var transfers = List<Transfer>()
   for day in decision.release_days {
+    invariant changes_only_cargo(old town, town, names)
+    invariant keeps_bookings(old town, town)
+    invariant takes_only_surplus(old town, town)
+
     transfers += handout.meet(edit town, due.filter(deadline => deadline.day < day), [])
     town.release_surplus()
   }
@@ -86,7 +107,7 @@ fn one_at_a_time(town: Town, sailings: [Sailing], effort: Int) -> Precedent {
   for sailing in sailings {
     draft.release_surplus()
     decision = Survey(draft, [], effort).decide([sailing])
-    _ = book(edit draft, [sailing], decision)
+    _ = book(edit draft, [sailing.name], decision)
     for pool, edit each in crates { each += decision.crates[pool] }
   }
 

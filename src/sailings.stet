@@ -67,12 +67,25 @@ pub fn Sailing.room(self, packings: Map<Name, Packing>) -> Bulk {
   }
 }
 
-// The new crates go after those that it has.
-pub fn Sailing.load(edit self, batches: [Batch]) {
+// The same voyage, with the same crates under the same numbers, and perhaps more after them.
+pub spec fn Sailing.is_topped_up_from(self, was: Sailing) -> Bool {
+  @source() == was.source()
+    and @max_kg == was.max_kg
+    and @max_liters == was.max_liters
+    and @left_behind == was.left_behind
+    and was.manifest.size <= @manifest.size
+    and every at in 0..was.manifest.size { @manifest[at] == was.manifest[at] }
+}
+
+// `packings` are the present sizes, at which the ship has to stay within its limits too.
+pub fn Sailing.load(edit self, batches: [Batch], packings: Map<Name, Packing>) {
   require (@manifest + batches).sum(batch => batch.crates * batch.packing.kg) <= @max_kg
   require (@manifest + batches).sum(batch => batch.crates * batch.packing.liters) <= @max_liters
+  claim @is_topped_up_from(old self)
 
+  if batches.is_empty() { return }
   @manifest.extend(batches)
+  if not @can_carry(@bulk_at(packings)) { panic("a load only takes the room that there is") }
 }
 
 // Crates are numbered from 1, in the manifest's order.

@@ -256,6 +256,10 @@ pub fn Town.sailing(self, name: Name) -> read Sailing {
 
 // By arrival, and on one day in the order in which they were opened.
 pub fn Town.earliest_first(self, names: [Name]) -> List<Sailing> {
+  claim if succeeds {
+    every sailing in result { names.has(sailing.name) }
+  }
+
   for name in names { _ = @sailing(name) }
   @sailings.values().filter(sailing => names.has(sailing.name)).sorted_by(each => each.arrives)
 }
@@ -280,6 +284,13 @@ pub spec fn changes_only_cargo(before: Town, after: Town, sailings: [Name]) -> B
   }
 }
 
+// Every sailing is as it was, except that it may have more crates after those that it had.
+pub spec fn keeps_bookings(before: Town, after: Town) -> Bool {
+  every name, was in before.sailings {
+    after.sailings.get(name) is some(now) and now.is_topped_up_from(was)
+  }
+}
+
 pub fn Town.open_sailing(edit self, name: Name, arrives: Day, kg: Kilograms, liters: Liters) {
   if @sailings.has(name) { fail Refusal.exists(name) }
   if @sailings.size >= max_sailings { fail Refusal.full("sailings", max_sailings) }
@@ -295,11 +306,12 @@ fn Town.check_not_past(self, day: Day) {
 // Adds the cargo to the supplies, as spare material.
 pub fn Town.book(edit self, name: Name, manifest: List<Batch>) {
   claim changes_only_cargo(old self, self, [name])
+  claim keeps_bookings(old self, self)
   claim identical(@projects, old @projects) and @calendar == old @calendar
   claim every project: Name { has_kept(old @supplies, @supplies, project) }
 
   if @sailing(name).has_sailed() { fail Refusal.sailed(name) }
-  @sailings[name].load(manifest)
+  @sailings[name].load(manifest, @packings)
   source = @sailings[name].source()
   for batch in manifest {
     @supplies.add(batch.material, source, batch.crates * batch.packing.units)
