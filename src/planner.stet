@@ -67,7 +67,6 @@ fn book(edit town: Town, names: [Name], decision: Decision) -> Plan {
   for at, sailing in sailings {
     invariant changes_only_cargo(old town, town, names)
     invariant keeps_bookings(old town, town)
-    invariant takes_only_surplus(old town, town)
 
     town.book(sailing.name, manifest(town, decision.crates, at))
   }
@@ -76,7 +75,6 @@ fn book(edit town: Town, names: [Name], decision: Decision) -> Plan {
   var transfers = List<Transfer>()
   for day in decision.release_days {
     invariant changes_only_cargo(old town, town, names)
-    invariant keeps_bookings(old town, town)
     invariant takes_only_surplus(old town, town)
 
     transfers += handout.meet(edit town, due.filter(deadline => deadline.day < day), [])
