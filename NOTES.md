@@ -45,10 +45,11 @@ None.
 - A crate holds one material, and projects may share it.
 - Booked crates keep their recorded sizes, and rule 2 goes by those. If the crates that aren't left behind would break a limit at their present sizes, `sailings` says so after that sailing's crates. So does `material`, for each such sailing that still has a crate of that material aboard.
 - `load` and `allot` first take back whatever an unprotected project holds beyond the needs of all its stages. They take nothing else from any project.
+- Cargo that's too late for its project may become surplus when a load replaces it. That's left for the next `load` or `allot` to take back, unless ships loaded together need it at once to keep rule 11.
 - Loading a sailing that has crates adds to it. New crates take the next numbers and the present sizes, and get lines of their own, which end in `, added` in that reply only.
 - A crate is added only if the ship stays within both limits at the recorded sizes, and also at the present ones. So an overloaded ship takes nothing more.
 - Where one material has several lines on a ship, each unit is shown on just one, and what's spare comes last. `left` loses the units of the very crate that's named.
-- A sailing with a crate left behind has sailed, and `plan` and `load` refuse it. Once it has landed, it's forgotten.
+- `plan` and `load` refuse a name that's typed twice, then one that's unknown, and then a sailing with a crate left behind, which has already gone. Once a sailing has landed, it's forgotten.
 
 **Losses and borrowing**
 - `left` records all its crates or none, and refuses one that's typed twice.

@@ -1,5 +1,5 @@
 # Last Ship Before Freeze-Up
-A TCP console that chooses the building materials for an Arctic town's few supply ships. You list each building's stages, their materials and the stock in town, and open a sailing. The server picks the crates that make the most buildings weathertight before freeze-up, within the ship's weight and space. If a crate is left behind, it proposes borrowing between projects, and shows which buildings can still be closed in.
+A TCP console that chooses the building materials for an Arctic town's few supply ships. You list each building's stages, their materials and the stock in town, and open the summer's sailings. The server picks the crates that make the most buildings weathertight before freeze-up, within each ship's weight and space. If a crate is left behind, it proposes borrowing between projects, and shows which buildings can still be closed in.
 
 ## Running it
     stet build
@@ -45,28 +45,31 @@ A command is one line, and `#` begins a comment. A reply is any number of indent
 | List materials | `material MATERIAL UNITS KG LITERS` for one crate, `stock MATERIAL UNITS` |
 | List buildings | `project PROJECT PRIORITY`, `stage PROJECT STAGE DAYS [MATERIAL=UNITS ...]`, `weathertight PROJECT STAGE`, `drop PROJECT [STAGE]` |
 | Share out stock | `allot`, `assign PROJECT MATERIAL UNITS`, `release PROJECT` |
-| Fill a ship | `sailing SAILING ARRIVES KG LITERS`, `plan SAILING` to preview, `load SAILING` to book |
-| Follow it | `eta SAILING ARRIVES`, `land SAILING`, `landed DATE`, `cancel SAILING` |
+| Fill ships | `sailing SAILING ARRIVES KG LITERS`, `plan SAILING [SAILING ...]` to preview, `load SAILING [SAILING ...]` to book |
+| Follow one | `eta SAILING ARRIVES`, `land SAILING`, `landed DATE`, `cancel SAILING` |
 | Recover | `protect PROJECT`, `unprotect PROJECT`, `left SAILING CRATE [CRATE ...]`, `recover`, `accept PROPOSAL` |
 | Record work | `start PROJECT`, `finish PROJECT DATE` |
 | Look | `status`, `show PROJECT`, `materials`, `sailings` |
 
 A priority is from 1 to 100, and is what closing that building in is worth. Material counts toward a project only once it's assigned to it, which `load`, `allot`, `assign` and `accept` do. After `error down` or no reply, a change may or may not have been saved, so look before you repeat it. NOTES.md has the finer rules.
 
+Name all the summer's ships in one `load`, in any order, as in `load first second last`. They get one choice between them, which may split a stage's crates, and puts cargo on the earliest ship that has room. Naming a ship that's already booked tops it up, and the reply marks its new crates `, added`, so you know what to order. A ship that has left a crate behind has gone, so replace that crate by loading a later one.
+
 `land` moves the calendar up to the ship's date, and it can't go back before that. If the cargo really came sooner, type `landed DATE`, which is your word that everything landed so far was here by then. You can then move the calendar back as far as DATE.
 
 `finish` refuses a date that's before both today and the day on which the stage was started. To record earlier work, move the calendar back first, with `today`.
 
-If `plan` or `load` says that a stage is too big for the ship, split it into smaller stages. If `material` or `sailings` says that a ship would be overloaded at the present crate sizes, its booked crates haven't changed. Report some as `left`, or cancel the sailing, open it again and load it.
+If `plan` or `load` says that a stage is too big for the ships that it lists, name more ships that would come in time, so that they can share it. Failing that, split it into smaller stages. If `material` or `sailings` says that a ship would be overloaded at the present crate sizes, its booked crates haven't changed, and it takes no more. Report some as `left`, or cancel the sailing, open it again and load it.
 
-There's room for 300 materials, 100 projects of 12 stages, 25 materials in a stage, 8 sailings at a time and 1,000 crates left behind from each. At that size, the slowest commands took about a second. The search does a fixed amount of work, so it may miss the best plan, and its reply then warns of that. In trials with 100 projects, a load closed in up to 5% less priority than it could have.
+There's room for 300 materials, 100 projects of 12 stages, 25 materials in a stage, 8 sailings at a time and 1,000 crates left behind from each. At that size, loading eight ships together took one to three and a half seconds, and other commands up to about a second. The search does a fixed amount of work, so it may miss the best plan, or a tight way to fit crates aboard, and its reply then warns of that. In trials with 100 projects, one ship's load closed in up to 5% less priority than it could have.
 
 ## What's proved
 The proofs begin with a command that has been parsed, and end with the town that it leaves and the days that are worked out from it. Parsing, the wording of replies and saving are only tested. A command that fails or panics is outside the proofs too, and the store discards its work. They take what you've typed as true: all the stock counts as here from `today` on, cargo came when `land` or `landed` says, and a started stage ends when `finish` says.
 
 - **Nothing counts twice.** The projects' shares of any stock or cargo never add up to more than is recorded there.
-- **No sailing exceeds its limits** of weight or space, by the sizes that its crates had when it was loaded.
-- **No command makes material appear or vanish.** `stock` sets one count, `start` uses up exactly its stage's needs, `land` and `eta` move exactly the ship's cargo, and `cancel` removes it. Every other amount stays as it was, except aboard the sailing that `load` or `left` names.
+- **No sailing exceeds its limits** of weight or space, by the sizes that its crates had when each was booked.
+- **A load never removes, moves, renumbers or resizes a booked crate.** It only adds crates after those that a sailing has.
+- **No command makes material appear or vanish.** `stock` sets one count, `start` uses up exactly its stage's needs, `land` and `eta` move exactly the ship's cargo, and `cancel` removes it. Every other amount stays as it was, except aboard the sailings that `load` or `left` names.
 - **The stages that are scheduled can be built.** Each has its materials by its first day, on top of what earlier stages use, starts after the one before it ends, and ends by freeze-up. No timetable fits in more stages with the same materials, or starts one sooner.
 - **No stage is scheduled before the latest landing.** `land` records its day, only `landed` can put that earlier, and the calendar is never before it. Landings that an older version didn't record are left out.
 - **`finish` takes no date that's before both today and the stage's recorded start.** `start` records today, and `finish` leaves that record alone. So a stage can't be made to end before both its start and the latest landing. That other commands leave the record alone is only tested.
@@ -77,10 +80,13 @@ The proofs begin with a command that has been parsed, and end with the town that
 
 ## What's checked at run time
 - The first two proofs above rest on checks that run whenever material is assigned or a ship is loaded, so a mistake in the planner would fail the command.
+- A ship that's given new crates has to be within its limits at the present sizes too.
+- Ships loaded together have to close in as much priority as they would one at a time, earliest first. Each such load works that out on a copy of the town, and starts its search from there.
 - Before a change is saved, any cargo that's counted has to be exactly the crates aboard its sailing. This covers what `load` and `left` do to that cargo.
 
 ## What's only tested
-- **That loads, allotments and proposals are the best ones,** by all four ranks in NOTES.md, and that a ship carries no needless crate. They're compared with a model that tries every owner for every unit, in 2,400 small towns, some with started stages. A search that's cut short is compared with every choice, in small problems: it makes nothing worse, and gives up no stage that its closed-in buildings leave room for.
+- **That loads, allotments and proposals are the best ones,** by all four ranks in NOTES.md, and that a ship carries no needless crate. They're compared with a model that tries every owner for every unit, in 2,800 small towns, some with started stages, and 400 of them with several ships. A search that's cut short is compared with every choice, in small problems: it makes nothing worse, and gives up no stage that its closed-in buildings leave room for.
+- **That crates are fitted aboard whenever they can be,** unless the reply warns, **and go as early as there's room.** Small loads are compared with every ship for every crate. A ship's lines in `sailings` are compared with the units aboard.
 - **That replies tell the truth.** In long runs of random commands, `status`, the warnings, and each loan and building that an accepted proposal printed are compared with the model. Those runs also check that the right stage is on record as weathertight, and that a standing proposal can be accepted.
 - **That no date is refused needlessly,** and that a refusal names the right day. Those runs keep their own history of landings and starts. A town that was saved without those days is opened by a script.
 - **That you're told of every overloaded ship and every stage that's too big,** and of no others. The tests weigh the crates one by one, and ask the model whether they'd come in time.
@@ -88,6 +94,6 @@ The proofs begin with a command that has been parsed, and end with the town that
 - **That refused commands change nothing, and confirmed ones survive** races, power failures and disk faults.
 
 ## The code
-In src/, talk, protocol, commands, queries and reports are the console. town holds projects, sailings and supplies, which are made of lots, and state saves it. schedule decides what's possible. planner poses the problem with deadlines, search solves it over a balance, and handout turns the answer into transfers.
+In src/, talk, protocol, commands, queries and reports are the console. town holds projects, sailings and supplies, which are made of lots, and state saves it. schedule decides what's possible. planner poses the problem with deadlines, search solves it over a balance, stowage fits the crates aboard several ships, and handout turns the answer into transfers.
 
-The claims that cover every command are on `run` in commands.stet, so a new command has to keep them. Among the tests, model, ledger, history, scales and shown say what's right without using the code that they check.
+The claims that cover every command are on `run` in commands.stet, so a new command has to keep them. Among the tests, model, ledger, history, scales and shown say what's right without using the code that they check. slow/together.py times eight ships in the largest town, and is run by hand.
