@@ -1,7 +1,7 @@
 # Notes
 
 ## Open questions about the spec
-None.
+- What should happen when the carrier cuts an allowance to less than what's already booked? The ticket lets limits go down and keeps every crate, but rule 2 forbids a ship that's over its limits. So `limits` refuses that cut, and the only way to record it is still to cancel the sailing and open it again. Keeping some of the crates would take a way to unbook the others, and your word on which go.
 
 ## Rules that must always hold
 1. No material is counted toward two projects.
@@ -16,6 +16,7 @@ None.
 10. I'm told whenever a ship's booked crates would break its limits at their present sizes.
 11. Loading ships together never closes in less priority than loading the same ships one at a time, earliest first, even when a search is cut short.
 12. A load never removes, moves, renumbers or resizes a booked crate.
+13. `limits` never removes, moves, renumbers or resizes a booked crate, and never changes what a project holds.
 
 ## Other rules
 **Time**
@@ -43,7 +44,9 @@ None.
 - After the gains, `plan` and `load` name each project's first stage that's still not possible, if it's too big for that ship even with nothing else aboard. Its size is the fewest crates that cover what it lacks after the load, less what's then spare in time. It's named only if it could end by freeze-up with those crates and what's spare.
 - With several ships, that line goes by those which would each bring all those crates in time, taken as empty. It appears if the crates break their limits added together, or if they can't hold that many whole crates of one material.
 - A crate holds one material, and projects may share it.
-- Booked crates keep their recorded sizes, and rule 2 goes by those. If the crates that aren't left behind would break a limit at their present sizes, `sailings` says so after that sailing's crates. So does `material`, for each such sailing that still has a crate of that material aboard.
+- Booked crates keep their recorded sizes, and rule 2 goes by those. If the crates that aren't left behind would break a limit at their present sizes, `sailings` says so after that sailing's crates, as do `plan` and `load` for the ships that they name. So does `material`, for each such sailing that still has a crate of that material aboard, and `limits`, for its own sailing.
+- `limits` replaces both limits, up or down, and loads nothing. The sailing keeps its date and its place in `sailings`. It counts as a change even if the numbers are the same.
+- `limits` refuses a bad number, then an unknown sailing, then one with a crate left behind. Last, with `error booked`, it refuses a limit that's below the booked crates at their recorded sizes, even if they'd fit at the present ones. A limit that only the present sizes break is taken, with the warning.
 - `load` and `allot` first take back whatever an unprotected project holds beyond the needs of all its stages. They take nothing else from any project.
 - Cargo that's too late for its project may become surplus when a load replaces it. That's left for the next `load` or `allot` to take back, unless ships loaded together need it at once to keep rule 11.
 - Loading a sailing that has crates adds to it. New crates take the next numbers and the present sizes, and get lines of their own, which end in `, added` in that reply only.
