@@ -46,11 +46,7 @@ fn describe_shares(lot: Lot, from: Int, to: Int) -> Text {
 
 pub fn sailings(town: Town) -> Reply {
   var details = List<Text>()
-  for _, sailing in town.sailings {
-    details += describe_sailing(sailing, town.supplies, sailing)
-    if overload(town, sailing) is some(warning) { details.push(warning) }
-  }
-
+  for _, sailing in town.sailings { details += describe_sailing(town, sailing, sailing) }
   Reply { details, summary: town.sailings.size.with_noun("sailing", "sailings") }
 }
 
@@ -74,7 +70,7 @@ fn against_limits(bulk: Bulk, sailing: Sailing) -> Text {
 }
 
 // Marks the crates that were added since it `was` as given, unless it had none then.
-fn describe_sailing(sailing: Sailing, supplies: Supplies, was: Sailing) -> List<Text> {
+fn describe_sailing(town: Town, sailing: Sailing, was: Sailing) -> List<Text> {
   booked = against_limits(sailing.bulk_booked(), sailing)
   var lines: List<Text> = ["{sailing.name} arrives {date(sailing.arrives)} with {booked}"]
   var shown = Map<Name, Int>()  // The units of each material that are on earlier lines.
@@ -86,7 +82,7 @@ fn describe_sailing(sailing: Sailing, supplies: Supplies, was: Sailing) -> List<
       "crates {first}-{first + batch.crates - 1}"
     }
 
-    lot = supplies.lot(batch.material, sailing.source()) else panic("each batch has a lot")
+    lot = town.supplies.lot(batch.material, sailing.source()) else panic("each batch has a lot")
     units = sailing.units_aboard(at)
     edit earlier = shown.get_or_insert(batch.material, 0)
     var line = "  {numbers}: {units} {batch.material}"
@@ -101,6 +97,7 @@ fn describe_sailing(sailing: Sailing, supplies: Supplies, was: Sailing) -> List<
     lines.push(line)
   }
 
+  if overload(town, sailing) is some(warning) { lines.push(warning) }
   lines
 }
 
@@ -221,7 +218,7 @@ pub fn load(before: Town, after: Town, names: [Name], chosen: Plan) -> Reply {
   sailings = after.earliest_first(names)
   var details = List<Text>()
   for sailing in sailings {
-    details += describe_sailing(sailing, after.supplies, before.sailing(sailing.name))
+    details += describe_sailing(after, sailing, before.sailing(sailing.name))
   }
 
   details += effects(before, after) + stages_too_big(after, sailings) + doubts(chosen)

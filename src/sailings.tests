@@ -305,6 +305,8 @@ test "whichever crates are resized or left behind, just the overloaded ships are
     "left s {each(1, 3)}",
     "material tin 1 {each(2, 3, 5)} {each(2, 3, 5)}",
     "material lumber 1 2 {each(2, 5)}",
+    "plan t",
+    "load t",
   ] {
     before = copy town
     reply = send(edit town, command)

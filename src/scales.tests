@@ -40,12 +40,15 @@ pub fn expect_told_of_overloads(before: Town, command: Str, reply: Str, take tow
     if overload(town, sailing) is some(line) { expect reply.contains(line) }
   }
 
-  carriers = town.sailings.values().filter(sailing => {
-    command.words().list() is ["material", material, ..]
-      and crates_aboard(sailing).any(crate => crate == material)
-  })
+  words = command.words().list()
+  concerned: List<Sailing> = match words {
+    ["material", material, ..] =>
+      town.sailings.values().filter(sailing => crates_aboard(sailing).has(material))
+    ["plan" | "load", ..] => earliest_first(town, words[1..])
+    else => []
+  }
 
-  expect lines_with(reply, "overloaded") == carriers.filter_map(sailing => overload(town, sailing))
+  expect lines_with(reply, "overloaded") == concerned.filter_map(sailing => overload(town, sailing))
 }
 
 // A ship that has gained crates is within its limits at the recorded sizes and the present ones.
