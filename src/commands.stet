@@ -140,6 +140,10 @@ pub fn run(edit town: Town, command: Command) -> Reply {
     :release(project) => town.release(project)
     :protect(project, is_protected) => town.set_protection(project, is_protected)
     :sailing(sailing, arrives, kg, liters) => town.open_sailing(sailing, arrives, kg, liters)
+    :limits(sailing, kg, liters) => {
+      town.set_limits(sailing, kg, liters)
+      return reports.limits(town, town.sailing(sailing))
+    }
     :eta(sailing, arrives) => town.reschedule(sailing, arrives)
     :land(sailing) => town.land(sailing)
     :landed(day) => town.correct_landing(day)

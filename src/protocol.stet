@@ -33,6 +33,7 @@ pub type Command =
   | release(project: Name)
   | protect(project: Name, is_protected: Bool)
   | sailing(sailing: Name, arrives: Day, kg: Kilograms, liters: Liters)
+  | limits(sailing: Name, kg: Kilograms, liters: Liters)
   | load(sailings: List<Name>)
   | left(sailing: Name, crates: List<Int>)
   | recover
@@ -57,6 +58,7 @@ pub table Verb | arguments: Str                            | purpose: Str {
   protect      | "PROJECT"                                 | "never borrow from it"
   unprotect    | "PROJECT"                                 | "let it lend again"
   sailing      | "SAILING ARRIVES KG LITERS"               | "open a sailing"
+  limits       | "SAILING KG LITERS"                       | "change its limits, and keep its crates"
   plan         | "SAILING [SAILING ...]"                   | "preview their load"
   load         | "SAILING [SAILING ...]"                   | "choose their crates together, and add them to any booked"
   left         | "SAILING CRATE [CRATE ...]"               | "report crates left behind, and recover"
@@ -121,6 +123,8 @@ pub fn parse(line: [u8]) -> Request? {
     (:unprotect, [project]) => :command(:protect(parse_name(project), false))
     (:sailing, [name, arrives, kg, liters]) =>
       :command(:sailing(parse_name(name), parse_date(arrives), parse_kg(kg), parse_liters(liters)))
+    (:limits, [name, kg, liters]) =>
+      :command(:limits(parse_name(name), parse_kg(kg), parse_liters(liters)))
     (:plan, [_, ..]) => :query(:plan(parse_sailings(words[1..])))
     (:load, [_, ..]) => :command(:load(parse_sailings(words[1..])))
     (:left, [sailing, _, ..]) => :command(:left(parse_name(sailing), parse_crates(words[2..])))

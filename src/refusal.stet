@@ -11,6 +11,7 @@ pub type Refusal =
   | no_season
   | exists(sailing: Text)
   | sailed(sailing: Text)
+  | booked(sailing: Text, kg: Int, liters: Int)
   | no_crate(sailing: Text, crate: Int)
   | reported(crate: Int)
   | past(today: Day)
@@ -32,6 +33,7 @@ pub fn Refusal.line(self) -> Text {
     :no_season => "error no_season: begin with season TODAY FREEZE-UP"
     :exists(sailing) => "error exists: {sailing} is already open"
     :sailed(sailing) => "error sailed: {sailing} left a crate behind, so it has already gone"
+    :booked(sailing, kg, liters) => "error booked: {sailing} has {kg} kg and {liters} L booked, so to go lower, cancel it and open it again"
     :no_crate(sailing, crate) => "error no_crate: {sailing} has no crate {crate}"
     :reported(crate) => "error reported: crate {crate} is already known to be left behind"
     :past(today) => "error past: today is {date(today)}"

@@ -59,6 +59,12 @@ pub fn overloads(town: Town, material: Name) -> List<Text> {
   })
 }
 
+// New limits have room for the crates as they were booked, but perhaps not at their present sizes.
+pub fn limits(town: Town, sailing: Sailing) -> Reply {
+  warning = overload(town, sailing) else return Reply {}
+  Reply { details: [warning] }
+}
+
 fn overload(town: Town, sailing: Sailing) -> Text? {
   bulk = sailing.bulk_at(town.packings)
   if sailing.can_carry(bulk) { return none }

@@ -55,6 +55,17 @@ pub fn Sailing.has_sailed(self) -> Bool { not @left_behind.is_empty() }
 
 pub fn Sailing.limits(self) -> Bulk { Bulk { kg: @max_kg, liters: @max_liters } }
 
+// The booked crates all stay, so the limits can't go below them.
+pub fn Sailing.set_limits(edit self, kg: Kilograms, liters: Liters) {
+  booked = @bulk_booked()
+  if not booked.is_within(Bulk { kg, liters }) {
+    fail Refusal.booked(@name, booked.kg, booked.liters)
+  }
+
+  @max_kg = kg
+  @max_liters = liters
+}
+
 pub fn Sailing.can_carry(self, bulk: Bulk) -> Bool { bulk.is_within(@limits()) }
 
 // What more it can take, and stay within its limits at both the recorded sizes and these.

@@ -486,3 +486,140 @@ test "a material with several lines on a ship shows each unit once, and still wa
   play(edit town, "left s 1 2 3 4")
   expect send(edit town, "material lumber 50 1001 1").starts_with("  s would be overloaded")
 }
+
+// ## Changing the limits
+
+const clinic = """
+  season 2027-07-01 2027-10-01
+  material tin 10 100 100
+  project clinic 9
+  stage clinic roof 5 tin=20
+  """
+
+const house = "project house 5\nstage house roof 5 tin=10"
+
+test "higher limits keep the booked crates, and the next load uses the room" {
+  var town = town_after("{clinic}\n{house}\nsailing s 2027-07-20 200 250\nload s")
+  expect send(edit town, "limits s 300 250") == "ok"
+  expect not send(edit town, "load s").contains("added")
+
+  play(edit town, "limits s 300 300")
+  expect send(edit town, "sailings") == """
+      s arrives 2027-07-20 with 200 of 300 kg and 200 of 300 L
+        crates 1-2: 20 tin (20 for clinic)
+    ok 1 sailing
+    """
+  expect send(edit town, "load s") == """
+      s arrives 2027-07-20 with 300 of 300 kg and 300 of 300 L
+        crates 1-2: 20 tin (20 for clinic)
+        crate 3: 10 tin (10 for house), added
+      house: gains roof; closed in on 2027-07-25
+    ok 2 of 2 closed in by 2027-10-01
+    """
+}
+
+test "a plan and its too-big lines go by lower limits" {
+  var town = town_after("{clinic}\n{house}\nsailing s 2027-07-20 1000 1000")
+  expect send(edit town, "plan s").contains("ok 2 of 2 closed in")
+  expect send(edit town, "limits s 150 1000") == "ok"
+  expect send(edit town, "plan s") == """
+      s arrives 2027-07-20 with 100 of 150 kg and 100 of 1000 L
+        crate 1: 10 tin (10 for house)
+      house: gains roof; closed in on 2027-07-25
+      clinic: roof is too big for s, at 200 kg and 200 L
+    ok 1 of 2 closed in by 2027-10-01, if you type: load s
+    """
+}
+
+test "a sailing with new limits keeps its place" {
+  var town = town_after("{clinic}\n{house}")
+  play(edit town, "sailing a 2027-07-20 100 100\nsailing b 2027-07-20 1000 1000\nlimits a 200 200")
+  expect send(edit town, "sailings") == """
+      a arrives 2027-07-20 with 0 of 200 kg and 0 of 200 L
+      b arrives 2027-07-20 with 0 of 1000 kg and 0 of 1000 L
+    ok 2 sailings
+    """
+  expect send(edit town, "plan b a").starts_with("""
+      a arrives 2027-07-20 with 200 of 200 kg and 200 of 200 L
+        crates 1-2: 20 tin (20 for clinic)
+      b arrives 2027-07-20 with 100 of 1000 kg and 100 of 1000 L
+        crate 1: 10 tin (10 for house)
+    """)
+}
+
+test "limits refuses a bad line, then an unknown sailing, then one that has gone" {
+  var town = town_after("{clinic}\nsailing s 2027-07-20 200 200")
+  for (line, reply) in [
+    ("limits s 300", "error usage: limits SAILING KG LITERS"),
+    ("limits s 0 300 300", "error usage: limits SAILING KG LITERS"),
+    ("limits s 0 300", "error invalid: expected kilograms from 1 to 100000000"),
+    ("limits s 300 100000001", "error invalid: expected liters from 1 to 100000000"),
+    ("limits nosuch 0 300", "error invalid: expected kilograms from 1 to 100000000"),
+    ("limits nosuch 300 300", "error missing: there's no sailing called nosuch"),
+  ] {
+    expect send(edit town, line) == reply
+  }
+
+  play(edit town, "load s\nleft s 1")
+  expect send(edit town, each("limits s 300 300", "limits s 1 1"))
+    == "error sailed: s left a crate behind, so it has already gone"
+  expect send(edit town, "sailings").contains("with 200 of 200 kg and 200 of 200 L")
+}
+
+test "help lists limits after sailing" {
+  var town = Town()
+  after_sailing = send(edit town, "help").cut_text("open a sailing\n").1 else ""
+  expect after_sailing.starts_with("  limits SAILING KG LITERS ")
+}
+
+test "even the same limits again withdraw a proposal" {
+  var town = town_after("{clinic}\nstock tin 20\nsailing s 2027-07-20 200 200")
+  expect send(edit town, "recover").ends_with("accept 1")
+  expect send(edit town, "limits s 200 200") == "ok"
+  expect send(edit town, "accept 1").starts_with("error stale")
+}
+
+test "an overloaded ship says why it takes nothing, and is topped up once its limits are raised" {
+  var town =
+    town_after("{clinic}\nsailing s 2027-07-20 300 400\nload s\nmaterial tin 10 200 100\n{house}")
+  reply = """
+      s arrives 2027-07-20 with 200 of 300 kg and 200 of 400 L
+        crates 1-2: 20 tin (20 for clinic)
+      s would be overloaded at the present crate sizes: 400 of 300 kg and 200 of 400 L
+    ok 1 of 2 closed in by 2027-10-01
+    """
+  expect send(edit town, "load s") == reply
+  expect send(edit town, "plan s") == "{reply}, if you type: load s"
+
+  expect send(edit town, "limits s 600 400") == "ok"
+  expect send(edit town, "load s") == """
+      s arrives 2027-07-20 with 400 of 600 kg and 300 of 400 L
+        crates 1-2: 20 tin (20 for clinic)
+        crate 3: 10 tin (10 for house), added
+      house: gains roof; closed in on 2027-07-25
+    ok 2 of 2 closed in by 2027-10-01
+    """
+}
+
+// The four crates were booked at 100 kg and 100 L each, and the fifth at 30 kg and 50 L.
+test "limits go down as far as the booked crates and no further, however small those are now" {
+  var town = town_after("{four_crates}\nmaterial lumber 50 30 50\nstage shed frame 5 lumber=50")
+  play(edit town, "load s")
+  expect send(edit town, "limits s {each("429 450", "430 449", "429 9000", "9000 449", "1 1")}")
+    == "error booked: s has 430 kg and 450 L booked, so to go lower, cancel it and open it again"
+  expect send(edit town, "limits s 430 450") == "ok"
+  expect send(edit town, "sailings").contains("with 430 of 430 kg and 450 of 450 L")
+}
+
+test "limits warns whenever it leaves its ship overloaded at the present crate sizes" {
+  var town = town_after("{four_crates}\nmaterial lumber 50 200 300\nsailing t 2027-07-20 1 1")
+  for (kg, liters) in [(400, 400), (799, 1200), (800, 1199)] {
+    expect send(edit town, "limits s {kg} {liters}") == """
+        s would be overloaded at the present crate sizes: 800 of {kg} kg and 1200 of {liters} L
+      ok
+      """
+    expect send(edit town, "limits t 2 2") == "ok"
+  }
+
+  expect send(edit town, "limits s 800 1200") == "ok"
+}

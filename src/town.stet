@@ -303,6 +303,11 @@ fn Town.check_not_past(self, day: Day) {
   if day < today { fail Refusal.past(today) }
 }
 
+pub fn Town.set_limits(edit self, name: Name, kg: Kilograms, liters: Liters) {
+  if @sailing(name).has_sailed() { fail Refusal.sailed(name) }
+  @sailings[name].set_limits(kg, liters)
+}
+
 // Adds the cargo to the supplies, as spare material.
 pub fn Town.book(edit self, name: Name, manifest: List<Batch>) {
   claim changes_only_cargo(old self, self, [name])
