@@ -43,7 +43,7 @@ pub fn random_command(edit rng: Rng, town: Town) -> Text {
   today = town.calendar?.today else panic("the season is set")
   (soon, later) = (measures.date(today + rng.below(3)), measures.date(today + rng.below(14)))
   lately = measures.date(today - rng.below(8))
-  match rng.below(29) {
+  match rng.below(31) {
     0 => "today {soon}"
     1 => "season {soon} {measures.date(today + 8 + rng.below(12))}"
     2 => "material {material} {count} {1 + rng.below(3)} {1 + rng.below(3)}"
@@ -67,6 +67,7 @@ pub fn random_command(edit rng: Rng, town: Town) -> Text {
     24 => ["today {lately}", "finish {project} {lately}", "season {lately} {soon}"][rng.below(3)]
     25 => "start {project}"
     26 => "landed {lately}"
+    27..=28 => "limits {sailing} {1 + rng.below(12)} {1 + rng.below(12)}"
     else => "accept {max(1, town.proposal_number - rng.below(2))}"
   }
 }

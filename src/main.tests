@@ -304,3 +304,58 @@ test "crates that were added keep their own sizes through a power failure" {
     expect send("a", "materials").contains("on s: 150 for hall\n")
   })
 }
+
+// ## Changing the limits
+
+// The ship has the clinic's two crates, and no room for the house's.
+const full_ship = """
+  season 2027-07-01 2027-10-01
+  material tin 10 100 100
+  project clinic 9
+  stage clinic roof 5 tin=20
+  project house 5
+  stage house roof 5 tin=10
+  sailing s 2027-07-20 200 250
+  load s
+  """
+
+test "new limits, and the sailing's crates and place, outlast a power failure" {
+  with_server(() => {
+    send_each("{full_ship}\nsailing a 2027-07-20 1 1\nlimits s 300 250\nload s\nlimits s 300 300")
+    power_loss()
+    start([])
+    expect send("after", "sailings") == """
+        s arrives 2027-07-20 with 200 of 300 kg and 200 of 300 L
+          crates 1-2: 20 tin (20 for clinic)
+        a arrives 2027-07-20 with 0 of 1 kg and 0 of 1 L
+      ok 2 sailings
+      """
+    expect send("after", "load s").contains("crate 3: 10 tin (10 for house), added")
+  })
+}
+
+test "whatever fails, both limits change or neither, and confirmed ones are kept" {
+  with_server(() => {
+    send_each(full_ship)
+    reply = simulate(() => send("writer", "limits s 300 400"))
+    ship = send("reader", "sailings")
+    expect ship.contains("200 of 300 kg and 200 of 400 L")
+      or (ship.contains("200 of 200 kg and 200 of 250 L") and reply != "ok")
+  })
+}
+
+test "when a cut and a load race, one of them gives way, and the ship stays within its limits" {
+  with_server(() => {
+    send_each("{full_ship}\nlimits s 300 300")
+    (cut, loaded) = simulate(
+      only: [],
+      () => tasks.all(() => send("a", "limits s 200 200"), () => send("b", "load s")),
+    )
+    ship = send("c", "sailings")
+    if loaded.contains("added") {
+      expect cut.starts_with("error booked") and ship.contains("with 300 of 300 kg")
+    } else {
+      expect cut == "ok" and ship.contains("with 200 of 200 kg")
+    }
+  })
+}

@@ -45,6 +45,7 @@ pub fn expect_told_of_overloads(before: Town, command: Str, reply: Str, take tow
     ["material", material, ..] =>
       town.sailings.values().filter(sailing => crates_aboard(sailing).has(material))
     ["plan" | "load", ..] => earliest_first(town, words[1..])
+    ["limits", name, ..] => earliest_first(town, [name])
     else => []
   }
 
@@ -61,6 +62,31 @@ pub fn expect_no_crate_overloads(before: Town, town: Town) {
     expect overload(town, sailing) is none and sailing.left_behind.is_empty()
   }
 }
+
+// `limits` is refused just when it has to be, and otherwise changes only that sailing's two limits.
+pub fn expect_fair_limits(before: Town, command: Str, reply: Str, town: Town) {
+  ["limits", name, kg, liters] = command.words().list() else return
+  was = before.sailings.get(name) else {
+    expect reply.starts_with("error missing")
+    return
+  }
+
+  (max_kg, max_liters) = (number(kg), number(liters))
+  crates = was.manifest.flat_map(batch => List.filled(batch.crates, batch.packing))
+  if not was.left_behind.is_empty() {
+    expect reply.starts_with("error sailed")
+  } else if crates.sum(each => each.kg) > max_kg or crates.sum(each => each.liters) > max_liters {
+    expect reply.starts_with("error booked")
+  } else {
+    expect reply.lines().last() == "ok" and town.sailings.keys() == before.sailings.keys()
+    now = town.sailings[name]
+    expect (now.max_kg, now.max_liters) == (max_kg, max_liters)
+    expect now.arrives == was.arrives and now.manifest == was.manifest and now.left_behind == []
+    expect before.sailings.all((other, sailing) => other == name or town.sailings[other] == sailing)
+  }
+}
+
+fn number(word: Str) -> Int { word.to_int() else panic("{word} isn't a number") }
 
 // By arrival, and on one day in the order of `sailings`.
 pub fn earliest_first(town: Town, names: [Str]) -> List<Sailing> {

@@ -10,7 +10,7 @@ import ./schedule
 
 test "the rules hold through long runs of random commands" {
   var moves = Map<Text, Int>()  // How often each verb changed the supplies.
-  var overloads = 0, top_ups = 0
+  var overloads = 0, top_ups = 0, cuts_refused = 0, cuts_warned_of = 0
   for seed in 0..150 {
     var rng = random.new(seed), town = town_after("season 2027-07-01 2027-07-16")
     var roofs = Roofs(), history = History {}
@@ -28,6 +28,8 @@ test "the rules hold through long runs of random commands" {
 
       reply = send(edit town, command)
       history.expect_fair_reply(before, command, reply)
+      scales.expect_fair_limits(before, command, reply, town)
+      if reply.starts_with("error booked") { cuts_refused += 1 }
 
       // Just the latest proposal can be accepted, and only until anything else is confirmed.
       if command.starts_with("accept") { expect reply.starts_with("error") == (offer != command) }
@@ -40,6 +42,7 @@ test "the rules hold through long runs of random commands" {
       ledger.expect_accounted_for(before, command, town)
       scales.expect_told_of_overloads(before, command, reply, town)
       if reply.contains("overloaded") { overloads += 1 }
+      if reply.contains("overloaded") and command.starts_with("limits") { cuts_warned_of += 1 }
       scales.expect_no_crate_overloads(before, town)
       shown.expect_cargo_listed(send(edit town, "sailings"), town)
       if reply.contains(", added") { top_ups += 1 }
@@ -65,6 +68,7 @@ test "the rules hold through long runs of random commands" {
   }
 
   expect overloads >= 10 and top_ups >= 30
+  expect cuts_refused >= 30 and cuts_warned_of >= 5
 }
 
 fn note_roof(edit roofs: Roofs, command: Str) {

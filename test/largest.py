@@ -47,6 +47,11 @@ def ship_and_recover(console):
     for material in range(300):
         console.send(f"material {name('m', material)} 1 100000000 100000000")
     assert console.send("sailings").count("would be overloaded") == 8
+    assert console.send("plan s1 s2 s3 s4 s5 s6 s7").count("would be overloaded") == 7
+
+    console.send("limits s0 100000000 100000000", "error sailed")
+    console.send("limits s1 1 1", "error booked")
+    assert "s1 would be overloaded" in console.send("limits s1 100000000 100000000")
 
     for line in ["recover", "eta s7 2027-09-30", "cancel s6", "land s0", "materials", "sailings"]:
         console.send(line)
