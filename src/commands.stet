@@ -7,7 +7,7 @@ import ./protocol { Command }
 import ./reply { Reply }
 import ./reports
 import ./supplies { has_given_nothing, has_kept }
-import ./town { Town, changes_only_cargo, keeps_bookings, takes_only_surplus }
+import ./town { Town, changes_only_cargo, has_same_crates, keeps_bookings, takes_only_surplus }
 
 // How much of a material has to be in one place after a command. Returns none for the cargo of a
 // sailing that's being loaded or has left crates behind, which the rule on saving checks.
@@ -103,6 +103,20 @@ pub fn run(edit town: Town, command: Command) -> Reply {
 
   // A load never removes, moves, renumbers or resizes a booked crate.
   claim if command is :load(_) { keeps_bookings(old town, town) }
+
+  // `limits` never removes, moves, renumbers or resizes a booked crate, and never changes what a
+  // project holds.
+  claim if command is :limits(_, _, _) {
+    has_same_crates(old town, town) and identical(town.supplies, old town.supplies)
+  }
+
+  // The sailing has the limits that were typed, and every other keeps its own.
+  claim if succeeds and command is :limits(name, kg, liters) {
+    town.sailings.get(name) is some(sailing)
+      and sailing.max_kg == kg
+      and sailing.max_liters == liters
+      and every other, was in old town.sailings { other == name or town.sailings.get(other) == was }
+  }
 
   // Proposing borrows nothing, and accepting borrows just what was proposed.
   claim if command is :recover { identical(town.supplies, old town.supplies) }

@@ -291,6 +291,16 @@ pub spec fn keeps_bookings(before: Town, after: Town) -> Bool {
   }
 }
 
+// Every sailing is the same voyage, with just the same crates under the same numbers.
+pub spec fn has_same_crates(before: Town, after: Town) -> Bool {
+  every name, was in before.sailings {
+    after.sailings.get(name) is some(now)
+      and now.source() == was.source()
+      and now.manifest == was.manifest
+      and now.left_behind == was.left_behind
+  }
+}
+
 pub fn Town.open_sailing(edit self, name: Name, arrives: Day, kg: Kilograms, liters: Liters) {
   if @sailings.has(name) { fail Refusal.exists(name) }
   if @sailings.size >= max_sailings { fail Refusal.full("sailings", max_sailings) }
