@@ -46,7 +46,7 @@ A command is one line, and `#` begins a comment. A reply is any number of indent
 | List buildings | `project PROJECT PRIORITY`, `stage PROJECT STAGE DAYS [MATERIAL=UNITS ...]`, `weathertight PROJECT STAGE`, `drop PROJECT [STAGE]` |
 | Share out stock | `allot`, `assign PROJECT MATERIAL UNITS`, `release PROJECT` |
 | Fill ships | `sailing SAILING ARRIVES KG LITERS`, `plan SAILING [SAILING ...]` to preview, `load SAILING [SAILING ...]` to book |
-| Follow one | `eta SAILING ARRIVES`, `land SAILING`, `landed DATE`, `cancel SAILING` |
+| Follow one | `limits SAILING KG LITERS`, `eta SAILING ARRIVES`, `land SAILING`, `landed DATE`, `cancel SAILING` |
 | Recover | `protect PROJECT`, `unprotect PROJECT`, `left SAILING CRATE [CRATE ...]`, `recover`, `accept PROPOSAL` |
 | Record work | `start PROJECT`, `finish PROJECT DATE` |
 | Look | `status`, `show PROJECT`, `materials`, `sailings` |
@@ -55,11 +55,13 @@ A priority is from 1 to 100, and is what closing that building in is worth. Mate
 
 Name all the summer's ships in one `load`, in any order, as in `load first second last`. They get one choice between them, which may split a stage's crates, and puts cargo on the earliest ship that has room. Naming a ship that's already booked tops it up, and the reply marks its new crates `, added`, so you know what to order. A ship that has left a crate behind has gone, so replace that crate by loading a later one.
 
+When the carrier revises your allowance, type the new one, as in `limits aivik 12000 16000`. The sailing keeps its date and its crates, and nothing is added until you `load` it again. Either limit may go down, but not below what's already booked, which gets `error booked`. To record a deeper cut, cancel the sailing, open it again and load it.
+
 `land` moves the calendar up to the ship's date, and it can't go back before that. If the cargo really came sooner, type `landed DATE`, which is your word that everything landed so far was here by then. You can then move the calendar back as far as DATE.
 
 `finish` refuses a date that's before both today and the day on which the stage was started. To record earlier work, move the calendar back first, with `today`.
 
-If `plan` or `load` says that a stage is too big for the ships that it lists, name more ships that would come in time, so that they can share it. Failing that, split it into smaller stages. If `material` or `sailings` says that a ship would be overloaded at the present crate sizes, its booked crates haven't changed, and it takes no more. Report some as `left`, or cancel the sailing, open it again and load it.
+If `plan` or `load` says that a stage is too big for the ships that it lists, name more ships that would come in time, so that they can share it. Failing that, split it into smaller stages. If `material`, `limits`, `plan`, `load` or `sailings` says that a ship would be overloaded at the present crate sizes, its booked crates haven't changed, and it takes no more. Raise its `limits` if the carrier agrees, report some crates as `left`, or cancel the sailing, open it again and load it.
 
 There's room for 300 materials, 100 projects of 12 stages, 25 materials in a stage, 8 sailings at a time and 1,000 crates left behind from each. At that size, loading eight ships together took one to three and a half seconds, and other commands up to about a second. The search does a fixed amount of work, so it may miss the best plan, or a tight way to fit crates aboard, and its reply then warns of that. In trials with 100 projects, one ship's load closed in up to 5% less priority than it could have.
 
@@ -69,6 +71,7 @@ The proofs begin with a command that has been parsed, and end with the town that
 - **Nothing counts twice.** The projects' shares of any stock or cargo never add up to more than is recorded there.
 - **No sailing exceeds its limits** of weight or space, by the sizes that its crates had when each was booked.
 - **A load never removes, moves, renumbers or resizes a booked crate.** It only adds crates after those that a sailing has.
+- **`limits` never removes, moves, renumbers or resizes a booked crate, or changes what a project holds.** If it's confirmed, the sailing has the limits that you typed and the date that it had, and the other sailings are as they were. That it's refused only when it has to be, and that the sailing keeps its place in `sailings`, are only tested.
 - **No command makes material appear or vanish.** `stock` sets one count, `start` uses up exactly its stage's needs, `land` and `eta` move exactly the ship's cargo, and `cancel` removes it. Every other amount stays as it was, except aboard the sailings that `load` or `left` names.
 - **The stages that are scheduled can be built.** Each has its materials by its first day, on top of what earlier stages use, starts after the one before it ends, and ends by freeze-up. No timetable fits in more stages with the same materials, or starts one sooner.
 - **No stage is scheduled before the latest landing.** `land` records its day, only `landed` can put that earlier, and the calendar is never before it. Landings that an older version didn't record are left out.
