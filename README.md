@@ -66,23 +66,27 @@ If `plan` or `load` says that a stage is too big for the ships that it lists, na
 There's room for 300 materials, 100 projects of 12 stages, 25 materials in a stage, 8 sailings at a time and 1,000 crates left behind from each. At that size, loading eight ships together took one to three and a half seconds, and other commands up to about a second. The search does a fixed amount of work, so it may miss the best plan, or a tight way to fit crates aboard, and its reply then warns of that. In trials with 100 projects, one ship's load closed in up to 5% less priority than it could have.
 
 ## What's proved
-The proofs begin with a command that has been parsed, and end with the town that it leaves and the days that are worked out from it. Parsing, the wording of replies and saving are only tested. A command that fails or panics is outside the proofs too, and the store discards its work. They take what you've typed as true: all the stock counts as here from `today` on, cargo came when `land` or `landed` says, and a started stage ends when `finish` says.
+The proofs cover what a command does to the town's records, and the days that are worked out from those. They all share these limits:
+- Reading your command, wording the reply and saving are only tested. So is discarding the work of a command that's refused or fails.
+- They go by what's on record. It's only tested that the record has the calendar, crate sizes, priorities, stages, new sailings and crates left behind as you typed them, and that `start` records the right day for its stage to end.
+- They take your word that all the stock is here from `today` on, that cargo came when `land` or `landed` says, and that a started stage ends when `finish` says.
 
+Within those limits:
 - **Nothing counts twice.** The projects' shares of any stock or cargo never add up to more than is recorded there.
 - **No sailing exceeds its limits** of weight or space, by the sizes that its crates had when each was booked.
 - **A load never removes, moves, renumbers or resizes a booked crate.** It only adds crates after those that a sailing has.
-- **`limits` never removes, moves, renumbers or resizes a booked crate, or changes what a project holds.** If it's confirmed, the sailing has the limits that you typed and the date that it had, and the other sailings are as they were. That it's refused only when it has to be, and that the sailing keeps its place in `sailings`, are only tested.
-- **No command makes material appear or vanish.** `stock` sets one count, `start` uses up exactly its stage's needs, `land` and `eta` move exactly the ship's cargo, and `cancel` removes it. Every other amount stays as it was, except aboard the sailings that `load` or `left` names.
-- **The stages that are scheduled can be built.** Each has its materials by its first day, on top of what earlier stages use, starts after the one before it ends, and ends by freeze-up. No timetable fits in more stages with the same materials, or starts one sooner.
+- **`limits` never removes, moves, renumbers or resizes a booked crate, or changes what a project holds.** If it's confirmed, the sailing has the limits that you typed and the date that it had, and the other sailings are as they were. It's only tested that `limits` is never refused needlessly, and that the sailing keeps its place in `sailings`.
+- **No command makes material appear or vanish.** `stock` sets one count, `start` uses up exactly its stage's needs, `land` and `eta` move exactly the ship's cargo, and `cancel` removes it. `load` and `left` change amounts only aboard the ships that they name, and those amounts are checked at run time. Every other amount stays as it was.
+- **The stages that are scheduled can be built.** Each has its materials by its first day, on top of what earlier stages use. It starts once the one before it has ended, and ends by freeze-up. No other timetable fits in more of a project's stages with the materials that it holds, or starts one sooner.
 - **No stage is scheduled before the latest landing.** `land` records its day, only `landed` can put that earlier, and the calendar is never before it. Landings that an older version didn't record are left out.
-- **`finish` takes no date that's before both today and the stage's recorded start.** `start` records today, and `finish` leaves that record alone. So a stage can't be made to end before both its start and the latest landing. That other commands leave the record alone is only tested.
-- **A building is closed in just when its weathertight stage can end by freeze-up,** and on the earliest day that it can. That's the stage which the project has on record as weathertight, or else its last. No earlier stage ends after that day, unless the town was saved by an older version that let `finish` put started stages out of order.
-- **Nothing is taken from a protected project.** After `accept`, `load`, `allot`, `land` or any other command, it has as much of everything as before, as early. The exceptions are its own `start`, and the news that `stock`, `left`, `eta` and `cancel` bring. So `accept`, `load` and `allot` never delay it. It can still run out of time when its stages change or the calendar moves, which `land` does too. It stays protected until `unprotect`.
+- **`finish` takes a past date only if the stage had started by then,** where its start is on record. Even if you move the calendar back to end a stage before its start, it can't end before the latest landing. `start` records today as the start, and `finish` leaves that alone. It's only tested that other commands do too.
+- **A building counts as closed in if its weathertight stage can end by freeze-up, and not otherwise.** The day that's given is the earliest possible. The weathertight stage is the one that's on record as such, or else the last. No earlier stage ends after that day, unless an older version saved the town with its started stages out of order.
+- **Nothing is taken from a protected project,** and it stays protected until `unprotect`. It keeps all its material, and gets it no later, except when its own `start` uses some, or you report a loss or delay with `stock`, `left`, `eta` or `cancel`. How much it loses by those reports is only tested. `accept`, `load` and `allot` never delay it. It can still run out of time when its stages change or the calendar moves, as it does when you `land` a ship.
 - **`load` and `allot` cost no project a stage.** They take only what none of its stages would use.
-- **Accepting does what was proposed.** `recover` and `left` give no project anything. `accept` makes exactly the standing proposal's loans, and leaves each project with the timetable and closing-in day that the proposal was written from. Any other change withdraws the proposal, and no number is used for two.
+- **Accepting does what was proposed.** `recover` and `left` give no project anything. `accept` makes exactly the standing proposal's loans, and leaves each project with the timetable and closing-in day that were worked out for that proposal. Any other change withdraws the proposal, and no two proposals have the same number.
 
 ## What's checked at run time
-- The first two proofs above rest on checks that run whenever material is assigned or a ship is loaded, so a mistake in the planner would fail the command.
+- "Nothing counts twice" and "No sailing exceeds its limits" rest on checks that run whenever material is assigned or a ship is loaded, so a mistake in the planner would fail the command.
 - A ship that's given new crates has to be within its limits at the present sizes too.
 - Ships loaded together have to close in as much priority as they would one at a time, earliest first. Each such load works that out on a copy of the town, and starts its search from there.
 - Before a change is saved, any cargo that's counted has to be exactly the crates aboard its sailing. This covers what `load` and `left` do to that cargo.
