@@ -18,6 +18,6 @@ Each of these does what NOTES.md or README.md says, but could hurt. The worst is
 2. **A cut below what's booked can't be recorded without losing the crates.** After `sailing s 2027-07-20 1000 1000` and `load s`, `limits s 150 1000` gets `error booked`. The old limit stays, so with the house, `load s` goes on to book 300 kg on a ship that the carrier cut to 150. The way out is to cancel the sailing, which is what the ticket wanted to avoid. The cut is refused even if the crates have since been corrected to a weight that fits. This is the open question in NOTES.md.
 3. **Dropping the roof makes a building count as closed in.** Type `stage clinic lining 5`, `weathertight clinic roof` and `drop clinic roof`, as you might before splitting a roof that's too big. That gets a bare `ok`, and `status` goes from "stays open" to "closed in on 2027-07-06", since the lining is now its last stage. Should dropping the weathertight stage say which stage takes its place?
 4. **A load doesn't pass on the late cargo that it replaces, or say that you could.** Type `stage clinic roof 60 tin=20`, `sailing late 2027-07-20 200 200`, `load late`, `eta late 2027-09-01`, the house, and `sailing a 2027-07-20 200 200`. `load a` closes in 1 of 2, and `status` says that house "lacks 10 tin", with none spare. Yet `allot` then closes in both. If a's limits are 300, the load orders a third crate for house, and 20 tin on late go unused.
-5. **Landing a ship can put a protected project out of time.** Type `stock tin 20`, `allot`, `protect clinic`, `stage clinic roof 80 tin=20`, `sailing s 2027-07-20 1 1` and `land s`. Clinic "can no longer be closed in", since the calendar moved and its roof wasn't started. If the crew did begin on July 1, recording that now takes `landed` with a date that isn't true. Should `start` take a date?
+5. **Landing a ship can put a protected project out of time.** Type `stock tin 20`, `allot`, `protect clinic`, `stage clinic roof 80 tin=20`, `sailing s 2027-07-20 1 1` and `land s`. Clinic "can no longer be closed in", since the calendar moved and its roof wasn't started. If the crew did begin on July 1, `start clinic` and `finish clinic 2027-09-19` put it right, but the reply doesn't say so, and README.md's advice to move the calendar back gets `error landed`.
 
 Also tried: three 60 kg crates of different materials for two 100 kg ships load nothing, with no reason given. The ticket says to leave that as it is.
