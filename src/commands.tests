@@ -120,3 +120,47 @@ test "releasing or dropping a project frees its material, unless it's protected"
   play(edit town, "unprotect clinic\nrelease clinic\ndrop house")
   expect send(edit town, "materials").contains("in town: 10 for shed, 30 spare")
 }
+
+// ## Dropping the stage that closes a building in
+
+const clinic = """
+  season 2027-07-01 2027-10-01
+  material tin 10 100 100
+  project clinic 9
+  stage clinic roof 5 tin=20
+  """
+
+test "the stage that weathertight has named can be dropped only when it's the only one" {
+  var town = town_after("{clinic}\nstage clinic lining 5\nweathertight clinic roof")
+  expect send(edit town, "drop clinic roof")
+    == "error weathertight: roof closes clinic in, so name another stage first"
+  expect send(edit town, "status").contains("clinic: stays open, 0 of 2 stages; roof lacks 20 tin")
+
+  expect send(edit town, "drop clinic lining") == "ok"
+  expect send(edit town, "drop clinic roof") == "ok"
+  expect send(edit town, "status").contains("clinic: stays open")
+}
+
+test "dropping the last stage says which one now closes the building in, if none is named" {
+  var town = town_after("""
+    {clinic}
+    project shed 1
+    stage shed frame 2
+    stage shed trim 1
+    stage shed roof 5 tin=10
+    start shed
+    """)
+  expect send(edit town, "drop shed trim") == "ok"
+  expect send(edit town, "drop shed roof")
+    == "  shed: frame is now its last stage, and so closes it in\nok"
+
+  play(edit town, "stage shed roof 5 tin=10")
+  expect send(edit town, "status").contains("shed: stays open")
+
+  play(edit town, "weathertight shed roof")
+  expect send(edit town, "drop shed roof").starts_with("error weathertight")
+
+  play(edit town, "weathertight shed frame")
+  expect send(edit town, "drop shed frame").starts_with("error started")
+  expect send(edit town, "drop shed roof") == "ok"
+}
