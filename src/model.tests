@@ -1,5 +1,6 @@
 // A slow, plain model of the spec. It follows single units, builds day by day, and finds the best
 // plan by trying every owner for every unit. It reads a town's fields, and calls none of its logic.
+import ./projects { Project }
 import ./town { Town }
 
 // `owner` is a project's position.
@@ -47,15 +48,23 @@ pub fn days_in_time(town: Town, at: Size, units: [Unit]) -> List<Int> {
 // The stage that the coordinator has called weathertight, by project.
 pub type Roofs = Map<Text, Text>
 
+// Started or not, in order.
+pub fn stage_names(project: Project) -> List<Text> {
+  project.started.map(stage => "{stage.name}") + project.stages.map(stage => "{stage.name}")
+}
+
+// The stage that closes a building in, if it has any.
+pub fn roof_of(project: Project, roofs: Roofs) -> Text? {
+  roofs.get(project.name) else stage_names(project).last()
+}
+
 // The buildings that are closed in, and when.
 pub fn closed_in(town: Town, roofs: Roofs) -> Map<Text, Int> {
   units = units_in(town)
   var days = Map<Text, Int>()
   for at, project in town.projects.values() {
-    names: List<Text> =
-      project.started.map(stage => "{stage.name}") + project.stages.map(stage => "{stage.name}")
-    roof = roofs.get(project.name) else names.last() else continue
-    closing = names.find(roof) else panic("{project.name} has no {roof}")
+    roof = roof_of(project, roofs) else continue
+    closing = stage_names(project).find(roof) else panic("{project.name} has no {roof}")
     days[project.name] = days_in_time(town, at, units).get(closing) else continue
   }
 

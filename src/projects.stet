@@ -102,6 +102,11 @@ pub fn Project.set_stage(edit self, stage: Stage) {
 }
 
 pub fn Project.drop_stage(edit self, name: Name) {
+  // A stage that the coordinator named never gives way to another.
+  claim if (old @closing) is not none {
+    @closing == old @closing or (@started.is_empty() and @stages.is_empty())
+  }
+
   _ = @stages.remove(@position_of(name))
   if @closing == name { @closing = none }
 }
