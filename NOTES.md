@@ -17,6 +17,7 @@
 11. Loading ships together never closes in less priority than loading the same ships one at a time, earliest first, even when a search is cut short.
 12. A load never removes, moves, renumbers or resizes a booked crate.
 13. `limits` never removes, moves, renumbers or resizes a booked crate, and never changes what a project holds.
+14. `drop` never makes another stage close a building in without telling me.
 
 ## Other rules
 **Time**
@@ -30,7 +31,8 @@
 
 **Projects**
 - A new stage goes after the others. Restating one keeps its place, and a started one can't be restated or dropped.
-- A project's last stage closes it in, unless `weathertight` has named one that it still has.
+- A project's last stage closes it in, unless `weathertight` has named one. If none is named, dropping the last stage says which one now closes it in, if any is left.
+- A named stage can't be dropped while its project has another, started or not. That's `error weathertight`, which comes after `error missing` and `error started`. Once a project's only stage is dropped, none is named.
 - A protected project can't be dropped or released. It lends nothing, even what it can't use this year, though it may borrow.
 
 **Loading**

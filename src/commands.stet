@@ -146,7 +146,11 @@ pub fn run(edit town: Town, command: Command) -> Reply {
     :project(project, priority) => town.set_project(project, priority)
     :stage(project, stage) => town.set_stage(project, stage)
     :weathertight(project, stage) => town.set_closing(project, stage)
-    :drop_stage(project, stage) => town.drop_stage(project, stage)
+    :drop_stage(project, stage) => {
+      town.drop_stage(project, stage)
+      notice = reports.new_closing(before.project(project), town.project(project))
+      return Reply { details: notice + reports.setbacks(before, town) }
+    }
     :drop_project(project) => town.drop_project(project)
     :start(project) => town.start_stage(project)
     :finish(project, ends) => town.set_stage_end(project, ends)

@@ -41,7 +41,7 @@ test "stages keep their order when one is restated, and the last closes in unles
   play(edit town, "weathertight house roof\nproject house 4")
   expect send(edit town, "show house").contains("roof (5 days, weathertight)")
 
-  play(edit town, "drop house roof")
+  play(edit town, "weathertight house paint\ndrop house roof")
   expect send(edit town, "show house")
     == "  frame (10 days) tin=2\n  paint (1 day, weathertight)\nok priority 4"
 

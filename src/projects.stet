@@ -72,8 +72,12 @@ pub spec fn Project.is_weathertight_after(self, at: Int) -> Bool {
 }
 
 pub fn Project.is_closing(self, stage: Name) -> Bool {
-  if @closing is some(name) { return stage == name }
-  if @stages.last() is some(last) { stage == last.name } else { stage == @started.last()?.name }
+  if @closing is some(name) { stage == name } else { stage == @last_stage() }
+}
+
+// Whether or not it has started.
+pub fn Project.last_stage(self) -> read Name? {
+  if @stages.last() is some(last) { last.name } else { @started.last()?.name }
 }
 
 // How many more stages have to start for the building to become weathertight.
@@ -107,8 +111,13 @@ pub fn Project.drop_stage(edit self, name: Name) {
     @closing == old @closing or (@started.is_empty() and @stages.is_empty())
   }
 
-  _ = @stages.remove(@position_of(name))
-  if @closing == name { @closing = none }
+  at = @position_of(name)
+  if @closing == name {
+    if @started.size + @stages.size > 1 { fail Refusal.weathertight(@name, name) }
+    @closing = none
+  }
+
+  _ = @stages.remove(at)
 }
 
 pub fn Project.set_closing(edit self, name: Name) {

@@ -18,6 +18,7 @@ pub type Refusal =
   | overdue(sailing: Text)
   | landed(day: Day)
   | started(stage: Text)
+  | weathertight(project: Text, stage: Text)
   | not_ready(reason: Text)
   | stale
   | short(material: Text, spare: Int)
@@ -42,6 +43,8 @@ pub fn Refusal.line(self) -> Text {
     :landed(day) =>
       "error landed: a ship landed on {date(day)}, so if it came sooner, type landed DATE first"
     :started(stage) => "error started: {stage} has already been started"
+    :weathertight(project, stage) =>
+      "error weathertight: {stage} closes {project} in, so name another stage first"
     :not_ready(reason) => "error not_ready: {reason}"
     :stale => "error stale: that proposal isn't on offer now, so type recover for another"
     :short(material, spare) => "error short: only {spare} {material} are spare in town"

@@ -305,6 +305,13 @@ pub fn rewind(before: Town, after: Town) -> List<Text> {
   ["the calendar went back from {date(was)}, so cargo that has landed counts from {date(now)} on"]
 }
 
+// Dropping the last stage leaves another to close the building in, unless one has been named.
+pub fn new_closing(before: Project, after: Project) -> List<Text> {
+  last = after.last_stage() else return []
+  if before.is_closing(last) or not after.is_closing(last) { return [] }
+  ["{after.name}: {last} is now its last stage, and so closes it in"]
+}
+
 // A warning for each building that was going to be closed in, and now isn't.
 pub fn setbacks(before: Town, after: Town) -> List<Text> {
   season = after.calendar else return []
