@@ -305,6 +305,21 @@ test "crates that were added keep their own sizes through a power failure" {
   })
 }
 
+test "smaller crates are still warned of after a power failure" {
+  with_server(() => {
+    send_each("{full_ship}\nmaterial tin 5 150 100")
+    power_loss()
+    start([])
+    for line in ["sailings", "plan s", "load s"] {
+      expect send("after", line).contains("""
+            crates 1-2: 20 tin (20 for clinic)
+          s would be overloaded at the present crate sizes: 300 of 200 kg and 200 of 250 L
+          s would bring less at the present crate sizes: 10 of 20 tin
+        """)
+    }
+  })
+}
+
 // ## Changing the limits
 
 // The ship has the clinic's two crates, and no room for the house's.

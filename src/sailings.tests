@@ -623,3 +623,36 @@ test "limits warns whenever it leaves its ship overloaded at the present crate s
 
   expect send(edit town, "limits s 800 1200") == "ok"
 }
+
+// ## Crates that hold less than was booked
+
+test "smaller crates still count as booked, and are warned of until their ship has landed" {
+  var town = town_after("{clinic}\nsailing s 2027-07-20 200 200\nload s")
+  expect send(edit town, "material tin 11 100 100") == "ok"
+  warnings = """
+      s would be overloaded at the present crate sizes: 300 of 200 kg and 200 of 200 L
+      s would bring less at the present crate sizes: 10 of 20 tin
+    """
+  expect send(edit town, "material tin 5 150 100") == "{warnings}\nok"
+  for line in ["sailings", "plan s", "load s"] {
+    expect send(edit town, line).contains("crates 1-2: 20 tin (20 for clinic)\n{warnings}\nok")
+  }
+
+  expect send(edit town, "status").contains("clinic: closed in on 2027-07-25")
+
+  play(edit town, "left s 1")
+  warning = "  s would bring less at the present crate sizes: 5 of 10 tin"
+  expect send(edit town, "sailings").contains("with 1 left behind\n{warning}\nok")
+  expect send(edit town, "land s") == "{warning}\nok"
+  expect send(edit town, "materials").contains("in town: 10 for clinic\n")
+}
+
+test "land warns of smaller crates before the buildings that it leaves open" {
+  var town = town_after("{clinic}\nsailing s 2027-07-20 200 200\nload s\nmaterial tin 5 150 100")
+  play(edit town, "project shed 1\nstage shed roof 80")
+  expect send(edit town, "land s") == """
+      s would bring less at the present crate sizes: 10 of 20 tin
+      shed can no longer be closed in
+    ok
+    """
+}
