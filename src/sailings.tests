@@ -656,3 +656,36 @@ test "land warns of smaller crates before the buildings that it leaves open" {
     ok
     """
 }
+
+// s has tin, then lumber, and then tin in crates of another size. t has only tin.
+test "whichever crates are resized or left behind, just the materials that fall short are named" {
+  var town = town_after("""
+    season 2027-07-01 2027-10-01
+    material lumber 2 1 1
+    material tin 2 1 1
+    project hall 1
+    stage hall frame 1 tin=2
+    sailing s 2027-07-20 3 3
+    sailing t 2027-07-21 2 2
+    load s
+    material tin 4 1 1
+    stage hall roof 1 lumber=2 tin=4
+    stage hall porch 1 tin=8
+    load s t
+    """)
+  for command in [
+    "material tin {each(1..=5)} {each(1, 2)} 1",
+    "material lumber {each(1..=3)} 1 1",
+    "plan t s",
+    "limits s 3 3",
+    "left s {each(1..=3)}",
+    "load t",
+    "land s",
+    "land t",
+  ] {
+    before = copy town
+    reply = send(edit town, command)
+    expect not reply.starts_with("error")
+    scales.expect_told_of_shortfalls(before, command, reply, town)
+  }
+}

@@ -52,6 +52,50 @@ pub fn expect_told_of_overloads(before: Town, command: Str, reply: Str, take tow
   expect lines_with(reply, "overloaded") == concerned.filter_map(sailing => overload(town, sailing))
 }
 
+// Opens each crate of this material that's aboard, and counts what it would hold now.
+fn shortfall(town: Town, sailing: Sailing, material: Str) -> Text? {
+  var booked = 0, present = 0
+  for at, batch in sailing.manifest.flat_map(each => List.filled(each.crates, each)) {
+    if batch.material != material or sailing.left_behind.has(at + 1) { continue }
+    booked += batch.packing.units
+    present += town.packings[material].units
+  }
+
+  if present >= booked { return none }
+  "  {sailing.name} would bring less at the present crate sizes: {present} of {booked} {material}"
+}
+
+fn shortfalls(town: Town, sailing: Sailing) -> List<Text> {
+  town.packings.filter_map((material, _) => shortfall(town, sailing, material))
+}
+
+// Each ship's overload line, and then a line for each material of which it would bring less.
+fn warnings(town: Town, sailings: [Sailing]) -> List<Text> {
+  sailings.flat_map(
+    sailing => [overload(town, sailing)].filter_map(line => line) + shortfalls(town, sailing)
+  )
+}
+
+// No cargo is listed, resized or landed without a word on the crates that would hold less.
+pub fn expect_told_of_shortfalls(before: Town, command: Str, reply: Str, take town: Town) {
+  expect lines_with(send(edit town, "sailings"), "present crate sizes")
+    == warnings(town, town.sailings.values())
+
+  words = command.words().list()
+  told = lines_with(reply, "present crate sizes")
+  match words {
+    ["material", material, ..] => {
+      carriers = town.sailings.values().filter(sailing => crates_aboard(sailing).has(material))
+      expect told == warnings(town, carriers)
+        .filter(line => line.contains("overloaded") or line.ends_with(" {material}"))
+    }
+    ["plan" | "load", ..] => expect told == warnings(town, earliest_first(town, words[1..]))
+    ["land", name] => expect told == shortfalls(before, before.sailings[name])
+      and reply.starts_with(told.join("\n"))
+    else => expect not reply.contains("bring less")
+  }
+}
+
 // A ship that has gained crates is within its limits at the recorded sizes and the present ones.
 pub fn expect_no_crate_overloads(before: Town, town: Town) {
   for name, sailing in town.sailings {

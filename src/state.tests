@@ -10,7 +10,7 @@ import ./schedule
 
 test "the rules hold through long runs of random commands" {
   var moves = Map<Text, Int>()  // How often each verb changed the supplies.
-  var overloads = 0, top_ups = 0, cuts_refused = 0, cuts_warned_of = 0
+  var overloads = 0, shortfalls = 0, top_ups = 0, cuts_refused = 0, cuts_warned_of = 0
   for seed in 0..150 {
     var rng = random.new(seed), town = town_after("season 2027-07-01 2027-07-16")
     var roofs = Roofs(), history = History {}
@@ -42,6 +42,8 @@ test "the rules hold through long runs of random commands" {
       expect_rules_kept(before, command, town)
       ledger.expect_accounted_for(before, command, town)
       scales.expect_told_of_overloads(before, command, reply, town)
+      scales.expect_told_of_shortfalls(before, command, reply, town)
+      if reply.contains("bring less") { shortfalls += 1 }
       if reply.contains("overloaded") { overloads += 1 }
       if reply.contains("overloaded") and command.starts_with("limits") { cuts_warned_of += 1 }
       scales.expect_no_crate_overloads(before, town)
@@ -68,7 +70,7 @@ test "the rules hold through long runs of random commands" {
     expect moves[verb] >= 30
   }
 
-  expect overloads >= 10 and top_ups >= 30
+  expect overloads >= 10 and shortfalls >= 10 and top_ups >= 30
   expect cuts_refused >= 30 and cuts_warned_of >= 5
 }
 
