@@ -47,6 +47,7 @@
 - With several ships, that line goes by those which would each bring all those crates in time, taken as empty. It appears if the crates break their limits added together, or if they can't hold that many whole crates of one material.
 - A crate holds one material, and projects may share it.
 - Booked crates keep their recorded sizes, and rule 2 goes by those. If the crates that aren't left behind would break a limit at their present sizes, `sailings` says so after that sailing's crates, as do `plan` and `load` for the ships that they name. So does `material`, for each such sailing that still has a crate of that material aboard, and `limits`, for its own sailing.
+- Booked crates count as holding what was recorded, even once they've landed. `sailings`, `plan` and `load` add a line for each material whose crates on a sailing, less those left behind, would together hold fewer units at the present size. Those follow its crates and any overload line, in the order of `materials`. `material` gives each sailing's line for that material, after its overload line, and `land` begins with its sailing's lines.
 - `limits` replaces both limits, up or down, and loads nothing. The sailing keeps its date and its place in `sailings`. It counts as a change even if the numbers are the same.
 - `limits` refuses a bad number, then an unknown sailing, then one with a crate left behind. Last, with `error booked`, it refuses a limit that's below the booked crates at their recorded sizes, even if they'd fit at the present ones. A limit that only the present sizes break is taken, with the warning.
 - `load` and `allot` first take back whatever an unprotected project holds beyond the needs of all its stages. They take nothing else from any project.

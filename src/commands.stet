@@ -140,7 +140,7 @@ pub fn run(edit town: Town, command: Command) -> Reply {
     :today(today) => town.set_season(Season { ..town.season(), today })
     :material(material, packing) => {
       town.set_packing(material, packing)
-      return Reply { details: reports.overloads(town, material) }
+      return Reply { details: reports.resizing(town, material) }
     }
     :stock(material, units) => town.count_stock(material, units)
     :project(project, priority) => town.set_project(project, priority)
@@ -163,7 +163,11 @@ pub fn run(edit town: Town, command: Command) -> Reply {
       return reports.limits(town, town.sailing(sailing))
     }
     :eta(sailing, arrives) => town.reschedule(sailing, arrives)
-    :land(sailing) => town.land(sailing)
+    :land(sailing) => {
+      town.land(sailing)
+      warnings = reports.shortfalls(before, before.sailing(sailing))
+      return Reply { details: warnings + reports.setbacks(before, town) }
+    }
     :landed(day) => town.correct_landing(day)
     :cancel(sailing) => town.cancel(sailing)
     :left(sailing, crates) => {

@@ -1,6 +1,6 @@
 // Puts the town into words.
 import ./lots { Lot, Source }
-import ./measures { Day, Name, Season, date }
+import ./measures { Day, Name, Packing, Season, date }
 import ./planner { Plan }
 import ./projects { Project, Stage }
 import ./reply { Reply }
@@ -50,13 +50,16 @@ pub fn sailings(town: Town) -> Reply {
   Reply { details, summary: town.sailings.size.with_noun("sailing", "sailings") }
 }
 
-// A warning for each overloaded sailing that carries this material.
-pub fn overloads(town: Town, material: Name) -> List<Text> {
-  town.sailings.filter_map((_, sailing) => if sailing.carries(material) {
-    overload(town, sailing)
-  } else {
-    none
-  })
+// What a material's present crate size means for each sailing that carries it.
+pub fn resizing(town: Town, material: Name) -> List<Text> {
+  var lines = List<Text>()
+  for _, sailing in town.sailings {
+    if not sailing.carries(material) { continue }
+    if overload(town, sailing) is some(warning) { lines.push(warning) }
+    if shortfall(sailing, material, town.packing(material)) is some(warning) { lines.push(warning) }
+  }
+
+  lines
 }
 
 // New limits have room for the crates as they were booked, but perhaps not at their present sizes.
@@ -69,6 +72,19 @@ fn overload(town: Town, sailing: Sailing) -> Text? {
   bulk = sailing.bulk_at(town.packings)
   if sailing.can_carry(bulk) { return none }
   "{sailing.name} would be overloaded at the present crate sizes: {against_limits(bulk, sailing)}"
+}
+
+// A warning for each material whose crates aboard would hold less at the present size.
+pub fn shortfalls(town: Town, sailing: Sailing) -> List<Text> {
+  town.packings.filter_map((material, packing) => shortfall(sailing, material, packing))
+}
+
+fn shortfall(sailing: Sailing, material: Name, packing: Packing) -> Text? {
+  lost = sailing.units_lost_at(material, packing)
+  if lost <= 0 { return none }
+  booked = sailing.units_of(material)
+  units = "{booked - lost} of {booked} {material}"
+  "{sailing.name} would bring less at the present crate sizes: {units}"
 }
 
 fn against_limits(bulk: Bulk, sailing: Sailing) -> Text {
@@ -104,7 +120,7 @@ fn describe_sailing(town: Town, sailing: Sailing, was: Sailing) -> List<Text> {
   }
 
   if overload(town, sailing) is some(warning) { lines.push(warning) }
-  lines
+  lines + shortfalls(town, sailing)
 }
 
 pub fn status(town: Town) -> Reply {

@@ -141,6 +141,17 @@ pub fn Sailing.bulk_at(self, packings: Map<Name, Packing>) -> Bulk {
   bulk
 }
 
+// How many fewer units of a material would be aboard if each of its crates were packed like this.
+pub fn Sailing.units_lost_at(self, material: Name, packing: Packing) -> Int {
+  var lost = 0
+  for at, batch in @manifest {
+    if batch.material != material or batch.packing == packing { continue }
+    lost += @crates_aboard(at) * (batch.packing.units - packing.units)
+  }
+
+  lost
+}
+
 // Returns the position of the crate's batch.
 pub fn Sailing.leave_behind(edit self, crate: Int) -> Size {
   if @left_behind.has(crate) { fail Refusal.reported(crate) }

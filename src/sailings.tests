@@ -445,6 +445,7 @@ test "new crates take the present sizes, and left loses the units of the crate t
   expect send(edit town, "load s") == """
       s arrives 2027-07-20 with 400 of 1000 kg and 400 of 5000 L
         crates 1-4: 200 lumber (200 for hall)
+      s would bring less at the present crate sizes: 80 of 200 lumber
     ok 1 of 2 closed in by 2027-10-01
     """
 
@@ -453,6 +454,7 @@ test "new crates take the present sizes, and left loses the units of the crate t
       s arrives 2027-07-20 with 600 of 1000 kg and 500 of 5000 L
         crates 1-4: 200 lumber (200 for hall)
         crate 5: 20 lumber (20 for shed), added
+      s would bring less at the present crate sizes: 100 of 220 lumber
       shed: gains frame; closed in on 2027-07-25
     ok 2 of 2 closed in by 2027-10-01
     """

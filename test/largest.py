@@ -46,7 +46,8 @@ def ship_and_recover(console):
 
     for material in range(300):
         console.send(f"material {name('m', material)} 1 100000000 100000000")
-    assert console.send("sailings").count("would be overloaded") == 8
+    sailings = console.send("sailings")
+    assert sailings.count("would be overloaded") == 8 and sailings.count("would bring less") > 1000
     assert console.send("plan s1 s2 s3 s4 s5 s6 s7").count("would be overloaded") == 7
 
     console.send("limits s0 100000000 100000000", "error sailed")
