@@ -7,7 +7,9 @@ import ./protocol { Command }
 import ./reply { Reply }
 import ./reports
 import ./supplies { has_given_nothing, has_kept }
-import ./town { Town, changes_only_cargo, has_same_crates, keeps_bookings, takes_only_surplus }
+import ./town {
+  Town, changes_only_cargo, has_no_surplus, has_same_crates, keeps_bookings, takes_only_surplus,
+}
 
 // How much of a material has to be in one place after a command. Returns none for the cargo of a
 // sailing that's being loaded or has left crates behind, which the rule on saving checks.
@@ -100,6 +102,9 @@ pub fn run(edit town: Town, command: Command) -> Reply {
 
   // Planning costs no project a stage, as `schedule.keeping_undoes_nothing` shows.
   claim if command is :allot | :load(_) { takes_only_surplus(old town, town) }
+
+  // Nor does it leave material with an unprotected project that can't use it.
+  claim if succeeds and command is :allot | :load(_) { has_no_surplus(town) }
 
   // A load never removes, moves, renumbers or resizes a booked crate.
   claim if command is :load(_) { keeps_bookings(old town, town) }

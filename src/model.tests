@@ -98,7 +98,19 @@ fn end_days(town: Town, at: Size, units: [Unit]) -> List<Int> {
   ends
 }
 
-// What `build` gives for every way to share out the loose units, beside those that stay put.
+// Whether a project has all that its stages need of this unit's material, and no later than it,
+// among some others.
+pub fn can_do_without(town: Town, unit: Unit, others: [Unit]) -> Bool {
+  project = town.projects.value_at(unit.owner else return true)
+  others.count(
+    other => other.owner == unit.owner
+      and other.material == unit.material
+      and other.arrives <= unit.arrives
+  ) >= project.stages.sum(stage => stage.needs.get(unit.material) else 0)
+}
+
+// What `build` gives for every way to share out the loose units. The others stay put, unless that
+// leaves an unprotected project with more than it needs. Then its latest may go to anyone.
 pub fn every_outcome(town: Town, fixed: [Unit], loose: [Unit]) -> Set<List<Size>> {
   var ways: List<List<Size>> = [[]]  // An owner for each unit so far.
   for at, unit in loose {
@@ -109,11 +121,18 @@ pub fn every_outcome(town: Town, fixed: [Unit], loose: [Unit]) -> Set<List<Size>
     }
   }
 
-  var outcomes = Set<List<Size>>()
-  for way in ways {
-    dealt = List.filled_by(loose.size, at => Unit { ..loose[at], owner: way[at] })
-    outcomes.add(build(town, fixed + dealt))
+  var deals =
+    ways.map(way => List.filled_by(loose.size, at => Unit { ..loose[at], owner: way[at] }))
+  for unit in fixed.sorted_by(each => each.arrives) {
+    is_protected = unit.owner is some(at) and town.projects.value_at(at).is_protected
+    for deal in replace(edit deals, []) {
+      if is_protected or not can_do_without(town, unit, deal) {
+        deals.push(deal + [unit])
+      } else {
+        for owner in 0..town.projects.size { deals.push(deal + [Unit { ..unit, owner }]) }
+      }
+    }
   }
 
-  outcomes
+  Set.of(deals.map(deal => build(town, deal)))
 }

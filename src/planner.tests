@@ -138,7 +138,7 @@ fn Judge.expect_best(self, built: List<Size>, outcomes: Set<List<Size>>) {
   expect outcomes.has(built)
   for other in outcomes {
     expect @worth(other) <= @worth(built)
-    expect other == built or [0, 1, 2].any(at => other[at] < built[at])
+    expect other == built or List.filled_by(built.size, at => other[at] < built[at]).has(true)
   }
 }
 
@@ -332,6 +332,27 @@ fn every_load(town: Town, sailings: [Sailing]) -> List<List<List<Text>>> {
   loads
 }
 
+// Returns the crates that were added to each ship.
+fn expect_best_load(before: Town, names: Str, town: Town) -> List<List<Text>> {
+  (held, spare) = held_and_spare(before)
+  sailings = scales.earliest_first(before, names.words().list())
+  added = sailings.map(sailing => scales.new_crates(before, town.sailing(sailing.name)))
+  built = built_in(town)
+  var outcomes = Set<List<Size>>()
+  for crates in every_load(before, sailings) {
+    var loose = copy spare
+    for at, sailing in sailings { loose += model.cargo(before, crates[at], sailing.arrives) }
+    possible = model.every_outcome(before, held, loose)
+    outcomes.add_all(possible)
+    if crates.sum(each => each.size) < added.sum(each => each.size) {
+      expect not possible.has(built)
+    }
+  }
+
+  judge_of(before, held, spare + cargo(before, sailings[0], 6, 6)).expect_best(built, outcomes)
+  added
+}
+
 test "no choice of crates beats ships loaded together, or does as well with fewer, in small towns" {
   set_time_limit(120s)
   var shared = 0
@@ -340,22 +361,7 @@ test "no choice of crates beats ships loaded together, or does as well with fewe
     (before, names) = (copy town, some_ships(edit rng))
     play(edit town, "load {names}")
 
-    (held, spare) = held_and_spare(before)
-    sailings = scales.earliest_first(before, names.words().list())
-    added = sailings.map(sailing => scales.new_crates(before, town.sailing(sailing.name)))
-    built = built_in(town)
-    var outcomes = Set<List<Size>>()
-    for crates in every_load(before, sailings) {
-      var loose = copy spare
-      for at, sailing in sailings { loose += model.cargo(before, crates[at], sailing.arrives) }
-      possible = model.every_outcome(before, held, loose)
-      outcomes.add_all(possible)
-      if crates.sum(each => each.size) < added.sum(each => each.size) {
-        expect not possible.has(built)
-      }
-    }
-
-    judge_of(before, held, spare + cargo(before, sailings[0], 6, 6)).expect_best(built, outcomes)
+    added = expect_best_load(before, names, town)
     if added.count(crates => not crates.is_empty()) > 1 { shared += 1 }
   }
 
@@ -458,4 +464,71 @@ fn takes_needed_cargo(before: Town, plan: Plan) -> Bool {
       and given.sum(each => each.units)
         > spare.count(unit => unit.material == material and unit.arrives == late.arrives)
   })
+}
+
+// ## Late cargo that's replaced
+
+// Long jobs had their cargo booked on a ship that then slipped, and short ones came up since.
+fn town_with_late_cargo(edit rng: Rng) -> Town {
+  var town = town_after("season {july(1)} {july(11)}\nmaterial a 1 1 1\nmaterial b 1 1 1")
+  for at, project in ["p0", "p1", "p2"] {
+    play(edit town, "project {project} {1 + rng.below(3)}")
+    for stage in ["roof", "lining"].first_items(1 + rng.below(2)) {
+      days = if stage == "roof" { 6 - 2 * at - rng.below(2) } else { 1 }
+      play(edit town, "stage {project} {stage} {days} {["a=1", "a=1", "a=2", "b=1"][rng.below(4)]}")
+    }
+
+    play(edit town, "weathertight {project} roof")
+    if rng.below(6) == 0 { play(edit town, "protect {project}") }
+    if at < 2 {
+      play(edit town, "sailing late{at} {july(1)} {1 + rng.below(3)} 3\nload late{at}")
+      play(edit town, "eta late{at} {july(6 + at + rng.below(3))}")
+    }
+  }
+
+  play(
+    edit town,
+    "material a {1 + rng.below(2)} 1 1\nstock a {rng.below(2)}\nstock b {rng.below(2)}",
+  )
+  for sailing in ["s0", "s1"] {
+    play(edit town, "sailing {sailing} {july(1 + rng.below(6))} {1 + rng.below(2)} 3")
+  }
+
+  town
+}
+
+test "no choice beats a load or an allotment that replaces late cargo, and none is left over" {
+  set_time_limit(120s)
+  var passed_on = Map<Text, Int>()
+  for seed in 0..600 {
+    var rng = random.new(seed)
+    before = town_with_late_cargo(edit rng)
+    (held, spare) = held_and_spare(before)
+    for command in ["allot", "load s0", "load s0 s1"] {
+      var town = copy before
+      play(edit town, command)
+      if command.strip_prefix("load ") is some(names) {
+        _ = expect_best_load(before, names, town)
+      } else {
+        judge_of(before, held, spare)
+          .expect_best(built_in(town), model.every_outcome(before, held, spare))
+      }
+
+      expect held_and_spare(town).1.all(unit => unit.owner is none)
+      expect not send(edit town, "allot").contains("gains")
+      if has_passed_on(held, town) { passed_on.increment(command) }
+    }
+  }
+
+  expect passed_on.size == 3 and passed_on.all((_, count) => count >= 50)
+}
+
+// Whether a project has lost cargo that it needed before, and another has gained some like it.
+fn has_passed_on(held: [Unit], town: Town) -> Bool {
+  units = model.units_in(town)
+  (lost, gained) = (
+    held.filter(unit => units.count(other => other == unit) < held.count(other => other == unit)),
+    units.filter(unit => unit.owner is not none and not held.has(unit)),
+  )
+  lost.any(unit => gained.any(other => other == Unit { ..unit, owner: other.owner }))
 }

@@ -166,6 +166,16 @@ pub spec fn has_kept_needs(project: Project, before: Supplies, after: Supplies) 
   }
 }
 
+// The project has nothing that none of its stages would use.
+pub spec fn has_only_needs(project: Project, supplies: Supplies) -> Bool {
+  every material: Name {
+    every day: Int {
+      supplies.owned(project.name, material, day)
+        <= project.stages.sum(stage => stage.needs.get(material) else 0)
+    }
+  }
+}
+
 // A project that has kept its material, or just what it needs, can keep its timetable, loses no
 // stage, and is closed in as early as before.
 pub proof fn keeping_undoes_nothing(

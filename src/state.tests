@@ -189,6 +189,9 @@ fn expect_rules_kept(before: Town, command: Str, take town: Town) {
 
   // Only a ship adds material.
   if verb != "load" { expect all_material(town) == all_material(before) }
+
+  // No search in so small a town is cut short, so it leaves nothing to be gained.
+  if verb is "allot" | "load" { expect not send(edit town, "allot").contains("gains") }
 }
 
 fn all_material(town: Town) -> List<(Text, Int)> {

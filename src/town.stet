@@ -121,6 +121,13 @@ pub spec fn takes_only_surplus(before: Town, after: Town) -> Bool {
     }
 }
 
+// No unprotected project has more than all its stages need.
+pub spec fn has_no_surplus(town: Town) -> Bool {
+  every _, project in town.projects {
+    project.is_protected or schedule.has_only_needs(project, town.supplies)
+  }
+}
+
 // Takes back whatever an unprotected project has beyond the needs of all its stages.
 pub fn Town.release_surplus(edit self) {
   claim changes_only_supplies(old self, self)
