@@ -18,6 +18,7 @@
 12. A load never removes, moves, renumbers or resizes a booked crate.
 13. `limits` never removes, moves, renumbers or resizes a booked crate, and never changes what a project holds.
 14. `drop` never makes another stage close a building in without telling me.
+15. Straight after a `load` or `allot` whose search gave no warning, another `allot` gains nothing.
 
 ## Other rules
 **Time**
@@ -50,8 +51,8 @@
 - Booked crates count as holding what was recorded, even once they've landed. `sailings`, `plan` and `load` add a line for each material whose crates on a sailing, less those left behind, would together hold fewer units at the present size. Those follow its crates and any overload line, in the order of `materials`. `material` gives each sailing's line for that material, after its overload line, and `land` begins with its sailing's lines.
 - `limits` replaces both limits, up or down, and loads nothing. The sailing keeps its date and its place in `sailings`. It counts as a change even if the numbers are the same.
 - `limits` refuses a bad number, then an unknown sailing, then one with a crate left behind. Last, with `error booked`, it refuses a limit that's below the booked crates at their recorded sizes, even if they'd fit at the present ones. A limit that only the present sizes break is taken, with the warning.
-- `load` and `allot` first take back whatever an unprotected project holds beyond the needs of all its stages. They take nothing else from any project.
-- Cargo that's too late for its project may become surplus when a load replaces it. That's left for the next `load` or `allot` to take back, unless ships loaded together need it at once to keep rule 11.
+- `load` and `allot` take back whatever an unprotected project holds beyond the needs of all its stages, which is its latest units. They take nothing else from any project.
+- That includes late cargo which they replace. `plan`, `load` and `allot` make their choice counting on it, so it goes to others where it's in time, and the rest becomes spare.
 - Loading a sailing that has crates adds to it. New crates take the next numbers and the present sizes, and get lines of their own, which end in `, added` in that reply only.
 - A crate is added only if the ship stays within both limits at the recorded sizes, and also at the present ones. So an overloaded ship takes nothing more.
 - Where one material has several lines on a ship, each unit is shown on just one, and what's spare comes last. `left` loses the units of the very crate that's named.

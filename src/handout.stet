@@ -1,22 +1,41 @@
 // Finds the actual units with which to meet the deadlines that the planner has chosen.
-import ./deadlines { Deadline }
-import ./lots { Lot }
-import ./measures { Day, Name }
-import ./supplies { Transfer, has_kept, has_same_units, has_transferred }
-import ./town { Town, changes_only_supplies }
-
-// Returns the transfers that it made. There has to be enough material, between what's spare and
-// what the lenders hold. They're asked in the order given.
 //
 // The earliest deadline is served first. Whatever is in time for it is in time for the later ones
 // too, so no choice that's made here can leave one of those short.
+import ./deadlines { Deadline }
+import ./lots { Lot }
+import ./measures { Day, Name }
+import ./supplies { Transfer, has_same_units, has_transferred }
+import ./town { Town, changes_only_supplies, has_no_surplus, takes_only_surplus }
+
+// Meets the deadlines from what's spare, and returns the transfers that it made. A project that's
+// given material in time may no longer need its late cargo, which is then spare for later
+// deadlines.
+pub fn give_spare(edit town: Town, deadlines: [Deadline]) -> List<Transfer> {
+  claim changes_only_supplies(old town, town)
+  claim has_same_units(old town.supplies, town.supplies)
+  claim takes_only_surplus(old town, town)
+  claim if succeeds and has_no_surplus(old town) { has_no_surplus(town) }
+
+  var transfers = List<Transfer>()
+  for deadline in deadlines.sorted_by(each => each.day) {
+    while shortage(town, deadline) > 0 {
+      offer = spare_offer(town, deadline) else panic("the search counted enough material")
+      transfer = Transfer { ..offer, units: min(shortage(town, deadline), offer.units) }
+      town.supply(transfer)
+      transfers.push(transfer)
+    }
+  }
+
+  transfers
+}
+
+// Returns the transfers that it made. There has to be enough material, between what's spare and
+// what the lenders hold. They're asked in the order given.
 pub fn meet(edit town: Town, deadlines: [Deadline], lenders: [Name]) -> List<Transfer> {
   claim changes_only_supplies(old town, town)
   claim if succeeds { has_transferred(old town.supplies, result, town.supplies) }
   claim has_same_units(old town.supplies, town.supplies)
-  claim if lenders.is_empty() {
-    every name: Name { has_kept(old town.supplies, town.supplies, name) }
-  }
 
   lending = Lending {
     lenders,
@@ -26,7 +45,7 @@ pub fn meet(edit town: Town, deadlines: [Deadline], lenders: [Name]) -> List<Tra
   var transfers = List<Transfer>()
   for deadline in deadlines.sorted_by(each => each.day) {
     loop {
-      short = deadline.units - town.supplies.held(deadline.project, deadline.material, deadline.day)
+      short = shortage(town, deadline)
       if short <= 0 { break }
 
       // The last resort is material that a lender needs later on. It's made up to the lender when
@@ -42,6 +61,10 @@ pub fn meet(edit town: Town, deadlines: [Deadline], lenders: [Name]) -> List<Tra
   }
 
   transfers
+}
+
+fn shortage(town: Town, deadline: Deadline) -> Int {
+  deadline.units - town.supplies.held(deadline.project, deadline.material, deadline.day)
 }
 
 fn spare_offer(town: Town, deadline: Deadline) -> Transfer? {

@@ -11,7 +11,8 @@ import ./search { Candidate, Certainty, Choice, Score }
 import ./stowage { Counts }
 import ./supplies { Transfer, has_same_units, has_transferred }
 import ./town {
-  Town, changes_only_cargo, changes_only_supplies, keeps_bookings, takes_only_surplus,
+  Town, changes_only_cargo, changes_only_supplies, has_no_surplus, keeps_bookings,
+  takes_only_surplus,
 }
 
 pub data Plan { transfers: List<Transfer>, certainty: Certainty }
@@ -20,10 +21,12 @@ pub data Plan { transfers: List<Transfer>, certainty: Certainty }
 pub fn allot(edit town: Town) -> Plan {
   claim has_same_units(old town.supplies, town.supplies)
   claim takes_only_surplus(old town, town)
+  claim if succeeds { has_no_surplus(town) }
 
   town.release_surplus()
   decision = Survey(town, []).decide()
-  carry_out(edit town, decision, [])
+  transfers = handout.give_spare(edit town, deadlines_of(town, decision))
+  Plan { transfers, certainty: decision.certainty }
 }
 
 // Books the crates that, along with what's spare, complete the most useful stages.
@@ -31,6 +34,7 @@ pub fn load(edit town: Town, names: [Name], effort: Int = search.default_effort)
   claim changes_only_cargo(old town, town, names)
   claim keeps_bookings(old town, town)
   claim takes_only_surplus(old town, town)
+  claim if succeeds { has_no_surplus(town) }
 
   town.release_surplus()
   (decision, at_least) = decide_load(town, names, effort)
@@ -50,18 +54,14 @@ fn decide_load(town: Town, names: [Name], effort: Int) -> (Decision, Int?) {
 
   // A search that's cut short could do worse than one ship at a time, unless it starts from there.
   apart = one_at_a_time(town, sailings, effort)
-  at_least = priority_closed_in(town, apart.counts)
-  decision = survey.decide(sailings, apart)
-  if priority_closed_in(town, decision.counts) >= at_least { return (decision, at_least) }
-
-  // It can still do worse, since each of those loads takes back what the one before left over.
-  (Survey { ..survey, reuses_surplus: true }.decide(sailings, apart), at_least)
+  (survey.decide(sailings, apart), priority_closed_in(town, apart.counts))
 }
 
 fn book(edit town: Town, names: [Name], decision: Decision) -> Plan {
   claim changes_only_cargo(old town, town, names)
   claim keeps_bookings(old town, town)
   claim takes_only_surplus(old town, town)
+  claim if succeeds and has_no_surplus(old town) { has_no_surplus(town) }
 
   sailings = town.earliest_first(names)
   for at, sailing in sailings {
@@ -71,17 +71,7 @@ fn book(edit town: Town, names: [Name], decision: Decision) -> Plan {
     town.book(sailing.name, manifest(town, decision.crates, at))
   }
 
-  due = deadlines_of(town, decision)
-  var transfers = List<Transfer>()
-  for day in decision.release_days {
-    invariant changes_only_cargo(old town, town, names)
-    invariant takes_only_surplus(old town, town)
-
-    transfers += handout.meet(edit town, due.filter(deadline => deadline.day < day), [])
-    town.release_surplus()
-  }
-
-  transfers += handout.meet(edit town, due, [])
+  transfers = handout.give_spare(edit town, deadlines_of(town, decision))
   Plan { transfers, certainty: decision.certainty }
 }
 
@@ -103,7 +93,6 @@ data Precedent { counts: List<Size>, crates: Counts }
 fn one_at_a_time(town: Town, sailings: [Sailing], effort: Int) -> Precedent {
   var draft = copy town, crates = List.filled(town.packings.size, List<Int>())
   for sailing in sailings {
-    draft.release_surplus()
     decision = Survey(draft, [], effort).decide([sailing])
     _ = book(edit draft, [sailing.name], decision)
     for pool, edit each in crates { each += decision.crates[pool] }
@@ -139,7 +128,8 @@ pub fn recover(edit town: Town) -> Plan {
   lenders: List<Name> =
     unprotected.sorted_by(project => project.rank()).map(project => project.name)
   decision = Survey(town, lenders).decide()
-  carry_out(edit town, decision, lenders)
+  transfers = handout.meet(edit town, deadlines_of(town, decision), lenders)
+  Plan { transfers, certainty: decision.certainty }
 }
 
 // Some crates of each of several materials, what they all take, and the day by which they must
@@ -187,14 +177,8 @@ pub fn crates_lacking(town: Town, project: Project, at: Size) -> Lack? {
 }
 
 // `counts` has the number of stages to make possible, for each project in order, and `crates` are
-// the new ones. On each of `release_days`, it counts on the surplus left by meeting earlier
-// deadlines.
-data Decision { counts: List<Size>, crates: Counts, release_days: List<Day>, certainty: Certainty }
-
-fn carry_out(edit town: Town, decision: Decision, lenders: [Name]) -> Plan {
-  transfers = handout.meet(edit town, deadlines_of(town, decision), lenders)
-  Plan { transfers, certainty: decision.certainty }
-}
+// the new ones.
+data Decision { counts: List<Size>, crates: Counts, certainty: Certainty }
 
 fn deadlines_of(town: Town, decision: Decision) -> List<Deadline> {
   season = town.season()
@@ -208,16 +192,9 @@ fn deadlines_of(town: Town, decision: Decision) -> List<Deadline> {
 }
 
 // The town as the search sees it. Pools are in the order of the town's materials. What a lender
-// holds goes into the pools, and it draws on them for all that it needs. A project that's given
-// material in time may then have too much coming later, and with `reuses_surplus` that goes in too.
-type Survey {
-  town: read Town,
-  lenders: Set<Name>,
-  season: Season,
-  waves: List<Day>,
-  effort: Int,
-  reuses_surplus: Bool = false,
-}
+// holds goes into the pools, and it draws on them for all that it needs. Any other project that's
+// given material in time may then have too much coming later, which goes in unless it's protected.
+type Survey { town: read Town, lenders: Set<Name>, season: Season, waves: List<Day>, effort: Int }
 
 fn Survey.new(town: Town, lenders: [Name], effort: Int = search.default_effort) -> Survey {
   season = town.season()
@@ -251,8 +228,7 @@ fn Survey.decide(self, sailings: [Sailing] = [], precedent: Precedent? = none) -
   outcome = search.choose(candidates, balance, @effort, start)
   crates = after_picks(balance, candidates, outcome.picks).stowage(precedent?.crates)
     else panic("the search only picks what fits")
-  release_days: List<Day> = if @reuses_surplus { copy @waves[1..] } else { [] }
-  Decision { counts: outcome.picks, crates, release_days, certainty: outcome.certainty }
+  Decision { counts: outcome.picks, crates, certainty: outcome.certainty }
 }
 
 fn after_picks(take balance: Balance, candidates: [Candidate], picks: [Size]) -> Balance {
@@ -264,6 +240,10 @@ fn Survey.available(self, material: Name, day: Day) -> Int {
   var units = @town.supplies.spare(material, day)
   for lender in @lenders { units += @town.supplies.held(lender, material, day) }
   units
+}
+
+fn Survey.pool_of(self, material: Name) -> Size {
+  @town.packings.position(material) else panic("every material has a crate size")
 }
 
 fn Survey.wave_of(self, day: Day) -> Size {
@@ -279,6 +259,7 @@ fn Survey.candidate(self, project: Project, balance: Balance) -> Candidate {
   current = schedule.start_days(project, @town.supplies, @season).size
   closing = project.stages_to_close_in()
   can_close = closing > 0 and draws.get(closing) is some(needed) and balance.has_time_for(needed)
+  cargo = @cargo_of(project)
   choices = List.filled_by(draws.size, count => {
     score = Score {
       closed_in: if can_close and count >= closing { project.priority } else { 0 },
@@ -287,7 +268,7 @@ fn Survey.candidate(self, project: Project, balance: Balance) -> Candidate {
       stages: count * project.priority,
     }
 
-    Choice { score, draws: @surplus_after(project, draws[count]) + draws[count] }
+    Choice { score, draws: surplus_after(cargo, draws[count]) + draws[count] }
   })
 
   Candidate { choices, least: if @lenders.has(project.name) { 0 } else { current }, current }
@@ -307,29 +288,50 @@ fn Survey.draws_for(self, due: [Deadline]) -> List<Draw> {
     units = deadline.units - held - earlier
     if units <= 0 { continue }
     earlier += units
-    pool = @town.packings.position(deadline.material) else panic("a stage's materials are known")
-    draws.push(Draw { pool, wave: @wave_of(deadline.day), units })
+    draws.push(Draw { pool: @pool_of(deadline.material), wave: @wave_of(deadline.day), units })
   }
 
   draws
 }
 
-// What `Town.release_surplus` would take back once a project has been given these draws, if
-// that's to be used again.
-fn Survey.surplus_after(self, project: Project, draws: [Draw]) -> List<Draw> {
-  if project.is_protected or not @reuses_surplus { return [] }
-  var returns = List<Draw>()
-  for pool, given in draws.group_by(draw => draw.pool) {
-    material = @town.packings.key_at(pool)
+// A project's cargo of one material, as draws that give it back, and how much more of that material
+// its stages need.
+data Cargo { returns: List<Draw>, lacking: Int }
 
-    // Needed, or given back already.
-    var accounted: Int = schedule.needed(project.stages, material)
-    for wave, day in @waves {
-      has = @town.supplies.held(project.name, material, day)
-        + given.sum(draw => if draw.wave <= wave { draw.units } else { 0 })
-      if has <= accounted { continue }
-      returns.push(Draw { pool, wave, units: accounted - has })
-      accounted = has
+// By pool, for the materials of which it could be left with too much.
+fn Survey.cargo_of(self, project: Project) -> Map<Size, Cargo> {
+  var cargo = Map<Size, Cargo>()
+  if project.is_protected or @lenders.has(project.name) { return cargo }
+  for material, lots in @town.supplies.lots {
+    returns = lots.filter_map(lot => {
+      :ship(_, arrives) = lot.source else return none
+      units = try lot.shares.get(project.name)
+      Draw { pool: @pool_of(material), wave: @wave_of(arrives), units: -units }
+    })
+
+    pool = returns.first()?.pool else continue
+    held = lots.sum(lot => lot.share(project.name))
+    cargo[pool] = Cargo { returns, lacking: schedule.needed(project.stages, material) - held }
+  }
+
+  cargo
+}
+
+// What `handout.give_spare` would take back, latest first, once a project has been given these
+// draws. It's never more than the project has drawn by then, so a larger choice never frees more.
+fn surplus_after(cargo: Map<Size, Cargo>, draws: [Draw]) -> List<Draw> {
+  var given = Map<Size, Int>()
+  for draw in draws {
+    if cargo.has(draw.pool) { given.get_or_insert(draw.pool, 0) += draw.units }
+  }
+
+  var returns = List<Draw>()
+  for pool, units in given {
+    var surplus = units - cargo[pool].lacking
+    for whole in reverse cargo[pool].returns {
+      if surplus <= 0 { break }
+      returns.push(Draw { ..whole, units: max(whole.units, -surplus) })
+      surplus += whole.units
     }
   }
 

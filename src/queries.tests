@@ -190,8 +190,8 @@ test "three ships together close in eight buildings, where one at a time they cl
   expect closed_in(town) == [4, 5, 7, 8, 9, 10, 11, 12]
 }
 
-// Loading early leaves house with tin to spare on late, which the next load would take back.
-test "ships together pass on late cargo that they replace, if one at a time would close in more" {
+// Loading early leaves house with tin to spare on late.
+test "ships together pass on late cargo that they replace" {
   var town = summer("""
     material tin 10 100 100
     project house 9

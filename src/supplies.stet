@@ -107,6 +107,7 @@ pub fn Supplies.transfer(edit self, transfer: Transfer) {
 pub fn Supplies.release(edit self, project: Name, keeps: fn(Name) -> Size) {
   claim has_same_units(old self, self)
   claim every other: Name { other == project or has_kept(old self, self, other) }
+  claim has_given_nothing(old self, self)
   claim every material, _ in old @lots {
     every day: Int {
       @owned(project, material, day)
@@ -115,6 +116,22 @@ pub fn Supplies.release(edit self, project: Name, keeps: fn(Name) -> Size) {
   }
 
   for material, edit found in @lots { keep_earliest(edit found, project, keeps(material)) }
+}
+
+// Makes a project's share of one material spare, apart from its earliest `keeps` units.
+pub fn Supplies.release_one(edit self, project: Name, material: Name, keeps: Size) {
+  claim has_same_units(old self, self)
+  claim every name: Name {
+    every each: Name {
+      every day: Int {
+        had = (old self).owned(name, each, day)
+        @owned(name, each, day)
+          == if name == project and each == material { min(had, keeps) } else { had }
+      }
+    }
+  }
+
+  if edit @lots.get(material) is some(found) { keep_earliest(edit found, project, keeps) }
 }
 
 fn keep_earliest(edit found: List<Lot>, project: Name, units: Size) {
@@ -159,6 +176,7 @@ fn keep_earliest(edit found: List<Lot>, project: Name, units: Size) {
 // The new units are spare.
 pub fn Supplies.add(edit self, material: Name, source: Source, units: Size) {
   claim every project: Name { has_kept(old self, self, project) }
+  claim has_given_nothing(old self, self)
   claim every each: Name {
     every place: Source {
       @units(each, place)

@@ -133,9 +133,14 @@ pub fn Town.release_surplus(edit self) {
   claim changes_only_supplies(old self, self)
   claim has_same_units(old @supplies, @supplies)
   claim takes_only_surplus(old self, self)
+  claim has_no_surplus(self)
 
   for name, project in @projects {
     invariant changes_only_supplies(old self, self)
+    invariant every each, other in @projects {
+      other.is_protected or _rest.has(each) or schedule.has_only_needs(other, @supplies)
+    }
+
     invariant every each, other in @projects {
       if other.is_protected or _rest.has(each) { has_kept(old @supplies, @supplies, each) }
     }
@@ -147,6 +152,27 @@ pub fn Town.release_surplus(edit self) {
     if project.is_protected { continue }
     @supplies.release(name, material => schedule.needed(project.stages, material))
   }
+}
+
+// Gives a project spare material. Unless it's protected, it gives back any later units of that
+// material which it then doesn't need.
+pub fn Town.supply(edit self, transfer: Transfer) {
+  proved require transfer.from is none
+  claim changes_only_supplies(old self, self)
+  claim has_same_units(old @supplies, @supplies)
+  claim takes_only_surplus(old self, self)
+  claim if has_no_surplus(old self) { has_no_surplus(self) }
+
+  @supplies.transfer(transfer)
+  project = @project(transfer.to)
+  if project.is_protected { return }
+  needed = schedule.needed(project.stages, transfer.material)
+  @supplies.release_one(transfer.to, transfer.material, needed)
+  prove every name: Name {
+    name == transfer.to or has_kept(@supplies, old @supplies, name)
+  }
+
+  prove if has_no_surplus(old self) { schedule.has_only_needs(@projects[transfer.to], @supplies) }
 }
 
 // ## Projects
@@ -331,6 +357,7 @@ pub fn Town.book(edit self, name: Name, manifest: List<Batch>) {
   claim keeps_bookings(old self, self)
   claim identical(@projects, old @projects) and @calendar == old @calendar
   claim every project: Name { has_kept(old @supplies, @supplies, project) }
+  claim has_given_nothing(old @supplies, @supplies)
 
   if @sailing(name).has_sailed() { fail Refusal.sailed(name) }
   @sailings[name].load(manifest, @packings)
