@@ -691,3 +691,40 @@ test "whichever crates are resized or left behind, just the materials that fall 
     scales.expect_told_of_shortfalls(before, command, reply, town)
   }
 }
+
+// ## Losses
+
+// Both of the clinic's crates are booked, but it has come to need only one.
+const one_too_many = """
+  {clinic}
+  sailing s 2027-07-20 1000 1000
+  load s
+  protect clinic
+  stage clinic roof 5 tin=10
+  {house}
+  """
+
+test "a crate left behind comes out of what a protected project doesn't need, and then the others" {
+  var town = town_after(one_too_many)
+  expect send(edit town, "load s").contains("crate 3: 10 tin (10 for house), added")
+  expect send(edit town, "left s 2") == """
+      found no borrowing that helps
+      can be closed in: clinic, house
+      would stay open: none
+    ok 2 of 2 closed in by 2027-10-01
+    """
+  expect send(edit town, "materials").contains("on s: 10 for clinic, 10 for house\n")
+
+  expect send(edit town, "left s 1").starts_with("  house can no longer be closed in\n  found")
+  expect send(edit town, "materials").contains("on s: 10 for clinic\n")
+}
+
+test "a lower count comes out of what a project doesn't need, which is its latest units" {
+  var town = town_after("{one_too_many}\nstock tin 30\nassign clinic tin 20\nassign house tin 10")
+  expect send(edit town, "stock tin 20") == "ok"
+  expect send(edit town, "materials")
+    .contains("in town: 10 for clinic, 10 for house\n    on s: 20 for clinic\n")
+
+  expect send(edit town, "stock tin 10") == "  house can no longer be closed in\nok"
+  expect send(edit town, "status").contains("clinic: closed in on 2027-07-06")
+}
