@@ -32,16 +32,14 @@ pub fn expect_accounted_for(before: Town, command: Str, after: Town) {
   found = items_in(after)
   match command.words().list() {
     ["stock", material, units] => {
-      recount(edit items, before, material, "town", number(units))
-      expect by_standing(items, before) == by_standing(found, before)
+      expect_recounted(items, before, material, "town", number(units), found)
       return
     }
     ["left", sailing, crate] => {
       crates = before.sailings[sailing].manifest.flat_map(batch => List.filled(batch.crates, batch))
       batch = crates[number(crate) - 1]
       aboard = items.count(item => item.material == batch.material and item.place == sailing)
-      recount(edit items, before, batch.material, sailing, aboard - batch.packing.units)
-      expect by_standing(items, before) == by_standing(found, before)
+      expect_recounted(items, before, batch.material, sailing, aboard - batch.packing.units, found)
       return
     }
     ["load", ..] => {
@@ -119,7 +117,6 @@ fn unowned(items: [Item]) -> List<Item> {
   items.map(item => Item { ..item, owner: "spare" }).sorted()
 }
 
-// A loss falls on whoever stands lowest.
 fn standing(item: Item, town: Town) -> (Bool, Int) {
   project = town.projects.get(item.owner) else return (false, 0)
   (project.is_protected, project.priority)
@@ -130,9 +127,50 @@ fn by_standing(items: [Item], town: Town) -> List<Item> {
   items.map(item => Item { ..item, owner: "{standing(item, town)}" }).sorted()
 }
 
-fn recount(edit items: List<Item>, town: Town, material: Str, place: Str, units: Size) {
-  var lot = items.filter(item => item.material == material and item.place == place)
-  items.retain(item => item.material != material or item.place != place)
-  lot.grow_to(units, Item { material, place, owner: "spare" })
-  items.extend(lot.sorted_by(item => standing(item, town)).last_items(units))
+fn arrival(item: Item, town: Town) -> Int { town.sailings.get(item.place)?.arrives else 0 }
+
+// Whether its owner would have too little for all its stages without it, or have to wait longer.
+fn is_needed(item: Item, items: [Item], town: Town) -> Bool {
+  project = town.projects.get(item.owner) else return false
+  as_early = items.count(other => {
+    other.owner == item.owner
+      and other.material == item.material
+      and arrival(other, town) <= arrival(item, town)
+  })
+
+  as_early <= project.stages.sum(stage => stage.needs.get(item.material) else 0)
+}
+
+// Each unit that's lost is one that nobody needs if there's any, and is from whoever stands lowest.
+fn expect_recounted(
+  before: [Item],
+  town: Town,
+  material: Str,
+  place: Str,
+  units: Size,
+  found: [Item],
+) {
+  spare = Item { material, place, owner: "spare" }
+  var items = copy before
+  loop {
+    lot = items.filter(item => Item { ..item, owner: "spare" } == spare)
+    items.grow_by(max(units - lot.size, 0), spare)
+    if lot.size <= units { break }
+    lost = lot.min_by(item => (is_needed(item, items, town), standing(item, town)))
+    remove(edit items, lost else panic("the lot isn't empty"), 1)
+  }
+
+  expect by_standing(items, town) == by_standing(found, town)
+
+  // Nobody goes short while anyone, even an equal, keeps a unit there that they don't need.
+  if found.all(item => Item { ..item, owner: "spare" } != spare or is_needed(item, found, town)) {
+    return
+  }
+
+  var kept = copy before
+  for item in before.filter(each => each.owner != "spare") {
+    if kept.count(other => other == item) <= found.count(other => other == item) { continue }
+    expect not is_needed(item, kept, town)
+    remove(edit kept, item, 1)
+  }
 }

@@ -1,4 +1,6 @@
+import random
 import ./console { play, send, town_after }
+import ./ledger
 import ./scales
 import ./town { Town }
 
@@ -727,4 +729,39 @@ test "a lower count comes out of what a project doesn't need, which is its lates
 
   expect send(edit town, "stock tin 10") == "  house can no longer be closed in\nok"
   expect send(edit town, "status").contains("clinic: closed in on 2027-07-06")
+}
+
+// Three projects have tin in town and on two ships, which may come on one day. Then their needs
+// change.
+test "whoever holds too much, and wherever, a loss falls on what's needed last" {
+  for seed in 0..500 {
+    var rng = random.new(seed)
+    var town = town_after("season 2027-07-01 2027-10-01\nmaterial tin 1 1 1\nstock tin 7")
+    for at in 0..3 {
+      play(edit town, "project p{at} {1 + rng.below(2)}")
+      _ = send(edit town, "assign p{at} tin {rng.below(3)}")
+    }
+
+    play(edit town, "stock tin {rng.below(7)}")
+    for number, ship in ["s", "t"] {
+      for at in 0..3 {
+        play(edit town, "stage p{at} roof 1 tin={2 + 2 * number + rng.below(2)}")
+      }
+
+      play(edit town, "sailing {ship} 2027-07-0{1 + rng.below(3)} 9 9\nload {ship}")
+    }
+
+    for at in 0..3 {
+      play(edit town, "stage p{at} roof 1 tin={1 + rng.below(3)}")
+      if rng.below(2) == 0 { play(edit town, "stage p{at} porch 1 tin=1") }
+      if rng.below(3) == 0 { play(edit town, "protect p{at}") }
+    }
+
+    for crate in 1..=6 {
+      command = ["left s {crate}", "left t {crate}", "stock tin {rng.below(5)}"][rng.below(3)]
+      before = copy town
+      if send(edit town, command).starts_with("error no_crate") { continue }
+      ledger.expect_accounted_for(before, command, town)
+    }
+  }
 }
