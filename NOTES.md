@@ -61,7 +61,8 @@
 **Losses and borrowing**
 - `left` records all its crates or none, and refuses one that's typed twice.
 - `stock` sets the whole count in town, including what's assigned, and leaving out what started stages have used.
-- A lower count or a crate left behind comes out of what's spare in that stock or cargo, then out of unprotected projects from the lowest priority up, and out of protected ones last.
+- A lower count or a crate left behind comes out of what's spare in that stock or cargo, then out of what projects hold there beyond the needs of all their stages, and only then out of the rest. Within each step, unprotected projects go first, from the lowest priority up, and protected ones last.
+- A project's latest units are the ones that it doesn't need. Stock is earlier than any cargo. Ships that come on one day are equally late, so it can do without units on whichever has the loss.
 - A proposal costs a project a stage only if it closes in more priority, and the buildings that it closes in leave no room for that stage. It uses spare material before it borrows.
 - It borrows first what its lenders won't use, from the lowest priority up, and a lender parts with its latest material first.
 - Any confirmed change withdraws the standing proposal, including another `recover`.

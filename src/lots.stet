@@ -72,15 +72,22 @@ pub fn Lot.absorb(edit self, other: Lot) {
   for project, units in other.shares { @assign(project, units) }
 }
 
-// A loss comes out of what's spare, and then out of the projects, from the lowest rank up.
-pub fn Lot.recount(edit self, units: Size, rank: fn(Name) -> Int) {
+// A loss comes out of what's spare, then out of what projects hold beyond their `needs` of this
+// lot, and then out of the rest. Each step goes from the lowest rank up.
+pub fn Lot.recount(edit self, units: Size, needs: Map<Name, Size>, rank: fn(Name) -> Int) {
   claim @source == old @source and @units == units
   claim every name: Name { @share(name) <= (old self).share(name) }
 
+  // Nobody goes short while anyone keeps more than they need.
+  claim (every project, need in needs { @share(project) >= min(need, (old self).share(project)) })
+    or every project, need in needs { @share(project) <= need }
+
   while @shares.values().sum() > units {
     projects = @shares.keys()
-    loser = projects.min_by(project => rank(project)) else panic("some project has a share")
-    @release(loser, min(@share(loser), @shares.values().sum() - units))
+    loser = projects.min_by(project => (@share(project) <= needs[project], rank(project)))
+      else panic("some project has a share")
+    keeps = if @share(loser) > needs[loser] { needs[loser] } else { 0 }
+    @release(loser, min(@share(loser) - keeps, @shares.values().sum() - units))
   }
 
   @units = units

@@ -190,11 +190,13 @@ pub fn Supplies.add(edit self, material: Name, source: Source, units: Size) {
   found[at].add(units)
 }
 
+// `needs` is how much of the material a project's stages use.
 pub fn Supplies.recount(
   edit self,
   material: Name,
   source: Source,
   units: Size,
+  needs: fn(Name) -> Size,
   rank: fn(Name) -> Int,
 ) {
   claim has_given_nothing(old self, self)
@@ -205,9 +207,18 @@ pub fn Supplies.recount(
     }
   }
 
+  // A project needs of this lot whatever its other lots don't bring as early.
+  var needs_here = Map<Name, Size>()
+  if @lot(material, source) is some(lot) {
+    for project, share in lot.shares {
+      elsewhere = @held(project, material, source.order()) - share
+      needs_here[project] = max(needs(project) - elsewhere, 0)
+    }
+  }
+
   edit found = @lots.get_or_insert(material, [])
   at = make_lot(edit found, source)
-  found[at].recount(units, rank)
+  found[at].recount(units, needs_here, rank)
 }
 
 pub fn Supplies.use_up(edit self, project: Name, material: Name, units: Size) {

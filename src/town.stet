@@ -76,7 +76,13 @@ pub fn Town.count_stock(edit self, material: Name, units: Stock) {
 }
 
 fn Town.recount(edit self, material: Name, source: Source, units: Size) {
-  @supplies.recount(material, source, units, project => @projects[project].rank())
+  @supplies.recount(
+    material,
+    source,
+    units,
+    needs: project => schedule.needed(@projects[project].stages, material),
+    rank: project => @projects[project].rank(),
+  )
 }
 
 pub fn Town.assign_stock(edit self, project: Name, material: Name, units: Units) {
