@@ -184,3 +184,44 @@ test "in a town too large to search in full, saving one building costs bystander
 
   expect loans(town, "left aivik 2") == "clinic borrows 400 screws (in town) from shed"
 }
+
+// The screws were left behind, so the barn's tin is idle, and so is the house's on the ship.
+const idle_barn = """
+  season 2027-07-01 2027-10-01
+  material tin 10 100 100
+  material screws 20 1 1
+  stock tin 20
+  project house 2
+  stage house roof 5 tin=10
+  stage house porch 5 tin=10 screws=10
+  weathertight house roof
+  project barn 5
+  stage barn roof 5 tin=10 screws=10
+  assign house tin 10
+  assign barn tin 10
+  sailing s 2027-09-20 1000 1000
+  load s
+  left s 2
+  project clinic 9
+  stage clinic roof 30 tin=10
+  """
+
+test "idle tin is borrowed before tin that a lower priority would use today" {
+  var town = town_after(idle_barn)
+  expect send(edit town, "recover") == """
+      proposal 1:
+        clinic borrows 10 tin (in town) from barn
+        clinic: gains roof; closed in on 2027-07-31
+        can be closed in: house, clinic
+        would stay open: barn
+    ok 2 of 3 closed in by 2027-10-01, if you type: accept 1
+    """
+
+  play(edit town, "stage clinic roof 30 tin=20")
+  expect send(edit town, "recover").starts_with("""
+      proposal 2:
+        clinic borrows 10 tin (in town) from barn
+        clinic borrows 10 tin (in town) from house
+        house: now closed in on 2027-09-25
+    """)
+}
