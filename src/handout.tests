@@ -1,4 +1,6 @@
+import random
 import ./console { play, send, town_after }
+import ./shown
 
 // The shed's screws are in town, and the clinic's are in crate 2.
 const booked = """
@@ -224,4 +226,42 @@ test "idle tin is borrowed before tin that a lower priority would use today" {
         clinic borrows 10 tin (in town) from house
         house: now closed in on 2027-09-25
     """)
+}
+
+// Each lender has tin in town and on ships, and then finds that some of its stages can't be built.
+test "whoever holds idle tin, and wherever, no lender is delayed while it would serve instead" {
+  var delayed = 0
+  for seed in 0..1_000 {
+    var rng = random.new(seed)
+    var town = town_after("""
+      season 2027-07-01 2027-07-21
+      material tin 1 1 1
+      material screws 1 99 99
+      """)
+    for number, stage in ["frame", "roof", "porch"] {
+      for at in 0..3 {
+        play(edit town, "project p{at} {1 + rng.below(3)}")
+        play(edit town, "stage p{at} {stage} {1 + rng.below(3)} tin={1 + rng.below(2)}")
+      }
+
+      play(edit town, "sailing s{number} 2027-07-01 {3 + rng.below(4)} 9\nload s{number}")
+    }
+
+    for number in 1..3 { play(edit town, "eta s{number} 2027-07-{10 + rng.below(9)}") }
+    for at in 0..3 {
+      stuck = ["frame", "roof", "porch", "lining"][rng.below(4)]
+      play(edit town, "stage p{at} {stuck} 1 screws=1\nweathertight p{at} frame")
+      if rng.below(8) == 0 { play(edit town, "protect p{at}") }
+    }
+
+    play(
+      edit town,
+      "project clinic 9\nstage clinic roof {1 + rng.below(15)} tin={1 + rng.below(4)}",
+    )
+    before = copy town
+    play(edit town, shown.offer_in(send(edit town, "recover")) else continue)
+    delayed += shown.expect_no_needless_delay(before, town)
+  }
+
+  expect delayed >= 100
 }

@@ -2,7 +2,7 @@
 // and the lines on a ship's crates with its cargo.
 import ./ledger
 import ./measures { date }
-import ./model { Roofs }
+import ./model { Roofs, Unit }
 import ./town { Town }
 
 // The command that a reply invites the coordinator to type, if any.
@@ -19,6 +19,52 @@ pub fn expect_carried_out(before: Town, proposal: Str, after: Town, roofs: Roofs
     + ["can be closed in: {listed(closed.keys())}", "would stay open: {listed(open)}"]
   expect lines[loans..].join("\n") == outcome.join("\n")
   expect proposal.contains("\nok {closed.size} of {after.projects.size} closed in")
+  _ = expect_no_needless_delay(before, after)
+}
+
+// A project whose work is put off lent no unit that it could use, if one that's left idle would
+// have served the borrower as well. Returns how many lenders were delayed.
+pub fn expect_no_needless_delay(before: Town, after: Town) -> Int {
+  (had, has) = (model.units_in(before), model.units_in(after))
+  built = model.build(after, has)
+  var delayed = 0
+  for lender in 0..after.projects.size {
+    (were, are) = (model.days_in_time(before, lender, had), model.days_in_time(after, lender, has))
+    if were.first_items(are.size) == are.first_items(were.size) { continue }
+    delayed += 1
+    for at, unit in has {
+      borrower = unit.owner else continue
+      if not is_gained(unit, had, has) or not is_gained(Unit { ..unit, owner: lender }, has, had) {
+        continue
+      }
+
+      for other, idle in has {
+        if idle.material != unit.material or not is_idle(after, has, other) { continue }
+        var swapped = copy has
+        (swapped[at].owner, swapped[other].owner) = (lender, borrower)
+        expect is_idle(after, swapped, at)
+          or model.build(after, swapped)[borrower] < built[borrower]
+      }
+    }
+  }
+
+  delayed
+}
+
+fn is_gained(unit: Unit, had: [Unit], has: [Unit]) -> Bool {
+  has.count(other => other == unit) > had.count(other => other == unit)
+}
+
+// Whether a unit is spare, or its owner may lend it and has enough as early for its possible
+// stages.
+fn is_idle(town: Town, units: [Unit], at: Size) -> Bool {
+  owner = units[at].owner else return true
+  project = town.projects.value_at(owner)
+  stages = project.stages[..model.build(town, units)[owner]]
+  as_early =
+    units.count(unit => Unit { ..unit, arrives: max(unit.arrives, units[at].arrives) } == units[at])
+  not project.is_protected
+    and as_early > stages.sum(stage => stage.needs.get(units[at].material) else 0)
 }
 
 fn listed(names: [Text]) -> Text {
