@@ -19,6 +19,7 @@
 13. `limits` never removes, moves, renumbers or resizes a booked crate, and never changes what a project holds.
 14. `drop` never makes another stage close a building in without telling me.
 15. Straight after a `load` or `allot` whose search gave no warning, another `allot` gains nothing.
+16. A proposal never delays a lender's work while any lender's idle material would serve instead.
 
 ## Other rules
 **Time**
@@ -64,7 +65,7 @@
 - A lower count or a crate left behind comes out of what's spare in that stock or cargo, then out of what projects hold there beyond the needs of all their stages, and only then out of the rest. Within each step, unprotected projects go first, from the lowest priority up, and protected ones last.
 - A project's latest units are the ones that it doesn't need. Stock is earlier than any cargo. Ships that come on one day are equally late, so it can do without units on whichever has the loss.
 - A proposal costs a project a stage only if it closes in more priority, and the buildings that it closes in leave no room for that stage. It uses spare material before it borrows.
-- It borrows first what its lenders won't use, from the lowest priority up, and a lender parts with its latest material first.
+- After what's spare, it borrows what's idle: any lender's latest units, beyond the needs of the stages that the proposal leaves it. Next comes what a lender can do without by waiting for its own later cargo, and last what has to be made up to it. Each step goes from the lowest priority up, and a lender parts with its latest material first.
 - Any confirmed change withdraws the standing proposal, including another `recover`.
 - No debt is kept. What a lender now lacks is shipped like any other need.
 

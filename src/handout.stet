@@ -37,7 +37,7 @@ pub fn meet(edit town: Town, deadlines: [Deadline], lenders: [Name]) -> List<Tra
   claim if succeeds { has_transferred(old town.supplies, result, town.supplies) }
   claim has_same_units(old town.supplies, town.supplies)
 
-  lending = Lending {
+  var lending = Lending {
     lenders,
     deadlines: deadlines.group_by(each => (copy each.project, copy each.material)),
   }
@@ -51,8 +51,9 @@ pub fn meet(edit town: Town, deadlines: [Deadline], lenders: [Name]) -> List<Tra
       // The last resort is material that a lender needs later on. It's made up to the lender when
       // that deadline's turn comes.
       offer = spare_offer(town, deadline)
-        else lending.offer(town, deadline, town.season().freeze_up)
-        else lending.offer(town, deadline, deadline.day)
+        else lending.idle_offer(town, deadline)
+        else lending.offer(town, deadline, :deadlines_through(town.season().freeze_up))
+        else lending.offer(town, deadline, :deadlines_through(deadline.day))
         else panic("the search counted enough material")
       transfer = Transfer { ..offer, units: min(short, offer.units) }
       town.transfer(transfer)
@@ -77,12 +78,26 @@ fn offer_of(lot: Lot, from: Name?, units: Size, deadline: Deadline) -> Transfer 
   Transfer { material: deadline.material, source: lot.source, from, to: deadline.project, units }
 }
 
-// The keys of `deadlines` are a project and a material.
-type Lending { lenders: [Name], deadlines: Map<(Name, Name), List<Deadline>> }
+type Lending {
+  lenders: [Name],
+  deadlines: Map<(Name, Name), List<Deadline>>,  // By project and material.
+  none_idle_by: Map<Name, Day> = Map(),          // By material.
+}
 
-// A loan that leaves the lender able to meet its own deadlines through `last_day`. A lender parts
-// with its latest material first, which delays it least.
-fn Lending.offer(self, town: Town, deadline: Deadline, last_day: Day) -> Transfer? {
+// Meeting a deadline leaves nothing newly idle by its day, so it's enough to look in vain once.
+fn Lending.idle_offer(edit self, town: Town, deadline: Deadline) -> Transfer? {
+  if @none_idle_by.get(deadline.material) == deadline.day { return none }
+  offer = @offer(town, deadline, :all_it_uses)
+  if offer is none { @none_idle_by[deadline.material] = deadline.day }
+  offer
+}
+
+// What a loan leaves the lender. If that's all that it uses, it lends only what's idle, and isn't
+// delayed. If it's just enough for its deadlines, it may have to wait for later cargo.
+type Keeps = all_it_uses | deadlines_through(last_day: Day)
+
+// A lender parts with its latest material first, which delays it least.
+fn Lending.offer(self, town: Town, deadline: Deadline, keeps: Keeps) -> Transfer? {
   lots = town.supplies.lots_of(deadline.material)
   for lender in @lenders {
     if lender == deadline.project { continue }
@@ -90,11 +105,21 @@ fn Lending.offer(self, town: Town, deadline: Deadline, last_day: Day) -> Transfe
     // A deadline that can't do without this lot can't do without an earlier one either.
     lot = lots.last_where(each => each.source.is_here_by(deadline.day) and each.share(lender) > 0)
       else continue
-    units = @lendable(town, lender, deadline.material, lot, last_day)
+    units = match keeps {
+      :all_it_uses => @idle(town, lender, deadline.material, lot)
+      :deadlines_through(last_day) => @lendable(town, lender, deadline.material, lot, last_day)
+    }
+
     if units > 0 { return offer_of(lot, lender, units, deadline) }
   }
 
   none
+}
+
+// The lender's units in this lot that come after all those which its deadlines call for.
+fn Lending.idle(self, town: Town, lender: Name, material: Name, lot: Lot) -> Int {
+  uses = @deadlines.get((lender, material))?.last()?.units else 0
+  min(lot.share(lender), town.supplies.held(lender, material, lot.source.order()) - uses)
 }
 
 fn Lending.lendable(
