@@ -228,6 +228,42 @@ test "idle tin is borrowed before tin that a lower priority would use today" {
     """)
 }
 
+// The barn's tin is too late for the clinic, but what's on early is in time for the house.
+test "idle tin replaces what a lender parts with, if that saves it from waiting for a later ship" {
+  owner = each("barn", "house")
+  var town = town_after("""
+    season 2027-07-01 2027-10-01
+    material tin 10 100 100
+    material screws 20 1 1
+    stock tin 10
+    project house 2
+    stage house frame 45
+    stage house roof 5 tin=10
+    assign house tin 10
+    project barn 5
+    stage barn roof 5 tin=10
+    sailing early 2027-08-10 100 100
+    load early
+    stage {owner} roof 5 tin=20
+    sailing late 2027-09-20 100 100
+    load late
+    stage house roof 5 tin=10
+    stage barn roof 5 tin=10 screws=1
+    project clinic 9
+    stage clinic roof 60 tin=10
+    """)
+  expect send(edit town, "materials").contains("on late: 10 for {owner}\n")
+  expect send(edit town, "recover") == """
+      proposal 1:
+        clinic borrows 10 tin (in town) from house
+        house borrows 10 tin (on early) from barn
+        clinic: gains roof; closed in on 2027-08-30
+        can be closed in: house, clinic
+        would stay open: barn
+    ok 2 of 3 closed in by 2027-10-01, if you type: accept 1
+    """
+}
+
 // Each lender has tin in town and on ships, and then finds that some of its stages can't be built.
 test "whoever holds idle tin, and wherever, no lender is delayed while it would serve instead" {
   var delayed = 0
@@ -238,16 +274,23 @@ test "whoever holds idle tin, and wherever, no lender is delayed while it would 
       material tin 1 1 1
       material screws 1 99 99
       """)
+    for at in 0..3 {
+      play(edit town, "project p{at} {1 + rng.below(3)}")
+      if rng.below(2) == 0 { play(edit town, "stage p{at} footings {1 + rng.below(14)}") }
+    }
+
     for number, stage in ["frame", "roof", "porch"] {
       for at in 0..3 {
-        play(edit town, "project p{at} {1 + rng.below(3)}")
         play(edit town, "stage p{at} {stage} {1 + rng.below(3)} tin={1 + rng.below(2)}")
       }
 
       play(edit town, "sailing s{number} 2027-07-01 {3 + rng.below(4)} 9\nload s{number}")
     }
 
-    for number in 1..3 { play(edit town, "eta s{number} 2027-07-{10 + rng.below(9)}") }
+    for number in 1..3 {
+      play(edit town, "eta s{number} 2027-07-{(7 * number + rng.below(5)).zero_pad(2)}")
+    }
+
     for at in 0..3 {
       stuck = ["frame", "roof", "porch", "lining"][rng.below(4)]
       play(edit town, "stage p{at} {stuck} 1 screws=1\nweathertight p{at} frame")
@@ -256,7 +299,7 @@ test "whoever holds idle tin, and wherever, no lender is delayed while it would 
 
     play(
       edit town,
-      "project clinic 9\nstage clinic roof {1 + rng.below(15)} tin={1 + rng.below(4)}",
+      "project clinic 9\nstage clinic roof {1 + rng.below(19)} tin={1 + rng.below(4)}",
     )
     before = copy town
     play(edit town, shown.offer_in(send(edit town, "recover")) else continue)

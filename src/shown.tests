@@ -22,16 +22,26 @@ pub fn expect_carried_out(before: Town, proposal: Str, after: Town, roofs: Roofs
   _ = expect_no_needless_delay(before, after)
 }
 
-// A project whose work is put off lent no unit that it could use, if one that's left idle would
-// have served the borrower as well. Returns how many lenders were delayed.
+// No lender's work is put off while idle material would serve it, or its borrower, instead. Returns
+// how many lenders were delayed.
 pub fn expect_no_needless_delay(before: Town, after: Town) -> Int {
   (had, has) = (model.units_in(before), model.units_in(after))
   built = model.build(after, has)
   var delayed = 0
   for lender in 0..after.projects.size {
     (were, are) = (model.days_in_time(before, lender, had), model.days_in_time(after, lender, has))
-    if were.first_items(are.size) == are.first_items(were.size) { continue }
+    if not is_put_off(were, are) { continue }
     delayed += 1
+
+    // It couldn't have kept its days even with all that's idle.
+    var yard = copy has
+    for at in 0..yard.size {
+      if is_idle(after, yard, at) { yard[at].owner = lender }
+    }
+
+    expect is_put_off(were, model.days_in_time(after, lender, yard).first_items(are.size))
+
+    // Nor did it lend a unit that it could use, where an idle one would have done as well.
     for at, unit in has {
       borrower = unit.owner else continue
       if not is_gained(unit, had, has) or not is_gained(Unit { ..unit, owner: lender }, has, had) {
@@ -49,6 +59,10 @@ pub fn expect_no_needless_delay(before: Town, after: Town) -> Int {
   }
 
   delayed
+}
+
+fn is_put_off(were: [Int], are: [Int]) -> Bool {
+  List.filled_by(min(were.size, are.size), at => are[at] > were[at]).has(true)
 }
 
 fn is_gained(unit: Unit, had: [Unit], has: [Unit]) -> Bool {
