@@ -66,6 +66,7 @@
 - A project's latest units are the ones that it doesn't need. Stock is earlier than any cargo. Ships that come on one day are equally late, so it can do without units on whichever has the loss.
 - A proposal costs a project a stage only if it closes in more priority, and the buildings that it closes in leave no room for that stage. It uses spare material before it borrows.
 - After what's spare, it borrows what's idle: any lender's latest units, beyond the needs of the stages that the proposal leaves it. Next comes what a lender can do without by waiting for its own later cargo, and last what has to be made up to it. Each step goes from the lowest priority up, and a lender parts with its latest material first.
+- What a lender parts with is replaced from what's spare, or else idle, if that comes by the day that its stage would have started. So it may borrow even where it could have waited for its own later cargo.
 - Any confirmed change withdraws the standing proposal, including another `recover`.
 - No debt is kept. What a lender now lacks is shipped like any other need.
 

@@ -3,8 +3,9 @@ import ./measures { Day, Name, Season }
 import ./projects { Project }
 import ./schedule
 
-// By this day the project must have this much of a material, counting what's due earlier.
-pub data Deadline { project: Name, material: Name, day: Day, units: Size }
+// By this day the project must have this much of a material, counting what's due earlier. `stage`
+// is a position among those that are still to start.
+pub data Deadline { project: Name, stage: Size, material: Name, day: Day, units: Size }
 
 // What it takes for the first `count` stages to be possible, in order of day. Returns none if the
 // season is too short for them.
@@ -18,7 +19,7 @@ pub fn for_stages(project: Project, count: Size, season: Season) -> List<Deadlin
   for at, stage in stages {
     for material, _ in stage.needs {
       units = schedule.needed(stages[..at + 1], material)
-      deadlines.push(Deadline { project: project.name, material, day, units })
+      deadlines.push(Deadline { project: project.name, stage: at, material, day, units })
     }
 
     day += stage.days

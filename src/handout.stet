@@ -5,6 +5,7 @@
 import ./deadlines { Deadline }
 import ./lots { Lot }
 import ./measures { Day, Name }
+import ./schedule
 import ./supplies { Transfer, has_same_units, has_transferred }
 import ./town { Town, changes_only_supplies, has_no_surplus, takes_only_surplus }
 
@@ -20,8 +21,7 @@ pub fn give_spare(edit town: Town, deadlines: [Deadline]) -> List<Transfer> {
   var transfers = List<Transfer>()
   for deadline in deadlines.sorted_by(each => each.day) {
     while shortage(town, deadline) > 0 {
-      offer = spare_offer(town, deadline) else panic("the search counted enough material")
-      transfer = Transfer { ..offer, units: min(shortage(town, deadline), offer.units) }
+      transfer = spare_offer(town, deadline) else panic("the search counted enough material")
       town.supply(transfer)
       transfers.push(transfer)
     }
@@ -37,25 +37,9 @@ pub fn meet(edit town: Town, deadlines: [Deadline], lenders: [Name]) -> List<Tra
   claim if succeeds { has_transferred(old town.supplies, result, town.supplies) }
   claim has_same_units(old town.supplies, town.supplies)
 
-  var lending = Lending {
-    lenders,
-    deadlines: deadlines.group_by(each => (copy each.project, copy each.material)),
-  }
-
-  var transfers = List<Transfer>()
+  var lending = Lending(town, deadlines, lenders), transfers = List<Transfer>()
   for deadline in deadlines.sorted_by(each => each.day) {
-    loop {
-      short = shortage(town, deadline)
-      if short <= 0 { break }
-
-      // The last resort is material that a lender needs later on. It's made up to the lender when
-      // that deadline's turn comes.
-      offer = spare_offer(town, deadline)
-        else lending.idle_offer(town, deadline)
-        else lending.offer(town, deadline, :deadlines_through(town.season().freeze_up))
-        else lending.offer(town, deadline, :deadlines_through(deadline.day))
-        else panic("the search counted enough material")
-      transfer = Transfer { ..offer, units: min(short, offer.units) }
+    while lending.next_for(town, deadline) is some(transfer) {
       town.transfer(transfer)
       transfers.push(transfer)
     }
@@ -71,24 +55,60 @@ fn shortage(town: Town, deadline: Deadline) -> Int {
 fn spare_offer(town: Town, deadline: Deadline) -> Transfer? {
   lot = try town.supplies.lots_of(deadline.material)
     .first_where(lot => lot.source.is_here_by(deadline.day) and lot.spare() > 0)
-  offer_of(lot, none, lot.spare(), deadline)
+  offer_of(town, lot, none, lot.spare(), deadline)
 }
 
-fn offer_of(lot: Lot, from: Name?, units: Size, deadline: Deadline) -> Transfer {
+fn offer_of(town: Town, lot: Lot, from: Name?, available: Size, deadline: Deadline) -> Transfer {
+  units = min(available, shortage(town, deadline))
   Transfer { material: deadline.material, source: lot.source, from, to: deadline.project, units }
 }
 
 type Lending {
   lenders: [Name],
   deadlines: Map<(Name, Name), List<Deadline>>,  // By project and material.
-  none_idle_by: Map<Name, Day> = Map(),          // By material.
+  timetables: Map<Name, List<Day>>,  // When each project's stages would start without any loans.
+  none_unused_by: Map<Name, Day> = Map(),  // By material.
 }
 
-// Meeting a deadline leaves nothing newly idle by its day, so it's enough to look in vain once.
-fn Lending.idle_offer(edit self, town: Town, deadline: Deadline) -> Transfer? {
-  if @none_idle_by.get(deadline.material) == deadline.day { return none }
-  offer = @offer(town, deadline, :all_it_uses)
-  if offer is none { @none_idle_by[deadline.material] = deadline.day }
+fn Lending.new(town: Town, deadlines: [Deadline], lenders: [Name]) -> Lending {
+  from lenders
+
+  season = town.season()
+  Lending {
+    lenders,
+    deadlines: deadlines.group_by(each => (copy each.project, copy each.material)),
+    timetables: Map.of(
+      town.projects.values(),
+      project => (project.name, schedule.start_days(project, town.supplies, season)),
+    ),
+  }
+}
+
+// The next transfer for a deadline, or none once it's been served.
+fn Lending.next_for(edit self, town: Town, deadline: Deadline) -> Transfer? {
+  // A lender keeps to its timetable, if what it has lent can be replaced in time at no cost.
+  if @timetables[deadline.project].get(deadline.stage) is some(day) and day < deadline.day {
+    as_planned = Deadline { ..deadline, day }
+    if shortage(town, as_planned) > 0 and @unused_offer(town, as_planned) is some(offer) {
+      return offer
+    }
+  }
+
+  if shortage(town, deadline) <= 0 { return none }
+
+  // The last resort is material that a lender needs later on. It's made up to the lender when that
+  // deadline's turn comes.
+  @unused_offer(town, deadline)
+    else @offer(town, deadline, :deadlines_through(town.season().freeze_up))
+    else @offer(town, deadline, :deadlines_through(deadline.day))
+    else panic("the search counted enough material")
+}
+
+// What's spare, or else idle. Once there's neither by some day, no transfer can change that.
+fn Lending.unused_offer(edit self, town: Town, deadline: Deadline) -> Transfer? {
+  if @none_unused_by.get(deadline.material) is some(day) and deadline.day <= day { return none }
+  offer = spare_offer(town, deadline) else @offer(town, deadline, :all_it_uses)
+  if offer is none { @none_unused_by[deadline.material] = deadline.day }
   offer
 }
 
@@ -110,7 +130,7 @@ fn Lending.offer(self, town: Town, deadline: Deadline, keeps: Keeps) -> Transfer
       :deadlines_through(last_day) => @lendable(town, lender, deadline.material, lot, last_day)
     }
 
-    if units > 0 { return offer_of(lot, lender, units, deadline) }
+    if units > 0 { return offer_of(town, lot, lender, units, deadline) }
   }
 
   none
