@@ -54,6 +54,8 @@ def ship_and_recover(console):
     console.send("limits s1 1 1", "error booked")
     assert "s1 would be overloaded" in console.send("limits s1 100000000 100000000")
 
+    for line in ["eta s1 2027-09-30", f"stock {name('m', 0)} 0", "allot"]:
+        console.send(line)
     for line in ["recover", "eta s7 2027-09-30", "cancel s6", "land s0", "materials", "sailings"]:
         console.send(line)
     console.send("today 2027-06-30", "error landed")
@@ -63,6 +65,7 @@ def ship_and_recover(console):
     console.send(f"start {name('p', 2)}")
     console.send(f"finish {name('p', 2)} 2027-06-30")
     console.send(f"show {name('p', 1)}")
+    console.send(f"drop {name('p', 1)} {name('s', 8)}", "error weathertight")
     console.send(f"drop {name('p', 1)} {name('s', 0)}")
     console.send(f"release {name('p', 1)}")
 
