@@ -1,7 +1,7 @@
 # Notes
 
 ## Open questions about the spec
-- What should happen when the carrier cuts an allowance to less than what's already booked? The ticket lets limits go down and keeps every crate, but rule 2 forbids a ship that's over its limits. So `limits` refuses that cut, and the only way to record it is still to cancel the sailing and open it again. Keeping some of the crates would take a way to unbook the others, and your word on which go.
+- When nothing idle is in time for a borrower, should a lender that wouldn't be delayed go first? Say that house would use its tin today, and barn won't use its own until after more has come. The ticket keeps the order of lenders, so if house has the lower priority, it lends and waits for a later ship. The proposal shows that delay. Rule 16 is taken to cover only idle material that could go straight to the borrower, or to the lender that's delayed.
 
 ## Rules that must always hold
 1. No material is counted toward two projects.

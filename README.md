@@ -51,7 +51,7 @@ A command is one line, and `#` begins a comment. A reply is any number of indent
 | Record work | `start PROJECT`, `finish PROJECT DATE` |
 | Look | `status`, `show PROJECT`, `materials`, `sailings` |
 
-A priority is from 1 to 100, and is what closing that building in is worth. Material counts toward a project only once it's assigned to it, which `load`, `allot`, `assign` and `accept` do. After `error down` or no reply, a change may or may not have been saved, so look before you repeat it. NOTES.md has the finer rules.
+A priority is from 1 to 100, and is what closing that building in is worth. Material counts toward a project only once it's assigned to it, which `load`, `allot`, `assign` and `accept` do. When `load` or `allot` replaces cargo that's too late for an unprotected project, that cargo goes to others or becomes spare. After `error down` or no reply, a change may or may not have been saved, so look before you repeat it. NOTES.md has the finer rules.
 
 Name all the summer's ships in one `load`, in any order, as in `load first second last`. They get one choice between them, which may split a stage's crates, and puts cargo on the earliest ship that has room. Naming a ship that's already booked tops it up, and the reply marks its new crates `, added`, so you know what to order. A ship that has left a crate behind has gone, so replace that crate by loading a later one.
 
@@ -62,6 +62,10 @@ When the carrier revises your allowance, type the new one, as in `limits aivik 1
 `finish` refuses a date that's before both today and the day on which the stage was started. To record earlier work, move the calendar back first, with `today`.
 
 If `plan` or `load` says that a stage is too big for the ships that it lists, name more ships that would come in time, so that they can share it. Failing that, split it into smaller stages. If `material`, `limits`, `plan`, `load` or `sailings` says that a ship would be overloaded at the present crate sizes, its booked crates haven't changed, and it takes no more. Raise its `limits` if the carrier agrees, report some crates as `left`, or cancel the sailing, open it again and load it.
+
+If a reply says that a ship would bring less at the present crate sizes, its crates still count as they were booked. `land` says so again, so count what came and correct it with `stock`.
+
+`drop` refuses a stage that `weathertight` has named, unless it's the project's only one. To split a roof, restate it as the first part, add the rest, and name the last of those.
 
 There's room for 300 materials, 100 projects of 12 stages, 25 materials in a stage, 8 sailings at a time and 1,000 crates left behind from each. At that size, loading eight ships together took one to three and a half seconds, and other commands up to about a second. The search does a fixed amount of work, so it may miss the best plan, or a tight way to fit crates aboard, and its reply then warns of that. In trials with 100 projects, one ship's load closed in up to 5% less priority than it could have.
 
@@ -81,8 +85,10 @@ Within those limits:
 - **No stage is scheduled before the latest landing.** `land` records its day, only `landed` can put that earlier, and the calendar is never before it. Landings that an older version didn't record are left out.
 - **`finish` takes a past date only if the stage had started by then,** where its start is on record. Even if you move the calendar back to end a stage before its start, it can't end before the latest landing. `start` records today as the start, and `finish` leaves that alone. It's only tested that other commands do too.
 - **A building counts as closed in if its weathertight stage can end by freeze-up, and not otherwise.** The day that's given is the earliest possible. The weathertight stage is the one that's on record as such, or else the last. No earlier stage ends after that day, unless an older version saved the town with its started stages out of order.
+- **Dropping a stage never lets another take the place of one that `weathertight` has named.** It's only tested that you're told when the last stage is dropped and none is named.
+- **In a loss, no project goes short while another keeps more than it needs of that stock or cargo.** Working out how much each needs there is only tested.
 - **Nothing is taken from a protected project,** and it stays protected until `unprotect`. It keeps all its material, and gets it no later, except when its own `start` uses some, or you report a loss or delay with `stock`, `left`, `eta` or `cancel`. How much it loses by those reports is only tested. `accept`, `load` and `allot` never delay it. It can still run out of time when its stages change or the calendar moves, as it does when you `land` a ship.
-- **`load` and `allot` cost no project a stage.** They take only what none of its stages would use.
+- **`load` and `allot` cost no project a stage.** They take only what none of its stages would use, and leave no unprotected project with more than all its stages need.
 - **Accepting does what was proposed.** `recover` and `left` give no project anything. `accept` makes exactly the standing proposal's loans, and leaves each project with the timetable and closing-in day that were worked out for that proposal. Any other change withdraws the proposal, and no two proposals have the same number.
 
 ## What's checked at run time
@@ -92,12 +98,13 @@ Within those limits:
 - Before a change is saved, any cargo that's counted has to be exactly the crates aboard its sailing. This covers what `load` and `left` do to that cargo.
 
 ## What's only tested
-- **That loads, allotments and proposals are the best ones,** by all four ranks in NOTES.md, and that a ship carries no needless crate. They're compared with a model that tries every owner for every unit, in 2,800 small towns, some with started stages, and 400 of them with several ships. A search that's cut short is compared with every choice, in small problems: it makes nothing worse, and gives up no stage that its closed-in buildings leave room for.
+- **That loads, allotments and proposals are the best ones,** by all four ranks in NOTES.md, and that a ship carries no needless crate. They're compared with a model that tries every owner for every unit, in 3,000 small towns, some with started stages, 600 with several ships, and 200 with late cargo to pass on. In those 200, and in long runs of random commands, a second `allot` has to gain nothing. A search that's cut short is compared with every choice, in small problems: it makes nothing worse, and gives up no stage that its closed-in buildings leave room for.
 - **That crates are fitted aboard whenever they can be,** unless the reply warns, **and go as early as there's room.** Small loads are compared with every ship for every crate. A ship's lines in `sailings` are compared with the units aboard.
-- **That replies tell the truth.** In long runs of random commands, `status`, the warnings, and each loan and building that an accepted proposal printed are compared with the model. Those runs also check that the right stage is on record as weathertight, and that a standing proposal can be accepted.
+- **That replies tell the truth.** In long runs of random commands, `status`, the warnings, and each loan and building that an accepted proposal printed are compared with the model. Those runs also check that the right stage is on record as weathertight, that no other takes over unannounced, and that a standing proposal can be accepted.
 - **That no date is refused needlessly,** and that a refusal names the right day. Those runs keep their own history of landings and starts. A town that was saved without those days is opened by a script.
-- **That you're told of every overloaded ship and every stage that's too big,** and of no others. The tests weigh the crates one by one, and ask the model whether they'd come in time.
-- **Who bears a loss, and who owns cargo after `eta` or `cancel`.** A ledger follows every unit through those runs. Whose material is lent first is tested by examples.
+- **That you're told of every ship that's overloaded or would bring less, and every stage that's too big,** and of no others. The tests weigh and count the crates one by one, and ask the model whether they'd come in time.
+- **Who bears a loss, and who owns cargo after `eta` or `cancel`.** A ledger follows every unit through those runs.
+- **That no lender is delayed while idle material would serve it, or its borrower, instead.** The model tries each idle unit in the borrower's hands, and all of them in the lender's. The order of lenders is tested by examples.
 - **That refused commands change nothing, and confirmed ones survive** races, power failures and disk faults.
 
 ## The code
