@@ -1,8 +1,5 @@
 # Notes
 
-## Open questions about the spec
-- When nothing idle is in time for a borrower, should a lender that wouldn't be delayed go first? Say that house would use its tin today, and barn won't use its own until after more has come. The ticket keeps the order of lenders, so if house has the lower priority, it lends and waits for a later ship. The proposal shows that delay. Rule 16 is taken to cover only idle material that could go straight to the borrower, or to the lender that's delayed.
-
 ## Rules that must always hold
 1. No material is counted toward two projects.
 2. No sailing carries more than its weight limit or its space limit.
@@ -15,11 +12,10 @@
 9. Whatever I type, cargo never counts toward work before the day that it landed, unless `landed` says that it came sooner.
 10. I'm told whenever a ship's booked crates would break its limits at their present sizes.
 11. Loading ships together never closes in less priority than loading the same ships one at a time, earliest first, even when a search is cut short.
-12. A load never removes, moves, renumbers or resizes a booked crate.
-13. `limits` never removes, moves, renumbers or resizes a booked crate, and never changes what a project holds.
-14. `drop` never makes another stage close a building in without telling me.
-15. Straight after a `load` or `allot` whose search gave no warning, another `allot` gains nothing.
-16. A proposal never delays a lender's work while any lender's idle material would serve instead.
+12. Neither a load nor `limits` ever removes, moves, renumbers or resizes a booked crate, and `limits` never changes what a project holds.
+13. `drop` never makes another stage close a building in without telling me.
+14. Straight after a `load` or `allot` whose search gave no warning, another `allot` gains nothing.
+15. A proposal never delays a lender's work while any lender's idle material would serve instead, by going straight to the borrower or to the lender that's delayed.
 
 ## Other rules
 **Time**
@@ -65,7 +61,7 @@
 - A lower count or a crate left behind comes out of what's spare in that stock or cargo, then out of what projects hold there beyond the needs of all their stages, and only then out of the rest. Within each step, unprotected projects go first, from the lowest priority up, and protected ones last.
 - A project's latest units are the ones that it doesn't need. Stock is earlier than any cargo. Ships that come on one day are equally late, so it can do without units on whichever has the loss.
 - A proposal costs a project a stage only if it closes in more priority, and the buildings that it closes in leave no room for that stage. It uses spare material before it borrows.
-- After what's spare, it borrows what's idle: any lender's latest units, beyond the needs of the stages that the proposal leaves it. Next comes what a lender can do without by waiting for its own later cargo, and last what has to be made up to it. Each step goes from the lowest priority up, and a lender parts with its latest material first.
+- After what's spare, it borrows what's idle: any lender's latest units, beyond the needs of the stages that the proposal leaves it. Next comes what a lender can do without by waiting for its own later cargo, and last what has to be made up to it. Each step goes from the lowest priority up, even where a higher one could lend without being delayed. A lender parts with its latest material first.
 - What a lender parts with is replaced from what's spare, or else idle, if that comes by the day that its stage would have started. So it may borrow even where it could have waited for its own later cargo.
 - Any confirmed change withdraws the standing proposal, including another `recover`.
 - No debt is kept. What a lender now lacks is shipped like any other need.
