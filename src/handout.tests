@@ -264,6 +264,49 @@ test "idle tin replaces what a lender parts with, if that saves it from waiting 
     """
 }
 
+// The barn won't use its tin until after the ship has brought more.
+test "the lowest priority lends first, even where a higher one could lend without being delayed" {
+  var town = town_after("""
+    season 2027-07-01 2027-10-01
+    material tin 10 100 100
+    stock tin 20
+    project house 2
+    stage house roof 5 tin=10
+    project barn 5
+    stage barn frame 85
+    stage barn roof 5 tin=10
+    allot
+    project hut 1
+    stage hut roof 1 tin=1
+    sailing s 2027-09-20 100 100
+    load s
+    drop hut
+    project clinic 9
+    stage clinic roof 30 tin=10
+    """)
+  expect send(edit town, "recover") == """
+      proposal 1:
+        clinic borrows 10 tin (in town) from house
+        house takes 10 tin (on s) from what's spare
+        house: now closed in on 2027-09-25
+        clinic: gains roof; closed in on 2027-07-31
+        can be closed in: house, barn, clinic
+        would stay open: none
+    ok 3 of 3 closed in by 2027-10-01, if you type: accept 1
+    """
+
+  play(edit town, "project barn 1")
+  expect send(edit town, "recover") == """
+      proposal 2:
+        clinic borrows 10 tin (in town) from barn
+        barn takes 10 tin (on s) from what's spare
+        clinic: gains roof; closed in on 2027-07-31
+        can be closed in: house, barn, clinic
+        would stay open: none
+    ok 3 of 3 closed in by 2027-10-01, if you type: accept 2
+    """
+}
+
 // Each lender has tin in town and on ships, and then finds that some of its stages can't be built.
 test "whoever holds idle tin, and wherever, no lender is delayed while it would serve instead" {
   var delayed = 0

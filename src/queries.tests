@@ -276,3 +276,22 @@ test "one allot passes on the late cargo that it replaces, whichever building is
     ok 2 of 2 closed in by 2027-10-01
     """
 }
+
+test "a proposal takes back no surplus, which waits for the next allot" {
+  var town = summer("{slipped}\nstock tin 20")
+  expect send(edit town, "recover") == """
+      proposal 1:
+        clinic takes 20 tin (in town) from what's spare
+        house borrows 10 tin (on late) from clinic
+        clinic: gains roof; closed in on 2027-08-30
+        house: gains roof; closed in on 2027-09-06
+        can be closed in: clinic, house
+        would stay open: none
+    ok 2 of 2 closed in by 2027-10-01, if you type: accept 1
+    """
+
+  play(edit town, "accept 1")
+  expect send(edit town, "materials").contains("on late: 10 for clinic, 10 for house\n")
+  play(edit town, "allot")
+  expect send(edit town, "materials").contains("on late: 10 for house, 10 spare\n")
+}

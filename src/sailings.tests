@@ -260,6 +260,14 @@ test "landed says that the cargo came sooner, and leaves the calendar alone" {
   expect send(edit town, "help").contains("\n  landed DATE ")
 }
 
+test "work that began before the latest landing is recorded by start and then finish" {
+  var town = town_after("{clinic}\nstock tin 20\nallot\nsailing s 2027-07-20 100 100\nland s")
+  expect send(edit town, "today 2027-07-18").starts_with("error landed")
+  expect send(edit town, "start clinic") == "ok"
+  expect send(edit town, "finish clinic 2027-07-23") == "ok"
+  expect send(edit town, "status").contains("clinic: closed in on 2027-07-23, 1 of 1 stages\n")
+}
+
 // ## Cargo that a ship can't take
 
 const hall = """
@@ -661,6 +669,25 @@ test "land warns of smaller crates before the buildings that it leaves open" {
     """
 }
 
+test "limits and eta don't warn of smaller crates, and land does in the order of materials" {
+  var town = town_after("""
+    {clinic}
+    material screws 100 1 1
+    stage clinic roof 5 screws=100 tin=20
+    sailing s 2027-07-20 1000 1000
+    load s
+    material screws 50 1 1
+    material tin 9 100 100
+    """)
+  expect send(edit town, "limits s 900 900") == "ok"
+  expect send(edit town, "eta s 2027-07-22") == "ok"
+  expect send(edit town, "land s") == """
+      s would bring less at the present crate sizes: 18 of 20 tin
+      s would bring less at the present crate sizes: 50 of 100 screws
+    ok
+    """
+}
+
 // s has tin, then lumber, and then tin in crates of another size. t has only tin.
 test "whichever crates are resized or left behind, just the materials that fall short are named" {
   var town = town_after("""
@@ -692,6 +719,14 @@ test "whichever crates are resized or left behind, just the materials that fall 
     expect not reply.starts_with("error")
     scales.expect_told_of_shortfalls(before, command, reply, town)
   }
+}
+
+test "allot takes back a project's latest units, and says nothing of it" {
+  var town = town_after("{clinic}\nsailing s 2027-07-20 200 200\nload s")
+  play(edit town, "stock tin 20\nassign clinic tin 20")
+  expect send(edit town, "allot") == "ok 1 of 1 closed in by 2027-10-01"
+  expect send(edit town, "sailings").contains("crates 1-2: 20 tin (20 spare)\n")
+  expect send(edit town, "materials").contains("in town: 20 for clinic\n")
 }
 
 // ## Losses
@@ -729,6 +764,30 @@ test "a lower count comes out of what a project doesn't need, which is its lates
 
   expect send(edit town, "stock tin 10") == "  house can no longer be closed in\nok"
   expect send(edit town, "status").contains("clinic: closed in on 2027-07-06")
+}
+
+test "a comment hides the rest of a line, even a crate's number" {
+  var town = town_after("{clinic}\nsailing s 2027-07-20 200 200\nload s\nleft s 1 #2")
+  expect send(edit town, "sailings")
+    .contains("crates 1-2: 10 tin (10 for clinic), with 1 left behind\n")
+  expect send(edit town, "stock tin 7 # counted") == "ok"
+  expect send(edit town, "materials").contains("in town: 7 spare\n")
+}
+
+test "ships that come on one day are equally late, so a project can do without units on either" {
+  var town = town_after("""
+    {clinic}
+    sailing a 2027-07-20 100 100
+    sailing b 2027-07-20 100 100
+    load a b
+    protect clinic
+    stage clinic roof 5 tin=10
+    {house}
+    limits a 200 200
+    """)
+  expect send(edit town, "load a").contains("crate 2: 10 tin (10 for house), added\n")
+  expect send(edit town, "left a 2").ends_with("\nok 2 of 2 closed in by 2027-10-01")
+  expect send(edit town, "materials").contains("on a: 10 for house\n    on b: 10 for clinic\n")
 }
 
 // Three projects have tin in town and on two ships, which may come on one day. Then their needs
