@@ -3,9 +3,9 @@
 import ./balance { Balance, Draw, Pool, Ship }
 import ./deadlines { Deadline }
 import ./handout
-import ./measures { Day, Name, Packing, Season }
+import ./measures { Day, Name, Season }
 import ./projects { Project }
-import ./sailings { Batch, Bulk, Sailing }
+import ./sailings { Batch, Sailing }
 import ./schedule
 import ./search { Candidate, Certainty, Choice, Score }
 import ./stowage { Counts }
@@ -130,50 +130,6 @@ pub fn recover(edit town: Town) -> Plan {
   decision = Survey(town, lenders).decide()
   transfers = handout.meet(edit town, deadlines_of(town, decision), lenders)
   Plan { transfers, certainty: decision.certainty }
-}
-
-// Some crates of each of several materials, what they all take, and the day by which they must
-// come.
-pub data Lack { crates: List<(Int, Packing)> = [], bulk: Bulk = Bulk {}, due: Int }
-
-// Whether the crates break these ships' limits added together, or one material's don't go into them
-// whole, even if they're empty.
-pub fn Lack.is_too_big_for(self, sailings: [Sailing]) -> Bool {
-  @bulk.kg > sailings.sum(sailing => sailing.max_kg)
-    or @bulk.liters > sailings.sum(sailing => sailing.max_liters)
-    or @crates.any(
-      ((count, packing)) => count > sailings.sum(sailing => sailing.limits().holds(packing))
-    )
-}
-
-// The fewest crates that cover what the stage at `at` lacks, less what's spare in time. Returns
-// none if the stage couldn't end by freeze-up even with those crates.
-pub fn crates_lacking(town: Town, project: Project, at: Size) -> Lack? {
-  season = town.season()
-  due = try deadlines.for_stages(project, at + 1, season)
-  last_start = season.freeze_up - project.stages[at].days
-  var lack = Lack { due: last_start }, shipped = Map<Name, Int>()
-
-  // The stage's own deadlines are the latest, and settle what's shipped. The stages before it may
-  // use that too, if they'd otherwise wait too long.
-  for deadline in reverse due {
-    short = deadline.units
-      - town.supplies.held(project.name, deadline.material, deadline.day)
-      - town.supplies.spare(deadline.material, deadline.day)
-    if short <= 0 { continue }
-    if deadline.day == last_start {
-      packing = town.packing(deadline.material)
-      crates = short.ceil_div(packing.units)
-      lack.crates.push((crates, packing))
-      lack.bulk.add(crates, packing)
-      shipped[deadline.material] = crates * packing.units
-    }
-
-    if short > (shipped.get(deadline.material) else 0) { return none }
-    lack.due = deadline.day
-  }
-
-  lack
 }
 
 // `counts` has the number of stages to make possible, for each project in order, and `crates` are

@@ -1,6 +1,7 @@
 // Puts the town into words.
 import ./lots { Lot, Source }
 import ./measures { Day, Name, Packing, Season, date }
+import ./oversize { Oversize }
 import ./planner { Plan }
 import ./projects { Project, Stage }
 import ./reply { Reply }
@@ -247,22 +248,12 @@ pub fn load(before: Town, after: Town, names: [Name], chosen: Plan) -> Reply {
   Reply { details, summary: tally(after) }
 }
 
-// A line for each project that's held up by a stage which these ships couldn't take even with
-// nothing else aboard. Only those that would bring its crates in time count.
 fn stages_too_big(town: Town, sailings: [Sailing]) -> List<Text> {
-  var lines = List<Text>()
-  for name, project in town.projects {
-    at = schedule.start_days(project, town.supplies, town.season()).size
-    stage = project.stages.get(at) else continue
-    lack = planner.crates_lacking(town, project, at) else continue
-    in_time = sailings.filter(sailing => sailing.arrives <= lack.due)
-    if in_time.is_empty() or not lack.is_too_big_for(in_time) { continue }
-    ships = in_time.map(sailing => "{sailing.name}").join(" and ")
-    size = "{lack.bulk.kg} kg and {lack.bulk.liters} L"
-    lines.push("{name}: {stage.name} is too big for {ships}, at {size}")
-  }
-
-  lines
+  town.projects.filter_map((name, project) => {
+    Oversize { stage, ships, bulk } = try oversize.holding_up(town, project, sailings)
+    listed_ships = ships.map(ship => "{ship}").join(" and ")
+    "{name}: {stage} is too big for {listed_ships}, at {bulk.kg} kg and {bulk.liters} L"
+  })
 }
 
 // `after` is how the town would be if its proposal were accepted.
