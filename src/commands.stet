@@ -191,12 +191,12 @@ pub fn run(edit town: Town, command: Command) -> Reply {
       return reports.status(town)
     }
     :allot => {
-      plan = planner.allot(edit town)
-      return reports.plan(before, town, plan)
+      certainty = planner.allot(edit town)
+      return reports.plan(before, town, certainty)
     }
     :load(sailings) => {
-      plan = planner.load(edit town, sailings)
-      return reports.load(before, town, sailings, plan)
+      certainty = planner.load(edit town, sailings)
+      return reports.load(before, town, sailings, certainty)
     }
   }
 
@@ -210,7 +210,7 @@ fn propose_borrowing(edit town: Town) -> Reply {
   claim identical(town.supplies, old town.supplies)
 
   var draft = copy town
-  plan = planner.recover(edit draft)
-  if not plan.transfers.is_empty() { town.propose(plan.transfers) }
-  reports.recovery(town, draft, plan)
+  proposal = planner.recover(edit draft)
+  if not proposal.transfers.is_empty() { town.propose(proposal.transfers) }
+  reports.recovery(town, draft, proposal)
 }

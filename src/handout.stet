@@ -9,25 +9,20 @@ import ./schedule
 import ./supplies { Transfer, has_same_units, has_transferred }
 import ./town { Town, changes_only_supplies, has_no_surplus, takes_only_surplus }
 
-// Meets the deadlines from what's spare, and returns the transfers that it made. A project that's
-// given material in time may no longer need its late cargo, which is then spare for later
-// deadlines.
-pub fn give_spare(edit town: Town, deadlines: [Deadline]) -> List<Transfer> {
+// Meets the deadlines from what's spare. A project that's given material in time may no longer need
+// its late cargo, which is then spare for later deadlines.
+pub fn give_spare(edit town: Town, deadlines: [Deadline]) {
   claim changes_only_supplies(old town, town)
   claim has_same_units(old town.supplies, town.supplies)
   claim takes_only_surplus(old town, town)
   claim if succeeds and has_no_surplus(old town) { has_no_surplus(town) }
 
-  var transfers = List<Transfer>()
   for deadline in deadlines.sorted_by(each => each.day) {
     while shortage(town, deadline) > 0 {
       transfer = spare_offer(town, deadline) else panic("the search counted enough material")
       town.supply(transfer)
-      transfers.push(transfer)
     }
   }
-
-  transfers
 }
 
 // Returns the transfers that it made. There has to be enough material, between what's spare and

@@ -15,22 +15,20 @@ import ./town {
   takes_only_surplus,
 }
 
-pub data Plan { transfers: List<Transfer>, certainty: Certainty }
-
 // Gives spare material to the stages that it completes.
-pub fn allot(edit town: Town) -> Plan {
+pub fn allot(edit town: Town) -> Certainty {
   claim has_same_units(old town.supplies, town.supplies)
   claim takes_only_surplus(old town, town)
   claim if succeeds { has_no_surplus(town) }
 
   town.release_surplus()
   decision = Survey(town, []).decide()
-  transfers = handout.give_spare(edit town, deadlines_of(town, decision))
-  Plan { transfers, certainty: decision.certainty }
+  handout.give_spare(edit town, deadlines_of(town, decision))
+  decision.certainty
 }
 
 // Books the crates that, along with what's spare, complete the most useful stages.
-pub fn load(edit town: Town, names: [Name], effort: Int = search.default_effort) -> Plan {
+pub fn load(edit town: Town, names: [Name], effort: Int = search.default_effort) -> Certainty {
   claim changes_only_cargo(old town, town, names)
   claim keeps_bookings(old town, town)
   claim takes_only_surplus(old town, town)
@@ -38,12 +36,12 @@ pub fn load(edit town: Town, names: [Name], effort: Int = search.default_effort)
 
   town.release_surplus()
   (decision, at_least) = decide_load(town, names, effort)
-  plan = book(edit town, names, decision)
+  book(edit town, names, decision)
   if at_least is some(priority) and priority_closed_in(town, possible_stages(town)) < priority {
     panic("ships together close in as much as one at a time")
   }
 
-  plan
+  decision.certainty
 }
 
 // With several ships, this also returns the priority that they'd close in one at a time.
@@ -57,7 +55,7 @@ fn decide_load(town: Town, names: [Name], effort: Int) -> (Decision, Int?) {
   (survey.decide(sailings, apart), priority_closed_in(town, apart.counts))
 }
 
-fn book(edit town: Town, names: [Name], decision: Decision) -> Plan {
+fn book(edit town: Town, names: [Name], decision: Decision) {
   claim changes_only_cargo(old town, town, names)
   claim keeps_bookings(old town, town)
   claim takes_only_surplus(old town, town)
@@ -71,8 +69,7 @@ fn book(edit town: Town, names: [Name], decision: Decision) -> Plan {
     town.book(sailing.name, manifest(town, decision.crates, at))
   }
 
-  transfers = handout.give_spare(edit town, deadlines_of(town, decision))
-  Plan { transfers, certainty: decision.certainty }
+  handout.give_spare(edit town, deadlines_of(town, decision))
 }
 
 fn manifest(town: Town, counts: Counts, ship: Size) -> List<Batch> {
@@ -94,7 +91,7 @@ fn one_at_a_time(town: Town, sailings: [Sailing], effort: Int) -> Precedent {
   var draft = copy town, crates = List.filled(town.packings.size, List<Int>())
   for sailing in sailings {
     decision = Survey(draft, [], effort).decide([sailing])
-    _ = book(edit draft, [sailing.name], decision)
+    book(edit draft, [sailing.name], decision)
     for pool, edit each in crates { each += decision.crates[pool] }
   }
 
@@ -117,8 +114,10 @@ fn possible_stages(town: Town) -> List<Size> {
   town.projects.map((_, project) => schedule.start_days(project, town.supplies, season).size)
 }
 
+pub data Proposal { transfers: List<Transfer>, certainty: Certainty }
+
 // Shares out again whatever is spare or belongs to an unprotected project.
-pub fn recover(edit town: Town) -> Plan {
+pub fn recover(edit town: Town) -> Proposal {
   claim changes_only_supplies(old town, town)
   claim if succeeds {
     has_transferred(old town.supplies, result.transfers, town.supplies)
@@ -129,7 +128,7 @@ pub fn recover(edit town: Town) -> Plan {
     unprotected.sorted_by(project => project.rank()).map(project => project.name)
   decision = Survey(town, lenders).decide()
   transfers = handout.meet(edit town, deadlines_of(town, decision), lenders)
-  Plan { transfers, certainty: decision.certainty }
+  Proposal { transfers, certainty: decision.certainty }
 }
 
 // `counts` has the number of stages to make possible, for each project in order, and `crates` are

@@ -389,12 +389,15 @@ fn worth_closed_in(town: Town) -> Int {
   model.closed_in(town, roofs).keys().sum(name => town.projects[name].priority)
 }
 
-// Returns the plan for the ships together, and how much more priority it closes in.
-fn expect_together_no_worse(before: Town, names: [Str], effort: Int) -> (Plan, Int) {
+// A town whose ships were loaded together. `gain` is the priority that this closed in, beyond what
+// they would have one at a time.
+data Loaded { town: Town, certainty: Certainty, gain: Int }
+
+fn expect_together_no_worse(before: Town, names: [Str], effort: Int) -> Loaded {
   in_order: List<Name> = scales.earliest_first(before, names).map(sailing => sailing.name)
   var apart = copy before, together = copy before
   for name in in_order { _ = load(edit apart, [name], effort) }
-  plan = load(edit together, in_order.reversed(), effort)
+  certainty = load(edit together, in_order.reversed(), effort)
   gain = worth_closed_in(together) - worth_closed_in(apart)
   expect gain >= 0
 
@@ -402,7 +405,7 @@ fn expect_together_no_worse(before: Town, names: [Str], effort: Int) -> (Plan, I
   scales.expect_no_crate_overloads(before, together)
   scales.expect_cargo_early(before, names, together)
   expect_no_needless_crate(before, together)
-  (plan, gain)
+  Loaded { town: together, certainty, gain }
 }
 
 // No material has a whole crate's worth spare by the day that its last new crate comes.
@@ -423,9 +426,9 @@ test "wherever a search is cut short, ships together close in as much as one at 
     var rng = random.new(seed)
     town = town_with_three_ships(edit rng)
     for effort in [0, 20, 50, 100, 200] {
-      (plan, gain) = expect_together_no_worse(town, ["s0", "s1", "s2"], effort)
-      if plan.certainty is :unsure { cut_short += 1 }
-      if gain > 0 { gains += 1 }
+      loaded = expect_together_no_worse(town, ["s0", "s1", "s2"], effort)
+      if loaded.certainty is :unsure { cut_short += 1 }
+      if loaded.gain > 0 { gains += 1 }
     }
   }
 
@@ -446,23 +449,23 @@ test "when a booked ship is late, ships together still close in as much as one a
       """)
     names: List<Str> = if rng.below(2) == 0 { ["s0", "late"] } else { ["s0", "s1", "late"] }
     _ = expect_together_no_worse(town, names, effort: 0)
-    (plan, _) = expect_together_no_worse(town, names, search.default_effort)
-    if takes_needed_cargo(town, plan) { passed_on += 1 }
+    loaded = expect_together_no_worse(town, names, search.default_effort)
+    if takes_needed_cargo(town, loaded.town) { passed_on += 1 }
   }
 
   expect passed_on >= 20
 }
 
-// Whether the plan hands out more of a late lot than was free before it.
-fn takes_needed_cargo(before: Town, plan: Plan) -> Bool {
+// Whether projects have gained more of a full ship's late cargo than was free before the load.
+fn takes_needed_cargo(before: Town, town: Town) -> Bool {
   (_, spare) = held_and_spare(before)
   late = before.sailing("late")
   ["a", "b"].any(material => {
-    given =
-      plan.transfers.filter(each => each.material == material and each.source == late.source())
+    was = before.supplies.lot(material, late.source()) else return false
+    now = town.supplies.lot(material, late.source()) else panic("a load removes no cargo")
+    gained = now.shares.map((project, share) => max(share - was.share(project), 0)).sum()
     not scales.has_room_for(before, late, [material])
-      and given.sum(each => each.units)
-        > spare.count(unit => unit.material == material and unit.arrives == late.arrives)
+      and gained > spare.count(unit => unit.material == material and unit.arrives == late.arrives)
   })
 }
 

@@ -14,8 +14,8 @@ pub fn run(town: Town, query: Query) -> Reply {
     :sailings => reports.sailings(town)
     :plan(names) => {
       var draft = copy town
-      plan = planner.load(edit draft, names)
-      reply = reports.load(town, draft, names, plan)
+      certainty = planner.load(edit draft, names)
+      reply = reports.load(town, draft, names, certainty)
       in_order = town.earliest_first(names).map(sailing => "{sailing.name}").join(" ")
       Reply { ..reply, summary: "{reply.summary}, if you type: load {in_order}" }
     }

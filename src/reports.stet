@@ -2,11 +2,12 @@
 import ./lots { Lot, Source }
 import ./measures { Day, Name, Packing, Season, date }
 import ./oversize { Oversize }
-import ./planner { Plan }
+import ./planner { Proposal }
 import ./projects { Project, Stage }
 import ./reply { Reply }
 import ./sailings { Bulk, Sailing }
 import ./schedule
+import ./search { Certainty }
 import ./supplies { Supplies, Transfer }
 import ./town { Town }
 
@@ -225,26 +226,26 @@ fn obstacle(project: Project, starts: [Day], supplies: Supplies, season: Season)
 
 // ## Changes
 
-pub fn plan(before: Town, after: Town, plan: Plan) -> Reply {
-  Reply { details: effects(before, after) + doubts(plan), summary: tally(after) }
+pub fn plan(before: Town, after: Town, certainty: Certainty) -> Reply {
+  Reply { details: effects(before, after) + doubts(certainty), summary: tally(after) }
 }
 
-fn doubts(plan: Plan) -> List<Text> {
-  match plan.certainty {
+fn doubts(certainty: Certainty) -> List<Text> {
+  match certainty {
     :best => []
     :most_closed_in => ["(no plan closes in more, but one might finish more stages)"]
     :unsure => ["(there were too many plans to try, so a better one may exist)"]
   }
 }
 
-pub fn load(before: Town, after: Town, names: [Name], chosen: Plan) -> Reply {
+pub fn load(before: Town, after: Town, names: [Name], certainty: Certainty) -> Reply {
   sailings = after.earliest_first(names)
   var details = List<Text>()
   for sailing in sailings {
     details += describe_sailing(after, sailing, before.sailing(sailing.name))
   }
 
-  details += effects(before, after) + stages_too_big(after, sailings) + doubts(chosen)
+  details += effects(before, after) + stages_too_big(after, sailings) + doubts(certainty)
   Reply { details, summary: tally(after) }
 }
 
@@ -257,10 +258,10 @@ fn stages_too_big(town: Town, sailings: [Sailing]) -> List<Text> {
 }
 
 // `after` is how the town would be if its proposal were accepted.
-pub fn recovery(before: Town, after: Town, proposed: Plan) -> Reply {
+pub fn recovery(before: Town, after: Town, proposed: Proposal) -> Reply {
   proved require proposed.transfers == before.on_offer() and before.accepts_to(after)
 
-  reply = plan(before, after, proposed)
+  reply = plan(before, after, proposed.certainty)
   outcome = reply.details + who_is_closed_in(after)
   if proposed.transfers.is_empty() {
     return Reply { details: ["found no borrowing that helps"] + outcome, summary: reply.summary }
