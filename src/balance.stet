@@ -4,7 +4,7 @@
 // middle of one.
 import ./measures { Packing }
 import ./sailings { Bulk }
-import ./stowage { Counts, Stower }
+import ./stowage { CrateCounts, Stower }
 
 // How much work one attempt to stow the crates may take, at most.
 const max_stowing_effort = 2_000_000
@@ -32,7 +32,7 @@ pub type Balance {
   accounts: List<Account>,
   unsettled: List<Size> = [],  // The accounts that an exchange has changed so far.
   stower: Stower,
-  due: Counts,        // The fewest crates that must be on each ship or an earlier one.
+  due: CrateCounts,   // The fewest crates that must be on each ship or an earlier one.
   loads: List<Bulk>,  // What all those crates take, for each ship.
   late_pools: Int = 0,
   stowing_effort: Int = max_stowing_effort,
@@ -119,7 +119,7 @@ pub fn Balance.has_time_for(self, draws: [Draw]) -> Bool {
 
 // The fewest crates that meet the demand, each on the earliest ship that has room. It finds them
 // whenever `fits` would, or if they're among some that are `known` to fit.
-pub fn Balance.stowage(self, known: Counts? = none) -> Counts? {
+pub fn Balance.stowage(self, known: CrateCounts? = none) -> CrateCounts? {
   if @ships.is_empty() { return @due }
   var counts = match @stower.stow(@due, max_stowing_effort).0 {
     :stowed(found) => found
@@ -131,7 +131,7 @@ pub fn Balance.stowage(self, known: Counts? = none) -> Counts? {
 }
 
 // Those of these crates that the demand calls for, or none if they don't meet it.
-pub fn Balance.needed_among(self, take counts: Counts) -> Counts? {
+pub fn Balance.needed_among(self, take counts: CrateCounts) -> CrateCounts? {
   if @late_pools > 0 { return none }
   for pool, due in @due {
     var kept = 0

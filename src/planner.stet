@@ -4,11 +4,11 @@ import ./balance { Balance, Draw, Pool, Ship }
 import ./deadlines { Deadline }
 import ./handout
 import ./measures { Day, Name, Season }
+import ./plans { Plan }
 import ./projects { Project }
-import ./sailings { Batch, Sailing }
+import ./sailings { Sailing }
 import ./schedule
 import ./search { Candidate, Certainty, Choice, Score }
-import ./stowage { Counts }
 import ./supplies { Transfer, has_same_units, has_transferred }
 import ./town {
   Town, changes_only_cargo, changes_only_supplies, has_no_surplus, keeps_bookings,
@@ -22,9 +22,9 @@ pub fn allot(edit town: Town) -> Certainty {
   claim if succeeds { has_no_surplus(town) }
 
   town.release_surplus()
-  decision = Survey(town, []).decide()
-  handout.give_spare(edit town, deadlines_of(town, decision))
-  decision.certainty
+  plan = Survey(town, []).decide()
+  handout.give_spare(edit town, plan.deadlines(town))
+  plan.certainty
 }
 
 // Books the crates that, along with what's spare, complete the most useful stages.
@@ -35,73 +35,41 @@ pub fn load(edit town: Town, names: [Name], effort: Int = search.default_effort)
   claim if succeeds { has_no_surplus(town) }
 
   town.release_surplus()
-  (decision, at_least) = decide_load(town, names, effort)
-  book(edit town, names, decision)
+  (plan, at_least) = decide_load(town, names, effort)
+  plan.carry_out(edit town, names)
   if at_least is some(priority) and priority_closed_in(town, possible_stages(town)) < priority {
     panic("ships together close in as much as one at a time")
   }
 
-  decision.certainty
+  plan.certainty
 }
 
 // With several ships, this also returns the priority that they'd close in one at a time.
-fn decide_load(town: Town, names: [Name], effort: Int) -> (Decision, Int?) {
+fn decide_load(town: Town, names: [Name], effort: Int) -> (Plan, Int?) {
   survey = Survey(town, [], effort)
   sailings = town.earliest_first(names)
   if sailings.size == 1 { return (survey.decide(sailings), none) }
 
   // A search that's cut short could do worse than one ship at a time, unless it starts from there.
   apart = one_at_a_time(town, sailings, effort)
-  (survey.decide(sailings, apart), priority_closed_in(town, apart.counts))
+  (survey.decide(sailings, apart), priority_closed_in(town, apart.stages))
 }
 
-fn book(edit town: Town, names: [Name], decision: Decision) {
-  claim changes_only_cargo(old town, town, names)
-  claim keeps_bookings(old town, town)
-  claim takes_only_surplus(old town, town)
-  claim if succeeds and has_no_surplus(old town) { has_no_surplus(town) }
-
-  sailings = town.earliest_first(names)
-  for at, sailing in sailings {
-    invariant changes_only_cargo(old town, town, names)
-    invariant keeps_bookings(old town, town)
-
-    town.book(sailing.name, manifest(town, decision.crates, at))
-  }
-
-  handout.give_spare(edit town, deadlines_of(town, decision))
-}
-
-fn manifest(town: Town, counts: Counts, ship: Size) -> List<Batch> {
-  var batches = List<Batch>()
-  for pool, entry in town.packings.entry_list() {
-    crates = counts[pool][ship]
-    if crates > 0 {
-      batches.push(Batch { material: entry.key, packing: entry.value, crates })
-    }
-  }
-
-  batches
-}
-
-// How many stages of each project some crates make possible.
-data Precedent { counts: List<Size>, crates: Counts }
-
-fn one_at_a_time(town: Town, sailings: [Sailing], effort: Int) -> Precedent {
+fn one_at_a_time(town: Town, sailings: [Sailing], effort: Int) -> Plan {
   var draft = copy town, crates = List.filled(town.packings.size, List<Int>())
   for sailing in sailings {
-    decision = Survey(draft, [], effort).decide([sailing])
-    book(edit draft, [sailing.name], decision)
-    for pool, edit each in crates { each += decision.crates[pool] }
+    plan = Survey(draft, [], effort).decide([sailing])
+    plan.carry_out(edit draft, [sailing.name])
+    for pool, edit each in crates { each += plan.crates[pool] }
   }
 
-  Precedent { counts: possible_stages(draft), crates }
+  Plan { stages: possible_stages(draft), crates, certainty: :unsure }
 }
 
 // Of the buildings that would be closed in by so many more stages of each project.
-fn priority_closed_in(town: Town, counts: [Size]) -> Int {
+fn priority_closed_in(town: Town, stages: [Size]) -> Int {
   var priority = 0
-  for at, count in counts {
+  for at, count in stages {
     project = town.projects.value_at(at)
     if 0 < project.stages_to_close_in() <= count { priority += project.priority }
   }
@@ -126,24 +94,9 @@ pub fn recover(edit town: Town) -> Proposal {
   unprotected = town.projects.values().filter(project => not project.is_protected)
   lenders: List<Name> =
     unprotected.sorted_by(project => project.rank()).map(project => project.name)
-  decision = Survey(town, lenders).decide()
-  transfers = handout.meet(edit town, deadlines_of(town, decision), lenders)
-  Proposal { transfers, certainty: decision.certainty }
-}
-
-// `counts` has the number of stages to make possible, for each project in order, and `crates` are
-// the new ones.
-data Decision { counts: List<Size>, crates: Counts, certainty: Certainty }
-
-fn deadlines_of(town: Town, decision: Decision) -> List<Deadline> {
-  season = town.season()
-  var due = List<Deadline>()
-  for at, count in decision.counts {
-    due += deadlines.for_stages(town.projects.value_at(at), count, season)
-      else panic("the search only picks stages for which there's time")
-  }
-
-  due
+  plan = Survey(town, lenders).decide()
+  transfers = handout.meet(edit town, plan.deadlines(town), lenders)
+  Proposal { transfers, certainty: plan.certainty }
 }
 
 // The town as the search sees it. Pools are in the order of the town's materials. What a lender
@@ -162,7 +115,7 @@ fn Survey.new(town: Town, lenders: [Name], effort: Int = search.default_effort) 
 
 // `sailings` are those to load, earliest first. The search starts from the precedent, if that
 // works with what's in the pools.
-fn Survey.decide(self, sailings: [Sailing] = [], precedent: Precedent? = none) -> Decision {
+fn Survey.decide(self, sailings: [Sailing] = [], precedent: Plan? = none) -> Plan {
   pools = @town.packings.map((material, packing) => Pool {
     packing,
     by_wave: @waves.map(day => @available(material, day)),
@@ -176,14 +129,14 @@ fn Survey.decide(self, sailings: [Sailing] = [], precedent: Precedent? = none) -
   balance = Balance(pools, ships)
   candidates = @town.projects.map((_, project) => @candidate(project, balance))
   var start: List<Size>? = none
-  if precedent is some(Precedent { counts, crates }) {
-    if after_picks(balance, candidates, counts).needed_among(crates) is not none { start = counts }
+  if precedent is some(Plan { stages, crates, .. }) {
+    if after_picks(balance, candidates, stages).needed_among(crates) is not none { start = stages }
   }
 
   outcome = search.choose(candidates, balance, @effort, start)
   crates = after_picks(balance, candidates, outcome.picks).stowage(precedent?.crates)
     else panic("the search only picks what fits")
-  Decision { counts: outcome.picks, crates, certainty: outcome.certainty }
+  Plan { stages: outcome.picks, crates, certainty: outcome.certainty }
 }
 
 fn after_picks(take balance: Balance, candidates: [Candidate], picks: [Size]) -> Balance {

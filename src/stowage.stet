@@ -9,10 +9,10 @@ import ./sailings { Bulk }
 const guess_steps = 4
 
 // A number of crates for each material, and then for each ship, earliest first.
-pub type Counts = List<List<Int>>
+pub type CrateCounts = List<List<Int>>
 
 // `gave_up` means that the crates might fit.
-pub type Attempt = stowed(Counts) | impossible | gave_up
+pub type Attempt = stowed(CrateCounts) | impossible | gave_up
 
 // `packings` are the materials' sizes, and `rooms` are what each ship can still take.
 pub type Stower {
@@ -31,7 +31,7 @@ pub fn Stower.new(take packings: List<Packing>, take rooms: List<Bulk>) -> Stowe
 
 // `due` has how many crates must be on each ship or an earlier one. Returns the steps taken too.
 // Whatever is stowed with some effort is stowed with more.
-pub fn Stower.stow(self, due: Counts, effort: Int) -> (Attempt, Int) {
+pub fn Stower.stow(self, due: CrateCounts, effort: Int) -> (Attempt, Int) {
   last = @rooms.size - 1
   kinds = @by_density
     .filter(material => due[material][last] > 0)
@@ -57,7 +57,7 @@ pub fn Stower.stow(self, due: Counts, effort: Int) -> (Attempt, Int) {
 }
 
 // Moves crates until no ship has room for one that's on a later ship.
-pub fn Stower.bring_forward(self, edit counts: Counts) {
+pub fn Stower.bring_forward(self, edit counts: CrateCounts) {
   for ship, whole_room in @rooms {
     var room = whole_room
     for material, packing in @packings { room.add(-counts[material][ship], packing) }

@@ -2,13 +2,13 @@ import random { Rng }
 
 fn crate(kg: Int, liters: Int) -> Packing { Packing { units: 1, kg, liters } }
 
-data Problem { packings: List<Packing>, rooms: List<Bulk>, due: Counts }
+data Problem { packings: List<Packing>, rooms: List<Bulk>, due: CrateCounts }
 
 fn Problem.stower(self) -> Stower { Stower(@packings, @rooms) }
 
 fn Problem.attempt(self, effort: Int) -> Attempt { @stower().stow(@due, effort).0 }
 
-fn Problem.has_room(self, counts: Counts) -> Bool {
+fn Problem.has_room(self, counts: CrateCounts) -> Bool {
   for ship, room in @rooms {
     var kg = 0, liters = 0
     for material, packing in @packings {
@@ -23,7 +23,7 @@ fn Problem.has_room(self, counts: Counts) -> Bool {
 }
 
 // Just the crates that are due are aboard, in time and within the limits.
-fn Problem.expect_solved(self, counts: Counts) {
+fn Problem.expect_solved(self, counts: CrateCounts) {
   expect @has_room(counts)
   for material, due in @due {
     expect counts[material].all(crates => crates >= 0) and counts[material].sum() == due.last()
@@ -33,7 +33,7 @@ fn Problem.expect_solved(self, counts: Counts) {
 
 // Tries every ship for each crate. One is its material and the last ship on which it's in time.
 // allow(may-not-terminate): each call has one crate fewer.
-fn Problem.has_way(self, crates: [(Size, Size)], edit counts: Counts) -> Bool {
+fn Problem.has_way(self, crates: [(Size, Size)], edit counts: CrateCounts) -> Bool {
   if not @has_room(counts) { return false }
   (material, last) = crates.first() else return true
   for ship in 0..=last {
