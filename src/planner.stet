@@ -2,9 +2,6 @@
 // To preview one, run it on a copy of the town.
 import ./handout
 import ./measures { Name }
-import ./plans { Plan }
-import ./sailings { Sailing }
-import ./schedule
 import ./search { Certainty }
 import ./supplies { Transfer, has_same_units, has_transferred }
 import ./survey { Survey }
@@ -12,6 +9,7 @@ import ./town {
   Town, changes_only_cargo, changes_only_supplies, has_no_surplus, keeps_bookings,
   takes_only_surplus,
 }
+import ./yardstick
 
 // Gives spare material to the stages that it completes.
 pub fn allot(edit town: Town) -> Certainty {
@@ -33,51 +31,18 @@ pub fn load(edit town: Town, names: [Name], effort: Int = search.default_effort)
   claim if succeeds { has_no_surplus(town) }
 
   town.release_surplus()
-  (plan, at_least) = decide_load(town, names, effort)
+  survey = Survey.without_lenders(town)
+  sailings = town.earliest_first(names)
+
+  // A search that's cut short could do worse than one ship at a time, unless it starts from there.
+  apart = if sailings.size > 1 { yardstick.one_at_a_time(town, sailings, effort) } else { none }
+  plan = survey.choose_plan(sailings, effort, precedent: apart)
   plan.carry_out(edit town, names)
-  if at_least is some(priority) and priority_closed_in(town, possible_stages(town)) < priority {
+  if apart is some(least) and not yardstick.is_met(town, least) {
     panic("ships together close in as much as one at a time")
   }
 
   plan.certainty
-}
-
-// With several ships, this also returns the priority that they'd close in one at a time.
-fn decide_load(town: Town, names: [Name], effort: Int) -> (Plan, Int?) {
-  survey = Survey.without_lenders(town)
-  sailings = town.earliest_first(names)
-  if sailings.size == 1 { return (survey.choose_plan(sailings, effort), none) }
-
-  // A search that's cut short could do worse than one ship at a time, unless it starts from there.
-  apart = one_at_a_time(town, sailings, effort)
-  (survey.choose_plan(sailings, effort, apart), priority_closed_in(town, apart.stages))
-}
-
-fn one_at_a_time(town: Town, sailings: [Sailing], effort: Int) -> Plan {
-  var draft = copy town, crates = List.filled(town.packings.size, List<Int>())
-  for sailing in sailings {
-    plan = Survey.without_lenders(draft).choose_plan([sailing], effort)
-    plan.carry_out(edit draft, [sailing.name])
-    for pool, edit each in crates { each += plan.crates[pool] }
-  }
-
-  Plan { stages: possible_stages(draft), crates, certainty: :unsure }
-}
-
-// Of the buildings that would be closed in by so many more stages of each project.
-fn priority_closed_in(town: Town, stages: [Size]) -> Int {
-  var priority = 0
-  for at, count in stages {
-    project = town.projects.value_at(at)
-    if 0 < project.stages_to_close_in() <= count { priority += project.priority }
-  }
-
-  priority
-}
-
-fn possible_stages(town: Town) -> List<Size> {
-  season = town.season()
-  town.projects.map((_, project) => schedule.start_days(project, town.supplies, season).size)
 }
 
 pub data Proposal { transfers: List<Transfer>, certainty: Certainty }

@@ -4,6 +4,7 @@ import ./ledger
 import ./model { Roofs, Unit }
 import ./scales
 import ./shown
+import ./sailings
 
 const two_roofs = """
   season 2027-07-01 2027-10-01
@@ -163,7 +164,7 @@ fn held_and_spare(town: Town) -> (List<Unit>, List<Unit>) {
 }
 
 // The units in so many crates of each material.
-fn cargo(town: Town, sailing: Sailing, crates_a: Size, crates_b: Size) -> List<Unit> {
+fn cargo(town: Town, sailing: sailings.Sailing, crates_a: Size, crates_b: Size) -> List<Unit> {
   var units = List<Unit>()
   for (material, crates) in [("a", crates_a), ("b", crates_b)] {
     unit = Unit { material, arrives: sailing.arrives, owner: none }
@@ -173,7 +174,7 @@ fn cargo(town: Town, sailing: Sailing, crates_a: Size, crates_b: Size) -> List<U
   units
 }
 
-fn crates_of(sailing: Sailing, material: Str) -> Size {
+fn crates_of(sailing: sailings.Sailing, material: Str) -> Size {
   sailing.manifest.sum(batch => if batch.material == material { batch.crates } else { 0 })
 }
 
@@ -318,7 +319,7 @@ fn town_with_three_ships(edit rng: Rng) -> Town {
 fn some_ships(edit rng: Rng) -> Str { ["s0 s1", "s2 s1", "s0 s2", "s1 s2 s0"][rng.below(4)] }
 
 // The crates that could be added to each ship, which never has room for more than three.
-fn every_load(town: Town, sailings: [Sailing]) -> List<List<List<Text>>> {
+fn every_load(town: Town, sailings: [sailings.Sailing]) -> List<List<List<Text>>> {
   var loads: List<List<List<Text>>> = [[]]
   for sailing in sailings {
     for earlier in replace(edit loads, []) {
