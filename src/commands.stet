@@ -7,9 +7,8 @@ import ./protocol { Command }
 import ./reply { Reply }
 import ./reports
 import ./supplies { has_given_nothing, has_kept }
-import ./town {
-  Town, changes_only_cargo, has_no_surplus, has_same_crates, keeps_bookings, takes_only_surplus,
-}
+import ./surplus { has_no_surplus, takes_only_surplus }
+import ./town { Town, changes_only_cargo, has_same_crates, keeps_bookings }
 
 // How much of a material has to be in one place after a command. Returns none for the cargo of a
 // sailing that's being loaded or has left crates behind, which the rule on saving checks.

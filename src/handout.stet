@@ -7,11 +7,12 @@ import ./lots { Lot }
 import ./measures { Day, Name }
 import ./schedule
 import ./supplies { Transfer, has_same_units, has_transferred }
-import ./town { Town, changes_only_supplies, has_no_surplus, takes_only_surplus }
+import ./surplus { has_no_surplus, takes_only_surplus }
+import ./town { Town, changes_only_supplies }
 
 // Meets the deadlines from what's spare. A project that's given material in time may no longer need
 // its late cargo, which is then spare for later deadlines.
-pub fn give_spare(edit town: Town, deadlines: [Deadline]) {
+pub fn give_spare_and_take_back_surplus(edit town: Town, deadlines: [Deadline]) {
   claim changes_only_supplies(old town, town)
   claim has_same_units(old town.supplies, town.supplies)
   claim takes_only_surplus(old town, town)
@@ -20,7 +21,7 @@ pub fn give_spare(edit town: Town, deadlines: [Deadline]) {
   for deadline in deadlines.sorted_by(each => each.day) {
     while shortage(town, deadline) > 0 {
       transfer = spare_offer(town, deadline) else panic("the search counted enough material")
-      town.supply(transfer)
+      surplus.give_and_take_back(edit town, transfer)
     }
   }
 }

@@ -4,11 +4,9 @@ import ./handout
 import ./measures { Name }
 import ./search { Certainty }
 import ./supplies { Transfer, has_same_units, has_transferred }
+import ./surplus { has_no_surplus, takes_only_surplus }
 import ./survey { Survey }
-import ./town {
-  Town, changes_only_cargo, changes_only_supplies, has_no_surplus, keeps_bookings,
-  takes_only_surplus,
-}
+import ./town { Town, changes_only_cargo, changes_only_supplies, keeps_bookings }
 import ./yardstick
 
 // Gives spare material to the stages that it completes.
@@ -17,9 +15,9 @@ pub fn allot(edit town: Town) -> Certainty {
   claim takes_only_surplus(old town, town)
   claim if succeeds { has_no_surplus(town) }
 
-  town.release_surplus()
+  surplus.take_back_all(edit town)
   plan = Survey.without_lenders(town).choose_plan()
-  handout.give_spare(edit town, plan.deadlines(town))
+  handout.give_spare_and_take_back_surplus(edit town, plan.deadlines(town))
   plan.certainty
 }
 
@@ -30,7 +28,7 @@ pub fn load(edit town: Town, names: [Name], effort: Int = search.default_effort)
   claim takes_only_surplus(old town, town)
   claim if succeeds { has_no_surplus(town) }
 
-  town.release_surplus()
+  surplus.take_back_all(edit town)
   survey = Survey.without_lenders(town)
   sailings = town.earliest_first(names)
 

@@ -5,7 +5,8 @@ import ./measures { Name }
 import ./sailings { Batch }
 import ./search { Certainty }
 import ./stowage { CrateCounts }
-import ./town { Town, changes_only_cargo, has_no_surplus, keeps_bookings, takes_only_surplus }
+import ./surplus { has_no_surplus, takes_only_surplus }
+import ./town { Town, changes_only_cargo, keeps_bookings }
 
 pub data Plan {
   stages: List<Size>,   // How many more are to be possible, for each project in order.
@@ -40,7 +41,7 @@ pub fn Plan.carry_out(self, edit town: Town, names: [Name]) {
     town.book(sailing.name, @manifest(town, at))
   }
 
-  handout.give_spare(edit town, @deadlines(town))
+  handout.give_spare_and_take_back_surplus(edit town, @deadlines(town))
 }
 
 fn Plan.manifest(self, town: Town, ship: Size) -> List<Batch> {

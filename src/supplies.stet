@@ -103,38 +103,15 @@ pub fn Supplies.transfer(edit self, transfer: Transfer) {
   found[at].assign(transfer.to, transfer.units)
 }
 
-// Makes all of a project's material spare, apart from as much of each as `keeps` says.
-pub fn Supplies.release(edit self, project: Name, keeps: fn(Name) -> Size) {
+// Makes a project's share of one material spare, apart from its earliest `units`.
+pub fn Supplies.keep_earliest(edit self, project: Name, material: Name, units: Size) {
   claim has_same_units(old self, self)
-  claim every other: Name { other == project or has_kept(old self, self, other) }
-  claim has_given_nothing(old self, self)
-  claim every material, _ in old @lots {
-    every day: Int {
-      @owned(project, material, day)
-        == min((old self).owned(project, material, day), keeps(material))
-    }
-  }
+  claim has_kept_earliest(old self, project, material, units, self)
 
-  for material, edit found in @lots { keep_earliest(edit found, project, keeps(material)) }
+  if edit @lots.get(material) is some(found) { keep_earliest_in(edit found, project, units) }
 }
 
-// Makes a project's share of one material spare, apart from its earliest `keeps` units.
-pub fn Supplies.release_one(edit self, project: Name, material: Name, keeps: Size) {
-  claim has_same_units(old self, self)
-  claim every name: Name {
-    every each: Name {
-      every day: Int {
-        had = (old self).owned(name, each, day)
-        @owned(name, each, day)
-          == if name == project and each == material { min(had, keeps) } else { had }
-      }
-    }
-  }
-
-  if edit @lots.get(material) is some(found) { keep_earliest(edit found, project, keeps) }
-}
-
-fn keep_earliest(edit found: List<Lot>, project: Name, units: Size) {
+fn keep_earliest_in(edit found: List<Lot>, project: Name, units: Size) {
   proved require is_in_order(found)
   claim is_in_order(found)
   claim every place: Source { units_in(found, place) == units_in(old found, place) }
@@ -357,6 +334,25 @@ pub spec fn has_kept(before: Supplies, after: Supplies, project: Name) -> Bool {
   every material: Name {
     every day: Int {
       after.owned(project, material, day) >= before.owned(project, material, day)
+    }
+  }
+}
+
+// The project has just its earliest `units` of this material, and no other share has changed.
+pub spec fn has_kept_earliest(
+  before: Supplies,
+  project: Name,
+  material: Name,
+  units: Int,
+  after: Supplies,
+) -> Bool {
+  every name: Name {
+    every each: Name {
+      every day: Int {
+        had = before.owned(name, each, day)
+        after.owned(name, each, day)
+          == if name == project and each == material { min(had, units) } else { had }
+      }
     }
   }
 }

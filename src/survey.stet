@@ -146,9 +146,9 @@ fn Survey.cargo_of(self, project: Project) -> Map<Size, Cargo> {
   cargo
 }
 
-// What `handout.give_spare` would take back, latest first, once a project has been given these
-// draws. It's never more than has been drawn by then, so a larger choice never leaves the others
-// more.
+// What `surplus.give_and_take_back` would take back, latest first, once a project has been given
+// these draws. It's never more than has been drawn by then, so a larger choice never leaves the
+// others more.
 fn surplus_after(cargo: Map<Size, Cargo>, draws: [Draw]) -> List<Draw> {
   var given = Map<Size, Int>()
   for draw in draws {

@@ -8,7 +8,8 @@ import ./refusal { Refusal }
 import ./sailings { Batch, Sailing }
 import ./schedule { closed_in_day, start_days }
 import ./supplies {
-  Supplies, Transfer, has_given_nothing, has_kept, has_moved, has_same_units, has_transferred,
+  Supplies, Transfer, has_given_nothing, has_kept, has_kept_earliest, has_moved, has_same_units,
+  has_transferred,
 }
 
 // The town is saved whole, and these quotas keep that quick.
@@ -112,73 +113,39 @@ pub fn Town.transfer(edit self, transfer: Transfer) {
   @supplies.transfer(transfer)
 }
 
+// Makes all of a project's material spare.
 pub fn Town.release(edit self, project: Name) {
+  claim has_same_units(old @supplies, @supplies)
+  claim every other: Name {
+    other == project or has_kept(old @supplies, @supplies, other)
+  }
+
+  claim has_given_nothing(old @supplies, @supplies)
+  claim if succeeds {
+    every material: Name {
+      every day: Int { @supplies.owned(project, material, day) == 0 }
+    }
+  }
+
   if @project(project).is_protected { fail Refusal.protected(project) }
-  @supplies.release(project, _ => 0)
-}
-
-// A protected project has all that it had, and any other has all that it had and needs.
-pub spec fn takes_only_surplus(before: Town, after: Town) -> Bool {
-  identical(after.projects, before.projects)
-    and after.calendar == before.calendar
-    and every name, project in before.projects {
-      schedule.has_kept_needs(project, before.supplies, after.supplies)
-        and if project.is_protected { has_kept(before.supplies, after.supplies, name) }
+  materials = @supplies.lots.keys()
+  for done, material in materials {
+    invariant every at in 0..done {
+      every day: Int { @supplies.owned(project, materials[at], day) == 0 }
     }
-}
 
-// No unprotected project has more than all its stages need.
-pub spec fn has_no_surplus(town: Town) -> Bool {
-  every _, project in town.projects {
-    project.is_protected or schedule.has_only_needs(project, town.supplies)
+    @supplies.keep_earliest(project, material, units: 0)
   }
 }
 
-// Takes back whatever an unprotected project has beyond the needs of all its stages.
-pub fn Town.release_surplus(edit self) {
+// Makes a project's share of one material spare, apart from its earliest `units`.
+pub fn Town.keep_earliest(edit self, project: Name, material: Name, units: Size) {
+  proved require not @protects(project)
   claim changes_only_supplies(old self, self)
   claim has_same_units(old @supplies, @supplies)
-  claim takes_only_surplus(old self, self)
-  claim has_no_surplus(self)
+  claim has_kept_earliest(old @supplies, project, material, units, @supplies)
 
-  for name, project in @projects {
-    invariant changes_only_supplies(old self, self)
-    invariant every each, other in @projects {
-      other.is_protected or _rest.has(each) or schedule.has_only_needs(other, @supplies)
-    }
-
-    invariant every each, other in @projects {
-      if other.is_protected or _rest.has(each) { has_kept(old @supplies, @supplies, each) }
-    }
-
-    invariant every _, other in @projects {
-      schedule.has_kept_needs(other, old @supplies, @supplies)
-    }
-
-    if project.is_protected { continue }
-    @supplies.release(name, material => schedule.needed(project.stages, material))
-  }
-}
-
-// Gives a project spare material. Unless it's protected, it gives back any later units of that
-// material which it then doesn't need.
-pub fn Town.supply(edit self, transfer: Transfer) {
-  proved require transfer.from is none
-  claim changes_only_supplies(old self, self)
-  claim has_same_units(old @supplies, @supplies)
-  claim takes_only_surplus(old self, self)
-  claim if has_no_surplus(old self) { has_no_surplus(self) }
-
-  @supplies.transfer(transfer)
-  project = @project(transfer.to)
-  if project.is_protected { return }
-  needed = schedule.needed(project.stages, transfer.material)
-  @supplies.release_one(transfer.to, transfer.material, needed)
-  prove every name: Name {
-    name == transfer.to or has_kept(@supplies, old @supplies, name)
-  }
-
-  prove if has_no_surplus(old self) { schedule.has_only_needs(@projects[transfer.to], @supplies) }
+  @supplies.keep_earliest(project, material, units)
 }
 
 // ## Projects
