@@ -12,9 +12,26 @@ const max_stowing_effort = 2_000_000
 // A material, and how much of it the search may hand out, counting all that has come by each wave.
 pub data Pool { packing: Packing, by_wave: List<Int> }
 
-// A demand that has to be met from this wave or an earlier one. `pool` is a position. A negative
-// one gives back units that arrive with this wave.
+// Some units of one pool, and the wave by which they're needed or with which they come. `pool` is a
+// position.
+pub data Portion { pool: Size, wave: Size, units: Size }
+
+// One change to the balance. It's negative if it gives units back.
 pub data Draw { pool: Size, wave: Size, units: Int }
+
+// What a choice takes from the pools, and what it gives back to them.
+pub type Demand { pub readonly draws: List<Draw> }
+
+// What's given back goes first. `try_exchange` stops once the ships are overfilled, which is right
+// only if no later draw can make room.
+pub fn Demand.new(takes: [Portion], gives_back: [Portion] = []) -> Demand {
+  var draws = gives_back.map(each => Draw { pool: each.pool, wave: each.wave, units: -each.units })
+  for each in takes {
+    draws.push(Draw { pool: each.pool, wave: each.wave, units: each.units })
+  }
+
+  Demand { draws }
+}
 
 // A ship that's being loaded, and the room that it has left.
 pub data Ship { wave: Size, kg: Int, liters: Int }
@@ -51,34 +68,39 @@ pub fn Balance.new(pools: [Pool], take ships: List<Ship>) -> Balance {
   }
 }
 
-pub fn Balance.draw(edit self, draws: [Draw]) { @exchange([], draws) }
+pub fn Balance.draw(edit self, demand: Demand) { @redraw([], demand.draws) }
 
-// Puts some draws back, and makes others. Each pool's crates are worked out just once.
-pub fn Balance.exchange(edit self, put_back: [Draw], draws: [Draw]) {
-  for draw in put_back { @adjust(draw, -draw.units) }
-  for draw in draws { @adjust(draw, draw.units) }
-  while @unsettled.pop() is some(pool) { @settle(pool) }
+pub fn Balance.exchange(edit self, put_back: Demand, demand: Demand) {
+  @redraw(put_back.draws, demand.draws)
 }
 
-// Makes an exchange if everything fits after it. Any negative draws have to come first.
+// Makes an exchange if everything fits after it.
 //
 // The search spends most of its time here, with ships that are nearly full. So this skips the draws
-// that the two lists begin with, and stops as soon as the others have overfilled the ships.
-pub fn Balance.try_exchange(edit self, put_back: [Draw], draws: [Draw]) -> Bool {
+// that the two demands begin with, and stops as soon as the others have overfilled the ships.
+pub fn Balance.try_exchange(edit self, put_back: Demand, demand: Demand) -> Bool {
+  (undone, draws) = (put_back.draws[..], demand.draws[..])
   var same = 0
-  while same < min(put_back.size, draws.size) and put_back[same] == draws[same] { same += 1 }
-  @exchange(put_back[same..], [])
+  while same < min(undone.size, draws.size) and undone[same] == draws[same] { same += 1 }
+  @redraw(undone[same..], [])
 
   var made = same
   while made < draws.size and @is_within_totals() {
     next = draws[made..].first_items(made - same + 1)
-    @draw(next)
+    @redraw([], next)
     made += next.size
   }
 
   if @fits() { return true }
-  @exchange(draws[same..made], put_back[same..])
+  @redraw(draws[same..made], undone[same..])
   false
+}
+
+// Puts some draws back, and makes others. Each pool's crates are worked out just once.
+fn Balance.redraw(edit self, put_back: [Draw], draws: [Draw]) {
+  for draw in put_back { @adjust(draw, -draw.units) }
+  for draw in draws { @adjust(draw, draw.units) }
+  while @unsettled.pop() is some(pool) { @settle(pool) }
 }
 
 // Whether nothing is late, and the crates due by each ship are within the room so far, added up.
@@ -110,10 +132,10 @@ pub fn Balance.work(self, draws: Int) -> Int {
   draws * (@accounts.first()?.drawn.size else 0) + @stowing_steps
 }
 
-// Whether these demands could be met too, if the ships had no limits.
-pub fn Balance.has_time_for(self, draws: [Draw]) -> Bool {
+// Whether this demand could be met too, if the ships had no limits.
+pub fn Balance.has_time_for(self, demand: Demand) -> Bool {
   var trial = copy self
-  trial.draw(draws)
+  trial.draw(demand)
   trial.late_pools == 0
 }
 

@@ -1,5 +1,5 @@
 // Chooses how many stages of each project to supply, by branch and bound.
-import ./balance { Balance, Draw }
+import ./balance { Balance, Demand }
 
 // How much work each of the search's three rounds may spend on trying everything. A round that's
 // cut short spends as much again on improving its best answer.
@@ -24,7 +24,7 @@ fn Score.plus(self, other: Score) -> Score {
   }
 }
 
-pub data Choice { score: Score, draws: List<Draw> }
+pub data Choice { score: Score, demand: Demand }
 
 // `choices[n]` supplies a project's first n stages. A later choice never draws less or scores less
 // than an earlier one. `least` draws nothing, and the `current` choices all fit together.
@@ -145,8 +145,8 @@ fn improve(
   }
 
   for at, candidate in candidates {
-    round.balance.draw(candidate.choices[menus[at][0]].draws)
-    round.draws += candidate.choices[menus[at][0]].draws.size
+    round.balance.draw(candidate.choices[menus[at][0]].demand)
+    round.draws += candidate.choices[menus[at][0]].demand.draws.size
     round.best_score = round.best_score.plus(goal.judge(candidate.choices[picks[at]]))
   }
 
@@ -281,7 +281,7 @@ fn Round.try_switch(edit self, candidate: Size, pick: Size) -> Bool {
   @count_draws(candidate, pick)
   if @picks[candidate] == pick { return true }
   choices = @candidates[candidate].choices
-  fits = @balance.try_exchange(choices[@picks[candidate]].draws, choices[pick].draws)
+  fits = @balance.try_exchange(choices[@picks[candidate]].demand, choices[pick].demand)
   if fits { @picks[candidate] = pick }
   fits
 }
@@ -290,13 +290,15 @@ fn Round.try_switch(edit self, candidate: Size, pick: Size) -> Bool {
 fn Round.count_draws(edit self, candidate: Size, pick: Size) {
   was = replace(edit @tried[candidate], pick)
   choices = @candidates[candidate].choices
-  if was != pick { @draws += choices[was].draws.size + choices[pick].draws.size }
+  if was != pick {
+    @draws += choices[was].demand.draws.size + choices[pick].demand.draws.size
+  }
 }
 
 fn Round.switch(edit self, candidate: Size, pick: Size) {
   @count_draws(candidate, pick)
   if @picks[candidate] == pick { return }
   choices = @candidates[candidate].choices
-  @balance.exchange(choices[@picks[candidate]].draws, choices[pick].draws)
+  @balance.exchange(choices[@picks[candidate]].demand, choices[pick].demand)
   @picks[candidate] = pick
 }

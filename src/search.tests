@@ -1,5 +1,5 @@
 import random { Rng }
-import ./balance { Pool, Ship }
+import ./balance { Pool, Portion, Ship }
 import ./measures { Packing }
 
 // A ship, and one material that comes a kilogram to a crate.
@@ -10,12 +10,12 @@ fn empty_ship(kg: Int) -> Balance {
 
 // A building that's closed in by its last stage. Each weight includes the stages before it.
 fn building(priority: Int, weights: [Size]) -> Candidate {
-  var choices: List<Choice> = [Choice { score: Score {}, draws: [] }]
+  var choices: List<Choice> = [Choice { score: Score {}, demand: Demand([]) }]
   for at, units in weights {
     closed_in = if at + 1 == weights.size { priority } else { 0 }
     stages = (at + 1) * priority
     score = Score { closed_in, toward_closing: stages, stages }
-    choices.push(Choice { score, draws: [Draw { pool: 0, wave: 0, units }] })
+    choices.push(Choice { score, demand: Demand([Portion { pool: 0, wave: 0, units }]) })
   }
 
   Candidate { choices, least: 0, current: 0 }
@@ -57,7 +57,7 @@ test "a search of 100 buildings that's cut short says so, fits, and is within 2%
   expect outcome.certainty is :unsure
 
   chosen = List.filled_by(100, at => candidates[at].choices[outcome.picks[at]])
-  expect chosen.sum(choice => choice.draws.sum(draw => draw.units)) <= 4_000
+  expect chosen.sum(choice => choice.demand.draws.sum(draw => draw.units)) <= 4_000
   expect 100 * chosen.sum(choice => choice.score.closed_in) >= 98 * most_priority(buildings, 4_000)
 }
 
@@ -78,7 +78,7 @@ fn building_under_way(edit rng: Rng) -> Candidate {
       stages: count * priority,
     }
 
-    choices.push(Choice { score, draws: [Draw { pool: 0, wave: 0, units }] })
+    choices.push(Choice { score, demand: Demand([Portion { pool: 0, wave: 0, units }]) })
   }
 
   Candidate { choices, least, current }
@@ -94,7 +94,7 @@ fn total(candidates: [Candidate], picks: [Size]) -> Total {
     chosen.sum(choice => choice.score.toward_closing),
     chosen.sum(choice => choice.score.stages),
   )
-  Total { kg: chosen.sum(choice => choice.draws[0].units), ranks }
+  Total { kg: chosen.sum(choice => choice.demand.draws[0].units), ranks }
 }
 
 fn every_way_to_pick(candidates: [Candidate]) -> List<List<Size>> {
@@ -181,9 +181,9 @@ test "a search that gives up on fitting crates aboard says so, and picks what do
 
   kg = pools.sum(pool => pool.packing.kg) + 1
   ship = Ship { wave: 0, kg, liters: 99 }
-  draws = List.filled_by(40, pool => Draw { pool, wave: 0, units: 2 })
+  portions = List.filled_by(40, pool => Portion { pool, wave: 0, units: 2 })
   var hall = building(1, [1])
-  hall.choices[1].draws = draws
+  hall.choices[1].demand = Demand(portions)
   outcome = choose([hall], Balance(pools, [ship, Ship { ..ship, kg: kg - 2 }]))
   expect outcome == Outcome { picks: [0], certainty: :unsure }
 }

@@ -1,9 +1,11 @@
 // A surplus is what an unprotected project holds of a material beyond the needs of all its stages,
 // which is its latest units. `load` and `allot` take back every surplus before they plan, and then
 // each one that they create, by giving a project in time what it also has coming too late.
-import ./measures { Name }
+import ./balance { Portion }
+import ./measures { Day, Name }
+import ./projects { Project }
 import ./schedule
-import ./supplies { Transfer, has_given_nothing, has_kept, has_same_units }
+import ./supplies { Supplies, Transfer, has_given_nothing, has_kept, has_same_units }
 import ./town { Town, changes_only_supplies }
 
 // A protected project has all that it had, and any other has all that it had and needs.
@@ -79,4 +81,58 @@ pub fn give_and_take_back(edit town: Town, transfer: Transfer) {
 
   town.transfer(transfer)
   take_back(edit town, transfer.to, transfer.material)
+}
+
+// ## Foretelling it
+// A plan counts on the surplus that it will create. So the search has to be told beforehand what
+// `give_and_take_back` would take from a project, for each choice that it could make.
+
+// By pool, for the materials of which one project could be left with too much.
+pub type Forecast { cargo: Map<Size, Cargo> = Map() }
+
+// A project's shares of one material at sea, earliest first, and how much more its stages need.
+data Cargo { shares: List<Portion>, lacking: Int }
+
+pub fn Forecast.new(
+  project: Project,
+  supplies: Supplies,
+  pool_of: fn(Name) -> Size,
+  wave_of: fn(Day) -> Size,
+) -> Forecast {
+  var forecast = Forecast {}
+  if project.is_protected { return forecast }
+  for material, lots in supplies.lots {
+    shares = lots.filter_map(lot => {
+      :ship(_, arrives) = lot.source else return none
+      units = try lot.shares.get(project.name)
+      Portion { pool: pool_of(material), wave: wave_of(arrives), units }
+    })
+
+    pool = shares.first()?.pool else continue
+    lacking = schedule.needed(project.stages, material) - lots.sum(lot => lot.share(project.name))
+    forecast.cargo[pool] = Cargo { shares, lacking }
+  }
+
+  forecast
+}
+
+// The project's surplus once it has been given these portions, latest first. That's never more than
+// it has been given by then, so a larger choice never leaves the others more.
+pub fn Forecast.surplus_after(self, given: [Portion]) -> List<Portion> {
+  var totals = Map<Size, Int>()
+  for portion in given {
+    if @cargo.has(portion.pool) { totals.get_or_insert(portion.pool, 0) += portion.units }
+  }
+
+  var surplus = List<Portion>()
+  for pool, total in totals {
+    var too_many = total - @cargo[pool].lacking
+    for share in reverse @cargo[pool].shares {
+      if too_many <= 0 { break }
+      surplus.push(Portion { ..share, units: min(share.units, too_many) })
+      too_many -= share.units
+    }
+  }
+
+  surplus
 }

@@ -1,5 +1,5 @@
 // Turns the town into a problem for the search, and the search's answer into a plan.
-import ./balance { Balance, Draw, Pool, Ship }
+import ./balance { Balance, Demand, Pool, Portion, Ship }
 import ./deadlines { Deadline }
 import ./measures { Day, Name, Season }
 import ./plans { Plan }
@@ -7,11 +7,12 @@ import ./projects { Project }
 import ./sailings { Sailing }
 import ./schedule
 import ./search { Candidate, Choice, Score }
+import ./surplus { Forecast }
 import ./town { Town }
 
 // The town as the search sees it. Pools are in the order of the town's materials. What a lender
-// holds goes into the pools, and it draws on them for all that it needs. Any other project that's
-// given material in time may then have too much coming later, which goes in unless it's protected.
+// holds goes into the pools, and it draws on them for all that it needs. Any other project draws
+// only what it lacks, and gives back the surplus that this leaves it with.
 pub type Survey { town: read Town, season: Season, waves: List<Day>, lenders: Set<Name> = Set() }
 
 // For a load or an allotment, in which every project keeps what it holds and needs.
@@ -61,7 +62,7 @@ pub fn Survey.choose_plan(
 }
 
 fn after_picks(take balance: Balance, candidates: [Candidate], picks: [Size]) -> Balance {
-  for at, pick in picks { balance.draw(candidates[at].choices[pick].draws) }
+  for at, pick in picks { balance.draw(candidates[at].choices[pick].demand) }
   balance
 }
 
@@ -80,16 +81,17 @@ fn Survey.wave_of(self, day: Day) -> Size {
 }
 
 fn Survey.candidate(self, project: Project, balance: Balance) -> Candidate {
-  var draws = List<List<Draw>>()
+  var takes = List<List<Portion>>()  // For each number of stages that there's time for.
   for count in 0..=project.stages.size {
-    draws.push(@draws_for(deadlines.for_stages(project, count, @season) else break))
+    takes.push(@portions_for(deadlines.for_stages(project, count, @season) else break))
   }
 
   current = schedule.start_days(project, @town.supplies, @season).size
   closing = project.stages_to_close_in()
-  can_close = closing > 0 and draws.get(closing) is some(needed) and balance.has_time_for(needed)
-  cargo = @cargo_of(project)
-  choices = List.filled_by(draws.size, count => {
+  can_close =
+    closing > 0 and takes.get(closing) is some(needed) and balance.has_time_for(Demand(needed))
+  forecast = @forecast(project)
+  choices = List.filled_by(takes.size, count => {
     score = Score {
       closed_in: if can_close and count >= closing { project.priority } else { 0 },
       kept: min(count, current) * project.priority,
@@ -97,15 +99,16 @@ fn Survey.candidate(self, project: Project, balance: Balance) -> Candidate {
       stages: count * project.priority,
     }
 
-    Choice { score, draws: surplus_after(cargo, draws[count]) + draws[count] }
+    gives_back = forecast?.surplus_after(takes[count]) else []
+    Choice { score, demand: Demand(takes[count], gives_back) }
   })
 
   Candidate { choices, least: if @lenders.has(project.name) { 0 } else { current }, current }
 }
 
 // What one project needs from the pools, beyond what it keeps.
-fn Survey.draws_for(self, due: [Deadline]) -> List<Draw> {
-  var draws = List<Draw>(), drawn = Map<Name, Int>()
+fn Survey.portions_for(self, due: [Deadline]) -> List<Portion> {
+  var portions = List<Portion>(), drawn = Map<Name, Int>()
   for deadline in due {
     held = if @lenders.has(deadline.project) {
       0
@@ -117,53 +120,18 @@ fn Survey.draws_for(self, due: [Deadline]) -> List<Draw> {
     units = deadline.units - held - earlier
     if units <= 0 { continue }
     earlier += units
-    draws.push(Draw { pool: @pool_of(deadline.material), wave: @wave_of(deadline.day), units })
-  }
-
-  draws
-}
-
-// A project's cargo of one material, as draws that give it back, and how much more of that material
-// its stages need.
-data Cargo { returns: List<Draw>, lacking: Int }
-
-// By pool, for the materials of which it could be left with too much.
-fn Survey.cargo_of(self, project: Project) -> Map<Size, Cargo> {
-  var cargo = Map<Size, Cargo>()
-  if project.is_protected or @lenders.has(project.name) { return cargo }
-  for material, lots in @town.supplies.lots {
-    returns = lots.filter_map(lot => {
-      :ship(_, arrives) = lot.source else return none
-      units = try lot.shares.get(project.name)
-      Draw { pool: @pool_of(material), wave: @wave_of(arrives), units: -units }
+    portions.push(Portion {
+      pool: @pool_of(deadline.material),
+      wave: @wave_of(deadline.day),
+      units,
     })
-
-    pool = returns.first()?.pool else continue
-    held = lots.sum(lot => lot.share(project.name))
-    cargo[pool] = Cargo { returns, lacking: schedule.needed(project.stages, material) - held }
   }
 
-  cargo
+  portions
 }
 
-// What `surplus.give_and_take_back` would take back, latest first, once a project has been given
-// these draws. It's never more than has been drawn by then, so a larger choice never leaves the
-// others more.
-fn surplus_after(cargo: Map<Size, Cargo>, draws: [Draw]) -> List<Draw> {
-  var given = Map<Size, Int>()
-  for draw in draws {
-    if cargo.has(draw.pool) { given.get_or_insert(draw.pool, 0) += draw.units }
-  }
-
-  var returns = List<Draw>()
-  for pool, units in given {
-    var surplus = units - cargo[pool].lacking
-    for whole in reverse cargo[pool].returns {
-      if surplus <= 0 { break }
-      returns.push(Draw { ..whole, units: max(whole.units, -surplus) })
-      surplus += whole.units
-    }
-  }
-
-  returns
+// A lender has nothing to give back, since all that it holds is in the pools already.
+fn Survey.forecast(self, project: Project) -> Forecast? {
+  if @lenders.has(project.name) { return none }
+  Forecast(project, @town.supplies, material => @pool_of(material), day => @wave_of(day))
 }
