@@ -1,5 +1,6 @@
 // What `allot`, `load` and `recover` do: each surveys the town, chooses a plan and carries it out.
 // To preview one, run it on a copy of the town.
+import ./borrowing
 import ./handout
 import ./measures { Name }
 import ./search { Certainty }
@@ -52,10 +53,8 @@ pub fn recover(edit town: Town) -> Proposal {
     has_transferred(old town.supplies, result.transfers, town.supplies)
   }
 
-  unprotected = town.projects.values().filter(project => not project.is_protected)
-  lenders: List<Name> =
-    unprotected.sorted_by(project => project.rank()).map(project => project.name)
+  lenders = borrowing.lenders_in(town)
   plan = Survey.with_lenders(town, lenders).choose_plan()
-  transfers = handout.meet(edit town, plan.deadlines(town), lenders)
+  transfers = borrowing.borrow_for(edit town, plan.deadlines(town), lenders)
   Proposal { transfers, certainty: plan.certainty }
 }
