@@ -9,6 +9,7 @@ import ./reports
 import ./supplies { has_given_nothing, has_kept }
 import ./surplus { has_no_surplus, takes_only_surplus }
 import ./town { Town, changes_only_cargo, has_same_crates, keeps_bookings }
+import ./warnings
 
 // How much of a material has to be in one place after a command. Returns none for the cargo of a
 // sailing that's being loaded or has left crates behind, which the rule on saving checks.
@@ -139,22 +140,16 @@ pub fn run(edit town: Town, command: Command) -> Reply {
   if command is not :accept(_) { town.withdraw_proposal() }
 
   before = copy town
+  var reply = Reply {}
   match command {
     :season(season) => town.set_season(season)
     :today(today) => town.set_season(Season { ..town.season(), today })
-    :material(material, packing) => {
-      town.set_packing(material, packing)
-      return Reply { details: reports.resizing(town, material) }
-    }
+    :material(material, packing) => town.set_packing(material, packing)
     :stock(material, units) => town.count_stock(material, units)
     :project(project, priority) => town.set_project(project, priority)
     :stage(project, stage) => town.set_stage(project, stage)
     :weathertight(project, stage) => town.set_closing(project, stage)
-    :drop_stage(project, stage) => {
-      town.drop_stage(project, stage)
-      notice = reports.new_closing(before.project(project), town.project(project))
-      return Reply { details: notice + reports.setbacks(before, town) }
-    }
+    :drop_stage(project, stage) => town.drop_stage(project, stage)
     :drop_project(project) => town.drop_project(project)
     :start(project) => town.start_stage(project)
     :finish(project, ends) => town.set_stage_end(project, ends)
@@ -162,16 +157,9 @@ pub fn run(edit town: Town, command: Command) -> Reply {
     :release(project) => town.release(project)
     :protect(project, is_protected) => town.set_protection(project, is_protected)
     :sailing(sailing, arrives, kg, liters) => town.open_sailing(sailing, arrives, kg, liters)
-    :limits(sailing, kg, liters) => {
-      town.set_limits(sailing, kg, liters)
-      return reports.limits(town, town.sailing(sailing))
-    }
+    :limits(sailing, kg, liters) => town.set_limits(sailing, kg, liters)
     :eta(sailing, arrives) => town.reschedule(sailing, arrives)
-    :land(sailing) => {
-      town.land(sailing)
-      warnings = reports.shortfalls(before, before.sailing(sailing))
-      return Reply { details: warnings + reports.setbacks(before, town) }
-    }
+    :land(sailing) => town.land(sailing)
     :landed(day) => town.correct_landing(day)
     :cancel(sailing) => town.cancel(sailing)
     :left(sailing, crates) => {
@@ -182,24 +170,23 @@ pub fn run(edit town: Town, command: Command) -> Reply {
       }
 
       reply = propose_borrowing(edit town)
-      return Reply { ..reply, details: reports.setbacks(before, town) + reply.details }
     }
-    :recover => return propose_borrowing(edit town)
+    :recover => reply = propose_borrowing(edit town)
     :accept(number) => {
       town.accept(number)
-      return reports.status(town)
+      reply = reports.status(town)
     }
     :allot => {
       certainty = planner.allot(edit town)
-      return reports.plan(before, town, certainty)
+      reply = reports.plan(before, town, certainty)
     }
     :load(sailings) => {
       certainty = planner.load(edit town, sailings)
-      return reports.load(before, town, sailings, certainty)
+      reply = reports.load(before, town, sailings, certainty)
     }
   }
 
-  Reply { details: reports.rewind(before, town) + reports.setbacks(before, town) }
+  Reply { ..reply, details: warnings.for_command(command, before, town) + reply.details }
 }
 
 fn propose_borrowing(edit town: Town) -> Reply {

@@ -1,15 +1,16 @@
 // Puts the town into words.
 import ./lots { Lot, Source }
-import ./measures { Day, Name, Packing, Season, date }
+import ./measures { Day, Name, Season, date }
 import ./oversize { Oversize }
 import ./planner { Proposal }
 import ./projects { Project, Stage }
 import ./reply { Reply }
-import ./sailings { Bulk, Sailing }
+import ./sailings { Sailing }
 import ./schedule
 import ./search { Certainty }
 import ./supplies { Supplies, Transfer }
 import ./town { Town }
+import ./warnings
 
 pub fn materials(town: Town) -> Reply {
   var details = List<Text>()
@@ -48,54 +49,13 @@ fn describe_shares(lot: Lot, from: Int, to: Int) -> Text {
 
 pub fn sailings(town: Town) -> Reply {
   var details = List<Text>()
-  for _, sailing in town.sailings { details += describe_sailing(town, sailing, sailing) }
+  for _, sailing in town.sailings { details += describe_sailing(town, sailing) }
   Reply { details, summary: town.sailings.size.with_noun("sailing", "sailings") }
 }
 
-// What a material's present crate size means for each sailing that carries it.
-pub fn resizing(town: Town, material: Name) -> List<Text> {
-  var lines = List<Text>()
-  for _, sailing in town.sailings {
-    if not sailing.carries(material) { continue }
-    if overload(town, sailing) is some(warning) { lines.push(warning) }
-    if shortfall(sailing, material, town.packing(material)) is some(warning) { lines.push(warning) }
-  }
-
-  lines
-}
-
-// New limits have room for the crates as they were booked, but perhaps not at their present sizes.
-pub fn limits(town: Town, sailing: Sailing) -> Reply {
-  warning = overload(town, sailing) else return Reply {}
-  Reply { details: [warning] }
-}
-
-fn overload(town: Town, sailing: Sailing) -> Text? {
-  bulk = sailing.bulk_at(town.packings)
-  if sailing.can_carry(bulk) { return none }
-  "{sailing.name} would be overloaded at the present crate sizes: {against_limits(bulk, sailing)}"
-}
-
-// A warning for each material whose crates aboard would hold less at the present size.
-pub fn shortfalls(town: Town, sailing: Sailing) -> List<Text> {
-  town.packings.filter_map((material, packing) => shortfall(sailing, material, packing))
-}
-
-fn shortfall(sailing: Sailing, material: Name, packing: Packing) -> Text? {
-  lost = sailing.units_lost_at(material, packing)
-  if lost <= 0 { return none }
-  booked = sailing.units_of(material)
-  units = "{booked - lost} of {booked} {material}"
-  "{sailing.name} would bring less at the present crate sizes: {units}"
-}
-
-fn against_limits(bulk: Bulk, sailing: Sailing) -> Text {
-  "{bulk.kg} of {sailing.max_kg} kg and {bulk.liters} of {sailing.max_liters} L"
-}
-
-// Marks the crates that were added since it `was` as given, unless it had none then.
-fn describe_sailing(town: Town, sailing: Sailing, was: Sailing) -> List<Text> {
-  booked = against_limits(sailing.bulk_booked(), sailing)
+// The batches from `first_added` on are marked as added.
+fn describe_sailing(town: Town, sailing: Sailing, first_added: Size? = none) -> List<Text> {
+  booked = sailing.against_limits(sailing.bulk_booked())
   var lines: List<Text> = ["{sailing.name} arrives {date(sailing.arrives)} with {booked}"]
   var shown = Map<Name, Int>()  // The units of each material that are on earlier lines.
   for at, batch in sailing.manifest {
@@ -117,12 +77,11 @@ fn describe_sailing(town: Town, sailing: Sailing, was: Sailing) -> List<Text> {
     earlier += units
     left = sailing.left_behind_in(at).map(crate => "{crate}")
     if not left.is_empty() { line.add(", with {left.join(" and ")} left behind") }
-    if was.is_loaded() and at >= was.manifest.size { line.add(", added") }
+    if first_added is some(added) and at >= added { line.add(", added") }
     lines.push(line)
   }
 
-  if overload(town, sailing) is some(warning) { lines.push(warning) }
-  lines + shortfalls(town, sailing)
+  lines + warnings.at_present_sizes(town, sailing, town.packings.keys())
 }
 
 pub fn status(town: Town) -> Reply {
@@ -242,7 +201,10 @@ pub fn load(before: Town, after: Town, names: [Name], certainty: Certainty) -> R
   sailings = after.earliest_first(names)
   var details = List<Text>()
   for sailing in sailings {
-    details += describe_sailing(after, sailing, before.sailing(sailing.name))
+    // All of a ship's first load is new, so only what tops it up is marked.
+    was = before.sailing(sailing.name)
+    first_added = if was.is_loaded() { was.manifest.size } else { none }
+    details += describe_sailing(after, sailing, first_added)
   }
 
   details += effects(before, after) + stages_too_big(after, sailings) + doubts(certainty)
@@ -302,37 +264,6 @@ fn who_is_closed_in(town: Town) -> List<Text> {
 
 fn listed(items: [Text]) -> Text {
   if items.is_empty() { "none" } else { items.join(", ") }
-}
-
-// Stock has no date, so all of it counts from the earlier day. That's refused only if a later
-// landing is on record.
-pub fn rewind(before: Town, after: Town) -> List<Text> {
-  was = before.calendar?.today else return []
-  now = after.season().today
-  if now >= was { return [] }
-  ["the calendar went back from {date(was)}, so cargo that has landed counts from {date(now)} on"]
-}
-
-// Dropping the last stage leaves another to close the building in, unless one has been named.
-pub fn new_closing(before: Project, after: Project) -> List<Text> {
-  last = after.last_stage() else return []
-  if before.is_closing(last) or not after.is_closing(last) { return [] }
-  ["{after.name}: {last} is now its last stage, and so closes it in"]
-}
-
-// A warning for each building that was going to be closed in, and now isn't.
-pub fn setbacks(before: Town, after: Town) -> List<Text> {
-  season = after.calendar else return []
-  earlier_season = before.calendar else return []
-  var lines = List<Text>()
-  for name, project in after.projects {
-    was = before.projects.get(name) else continue
-    if schedule.closed_in_day(was, before.supplies, earlier_season) is none { continue }
-    if schedule.closed_in_day(project, after.supplies, season) is not none { continue }
-    lines.push("{name} can no longer be closed in")
-  }
-
-  lines
 }
 
 // A line for each project that gains or loses a stage, or is closed in on another day.

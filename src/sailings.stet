@@ -68,6 +68,10 @@ pub fn Sailing.set_limits(edit self, kg: Kilograms, liters: Liters) {
 
 pub fn Sailing.can_carry(self, bulk: Bulk) -> Bool { bulk.is_within(@limits()) }
 
+pub fn Sailing.against_limits(self, bulk: Bulk) -> Text {
+  "{bulk.kg} of {@max_kg} kg and {bulk.liters} of {@max_liters} L"
+}
+
 // What more it can take, and stay within its limits at both the recorded sizes and these.
 pub fn Sailing.room(self, packings: Map<Name, Packing>) -> Bulk {
   (booked, present) = (@bulk_booked(), @bulk_at(packings))
