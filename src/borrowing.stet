@@ -33,12 +33,18 @@ pub fn borrow_for(edit town: Town, deadlines: [Deadline], lenders: [Name]) -> Li
 
   var lending = Lending(town, deadlines, lenders), transfers = List<Transfer>()
   for deadline in deadlines.sorted_by(each => each.day) {
+    invariant has_transferred(old town.supplies, transfers, town.supplies)
+
     while lending.replacement(town, deadline) is some(transfer) {
+      invariant has_transferred(old town.supplies, transfers, town.supplies)
+
       town.transfer(transfer)
       transfers.push(transfer)
     }
 
     while shortage(town, deadline) > 0 {
+      invariant has_transferred(old town.supplies, transfers, town.supplies)
+
       transfer = lending.next_in_order(town, deadline)
       town.transfer(transfer)
       transfers.push(transfer)
