@@ -36,6 +36,9 @@ pub fn town_after(script: Str) -> Town {
   town
 }
 
+// Reads a word of a command or a reply.
+pub fn number(word: Str) -> Size { word.to_int() else panic("{word} isn't a number") }
+
 // A command for a small town that has a season. Many are refused.
 pub fn random_command(edit rng: Rng, town: Town) -> Text {
   (project, sailing) = ("p{rng.below(4)}", "s{rng.below(3)}")

@@ -1,5 +1,7 @@
 // A storekeeper's check on each confirmed command: every unit has to be where NOTES.md puts it.
 // Like the model, it reads a town's fields, and calls none of its logic.
+import ./console { number }
+import ./model
 import ./town { Town }
 
 // One unit. `place` is a sailing or "town", and `owner` is a project or "spare".
@@ -36,10 +38,9 @@ pub fn expect_accounted_for(before: Town, command: Str, after: Town) {
       return
     }
     ["left", sailing, crate] => {
-      crates = before.sailings[sailing].manifest.flat_map(batch => List.filled(batch.crates, batch))
-      batch = crates[number(crate) - 1]
-      aboard = items.count(item => item.material == batch.material and item.place == sailing)
-      expect_recounted(items, before, batch.material, sailing, aboard - batch.packing.units, found)
+      lost = copy model.crates_booked(before.sailings[sailing])[number(crate) - 1]
+      aboard = items.count(item => item.material == lost.material and item.place == sailing)
+      expect_recounted(items, before, lost.material, sailing, aboard - lost.packing.units, found)
       return
     }
     ["load", ..] => {
@@ -104,8 +105,6 @@ pub fn expect_loans_made(before: Town, loans: [Str], after: Town) {
 
   expect items_in(after) == items.sorted()
 }
-
-fn number(word: Str) -> Size { word.to_int() else panic("{word} isn't a number") }
 
 fn remove(edit items: List<Item>, item: Item, count: Size) {
   for _ in 0..count {

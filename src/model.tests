@@ -1,6 +1,7 @@
 // A slow, plain model of the spec. It follows single units, builds day by day, and finds the best
 // plan by trying every owner for every unit. It reads a town's fields, and calls none of its logic.
 import ./projects { Project }
+import ./sailings { Batch, Sailing }
 import ./town { Town }
 
 // `owner` is a project's position.
@@ -20,6 +21,20 @@ pub fn units_in(town: Town) -> List<Unit> {
   }
 
   units
+}
+
+// One item for each crate, in the order of their numbers, whether or not it was left behind.
+pub fn crates_booked(sailing: Sailing) -> List<Batch> {
+  sailing.manifest.flat_map(batch => List.filled(batch.crates, Batch { ..batch, crates: 1 }))
+}
+
+pub fn crates_aboard(sailing: Sailing) -> List<Batch> {
+  var crates = List<Batch>()
+  for at, crate in crates_booked(sailing) {
+    if not sailing.left_behind.has(at + 1) { crates.push(crate) }
+  }
+
+  crates
 }
 
 // The units in these crates, each of which is given by its material.

@@ -1,26 +1,28 @@
 // Weighs cargo one crate at a time, and holds the console to what it finds. Like the model, it
 // reads a town's fields, and calls none of its logic.
-import ./console { send }
+import ./console { number, send }
 import ./model { Unit }
 import ./sailings { Sailing }
 import ./town { Town }
 
 // The material in each crate that hasn't been left behind.
-fn crates_aboard(sailing: Sailing) -> List<Text> {
-  var crates = List<Text>()
-  for at, batch in sailing.manifest.flat_map(each => List.filled(each.crates, each)) {
-    if not sailing.left_behind.has(at + 1) { crates.push(batch.material) }
-  }
-
-  crates
+fn materials_aboard(sailing: Sailing) -> List<Text> {
+  model.crates_aboard(sailing).map(crate => "{crate.material}")
 }
 
+// At the sizes that were recorded, and counting those that were left behind.
+fn weigh_booked(sailing: Sailing) -> (Int, Int) {
+  crates = model.crates_booked(sailing)
+  (crates.sum(crate => crate.packing.kg), crates.sum(crate => crate.packing.liters))
+}
+
+// At the present sizes.
 fn weigh(town: Town, crates: [Text]) -> (Int, Int) {
   (crates.sum(crate => town.packings[crate].kg), crates.sum(crate => town.packings[crate].liters))
 }
 
 fn overload(town: Town, sailing: Sailing) -> Text? {
-  (kg, liters) = weigh(town, crates_aboard(sailing))
+  (kg, liters) = weigh(town, materials_aboard(sailing))
   if kg <= sailing.max_kg and liters <= sailing.max_liters { return none }
   "  {sailing.name} would be overloaded at the present crate sizes: "
     + "{kg} of {sailing.max_kg} kg and {liters} of {sailing.max_liters} L"
@@ -43,7 +45,7 @@ pub fn expect_told_of_overloads(before: Town, command: Str, reply: Str, take tow
   words = command.words().list()
   concerned: List<Sailing> = match words {
     ["material", material, ..] =>
-      town.sailings.values().filter(sailing => crates_aboard(sailing).has(material))
+      town.sailings.values().filter(sailing => materials_aboard(sailing).has(material))
     ["plan" | "load", ..] => earliest_first(town, words[1..])
     ["limits", name, ..] => earliest_first(town, [name])
     else => []
@@ -55,9 +57,9 @@ pub fn expect_told_of_overloads(before: Town, command: Str, reply: Str, take tow
 // Opens each crate of this material that's aboard, and counts what it would hold now.
 fn shortfall(town: Town, sailing: Sailing, material: Str) -> Text? {
   var booked = 0, present = 0
-  for at, batch in sailing.manifest.flat_map(each => List.filled(each.crates, each)) {
-    if batch.material != material or sailing.left_behind.has(at + 1) { continue }
-    booked += batch.packing.units
+  for crate in model.crates_aboard(sailing) {
+    if crate.material != material { continue }
+    booked += crate.packing.units
     present += town.packings[material].units
   }
 
@@ -85,7 +87,7 @@ pub fn expect_told_of_shortfalls(before: Town, command: Str, reply: Str, take to
   told = lines_with(reply, "present crate sizes")
   match words {
     ["material", material, ..] => {
-      carriers = town.sailings.values().filter(sailing => crates_aboard(sailing).has(material))
+      carriers = town.sailings.values().filter(sailing => materials_aboard(sailing).has(material))
       expect told == warnings(town, carriers)
         .filter(line => line.contains("overloaded") or line.ends_with(" {material}"))
     }
@@ -100,9 +102,8 @@ pub fn expect_told_of_shortfalls(before: Town, command: Str, reply: Str, take to
 pub fn expect_no_crate_overloads(before: Town, town: Town) {
   for name, sailing in town.sailings {
     if sailing.manifest == (before.sailings.get(name)?.manifest else []) { continue }
-    crates = sailing.manifest.flat_map(batch => List.filled(batch.crates, batch.packing))
-    expect crates.sum(crate => crate.kg) <= sailing.max_kg
-    expect crates.sum(crate => crate.liters) <= sailing.max_liters
+    (kg, liters) = weigh_booked(sailing)
+    expect kg <= sailing.max_kg and liters <= sailing.max_liters
     expect overload(town, sailing) is none and sailing.left_behind.is_empty()
   }
 }
@@ -116,10 +117,10 @@ pub fn expect_fair_limits(before: Town, command: Str, reply: Str, town: Town) {
   }
 
   (max_kg, max_liters) = (number(kg), number(liters))
-  crates = was.manifest.flat_map(batch => List.filled(batch.crates, batch.packing))
+  (booked_kg, booked_liters) = weigh_booked(was)
   if not was.left_behind.is_empty() {
     expect reply.starts_with("error sailed")
-  } else if crates.sum(each => each.kg) > max_kg or crates.sum(each => each.liters) > max_liters {
+  } else if booked_kg > max_kg or booked_liters > max_liters {
     expect reply.starts_with("error booked")
   } else {
     expect reply.lines().last() == "ok" and town.sailings.keys() == before.sailings.keys()
@@ -129,8 +130,6 @@ pub fn expect_fair_limits(before: Town, command: Str, reply: Str, town: Town) {
     expect before.sailings.all((other, sailing) => other == name or town.sailings[other] == sailing)
   }
 }
-
-fn number(word: Str) -> Int { word.to_int() else panic("{word} isn't a number") }
 
 // By arrival, and on one day in the order of `sailings`.
 pub fn earliest_first(town: Town, names: [Str]) -> List<Sailing> {
@@ -145,17 +144,17 @@ pub fn earliest_first(town: Town, names: [Str]) -> List<Sailing> {
 
 // Whether the ship would be within its limits with these crates too, at both sizes.
 pub fn has_room_for(town: Town, sailing: Sailing, more: [Text]) -> Bool {
-  booked = sailing.manifest.flat_map(batch => List.filled(batch.crates, batch.packing))
+  (booked_kg, booked_liters) = weigh_booked(sailing)
   (new_kg, new_liters) = weigh(town, more)
-  (kg, liters) = weigh(town, crates_aboard(sailing))
+  (kg, liters) = weigh(town, materials_aboard(sailing))
   more.is_empty()
-    or (max(kg, booked.sum(crate => crate.kg)) + new_kg <= sailing.max_kg
-      and max(liters, booked.sum(crate => crate.liters)) + new_liters <= sailing.max_liters)
+    or (max(kg, booked_kg) + new_kg <= sailing.max_kg
+      and max(liters, booked_liters) + new_liters <= sailing.max_liters)
 }
 
 // The material in each crate that a load has added to this ship.
 pub fn new_crates(before: Town, sailing: Sailing) -> List<Text> {
-  copy crates_aboard(sailing)[crates_aboard(before.sailings[sailing.name]).size..]
+  copy materials_aboard(sailing)[materials_aboard(before.sailings[sailing.name]).size..]
 }
 
 // No new crate is on a later ship while an earlier one has room for it.

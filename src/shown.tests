@@ -1,5 +1,6 @@
 // Holds replies to their word. What a proposal printed is compared with the town after `accept`,
 // and the lines on a ship's crates with its cargo.
+import ./console { number }
 import ./ledger
 import ./measures { date }
 import ./model { Roofs, Unit }
@@ -114,7 +115,7 @@ pub fn expect_cargo_listed(reply: Str, town: Town) {
     if line.words().list() is [name, "arrives", ..] { (ship, next) = (name, 1) }
     ["crate" | "crates", numbers, units, material, ..] = line.words().list() else continue
     sailing = town.sailings[ship]
-    crates = sailing.manifest.flat_map(batch => List.filled(batch.crates, batch))
+    crates = model.crates_booked(sailing)
     (first, last) = numbers.trim_suffix(":").cut('-')
     expect number(first) == next
     var aboard = 0
@@ -136,5 +137,3 @@ pub fn expect_cargo_listed(reply: Str, town: Town) {
 
   expect listed.sorted() == ledger.cargo_in(town)
 }
-
-fn number(word: Str) -> Size { word.to_int() else panic("{word} isn't a number") }
