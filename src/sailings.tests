@@ -321,7 +321,7 @@ test "whichever crates are resized or left behind, just the overloaded ships are
     before = copy town
     reply = send(edit town, command)
     expect not reply.starts_with("error")
-    scales.expect_told_of_overloads(before, command, reply, town)
+    scales.expect_told_of_crate_sizes(before, command, reply, town)
   }
 }
 
@@ -717,7 +717,7 @@ test "whichever crates are resized or left behind, just the materials that fall 
     before = copy town
     reply = send(edit town, command)
     expect not reply.starts_with("error")
-    scales.expect_told_of_shortfalls(before, command, reply, town)
+    scales.expect_told_of_crate_sizes(before, command, reply, town)
   }
 }
 

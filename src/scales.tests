@@ -28,30 +28,8 @@ fn overload(town: Town, sailing: Sailing) -> Text? {
     + "{kg} of {sailing.max_kg} kg and {liters} of {sailing.max_liters} L"
 }
 
-fn lines_with(reply: Str, words: Str) -> List<Text> {
-  reply.lines().filter(line => line.contains(words)).map(line => "{line}")
-}
-
-pub fn expect_told_of_overloads(before: Town, command: Str, reply: Str, take town: Town) {
-  expect lines_with(send(edit town, "sailings"), "overloaded")
-    == town.sailings.filter_map((_, sailing) => overload(town, sailing))
-
-  // Whichever command puts a ship over a limit has to say so.
-  for name, sailing in town.sailings {
-    if before.sailings.get(name) is some(was) and overload(before, was) is not none { continue }
-    if overload(town, sailing) is some(line) { expect reply.contains(line) }
-  }
-
-  words = command.words().list()
-  concerned: List<Sailing> = match words {
-    ["material", material, ..] =>
-      town.sailings.values().filter(sailing => materials_aboard(sailing).has(material))
-    ["plan" | "load", ..] => earliest_first(town, words[1..])
-    ["limits", name, ..] => earliest_first(town, [name])
-    else => []
-  }
-
-  expect lines_with(reply, "overloaded") == concerned.filter_map(sailing => overload(town, sailing))
+fn lines_with(reply: Str, phrases: [Str]) -> List<Text> {
+  reply.lines().filter(line => phrases.any(phrase => line.contains(phrase))).map(line => "{line}")
 }
 
 // Opens each crate of this material that's aboard, and counts what it would hold now.
@@ -78,24 +56,37 @@ fn warnings(town: Town, sailings: [Sailing]) -> List<Text> {
   )
 }
 
-// No cargo is listed, resized or landed without a word on the crates that would hold less.
-pub fn expect_told_of_shortfalls(before: Town, command: Str, reply: Str, take town: Town) {
-  expect lines_with(send(edit town, "sailings"), "present crate sizes")
-    == warnings(town, town.sailings.values())
+fn warnings_in(reply: Str) -> List<Text> {
+  lines_with(reply, ["overloaded", "bring less", "present crate sizes"])
+}
+
+// No cargo is listed, resized or landed without a word on the crates that would overload their ship
+// or hold less, and no other command speaks of them.
+pub fn expect_told_of_crate_sizes(before: Town, command: Str, reply: Str, take town: Town) {
+  expect warnings_in(send(edit town, "sailings")) == warnings(town, town.sailings.values())
+
+  // Whichever command puts a ship over a limit has to say so.
+  for name, sailing in town.sailings {
+    if before.sailings.get(name) is some(was) and overload(before, was) is not none { continue }
+    if overload(town, sailing) is some(line) { expect reply.contains(line) }
+  }
 
   words = command.words().list()
-  told = lines_with(reply, "present crate sizes")
-  match words {
+  due: List<Text> = match words {
     ["material", material, ..] => {
       carriers = town.sailings.values().filter(sailing => materials_aboard(sailing).has(material))
-      expect told == warnings(town, carriers)
+      warnings(town, carriers)
         .filter(line => line.contains("overloaded") or line.ends_with(" {material}"))
     }
-    ["plan" | "load", ..] => expect told == warnings(town, earliest_first(town, words[1..]))
-    ["land", name] => expect told == shortfalls(before, before.sailings[name])
-      and reply.starts_with(told.join("\n"))
-    else => expect not reply.contains("bring less")
+    ["plan" | "load", ..] => warnings(town, earliest_first(town, words[1..]))
+    ["limits", name, ..] =>
+      warnings(town, earliest_first(town, [name])).filter(line => line.contains("overloaded"))
+    ["land", name] => shortfalls(before, before.sailings[name])
+    else => []
   }
+
+  expect warnings_in(reply) == due
+  if words is ["land", _] { expect reply.starts_with(due.join("\n")) }
 }
 
 // A ship that has gained crates is within its limits at the recorded sizes and the present ones.
@@ -171,7 +162,7 @@ pub fn expect_cargo_early(before: Town, names: [Str], town: Town) {
 pub fn expect_told_of_big_stages(reply: Str, names: [Str], town: Town) {
   sailings = earliest_first(town, names)
   lines = List.filled_by(town.projects.size, at => big_stage(town, at, sailings))
-  expect lines_with(reply, "too big") == lines.filter_map(line => line)
+  expect lines_with(reply, ["too big"]) == lines.filter_map(line => line)
 }
 
 // Gives a project all that's spare, and adds a crate at a time until its first stage that isn't

@@ -41,8 +41,7 @@ test "the rules hold through long runs of random commands" {
       history.expect_no_early_work(town)
       expect_rules_kept(before, command, town)
       ledger.expect_accounted_for(before, command, town)
-      scales.expect_told_of_overloads(before, command, reply, town)
-      scales.expect_told_of_shortfalls(before, command, reply, town)
+      scales.expect_told_of_crate_sizes(before, command, reply, town)
       if reply.contains("bring less") { shortfalls += 1 }
       if reply.contains("overloaded") { overloads += 1 }
       if reply.contains("overloaded") and command.starts_with("limits") { cuts_warned_of += 1 }
