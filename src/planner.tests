@@ -163,21 +163,6 @@ fn held_and_spare(town: Town) -> (List<Unit>, List<Unit>) {
   (held, spare)
 }
 
-// The units in so many crates of each material.
-fn cargo(town: Town, sailing: sailings.Sailing, crates_a: Size, crates_b: Size) -> List<Unit> {
-  var units = List<Unit>()
-  for (material, crates) in [("a", crates_a), ("b", crates_b)] {
-    unit = Unit { material, arrives: sailing.arrives, owner: none }
-    units.grow_by(crates * town.packings[material].units, unit)
-  }
-
-  units
-}
-
-fn crates_of(sailing: sailings.Sailing, material: Str) -> Size {
-  sailing.manifest.sum(batch => if batch.material == material { batch.crates } else { 0 })
-}
-
 test "no choice of crates beats the load, and it can't do without any of its own, in small towns" {
   var loads = 0, started = 0
   for seed in 0..1_000 {
@@ -189,30 +174,9 @@ test "no choice of crates beats the load, and it can't do without any of its own
     before = copy town
     play(edit town, "load s1")
 
-    (held, spare) = held_and_spare(before)
-    (sailing, a, b) = (town.sailing("s1"), before.packing("a"), before.packing("b"))
-    (loaded_a, loaded_b) = (crates_of(sailing, "a"), crates_of(sailing, "b"))
-    built = built_in(town)
-    var outcomes = Set<List<Size>>()
-    for crates_a in 0..=3 {
-      for crates_b in 0..=3 {
-        if crates_a * a.kg + crates_b * b.kg > sailing.max_kg { continue }
-        if crates_a * a.liters + crates_b * b.liters > sailing.max_liters { continue }
-        possible =
-          model.every_outcome(before, held, spare + cargo(before, sailing, crates_a, crates_b))
-        outcomes.add_all(possible)
-
-        // The same stages can't be built with a crate less of either material.
-        if crates_a < loaded_a or crates_b < loaded_b { expect not possible.has(built) }
-      }
-    }
-
-    // No project needs more than 6 units of a material.
-    judge_of(before, held, spare + cargo(before, sailing, 6, 6)).expect_best(built, outcomes)
-    if sailing.is_loaded() { loads += 1 }
-    if sailing.is_loaded() and town.projects.any((_, project) => not project.started.is_empty()) {
-      started += 1
-    }
+    if expect_best_load(before, "s1", town)[0].is_empty() { continue }
+    loads += 1
+    if town.projects.any((_, project) => not project.started.is_empty()) { started += 1 }
   }
 
   expect loads >= 400 and started >= 200
@@ -345,13 +309,22 @@ fn expect_best_load(before: Town, names: Str, town: Town) -> List<List<Text>> {
     for at, sailing in sailings { loose += model.cargo(before, crates[at], sailing.arrives) }
     possible = model.every_outcome(before, held, loose)
     outcomes.add_all(possible)
-    if crates.sum(each => each.size) < added.sum(each => each.size) {
+
+    // The same stages can't be built with a crate less of either material.
+    if ["a", "b"].any(material => crates_of(crates, material) < crates_of(added, material)) {
       expect not possible.has(built)
     }
   }
 
-  judge_of(before, held, spare + cargo(before, sailings[0], 6, 6)).expect_best(built, outcomes)
+  // No project needs more than 6 units of a material.
+  plenty: List<Text> = List.filled(6, "a") + List.filled(6, "b")
+  judge_of(before, held, spare + model.cargo(before, plenty, sailings[0].arrives))
+    .expect_best(built, outcomes)
   added
+}
+
+fn crates_of(load: [List<Text>], material: Str) -> Int {
+  load.sum(crates => crates.count(crate => crate == material))
 }
 
 test "no choice of crates beats ships loaded together, or does as well with fewer, in small towns" {
