@@ -1,6 +1,6 @@
 import random
-import ./console { play, send, town_after }
-import ./shown
+import ./tests/helpers/console { play, send, town_after }
+import ./tests/helpers/shown
 
 // The shed's screws are in town, and the clinic's are in crate 2.
 const booked = """

@@ -1,4 +1,4 @@
-import ./console { play, send, town_after }
+import ./tests/helpers/console { play, send, town_after }
 
 test "a malformed line is told what's wrong" {
   var town = town_after("material tin 20 300 400")

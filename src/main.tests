@@ -2,8 +2,8 @@
 import random
 import tasks
 import server/scenarios { power_loss, set_disk_fault, start, write_bytes, write_bytes_until }
-import ./console
-import ./shown
+import ./tests/helpers/console
+import ./tests/helpers/shown
 import ./town { Town }
 
 with scenarios

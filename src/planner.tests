@@ -1,9 +1,9 @@
 import random { Rng }
-import ./console { play, send, town_after }
-import ./ledger
-import ./model { Roofs, Unit }
-import ./scales
-import ./shown
+import ./tests/helpers/console { play, send, town_after }
+import ./tests/helpers/ledger
+import ./tests/helpers/model { Roofs, Unit }
+import ./tests/helpers/scales
+import ./tests/helpers/shown
 import ./sailings
 
 const two_roofs = """

@@ -1,5 +1,5 @@
 // Loading several ships together, as `plan` shows it and `load` then does it.
-import ./console { play, send, town_after }
+import ./tests/helpers/console { play, send, town_after }
 import ./town { Town }
 
 fn summer(script: Str) -> Town { town_after("season 2027-07-01 2027-10-01\n{script}") }

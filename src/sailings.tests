@@ -1,7 +1,7 @@
 import random
-import ./console { play, send, town_after }
-import ./ledger
-import ./scales
+import ./tests/helpers/console { play, send, town_after }
+import ./tests/helpers/ledger
+import ./tests/helpers/scales
 import ./town { Town }
 
 const village = """

@@ -1,4 +1,4 @@
-import ./console { play, send, town_after }
+import ./tests/helpers/console { play, send, town_after }
 import ./town { Town }
 
 const house = """

@@ -1,11 +1,11 @@
 import random
-import ./console { play, random_command, send, town_after }
-import ./history { History }
-import ./ledger
+import ./tests/helpers/console { play, random_command, send, town_after }
+import ./tests/helpers/history { History }
+import ./tests/helpers/ledger
 import ./measures
-import ./model { Roofs }
-import ./scales
-import ./shown
+import ./tests/helpers/model { Roofs }
+import ./tests/helpers/scales
+import ./tests/helpers/shown
 import ./schedule
 
 test "the rules hold through long runs of random commands" {

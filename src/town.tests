@@ -2,7 +2,7 @@ import error
 import system { FakeDisk, FakeEnv, FakeLog }
 import server/rules
 import server/saved_state
-import ./console { town_after }
+import ./tests/helpers/console { town_after }
 import ./state { counts_only_cargo_aboard, database }
 
 fn tin_at_sea() -> Town {

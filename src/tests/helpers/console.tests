@@ -1,10 +1,10 @@
 // Helpers that run lines against a town as talk.stet does, but with no network or disk.
 import random { Rng }
-import ./commands
-import ./measures
-import ./protocol
-import ./queries
-import ./town { Town }
+import ../../commands
+import ../../measures
+import ../../protocol
+import ../../queries
+import ../../town { Town }
 
 // Returns the reply, without its last newline.
 pub fn send(edit town: Town, line: Str) -> Text {

@@ -1,8 +1,8 @@
 // A slow, plain model of the spec. It follows single units, builds day by day, and finds the best
 // plan by trying every owner for every unit. It reads a town's fields, and calls none of its logic.
-import ./projects { Project }
-import ./sailings { Batch, Sailing }
-import ./town { Town }
+import ../../projects { Project }
+import ../../sailings { Batch, Sailing }
+import ../../town { Town }
 
 // `owner` is a project's position.
 pub data Unit { material: Text, arrives: Int, owner: Size? }

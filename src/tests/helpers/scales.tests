@@ -2,8 +2,8 @@
 // reads a town's fields, and calls none of its logic.
 import ./console { number, send }
 import ./model { Unit }
-import ./sailings { Sailing }
-import ./town { Town }
+import ../../sailings { Sailing }
+import ../../town { Town }
 
 // The material in each crate that hasn't been left behind.
 fn materials_aboard(sailing: Sailing) -> List<Text> {

@@ -2,8 +2,8 @@
 // It never reads the town's own record of them.
 import time
 import ./console { send }
-import ./measures { Day, date }
-import ./town { Town }
+import ../../measures { Day, date }
+import ../../town { Town }
 
 pub data History {
   landed: Day? = none,               // By this day, everything that has landed was here.

@@ -2,9 +2,9 @@
 // and the lines on a ship's crates with its cargo.
 import ./console { number }
 import ./ledger
-import ./measures { date }
+import ../../measures { date }
 import ./model { Roofs, Unit }
-import ./town { Town }
+import ../../town { Town }
 
 // The command that a reply invites the coordinator to type, if any.
 pub fn offer_in(reply: Str) -> Text? { reply.cut_text("if you type: ").1.map(line => "{line}") }

@@ -2,7 +2,7 @@
 // Like the model, it reads a town's fields, and calls none of its logic.
 import ./console { number }
 import ./model
-import ./town { Town }
+import ../../town { Town }
 
 // One unit. `place` is a sailing or "town", and `owner` is a project or "spare".
 data Item { material: Text, place: Text, owner: Text }
