@@ -1,24 +1,10 @@
 import random
-import ./tests/helpers/console { play, send, town_after }
+import ./tests/helpers/console { number, play, send, town_after }
 import ./tests/helpers/shown
-
-// The shed's screws are in town, and the clinic's are in crate 2.
-const booked = """
-  season 2027-07-01 2027-10-01
-  material tin 40 300 400
-  material screws 500 10 10
-  stock screws 500
-  project clinic 5
-  stage clinic roof 10 tin=40 screws=400
-  project shed 1
-  stage shed roof 2 screws=500
-  assign shed screws 500
-  sailing aivik 2027-07-20 1000 1000
-  load aivik
-  """
+import ./tests/helpers/towns { screws_at_sea }
 
 test "a crate left behind brings a proposal, which changes nothing until it's accepted" {
-  var town = town_after(booked)
+  var town = town_after(screws_at_sea)
   expect send(edit town, "left aivik 2") == """
       clinic can no longer be closed in
       proposal 1:
@@ -39,7 +25,7 @@ test "a crate left behind brings a proposal, which changes nothing until it's ac
 }
 
 test "nothing is borrowed from a protected project, or to swap one building for its equal" {
-  var town = town_after("{booked}\n{each("protect shed", "project shed 5")}")
+  var town = town_after("{screws_at_sea}\n{each("protect shed", "project shed 5")}")
   expect send(edit town, "left aivik 2") == """
       clinic can no longer be closed in
       found no borrowing that helps
@@ -50,12 +36,12 @@ test "nothing is borrowed from a protected project, or to swap one building for 
 }
 
 test "a protected project may borrow" {
-  var town = town_after("{booked}\nprotect clinic")
+  var town = town_after("{screws_at_sea}\nprotect clinic")
   expect send(edit town, "left aivik 2").contains("clinic borrows 400 screws")
 }
 
 test "any change withdraws a proposal, so protecting the lender comes in time" {
-  var town = town_after("{booked}\nleft aivik 2\nprotect shed")
+  var town = town_after("{screws_at_sea}\nleft aivik 2\nprotect shed")
   expect send(edit town, "accept 1").starts_with("error stale")
 
   play(edit town, "unprotect shed\nrecover")
@@ -64,7 +50,7 @@ test "any change withdraws a proposal, so protecting the lender comes in time" {
 }
 
 test "a lender that can wait gets what the next ship brings, and both are closed in" {
-  var town = town_after("{booked}\nleft aivik 2\nproject hut 1\nstage hut roof 1 screws=1")
+  var town = town_after("{screws_at_sea}\nleft aivik 2\nproject hut 1\nstage hut roof 1 screws=1")
   play(edit town, "sailing nanuk 2027-09-25 10 10\nload nanuk")
   expect send(edit town, "recover") == """
       proposal 2:
@@ -85,14 +71,14 @@ fn loans(take town: Town, command: Str) -> Text {
 }
 
 test "what's spare is used before anything is borrowed" {
-  expect loans(town_after("{booked}\nstock screws 600"), "left aivik 2") == """
+  expect loans(town_after("{screws_at_sea}\nstock screws 600"), "left aivik 2") == """
     clinic takes 100 screws (in town) from what's spare
     clinic borrows 300 screws (in town) from shed
     """
 }
 
 test "screws that nobody is using are lent first, from the lowest priority up" {
-  var town = town_after("{booked}\nleft aivik 2\nproject hut 2\nstage hut roof 1 screws=1")
+  var town = town_after("{screws_at_sea}\nleft aivik 2\nproject hut 2\nstage hut roof 1 screws=1")
   play(edit town, """
     sailing nanuk 2027-09-25 10 10
     load nanuk
@@ -145,7 +131,7 @@ test "two stages are given up to save one that's worth more" {
 }
 
 test "the town itself refuses a loan from a protected project" {
-  var town = town_after("{booked}\nprotect shed")
+  var town = town_after("{screws_at_sea}\nprotect shed")
   town.propose([
     Transfer { material: "screws", source: :town, from: "shed", to: "clinic", units: 1 },
   ])
@@ -153,7 +139,7 @@ test "the town itself refuses a loan from a protected project" {
 }
 
 test "in a town too large to search in full, the one loan that saves a building is still found" {
-  var town = town_after("{booked}\nproject clinic 100\nproject shed 2\nstock tin 40")
+  var town = town_after("{screws_at_sea}\nproject clinic 100\nproject shed 2\nstock tin 40")
   for number in 0..40 {
     play(edit town, "project h{number} 1\nstage h{number} roof 1 tin=1\nassign h{number} tin 1")
   }
@@ -165,7 +151,7 @@ test "in a town too large to search in full, the one loan that saves a building 
 
 test "in a town too large to search in full, saving one building costs bystanders no stage" {
   var town = town_after("""
-    {booked}
+    {screws_at_sea}
     material board 1 1 1
     stock board 40
     project school 2

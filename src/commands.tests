@@ -1,4 +1,5 @@
-import ./tests/helpers/console { play, send, town_after }
+import ./tests/helpers/console { number, play, send, town_after }
+import ./tests/helpers/towns { clinic }
 
 test "a malformed line is told what's wrong" {
   var town = town_after("material tin 20 300 400")
@@ -122,13 +123,6 @@ test "releasing or dropping a project frees its material, unless it's protected"
 }
 
 // ## Dropping the stage that closes a building in
-
-const clinic = """
-  season 2027-07-01 2027-10-01
-  material tin 10 100 100
-  project clinic 9
-  stage clinic roof 5 tin=20
-  """
 
 test "the stage that weathertight has named can be dropped only when it's the only one" {
   var town = town_after("{clinic}\nstage clinic lining 5\nweathertight clinic roof")

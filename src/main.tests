@@ -4,6 +4,7 @@ import tasks
 import server/scenarios { power_loss, set_disk_fault, start, write_bytes, write_bytes_until }
 import ./tests/helpers/console
 import ./tests/helpers/shown
+import ./tests/helpers/towns { four_crates, full_ship, screws_at_sea, two_ships }
 import ./town { Town }
 
 with scenarios
@@ -22,6 +23,12 @@ fn is_answered(bytes: [u8]) -> Bool { not without_greeting(bytes).is_empty() }
 fn without_greeting(bytes: [u8]) -> Text {
   bytes.utf8_lossy().lines().filter(line => not line.starts_with("ok Last Ship")).join("\n")
 }
+
+fn send_each(script: Str) {
+  for line in script.lines() { expect last_line(send("setup", line)).starts_with("ok") }
+}
+
+fn last_line(reply: Str) -> Text { reply.lines().last() else "" }
 
 test "a client is greeted, may send comments and typos, and can quit" {
   with_server(() => {
@@ -104,30 +111,9 @@ test "when two clients assign the same stock at once, only one gets it" {
   })
 }
 
-// Crate 2 has the clinic's screws, and the shed has some that it could lend.
-fn book_a_ship() {
-  for line in [
-    "season 2027-07-01 2027-10-01",
-    "material tin 40 300 400",
-    "material screws 500 10 10",
-    "stock screws 500",
-    "project clinic 5",
-    "stage clinic roof 10 tin=40 screws=400",
-    "project shed 1",
-    "stage shed roof 2 screws=500",
-    "assign shed screws 500",
-    "sailing aivik 2027-07-20 1000 1000",
-    "load aivik",
-  ] {
-    expect last_line(send("setup", line)).starts_with("ok")
-  }
-}
-
-fn last_line(reply: Str) -> Text { reply.lines().last() else "" }
-
 test "a command that's refused partway changes nothing" {
   with_server(() => {
-    book_a_ship()
+    send_each(screws_at_sea)
     before = send("a", "sailings")
     expect send("a", "left aivik 2 3") == "error no_crate: aivik has no crate 3"
     expect send("a", "sailings") == before
@@ -136,7 +122,7 @@ test "a command that's refused partway changes nothing" {
 
 test "a proposal outlasts a power failure, and its number isn't used again after one" {
   with_server(() => {
-    book_a_ship()
+    send_each(screws_at_sea)
     expect send("a", "left aivik 2").ends_with("accept 1")
     power_loss()
     start([])
@@ -150,7 +136,7 @@ test "a proposal outlasts a power failure, and its number isn't used again after
 
 test "the day of a landing outlasts a power failure, and so does its correction" {
   with_server(() => {
-    book_a_ship()
+    send_each(screws_at_sea)
     expect send("a", "land aivik") == "ok"
     power_loss()
     start([])
@@ -205,7 +191,7 @@ test "through refusals and power failures, the server answers as a town in memor
 
 test "when protecting and accepting race, a project that was protected first lends nothing" {
   with_server(() => {
-    book_a_ship()
+    send_each(screws_at_sea)
     expect send("setup", "left aivik 2").ends_with("accept 1")
     (accepted, protected) = simulate(
       only: [],
@@ -219,7 +205,7 @@ test "when protecting and accepting race, a project that was protected first len
 
 test "whatever fails, a loan is made whole or not at all, and a confirmed one is kept" {
   with_server(() => {
-    book_a_ship()
+    send_each(screws_at_sea)
     expect send("writer", "left aivik 2").ends_with("accept 1")
     reply = simulate(() => send("writer", "accept 1"))
 
@@ -239,21 +225,6 @@ test "a change that can't be saved isn't confirmed or shown" {
 }
 
 // ## Loading ships together
-
-const two_ships = """
-  season 2027-07-01 2027-10-01
-  material tin 10 100 100
-  project clinic 9
-  stage clinic roof 5 tin=10
-  project house 5
-  stage house roof 40 tin=10
-  sailing early 2027-07-20 100 100
-  sailing late 2027-09-15 100 100
-  """
-
-fn send_each(script: Str) {
-  for line in script.lines() { expect last_line(send("setup", line)).starts_with("ok") }
-}
 
 test "ships that were loaded together are both booked after a power failure" {
   with_server(() => {
@@ -284,18 +255,7 @@ test "when two clients load the same ships at once, the cargo is booked only onc
 
 test "crates that were added keep their own sizes through a power failure" {
   with_server(() => {
-    send_each("""
-      season 2027-07-01 2027-10-01
-      material lumber 50 100 100
-      project hall 9
-      stage hall frame 20 lumber=200
-      sailing s 2027-07-20 1000 5000
-      load s
-      material lumber 20 200 100
-      project shed 1
-      stage shed frame 5 lumber=20
-      load s
-      """)
+    send_each("{four_crates}\nmaterial lumber 20 200 100\nstage shed frame 5 lumber=20\nload s")
     power_loss()
     start([])
     expect last_line(send("a", "left s 5")).starts_with("ok")
@@ -321,18 +281,6 @@ test "smaller crates are still warned of after a power failure" {
 }
 
 // ## Changing the limits
-
-// The ship has the clinic's two crates, and no room for the house's.
-const full_ship = """
-  season 2027-07-01 2027-10-01
-  material tin 10 100 100
-  project clinic 9
-  stage clinic roof 5 tin=20
-  project house 5
-  stage house roof 5 tin=10
-  sailing s 2027-07-20 200 250
-  load s
-  """
 
 test "new limits, and the sailing's crates and place, outlast a power failure" {
   with_server(() => {

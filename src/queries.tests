@@ -1,21 +1,9 @@
 // Loading several ships together, as `plan` shows it and `load` then does it.
-import ./tests/helpers/console { play, send, town_after }
-import ./town { Town }
-
-fn summer(script: Str) -> Town { town_after("season 2027-07-01 2027-10-01\n{script}") }
-
-const two_roofs = """
-  material tin 10 100 100
-  project clinic 9
-  stage clinic roof 5 tin=10
-  project house 5
-  stage house roof 40 tin=10
-  sailing early 2027-07-20 100 100
-  sailing late 2027-09-15 100 100
-  """
+import ./tests/helpers/console { number, play, send, town_after }
+import ./tests/helpers/towns { summer, two_ships }
 
 test "the early ship leaves to the late one the roof that can wait" {
-  var town = summer(two_roofs)
+  var town = town_after(two_ships)
   expect send(edit town, "plan early").ends_with("""
       clinic: gains roof; closed in on 2027-07-25
     ok 1 of 2 closed in by 2027-10-01, if you type: load early
@@ -31,12 +19,12 @@ test "the early ship leaves to the late one the roof that can wait" {
     ok 2 of 2 closed in by 2027-10-01
     """
   expect send(edit town, "plan late early") == "{reply}, if you type: load early late"
-  expect town == summer(two_roofs)
+  expect town == town_after(two_ships)
   expect send(edit town, "load late early") == reply
 }
 
 test "one wrong name refuses all the ships" {
-  var town = summer(two_roofs)
+  var town = town_after(two_ships)
   verb = each("plan", "load")
   expect send(edit town, "{verb} early early") == "error invalid: expected early only once"
   expect send(edit town, "{verb} early nosuch") == "error missing: there's no sailing called nosuch"
@@ -49,7 +37,7 @@ test "one wrong name refuses all the ships" {
 }
 
 test "ships that come on one day go by the order of sailings" {
-  var town = summer("{two_roofs}\ndrop house\nsailing also 2027-09-15 100 100")
+  var town = town_after("{two_ships}\ndrop house\nsailing also 2027-09-15 100 100")
   expect send(edit town, "plan also late") == """
       late arrives 2027-09-15 with 100 of 100 kg and 100 of 100 L
         crate 1: 10 tin (10 for clinic)
@@ -215,7 +203,7 @@ test "ships together pass on late cargo that they replace" {
 }
 
 test "each named ship that's overloaded is warned of straight after its own crates" {
-  var town = summer("{two_roofs}\nload early late\nmaterial tin 10 101 100")
+  var town = town_after("{two_ships}\nload early late\nmaterial tin 10 101 100")
   verb = each("plan", "load")
   expect send(edit town, "{verb} late early").starts_with("""
       early arrives 2027-07-20 with 100 of 100 kg and 100 of 100 L

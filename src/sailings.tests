@@ -1,7 +1,8 @@
 import random
-import ./tests/helpers/console { play, send, town_after }
+import ./tests/helpers/console { number, play, send, town_after }
 import ./tests/helpers/ledger
 import ./tests/helpers/scales
+import ./tests/helpers/towns { clinic, four_crates, full_ship, house }
 import ./town { Town }
 
 const village = """
@@ -440,16 +441,6 @@ test "a ship that has left a crate behind can't be loaded" {
     == "error sailed: a left a crate behind, so it has already gone"
 }
 
-const four_crates = """
-  season 2027-07-01 2027-10-01
-  material lumber 50 100 100
-  project hall 9
-  stage hall frame 20 lumber=200
-  sailing s 2027-07-20 1000 5000
-  load s
-  project shed 1
-  """
-
 test "new crates take the present sizes, and left loses the units of the crate that's named" {
   var town = town_after("{four_crates}\nmaterial lumber 20 200 100\nstage shed frame 5 lumber=40")
   expect send(edit town, "load s") == """
@@ -501,17 +492,8 @@ test "a material with several lines on a ship shows each unit once, and still wa
 
 // ## Changing the limits
 
-const clinic = """
-  season 2027-07-01 2027-10-01
-  material tin 10 100 100
-  project clinic 9
-  stage clinic roof 5 tin=20
-  """
-
-const house = "project house 5\nstage house roof 5 tin=10"
-
 test "higher limits keep the booked crates, and the next load uses the room" {
-  var town = town_after("{clinic}\n{house}\nsailing s 2027-07-20 200 250\nload s")
+  var town = town_after(full_ship)
   expect send(edit town, "limits s 300 250") == "ok"
   expect not send(edit town, "load s").contains("added")
 

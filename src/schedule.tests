@@ -1,7 +1,7 @@
 import ./tests/helpers/console { play, send, town_after }
 import ./town { Town }
 
-const house = """
+const month_long_house = """
   season 2027-07-01 2027-07-31
   material nails 100 5 5
   material tin 20 300 400
@@ -13,7 +13,7 @@ const house = """
   """
 
 test "a stage needs its own materials on top of those that earlier stages use" {
-  var town = town_after("{house}\nassign house tin 40\nassign house nails 149")
+  var town = town_after("{month_long_house}\nassign house tin 40\nassign house nails 149")
   expect send(edit town, "status") == """
       house: stays open, 1 of 2 stages; roof lacks 1 nails (1 spare)
     ok 0 of 1 closed in by 2027-07-31
@@ -27,7 +27,7 @@ test "a stage needs its own materials on top of those that earlier stages use" {
 }
 
 test "a stage that has its materials still waits for the one before it" {
-  var town = town_after("{house}\nstage house roof 10 tin=40\nassign house tin 40")
+  var town = town_after("{month_long_house}\nstage house roof 10 tin=40\nassign house tin 40")
   expect send(edit town, "show house") == """
       frame (20 days) nails=100: lacks 100 nails (150 spare)
       roof (10 days, weathertight) tin=40: waits for frame
@@ -36,7 +36,8 @@ test "a stage that has its materials still waits for the one before it" {
 }
 
 test "a stage isn't possible if it would end a day after freeze-up" {
-  var town = town_after("{house}\nassign house tin 40\nassign house nails 150\ntoday 2027-07-02")
+  var town =
+    town_after("{month_long_house}\nassign house tin 40\nassign house nails 150\ntoday 2027-07-02")
   expect send(edit town, "show house") == """
       frame (20 days) nails=100: 2027-07-02 to 2027-07-22
       roof (10 days, weathertight) tin=40 nails=50: would end after freeze-up
@@ -50,7 +51,7 @@ test "a project with no stages is never closed in" {
 }
 
 test "the calendar's ends are handled like any other days" {
-  var town = town_after("{house}\nassign house tin 40\nassign house nails 150")
+  var town = town_after("{month_long_house}\nassign house tin 40\nassign house nails 150")
   play(edit town, "season 0001-01-01 9999-12-31")
   expect send(edit town, "status").contains("closed in on 0001-01-31")
   play(edit town, "today 9999-12-31")
@@ -68,7 +69,7 @@ test "nothing is scheduled until there's a season" {
   expect send(edit town, "season 2027-07-01 2027-02-30").starts_with("error invalid")
 }
 
-fn framing_house() -> Town { town_after("{house}\nallot\nstart house") }
+fn framing_house() -> Town { town_after("{month_long_house}\nallot\nstart house") }
 
 test "a started stage uses up its materials, and holds its place as the days pass" {
   var town = framing_house()
@@ -97,7 +98,8 @@ test "a stage that runs late holds up the next, and can't be restated or dropped
 }
 
 test "a stage can't be finished before the one before it, which would hide a late frame" {
-  var town = town_after("{house}\nallot\ntoday 2027-07-12\nstart house\ntoday 2027-08-01")
+  var town =
+    town_after("{month_long_house}\nallot\ntoday 2027-07-12\nstart house\ntoday 2027-08-01")
   play(edit town, "start house")
   expect send(edit town, "finish house 2027-07-31")
     == "error invalid: expected a date from 2027-08-01 on, when frame ends"
@@ -106,7 +108,7 @@ test "a stage can't be finished before the one before it, which would hide a lat
 }
 
 test "a stage can't start on materials that are at sea or aren't its own" {
-  var town = town_after("{house}\nstock nails 60\nsailing aivik 2027-07-01 99 99")
+  var town = town_after("{month_long_house}\nstock nails 60\nsailing aivik 2027-07-01 99 99")
   expect send(edit town, "start house") == "error not_ready: house has 0 of 100 nails in town"
   play(edit town, "load aivik")
   expect send(edit town, "start house") == "error not_ready: house has 60 of 100 nails in town"

@@ -1,0 +1,57 @@
+// The towns that tests on more than one subject begin with, as the lines that set them up.
+import ../../town { Town }
+import ./console { town_after }
+
+// A town in the usual season.
+pub fn summer(script: Str) -> Town { town_after("season 2027-07-01 2027-10-01\n{script}") }
+
+// The clinic needs two crates of tin, and `house` adds a building that needs one.
+pub const clinic = """
+  season 2027-07-01 2027-10-01
+  material tin 10 100 100
+  project clinic 9
+  stage clinic roof 5 tin=20
+  """
+
+pub const house = "project house 5\nstage house roof 5 tin=10"
+
+// The ship has the clinic's two crates, and no room for the house's.
+pub const full_ship = "{clinic}\n{house}\nsailing s 2027-07-20 200 250\nload s"
+
+// Each ship has room for one roof, and only the clinic's can wait for the late one.
+pub const two_ships = """
+  season 2027-07-01 2027-10-01
+  material tin 10 100 100
+  project clinic 9
+  stage clinic roof 5 tin=10
+  project house 5
+  stage house roof 40 tin=10
+  sailing early 2027-07-20 100 100
+  sailing late 2027-09-15 100 100
+  """
+
+// The hall's lumber is booked, and the shed has no stage yet.
+pub const four_crates = """
+  season 2027-07-01 2027-10-01
+  material lumber 50 100 100
+  project hall 9
+  stage hall frame 20 lumber=200
+  sailing s 2027-07-20 1000 5000
+  load s
+  project shed 1
+  """
+
+// The shed's screws are in town, and the clinic's are in crate 2.
+pub const screws_at_sea = """
+  season 2027-07-01 2027-10-01
+  material tin 40 300 400
+  material screws 500 10 10
+  stock screws 500
+  project clinic 5
+  stage clinic roof 10 tin=40 screws=400
+  project shed 1
+  stage shed roof 2 screws=500
+  assign shed screws 500
+  sailing aivik 2027-07-20 1000 1000
+  load aivik
+  """
