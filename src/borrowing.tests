@@ -1,5 +1,5 @@
 import random
-import ./tests/helpers/console { number, play, send, town_after }
+import ./tests/helpers/console { play, send, town_after }
 import ./tests/helpers/shown
 import ./tests/helpers/towns { screws_at_sea }
 

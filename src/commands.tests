@@ -1,4 +1,4 @@
-import ./tests/helpers/console { number, play, send, town_after }
+import ./tests/helpers/console { play, send, town_after }
 import ./tests/helpers/towns { clinic }
 
 test "a malformed line is told what's wrong" {

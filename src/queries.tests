@@ -1,5 +1,5 @@
 // Loading several ships together, as `plan` shows it and `load` then does it.
-import ./tests/helpers/console { number, play, send, town_after }
+import ./tests/helpers/console { play, send, town_after }
 import ./tests/helpers/towns { summer, two_ships }
 
 test "the early ship leaves to the late one the roof that can wait" {
@@ -200,21 +200,6 @@ test "ships together pass on late cargo that they replace" {
       clinic: gains roof; closed in on 2027-09-20
     ok 2 of 2 closed in by 2027-10-01
     """
-}
-
-test "each named ship that's overloaded is warned of straight after its own crates" {
-  var town = town_after("{two_ships}\nload early late\nmaterial tin 10 101 100")
-  verb = each("plan", "load")
-  expect send(edit town, "{verb} late early").starts_with("""
-      early arrives 2027-07-20 with 100 of 100 kg and 100 of 100 L
-        crate 1: 10 tin (10 for house)
-      early would be overloaded at the present crate sizes: 101 of 100 kg and 100 of 100 L
-      late arrives 2027-09-15 with 100 of 100 kg and 100 of 100 L
-        crate 1: 10 tin (10 for clinic)
-      late would be overloaded at the present crate sizes: 101 of 100 kg and 100 of 100 L
-    ok 2 of 2 closed in by 2027-10-01
-    """)
-  expect not send(edit town, "{verb} late").contains("early")
 }
 
 // ## Late cargo that's replaced

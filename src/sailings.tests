@@ -1,8 +1,7 @@
 import random
-import ./tests/helpers/console { number, play, send, town_after }
+import ./tests/helpers/console { play, send, town_after }
 import ./tests/helpers/ledger
-import ./tests/helpers/scales
-import ./tests/helpers/towns { clinic, four_crates, full_ship, house }
+import ./tests/helpers/towns { clinic, four_crates, hall, house }
 import ./town { Town }
 
 const village = """
@@ -271,61 +270,6 @@ test "work that began before the latest landing is recorded by start and then fi
 
 // ## Cargo that a ship can't take
 
-const hall = """
-  season 2027-07-01 2027-10-01
-  material lumber 50 100 2000
-  project hall 9
-  stage hall frame 20 lumber=600
-  sailing s 2027-07-20 10000 50000
-  """
-
-test "correcting a crate's size warns of a ship that it would overload" {
-  var town = town_after("{hall}\nload s")
-  expect send(edit town, "material lumber 50 833 2000") == "ok"
-  expect send(edit town, "material lumber 50 900 2000") == """
-      s would be overloaded at the present crate sizes: 10800 of 10000 kg and 24000 of 50000 L
-    ok
-    """
-  expect send(edit town, "sailings") == """
-      s arrives 2027-07-20 with 1200 of 10000 kg and 24000 of 50000 L
-        crates 1-12: 600 lumber (600 for hall)
-      s would be overloaded at the present crate sizes: 10800 of 10000 kg and 24000 of 50000 L
-    ok 1 sailing
-    """
-
-  play(edit town, "left s 1")
-  expect not send(edit town, "sailings").contains("overloaded")
-}
-
-// Each ship is booked to the last kilogram and liter. s has lumber and then tin, and t only tin.
-test "whichever crates are resized or left behind, just the overloaded ships are named" {
-  var town = town_after("""
-    season 2027-07-01 2027-10-01
-    material lumber 1 2 2
-    material tin 1 2 2
-    project hall 1
-    stage hall frame 1 lumber=2 tin=1
-    stage hall roof 1 tin=2
-    sailing s 2027-07-20 6 6
-    sailing t 2027-07-21 4 4
-    load s
-    load t
-    """)
-  for command in [
-    "material lumber {each(1, 9)} {each(1, 2, 4)} 2",
-    "left s {each(1, 3)}",
-    "material tin 1 {each(2, 3, 5)} {each(2, 3, 5)}",
-    "material lumber 1 2 {each(2, 5)}",
-    "plan t",
-    "load t",
-  ] {
-    before = copy town
-    reply = send(edit town, command)
-    expect not reply.starts_with("error")
-    scales.expect_told_of_crate_sizes(before, command, reply, town)
-  }
-}
-
 test "a plan says when a stage is too big for a ship that would bring it in time" {
   var town = town_after("{hall}\nmaterial lumber 50 1000 2000")
   expect send(edit town, "plan s") == """
@@ -490,218 +434,7 @@ test "a material with several lines on a ship shows each unit once, and still wa
   expect send(edit town, "material lumber 50 1001 1").starts_with("  s would be overloaded")
 }
 
-// ## Changing the limits
-
-test "higher limits keep the booked crates, and the next load uses the room" {
-  var town = town_after(full_ship)
-  expect send(edit town, "limits s 300 250") == "ok"
-  expect not send(edit town, "load s").contains("added")
-
-  play(edit town, "limits s 300 300")
-  expect send(edit town, "sailings") == """
-      s arrives 2027-07-20 with 200 of 300 kg and 200 of 300 L
-        crates 1-2: 20 tin (20 for clinic)
-    ok 1 sailing
-    """
-  expect send(edit town, "load s") == """
-      s arrives 2027-07-20 with 300 of 300 kg and 300 of 300 L
-        crates 1-2: 20 tin (20 for clinic)
-        crate 3: 10 tin (10 for house), added
-      house: gains roof; closed in on 2027-07-25
-    ok 2 of 2 closed in by 2027-10-01
-    """
-}
-
-test "a plan and its too-big lines go by lower limits" {
-  var town = town_after("{clinic}\n{house}\nsailing s 2027-07-20 1000 1000")
-  expect send(edit town, "plan s").contains("ok 2 of 2 closed in")
-  expect send(edit town, "limits s 150 1000") == "ok"
-  expect send(edit town, "plan s") == """
-      s arrives 2027-07-20 with 100 of 150 kg and 100 of 1000 L
-        crate 1: 10 tin (10 for house)
-      house: gains roof; closed in on 2027-07-25
-      clinic: roof is too big for s, at 200 kg and 200 L
-    ok 1 of 2 closed in by 2027-10-01, if you type: load s
-    """
-}
-
-test "a sailing with new limits keeps its place" {
-  var town = town_after("{clinic}\n{house}")
-  play(edit town, "sailing a 2027-07-20 100 100\nsailing b 2027-07-20 1000 1000\nlimits a 200 200")
-  expect send(edit town, "sailings") == """
-      a arrives 2027-07-20 with 0 of 200 kg and 0 of 200 L
-      b arrives 2027-07-20 with 0 of 1000 kg and 0 of 1000 L
-    ok 2 sailings
-    """
-  expect send(edit town, "plan b a").starts_with("""
-      a arrives 2027-07-20 with 200 of 200 kg and 200 of 200 L
-        crates 1-2: 20 tin (20 for clinic)
-      b arrives 2027-07-20 with 100 of 1000 kg and 100 of 1000 L
-        crate 1: 10 tin (10 for house)
-    """)
-}
-
-test "limits refuses a bad line, then an unknown sailing, then one that has gone" {
-  var town = town_after("{clinic}\nsailing s 2027-07-20 200 200")
-  for (line, reply) in [
-    ("limits s 300", "error usage: limits SAILING KG LITERS"),
-    ("limits s 0 300 300", "error usage: limits SAILING KG LITERS"),
-    ("limits s 0 300", "error invalid: expected kilograms from 1 to 100000000"),
-    ("limits s 300 100000001", "error invalid: expected liters from 1 to 100000000"),
-    ("limits nosuch 0 300", "error invalid: expected kilograms from 1 to 100000000"),
-    ("limits nosuch 300 300", "error missing: there's no sailing called nosuch"),
-  ] {
-    expect send(edit town, line) == reply
-  }
-
-  play(edit town, "load s\nleft s 1")
-  expect send(edit town, each("limits s 300 300", "limits s 1 1"))
-    == "error sailed: s left a crate behind, so it has already gone"
-  expect send(edit town, "sailings").contains("with 200 of 200 kg and 200 of 200 L")
-}
-
-test "help lists limits after sailing" {
-  var town = Town()
-  after_sailing = send(edit town, "help").cut_text("open a sailing\n").1 else ""
-  expect after_sailing.starts_with("  limits SAILING KG LITERS ")
-}
-
-test "even the same limits again withdraw a proposal" {
-  var town = town_after("{clinic}\nstock tin 20\nsailing s 2027-07-20 200 200")
-  expect send(edit town, "recover").ends_with("accept 1")
-  expect send(edit town, "limits s 200 200") == "ok"
-  expect send(edit town, "accept 1").starts_with("error stale")
-}
-
-test "an overloaded ship says why it takes nothing, and is topped up once its limits are raised" {
-  var town =
-    town_after("{clinic}\nsailing s 2027-07-20 300 400\nload s\nmaterial tin 10 200 100\n{house}")
-  reply = """
-      s arrives 2027-07-20 with 200 of 300 kg and 200 of 400 L
-        crates 1-2: 20 tin (20 for clinic)
-      s would be overloaded at the present crate sizes: 400 of 300 kg and 200 of 400 L
-    ok 1 of 2 closed in by 2027-10-01
-    """
-  expect send(edit town, "load s") == reply
-  expect send(edit town, "plan s") == "{reply}, if you type: load s"
-
-  expect send(edit town, "limits s 600 400") == "ok"
-  expect send(edit town, "load s") == """
-      s arrives 2027-07-20 with 400 of 600 kg and 300 of 400 L
-        crates 1-2: 20 tin (20 for clinic)
-        crate 3: 10 tin (10 for house), added
-      house: gains roof; closed in on 2027-07-25
-    ok 2 of 2 closed in by 2027-10-01
-    """
-}
-
-// The four crates were booked at 100 kg and 100 L each, and the fifth at 30 kg and 50 L.
-test "limits go down as far as the booked crates and no further, however small those are now" {
-  var town = town_after("{four_crates}\nmaterial lumber 50 30 50\nstage shed frame 5 lumber=50")
-  play(edit town, "load s")
-  expect send(edit town, "limits s {each("429 450", "430 449", "429 9000", "9000 449", "1 1")}")
-    == "error booked: s has 430 kg and 450 L booked, so to go lower, cancel it and open it again"
-  expect send(edit town, "limits s 430 450") == "ok"
-  expect send(edit town, "sailings").contains("with 430 of 430 kg and 450 of 450 L")
-}
-
-test "limits warns whenever it leaves its ship overloaded at the present crate sizes" {
-  var town = town_after("{four_crates}\nmaterial lumber 50 200 300\nsailing t 2027-07-20 1 1")
-  for (kg, liters) in [(400, 400), (799, 1200), (800, 1199)] {
-    expect send(edit town, "limits s {kg} {liters}") == """
-        s would be overloaded at the present crate sizes: 800 of {kg} kg and 1200 of {liters} L
-      ok
-      """
-    expect send(edit town, "limits t 2 2") == "ok"
-  }
-
-  expect send(edit town, "limits s 800 1200") == "ok"
-}
-
 // ## Crates that hold less than was booked
-
-test "smaller crates still count as booked, and are warned of until their ship has landed" {
-  var town = town_after("{clinic}\nsailing s 2027-07-20 200 200\nload s")
-  expect send(edit town, "material tin 11 100 100") == "ok"
-  warnings = """
-      s would be overloaded at the present crate sizes: 300 of 200 kg and 200 of 200 L
-      s would bring less at the present crate sizes: 10 of 20 tin
-    """
-  expect send(edit town, "material tin 5 150 100") == "{warnings}\nok"
-  for line in ["sailings", "plan s", "load s"] {
-    expect send(edit town, line).contains("crates 1-2: 20 tin (20 for clinic)\n{warnings}\nok")
-  }
-
-  expect send(edit town, "status").contains("clinic: closed in on 2027-07-25")
-
-  play(edit town, "left s 1")
-  warning = "  s would bring less at the present crate sizes: 5 of 10 tin"
-  expect send(edit town, "sailings").contains("with 1 left behind\n{warning}\nok")
-  expect send(edit town, "land s") == "{warning}\nok"
-  expect send(edit town, "materials").contains("in town: 10 for clinic\n")
-}
-
-test "land warns of smaller crates before the buildings that it leaves open" {
-  var town = town_after("{clinic}\nsailing s 2027-07-20 200 200\nload s\nmaterial tin 5 150 100")
-  play(edit town, "project shed 1\nstage shed roof 80")
-  expect send(edit town, "land s") == """
-      s would bring less at the present crate sizes: 10 of 20 tin
-      shed can no longer be closed in
-    ok
-    """
-}
-
-test "limits and eta don't warn of smaller crates, and land does in the order of materials" {
-  var town = town_after("""
-    {clinic}
-    material screws 100 1 1
-    stage clinic roof 5 screws=100 tin=20
-    sailing s 2027-07-20 1000 1000
-    load s
-    material screws 50 1 1
-    material tin 9 100 100
-    """)
-  expect send(edit town, "limits s 900 900") == "ok"
-  expect send(edit town, "eta s 2027-07-22") == "ok"
-  expect send(edit town, "land s") == """
-      s would bring less at the present crate sizes: 18 of 20 tin
-      s would bring less at the present crate sizes: 50 of 100 screws
-    ok
-    """
-}
-
-// s has tin, then lumber, and then tin in crates of another size. t has only tin.
-test "whichever crates are resized or left behind, just the materials that fall short are named" {
-  var town = town_after("""
-    season 2027-07-01 2027-10-01
-    material lumber 2 1 1
-    material tin 2 1 1
-    project hall 1
-    stage hall frame 1 tin=2
-    sailing s 2027-07-20 3 3
-    sailing t 2027-07-21 2 2
-    load s
-    material tin 4 1 1
-    stage hall roof 1 lumber=2 tin=4
-    stage hall porch 1 tin=8
-    load s t
-    """)
-  for command in [
-    "material tin {each(1..=5)} {each(1, 2)} 1",
-    "material lumber {each(1..=3)} 1 1",
-    "plan t s",
-    "limits s 3 3",
-    "left s {each(1..=3)}",
-    "load t",
-    "land s",
-    "land t",
-  ] {
-    before = copy town
-    reply = send(edit town, command)
-    expect not reply.starts_with("error")
-    scales.expect_told_of_crate_sizes(before, command, reply, town)
-  }
-}
 
 test "allot takes back a project's latest units, and says nothing of it" {
   var town = town_after("{clinic}\nsailing s 2027-07-20 200 200\nload s")

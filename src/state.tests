@@ -1,12 +1,12 @@
 import random
+import ./measures
+import ./schedule
 import ./tests/helpers/console { play, random_command, send, town_after }
 import ./tests/helpers/history { History }
 import ./tests/helpers/ledger
-import ./measures
 import ./tests/helpers/model { Roofs }
 import ./tests/helpers/scales
 import ./tests/helpers/shown
-import ./schedule
 
 test "the rules hold through long runs of random commands" {
   var moves = Map<Text, Int>()  // How often each verb changed the supplies.

@@ -55,3 +55,12 @@ pub const screws_at_sea = """
   sailing aivik 2027-07-20 1000 1000
   load aivik
   """
+
+// The hall needs twelve crates of lumber, which fit on s at this size.
+pub const hall = """
+  season 2027-07-01 2027-10-01
+  material lumber 50 100 2000
+  project hall 9
+  stage hall frame 20 lumber=600
+  sailing s 2027-07-20 10000 50000
+  """
