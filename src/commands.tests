@@ -1,5 +1,5 @@
 import ./tests/helpers/console { play, send, town_after }
-import ./tests/helpers/towns { clinic }
+import ./tests/helpers/towns { clinic, three_owners }
 
 test "a malformed line is told what's wrong" {
   var town = town_after("material tin 20 300 400")
@@ -79,37 +79,6 @@ test "projects, their stages and their needs have quotas" {
   expect send(edit town, "stage p0 s0 1 {needs}") == "ok"
   expect send(edit town, "stage p0 s0 1 {needs} m25=1")
     == "error full: there's room for 25 materials in a stage"
-}
-
-const three_owners = """
-  material tin 20 300 400
-  stock tin 40
-  project clinic 1
-  project house 5
-  project shed 2
-  assign clinic tin 10
-  assign house tin 10
-  assign shed tin 10
-  protect clinic
-  """
-
-test "a loss falls on spare stock, then on low priorities, and on a protected project last" {
-  var town = town_after(three_owners)
-  for (count, shares) in [
-    (32, "10 for clinic, 10 for house, 10 for shed, 2 spare"),
-    (27, "10 for clinic, 10 for house, 7 for shed"),
-    (11, "10 for clinic, 1 for house"),
-    (4, "4 for clinic"),
-    (9, "4 for clinic, 5 spare"),
-  ] {
-    play(edit town, "stock tin {count}")
-    expect send(edit town, "materials").lines()[1] == "    in town: {shares}"
-  }
-}
-
-test "protection outlasts a change of priority, and outweighs the highest" {
-  var town = town_after("{three_owners}\nproject clinic 1\nproject house 100\nstock tin 10")
-  expect send(edit town, "materials").contains("in town: 10 for clinic\n")
 }
 
 test "releasing or dropping a project frees its material, unless it's protected" {

@@ -1,10 +1,10 @@
 import random { Rng }
+import ./sailings { Sailing }
 import ./tests/helpers/console { play, send, town_after }
 import ./tests/helpers/ledger
 import ./tests/helpers/model { Roofs, Unit }
 import ./tests/helpers/scales
 import ./tests/helpers/shown
-import ./sailings
 
 const tin_for_one_roof = """
   season 2027-07-01 2027-10-01
@@ -284,7 +284,7 @@ fn town_with_three_ships(edit rng: Rng) -> Town {
 fn some_ships(edit rng: Rng) -> Str { ["s0 s1", "s2 s1", "s0 s2", "s1 s2 s0"][rng.below(4)] }
 
 // The crates that could be added to each ship, which never has room for more than three.
-fn every_load(town: Town, sailings: [sailings.Sailing]) -> List<List<List<Text>>> {
+fn every_load(town: Town, sailings: [Sailing]) -> List<List<List<Text>>> {
   var loads: List<List<List<Text>>> = [[]]
   for sailing in sailings {
     for earlier in replace(edit loads, []) {

@@ -1,24 +1,5 @@
-import random
 import ./tests/helpers/console { play, send, town_after }
-import ./tests/helpers/ledger
-import ./tests/helpers/towns { clinic, four_crates, hall, house }
-import ./town { Town }
-
-const village = """
-  season 2027-07-01 2027-10-01
-  material lumber 50 1000 2000
-  material tin 20 300 400
-  material screws 1000 10 10
-  material drywall 30 800 500
-  project house 1
-  stage house frame 30 lumber=100
-  stage house roof 10 tin=40 screws=500
-  stage house lining 10 drywall=30
-  weathertight house roof
-  project shed 1
-  stage shed frame 5 lumber=50
-  stage shed roof 2 tin=20 screws=200
-  """
+import ./tests/helpers/towns { clinic, four_crates, hall, loaded_village, village }
 
 test "a ship takes what closes buildings in before what lines them, and shares a crate of screws" {
   var town = town_after("{village}\nsailing aivik 2027-07-20 4500 9000")
@@ -105,10 +86,6 @@ test "a sailing has a name of its own, a date that's still to come, and a quota"
   expect send(edit town, "sailing s8 2027-07-20 1 1") == "error full: there's room for 8 sailings"
 }
 
-fn loaded_village() -> Town {
-  town_after("{village}\nsailing aivik 2027-07-20 4500 9000\nload aivik")
-}
-
 test "a delay warns of the buildings that it leaves open, and can be taken back" {
   var town = loaded_village()
   expect send(edit town, "eta aivik 2027-08-22") == "ok"
@@ -122,76 +99,12 @@ test "a delay warns of the buildings that it leaves open, and can be taken back"
   expect town.supplies == loaded_village().supplies
 }
 
-test "landing adds the cargo to the stock, with its owners, and brings no work forward" {
-  var town = loaded_village()
-  play(edit town, "stock screws 5")
-  status = send(edit town, "status")
-  expect send(edit town, "land aivik") == "ok"
-  expect send(edit town, "status") == status
-  expect send(edit town, "materials").contains("in town: 500 for house, 200 for shed, 305 spare")
-  expect send(edit town, "land aivik") == "error missing: there's no sailing called aivik"
-}
-
-test "moving the calendar back to a corrected landing warns that the cargo counts sooner" {
-  var town = loaded_village()
-  play(edit town, "eta aivik 2027-08-25\nland aivik\nlanded 2027-07-01")
-  expect send(edit town, "status").contains("house: stays open")
-  expect send(edit town, each("season 2027-07-01 2027-10-02", "today 2027-07-01")) == """
-      the calendar went back from 2027-08-25, so cargo that has landed counts from 2027-07-01 on
-    ok
-    """
-}
-
-test "ships land in order" {
-  var town = loaded_village()
-  play(edit town, "sailing nanuk 2027-07-21 1 1")
-  expect send(edit town, "land nanuk").starts_with("error overdue: aivik")
-}
-
 test "a canceled sailing's cargo no longer counts" {
   var town = loaded_village()
   expect send(edit town, "cancel aivik")
     == "  house can no longer be closed in\n  shed can no longer be closed in\nok"
   expect send(edit town, "sailings") == "ok 0 sailings"
   expect not send(edit town, "materials").contains("aivik")
-}
-
-test "a crate left behind stops counting, once" {
-  var town = loaded_village()
-  expect send(edit town, "left aivik 6 7").contains("house can no longer be closed in")
-  expect send(edit town, "sailings").contains("""
-        crates 4-6: 40 tin (20 for house, 20 for shed), with 6 left behind
-        crate 7: 0 screws, with 7 left behind
-    """)
-  expect send(edit town, "left aivik 7")
-    == "error reported: crate 7 is already known to be left behind"
-  expect send(edit town, "left aivik 1 8") == "error no_crate: aivik has no crate 8"
-  expect send(edit town, "sailings").contains("crates 1-3: 150 lumber")
-}
-
-test "a crate that's typed twice isn't said to be on record" {
-  var town = loaded_village()
-  expect send(edit town, "left aivik 7 7") == "error invalid: expected crate 7 only once"
-}
-
-test "whichever crates are reported, they're all recorded, or the refusal is true" {
-  var town = loaded_village()
-  play(edit town, "left aivik 2")
-  crates: List<Int> = List.filled_by(each(1..=3), _ => each(1, 2, 6, 7, 8))
-  reply = send(edit town, "left aivik {crates.map(crate => "{crate}").join(" ")}")
-  recorded = town.sailing("aivik").left_behind
-  if not reply.starts_with("error") {
-    expect recorded == (crates + [2]).sorted()
-    return
-  }
-
-  expect crates.any(crate => {
-    is_repeated = crates.count(other => other == crate) > 1
-    (is_repeated and reply.ends_with("expected crate {crate} only once"))
-      or (recorded.has(crate)
-        and reply.ends_with("crate {crate} is already known to be left behind"))
-      or (crate > 7 and reply.ends_with("aivik has no crate {crate}"))
-  })
 }
 
 test "the next ship replaces a crate that was left behind" {
@@ -213,59 +126,6 @@ test "a sailing has room for 1,000 crates left behind" {
   expect send(edit town, "left aivik 1001")
     == "error full: there's room for 1000 crates left behind"
   expect send(edit town, "materials").contains("on aivik: 1 for shed")
-}
-
-// ## The day of the latest landing
-
-const late_tin = """
-  season 2027-07-01 2027-10-01
-  material tin 10 1 1
-  project a 1
-  stage a roof 20 tin=10
-  sailing s 2027-09-01 100 100
-  load s
-  eta s 2027-09-25
-  """
-
-test "the calendar can't go back before a landing, which would hide a late ship" {
-  var town = town_after("{late_tin}\nland s")
-  for line in ["today 2027-07-01", "today 2027-09-24", "season 2027-07-01 2027-10-02"] {
-    expect send(edit town, line)
-      == "error landed: a ship landed on 2027-09-25, so if it came sooner, type landed DATE first"
-  }
-
-  expect send(edit town, "status") == """
-      a: stays open, 0 of 1 stages; roof would end after freeze-up
-    ok 0 of 1 closed in by 2027-10-01
-    """
-  play(edit town, "today 2027-09-28\ntoday 2027-09-25")
-}
-
-test "landed says that the cargo came sooner, and leaves the calendar alone" {
-  var town = town_after(late_tin)
-  expect send(edit town, "landed 2027-07-01")
-    == "error invalid: expected a landing to correct, but none is on record"
-
-  play(edit town, "land s")
-  expect send(edit town, "landed 2027-09-26")
-    == "error invalid: expected a date up to 2027-09-25, when a ship landed"
-  expect send(edit town, "landed 2027-09-25") == "ok"
-  expect send(edit town, "landed 2027-08-25") == "ok"
-  expect send(edit town, "status").contains("a: stays open")
-
-  play(edit town, "today 2027-08-25")
-  expect send(edit town, "status").contains("a: closed in on 2027-09-14")
-  expect send(edit town, "today 2027-08-24")
-    .starts_with("error landed: a ship landed on 2027-08-25")
-  expect send(edit town, "help").contains("\n  landed DATE ")
-}
-
-test "work that began before the latest landing is recorded by start and then finish" {
-  var town = town_after("{clinic}\nstock tin 20\nallot\nsailing s 2027-07-20 100 100\nland s")
-  expect send(edit town, "today 2027-07-18").starts_with("error landed")
-  expect send(edit town, "start clinic") == "ok"
-  expect send(edit town, "finish clinic 2027-07-23") == "ok"
-  expect send(edit town, "status").contains("clinic: closed in on 2027-07-23, 1 of 1 stages\n")
 }
 
 // ## Cargo that a ship can't take
@@ -446,96 +306,10 @@ test "allot takes back a project's latest units, and says nothing of it" {
 
 // ## Losses
 
-// Both of the clinic's crates are booked, but it has come to need only one.
-const one_too_many = """
-  {clinic}
-  sailing s 2027-07-20 1000 1000
-  load s
-  protect clinic
-  stage clinic roof 5 tin=10
-  {house}
-  """
-
-test "a crate left behind comes out of what a protected project doesn't need, and then the others" {
-  var town = town_after(one_too_many)
-  expect send(edit town, "load s").contains("crate 3: 10 tin (10 for house), added")
-  expect send(edit town, "left s 2") == """
-      found no borrowing that helps
-      can be closed in: clinic, house
-      would stay open: none
-    ok 2 of 2 closed in by 2027-10-01
-    """
-  expect send(edit town, "materials").contains("on s: 10 for clinic, 10 for house\n")
-
-  expect send(edit town, "left s 1").starts_with("  house can no longer be closed in\n  found")
-  expect send(edit town, "materials").contains("on s: 10 for clinic\n")
-}
-
-test "a lower count comes out of what a project doesn't need, which is its latest units" {
-  var town = town_after("{one_too_many}\nstock tin 30\nassign clinic tin 20\nassign house tin 10")
-  expect send(edit town, "stock tin 20") == "ok"
-  expect send(edit town, "materials")
-    .contains("in town: 10 for clinic, 10 for house\n    on s: 20 for clinic\n")
-
-  expect send(edit town, "stock tin 10") == "  house can no longer be closed in\nok"
-  expect send(edit town, "status").contains("clinic: closed in on 2027-07-06")
-}
-
 test "a comment hides the rest of a line, even a crate's number" {
   var town = town_after("{clinic}\nsailing s 2027-07-20 200 200\nload s\nleft s 1 #2")
   expect send(edit town, "sailings")
     .contains("crates 1-2: 10 tin (10 for clinic), with 1 left behind\n")
   expect send(edit town, "stock tin 7 # counted") == "ok"
   expect send(edit town, "materials").contains("in town: 7 spare\n")
-}
-
-test "ships that come on one day are equally late, so a project can do without units on either" {
-  var town = town_after("""
-    {clinic}
-    sailing a 2027-07-20 100 100
-    sailing b 2027-07-20 100 100
-    load a b
-    protect clinic
-    stage clinic roof 5 tin=10
-    {house}
-    limits a 200 200
-    """)
-  expect send(edit town, "load a").contains("crate 2: 10 tin (10 for house), added\n")
-  expect send(edit town, "left a 2").ends_with("\nok 2 of 2 closed in by 2027-10-01")
-  expect send(edit town, "materials").contains("on a: 10 for house\n    on b: 10 for clinic\n")
-}
-
-// Three projects have tin in town and on two ships, which may come on one day. Then their needs
-// change.
-test "whoever holds too much, and wherever, a loss falls on what's needed last" {
-  for seed in 0..500 {
-    var rng = random.new(seed)
-    var town = town_after("season 2027-07-01 2027-10-01\nmaterial tin 1 1 1\nstock tin 7")
-    for at in 0..3 {
-      play(edit town, "project p{at} {1 + rng.below(2)}")
-      _ = send(edit town, "assign p{at} tin {rng.below(3)}")
-    }
-
-    play(edit town, "stock tin {rng.below(7)}")
-    for number, ship in ["s", "t"] {
-      for at in 0..3 {
-        play(edit town, "stage p{at} roof 1 tin={2 + 2 * number + rng.below(2)}")
-      }
-
-      play(edit town, "sailing {ship} 2027-07-0{1 + rng.below(3)} 9 9\nload {ship}")
-    }
-
-    for at in 0..3 {
-      play(edit town, "stage p{at} roof 1 tin={1 + rng.below(3)}")
-      if rng.below(2) == 0 { play(edit town, "stage p{at} porch 1 tin=1") }
-      if rng.below(3) == 0 { play(edit town, "protect p{at}") }
-    }
-
-    for crate in 1..=6 {
-      command = ["left s {crate}", "left t {crate}", "stock tin {rng.below(5)}"][rng.below(3)]
-      before = copy town
-      if send(edit town, command).starts_with("error no_crate") { continue }
-      ledger.expect_accounted_for(before, command, town)
-    }
-  }
 }

@@ -64,3 +64,37 @@ pub const hall = """
   stage hall frame 20 lumber=600
   sailing s 2027-07-20 10000 50000
   """
+
+// Both buildings can be closed in with 3,910 kg and 7,210 L of crates.
+pub const village = """
+  season 2027-07-01 2027-10-01
+  material lumber 50 1000 2000
+  material tin 20 300 400
+  material screws 1000 10 10
+  material drywall 30 800 500
+  project house 1
+  stage house frame 30 lumber=100
+  stage house roof 10 tin=40 screws=500
+  stage house lining 10 drywall=30
+  weathertight house roof
+  project shed 1
+  stage shed frame 5 lumber=50
+  stage shed roof 2 tin=20 screws=200
+  """
+
+pub fn loaded_village() -> Town {
+  town_after("{village}\nsailing aivik 2027-07-20 4500 9000\nload aivik")
+}
+
+// The clinic is protected, but has the lowest priority.
+pub const three_owners = """
+  material tin 20 300 400
+  stock tin 40
+  project clinic 1
+  project house 5
+  project shed 2
+  assign clinic tin 10
+  assign house tin 10
+  assign shed tin 10
+  protect clinic
+  """
