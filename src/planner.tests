@@ -1,8 +1,11 @@
-import random { Rng }
-import ./sailings { Sailing }
+import random
 import ./tests/helpers/console { play, send, town_after }
+import ./tests/helpers/judge { Judge, built_in, expect_best_load, held_and_spare, judge_of }
 import ./tests/helpers/ledger
-import ./tests/helpers/model { Roofs, Unit }
+import ./tests/helpers/model { Unit }
+import ./tests/helpers/random_towns {
+  july, named_roofs, small_town, some_ships, town_with_late_cargo, town_with_three_ships,
+}
 import ./tests/helpers/scales
 import ./tests/helpers/shown
 
@@ -63,106 +66,6 @@ test "a plan warns when there were too many to try, and says whether a closing-i
 }
 
 // ## Against the model
-
-fn july(day: Int) -> Text { "2027-07-{day.zero_pad(2)}" }
-
-const roofs: Roofs = Map.of_pairs([("p0", "roof"), ("p1", "roof"), ("p2", "roof"), ("p3", "roof")])
-
-// Three projects, two materials and a ten-day season. A project's roof closes it in, and its first
-// stage may have been started.
-fn small_town(edit rng: Rng) -> Town {
-  var town = town_after("season {july(1)} {july(11)}")
-  for material in ["a", "b"] {
-    play(edit town, "material {material} {1 + rng.below(2)} {1 + rng.below(2)} {1 + rng.below(2)}")
-    play(edit town, "stock {material} {rng.below(2)}")
-  }
-
-  for project in ["p0", "p1", "p2"] {
-    play(edit town, "project {project} {1 + rng.below(3)}")
-    if rng.below(4) == 0 {
-      play(edit town, "stage {project} footings {1 + rng.below(3)}")
-    }
-
-    for stage in ["frame", "roof", "lining"] {
-      if stage != "roof" and rng.below(2) == 0 { continue }
-      needs = ["", "a=1", "b=1", "a=2", "b=2", "a=1 b=1"][rng.below(6)]
-      play(edit town, "stage {project} {stage} {1 + rng.below(4)} {needs}")
-    }
-
-    play(edit town, "weathertight {project} roof")
-    _ = send(edit town, "assign {project} {["a", "b"][rng.below(2)]} 1")
-    if rng.below(2) == 0 { _ = send(edit town, "start {project}") }
-    if rng.below(4) == 0 { play(edit town, "protect {project}") }
-  }
-
-  for sailing in ["s0", "s1"] {
-    play(
-      edit town,
-      "sailing {sailing} {july(1 + rng.below(9))} {1 + rng.below(3)} {1 + rng.below(3)}",
-    )
-  }
-
-  town
-}
-
-// The four ranks in NOTES.md. `had` is what was possible before, and `reach` is what each project
-// could build if it got all the material that could be in time.
-data Judge { town: Town, had: List<Size>, reach: List<Size> }
-
-fn judge_of(town: Town, fixed: [Unit], loose: [Unit]) -> Judge {
-  reach = List.filled_by(
-    town.projects.size,
-    at => model.build(town, fixed + loose.map(unit => Unit { ..unit, owner: at }))[at],
-  )
-  Judge { town, had: model.build(town, model.units_in(town)), reach }
-}
-
-fn Judge.worth(self, built: [Size]) -> (Int, Int, Int, Int) {
-  var closed_in = 0, kept = 0, toward_closing = 0, stages = 0
-  for at, project in @town.projects.values() {
-    // A roof that has been started is the same in every plan.
-    if project.stages.find_where(stage => stage.name == "roof") is some(roof) {
-      if built[at] > roof { closed_in += project.priority }
-      if @reach[at] > roof {
-        toward_closing += min(built[at], roof + 1) * project.priority
-      }
-    }
-
-    kept += min(@had[at], built[at]) * project.priority
-    stages += built[at] * project.priority
-  }
-
-  (closed_in, kept, toward_closing, stages)
-}
-
-// No outcome is worth more, or gives some project a stage at no cost to the others.
-fn Judge.expect_best(self, built: List<Size>, outcomes: Set<List<Size>>) {
-  expect outcomes.has(built)
-  for other in outcomes {
-    expect @worth(other) <= @worth(built)
-    expect other == built or List.filled_by(built.size, at => other[at] < built[at]).has(true)
-  }
-}
-
-fn built_in(town: Town) -> List<Size> { model.build(town, model.units_in(town)) }
-
-// The units that `load` and `allot` have to leave with their owners, and those that they may give
-// out. An unprotected project keeps its earliest, up to what its stages need.
-fn held_and_spare(town: Town) -> (List<Unit>, List<Unit>) {
-  var held = List<Unit>(), spare = List<Unit>()
-  for unit in model.units_in(town).sorted_by(unit => unit.arrives) {
-    is_held = unit.owner is some(at) and {
-      project = town.projects.value_at(at)
-      kept = held.count(other => other.owner == at and other.material == unit.material)
-      project.is_protected
-        or kept < project.stages.sum(stage => stage.needs.get(unit.material) else 0)
-    }
-
-    if is_held { held.push(unit) } else { spare.push(unit) }
-  }
-
-  (held, spare)
-}
 
 test "no choice of crates beats the load, and it can't do without any of its own, in small towns" {
   var loads = 0, started = 0
@@ -238,7 +141,7 @@ test "no way of borrowing beats the proposal, in small towns" {
     if proposal.contains("borrows") { loans += 1 }
     if shown.offer_in(proposal) is some(accept) {
       play(edit town, accept)
-      shown.expect_carried_out(before, proposal, town, roofs)
+      shown.expect_carried_out(before, proposal, town, named_roofs)
       expect_no_needless_loan(judge, proposal, town)
     }
 
@@ -264,69 +167,6 @@ fn expect_no_needless_loan(judge: Judge, proposal: Str, after: Town) {
 }
 
 // ## Several ships
-
-// A third ship too. One may be loaded already, and then be late, or have crates that were resized.
-fn town_with_three_ships(edit rng: Rng) -> Town {
-  var town = small_town(edit rng)
-  play(edit town, "sailing s2 {july(1 + rng.below(9))} {1 + rng.below(3)} {1 + rng.below(3)}")
-  if rng.below(2) == 0 { play(edit town, "load s{rng.below(3)}") }
-  if rng.below(2) == 0 {
-    play(edit town, "eta s{rng.below(3)} {july(1 + rng.below(9))}")
-  }
-
-  if rng.below(3) == 0 {
-    play(edit town, "material a {1 + rng.below(2)} {1 + rng.below(2)} {1 + rng.below(2)}")
-  }
-
-  town
-}
-
-fn some_ships(edit rng: Rng) -> Str { ["s0 s1", "s2 s1", "s0 s2", "s1 s2 s0"][rng.below(4)] }
-
-// The crates that could be added to each ship, which never has room for more than three.
-fn every_load(town: Town, sailings: [Sailing]) -> List<List<List<Text>>> {
-  var loads: List<List<List<Text>>> = [[]]
-  for sailing in sailings {
-    for earlier in replace(edit loads, []) {
-      for way in 0..16 {
-        crates: List<Text> = List.filled(way / 4, "a") + List.filled(way % 4, "b")
-        if scales.has_room_for(town, sailing, crates) { loads.push(earlier + [crates]) }
-      }
-    }
-  }
-
-  loads
-}
-
-// Returns the crates that were added to each ship.
-fn expect_best_load(before: Town, names: Str, town: Town) -> List<List<Text>> {
-  (held, spare) = held_and_spare(before)
-  sailings = scales.earliest_first(before, names.words().list())
-  added = sailings.map(sailing => scales.new_crates(before, town.sailing(sailing.name)))
-  built = built_in(town)
-  var outcomes = Set<List<Size>>()
-  for crates in every_load(before, sailings) {
-    var loose = copy spare
-    for at, sailing in sailings { loose += model.cargo(before, crates[at], sailing.arrives) }
-    possible = model.every_outcome(before, held, loose)
-    outcomes.add_all(possible)
-
-    // The same stages can't be built with a crate less of either material.
-    if ["a", "b"].any(material => crates_of(crates, material) < crates_of(added, material)) {
-      expect not possible.has(built)
-    }
-  }
-
-  // No project needs more than 6 units of a material.
-  plenty: List<Text> = List.filled(6, "a") + List.filled(6, "b")
-  judge_of(before, held, spare + model.cargo(before, plenty, sailings[0].arrives))
-    .expect_best(built, outcomes)
-  added
-}
-
-fn crates_of(load: [List<Text>], material: Str) -> Int {
-  load.sum(crates => crates.count(crate => crate == material))
-}
 
 test "no choice of crates beats ships loaded together, or does as well with fewer, in small towns" {
   set_time_limit(120s)
@@ -361,7 +201,7 @@ test "ships loaded together carry their cargo early, and name just the stages th
 }
 
 fn worth_closed_in(town: Town) -> Int {
-  model.closed_in(town, roofs).keys().sum(name => town.projects[name].priority)
+  model.closed_in(town, named_roofs).keys().sum(name => town.projects[name].priority)
 }
 
 // A town whose ships were loaded together. `gain` is the priority that this closed in, beyond what
@@ -445,35 +285,6 @@ fn takes_needed_cargo(before: Town, town: Town) -> Bool {
 }
 
 // ## Late cargo that's replaced
-
-// Long jobs had their cargo booked on a ship that then slipped, and short ones came up since.
-fn town_with_late_cargo(edit rng: Rng) -> Town {
-  var town = town_after("season {july(1)} {july(11)}\nmaterial a 1 1 1\nmaterial b 1 1 1")
-  for at, project in ["p0", "p1", "p2"] {
-    play(edit town, "project {project} {1 + rng.below(3)}")
-    for stage in ["roof", "lining"].first_items(1 + rng.below(2)) {
-      days = if stage == "roof" { 6 - 2 * at - rng.below(2) } else { 1 }
-      play(edit town, "stage {project} {stage} {days} {["a=1", "a=1", "a=2", "b=1"][rng.below(4)]}")
-    }
-
-    play(edit town, "weathertight {project} roof")
-    if rng.below(6) == 0 { play(edit town, "protect {project}") }
-    if at < 2 {
-      play(edit town, "sailing late{at} {july(1)} {1 + rng.below(3)} 3\nload late{at}")
-      play(edit town, "eta late{at} {july(6 + at + rng.below(3))}")
-    }
-  }
-
-  play(
-    edit town,
-    "material a {1 + rng.below(2)} 1 1\nstock a {rng.below(2)}\nstock b {rng.below(2)}",
-  )
-  for sailing in ["s0", "s1"] {
-    play(edit town, "sailing {sailing} {july(1 + rng.below(6))} {1 + rng.below(2)} 3")
-  }
-
-  town
-}
 
 test "no choice beats a load or an allotment that replaces late cargo, and none is left over" {
   set_time_limit(120s)
