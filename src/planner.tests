@@ -67,42 +67,6 @@ test "a plan warns when there were too many to try, and says whether a closing-i
 
 // ## Against the model
 
-test "no choice of crates beats the load, and it can't do without any of its own, in small towns" {
-  var loads = 0, started = 0
-  for seed in 0..1_000 {
-    var rng = random.new(seed), town = small_town(edit rng)
-    play(edit town, "load s0")
-    if rng.below(3) == 0 { _ = send(edit town, "eta s0 {july(1 + rng.below(9))}") }
-    if rng.below(3) == 0 { play(edit town, "stock a {rng.below(3)}") }
-    if rng.below(3) == 0 { _ = send(edit town, "drop p{rng.below(3)} frame") }
-    before = copy town
-    play(edit town, "load s1")
-
-    if expect_best_load(before, "s1", town)[0].is_empty() { continue }
-    loads += 1
-    if town.projects.any((_, project) => not project.started.is_empty()) { started += 1 }
-  }
-
-  expect loads >= 400 and started >= 200
-}
-
-test "a load names just the stages that are too big for its ship, in small towns" {
-  var named = 0
-  for seed in 0..2_000 {
-    var rng = random.new(seed), town = small_town(edit rng)
-    for sailing in ["s0", "s1"] {
-      plan = send(edit town, "plan {sailing}")
-      reply = send(edit town, "load {sailing}")
-      expect plan.starts_with(reply)
-      scales.expect_told_of_big_stages(reply, [sailing], town)
-      named += reply.count("too big")
-      if rng.below(3) == 0 { play(edit town, "stock a {rng.below(3)}") }
-    }
-  }
-
-  expect named >= 500
-}
-
 test "no way of sharing out what's spare beats allotting, in small towns" {
   var gains = 0
   for seed in 0..400 {

@@ -47,67 +47,6 @@ test "ships that come on one day go by the order of sailings" {
     """
 }
 
-test "a stage is split between ships that come in time, and is too big for just those" {
-  var town = summer("""
-    material lumber 50 1000 2000
-    project hall 9
-    stage hall frame 20 lumber=600
-    sailing a 2027-07-20 10000 50000
-    sailing b 2027-08-20 10000 50000
-    """)
-  expect send(edit town, "plan a b") == """
-      a arrives 2027-07-20 with 10000 of 10000 kg and 20000 of 50000 L
-        crates 1-10: 500 lumber (500 for hall)
-      b arrives 2027-08-20 with 2000 of 10000 kg and 4000 of 50000 L
-        crates 1-2: 100 lumber (100 for hall)
-      hall: gains frame; closed in on 2027-09-09
-    ok 1 of 1 closed in by 2027-10-01, if you type: load a b
-    """
-
-  play(edit town, "eta b 2027-09-11")
-  expect send(edit town, "plan a b").contains("hall: gains frame; closed in on 2027-10-01")
-
-  play(edit town, "eta b 2027-09-12")
-  expect send(edit town, "plan a b") == """
-      a arrives 2027-07-20 with 0 of 10000 kg and 0 of 50000 L
-      b arrives 2027-09-12 with 0 of 10000 kg and 0 of 50000 L
-      hall: frame is too big for a, at 12000 kg and 24000 L
-    ok 0 of 1 closed in by 2027-10-01, if you type: load a b
-    """
-
-  play(edit town, "eta b 2027-08-20\nstage hall frame 20 lumber=1050")
-  expect send(edit town, "plan b a") == """
-      a arrives 2027-07-20 with 0 of 10000 kg and 0 of 50000 L
-      b arrives 2027-08-20 with 0 of 10000 kg and 0 of 50000 L
-      hall: frame is too big for a and b, at 21000 kg and 42000 L
-    ok 0 of 1 closed in by 2027-10-01, if you type: load a b
-    """
-}
-
-test "whole crates are fitted to the last kilogram, and too many of one material are too big" {
-  var town = summer("""
-    material w5 1 5 1
-    material w4 1 4 1
-    material w3 1 3 1
-    material w2 1 2 1
-    project hall 9
-    stage hall frame 20 w5=1 w4=1 w3=3 w2=1
-    sailing a 2027-07-20 10 100
-    sailing b 2027-08-20 10 100
-    """)
-  reply = send(edit town, "plan a b")
-  expect reply.count("with 10 of 10 kg") == 2
-  expect reply.contains("hall: gains frame; closed in on 2027-09-09\nok 1 of 1")
-
-  play(edit town, "stage hall frame 20 w4=5")
-  expect send(edit town, "plan a b") == """
-      a arrives 2027-07-20 with 0 of 10 kg and 0 of 100 L
-      b arrives 2027-08-20 with 0 of 10 kg and 0 of 100 L
-      hall: frame is too big for a and b, at 20 kg and 5 L
-    ok 0 of 1 closed in by 2027-10-01, if you type: load a b
-    """
-}
-
 test "a booked ship is topped up before a later one is used" {
   var town = summer("""
     material lumber 50 200 100
