@@ -1,5 +1,5 @@
 import ./tests/helpers/console { play, send, town_after }
-import ./tests/helpers/towns { clinic, three_owners }
+import ./tests/helpers/towns { clinic }
 
 test "a malformed line is told what's wrong" {
   var town = town_after("material tin 20 300 400")
@@ -79,16 +79,6 @@ test "projects, their stages and their needs have quotas" {
   expect send(edit town, "stage p0 s0 1 {needs}") == "ok"
   expect send(edit town, "stage p0 s0 1 {needs} m25=1")
     == "error full: there's room for 25 materials in a stage"
-}
-
-test "releasing or dropping a project frees its material, unless it's protected" {
-  var town = town_after(three_owners)
-  expect send(edit town, "assign shed tin 11") == "error short: only 10 tin are spare in town"
-  expect send(edit town, "release clinic") == "error protected: unprotect clinic first"
-  expect send(edit town, "drop clinic") == "error protected: unprotect clinic first"
-
-  play(edit town, "unprotect clinic\nrelease clinic\ndrop house")
-  expect send(edit town, "materials").contains("in town: 10 for shed, 30 spare")
 }
 
 // ## Dropping the stage that closes a building in

@@ -1,89 +1,15 @@
 import random
-import ./tests/helpers/console { play, send, town_after }
+import ./tests/helpers/console { play, send }
 import ./tests/helpers/judge { Judge, built_in, expect_best_load, held_and_spare, judge_of }
 import ./tests/helpers/ledger
 import ./tests/helpers/model { Unit }
 import ./tests/helpers/random_towns {
-  july, named_roofs, small_town, some_ships, town_with_late_cargo, town_with_three_ships,
+  july, named_roofs, small_town, some_ships, town_with_three_ships,
 }
 import ./tests/helpers/scales
 import ./tests/helpers/shown
 
-const tin_for_one_roof = """
-  season 2027-07-01 2027-10-01
-  material screws 500 10 10
-  material tin 20 300 400
-  project shed 1
-  stage shed roof 5 tin=30 screws=100
-  project house 2
-  stage house roof 5 tin=40 screws=400
-  stock tin 50
-  """
-
-test "stock that could roof either building goes to one, by priority" {
-  var town = town_after("{tin_for_one_roof}\nstock screws 500")
-  expect send(edit town, "allot") == """
-      house: gains roof; closed in on 2027-07-06
-    ok 1 of 2 closed in by 2027-10-01
-    """
-  expect send(edit town, "materials").contains("in town: 40 for house, 10 spare")
-}
-
-test "nothing is tied up in a roof that lacks its screws" {
-  var town = town_after("{tin_for_one_roof}\nstock screws 399")
-  expect send(edit town, "allot").starts_with("  shed: gains roof")
-  expect send(edit town, "materials").contains("in town: 30 for shed, 20 spare")
-}
-
-test "allotting takes back a surplus, unless it's protected, but nothing that a project needs" {
-  var town = town_after(
-    "{tin_for_one_roof}\nstock screws 500\nstock tin 70\nassign shed tin 70\nprotect shed"
-  )
-  expect not send(edit town, "allot").contains("house")
-
-  play(edit town, "unprotect shed")
-  expect send(edit town, "allot").starts_with("  house: gains roof")
-  expect send(edit town, "materials").contains("in town: 30 for shed, 40 for house\n")
-}
-
-test "a plan warns when there were too many to try, and says whether a closing-in may be missed" {
-  (closing, warning, closed_in) = each(
-    ("roof", "(no plan closes in more, but one might finish more stages)", 40),
-    ("lining", "(there were too many plans to try, so a better one may exist)", 20),
-  )
-  var town = town_after("season 2027-07-01 2027-10-01\nmaterial tin 1 1 1\nstock tin 20")
-  for number in 0..40 {
-    play(edit town, """
-      project h{number} 1
-      stage h{number} roof 1
-      stage h{number} lining 1 tin=1
-      weathertight h{number} {closing}
-      """)
-  }
-
-  expect send(edit town, "allot")
-    .ends_with("  {warning}\nok {closed_in} of 40 closed in by 2027-10-01")
-}
-
 // ## Against the model
-
-test "no way of sharing out what's spare beats allotting, in small towns" {
-  var gains = 0
-  for seed in 0..400 {
-    var rng = random.new(seed), town = small_town(edit rng)
-    play(edit town, "load s0\nstock a {rng.below(4)}\nstock b {rng.below(3)}")
-    _ = send(edit town, "release p{rng.below(3)}")
-    _ = send(edit town, "assign p{rng.below(3)} a 2")
-    before = copy town
-    if send(edit town, "allot").contains("gains") { gains += 1 }
-
-    (held, spare) = held_and_spare(before)
-    judge_of(before, held, spare)
-      .expect_best(built_in(town), model.every_outcome(before, held, spare))
-  }
-
-  expect gains >= 150
-}
 
 test "no way of borrowing beats the proposal, in small towns" {
   var loans = 0
@@ -246,42 +172,4 @@ fn takes_needed_cargo(before: Town, town: Town) -> Bool {
     not scales.has_room_for(before, late, [material])
       and gained > spare.count(unit => unit.material == material and unit.arrives == late.arrives)
   })
-}
-
-// ## Late cargo that's replaced
-
-test "no choice beats a load or an allotment that replaces late cargo, and none is left over" {
-  set_time_limit(120s)
-  var passed_on = Map<Text, Int>()
-  for seed in 0..200 {
-    var rng = random.new(seed)
-    before = town_with_late_cargo(edit rng)
-    (held, spare) = held_and_spare(before)
-    for command in ["allot", "load s0", "load s0 s1"] {
-      var town = copy before
-      play(edit town, command)
-      if command.strip_prefix("load ") is some(names) {
-        _ = expect_best_load(before, names, town)
-      } else {
-        judge_of(before, held, spare)
-          .expect_best(built_in(town), model.every_outcome(before, held, spare))
-      }
-
-      expect held_and_spare(town).1.all(unit => unit.owner is none)
-      expect not send(edit town, "allot").contains("gains")
-      if has_passed_on(held, town) { passed_on.increment(command) }
-    }
-  }
-
-  expect passed_on.size == 3 and passed_on.all((_, count) => count >= 30)
-}
-
-// Whether a project has lost cargo that it needed before, and another has gained some like it.
-fn has_passed_on(held: [Unit], town: Town) -> Bool {
-  units = model.units_in(town)
-  (lost, gained) = (
-    held.filter(unit => units.count(other => other == unit) < held.count(other => other == unit)),
-    units.filter(unit => unit.owner is not none and not held.has(unit)),
-  )
-  lost.any(unit => gained.any(other => other == Unit { ..unit, owner: other.owner }))
 }

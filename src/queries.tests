@@ -116,94 +116,3 @@ test "three ships together close in eight buildings, where one at a time they cl
   play(edit town, "load first second last")
   expect closed_in(town) == [4, 5, 7, 8, 9, 10, 11, 12]
 }
-
-// Loading early leaves house with tin to spare on late.
-test "ships together pass on late cargo that they replace" {
-  var town = summer("""
-    material tin 10 100 100
-    project house 9
-    stage house roof 40 tin=10
-    sailing late 2027-08-01 100 100
-    load late
-    eta late 2027-09-15
-    project clinic 5
-    stage clinic roof 5 tin=10
-    sailing early 2027-07-20 100 100
-    """)
-  expect send(edit town, "load late early") == """
-      early arrives 2027-07-20 with 100 of 100 kg and 100 of 100 L
-        crate 1: 10 tin (10 for house)
-      late arrives 2027-09-15 with 100 of 100 kg and 100 of 100 L
-        crate 1: 10 tin (10 for clinic)
-      house: gains roof; closed in on 2027-08-29
-      clinic: gains roof; closed in on 2027-09-20
-    ok 2 of 2 closed in by 2027-10-01
-    """
-}
-
-// ## Late cargo that's replaced
-
-// The clinic's tin has slipped too late for its roof, but would be in time for the house's.
-const slipped = """
-  material tin 10 100 100
-  project clinic 9
-  stage clinic roof 60 tin=20
-  sailing late 2027-07-20 200 200
-  load late
-  eta late 2027-09-01
-  project house 5
-  stage house roof 5 tin=10
-  """
-
-const both_roofs = """
-    clinic: gains roof; closed in on 2027-09-18
-    house: gains roof; closed in on 2027-09-06
-  ok 2 of 2 closed in by 2027-10-01
-  """
-
-test "a load passes on the late cargo that it replaces, and orders no crate in its place" {
-  limit = each(200, 300)
-  var town = summer("{slipped}\nsailing a 2027-07-20 {limit} {limit}")
-  reply = """
-      a arrives 2027-07-20 with 200 of {limit} kg and 200 of {limit} L
-        crates 1-2: 20 tin (20 for clinic)
-    {both_roofs}
-    """
-  expect send(edit town, "plan a") == "{reply}, if you type: load a"
-  expect send(edit town, "load a") == reply
-  expect send(edit town, "materials").contains("on late: 10 for house, 10 spare\n")
-}
-
-test "a protected project keeps the late cargo that a load replaces" {
-  var town = summer("{slipped}\nsailing a 2027-07-20 300 300\nprotect clinic")
-  expect send(edit town, "load a").contains("crates 1-3: 30 tin (20 for clinic, 10 for house)\n")
-  expect send(edit town, "materials").contains("on late: 20 for clinic\n")
-}
-
-test "one allot passes on the late cargo that it replaces, whichever building is worth more" {
-  var town = summer("{slipped}\nstock tin 20\nproject house {each(5, 10)}")
-  expect send(edit town, "allot") == """
-      clinic: gains roof; closed in on 2027-08-30
-      house: gains roof; closed in on 2027-09-06
-    ok 2 of 2 closed in by 2027-10-01
-    """
-}
-
-test "a proposal takes back no surplus, which waits for the next allot" {
-  var town = summer("{slipped}\nstock tin 20")
-  expect send(edit town, "recover") == """
-      proposal 1:
-        clinic takes 20 tin (in town) from what's spare
-        house borrows 10 tin (on late) from clinic
-        clinic: gains roof; closed in on 2027-08-30
-        house: gains roof; closed in on 2027-09-06
-        can be closed in: clinic, house
-        would stay open: none
-    ok 2 of 2 closed in by 2027-10-01, if you type: accept 1
-    """
-
-  play(edit town, "accept 1")
-  expect send(edit town, "materials").contains("on late: 10 for clinic, 10 for house\n")
-  play(edit town, "allot")
-  expect send(edit town, "materials").contains("on late: 10 for house, 10 spare\n")
-}

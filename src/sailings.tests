@@ -48,16 +48,6 @@ test "a sailing has room for 1,000 crates left behind" {
   expect send(edit town, "materials").contains("on aivik: 1 for shed")
 }
 
-// ## Crates that hold less than was booked
-
-test "allot takes back a project's latest units, and says nothing of it" {
-  var town = town_after("{clinic}\nsailing s 2027-07-20 200 200\nload s")
-  play(edit town, "stock tin 20\nassign clinic tin 20")
-  expect send(edit town, "allot") == "ok 1 of 1 closed in by 2027-10-01"
-  expect send(edit town, "sailings").contains("crates 1-2: 20 tin (20 spare)\n")
-  expect send(edit town, "materials").contains("in town: 20 for clinic\n")
-}
-
 // ## Losses
 
 test "a comment hides the rest of a line, even a crate's number" {

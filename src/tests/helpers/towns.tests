@@ -98,3 +98,15 @@ pub const three_owners = """
   assign shed tin 10
   protect clinic
   """
+
+// There's tin in town for either building's roof, but not for both.
+pub const tin_for_one_roof = """
+  season 2027-07-01 2027-10-01
+  material screws 500 10 10
+  material tin 20 300 400
+  project shed 1
+  stage shed roof 5 tin=30 screws=100
+  project house 2
+  stage house roof 5 tin=40 screws=400
+  stock tin 50
+  """
