@@ -1,53 +1,9 @@
+// The order of borrowing: which lenders part with which units, and who is delayed by it.
 import random
-import ./tests/helpers/console { play, send, town_after }
-import ./tests/helpers/shown
-import ./tests/helpers/towns { screws_at_sea }
-
-test "a crate left behind brings a proposal, which changes nothing until it's accepted" {
-  var town = town_after(screws_at_sea)
-  expect send(edit town, "left aivik 2") == """
-      clinic can no longer be closed in
-      proposal 1:
-        clinic borrows 400 screws (in town) from shed
-        clinic: gains roof; closed in on 2027-07-30
-        shed: loses roof; stays open
-        can be closed in: clinic
-        would stay open: shed
-    ok 1 of 2 closed in by 2027-10-01, if you type: accept 1
-    """
-  expect send(edit town, "status").contains("shed: closed in")
-  expect send(edit town, "accept 1") == """
-      clinic: closed in on 2027-07-30, 1 of 1 stages
-      shed: stays open, 0 of 1 stages; roof lacks 400 screws
-    ok 1 of 2 closed in by 2027-10-01
-    """
-  expect send(edit town, "accept 1").starts_with("error stale")
-}
-
-test "nothing is borrowed from a protected project, or to swap one building for its equal" {
-  var town = town_after("{screws_at_sea}\n{each("protect shed", "project shed 5")}")
-  expect send(edit town, "left aivik 2") == """
-      clinic can no longer be closed in
-      found no borrowing that helps
-      can be closed in: shed
-      would stay open: clinic
-    ok 1 of 2 closed in by 2027-10-01
-    """
-}
-
-test "a protected project may borrow" {
-  var town = town_after("{screws_at_sea}\nprotect clinic")
-  expect send(edit town, "left aivik 2").contains("clinic borrows 400 screws")
-}
-
-test "any change withdraws a proposal, so protecting the lender comes in time" {
-  var town = town_after("{screws_at_sea}\nleft aivik 2\nprotect shed")
-  expect send(edit town, "accept 1").starts_with("error stale")
-
-  play(edit town, "unprotect shed\nrecover")
-  expect send(edit town, "accept 1").starts_with("error stale")
-  expect send(edit town, "accept 2").contains("clinic: closed in")
-}
+import ../town { Town }
+import ./helpers/console { play, send, town_after }
+import ./helpers/shown
+import ./helpers/towns { screws_at_sea }
 
 test "a lender that can wait gets what the next ship brings, and both are closed in" {
   var town = town_after("{screws_at_sea}\nleft aivik 2\nproject hut 1\nstage hut roof 1 screws=1")
@@ -128,25 +84,6 @@ test "two stages are given up to save one that's worth more" {
     stage clinic roof 10 screws=400
     """)
   expect loans(town, "recover") == "clinic borrows 400 screws (in town) from shed"
-}
-
-test "the town itself refuses a loan from a protected project" {
-  var town = town_after("{screws_at_sea}\nprotect shed")
-  town.propose([
-    Transfer { material: "screws", source: :town, from: "shed", to: "clinic", units: 1 },
-  ])
-  expect send(edit town, "accept 1") == "error protected: unprotect shed first"
-}
-
-test "in a town too large to search in full, the one loan that saves a building is still found" {
-  var town = town_after("{screws_at_sea}\nproject clinic 100\nproject shed 2\nstock tin 40")
-  for number in 0..40 {
-    play(edit town, "project h{number} 1\nstage h{number} roof 1 tin=1\nassign h{number} tin 1")
-  }
-
-  reply = send(edit town, "left aivik 2")
-  expect reply.contains("clinic borrows 400 screws (in town) from shed")
-  expect reply.ends_with("ok 41 of 42 closed in by 2027-10-01, if you type: accept 1")
 }
 
 test "in a town too large to search in full, saving one building costs bystanders no stage" {
