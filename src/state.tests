@@ -1,6 +1,7 @@
 import random
 import ./measures
 import ./schedule
+import ./tests/helpers/closings
 import ./tests/helpers/console { play, random_command, send, town_after }
 import ./tests/helpers/history { History }
 import ./tests/helpers/ledger
@@ -29,14 +30,14 @@ test "the rules hold through long runs of random commands" {
       reply = send(edit town, command)
       history.expect_fair_reply(before, command, reply)
       scales.expect_fair_limits(before, command, reply, town)
-      expect_fair_drop(before, roofs, command, reply)
+      closings.expect_fair_drop(before, roofs, command, reply)
       if reply.starts_with("error booked") { cuts_refused += 1 }
 
       // Just the latest proposal can be accepted, and only until anything else is confirmed.
       if command.starts_with("accept") { expect reply.starts_with("error") == (offer != command) }
       if reply.starts_with("error") { continue }
       if town.supplies != before.supplies { moves.increment(command.cut(' ').0) }
-      follow_roofs(edit roofs, before, command, reply, town)
+      closings.follow_roofs(edit roofs, before, command, reply, town)
       history.note(before, command)
       history.expect_no_early_work(town)
       expect_rules_kept(before, command, town)
@@ -53,7 +54,7 @@ test "the rules hold through long runs of random commands" {
         scales.expect_cargo_early(before, names.words().list(), town)
       }
 
-      expect_true_status(town, roofs)
+      shown.expect_true_status(town, roofs)
       expect_told_of_earlier_stock(before, reply, town)
       if command.starts_with("accept") {
         shown.expect_carried_out(before, last_reply, town, roofs)
@@ -71,84 +72,6 @@ test "the rules hold through long runs of random commands" {
 
   expect overloads >= 10 and shortfalls >= 10 and top_ups >= 30
   expect cuts_refused >= 30 and cuts_warned_of >= 5
-}
-
-// Takes note of a confirmed command. Whatever it is, another stage comes to close a building in
-// only if the coordinator typed that stage, or is told of it.
-fn follow_roofs(edit roofs: Roofs, before: Town, command: Str, reply: Str, town: Town) {
-  (earlier, words) = (copy roofs, command.words().list())
-  match words {
-    ["weathertight", project, stage] => roofs[project] = stage
-    ["drop", project] => _ = roofs.swap_remove(project)
-    ["drop", project, stage] if roofs.get(project) == stage => _ = roofs.swap_remove(project)
-    else => {}
-  }
-
-  var news = List<Text>()
-  for name, project in town.projects {
-    roof = model.roof_of(project, roofs) else continue
-    if roof == model.roof_of(before.projects[name], earlier) { continue }
-    if words is ["stage" | "weathertight", typed, stage, ..] and typed == name and stage == roof {
-      continue
-    }
-
-    news.push("  {name}: {roof} is now its last stage, and so closes it in")
-  }
-
-  expect reply.lines().filter(line => line.contains("closes it in")).join("\n") == news.join("\n")
-}
-
-// A stage is dropped unless it's missing, started, or named as weathertight and not the only one.
-fn expect_fair_drop(before: Town, roofs: Roofs, command: Str, reply: Str) {
-  ["drop", name, stage] = command.words().list() else return
-  project = before.projects.get(name) else return
-  stages = model.stage_names(project)
-  if not stages.has(stage) {
-    expect reply.starts_with("error missing")
-  } else if project.started.any(each => each.name == stage) {
-    expect reply.starts_with("error started")
-  } else if roofs.get(name) == stage and stages.size > 1 {
-    expect reply == "error weathertight: {stage} closes {name} in, so name another stage first"
-  } else {
-    expect reply.lines().last() == "ok"
-  }
-}
-
-// The long runs seldom drop a stage, so this tries every one, in every small project.
-test "whichever stages are dropped, no other closes the building in unannounced" {
-  var town = town_after("season 2027-07-01 2027-10-01\nproject a 1"), roofs = Roofs()
-  for number in 0..each(1..=3) { play(edit town, "stage a t{number} 1") }
-  for command in [
-    each("start a", "status"),
-    "weathertight a t{each(0..=3)}",
-    "drop a t{each(0..3)}",
-    "drop a t{each(0..3)}",
-    "stage a t3 1",
-  ] {
-    before = copy town
-    reply = send(edit town, command)
-    expect_fair_drop(before, roofs, command, reply)
-    if not reply.starts_with("error") { follow_roofs(edit roofs, before, command, reply, town) }
-    expect_true_status(town, roofs)
-  }
-}
-
-fn expect_true_status(take town: Town, roofs: Roofs) {
-  lines = send(edit town, "status").lines().map(line => "{line}")
-  (closed, units) = (model.closed_in(town, roofs), model.units_in(town))
-  for at, project in town.projects.values() {
-    outlook = if closed.get(project.name) is some(day) {
-      "closed in on {measures.date(day)}"
-    } else {
-      "stays open"
-    }
-
-    in_time = model.days_in_time(town, at, units).size
-    stages = project.started.size + project.stages.size
-    expect lines[at].starts_with("  {project.name}: {outlook}, {in_time} of {stages} stages")
-  }
-
-  expect lines[town.projects.size].starts_with("ok {closed.size} of {town.projects.size} closed in")
 }
 
 // A reply warns of just those buildings that its command leaves open.

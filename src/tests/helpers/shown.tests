@@ -1,6 +1,6 @@
 // Holds replies to their word. What a proposal printed is compared with the town after `accept`,
-// and the lines on a ship's crates with its cargo.
-import ./console { number }
+// the lines on a ship's crates with its cargo, and `status` with the model.
+import ./console { number, send }
 import ./ledger
 import ../../measures { date }
 import ./model { Roofs, Unit }
@@ -136,4 +136,22 @@ pub fn expect_cargo_listed(reply: Str, town: Town) {
   }
 
   expect listed.sorted() == ledger.cargo_in(town)
+}
+
+pub fn expect_true_status(take town: Town, roofs: Roofs) {
+  lines = send(edit town, "status").lines().map(line => "{line}")
+  (closed, units) = (model.closed_in(town, roofs), model.units_in(town))
+  for at, project in town.projects.values() {
+    outlook = if closed.get(project.name) is some(day) {
+      "closed in on {date(day)}"
+    } else {
+      "stays open"
+    }
+
+    in_time = model.days_in_time(town, at, units).size
+    stages = project.started.size + project.stages.size
+    expect lines[at].starts_with("  {project.name}: {outlook}, {in_time} of {stages} stages")
+  }
+
+  expect lines[town.projects.size].starts_with("ok {closed.size} of {town.projects.size} closed in")
 }

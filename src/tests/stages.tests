@@ -1,27 +1,9 @@
-import ./tests/helpers/console { play, send, town_after }
-import ./tests/helpers/towns { clinic }
-
-test "a malformed line is told what's wrong" {
-  var town = town_after("material tin 20 300 400")
-  for (line, reply) in [
-    ("fly", "error unknown: there's no such command, so try help"),
-    ("stock tin", "error usage: stock MATERIAL UNITS"),
-    ("stock Tin 1", "error invalid: expected a name of 1 to 32 small letters, digits and hyphens"),
-    ("stock tin -1", "error invalid: expected units from 0 to 1000000000"),
-    ("stock tin 99999999999999999999", "error invalid: expected units from 0 to 1000000000"),
-    ("stock tar 1", "error missing: there's no material called tar"),
-    ("material tar 1 0 1", "error invalid: expected kilograms from 1 to 100000000"),
-  ] {
-    expect send(edit town, line) == reply
-  }
-}
-
-test "a full catalog takes no new material, but one can still be corrected" {
-  var town = Town()
-  for number in 0..300 { play(edit town, "material m{number} 1 1 1") }
-  expect send(edit town, "material tin 1 1 1") == "error full: there's room for 300 materials"
-  expect send(edit town, "material m7 2 2 2") == "ok"
-}
+// Listing a project's stages, and which of them closes it in.
+import ./helpers/closings
+import ./helpers/console { play, send, town_after }
+import ./helpers/model { Roofs }
+import ./helpers/shown
+import ./helpers/towns { clinic }
 
 test "stages keep their order when one is restated, and the last closes in unless another is named" {
   var town = town_after("""
@@ -64,23 +46,6 @@ test "a stage is refused if anything in it is wrong" {
   }
 }
 
-test "projects, their stages and their needs have quotas" {
-  var town = Town()
-  for number in 0..100 {
-    play(edit town, "project p{number} 1\nmaterial m{number} 1 1 1")
-  }
-
-  expect send(edit town, "project more 1") == "error full: there's room for 100 projects"
-
-  for number in 0..12 { play(edit town, "stage p0 s{number} 1") }
-  expect send(edit town, "stage p0 more 1") == "error full: there's room for 12 stages in a project"
-
-  needs = List.filled_by(25, number => "m{number}=1").join(" ")
-  expect send(edit town, "stage p0 s0 1 {needs}") == "ok"
-  expect send(edit town, "stage p0 s0 1 {needs} m25=1")
-    == "error full: there's room for 25 materials in a stage"
-}
-
 // ## Dropping the stage that closes a building in
 
 test "the stage that weathertight has named can be dropped only when it's the only one" {
@@ -116,4 +81,26 @@ test "dropping the last stage says which one now closes the building in, if none
   play(edit town, "weathertight shed frame")
   expect send(edit town, "drop shed frame").starts_with("error started")
   expect send(edit town, "drop shed roof") == "ok"
+}
+
+// The long runs seldom drop a stage, so this tries every one, in every small project.
+test "whichever stages are dropped, no other closes the building in unannounced" {
+  var town = town_after("season 2027-07-01 2027-10-01\nproject a 1"), roofs = Roofs()
+  for number in 0..each(1..=3) { play(edit town, "stage a t{number} 1") }
+  for command in [
+    each("start a", "status"),
+    "weathertight a t{each(0..=3)}",
+    "drop a t{each(0..3)}",
+    "drop a t{each(0..3)}",
+    "stage a t3 1",
+  ] {
+    before = copy town
+    reply = send(edit town, command)
+    closings.expect_fair_drop(before, roofs, command, reply)
+    if not reply.starts_with("error") {
+      closings.follow_roofs(edit roofs, before, command, reply, town)
+    }
+
+    shown.expect_true_status(town, roofs)
+  }
 }
