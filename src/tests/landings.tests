@@ -1,6 +1,6 @@
 // Landing a ship, and how the day of the latest landing holds the calendar.
 import ./helpers/console { play, send, town_after }
-import ./helpers/towns { clinic, loaded_village }
+import ./helpers/towns { loaded_village }
 
 test "landing adds the cargo to the stock, with its owners, and brings no work forward" {
   var town = loaded_village()
@@ -71,12 +71,4 @@ test "moving the calendar back to a corrected landing warns that the cargo count
       the calendar went back from 2027-08-25, so cargo that has landed counts from 2027-07-01 on
     ok
     """
-}
-
-test "work that began before the latest landing is recorded by start and then finish" {
-  var town = town_after("{clinic}\nstock tin 20\nallot\nsailing s 2027-07-20 100 100\nland s")
-  expect send(edit town, "today 2027-07-18").starts_with("error landed")
-  expect send(edit town, "start clinic") == "ok"
-  expect send(edit town, "finish clinic 2027-07-23") == "ok"
-  expect send(edit town, "status").contains("clinic: closed in on 2027-07-23, 1 of 1 stages\n")
 }

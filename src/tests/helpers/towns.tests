@@ -110,3 +110,15 @@ pub const tin_for_one_roof = """
   stage house roof 5 tin=40 screws=400
   stock tin 50
   """
+
+// The house has its materials in town, and its two stages take the whole season.
+pub const month_long_house = """
+  season 2027-07-01 2027-07-31
+  material nails 100 5 5
+  material tin 20 300 400
+  stock nails 150
+  stock tin 40
+  project house 1
+  stage house frame 20 nails=100
+  stage house roof 10 tin=40 nails=50
+  """

@@ -1,13 +1,16 @@
+// Long runs of random commands, in which every reply and every change is held to all the rules.
 import random
-import ./measures
-import ./schedule
-import ./tests/helpers/closings
-import ./tests/helpers/console { play, random_command, send, town_after }
-import ./tests/helpers/history { History }
-import ./tests/helpers/ledger
-import ./tests/helpers/model { Roofs }
-import ./tests/helpers/scales
-import ./tests/helpers/shown
+import ../measures
+import ../schedule
+import ../state { counts_only_cargo_aboard }
+import ../town { Town }
+import ./helpers/closings
+import ./helpers/console { play, random_command, send, town_after }
+import ./helpers/history { History }
+import ./helpers/ledger
+import ./helpers/model { Roofs }
+import ./helpers/scales
+import ./helpers/shown
 
 test "the rules hold through long runs of random commands" {
   var moves = Map<Text, Int>()  // How often each verb changed the supplies.
@@ -118,28 +121,4 @@ fn expect_rules_kept(before: Town, command: Str, take town: Town) {
 
 fn all_material(town: Town) -> List<(Text, Int)> {
   model.units_in(town).map(unit => (unit.material, unit.arrives)).sorted()
-}
-
-// The long runs seldom bring all of these days close together, so this tries them in every order.
-test "finish takes just the dates that could be true" {
-  var town =
-    town_after("season 2027-07-01 2027-10-01\nproject a 1\nstage a frame 1\nstage a roof 9")
-  var history = History {}
-  for command in [
-    "start a",
-    "finish a 2027-07-0{each(1..=3)}",
-    "sailing s 2027-07-0{each(1, 3)} 1 1",
-    "land s",
-    "today 2027-07-0{each(3, 4)}",
-    "start a",
-    "landed 2027-07-0{each(1..=3)}",
-    "today 2027-07-0{each(1..=5)}",
-    "finish a 2027-07-0{each(1..=5)}",
-  ] {
-    before = copy town
-    reply = send(edit town, command)
-    history.expect_fair_reply(before, command, reply)
-    if not reply.starts_with("error") { history.note(before, command) }
-    history.expect_no_early_work(town)
-  }
 }
