@@ -1,3 +1,6 @@
+// The search's account, by itself. These tests sit beside balance.stet because they read its
+// private fields, and call `fits`.
+
 // There are 10 screws in town, and 20 more come in the wave after the ship's.
 fn screws(ships: List<Ship>) -> Balance {
   Balance(

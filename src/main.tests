@@ -1,4 +1,5 @@
-// These tests run the real main on a simulated network, disk and clock.
+// These tests run the real main on a simulated network, disk and clock. They sit beside main.stet
+// because `main` is private.
 import random
 import tasks
 import server/scenarios { power_loss, set_disk_fault, start, write_bytes, write_bytes_until }
@@ -29,6 +30,8 @@ fn send_each(script: Str) {
 }
 
 fn last_line(reply: Str) -> Text { reply.lines().last() else "" }
+
+// ## Connections
 
 test "a client is greeted, may send comments and typos, and can quit" {
   with_server(() => {
@@ -89,6 +92,17 @@ test "a line that's too long ends the connection" {
   })
 }
 
+// ## Refusals and power failures
+
+test "a command that's refused partway changes nothing" {
+  with_server(() => {
+    send_each(screws_at_sea)
+    before = send("a", "sailings")
+    expect send("a", "left aivik 2 3") == "error no_crate: aivik has no crate 3"
+    expect send("a", "sailings") == before
+  })
+}
+
 test "confirmed changes survive a power failure" {
   with_server(() => {
     expect send("before", "material tin 20 300 400") == "ok"
@@ -97,26 +111,6 @@ test "confirmed changes survive a power failure" {
     start([])
     expect send("after", "materials")
       == "  tin: 20 to a crate of 300 kg and 400 L\n    in town: 7 spare\nok 1 material"
-  })
-}
-
-test "when two clients assign the same stock at once, only one gets it" {
-  with_server(() => {
-    for line in ["material tin 1 1 1", "stock tin 10", "project p0 1", "project p1 1"] {
-      expect send("setup", line) == "ok"
-    }
-
-    replies = simulate(only: [], () => tasks.map_index(2, i => send("c{i}", "assign p{i} tin 6")))
-    expect replies.sorted() == ["error short: only 4 tin are spare in town", "ok"]
-  })
-}
-
-test "a command that's refused partway changes nothing" {
-  with_server(() => {
-    send_each(screws_at_sea)
-    before = send("a", "sailings")
-    expect send("a", "left aivik 2 3") == "error no_crate: aivik has no crate 3"
-    expect send("a", "sailings") == before
   })
 }
 
@@ -165,91 +159,12 @@ test "the day on which a stage was started outlasts a power failure" {
   })
 }
 
-// The town in memory takes a command whole or not at all, and forgets nothing.
-test "through refusals and power failures, the server answers as a town in memory does" {
-  var rng = random.new(each(0..4)), town = Town(), reply = "", restarts = 0
-  with_server(() => {
-    var opening: List<Text> = ["season 2027-07-01 2027-07-16"]
-    for n in 0..3 { opening += ["material m{n} 2 1 1", "project p{n} 1"] }
-    for line in opening { expect send("c0", line) == console.send(edit town, line) }
-
-    for _ in 0..250 {
-      line = shown.offer_in(reply) else console.random_command(edit rng, town)
-      reply = console.send(edit town, line)
-      expect send("c{restarts}", line) == reply
-      if rng.below(20) > 0 { continue }
-
-      power_loss()
-      start([])
-      restarts += 1
-      for query in ["status", "materials", "sailings"] {
-        expect send("c{restarts}", query) == console.send(edit town, query)
-      }
-    }
-  })
-}
-
-test "when protecting and accepting race, a project that was protected first lends nothing" {
-  with_server(() => {
-    send_each(screws_at_sea)
-    expect send("setup", "left aivik 2").ends_with("accept 1")
-    (accepted, protected) = simulate(
-      only: [],
-      () => tasks.all(() => send("a", "accept 1"), () => send("b", "protect shed")),
-    )
-    expect protected == "ok"
-    shed_kept_all = send("c", "materials").contains("500 for shed")
-    expect shed_kept_all == accepted.starts_with("error stale")
-  })
-}
-
-test "whatever fails, a loan is made whole or not at all, and a confirmed one is kept" {
-  with_server(() => {
-    send_each(screws_at_sea)
-    expect send("writer", "left aivik 2").ends_with("accept 1")
-    reply = simulate(() => send("writer", "accept 1"))
-
-    stock = send("reader", "materials")
-    was_saved = stock.contains("in town: 100 for shed, 400 for clinic\n")
-    was_dropped = stock.contains("in town: 500 for shed\n")
-    expect was_saved or (was_dropped and not last_line(reply).starts_with("ok"))
-  })
-}
-
-test "a change that can't be saved isn't confirmed or shown" {
-  with_server(() => {
-    set_disk_fault(:full)
-    expect send("writer", "material tin 1 1 1").starts_with("error down")
-    expect send("reader", "materials") == "ok 0 materials"
-  })
-}
-
-// ## Loading ships together
-
 test "ships that were loaded together are both booked after a power failure" {
   with_server(() => {
     send_each("{two_ships}\nload late early")
     power_loss()
     start([])
     expect send("after", "sailings").count("with 100 of 100 kg") == 2
-  })
-}
-
-test "whatever fails, ships that are loaded together are all booked or none" {
-  with_server(() => {
-    send_each(two_ships)
-    reply = simulate(() => send("writer", "load late early"))
-    booked = send("reader", "sailings").count("crate 1: 10 tin")
-    expect booked == 2 or (booked == 0 and not last_line(reply).starts_with("ok"))
-  })
-}
-
-test "when two clients load the same ships at once, the cargo is booked only once" {
-  with_server(() => {
-    send_each(two_ships.replace("20 100 100", "20 900 900"))
-    replies = simulate(only: [], () => tasks.map_index(2, i => send("c{i}", "load early late")))
-    expect replies.count(reply => reply.contains("gains")) == 1
-    expect send("a", "materials").contains("on early: 10 for house, 10 for clinic\nok")
   })
 }
 
@@ -280,8 +195,6 @@ test "smaller crates are still warned of after a power failure" {
   })
 }
 
-// ## Changing the limits
-
 test "new limits, and the sailing's crates and place, outlast a power failure" {
   with_server(() => {
     send_each("{full_ship}\nsailing a 2027-07-20 1 1\nlimits s 300 250\nload s\nlimits s 300 300")
@@ -297,6 +210,62 @@ test "new limits, and the sailing's crates and place, outlast a power failure" {
   })
 }
 
+// The town in memory takes a command whole or not at all, and forgets nothing.
+test "through refusals and power failures, the server answers as a town in memory does" {
+  var rng = random.new(each(0..4)), town = Town(), reply = "", restarts = 0
+  with_server(() => {
+    var opening: List<Text> = ["season 2027-07-01 2027-07-16"]
+    for n in 0..3 { opening += ["material m{n} 2 1 1", "project p{n} 1"] }
+    for line in opening { expect send("c0", line) == console.send(edit town, line) }
+
+    for _ in 0..250 {
+      line = shown.offer_in(reply) else console.random_command(edit rng, town)
+      reply = console.send(edit town, line)
+      expect send("c{restarts}", line) == reply
+      if rng.below(20) > 0 { continue }
+
+      power_loss()
+      start([])
+      restarts += 1
+      for query in ["status", "materials", "sailings"] {
+        expect send("c{restarts}", query) == console.send(edit town, query)
+      }
+    }
+  })
+}
+
+// ## Faults during a change
+
+test "a change that can't be saved isn't confirmed or shown" {
+  with_server(() => {
+    set_disk_fault(:full)
+    expect send("writer", "material tin 1 1 1").starts_with("error down")
+    expect send("reader", "materials") == "ok 0 materials"
+  })
+}
+
+test "whatever fails, a loan is made whole or not at all, and a confirmed one is kept" {
+  with_server(() => {
+    send_each(screws_at_sea)
+    expect send("writer", "left aivik 2").ends_with("accept 1")
+    reply = simulate(() => send("writer", "accept 1"))
+
+    stock = send("reader", "materials")
+    was_saved = stock.contains("in town: 100 for shed, 400 for clinic\n")
+    was_dropped = stock.contains("in town: 500 for shed\n")
+    expect was_saved or (was_dropped and not last_line(reply).starts_with("ok"))
+  })
+}
+
+test "whatever fails, ships that are loaded together are all booked or none" {
+  with_server(() => {
+    send_each(two_ships)
+    reply = simulate(() => send("writer", "load late early"))
+    booked = send("reader", "sailings").count("crate 1: 10 tin")
+    expect booked == 2 or (booked == 0 and not last_line(reply).starts_with("ok"))
+  })
+}
+
 test "whatever fails, both limits change or neither, and confirmed ones are kept" {
   with_server(() => {
     send_each(full_ship)
@@ -304,6 +273,42 @@ test "whatever fails, both limits change or neither, and confirmed ones are kept
     ship = send("reader", "sailings")
     expect ship.contains("200 of 300 kg and 200 of 400 L")
       or (ship.contains("200 of 200 kg and 200 of 250 L") and reply != "ok")
+  })
+}
+
+// ## Clients that race
+
+test "when two clients assign the same stock at once, only one gets it" {
+  with_server(() => {
+    for line in ["material tin 1 1 1", "stock tin 10", "project p0 1", "project p1 1"] {
+      expect send("setup", line) == "ok"
+    }
+
+    replies = simulate(only: [], () => tasks.map_index(2, i => send("c{i}", "assign p{i} tin 6")))
+    expect replies.sorted() == ["error short: only 4 tin are spare in town", "ok"]
+  })
+}
+
+test "when protecting and accepting race, a project that was protected first lends nothing" {
+  with_server(() => {
+    send_each(screws_at_sea)
+    expect send("setup", "left aivik 2").ends_with("accept 1")
+    (accepted, protected) = simulate(
+      only: [],
+      () => tasks.all(() => send("a", "accept 1"), () => send("b", "protect shed")),
+    )
+    expect protected == "ok"
+    shed_kept_all = send("c", "materials").contains("500 for shed")
+    expect shed_kept_all == accepted.starts_with("error stale")
+  })
+}
+
+test "when two clients load the same ships at once, the cargo is booked only once" {
+  with_server(() => {
+    send_each(two_ships.replace("20 100 100", "20 900 900"))
+    replies = simulate(only: [], () => tasks.map_index(2, i => send("c{i}", "load early late")))
+    expect replies.count(reply => reply.contains("gains")) == 1
+    expect send("a", "materials").contains("on early: 10 for house, 10 for clinic\nok")
   })
 }
 

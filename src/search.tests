@@ -1,3 +1,4 @@
+// The search by itself, on problems that are made up without a town.
 import random { Rng }
 import ./balance { Pool, Portion, Ship }
 import ./measures { Packing }

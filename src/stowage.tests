@@ -1,3 +1,4 @@
+// Fitting crates aboard by itself, on problems that are made up without a town.
 import random { Rng }
 
 fn crate(kg: Int, liters: Int) -> Packing { Packing { units: 1, kg, liters } }

@@ -1,46 +1,19 @@
-import error
-import system { FakeDisk, FakeEnv, FakeLog }
-import server/rules
-import server/saved_state
-import ./tests/helpers/console { town_after }
-import ./state { counts_only_cargo_aboard, database }
+// Only code that sits beside town.stet can write a town's fields. So this spoils towns for
+// state.tests, in ways that no command can.
 
-fn tin_at_sea() -> Town {
-  town_after("""
-    season 2027-07-01 2027-10-01
-    material tin 20 300 400
-    project shed 1
-    stage shed roof 2 tin=40
-    sailing aivik 2027-07-20 1000 1000
-    load aivik
-    """)
-}
+pub const ways_to_spoil = 5
 
-test "the rule on saving refuses cargo that doesn't match its sailing" {
-  var town = tin_at_sea()
-  expect counts_only_cargo_aboard(town)
-
-  source = town.sailings["aivik"].source()
-  match each(0..5) {
-    0 => _ = town.sailings["aivik"].leave_behind(1)
-    1 => town.sailings["aivik"].arrives += 1
+// Makes the cargo that's counted on a sailing differ from the crates aboard, which are of tin.
+pub fn spoil_cargo(edit town: Town, sailing: Name, way: Int) {
+  source = town.sailings[sailing].source()
+  match way {
+    0 => _ = town.sailings[sailing].leave_behind(1)
+    1 => town.sailings[sailing].arrives += 1
     2 => town.supplies.add("tin", source, 1)
     3 => town.supplies.add("tar", source, 1)
-    else => town.sailings.clear()
-  }
-
-  expect not counts_only_cargo_aboard(town)
-}
-
-test "a change that breaks the rule on saving is rejected"
-    with Fs, Disk, FileInfo, FileControl = FakeDisk.new(), Env = FakeEnv {}, Log = FakeLog {} {
-  town = tin_at_sea()
-  with saved_state.Store = database.open_in("data", saved_state.Options {}) {
-    database.change(rules.no_caller(), (state, _) => { state.town = town })
-    expect database.change(
-      rules.no_caller(),
-      (state, _) => state.town.sailings.clear(),
-    ) fails error.Error { .. }
-    expect database.state().town == town
+    else => forget_sailings(edit town)
   }
 }
+
+// Their cargo is still counted.
+pub fn forget_sailings(edit town: Town) { town.sailings.clear() }
