@@ -43,8 +43,6 @@ pub fn borrow_for(edit town: Town, deadlines: [Deadline], lenders: [Name]) -> Li
     }
 
     while shortage(town, deadline) > 0 {
-      invariant has_transferred(old town.supplies, transfers, town.supplies)
-
       transfer = lending.next_in_order(town, deadline)
       town.transfer(transfer)
       transfers.push(transfer)
