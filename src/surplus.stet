@@ -52,6 +52,7 @@ pub fn take_back_all(edit town: Town) {
   claim changes_only_supplies(old town, town)
   claim has_same_units(old town.supplies, town.supplies)
   claim takes_only_surplus(old town, town)
+  claim has_given_nothing(old town.supplies, town.supplies)
   claim has_no_surplus(town)
 
   (names, materials) = (town.projects.keys(), town.supplies.lots.keys())

@@ -115,6 +115,8 @@ pub fn Town.transfer(edit self, transfer: Transfer) {
 
 // Makes all of a project's material spare.
 pub fn Town.release(edit self, project: Name) {
+  claim changes_only_supplies(old self, self)
+  claim fails or not (old self).protects(project)
   claim has_same_units(old @supplies, @supplies)
   claim every other: Name {
     other == project or has_kept(old @supplies, @supplies, other)
@@ -250,6 +252,10 @@ pub fn Town.drop_stage(edit self, project: Name, stage: Name) {
 }
 
 pub fn Town.drop_project(edit self, project: Name) {
+  claim every name, was in old @projects {
+    if was.is_protected { @projects.has(name) }
+  }
+
   @release(project)
   @projects.retain((name, _) => name != project)
 }
