@@ -26,6 +26,7 @@ pub type Demand { pub readonly draws: List<Draw> }
 // only if no later draw can make room.
 pub fn Demand.new(takes: [Portion], gives_back: [Portion] = []) -> Demand {
   var draws = gives_back.map(each => Draw { pool: each.pool, wave: each.wave, units: -each.units })
+  draws.reserve(takes.size)
   for each in takes {
     draws.push(Draw { pool: each.pool, wave: each.wave, units: each.units })
   }

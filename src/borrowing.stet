@@ -104,18 +104,19 @@ fn Lending.spare_or_idle(edit self, town: Town, deadline: Deadline) -> Transfer?
 // From the first lender that has any to lend at this step. It parts with its latest material first,
 // which delays it least.
 fn Lending.loan(self, town: Town, deadline: Deadline, step: Step) -> Transfer? {
-  lots = town.supplies.lots_of(deadline.material)
+  material = deadline.material
+  lots = town.supplies.lots_of(material)
   for lender in @lenders {
     if lender == deadline.project { continue }
 
     // A deadline that can't do without this lot can't do without an earlier one either.
     lot = lots.last_where(each => each.source.is_here_by(deadline.day) and each.share(lender) > 0)
       else continue
-    own = @deadlines_of(lender, deadline.material)
+    own = @deadlines_of(lender, material)
     units = match step {
-      :idle => units_idle(town, lender, lot, own)
-      :can_wait => units_not_needed_for(town, lender, lot, own)
-      :made_up => units_not_needed_for(town, lender, lot, due_by(own, deadline.day))
+      :idle => units_idle(town, lender, material, lot, own)
+      :can_wait => units_not_needed_for(town, lender, material, lot, own)
+      :made_up => units_not_needed_for(town, lender, material, lot, due_by(own, deadline.day))
     }
 
     if units > 0 {
@@ -137,17 +138,23 @@ fn due_by(deadlines: [Deadline], day: Day) -> [Deadline] {
 }
 
 // The lender's units in this lot that come after all those which its own deadlines call for.
-fn units_idle(town: Town, lender: Name, lot: Lot, own: [Deadline]) -> Int {
-  last = own.last() else return lot.share(lender)
-  min(lot.share(lender), town.supplies.held(lender, last.material, lot.source.order()) - last.units)
+fn units_idle(town: Town, lender: Name, material: Name, lot: Lot, own: [Deadline]) -> Int {
+  uses = own.last()?.units else return lot.share(lender)
+  min(lot.share(lender), town.supplies.held(lender, material, lot.source.order()) - uses)
 }
 
 // The lender's units in this lot that it could part with, and still meet these deadlines.
-fn units_not_needed_for(town: Town, lender: Name, lot: Lot, to_meet: [Deadline]) -> Int {
+fn units_not_needed_for(
+  town: Town,
+  lender: Name,
+  material: Name,
+  lot: Lot,
+  to_meet: [Deadline],
+) -> Int {
   var units: Int = lot.share(lender)
   for own in reverse to_meet {  // The last is the likeliest to leave nothing over.
     if not lot.source.is_here_by(own.day) { continue }
-    units = min(units, town.supplies.held(lender, own.material, own.day) - own.units)
+    units = min(units, town.supplies.held(lender, material, own.day) - own.units)
     if units <= 0 { break }
   }
 

@@ -83,7 +83,9 @@ fn Survey.wave_of(self, day: Day) -> Size {
 fn Survey.candidate(self, project: Project, balance: Balance) -> Candidate {
   var takes = List<List<Portion>>()  // For each number of stages that there's time for.
   for count in 0..=project.stages.size {
-    takes.push(@portions_for(deadlines.for_stages(project, count, @season) else break))
+    takes.push(
+      @portions_for(project.name, deadlines.for_stages(project, count, @season) else break)
+    )
   }
 
   current = schedule.start_days(project, @town.supplies, @season).size
@@ -107,13 +109,14 @@ fn Survey.candidate(self, project: Project, balance: Balance) -> Candidate {
 }
 
 // What one project needs from the pools, beyond what it keeps.
-fn Survey.portions_for(self, due: [Deadline]) -> List<Portion> {
+fn Survey.portions_for(self, project: Name, due: [Deadline]) -> List<Portion> {
+  is_lender = @lenders.has(project)
   var portions = List<Portion>(), drawn = Map<Name, Int>()
   for deadline in due {
-    held = if @lenders.has(deadline.project) {
+    held = if is_lender {
       0
     } else {
-      @town.supplies.held(deadline.project, deadline.material, deadline.day)
+      @town.supplies.held(project, deadline.material, deadline.day)
     }
 
     edit earlier = drawn.get_or_insert(deadline.material, 0)
